@@ -1,0 +1,197 @@
+// A constituent's case, and the steps that move it along. Its stage is never stored: it follows
+// from what has happened, so a card can't sit in a column that its record doesn't support.
+import ./days { Day }
+import ./inquiry { Answer, Inquiry, Wait }
+import ./permission { AgencyId, Permission }
+
+pub type CaseId = Int
+
+pub table Stage | label: Str {
+  intake        | "Intake"
+  permitted     | "Permission received"
+  sent          | "Inquiry sent"
+  answered      | "Answered"
+  closed        | "Closed"
+}
+
+// The day on which the wait starts to do real harm, such as that of an eviction.
+pub data Hardship { day: Day, reason: Text = "" }
+
+// What the caseworker may rewrite at any time. `notes` are for the office alone.
+pub data Details {
+  name: Text,
+  matter: Text,
+  opened: Day,
+  contact: Text = "",
+  notes: Text = "",
+  hardship: Hardship? = none,
+}
+
+// `is_passed_on` says whether the constituent has been told.
+pub data Closing { day: Day, outcome: Text = "", is_passed_on: Bool = false }
+
+// `updates` are the days on which the office told the constituent how things stand.
+pub type Case {
+  pub readonly id: CaseId,
+  pub readonly details: Details,
+  pub readonly permission: Permission? = none,
+  pub readonly inquiries: List<Inquiry> = [],
+  pub readonly updates: List<Day> = [],
+  pub readonly closing: Closing? = none,
+}
+  // A case waits on an agency just once at a time, so asking again can't start a fresh count.
+  claim every later in 0..@inquiries.size {
+    every earlier in 0..later {
+      @inquiries[earlier].answer is not none
+        or not @inquiries[later].is_waiting_on(@inquiries[earlier].agency)
+    }
+  }
+
+pub fn Case.new(id: CaseId, details: Details) -> Case { Case { id, details } }
+
+pub fn Case.is_open(self) -> Bool { @closing is none }
+
+pub fn Case.stage(self) -> Stage {
+  // No case looks answered while an agency still owes it an answer.
+  claim (result == :answered)
+    == (@is_open() and not @inquiries.is_empty() and @inquiries.all(it => it.answer is not none))
+
+  if not @is_open() { return :closed }
+  if @inquiries.any(inquiry => inquiry.answer is none) { return :sent }
+  if not @inquiries.is_empty() { return :answered }
+  if @permission is none { :intake } else { :permitted }
+}
+
+pub fn Case.may_contact(self, agency: AgencyId, day: Day) -> Bool {
+  @permission is some(given) and given.covers(agency, day)
+}
+
+// Once a case is closed nobody watches for its answer, so its count stops there.
+pub fn Case.wait_of(self, inquiry: Inquiry, today: Day) -> Wait {
+  inquiry.wait(@closing?.day else today)
+}
+
+pub type Step =
+  | revise(Details)
+  | permit(Permission)
+  | withdraw_permission
+  | ask(agency: AgencyId, day: Day, reference: Text)
+  | remind(AgencyId)
+  | answer(agency: AgencyId, day: Day, summary: Text)
+  | tell
+  | close(day: Day, outcome: Text)
+  | reopen
+
+pub type Refusal =
+  | in_the_future
+  | not_before(Day)
+  | names_no_agency
+  | not_covered(AgencyId)
+  | already_waiting(AgencyId)
+  | not_waiting(AgencyId)
+  | is_closed
+
+pub fn Case.apply(edit self, step: Step, today: Day) {
+  claim @id == old @id
+  claim if fails { identical(self, old self) }
+
+  // No step loses an inquiry, or changes where or when it was sent.
+  claim @inquiries.size >= old @inquiries.size
+  claim every at, was in old @inquiries {
+    @inquiries[at].agency == was.agency and @inquiries[at].sent == was.sent
+  }
+
+  // Only an answer makes an inquiry answered. Closing its case doesn't.
+  claim if step is not :answer(_, _, _) {
+    every at, was in old @inquiries { (@inquiries[at].answer is none) == (was.answer is none) }
+  }
+
+  match step {
+    :revise(details) => @revise(details, today)
+    :permit(given) => @permit(given, today)
+    :withdraw_permission => @permission = none
+    :ask(agency, day, reference) => @ask(Inquiry { agency, sent: day, reference }, today)
+    :remind(agency) => @remind(agency, today)
+    :answer(agency, day, summary) => @answer(agency, Answer { day, summary }, today)
+    :tell => @tell(today)
+    :close(day, outcome) => @close(Closing { day, outcome }, today)
+    :reopen => @closing = none
+  }
+}
+
+fn Case.revise(edit self, details: Details, today: Day) {
+  if details.opened > today { fail Refusal.in_the_future }
+  @details = details
+}
+
+fn Case.permit(edit self, given: Permission, today: Day) {
+  if given.agencies.is_empty() { fail Refusal.names_no_agency }
+  if given.signed > today { fail Refusal.in_the_future }
+  if given.has_run_out(given.signed) { fail Refusal.not_before(given.signed) }
+  @permission = given
+}
+
+fn Case.ask(edit self, inquiry: Inquiry, today: Day) {
+  claim succeeds
+    == old (@is_open()
+      and inquiry.sent <= today
+      and @may_contact(inquiry.agency, inquiry.sent)
+      and not @inquiries.any(other => other.is_waiting_on(inquiry.agency)))
+  claim @inquiries == if succeeds { old @inquiries + [inquiry] } else { old @inquiries }
+
+  agency = inquiry.agency
+  if not @is_open() { fail Refusal.is_closed }
+  if inquiry.sent > today { fail Refusal.in_the_future }
+  if not @may_contact(agency, inquiry.sent) { fail Refusal.not_covered(agency) }
+  if @inquiries.any(other => other.is_waiting_on(agency)) { fail Refusal.already_waiting(agency) }
+  @inquiries.push(inquiry)
+}
+
+pub fn Case.remind(edit self, agency: AgencyId, today: Day) {
+  claim succeeds
+    == old (@is_open()
+      and @may_contact(agency, today)
+      and @inquiries.any(inquiry => inquiry.is_waiting_on(agency)))
+
+  // A reminder changes no wait, as it's counted on any day.
+  claim @inquiries.size == old @inquiries.size
+  claim every at, was in old @inquiries {
+    every day: Day {
+      @wait_of(@inquiries[at], day) == (old self).wait_of(was, day)
+    }
+  }
+
+  at = @position_waiting_on(agency)
+  if not @may_contact(agency, today) { fail Refusal.not_covered(agency) }
+  if not @inquiries[at].reminders.has(today) { @inquiries[at].reminders.push(today) }
+}
+
+fn Case.answer(edit self, agency: AgencyId, answer: Answer, today: Day) {
+  at = @position_waiting_on(agency)
+  if answer.day > today { fail Refusal.in_the_future }
+  if answer.day < @inquiries[at].sent { fail Refusal.not_before(@inquiries[at].sent) }
+  @inquiries[at].answer = answer
+}
+
+fn Case.tell(edit self, today: Day) {
+  if not @updates.has(today) { @updates.push(today) }
+  if edit @closing is some(closing) { closing.is_passed_on = true }
+  for edit inquiry in @inquiries {
+    if edit inquiry.answer is some(answer) { answer.is_passed_on = true }
+  }
+}
+
+fn Case.close(edit self, closing: Closing, today: Day) {
+  if not @is_open() { fail Refusal.is_closed }
+  if closing.day > today { fail Refusal.in_the_future }
+  if @inquiries.map(inquiry => inquiry.last_activity()).max() is some(latest) {
+    if closing.day < latest { fail Refusal.not_before(latest) }
+  }
+
+  @closing = closing
+}
+
+fn Case.position_waiting_on(self, agency: AgencyId) -> Size {
+  if not @is_open() { fail Refusal.is_closed }
+  @inquiries.find_where(it => it.is_waiting_on(agency)) else fail Refusal.not_waiting(agency)
+}
