@@ -1,0 +1,89 @@
+// All that the page keeps: the cases, the agencies, and the office's own rules of thumb.
+import ./cases { Case, CaseId, Details, Step }
+import ./days { Day }
+import ./inquiry { Wait }
+import ./permission { AgencyId }
+
+// `liaison` is whom its letters are addressed to.
+pub data Agency { key id: AgencyId, name: Text, short_name: Text, liaison: Text = "" }
+
+pub type Period = Int where 1 <= it <= 365, "Enter a number of days from 1 to 365."
+
+pub data Policy {
+  // An inquiry is late after this long, if the agency's own answers can't say when it is.
+  fallback_days: Period = 30,
+  // A hardship date raises its card from this many days ahead.
+  hardship_days: Period = 14,
+  // An inquiry is left out of the letters for this long after a reminder.
+  rest_days: Period = 14,
+  // A constituent is owed an update after hearing nothing for this long.
+  update_days: Period = 30,
+}
+
+// Who signs the letters.
+pub data Sender { name: Text = "", office: Text = "" }
+
+pub type Office {
+  pub readonly agencies: List<Agency> = [],
+  pub readonly cases: List<Case> = [],
+  pub policy: Policy = Policy {},
+  pub sender: Sender = Sender {},
+  next_agency_id: AgencyId = 1,
+  next_case_id: CaseId = 1,
+}
+  // No id is given out twice, so a permission or a reminder can't land on the wrong record.
+  claim every agency in @agencies { agency.id < @next_agency_id }
+  claim every case in @cases { case.id < @next_case_id }
+  claim every later in 0..@agencies.size {
+    every earlier in 0..later { @agencies[earlier].id != @agencies[later].id }
+  }
+  claim every later in 0..@cases.size {
+    every earlier in 0..later { @cases[earlier].id != @cases[later].id }
+  }
+
+// The case has been deleted, as it can be in another tab.
+pub data NoSuchCase {}
+
+pub fn Office.new() -> Office { Office {} }
+
+pub fn Office.agency(self, id: AgencyId) -> read Agency? {
+  @agencies.first_where(it => it.id == id)
+}
+
+pub fn Office.case(self, id: CaseId) -> read Case? { @cases.first_where(it => it.id == id) }
+
+pub fn Office.add_agency(edit self, name: Str, short_name: Str, liaison: Str = "") -> AgencyId {
+  @agencies.push(Agency { id: @next_agency_id, name, short_name, liaison })
+  @next_agency_id += 1
+  @next_agency_id - 1
+}
+
+pub fn Office.open_case(edit self, details: Details, today: Day) -> CaseId {
+  if details.opened > today { fail cases.Refusal.in_the_future }
+  @cases.push(Case(@next_case_id, details))
+  @next_case_id += 1
+  @next_case_id - 1
+}
+
+pub fn Office.apply(edit self, id: CaseId, step: Step, today: Day) {
+  claim @cases.size == old @cases.size
+  claim every at, was in old @cases {
+    if was.id != id { identical(@cases[at], was) }
+  }
+
+  at = @cases.find_where(case => case.id == id) else fail NoSuchCase {}
+  @cases[at].apply(step, today)
+}
+
+// A wait for each inquiry that was ever sent to this agency, answered or not, open or closed.
+pub fn Office.waits_at(self, agency: AgencyId, today: Day) -> List<Wait> {
+  claim result.size == @cases.sum(case => case.inquiries.count(it => it.agency == agency))
+  claim result.count(wait => wait.is_answered)
+    == @cases.sum(case => case.inquiries.count(it => it.agency == agency and it.answer is not none))
+
+  @cases.flat_map(
+    case => case.inquiries
+      .filter(it => it.agency == agency)
+      .map(inquiry => case.wait_of(inquiry, today))
+  )
+}

@@ -1,0 +1,55 @@
+// What's usual for an agency, and when an inquiry to it becomes unusually late.
+import ./curve { Drop }
+import ./days { Day, DayCount }
+import ./inquiry { Wait }
+import ./office { Office, Period }
+import ./permission { AgencyId }
+
+// With fewer answers than this, one odd reply would set an agency's pace.
+pub const answers_needed = 5
+
+// An inquiry is unusually late once it has outlasted this percentage of the agency's inquiries.
+pub const late_percent = 80
+
+pub type Basis =
+  | learned           // The estimate reaches `late_percent`.
+  | too_many_waiting  // It doesn't, since so many inquiries are still out.
+  | too_few_answers
+
+// `usual` is the day by which half are answered, if that's known.
+pub data Pace { drops: List<Drop>, usual: DayCount?, late_after: DayCount, basis: Basis }
+
+pub fn learn(waits: [Wait], fallback_days: Period) -> Pace {
+  // However many inquiries an agency sits on, it can't push the line out of reach: one that has
+  // outlasted both the office's rule and every answer is late.
+  claim result.late_after == fallback_days
+    or waits.has(Wait { days: result.late_after, is_answered: true })
+  claim (result.basis == :too_few_answers) == (waits.count(it => it.is_answered) < answers_needed)
+
+  drops = curve.estimate(waits)
+  if waits.count(wait => wait.is_answered) < answers_needed {
+    return Pace { drops, usual: none, late_after: fallback_days, basis: :too_few_answers }
+  }
+
+  usual = curve.day_reaching(drops, 50)
+  if curve.day_reaching(drops, late_percent) is some(day) {
+    return Pace { drops, usual, late_after: day, basis: :learned }
+  }
+
+  slowest_answer = drops.last()?.day else panic("every answer is in the curve")
+  Pace { drops, usual, late_after: max(slowest_answer, fallback_days), basis: :too_many_waiting }
+}
+
+pub fn of_agency(books: Office, agency: AgencyId, today: Day) -> Pace {
+  learn(books.waits_at(agency, today), books.policy.fallback_days)
+}
+
+// The longest wait that isn't unusually late, for each agency.
+pub type Limits { days: Map<AgencyId, DayCount>, fallback_days: Period }
+
+pub fn Limits.new(books: Office, today: Day) -> Limits {
+  days = Map.of(books.agencies, it => (it.id, of_agency(books, it.id, today).late_after))
+  Limits { days, fallback_days: books.policy.fallback_days }
+}
+
+pub fn Limits.at(self, agency: AgencyId) -> DayCount { @days.get(agency) else @fallback_days }
