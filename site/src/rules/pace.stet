@@ -2,7 +2,7 @@
 import ./curve { Drop }
 import ./days { Day, DayCount }
 import ./inquiry { Wait }
-import ./office { Office, Period }
+import ./office { Office, Period, Policy }
 import ./permission { AgencyId }
 
 // With fewer answers than this, one odd reply would set an agency's pace.
@@ -40,16 +40,25 @@ pub fn learn(waits: [Wait], fallback_days: Period) -> Pace {
   Pace { drops, usual, late_after: max(slowest_answer, fallback_days), basis: :too_many_waiting }
 }
 
-pub fn of_agency(books: Office, agency: AgencyId, today: Day) -> Pace {
+fn of_agency(books: Office, agency: AgencyId, today: Day) -> Pace {
   learn(books.waits_at(agency, today), books.policy.fallback_days)
 }
 
-// The longest wait that isn't unusually late, for each agency.
-pub type Limits { days: Map<AgencyId, DayCount>, fallback_days: Period }
-
-pub fn Limits.new(books: Office, today: Day) -> Limits {
-  days = Map.of(books.agencies, it => (it.id, of_agency(books, it.id, today).late_after))
-  Limits { days, fallback_days: books.policy.fallback_days }
+// What every case is measured against today. It has each agency's pace, worked out once.
+pub type Outlook {
+  pub readonly today: Day,
+  pub readonly policy: Policy,
+  paces: Map<AgencyId, Pace>,
 }
 
-pub fn Limits.at(self, agency: AgencyId) -> DayCount { @days.get(agency) else @fallback_days }
+pub fn Outlook.new(books: Office, today: Day) -> Outlook {
+  paces = Map.of(books.agencies, agency => (agency.id, of_agency(books, agency.id, today)))
+  Outlook { today, policy: books.policy, paces }
+}
+
+pub fn Outlook.pace(self, agency: AgencyId) -> read Pace? { @paces.get(agency) }
+
+// The longest wait that isn't unusually late.
+pub fn Outlook.late_after(self, agency: AgencyId) -> DayCount {
+  @pace(agency)?.late_after else @policy.fallback_days
+}

@@ -1,0 +1,40 @@
+// A small office for the tests of the rules. Neither agency has answered enough to have a pace of
+// its own, so an inquiry is late after 30 days.
+import ./cases { CaseId, Details, Hardship, Step }
+import ./days { Day }
+import ./office { Office }
+import ./permission { Permission }
+
+pub const today = 1000
+pub const pensions = 1
+pub const tax = 2
+
+pub fn new_office() -> Office {
+  var books = Office()
+  _ = books.add_agency("Pensions Office", "PEN")
+  _ = books.add_agency("Tax Office", "TAX")
+  books
+}
+
+// Opens a case whose permission covers both agencies, and takes these steps.
+pub fn add(
+  edit books: Office,
+  name: Str,
+  steps: [Step],
+  hardship: Day? = none,
+) -> ignorable CaseId {
+  details = Details {
+    name,
+    matter: "{name}'s matter",
+    opened: 900,
+    notes: "A private note",
+    hardship: hardship.map(day => Hardship { day, reason: "Eviction" }),
+  }
+
+  id = books.open_case(details, today)
+  books.apply(id, :permit(Permission { agencies: [pensions, tax], signed: 900 }), today)
+  for step in steps { books.apply(id, step, today) }
+  id
+}
+
+pub fn asked(agency: Int, days_ago: Int) -> Step { :ask(agency, today - days_ago, "") }
