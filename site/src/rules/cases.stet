@@ -66,6 +66,11 @@ pub fn Case.may_contact(self, agency: AgencyId, day: Day) -> Bool {
   @permission is some(given) and given.covers(agency, day)
 }
 
+pub fn Case.waiting_on(self, agency: AgencyId) -> read Inquiry? {
+  if not @is_open() { return none }
+  @inquiries.first_where(inquiry => inquiry.is_waiting_on(agency))
+}
+
 // Once a case is closed nobody watches for its answer, so its count stops there.
 pub fn Case.wait_of(self, inquiry: Inquiry, today: Day) -> Wait {
   inquiry.wait(@closing?.day else today)
@@ -147,7 +152,7 @@ fn Case.ask(edit self, inquiry: Inquiry, today: Day) {
   @inquiries.push(inquiry)
 }
 
-pub fn Case.remind(edit self, agency: AgencyId, today: Day) {
+fn Case.remind(edit self, agency: AgencyId, today: Day) {
   claim succeeds
     == old (@is_open()
       and @may_contact(agency, today)

@@ -1,0 +1,157 @@
+// Which inquiries go in each agency's follow-up.
+import ./attention
+import ./cases { Case, CaseId, Hardship }
+import ./days { Day, DayCount }
+import ./inquiry { Inquiry }
+import ./office { Office }
+import ./pace { Outlook }
+import ./permission { AgencyId }
+
+// With a hardship date near, an agency is reminded this often, whatever the office's usual rest.
+pub const urgent_rest_days = 3
+
+pub type Standing =
+  | on_time
+  | not_covered
+  | resting(until: Int)  // It was chased lately, and is due again on this day.
+  | due
+
+// Where a waiting inquiry stands with its agency's letter.
+pub fn standing(case: Case, inquiry: Inquiry, outlook: Outlook) -> Standing {
+  is_urgent = attention.hardship_in(case, outlook) is not none
+  if not is_urgent and attention.days_over(inquiry, outlook) <= 0 { return :on_time }
+  if not case.may_contact(inquiry.agency, outlook.today) { return :not_covered }
+
+  reminded = inquiry.reminders.max() else return :due
+  usual_rest = outlook.policy.rest_days
+  until = reminded + if is_urgent { min(usual_rest, urgent_rest_days) } else { usual_rest }
+  if outlook.today < until { :resting(until) } else { :due }
+}
+
+// All that a letter may say of a case. It has no notes, no contact details, and nothing about
+// inquiries to other agencies.
+pub data Item {
+  key case_id: CaseId,
+  name: Text,
+  matter: Text,
+  reference: Text,
+  sent: Day,
+  days_waited: DayCount,
+  reminders: List<Day>,
+  hardship: Hardship?,
+}
+
+// Other files can read a letter, but only `draft` can make one.
+pub type Letter { pub readonly agency: AgencyId, pub readonly items: List<Item> }
+
+pub fn draft(books: Office, agency: AgencyId, outlook: Outlook) -> Letter {
+  claim result.agency == agency
+
+  // A case is in an agency's letter only if the constituent's permission covers that agency today.
+  claim every item in result.items {
+    any case in books.cases {
+      is_allowed(case, agency, outlook.today) and is_about(item, case, agency, outlook.today)
+    }
+  }
+
+  // No case that needs chasing is missed, and none is listed twice.
+  claim every case in books.cases {
+    if is_allowed(case, agency, outlook.today) and needs_chasing(case, agency, outlook) {
+      result.items.any(item => item.case_id == case.id)
+    }
+  }
+
+  claim every later in 0..result.items.size {
+    every earlier in 0..later { result.items[earlier].case_id != result.items[later].case_id }
+  }
+
+  var items = List<Item>()
+  for at, case in books.cases {
+    invariant every item in items { books.cases[..at].any(done => done.id == item.case_id) }
+    invariant every later in 0..items.size {
+      every earlier in 0..later { items[earlier].case_id != items[later].case_id }
+    }
+    if item_for(case, agency, outlook) is some(item) { items.push(item) }
+  }
+
+  items.sort_by(item => (item.hardship is none, item.hardship?.day else item.sent))
+  Letter { agency, items }
+}
+
+fn item_for(case: Case, agency: AgencyId, outlook: Outlook) -> Item? {
+  claim if result is some(item) {
+    is_allowed(case, agency, outlook.today) and is_about(item, case, agency, outlook.today)
+  }
+
+  claim (result is not none)
+    == (is_allowed(case, agency, outlook.today) and needs_chasing(case, agency, outlook))
+
+  inquiry = try case.waiting_on(agency)
+  if standing(case, inquiry, outlook) != :due { return none }
+  Item {
+    case_id: case.id,
+    name: case.details.name,
+    matter: case.details.matter,
+    reference: inquiry.reference,
+    sent: inquiry.sent,
+    days_waited: attention.days_waited(inquiry, outlook),
+    reminders: inquiry.reminders,
+    hardship: if attention.hardship_in(case, outlook) is none {
+      none
+    } else {
+      case.details.hardship
+    },
+  }
+}
+
+// An inquiry that's late or urgent, and yet isn't in its agency's letter.
+pub data LeftOut { key case_id: CaseId, name: Text, days_waited: DayCount, standing: Standing }
+
+pub fn left_out(books: Office, agency: AgencyId, outlook: Outlook) -> List<LeftOut> {
+  books.cases.filter_map(case => {
+    inquiry = try case.waiting_on(agency)
+    why = standing(case, inquiry, outlook)
+    if why is :on_time | :due { return none }
+    days_waited = attention.days_waited(inquiry, outlook)
+    LeftOut { case_id: case.id, name: case.details.name, days_waited, standing: why }
+  })
+}
+
+pub fn record_sending(edit books: Office, letter: Letter, today: Day) {
+  for item in letter.items { books.apply(item.case_id, :remind(letter.agency), today) }
+}
+
+// The claims' own words for the rules. They read the records directly, so that a slip in a helper
+// can't change both a rule and its claim.
+
+spec fn is_allowed(case: Case, agency: AgencyId, today: Day) -> Bool {
+  given = case.permission else return false
+  given.agencies.has(agency) and given.signed <= today and today <= (given.last_day else today)
+}
+
+// The item names this constituent, and counts the days from when their inquiry was first sent.
+spec fn is_about(item: Item, case: Case, agency: AgencyId, today: Day) -> Bool {
+  item.case_id == case.id
+    and item.name == case.details.name
+    and item.matter == case.details.matter
+    and (item.hardship is none or item.hardship == case.details.hardship)
+    and any inquiry in case.inquiries {
+      inquiry.agency == agency
+        and inquiry.answer is none
+        and item.reference == inquiry.reference
+        and item.sent == inquiry.sent
+        and item.days_waited == max(0, today - inquiry.sent)
+    }
+}
+
+spec fn needs_chasing(case: Case, agency: AgencyId, outlook: Outlook) -> Bool {
+  (today, policy) = (outlook.today, outlook.policy)
+  is_urgent = case.details.hardship is some(it) and it.day <= today + policy.hardship_days
+  rest = if is_urgent { min(policy.rest_days, urgent_rest_days) } else { policy.rest_days }
+  case.closing is none and any inquiry in case.inquiries {
+    inquiry.agency == agency
+      and inquiry.answer is none
+      and (is_urgent or today - inquiry.sent > outlook.late_after(agency))
+      and inquiry.reminders.all(day => today - day >= rest)
+  }
+}
