@@ -10,3 +10,13 @@ pub fn elapsed(since: Day, until: Day) -> DayCount {
 
   if until < since { 0 } else { until - since }
 }
+
+// As in "March 4, 2026". Letters are in English, whatever language the browser is set to.
+pub fn in_full(day: Day) -> Text {
+  date = time.Date.from_day_number(day)
+  "{time.month_names[date.month - 1]} {date.day}, {date.year}"
+}
+
+pub fn count(days: Int) -> Text { days.with_noun("day", "days") }
+
+expect in_full(0) == "January 1, 1970" and in_full(20_818) == "December 31, 2026"

@@ -71,6 +71,7 @@ pub fn draft(books: Office, agency: AgencyId, outlook: Outlook) -> Letter {
     invariant every later in 0..items.size {
       every earlier in 0..later { items[earlier].case_id != items[later].case_id }
     }
+
     if item_for(case, agency, outlook) is some(item) { items.push(item) }
   }
 

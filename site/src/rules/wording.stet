@@ -1,0 +1,84 @@
+// The words of a follow-up. This file is given a Letter and never a Case, so it can't say anything
+// that `letters.draft` has left out.
+import ./days { Day }
+import ./letters { Item, Letter }
+import ./office { Agency, Sender }
+
+pub data Entry { title: Text, lines: List<Text>, urgency: Text? }
+
+// The page draws these parts, and `text` joins the same ones for the clipboard.
+pub data Wording {
+  heading: List<Text>,
+  subject: Text,
+  opening: List<Text>,
+  entries: List<Entry>,
+  request: Text,
+  signature: List<Text>,
+}
+
+pub fn of(letter: Letter, agency: Agency, sender: Sender, today: Day) -> Wording {
+  require letter.agency == agency.id
+
+  liaison = if agency.liaison.is_blank() { "Congressional Liaison" } else { agency.liaison }
+  size = letter.items.size
+  Wording {
+    heading: [days.in_full(today), liaison, agency.name],
+    subject: "Follow-up on {size.with_noun("unanswered inquiry", "unanswered inquiries")}",
+    opening: ["Dear {liaison},", introduction(size)],
+    entries: letter.items.map(item => entry(item, today)),
+    request: request(letter),
+    signature: signature(sender),
+  }
+}
+
+pub fn signature(sender: Sender) -> List<Text> {
+  lines: List<Text> = [sender.name, sender.office].filter(line => not line.is_blank())
+  ["Sincerely,"] + if lines.is_empty() { ["Constituent Services"] } else { lines }
+}
+
+fn introduction(size: Int) -> Text {
+  (inquiries, who) = if size == 1 { ("inquiry", "The") } else { ("inquiries", "Each") }
+  "Our office is still waiting for an answer to the {inquiries} below. "
+    + "{who} constituent has given us permission to discuss their case with you."
+}
+
+fn entry(item: Item, today: Day) -> Entry {
+  reference = if item.reference.is_blank() { "" } else { " (your reference {item.reference})" }
+  waited = if item.days_waited == 0 { "" } else { ", and waiting {days.count(item.days_waited)}" }
+  Entry {
+    title: "{item.name}{reference}",
+    lines: [item.matter, "Sent {days.in_full(item.sent)}{waited}.{reminded(item.reminders)}"],
+    urgency: item.hardship.map(hardship => {
+      tense = if hardship.day < today { "was" } else { "is" }
+      reason = if hardship.reason.is_blank() { "" } else { " ({hardship.reason})" }
+      "Urgent: the hardship date {tense} {days.in_full(hardship.day)}{reason}."
+    }),
+  }
+}
+
+fn reminded(reminders: [Day]) -> Text {
+  latest = days.in_full(reminders.max() else return "")
+  if reminders.size == 1 { return " We sent a reminder on {latest}." }
+  " We have sent {reminders.size} reminders, the latest on {latest}."
+}
+
+fn request(letter: Letter) -> Text {
+  ask = if letter.items.size == 1 { "this case stands" } else { "each case stands" }
+  is_urgent = letter.items.any(item => item.hardship is not none)
+  expedite = if is_urgent { " Please expedite what is marked urgent." } else { "" }
+  "Please tell us where {ask}, and when we can expect a decision.{expedite} Thank you for your help."
+}
+
+pub fn Wording.text(self) -> Text {
+  var paragraphs: List<Text> = [@heading.join("\n"), "Re: {@subject}"]
+  paragraphs.extend(@opening)
+  for at, listed in @entries {
+    var paragraph = "{at + 1}. {listed.title}"
+    for line in listed.lines { paragraph.add("\n   {line}") }
+    if listed.urgency is some(line) { paragraph.add("\n   {line}") }
+    paragraphs.push(paragraph)
+  }
+
+  paragraphs.extend([@request, @signature.join("\n")])
+  paragraphs.join("\n\n")
+}

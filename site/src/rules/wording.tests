@@ -1,0 +1,73 @@
+import ./cases { Step }
+import ./helpers { add, asked, new_office, pensions, tax, today }
+import ./office { Office }
+import ./pace { Outlook }
+import ./permission { Permission }
+
+fn tax_letter(books: Office) -> Text {
+  letter = letters.draft(books, tax, Outlook(books, today))
+  of(letter, books.agencies[1], books.sender, today).text()
+}
+
+test "a letter in full" {
+  var books = new_office()
+  books.sender = Sender { name: "Jo March", office: "Office of Senator Vale" }
+  ada = add(edit books, "Ada", [:ask(tax, today - 45, "T-1"), :ask(pensions, today - 50, "P-9")])
+  books.apply(ada, :remind(tax), today - 20)
+  add(edit books, "Bo", [asked(tax, 1)], hardship: today + 3)
+  expect tax_letter(books) == """
+    September 27, 1972
+    Congressional Liaison
+    Tax Office
+
+    Re: Follow-up on 2 unanswered inquiries
+
+    Dear Congressional Liaison,
+
+    Our office is still waiting for an answer to the inquiries below. Each constituent has given us permission to discuss their case with you.
+
+    1. Bo
+       Bo's matter
+       Sent September 26, 1972, and waiting 1 day.
+       Urgent: the hardship date is September 30, 1972 (Eviction).
+
+    2. Ada (your reference T-1)
+       Ada's matter
+       Sent August 13, 1972, and waiting 45 days. We sent a reminder on September 7, 1972.
+
+    Please tell us where each case stands, and when we can expect a decision. Please expedite what is marked urgent. Thank you for your help.
+
+    Sincerely,
+    Jo March
+    Office of Senator Vale
+    """
+}
+
+type Change = permit_tax | permit_pensions | permit_expired | withdraw | answer | close | reopen
+
+test "whatever is done to a case, its name is in the text just when it's allowed and unanswered" (
+  changes: List<Change>,
+) {
+  var books = new_office(), is_allowed = true, is_answered = false, is_open = true
+  id = add(edit books, "Zelda", [asked(tax, 50)])
+  for change in changes {
+    step: Step = match change {
+      :permit_tax => :permit(Permission { agencies: [tax], signed: today })
+      :permit_pensions => :permit(Permission { agencies: [pensions], signed: today })
+      :permit_expired => :permit(Permission { agencies: [tax], signed: 0, last_day: today - 1 })
+      :withdraw => :withdraw_permission
+      :answer => :answer(tax, today, "")
+      :close => :close(today, "")
+      :reopen => :reopen
+    }
+
+    books.apply(id, step, today) catch _ { continue }
+    match change {
+      :answer => is_answered = true
+      :close | :reopen => is_open = change == :reopen
+      else => is_allowed = change == :permit_tax
+    }
+
+    expect tax_letter(books).contains("Zelda") == (is_allowed and is_open and not is_answered)
+  }
+}
