@@ -30,6 +30,8 @@ pub type Office {
   pub sender: Sender = Sender {},
   next_agency_id: AgencyId = 1,
   next_case_id: CaseId = 1,
+  // The cases up to this id are made up, to show how the page works.
+  last_sample_id: CaseId = 0,
 }
   // No id is given out twice, so a permission or a reminder can't land on the wrong record.
   claim every agency in @agencies { agency.id < @next_agency_id }
@@ -73,6 +75,18 @@ pub fn Office.apply(edit self, id: CaseId, step: Step, today: Day) {
 
   at = @cases.find_where(case => case.id == id) else fail NoSuchCase {}
   @cases[at].apply(step, today)
+}
+
+pub fn Office.mark_all_as_samples(edit self) { @last_sample_id = @next_case_id - 1 }
+
+pub fn Office.has_samples(self) -> Bool { @cases.any(case => case.id <= @last_sample_id) }
+
+// Any case that the caseworker has added beside the samples stays.
+pub fn Office.clear_samples(edit self) {
+  claim @cases == (old @cases).filter(case => case.id > @last_sample_id)
+
+  last = @last_sample_id
+  @cases.retain(case => case.id > last)
 }
 
 // A wait for each inquiry that was ever sent to this agency, answered or not, open or closed.
