@@ -1,5 +1,6 @@
 // A constituent's case, and the steps that move it along. Its stage is never stored: it follows
 // from what has happened, so a card can't sit in a column that its record doesn't support.
+import json { Json }
 import ./days { Day }
 import ./inquiry { Answer, Inquiry, Wait }
 import ./permission { AgencyId, Permission }
@@ -46,6 +47,8 @@ pub type Case {
         or not @inquiries[later].is_waiting_on(@inquiries[earlier].agency)
     }
   }
+
+pub Case is Json
 
 pub fn Case.new(id: CaseId, details: Details) -> Case { Case { id, details } }
 

@@ -1,4 +1,5 @@
 // All that the page keeps: the cases, the agencies, and the office's own rules of thumb.
+import json { Json }
 import ./cases { Case, CaseId, Details, Step }
 import ./days { Day }
 import ./inquiry { Wait }
@@ -42,6 +43,8 @@ pub type Office {
   claim every later in 0..@cases.size {
     every earlier in 0..later { @cases[earlier].id != @cases[later].id }
   }
+
+pub Office is Json
 
 // The case has been deleted, as it can be in another tab.
 pub data NoSuchCase {}

@@ -1,0 +1,48 @@
+.board {
+  display: flex;
+  flex-direction: column;
+  gap: 0.9rem;
+  height: calc(100dvh - var(--look-bars));
+  min-height: 36rem;
+  padding: 1.1rem 1.25rem 1rem;
+}
+
+.stages {
+  display: grid;
+  flex: 1;
+  grid-template-columns: repeat(2, minmax(14rem, 1fr)) minmax(17rem, 1.4fr) repeat(2, minmax(14rem, 1fr));
+  gap: 0.65rem;
+  min-height: 0;
+  overflow-x: auto;
+}
+
+.stage {
+  display: flex;
+  flex-direction: column;
+  min-height: 0;
+  border-radius: 0.75rem;
+  background: var(--tray);
+}
+
+.stage h2 {
+  display: flex;
+  gap: 0.5rem;
+  align-items: baseline;
+  margin: 0;
+  padding: 0.7rem 0.85rem 0.45rem;
+  font-size: 1.05rem;
+}
+
+.total { color: var(--muted-foreground); font: 500 0.85rem var(--font-sans) }
+
+.cards {
+  display: flex;
+  flex: 1;
+  flex-direction: column;
+  gap: 0.5rem;
+  margin: 0;
+  padding: 0.15rem 0.5rem 0.5rem;
+  overflow-y: auto;
+  list-style: none;
+  scrollbar-width: thin;
+}

@@ -1,0 +1,34 @@
+import test_tabs { css, wait }
+import ./fixture { column, open_office }
+
+with test_tabs
+
+test "each card is in its stage's column, with the raised ones on top" {
+  tab = open_office("/")
+  expect tab.texts(css(".total")) == ["1", "1", "4", "0", "8"]
+  expect column(tab, "intake") == ["Ivy Intake"]
+  expect column(tab, "permitted") == ["Pat Permitted"]
+  expect column(tab, "sent") == ["Una Urgent", "Wes Withdrawn", "Lee Late", "Fay Fresh"]
+  expect column(tab, "closed")[..2] == ["Past 24", "Past 22"]
+  expect tab.texts(css(".is-late h3")) == ["Wes Withdrawn", "Lee Late"]
+  expect tab.texts(css(".is-urgent .flag")) == ["Eviction in 4 days"]
+  expect tab.texts(css(".latest"))[..3] == ["Opened 3 days ago", "May ask VA", "Closed Feb 23"]
+}
+
+test "a card shows its wait against its own agency's line" {
+  tab = open_office("/")
+  expect tab.texts(css(".waited"))
+    == ["VA · 6 days", "SSA · 40 days", "SSA · 30 days", "SSA · 5 days"]
+  expect tab.texts(css(".verdict"))
+    == ["late in 25 days", "16 days late", "6 days late", "late in 20 days"]
+  expect tab.texts(css(".remark")) == ["No permission to contact SSA"]
+  expect tab.attribute(css("[data-stage=sent] li:nth-child(3) .filled"), "style") == "width: 75%;"
+}
+
+test "the waits go up at the caseworker's midnight, in a tab that's left open" {
+  tab = open_office("/")
+  wait(19h)
+  expect tab.texts(css(".waited"))[0] == "VA · 6 days"
+  wait(2h)
+  expect tab.texts(css(".waited"))[0] == "VA · 7 days"
+}

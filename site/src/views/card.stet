@@ -1,0 +1,47 @@
+// A case's card on the board.
+import icons { Icon }
+import ../calendar
+import ../desk
+import ../rules/attention
+import ../rules/cases { Case }
+import ./wait_meter { WaitMeter }
+
+pub view Card(case: Case) {
+  live hardship_in = attention.hardship_in(case, desk.outlook)
+
+  <article
+    class="case"
+    class.is-late={attention.is_late(case, desk.outlook)}
+    class.is-urgent={@hardship_in is not none}
+  >
+    <h3>{case.details.name}</h3>
+    <p class="matter">{case.details.matter}</p>
+    if @hardship_in is some(days_left) {
+      <p class="flag"><Icon name={icons.alarm_clock}/>{hardship_words(case, days_left)}</p>
+    }
+    if case.stage() == :sent {
+      for inquiry in case.inquiries if inquiry.answer is none key inquiry.agency {
+        <WaitMeter case={case} inquiry={inquiry}/>
+      }
+    } else {
+      <p class="latest">{latest_event(case)}</p>
+    }
+  </article>
+}
+
+fn hardship_words(case: Case, days_left: Int) -> Text {
+  reason = case.details.hardship?.reason else ""
+  "{if reason.is_blank() { "Hardship date" } else { reason }} {calendar.relative(days_left)}"
+}
+
+fn latest_event(case: Case) -> Text {
+  if case.closing is some(closing) { return "Closed {calendar.short(closing.day)}" }
+  if case.inquiries.max_by(it => it.last_activity()) is some(inquiry) {
+    return "{desk.short_name(inquiry.agency)} answered {calendar.short(inquiry.last_activity())}"
+  }
+
+  given =
+    case.permission else return "Opened {calendar.relative(case.details.opened - calendar.today)}"
+  if given.has_run_out(calendar.today) { return "Permission has run out" }
+  "May ask {given.agencies.map(desk.short_name).join(", ")}"
+}

@@ -1,0 +1,67 @@
+// A small office for the page tests, whose figures can be worked out by hand. A test's clock starts
+// on March 1, 2027.
+//
+// SSA has answered in 10, 12, 14, 16, 18, 20, 22 and 24 days, and three inquiries have been out for
+// 40, 30 and 5. Of the ten that are old enough to count, half were answered by day 18, and four in
+// five by day 24. VA has answered nothing, so it's held to the office's 30 days.
+import json
+import test_tabs { BrowserTab, css, open_blank_tab }
+import ../rules/cases { Details, Hardship, Step }
+import ../rules/days { Day }
+import ../rules/office { Office }
+import ../rules/permission { Permission }
+
+pub const today = 20_878
+const ssa = 1
+const va = 2
+
+pub fn small_office() -> Office {
+  var books = Office()
+  _ = books.add_agency("Social Security Administration", "SSA")
+  _ = books.add_agency("Department of Veterans Affairs", "VA")
+  for took in 10..=24 by 2 {
+    steps: List<Step> = [permit(ssa), ask(ssa, 60), :answer(ssa, today - 60 + took, "")]
+    add(edit books, "Past {took}", 70, steps + [:close(today - 30 + took, ""), :tell])
+  }
+
+  add(edit books, "Ivy Intake", 3, [])
+  add(edit books, "Pat Permitted", 35, [permit(va)])
+  add(edit books, "Fay Fresh", 8, [permit(ssa), ask(ssa, 5)])
+  add(edit books, "Lee Late", 50, [permit(ssa), ask(ssa, 30), :tell])
+  add(edit books, "Wes Withdrawn", 50, [permit(ssa), ask(ssa, 40), :withdraw_permission, :tell])
+  add(edit books, "Una Urgent", 9, [permit(va), ask(va, 6)], hardship: today + 4)
+  books
+}
+
+fn permit(agency: Int) -> Step {
+  :permit(Permission { agencies: [agency], signed: today - 70 })
+}
+
+fn ask(agency: Int, days_ago: Int) -> Step { :ask(agency, today - days_ago, "R-{days_ago}") }
+
+fn add(edit books: Office, name: Str, age: Int, steps: [Step], hardship: Day? = none) {
+  details = Details {
+    name,
+    matter: "Missing payment",
+    opened: today - age,
+    notes: "A private note",
+    hardship: hardship.map(day => Hardship { day, reason: "Eviction" }),
+  }
+
+  id = books.open_case(details, today)
+  for step in steps { books.apply(id, step, today) }
+}
+
+pub fn open_office(address: Str, books: Office = small_office()) -> BrowserTab {
+  tab = open_blank_tab()
+  tab.set_time_zone("America/New_York")
+  tab.visit("/nowhere")
+  tab.store(:unsent, "casework", json.encode(books))
+  tab.visit(address)
+  tab
+}
+
+// The names in one of the board's columns, from the top.
+pub fn column(tab: BrowserTab, stage: Str) -> List<Text> {
+  tab.texts(css("[data-stage={stage}] h3"))
+}
