@@ -69,6 +69,11 @@ pub fn Case.may_contact(self, agency: AgencyId, day: Day) -> Bool {
   @permission is some(given) and given.covers(agency, day)
 }
 
+pub fn Case.involves(self, agency: AgencyId) -> Bool {
+  (@permission is some(given) and given.agencies.has(agency))
+    or @inquiries.any(inquiry => inquiry.agency == agency)
+}
+
 pub fn Case.waiting_on(self, agency: AgencyId) -> read Inquiry? {
   if not @is_open() { return none }
   @inquiries.first_where(inquiry => inquiry.is_waiting_on(agency))

@@ -46,3 +46,8 @@
   list-style: none;
   scrollbar-width: thin;
 }
+
+header { display: flex; flex-wrap: wrap; gap: 0.6rem 1rem; align-items: center; justify-content: space-between }
+
+.matches { margin: 0; padding-inline: 0.85rem }
+.hint { margin: 0; padding: 0.25rem 0.85rem; color: var(--muted-foreground); font-size: 0.85rem }

@@ -1,4 +1,5 @@
-import test_tabs { css, wait }
+import test_tabs { css, open_tab, wait }
+import ../rules/office { Office }
 import ./fixture { column, open_office }
 
 with test_tabs
@@ -31,4 +32,42 @@ test "the waits go up at the caseworker's midnight, in a tab that's left open" {
   expect tab.texts(css(".waited"))[0] == "VA · 6 days"
   wait(2h)
   expect tab.texts(css(".waited"))[0] == "VA · 7 days"
+}
+
+test "each figure counts its cases, and narrows the board to them" {
+  tab = open_office("/")
+  expect tab.texts(css("button.tally b")) == ["6", "2", "1"]
+  tab.click(css("[data-focus=late]"))
+  expect tab.texts(css(".case h3")) == ["Wes Withdrawn", "Lee Late"]
+  tab.click(css("[data-focus=hardship]"))
+  expect tab.texts(css(".case h3")) == ["Una Urgent"]
+  tab.click(css("[data-focus=hardship]"))
+  expect tab.count(css(".case")) == 14
+}
+
+test "the board can be searched, and narrowed to one agency" {
+  tab = open_office("/")
+  tab.type("Search", "LATE léé")
+  expect tab.texts(css(".case h3")) == ["Lee Late"]
+  tab.type("Search", "r-40")
+  expect tab.texts(css(".case h3")) == ["Wes Withdrawn"]
+  tab.type("Show one agency", "VA")
+  expect tab.has_text(css(".matches"), "0 cases match")
+  tab.type("Search", "")
+  expect tab.texts(css(".case h3")) == ["Pat Permitted", "Una Urgent"]
+  tab.click("Show all cases")
+  expect tab.count(css(".case")) == 14
+}
+
+test "a first visit shows the sample, with its closed cases a batch at a time" {
+  tab = open_tab("/")
+  expect column(tab, "closed").size == 25
+  tab.click("Show older")
+  expect column(tab, "closed").size == 50
+}
+
+test "an empty board says what each column is for" {
+  tab = open_office("/", books: Office())
+  expect tab.count(css(".hint")) == 5
+  expect tab.texts(css("button.tally b")) == ["0", "0", "0"]
 }

@@ -1,0 +1,36 @@
+// The figures and the filters above the board.
+import ../desk
+import ../rules/filter { Filter, Focus }
+
+// Each figure is also a button, which narrows the board to the cases that it counts.
+pub view Tallies(edit focus: Focus?) {
+  <div class="tallies">
+    for each_focus in Focus.all key each_focus {
+      count = desk.books.cases.count(case => each_focus.counts(case, desk.outlook))
+      <button
+        class="plain tally"
+        data-focus={each_focus.name}
+        aria-pressed={@focus == each_focus}
+        on.click={@focus = if @focus == each_focus { none } else { each_focus }}
+      >
+        <b>"{count}"</b> <span>{each_focus.label}</span>
+      </button>
+    }
+  </div>
+}
+
+pub view FilterBar(edit chosen: Filter) {
+  <div class="filters">
+    <input
+      id="search"
+      type="search"
+      aria-label="Search"
+      placeholder="Name, matter or reference"
+      value={edit @chosen.search}
+    />
+    <select aria-label="Show one agency" value={edit @chosen.agency}>
+      <option value="">"All agencies"</option>
+      for agency in desk.books.agencies { <option value="{agency.id}">{agency.short_name}</option> }
+    </select>
+  </div>
+}
