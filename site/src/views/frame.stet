@@ -1,6 +1,12 @@
 // What's around every screen.
 import icons { Icon }
 import router
+import widgets/dialog
+import widgets/toasts
+import widgets/tooltips
+import ../desk
+import ../prompts
+import ./details_form { DetailsForm }
 
 pub view Frame(children: view()) {
   live section = router.segments().first() else ""
@@ -15,7 +21,25 @@ pub view Frame(children: view()) {
           <Icon name={icons.square_kanban}/>"Board"
         </a>
       </nav>
+      <div class="row">
+        <button
+          class="ghost icon"
+          aria-label="Undo the last change"
+          data-tip="Undo the last change"
+          disabled={not desk.can_undo}
+          on.click={desk.undo()}
+        >
+          <Icon name={icons.undo_2}/>
+        </button>
+        <button class="primary" on.click={prompts.show(:new_case)}>
+          <Icon name={icons.plus}/>"New case"
+        </button>
+      </div>
     </header>
     children()
+    if prompts.shown is some(:new_case) { <DetailsForm case={none}/> }
+    <dialog.ConfirmDialog/>
+    <toasts.ToastList/>
+    <tooltips.Tooltips/>
   </div>
 }

@@ -1,0 +1,57 @@
+// Which form is open, and what happens when it's sent.
+import ./calendar
+import ./desk
+import ./rules/cases { Case, Details, Refusal, Step }
+import ./rules/office { NoSuchCase }
+
+pub type Prompt = new_case
+
+pub var shown: Prompt? = none
+
+// Why the form that's open was refused.
+pub var problem: Text? = none
+
+pub fn show(prompt: Prompt) { (@shown, @problem) = (prompt, none) }
+
+pub fn dismiss() { (@shown, @problem) = (none, none) }
+
+pub fn refuse(why: Str) { @problem = why }
+
+pub fn open_case(details: Details) {
+  desk.change(
+    "Opened a case for {details.name}.",
+    (books, today) => _ = books.open_case(details, today),
+  ) catch refusal {
+    return refuse(explain(refusal))
+  }
+
+  dismiss()
+}
+
+pub fn submit(case: Case, step: Step, news: Str) {
+  if attempt(case, step, news) is some(why) { refuse(why) } else { dismiss() }
+}
+
+// Returns the reason if the step is refused.
+fn attempt(case: Case, step: Step, news: Str) -> Text? {
+  desk.change(news, (books, today) => books.apply(case.id, step, today)) catch e {
+    return match e {
+      Refusal(refusal) => explain(refusal)
+      NoSuchCase(_) => "This case has been deleted."
+    }
+  }
+
+  none
+}
+
+fn explain(refusal: Refusal) -> Text {
+  match refusal {
+    :in_the_future => "That date is in the future."
+    :not_before(day) => "That date can't be before {calendar.short(day)}."
+    :names_no_agency => "Choose at least one agency."
+    :not_covered(agency) => "The permission doesn't cover {desk.short_name(agency)} on that date."
+    :already_waiting(agency) => "This case is already waiting on {desk.short_name(agency)}."
+    :not_waiting(agency) => "This case is no longer waiting on {desk.short_name(agency)}."
+    :is_closed => "This case is closed."
+  }
+}

@@ -1,0 +1,36 @@
+// The parts that the forms share.
+import time
+import widgets/dialog
+import ../calendar
+import ../prompts
+
+// A click outside doesn't close it, so a slip of the mouse can't lose what has been typed.
+pub view FormDialog(title: Str, subtitle: Str = "", accept: Str, on.accept, children: view()) {
+  <dialog.AlertDialog aria-label={title} on.close={prompts.dismiss()}>
+    <form on.submit={on.accept()}>
+      <hgroup>
+        <h2>{title}</h2>
+        if not subtitle.is_empty() { <p>{subtitle}</p> }
+      </hgroup>
+      children()
+      if prompts.problem is some(problem) { <p class="alert danger" role="alert">{problem}</p> }
+      <footer>
+        <button type="button" on.click={prompts.dismiss()}>"Cancel"</button>
+        <button class="primary">{accept}</button>
+      </footer>
+    </form>
+  </dialog.AlertDialog>
+}
+
+// The earliest date catches a year that's typed as "27", which would be a wait of two thousand
+// years.
+pub view DateField(label: Str, edit date: time.Date?, ...input) {
+  <label>{label} <input type="date" min="1990-01-01" value={edit @date} .../></label>
+}
+
+// The date of something that has already happened.
+pub view PastDateField(label: Str, edit date: time.Date?) {
+  <DateField label={label} date={edit @date} max="{calendar.date(calendar.today)}" required/>
+}
+
+pub view SideBySide(children: view()) { <div class="side-by-side">children()</div> }
