@@ -25,6 +25,8 @@ pub live can_undo = @history.can_undo()
 
 pub fn short_name(agency: AgencyId) -> Text { @books.agency(agency)?.short_name else "?" }
 
+pub fn full_name(agency: AgencyId) -> Text { @books.agency(agency)?.name else "An unknown agency" }
+
 // Every change to the records goes through here. One that fails saves nothing.
 pub fn change<E>(news: Str, make_change: pure fn(edit Office, Day) fails E) fails E {
   today = calendar.refresh()

@@ -1,10 +1,27 @@
 // Which form is open, and what happens when it's sent.
 import ./calendar
 import ./desk
-import ./rules/cases { Case, Details, Refusal, Step }
+import ./rules/cases { Case, CaseId, Details, Refusal, Stage, Step }
 import ./rules/office { NoSuchCase }
 
-pub type Prompt = new_case
+pub table Form | label: Str {
+  details      | "Edit details"
+  permission   | "Record permission"
+  inquiry      | "Record inquiry"
+  answer       | "Record answer"
+  closing      | "Close case"
+}
+
+pub type Prompt = new_case | about(CaseId, Form)
+
+// The form that takes a case on from this stage.
+pub table next_form(stage: Stage) -> Form? {
+  :intake    => :permission
+  :permitted => :inquiry
+  :sent      => :answer
+  :answered  => :closing
+  :closed    => none
+}
 
 pub var shown: Prompt? = none
 
@@ -28,13 +45,16 @@ pub fn open_case(details: Details) {
   dismiss()
 }
 
-pub fn submit(case: Case, step: Step, news: Str) {
-  if attempt(case, step, news) is some(why) { refuse(why) } else { dismiss() }
+pub fn submit(case: Case, steps: [Step], news: Str) {
+  if attempt(case, steps, news) is some(why) { refuse(why) } else { dismiss() }
 }
 
 // Returns the reason if the step is refused.
-fn attempt(case: Case, step: Step, news: Str) -> Text? {
-  desk.change(news, (books, today) => books.apply(case.id, step, today)) catch e {
+fn attempt(case: Case, steps: [Step], news: Str) -> Text? {
+  desk.change(
+    news,
+    (books, today) => for step in steps { books.apply(case.id, step, today) },
+  ) catch e {
     return match e {
       Refusal(refusal) => explain(refusal)
       NoSuchCase(_) => "This case has been deleted."

@@ -23,3 +23,7 @@ h3 { font: 600 0.93rem/1.3 var(--font-sans) }
 
 .flag { display: flex; gap: 0.35rem; color: var(--destructive); font-weight: 600 }
 .flag :global(svg) { flex: none; margin-top: 0.1em }
+
+h3 { padding-inline-end: 1.5rem }
+
+.advance { position: absolute; top: 0.25rem; inset-inline-end: 0.25rem; color: var(--muted-foreground) }

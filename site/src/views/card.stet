@@ -2,6 +2,7 @@
 import icons { Icon }
 import ../calendar
 import ../desk
+import ../prompts
 import ../rules/attention
 import ../rules/cases { Case }
 import ./wait_meter { WaitMeter }
@@ -15,6 +16,16 @@ pub view Card(case: Case) {
     class.is-urgent={@hardship_in is not none}
   >
     <h3>{case.details.name}</h3>
+    if prompts.next_form(case.stage()) is some(form) {
+      <button
+        class="ghost icon small advance"
+        aria-label="{form.label} for {case.details.name}"
+        data-tip={form.label}
+        on.click={prompts.show(:about(case.id, form))}
+      >
+        <Icon name={icons.arrow_right}/>
+      </button>
+    }
     <p class="matter">{case.details.matter}</p>
     if @hardship_in is some(days_left) {
       <p class="flag"><Icon name={icons.alarm_clock}/>{hardship_words(case, days_left)}</p>

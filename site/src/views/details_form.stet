@@ -30,7 +30,7 @@ pub view DetailsForm(case: Case?) {
     }
 
     match case {
-      some(existing) => prompts.submit(existing, :revise(details), "Saved {name}'s details.")
+      some(existing) => prompts.submit(existing, [:revise(details)], "Saved {name}'s details.")
       none => prompts.open_case(details)
     }
   }

@@ -6,7 +6,7 @@ import widgets/toasts
 import widgets/tooltips
 import ../desk
 import ../prompts
-import ./details_form { DetailsForm }
+import ./forms { OpenForm }
 
 pub view Frame(children: view()) {
   live section = router.segments().first() else ""
@@ -37,7 +37,7 @@ pub view Frame(children: view()) {
       </div>
     </header>
     children()
-    if prompts.shown is some(:new_case) { <DetailsForm case={none}/> }
+    <OpenForm/>
     <dialog.ConfirmDialog/>
     <toasts.ToastList/>
     <tooltips.Tooltips/>

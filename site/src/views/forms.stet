@@ -1,0 +1,24 @@
+// Draws whichever form is open.
+import ../desk
+import ../prompts
+import ./details_form { DetailsForm }
+import ./permission_form { PermissionForm }
+import ./step_forms { AnswerForm, ClosingForm, InquiryForm }
+
+pub view OpenForm() {
+  prompt = prompts.shown else return
+
+  match prompt {
+    :new_case => <DetailsForm case={none}/>
+    :about(id, form) => {
+      case = desk.books.case(id) else return
+      match form {
+        :details => <DetailsForm case={case}/>
+        :permission => <PermissionForm case={case}/>
+        :inquiry => <InquiryForm case={case}/>
+        :answer => <AnswerForm case={case}/>
+        :closing => <ClosingForm case={case}/>
+      }
+    }
+  }
+}

@@ -1,0 +1,70 @@
+import test_tabs { BrowserTab, css, open_tab, role }
+import ./fixture { column, open_office }
+
+with test_tabs
+
+fn cover(tab: BrowserTab, typed: Str) {
+  tab.type("Agencies it covers", typed)
+  tab.click(role(:option))
+}
+
+fn problems(tab: BrowserTab) -> List<Text> { tab.texts(css("form [role=alert]")) }
+
+test "a card is moved through every stage by its arrow" {
+  tab = open_office("/")
+  tab.click("Record permission for Ivy Intake")
+  cover(tab, "social")
+  tab.type("Signed on", "2027-01-05")
+  tab.click("Save permission")
+  expect column(tab, "permitted").has("Ivy Intake")
+
+  tab.click("Record inquiry for Ivy Intake")
+  tab.type("Sent on", "2027-02-19")
+  tab.click("Save inquiry")
+  expect column(tab, "sent")[3] == "Ivy Intake" and tab.texts(css(".waited"))[3] == "SSA · 10 days"
+
+  tab.click("Record answer for Ivy Intake")
+  tab.type("Answered on", "2027-02-27")
+  tab.click("Save answer")
+  expect tab.texts(css("[data-stage=answered] .latest")) == ["SSA answered Feb 27"]
+
+  tab.click("Close case for Ivy Intake")
+  tab.click("Close it")
+  expect column(tab, "closed")[0] == "Ivy Intake"
+}
+
+test "a permission has to name an agency, and can't end before it begins" {
+  tab = open_office("/")
+  tab.click("Record permission for Ivy Intake")
+  tab.click("Save permission")
+  expect problems(tab) == ["Choose at least one agency."]
+  cover(tab, "va")
+  tab.type("Last day, if it has one", "2027-02-28")
+  tab.click("Save permission")
+  expect problems(tab) == ["It can't end before it was signed."]
+}
+
+test "an inquiry can go only to a covered agency, and not before the permission was signed" {
+  tab = open_office("/")
+  tab.click("Record inquiry for Pat Permitted")
+  expect tab.texts(css("form option")) == ["Department of Veterans Affairs"]
+  tab.type("Sent on", "2026-12-20")
+  tab.click("Save inquiry")
+  expect problems(tab) == ["The permission doesn't cover VA on that date."]
+}
+
+test "an answer can't come before its inquiry" {
+  tab = open_office("/")
+  tab.click("Record answer for Fay Fresh")
+  tab.type("Answered on", "2027-02-23")
+  tab.click("Save answer")
+  expect problems(tab) == ["That date can't be before Feb 24."]
+}
+
+test "an answer that another tab has just recorded isn't recorded again" {
+  (first, second) = (open_office("/"), open_tab("/"))
+  for tab in [first, second] { tab.click("Record answer for Fay Fresh") }
+  first.click("Save answer")
+  second.click("Save answer")
+  expect problems(second) == ["This case is no longer waiting on SSA."]
+}
