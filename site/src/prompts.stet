@@ -1,4 +1,5 @@
-// Which form is open, and what happens when it's sent.
+// Which case and which form are open, and what happens when a form is sent.
+import widgets/toasts
 import ./calendar
 import ./desk
 import ./rules/cases { Case, CaseId, Details, Refusal, Stage, Step }
@@ -28,6 +29,20 @@ pub var shown: Prompt? = none
 // Why the form that's open was refused.
 pub var problem: Text? = none
 
+// The case whose sheet is open. A form can be open on top of it.
+pub var opened: CaseId? = none
+pub live opened_case = @opened.map(id => desk.books.case(id)) else none
+
+task close_sheet_of_deleted_case {
+  run while @opened is not none and @opened_case is none
+
+  @opened = none
+}
+
+pub fn open_sheet(id: CaseId) { @opened = id }
+
+pub fn close_sheet() { @opened = none }
+
 pub fn show(prompt: Prompt) { (@shown, @problem) = (prompt, none) }
 
 pub fn dismiss() { (@shown, @problem) = (none, none) }
@@ -47,6 +62,11 @@ pub fn open_case(details: Details) {
 
 pub fn submit(case: Case, steps: [Step], news: Str) {
   if attempt(case, steps, news) is some(why) { refuse(why) } else { dismiss() }
+}
+
+// For a step that has no form.
+pub fn take_step(case: Case, step: Step, news: Str) {
+  if attempt(case, [step], news) is some(why) { toasts.show(why, kind: :error) }
 }
 
 // Returns the reason if the step is refused.

@@ -27,3 +27,9 @@ h3 { font: 600 0.93rem/1.3 var(--font-sans) }
 h3 { padding-inline-end: 1.5rem }
 
 .advance { position: absolute; top: 0.25rem; inset-inline-end: 0.25rem; color: var(--muted-foreground) }
+
+/* The name's button covers the whole card, under the arrow. */
+.name { position: static; padding: 0; background: none; font: inherit; text-align: start }
+.name::after { content: ""; position: absolute; inset: 0; z-index: 1; border-radius: 0.5rem }
+.name:hover::after { box-shadow: 0 0 0 1px var(--input) }
+.advance { z-index: 2 }

@@ -15,7 +15,9 @@ pub view Card(case: Case) {
     class.is-late={attention.is_late(case, desk.outlook)}
     class.is-urgent={@hardship_in is not none}
   >
-    <h3>{case.details.name}</h3>
+    <h3>
+      <button class="plain name" on.click={prompts.open_sheet(case.id)}>{case.details.name}</button>
+    </h3>
     if prompts.next_form(case.stage()) is some(form) {
       <button
         class="ghost icon small advance"

@@ -6,6 +6,7 @@ import widgets/toasts
 import widgets/tooltips
 import ../desk
 import ../prompts
+import ./case_sheet { CaseSheet }
 import ./forms { OpenForm }
 
 pub view Frame(children: view()) {
@@ -37,6 +38,7 @@ pub view Frame(children: view()) {
       </div>
     </header>
     children()
+    if prompts.opened_case is some(case) { <CaseSheet case={case}/> }
     <OpenForm/>
     <dialog.ConfirmDialog/>
     <toasts.ToastList/>

@@ -1,0 +1,64 @@
+import test_tabs { css, role }
+import ./fixture { column, open_office }
+
+with test_tabs
+
+test "the sheet tells a case's story, latest first" {
+  tab = open_office("/")
+  tab.click("Past 12")
+  expect tab.texts(css(".result")) == ["Answered in 12 days."]
+  expect tab.texts(css(".permission")) == ["Covers SSA, with no end date."]
+  expect tab.texts(css(".history li")) == [
+    "Mar 1 Constituent updated",
+    "Feb 11 Case closed",
+    "Jan 12 SSA answered",
+    "Dec 31, 2026 Inquiry sent to SSA",
+    "Dec 21, 2026 Permission signed",
+    "Dec 21, 2026 Case opened",
+  ]
+}
+
+test "a reminder is recorded once, and the days waited stay as they were" {
+  tab = open_office("/")
+  tab.click("Lee Late")
+  tab.click("I reminded SSA today")
+  expect tab.is_disabled("I reminded SSA today")
+  expect tab.texts(css("dialog .wait p")) == ["SSA · 30 days 6 days late", "Reminded today"]
+}
+
+test "withdrawing permission stops reminders, and a new permission allows them again" {
+  tab = open_office("/")
+  tab.click("Lee Late")
+  tab.click("Withdraw")
+  expect tab.is_disabled("I reminded SSA today")
+  tab.click("Record permission")
+  tab.type("Agencies it covers", "SSA")
+  tab.click(role(:option))
+  tab.type("Last day, if it has one", "2027-04-01")
+  tab.click("Save permission")
+  expect tab.texts(css(".permission")) == ["Covers SSA through Apr 1."]
+  expect tab.is_enabled("I reminded SSA today")
+}
+
+test "a case that's closed unanswered says so, and can be reopened" {
+  tab = open_office("/")
+  tab.click("Lee Late")
+  tab.click("Close case")
+  tab.type("Closed on", "2027-02-24")
+  tab.click("Close it")
+  expect tab.texts(css(".result")) == ["Still unanswered after 25 days, when the case was closed."]
+  tab.click("Reopen case")
+  expect tab.texts(css("dialog .waited")) == ["SSA · 30 days"]
+}
+
+test "clearing a hardship date lowers the card, and keeps the other details" {
+  tab = open_office("/")
+  tab.click("Una Urgent")
+  tab.click("Edit details")
+  tab.type("Hardship date, if any", "")
+  tab.type("What happens then", "")
+  tab.click("Save")
+  expect tab.texts(css(".notes")) == ["A private note"]
+  tab.press("escape")
+  expect column(tab, "sent") == ["Wes Withdrawn", "Lee Late", "Fay Fresh", "Una Urgent"]
+}
