@@ -2,8 +2,10 @@
 import widgets/toasts
 import ./calendar
 import ./desk
-import ./rules/cases { Case, CaseId, Details, Refusal, Stage, Step }
-import ./rules/office { NoSuchCase }
+import ./rules/cases { Case, CaseId, Correction, Details, Refusal, Stage, Step }
+import ./rules/days { Day }
+import ./rules/inquiry { Inquiry }
+import ./rules/office { Office }
 
 pub table Form | label: Str {
   details      | "Edit details"
@@ -13,7 +15,7 @@ pub table Form | label: Str {
   closing      | "Close case"
 }
 
-pub type Prompt = new_case | about(CaseId, Form)
+pub type Prompt = new_case | about(CaseId, Form) | reference(CaseId, Inquiry)
 
 // The form that takes a case on from this stage.
 pub table next_form(stage: Stage) -> Form? {
@@ -50,38 +52,32 @@ pub fn dismiss() { (@shown, @problem) = (none, none) }
 pub fn refuse(why: Str) { @problem = why }
 
 pub fn open_case(details: Details) {
-  desk.change(
-    "Opened a case for {details.name}.",
-    (books, today) => _ = books.open_case(details, today),
-  ) catch refusal {
-    return refuse(explain(refusal))
-  }
-
-  dismiss()
+  settle(
+    attempt(
+      "Opened a case for {details.name}.",
+      (books, today) => _ = books.open_case(details, today),
+    )
+  )
 }
 
 pub fn submit(case: Case, steps: [Step], news: Str) {
-  if attempt(case, steps, news) is some(why) { refuse(why) } else { dismiss() }
+  settle(attempt(news, (books, today) => for step in steps { books.apply(case.id, step, today) }))
 }
 
-// For a step that has no form.
-pub fn take_step(case: Case, step: Step, news: Str) {
-  if attempt(case, [step], news) is some(why) { toasts.show(why, kind: :error) }
+pub fn correct(case: Case, seen: Inquiry, correction: Correction, news: Str) {
+  settle(attempt(news, (books, _) => books.correct(case.id, seen, correction)))
 }
 
-// Returns the reason if the step is refused.
-fn attempt(case: Case, steps: [Step], news: Str) -> Text? {
-  desk.change(
-    news,
-    (books, today) => for step in steps { books.apply(case.id, step, today) },
-  ) catch e {
-    return match e {
-      Refusal(refusal) => explain(refusal)
-      NoSuchCase(_) => "This case has been deleted."
-    }
-  }
-
+// Returns the reason if the change is refused.
+fn attempt(news: Str, make_change: pure fn(edit Office, Day) fails Refusal) -> Text? {
+  desk.change(news, make_change) catch refusal { return explain(refusal) }
   none
+}
+
+// A refusal is shown in the form that's open, or else in a toast.
+fn settle(refusal: Text?) {
+  why = refusal else return dismiss()
+  if @shown is none { toasts.show(why, kind: :error) } else { refuse(why) }
 }
 
 fn explain(refusal: Refusal) -> Text {
@@ -93,5 +89,6 @@ fn explain(refusal: Refusal) -> Text {
     :already_waiting(agency) => "This case is already waiting on {desk.short_name(agency)}."
     :not_waiting(agency) => "This case is no longer waiting on {desk.short_name(agency)}."
     :is_closed => "This case is closed."
+    :changed_elsewhere => "This case has just been changed or deleted in another tab."
   }
 }

@@ -103,6 +103,7 @@ pub type Refusal =
   | already_waiting(AgencyId)
   | not_waiting(AgencyId)
   | is_closed
+  | changed_elsewhere
 
 pub fn Case.apply(edit self, step: Step, today: Day) {
   claim @id == old @id
@@ -202,6 +203,29 @@ fn Case.close(edit self, closing: Closing, today: Day) {
   }
 
   @closing = closing
+}
+
+// Ways to mend an inquiry that was recorded wrongly. They aren't steps, since they rewrite the
+// past.
+pub type Correction = set_reference(Text) | take_back_answer | remove
+
+// `seen` is the inquiry as the caseworker saw it, so a correction can't land on a different one.
+pub fn Case.correct(edit self, seen: Inquiry, correction: Correction) {
+  claim @permission == old @permission
+  claim if fails { identical(self, old self) }
+
+  at = @inquiries.find(seen) else fail Refusal.changed_elsewhere
+  match correction {
+    :set_reference(reference) => @inquiries[at].reference = reference
+    :take_back_answer => {
+      if @inquiries.any(it => it.is_waiting_on(seen.agency)) {
+        fail Refusal.already_waiting(seen.agency)
+      }
+
+      @inquiries[at].answer = none
+    }
+    :remove => _ = @inquiries.remove(at)
+  }
 }
 
 fn Case.position_waiting_on(self, agency: AgencyId) -> Size {

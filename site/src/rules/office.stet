@@ -1,8 +1,8 @@
 // All that the page keeps: the cases, the agencies, and the office's own rules of thumb.
 import json { Json }
-import ./cases { Case, CaseId, Details, Step }
+import ./cases { Case, CaseId, Correction, Details, Step }
 import ./days { Day }
-import ./inquiry { Wait }
+import ./inquiry { Inquiry, Wait }
 import ./permission { AgencyId }
 
 // `liaison` is whom its letters are addressed to.
@@ -46,9 +46,6 @@ pub type Office {
 
 pub Office is Json
 
-// The case has been deleted, as it can be in another tab.
-pub data NoSuchCase {}
-
 pub fn Office.new() -> Office { Office {} }
 
 pub fn Office.agency(self, id: AgencyId) -> read Agency? {
@@ -76,8 +73,19 @@ pub fn Office.apply(edit self, id: CaseId, step: Step, today: Day) {
     if was.id != id { identical(@cases[at], was) }
   }
 
-  at = @cases.find_where(case => case.id == id) else fail NoSuchCase {}
+  at = @position_of(id)
   @cases[at].apply(step, today)
+}
+
+pub fn Office.correct(edit self, id: CaseId, seen: Inquiry, correction: Correction) {
+  at = @position_of(id)
+  @cases[at].correct(seen, correction)
+}
+
+pub fn Office.delete_case(edit self, id: CaseId) { @cases.retain(case => case.id != id) }
+
+fn Office.position_of(self, id: CaseId) -> Size {
+  @cases.find_where(case => case.id == id) else fail cases.Refusal.changed_elsewhere
 }
 
 pub fn Office.mark_all_as_samples(edit self) { @last_sample_id = @next_case_id - 1 }

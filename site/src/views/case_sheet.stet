@@ -51,12 +51,27 @@ pub view CaseSheet(case: Case) {
       if case.is_open() {
         <FormButton case={case} form={:closing}/>
       } else {
-        <button class="small" on.click={prompts.take_step(case, :reopen, "Reopened the case.")}>
+        <button class="small" on.click={prompts.submit(case, [:reopen], "Reopened the case.")}>
           "Reopen case"
         </button>
       }
+      <button class="ghost small danger" on.click={ask_to_delete(case)}>"Delete case"</button>
     </footer>
   </dialog.Sheet>
+}
+
+action ask_to_delete(case: Case) {
+  skip if running
+
+  detail = "Its reply times will no longer count. To keep them, close the case instead."
+  if await dialog.confirm(
+    "Delete {case.details.name}'s case?",
+    detail: detail,
+    accept: "Delete",
+    is_destructive: true,
+  ) {
+    desk.change("Deleted {case.details.name}'s case.", (books, _) => books.delete_case(case.id))
+  }
 }
 
 view About(case: Case) {
@@ -85,7 +100,7 @@ view PermissionPart(case: Case) {
       if case.permission is not none {
         <button
           class="ghost small"
-          on.click={prompts.take_step(case, :withdraw_permission, "Permission is withdrawn.")}
+          on.click={prompts.submit(case, [:withdraw_permission], "Permission is withdrawn.")}
         >
           "Withdraw"
         </button>

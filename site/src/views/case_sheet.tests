@@ -62,3 +62,37 @@ test "clearing a hardship date lowers the card, and keeps the other details" {
   tab.press("escape")
   expect column(tab, "sent") == ["Wes Withdrawn", "Lee Late", "Fay Fresh", "Una Urgent"]
 }
+
+test "an inquiry's reference, its answer and the inquiry itself can each be corrected" {
+  tab = open_office("/")
+  tab.click("Lee Late")
+  tab.click("Correct the inquiry to SSA")
+  tab.click("Edit the reference")
+  tab.type("Agency's reference", "NEW-1")
+  tab.click("Save")
+  expect tab.texts(css(".inquiry > .muted")) == ["Sent Jan 30 · NEW-1"]
+
+  tab.click("Record answer")
+  tab.click("Save answer")
+  expect column(tab, "answered") == ["Lee Late"]
+  tab.click("Correct the inquiry to SSA")
+  tab.click("It wasn't answered")
+  expect tab.texts(css("dialog .waited")) == ["SSA · 30 days"]
+
+  tab.click("Correct the inquiry to SSA")
+  tab.click("It was recorded by mistake")
+  expect column(tab, "permitted") == ["Lee Late", "Pat Permitted"]
+}
+
+test "a case is deleted only after a yes, and Undo brings it back" {
+  tab = open_office("/")
+  tab.click("Ivy Intake")
+  tab.click("Delete case")
+  tab.click("Cancel")
+  expect column(tab, "intake") == ["Ivy Intake"]
+  tab.click("Delete case")
+  tab.click("Delete")
+  expect column(tab, "intake").is_empty()
+  tab.click("Undo")
+  expect column(tab, "intake") == ["Ivy Intake"] and tab.count(css("dialog")) == 0
+}

@@ -6,7 +6,7 @@ import ../prompts
 import ../rules/cases { Case, Details, Hardship }
 import ./form_parts { DateField, FormDialog, PastDateField, SideBySide }
 
-pub view DetailsForm(case: Case?) {
+pub view DetailsForm(case: read Case?) {
   var draft = case?.details else Details { name: "", matter: "", opened: calendar.today }
   var opened: time.Date? = calendar.date(@draft.opened)
   var hardship_date: time.Date? = @draft.hardship.map(it => calendar.date(it.day))

@@ -3,13 +3,17 @@ import ../desk
 import ../prompts
 import ./details_form { DetailsForm }
 import ./permission_form { PermissionForm }
-import ./step_forms { AnswerForm, ClosingForm, InquiryForm }
+import ./step_forms { AnswerForm, ClosingForm, InquiryForm, ReferenceForm }
 
 pub view OpenForm() {
   prompt = prompts.shown else return
 
   match prompt {
     :new_case => <DetailsForm case={none}/>
+    :reference(id, inquiry) => {
+      case = desk.books.case(id) else return
+      <ReferenceForm case={case} inquiry={inquiry}/>
+    }
     :about(id, form) => {
       case = desk.books.case(id) else return
       match form {

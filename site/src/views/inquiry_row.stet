@@ -1,4 +1,6 @@
 // One inquiry on a case's sheet.
+import icons { Icon }
+import widgets/menus { Menu, MenuItem }
 import ../calendar
 import ../desk
 import ../prompts
@@ -13,6 +15,7 @@ pub view InquiryRow(case: Case, inquiry: Inquiry) {
   <div class="inquiry">
     <div class="title">
       <b>{desk.full_name(inquiry.agency)}</b>
+      <Corrections case={case} inquiry={inquiry}/>
     </div>
     <p class="muted">
       "Sent {calendar.short(inquiry.sent)}"
@@ -28,6 +31,31 @@ pub view InquiryRow(case: Case, inquiry: Inquiry) {
   </div>
 }
 
+view Corrections(case: Case, inquiry: Inquiry) {
+  <Menu
+    class="ghost icon small"
+    aria-label="Correct the inquiry to {desk.short_name(inquiry.agency)}"
+  >
+    view label() { <Icon name={icons.ellipsis}/> }
+    <MenuItem on.click={prompts.show(:reference(case.id, inquiry))}>"Edit the reference"</MenuItem>
+    if inquiry.answer is not none {
+      <MenuItem
+        on.click={prompts.correct(
+          case,
+          inquiry,
+          :take_back_answer,
+          "The inquiry is waiting again.",
+        )}
+      >
+        "It wasn't answered"
+      </MenuItem>
+    }
+    <MenuItem on.click={prompts.correct(case, inquiry, :remove, "Removed the inquiry.")}>
+      "It was recorded by mistake"
+    </MenuItem>
+  </Menu>
+}
+
 view Waiting(case: Case, inquiry: Inquiry) {
   live agency = desk.short_name(inquiry.agency)
   live may_remind =
@@ -39,9 +67,9 @@ view Waiting(case: Case, inquiry: Inquiry) {
     <button
       class="small"
       disabled={not @may_remind}
-      on.click={prompts.take_step(
+      on.click={prompts.submit(
         case,
-        :remind(inquiry.agency),
+        [:remind(inquiry.agency)],
         "Recorded a reminder to {@agency}.",
       )}
     >

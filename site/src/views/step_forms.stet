@@ -5,6 +5,7 @@ import ../calendar
 import ../desk
 import ../prompts
 import ../rules/cases { Case, Step }
+import ../rules/inquiry { Inquiry }
 import ../rules/permission { AgencyId }
 import ./form_parts { FormDialog, PastDateField, SideBySide }
 
@@ -95,6 +96,25 @@ pub view ClosingForm(case: Case) {
       <label>"Outcome" <input autocomplete="off" value={edit @outcome}/></label>
     </SideBySide>
     <label><input type="checkbox" checked={edit @is_told}/>"I've told the constituent"</label>
+  </FormDialog>
+}
+
+// An agency often gives its reference some days after the inquiry has gone.
+pub view ReferenceForm(case: Case, inquiry: Inquiry) {
+  var reference = inquiry.reference
+
+  <FormDialog
+    title="Edit the reference"
+    subtitle={subtitle(case)}
+    accept="Save"
+    on.accept={prompts.correct(
+      case,
+      inquiry,
+      :set_reference(@reference.trim()),
+      "Saved the reference.",
+    )}
+  >
+    <label>"Agency's reference" <input autocomplete="off" value={edit @reference}/></label>
   </FormDialog>
 }
 
