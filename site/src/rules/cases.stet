@@ -41,6 +41,7 @@ pub type Case {
   pub readonly closing: Closing? = none,
 }
   // A case waits on an agency just once at a time, so asking again can't start a fresh count.
+  // allow(slow-guard): A case has only a handful of inquiries.
   claim every later in 0..@inquiries.size {
     every earlier in 0..later {
       @inquiries[earlier].answer is not none

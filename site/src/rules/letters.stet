@@ -65,6 +65,7 @@ pub fn draft(books: Office, agency: AgencyId, outlook: Outlook) -> Letter {
     every earlier in 0..later { result.items[earlier].case_id != result.items[later].case_id }
   }
 
+  proof office.ids_rise(books.cases)
   var items = List<Item>()
   for at, case in books.cases {
     invariant every item in items { books.cases[..at].any(done => done.id == item.case_id) }

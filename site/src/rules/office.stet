@@ -37,12 +37,11 @@ pub type Office {
   // No id is given out twice, so a permission or a reminder can't land on the wrong record.
   claim every agency in @agencies { agency.id < @next_agency_id }
   claim every case in @cases { case.id < @next_case_id }
+  // allow(slow-guard): An office deals with a few dozen agencies at most.
   claim every later in 0..@agencies.size {
     every earlier in 0..later { @agencies[earlier].id != @agencies[later].id }
   }
-  claim every later in 0..@cases.size {
-    every earlier in 0..later { @cases[earlier].id != @cases[later].id }
-  }
+  claim every at in 1..@cases.size { @cases[at - 1].id < @cases[at].id }
 
 pub Office is Json
 
@@ -82,7 +81,10 @@ pub fn Office.correct(edit self, id: CaseId, seen: Inquiry, correction: Correcti
   @cases[at].correct(seen, correction)
 }
 
-pub fn Office.delete_case(edit self, id: CaseId) { @cases.retain(case => case.id != id) }
+pub fn Office.delete_case(edit self, id: CaseId) {
+  proof ids_rise(@cases)
+  @cases.retain(case => case.id != id)
+}
 
 fn Office.position_of(self, id: CaseId) -> Size {
   @cases.find_where(case => case.id == id) else fail cases.Refusal.changed_elsewhere
@@ -96,6 +98,7 @@ pub fn Office.has_samples(self) -> Bool { @cases.any(case => case.id <= @last_sa
 pub fn Office.clear_samples(edit self) {
   claim @cases == (old @cases).filter(case => case.id > @last_sample_id)
 
+  proof ids_rise(@cases)
   last = @last_sample_id
   @cases.retain(case => case.id > last)
 }
@@ -111,4 +114,14 @@ pub fn Office.waits_at(self, agency: AgencyId, today: Day) -> List<Wait> {
       .filter(it => it.agency == agency)
       .map(inquiry => case.wait_of(inquiry, today))
   )
+}
+
+// The type compares only neighbors, since each load tests its claims.
+pub proof fn ids_rise(all: [Case]) {
+  require every at in 1..all.size { all[at - 1].id < all[at].id }
+  claim every later in 0..all.size {
+    every earlier in 0..later { all[earlier].id < all[later].id }
+  }
+
+  if all.size > 0 { ids_rise(all[..all.size - 1]) }
 }
