@@ -68,6 +68,30 @@ pub fn correct(case: Case, seen: Inquiry, correction: Correction, news: Str) {
   settle(attempt(news, (books, _) => books.correct(case.id, seen, correction)))
 }
 
+// A card's column follows from its record, so a drop opens the form that would put it there.
+pub fn move(id: CaseId, to: Stage) {
+  case = copy (desk.books.case(id) else return)
+  match drop_for(case.stage(), to) {
+    :ask(form) => show(:about(id, form))
+    :reopen => submit(case, [:reopen], "Reopened {case.details.name}'s case.")
+    :refuse(why) => toasts.show(why)
+  }
+}
+
+type Drop = ask(Form) | reopen | refuse(Text)
+
+table drop_for(from: Stage, to: Stage) -> Drop {
+  :closed                 | :closed            => :refuse("Closed cases are in order of date.")
+  :closed                 | _                  => :reopen
+  _                       | :closed            => :ask(:closing)
+  :intake                 | :permitted         => :ask(:permission)
+  :permitted or :answered | :sent              => :ask(:inquiry)
+  :sent                   | :answered          => :ask(:answer)
+  :intake                 | :sent or :answered => :refuse("Record the constituent's permission first.")
+  :permitted              | :answered          => :refuse("Record the inquiry first.")
+  _                       | _                  => :refuse("Cards keep to their stage, most urgent first. To correct a case, open it.")
+}
+
 // Returns the reason if the change is refused.
 fn attempt(news: Str, make_change: pure fn(edit Office, Day) fails Refusal) -> Text? {
   desk.change(news, make_change) catch refusal { return explain(refusal) }

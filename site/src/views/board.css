@@ -51,3 +51,21 @@ header { display: flex; flex-wrap: wrap; gap: 0.6rem 1rem; align-items: center; 
 
 .matches { margin: 0; padding-inline: 0.85rem }
 .hint { margin: 0; padding: 0.25rem 0.85rem; color: var(--muted-foreground); font-size: 0.85rem }
+
+/* A card brings its own box, and its handle for dragging shows beside its arrow when it's wanted. */
+.cards > :global(li) { position: relative; display: block; flex: none; padding: 0; border: 0; border-radius: 0.5rem }
+
+.cards > :global(li > button) {
+  position: absolute;
+  top: 0.25rem;
+  inset-inline-end: 1.9rem;
+  z-index: 2;
+  width: 1.5rem;
+  min-width: 0;
+  height: 1.75rem;
+  min-height: 0;
+  background: var(--sheet);
+  opacity: 0;
+}
+
+.cards > :global(li:hover > button), .cards > :global(li > button:focus-visible) { opacity: 1 }

@@ -1,5 +1,7 @@
 // The board, which has a column for each stage with its raised cards on top.
+import extra/sortable
 import ../desk
+import ../prompts
 import ../rules/cases { Stage }
 import ../rules/filter { Filter }
 import ./board_tools { FilterBar, Tallies }
@@ -20,6 +22,13 @@ view Board() at "/" in Frame {
     cards
   })
 
+  live dragging = sortable.board(
+    @columns,
+    case => case.id,
+    case => case.details.name,
+    on.move: prompts.move(value.id, Stage.all[value.to.list]),
+  )
+
   <title>"Board · When to Chase"</title>
   <main class="board">
     <h1 class="sr-only">"Board"</h1>
@@ -38,9 +47,9 @@ view Board() at "/" in Frame {
         <section class="stage" data-stage={stage.name}>
           <h2>{stage.label} <span class="total">"{@totals[at]}"</span></h2>
           if @totals[at] == 0 and not @chosen.is_on() { <p class="hint">{hint(stage)}</p> }
-          <ul class="cards">
-            for case in @columns[at] key case.id { <li><Card case={case}/></li> }
-          </ul>
+          <sortable.Column board={@dragging} index={at} label={stage.label} class="cards">
+            view row(case) { <Card case={case}/> }
+          </sortable.Column>
           if @columns[at].size < @totals[at] {
             <button class="ghost small" on.click={@closed_limit += closed_batch}>
               "Show older"

@@ -68,3 +68,28 @@ test "an answer that another tab has just recorded isn't recorded again" {
   second.click("Save answer")
   expect problems(second) == ["This case is no longer waiting on SSA."]
 }
+
+fn drop(tab: BrowserTab, name: Str, stage: Str) {
+  tab.drag(name, css("[data-stage={stage}] .cards"))
+}
+
+test "a dropped card moves only once its form is saved" {
+  set_time_limit(120s)
+  tab = open_office("/")
+  drop(tab, "Lee Late", "answered")
+  tab.click("Cancel")
+  expect column(tab, "answered").is_empty() and column(tab, "sent").has("Lee Late")
+  drop(tab, "Lee Late", "answered")
+  tab.click("Save answer")
+  expect column(tab, "answered") == ["Lee Late"]
+}
+
+test "a card can't be dragged past permission, and is reopened when it's dragged out of Closed" {
+  set_time_limit(120s)
+  tab = open_office("/")
+  drop(tab, "Ivy Intake", "sent")
+  expect tab.is_visible("Record the constituent's permission first.")
+  expect column(tab, "intake") == ["Ivy Intake"] and tab.count(css("dialog")) == 0
+  drop(tab, "Past 24", "sent")
+  expect column(tab, "answered") == ["Past 24"]
+}
