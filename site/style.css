@@ -17,3 +17,8 @@
 body { background: var(--paper) }
 
 h1 { font-size: 1.75rem }
+
+@media print {
+  body { background: none }
+  .toasts { display: none }
+}

@@ -1,6 +1,7 @@
 // When to Chase: a casework board that learns how long each agency takes to answer.
 import calls { CallError }
 import ./views/board
+import ./views/follow_ups
 import ./views/frame { Frame }
 
 view Missing(error: CallError) at else in Frame {

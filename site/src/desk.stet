@@ -5,6 +5,7 @@ import widgets/toasts
 import ./calendar
 import ./rules/attention
 import ./rules/days { Day }
+import ./rules/letters
 import ./rules/office { Office }
 import ./rules/pace { Outlook }
 import ./rules/permission { AgencyId }
@@ -21,6 +22,8 @@ var history = History<Office>.new(max_steps: 30)
 pub live books = @store.value
 pub live outlook = Outlook(@books, calendar.today)
 pub live by_urgency = attention.by_urgency(@books.cases, @outlook)
+pub live follow_ups = @books.agencies.map(agency => letters.draft(@books, agency.id, @outlook))
+pub live letters_ready = @follow_ups.count(letter => not letter.items.is_empty())
 pub live can_undo = @history.can_undo()
 
 pub fn short_name(agency: AgencyId) -> Text { @books.agency(agency)?.short_name else "?" }

@@ -5,6 +5,7 @@ import ./desk
 import ./rules/cases { Case, CaseId, Correction, Details, Refusal, Stage, Step }
 import ./rules/days { Day }
 import ./rules/inquiry { Inquiry }
+import ./rules/letters { Letter }
 import ./rules/office { Office }
 
 pub table Form | label: Str {
@@ -66,6 +67,12 @@ pub fn submit(case: Case, steps: [Step], news: Str) {
 
 pub fn correct(case: Case, seen: Inquiry, correction: Correction, news: Str) {
   settle(attempt(news, (books, _) => books.correct(case.id, seen, correction)))
+}
+
+pub fn mark_as_sent(letter: Letter) {
+  count = letter.items.size.with_noun("reminder", "reminders")
+  news = "Recorded {count} to {desk.short_name(letter.agency)}."
+  settle(attempt(news, (books, today) => letters.record_sending(edit books, letter, today)))
 }
 
 // A card's column follows from its record, so a drop opens the form that would put it there.

@@ -3,3 +3,21 @@
 /* The bar is as wide as the board under it. */
 .shell > header { padding-inline: 1.25rem }
 .shell > header nav { margin-inline: 1rem auto }
+
+.count {
+  min-width: 1.25rem;
+  padding: 0 0.35rem;
+  border-radius: 1rem;
+  background: var(--primary);
+  color: var(--primary-foreground);
+  font-size: 0.72rem;
+  line-height: 1.25rem;
+  text-align: center;
+}
+
+@media (width < 48rem) {
+  nav a { position: relative }
+  .count { position: absolute; top: 0.1rem; left: calc(50% + 0.6rem) }
+}
+
+@media print { .shell > header { display: none } }

@@ -10,17 +10,14 @@ import ./case_sheet { CaseSheet }
 import ./forms { OpenForm }
 
 pub view Frame(children: view()) {
-  live section = router.segments().first() else ""
-
   <div class="shell">
     <header>
       <a class="brand" href="/">
         <img src="/icon.svg" alt="" width="26" height="26"/>"When to Chase"
       </a>
       <nav>
-        <a href="/" aria-current={if @section == "" { "page" }}>
-          <Icon name={icons.square_kanban}/>"Board"
-        </a>
+        <NavLink section="" icon={icons.square_kanban} label="Board"/>
+        <NavLink section="follow-ups" icon={icons.mail} label="Follow-ups" count={desk.letters_ready}/>
       </nav>
       <div class="row">
         <button
@@ -44,4 +41,14 @@ pub view Frame(children: view()) {
     <toasts.ToastList/>
     <tooltips.Tooltips/>
   </div>
+}
+
+view NavLink(section: Str, icon: icons.Drawing, label: Str, count: Int = 0) {
+  live is_current = (router.segments().first() else "") == section
+
+  <a href={if section.is_empty() { "/" } else { "/{section}" }} aria-current={if @is_current { "page" }}>
+    <Icon name={icon}/>
+    {label}
+    if count > 0 { <span class="count">"{count}"</span> }
+  </a>
 }

@@ -1,0 +1,58 @@
+import test_tabs { BrowserTab, css, open_tab, wait }
+import ./fixture { open_office }
+
+with test_tabs
+
+fn listed(tab: BrowserTab) -> List<Text> { tab.texts(css(".paper li > b")) }
+
+fn offices(tab: BrowserTab) -> List<Text> { tab.texts(css(".offices li")) }
+
+test "each agency has one letter, which leaves out a late case that has no permission" {
+  tab = open_office("/follow-ups")
+  expect offices(tab) == ["SSA 1 case", "VA 1 case, 1 urgent"]
+  expect tab.texts(css("nav [href='/follow-ups'] .count")) == ["2"]
+  expect listed(tab) == ["Lee Late (your reference R-30)"]
+  expect tab.texts(css(".held-back li")) == ["Wes Withdrawn Waiting 40 days"]
+
+  tab.click(css(".offices li:nth-child(2) button"))
+  expect listed(tab) == ["Una Urgent (your reference R-6)"]
+  expect tab.texts(css(".urgency")) == ["Urgent: the hardship date is March 5, 2027 (Eviction)."]
+  expect tab.count(css(".held-back")) == 0
+}
+
+test "what's copied is what's shown" {
+  tab = open_office("/follow-ups")
+  tab.click("Copy")
+  copied = tab.copied() else ""
+  expect copied.contains("Sent January 30, 2027, and waiting 30 days.")
+  expect copied.replace("1. Lee", "Lee").words().list()
+    == tab.texts(css(".paper"))[0].words().list()
+}
+
+test "a printout has the letter, and not the names that were held back" {
+  tab = open_office("/follow-ups")
+  expect tab.screen().contains("Wes Withdrawn")
+  tab.set_printing(true)
+  expect tab.screen().contains("Lee Late") and not tab.screen().contains("Wes Withdrawn")
+}
+
+test "marking a letter as sent rests its cases, and keeps their days" {
+  tab = open_office("/follow-ups")
+  tab.click("Mark as sent")
+  expect offices(tab) == ["SSA Nothing due", "VA 1 case, 1 urgent"]
+  expect tab.is_visible("Nothing to send to SSA today")
+  expect tab.texts(css(".resting li")) == ["Lee Late Waiting 30 days, due again in 14 days"]
+
+  tab.close()
+  wait(24h * 14)
+  later = open_tab("/follow-ups")
+  expect later.has_text(css(".paper"), "waiting 44 days. We sent a reminder on March 1, 2027.")
+}
+
+test "a permission that's withdrawn in another tab takes the case out of the open letter" {
+  (letter, board) = (open_office("/follow-ups?to=1"), open_tab("/"))
+  board.click("Lee Late")
+  board.click("Withdraw")
+  expect listed(letter).is_empty()
+  expect letter.texts(css(".held-back button")) == ["Lee Late", "Wes Withdrawn"]
+}

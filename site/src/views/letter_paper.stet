@@ -1,0 +1,25 @@
+// A follow-up, as it's printed.
+import ../rules/wording { Wording }
+
+pub view LetterPaper(words: Wording) {
+  <article class="paper light" aria-label="Letter">
+    <Lines lines={words.heading}/>
+    <p><b>"Re: {words.subject}"</b></p>
+    for at, paragraph in words.opening key at { <p>{paragraph}</p> }
+    <ol>
+      for at, entry in words.entries key at {
+        <li>
+          <b>{entry.title}</b>
+          for line_at, line in entry.lines key line_at { <div>{line}</div> }
+          if entry.urgency is some(line) { <div class="urgency">{line}</div> }
+        </li>
+      }
+    </ol>
+    <p>{words.request}</p>
+    <Lines lines={words.signature}/>
+  </article>
+}
+
+view Lines(lines: [Text]) {
+  <div>for at, line in lines key at { <div>{line}</div> }</div>
+}
