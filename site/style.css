@@ -22,3 +22,17 @@ h1 { font-size: 1.75rem }
   body { background: none }
   .toasts { display: none }
 }
+
+/* A white sheet on the paper, for a table, a chart or a form. */
+.panel {
+  --background: var(--sheet);
+  display: grid;
+  grid-template-columns: minmax(0, 1fr);
+  gap: 1rem;
+  padding: clamp(0.9rem, 2.5vw, 1.5rem);
+  border-radius: 0.75rem;
+  background: var(--sheet);
+  box-shadow: 0 1px 2px rgb(40 30 10 / 0.1);
+}
+
+.panel h2 { margin: 0; font: 600 1.3rem/1.25 var(--font-serif) }

@@ -3,6 +3,7 @@ import calls { CallError }
 import ./views/board
 import ./views/follow_ups
 import ./views/frame { Frame }
+import ./views/owed_updates
 
 view Missing(error: CallError) at else in Frame {
   <main class="flow narrow">

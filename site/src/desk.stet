@@ -9,6 +9,7 @@ import ./rules/letters
 import ./rules/office { Office }
 import ./rules/pace { Outlook }
 import ./rules/permission { AgencyId }
+import ./rules/updates
 import ./sample/sample
 
 var first_visit = sample.office(calendar.today)
@@ -24,6 +25,7 @@ pub live outlook = Outlook(@books, calendar.today)
 pub live by_urgency = attention.by_urgency(@books.cases, @outlook)
 pub live follow_ups = @books.agencies.map(agency => letters.draft(@books, agency.id, @outlook))
 pub live letters_ready = @follow_ups.count(letter => not letter.items.is_empty())
+pub live updates_owed = @books.cases.count(case => updates.owed(case, @outlook) is not none)
 pub live can_undo = @history.can_undo()
 
 pub fn short_name(agency: AgencyId) -> Text { @books.agency(agency)?.short_name else "?" }

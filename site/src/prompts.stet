@@ -14,6 +14,7 @@ pub table Form | label: Str {
   inquiry      | "Record inquiry"
   answer       | "Record answer"
   closing      | "Close case"
+  update | "Draft update"
 }
 
 pub type Prompt = new_case | about(CaseId, Form) | reference(CaseId, Inquiry)

@@ -26,6 +26,7 @@
 .filters select { width: auto; max-width: 11rem }
 
 @media (width < 48rem) {
+  a.tally { display: none }
   .tallies, .filters { width: 100% }
   .tally { flex: 1; padding-inline: 0.5rem }
   .tally b { font-size: 1.6rem }

@@ -2,7 +2,7 @@
 import ../desk
 import ../rules/filter { Filter, Focus }
 
-// Each figure is also a button, which narrows the board to the cases that it counts.
+// Each figure leads to the cases that it counts.
 pub view Tallies(edit focus: Focus?) {
   <div class="tallies">
     for each_focus in Focus.all key each_focus {
@@ -16,6 +16,8 @@ pub view Tallies(edit focus: Focus?) {
         <b>"{count}"</b> <span>{each_focus.label}</span>
       </button>
     }
+    <a class="tally" href="/follow-ups"><b>"{desk.letters_ready}"</b> <span>"Letters to send"</span></a>
+    <a class="tally" href="/updates"><b>"{desk.updates_owed}"</b> <span>"Updates owed"</span></a>
   </div>
 }
 

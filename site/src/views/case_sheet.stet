@@ -39,6 +39,7 @@ pub view CaseSheet(case: Case) {
       for at, inquiry in case.inquiries key at { <InquiryRow case={case} inquiry={inquiry}/> }
     </Part>
     <Part title="History">
+      view buttons() { <FormButton case={case} form={:update}/> }
       <ol class="history">
         for at, entry in history.of(case, desk.books) key at {
           <li>

@@ -4,6 +4,7 @@ import ../prompts
 import ./details_form { DetailsForm }
 import ./permission_form { PermissionForm }
 import ./step_forms { AnswerForm, ClosingForm, InquiryForm, ReferenceForm }
+import ./update_form { UpdateForm }
 
 pub view OpenForm() {
   prompt = prompts.shown else return
@@ -21,6 +22,7 @@ pub view OpenForm() {
         :permission => <PermissionForm case={case}/>
         :inquiry => <InquiryForm case={case}/>
         :answer => <AnswerForm case={case}/>
+        :update => <UpdateForm case={case}/>
         :closing => <ClosingForm case={case}/>
       }
     }

@@ -18,6 +18,7 @@ pub view Frame(children: view()) {
       <nav>
         <NavLink section="" icon={icons.square_kanban} label="Board"/>
         <NavLink section="follow-ups" icon={icons.mail} label="Follow-ups" count={desk.letters_ready}/>
+        <NavLink section="updates" icon={icons.phone_outgoing} label="Updates" count={desk.updates_owed}/>
       </nav>
       <div class="row">
         <button
