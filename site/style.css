@@ -36,3 +36,5 @@ h1 { font-size: 1.75rem }
 }
 
 .panel h2 { margin: 0; font: 600 1.3rem/1.25 var(--font-serif) }
+.panel tr:not(:hover) { --row-background: var(--sheet) }
+.panel thead th { background: var(--sheet) }

@@ -1,5 +1,6 @@
 // When to Chase: a casework board that learns how long each agency takes to answer.
 import calls { CallError }
+import ./views/agencies
 import ./views/board
 import ./views/follow_ups
 import ./views/frame { Frame }

@@ -19,6 +19,7 @@ pub view Frame(children: view()) {
         <NavLink section="" icon={icons.square_kanban} label="Board"/>
         <NavLink section="follow-ups" icon={icons.mail} label="Follow-ups" count={desk.letters_ready}/>
         <NavLink section="updates" icon={icons.phone_outgoing} label="Updates" count={desk.updates_owed}/>
+        <NavLink section="agencies" icon={icons.landmark} label="Agencies"/>
       </nav>
       <div class="row">
         <button

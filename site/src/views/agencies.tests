@@ -1,0 +1,44 @@
+import test_tabs { BrowserTab, css, role }
+import ./fixture { open_office, small_office, today }
+
+with test_tabs
+
+fn row(tab: BrowserTab, number: Int) -> List<Text> {
+  tab.texts(css("tbody tr:nth-of-type({number}) > *"))
+}
+
+test "each agency's figures count its waiting inquiries" {
+  tab = open_office("/agencies")
+  expect tab.texts(css("dd")) == ["18 days", "24 days"]
+  expect tab.texts(css(".flattering"))
+    == ["Going by its answers alone, you'd expect half within 16 days."]
+  expect row(tab, 1) == ["Social Security Administration", "8", "3", "2", "18 days", "24 days"]
+  expect row(tab, 2)
+    == ["Department of Veterans Affairs", "0", "1", "0", "Not known yet", "30 days"]
+
+  tab.click(role(:tab, "VA"))
+  expect tab.texts(css("dd")) == ["Not known yet", "30 days"]
+  expect tab.has_text(css(".basis"), "So far it has sent 0.")
+}
+
+test "the chart draws the estimate, the line and a dot for each waiting inquiry" {
+  tab = open_office("/agencies")
+  expect tab.attribute(css("polyline.estimate"), "points")
+    == "0,100 10,100 10,90.0 12,90.0 12,80.0 14,80.0 14,70.0 16,70.0 16,60.0 18,60.0 18,50.0 20,50.0 20,40.0 22,40.0 22,30.0 24,30.0 24,20.0 40,20.0"
+  answers_alone = tab.attribute(css("polyline.answers-alone"), "points") else ""
+  expect answers_alone.starts_with("0,100 10,100 10,87.5 ")
+    and answers_alone.ends_with(" 24,0.0 40,0.0")
+  expect tab.attribute(css(".late-zone"), "style") == "left: 60%;"
+  expect tab.attribute("Lee Late, waiting 30 days", "style") == "left: 75%; top: 0px;"
+  expect tab.count(css(".dot")) == 3 and tab.count(css(".dot.is-late")) == 2
+  tab.click("Fay Fresh, waiting 5 days")
+  expect tab.texts(css("dialog h2")) == ["Fay Fresh"]
+}
+
+test "neither a reminder nor closing a case unanswered makes its agency look faster" {
+  var books = small_office()
+  books.apply(12, :remind(1), today)
+  books.apply(13, :close(today, ""), today)
+  tab = open_office("/agencies", books: books)
+  expect row(tab, 1) == ["Social Security Administration", "8", "2", "1", "18 days", "24 days"]
+}
