@@ -6,7 +6,7 @@ import ./rules/cases { Case, CaseId, Correction, Details, Refusal, Stage, Step }
 import ./rules/days { Day }
 import ./rules/inquiry { Inquiry }
 import ./rules/letters { Letter }
-import ./rules/office { Office }
+import ./rules/office { Agency, Office }
 
 pub table Form | label: Str {
   details      | "Edit details"
@@ -14,10 +14,10 @@ pub table Form | label: Str {
   inquiry      | "Record inquiry"
   answer       | "Record answer"
   closing      | "Close case"
-  update | "Draft update"
+  update       | "Draft update"
 }
 
-pub type Prompt = new_case | about(CaseId, Form) | reference(CaseId, Inquiry)
+pub type Prompt = new_case | about(CaseId, Form) | reference(CaseId, Inquiry) | agency(Agency?)
 
 // The form that takes a case on from this stage.
 pub table next_form(stage: Stage) -> Form? {
@@ -54,26 +54,24 @@ pub fn dismiss() { (@shown, @problem) = (none, none) }
 pub fn refuse(why: Str) { @problem = why }
 
 pub fn open_case(details: Details) {
-  settle(
-    attempt(
-      "Opened a case for {details.name}.",
-      (books, today) => _ = books.open_case(details, today),
-    )
+  attempt(
+    "Opened a case for {details.name}.",
+    (books, today) => _ = books.open_case(details, today),
   )
 }
 
 pub fn submit(case: Case, steps: [Step], news: Str) {
-  settle(attempt(news, (books, today) => for step in steps { books.apply(case.id, step, today) }))
+  attempt(news, (books, today) => for step in steps { books.apply(case.id, step, today) })
 }
 
 pub fn correct(case: Case, seen: Inquiry, correction: Correction, news: Str) {
-  settle(attempt(news, (books, _) => books.correct(case.id, seen, correction)))
+  attempt(news, (books, _) => books.correct(case.id, seen, correction))
 }
 
 pub fn mark_as_sent(letter: Letter) {
   count = letter.items.size.with_noun("reminder", "reminders")
   news = "Recorded {count} to {desk.short_name(letter.agency)}."
-  settle(attempt(news, (books, today) => letters.record_sending(edit books, letter, today)))
+  attempt(news, (books, today) => letters.record_sending(edit books, letter, today))
 }
 
 // A card's column follows from its record, so a drop opens the form that would put it there.
@@ -100,16 +98,16 @@ table drop_for(from: Stage, to: Stage) -> Drop {
   _                       | _                  => :refuse("Cards keep to their stage, most urgent first. To correct a case, open it.")
 }
 
-// Returns the reason if the change is refused.
-fn attempt(news: Str, make_change: pure fn(edit Office, Day) fails Refusal) -> Text? {
-  desk.change(news, make_change) catch refusal { return explain(refusal) }
-  none
-}
+// Makes a change, and closes the form. A refusal is shown in the form instead, or in a toast if
+// there's no form.
+pub fn attempt(news: Str, make_change: pure fn(edit Office, Day) fails Refusal) {
+  desk.change(news, make_change) catch refusal {
+    why = explain(refusal)
+    if @shown is none { toasts.show(why, kind: :error) } else { refuse(why) }
+    return
+  }
 
-// A refusal is shown in the form that's open, or else in a toast.
-fn settle(refusal: Text?) {
-  why = refusal else return dismiss()
-  if @shown is none { toasts.show(why, kind: :error) } else { refuse(why) }
+  dismiss()
 }
 
 fn explain(refusal: Refusal) -> Text {
@@ -121,6 +119,6 @@ fn explain(refusal: Refusal) -> Text {
     :already_waiting(agency) => "This case is already waiting on {desk.short_name(agency)}."
     :not_waiting(agency) => "This case is no longer waiting on {desk.short_name(agency)}."
     :is_closed => "This case is closed."
-    :changed_elsewhere => "This case has just been changed or deleted in another tab."
+    :changed_elsewhere => "That has just been changed in another tab."
   }
 }

@@ -1,5 +1,6 @@
 // All that the page keeps: the cases, the agencies, and the office's own rules of thumb.
 import json { Json }
+import unicode
 import ./cases { Case, CaseId, Correction, Details, Step }
 import ./days { Day }
 import ./inquiry { Inquiry, Wait }
@@ -59,6 +60,30 @@ pub fn Office.add_agency(edit self, name: Str, short_name: Str, liaison: Str = "
   @next_agency_id - 1
 }
 
+pub fn Office.revise_agency(edit self, revised: Agency) {
+  at = @agencies.find_where(it => it.id == revised.id) else fail cases.Refusal.changed_elsewhere
+  @agencies[at] = revised
+}
+
+// Two records for one office would split its reply times, and send it two letters.
+pub fn Office.has_namesake(self, name: Str, short_name: Str, except: AgencyId?) -> Bool {
+  @agencies.any(
+    other => other.id != except
+      and (is_same_name(other.name, name) or is_same_name(other.short_name, short_name))
+  )
+}
+
+fn is_same_name(first: Str, second: Str) -> Bool {
+  unicode.name_key(first) == unicode.name_key(second)
+}
+
+pub fn Office.uses_agency(self, id: AgencyId) -> Bool { @cases.any(case => case.involves(id)) }
+
+pub fn Office.remove_agency(edit self, id: AgencyId) {
+  if @uses_agency(id) { fail cases.Refusal.changed_elsewhere }
+  @agencies.retain(agency => agency.id != id)
+}
+
 pub fn Office.open_case(edit self, details: Details, today: Day) -> CaseId {
   if details.opened > today { fail cases.Refusal.in_the_future }
   @cases.push(Case(@next_case_id, details))
@@ -70,6 +95,11 @@ pub fn Office.apply(edit self, id: CaseId, step: Step, today: Day) {
   claim @cases.size == old @cases.size
   claim every at, was in old @cases {
     if was.id != id { identical(@cases[at], was) }
+  }
+
+  // An agency can be removed while a form that offers it is open.
+  if step is :permit(given) and given.agencies.any(it => @agency(it) is none) {
+    fail cases.Refusal.changed_elsewhere
   }
 
   at = @position_of(id)

@@ -4,6 +4,7 @@ import extra/data_table
 import widgets/tabs
 import ../calendar
 import ../desk
+import ../prompts
 import ../rules/attention
 import ../rules/curve
 import ../rules/days
@@ -26,6 +27,7 @@ view Agencies(edit show: AgencyId? = none) at "/agencies" in Frame {
           "An unanswered inquiry counts as taking at least as long as it has waited, so slow cases aren't overlooked."
         </p>
       </hgroup>
+      <button on.click={prompts.show(:agency(none))}>"Add an agency"</button>
     </header>
     if @chosen is some(agency) and desk.outlook.pace(agency.id) is some(learned) {
       <div class="panel">
@@ -64,6 +66,7 @@ view Findings(agency: Agency, learned: Pace) {
         "Going by its answers alone, you'd expect half within {days.count(shorter)}."
       </p>
     }
+    <button class="small" on.click={prompts.show(:agency(agency))}>"Edit agency"</button>
   </div>
 }
 

@@ -42,3 +42,32 @@ test "neither a reminder nor closing a case unanswered makes its agency look fas
   tab = open_office("/agencies", books: books)
   expect row(tab, 1) == ["Social Security Administration", "8", "2", "1", "18 days", "24 days"]
 }
+
+test "an agency is added once, and can be removed while no case names it" {
+  tab = open_office("/agencies")
+  tab.click("Add an agency")
+  tab.type("Full name", "Medicare")
+  tab.type("Short name", " ssa")
+  tab.click("Save")
+  expect tab.is_visible("Another agency already has that name.")
+  tab.type("Short name", "CMS")
+  tab.click("Save")
+  expect row(tab, 3) == ["Medicare", "0", "0", "0", "Not known yet", "30 days"]
+
+  tab.click("Edit agency")
+  expect not tab.is_visible("Remove this agency")
+  tab.click("Cancel")
+  tab.click(role(:tab, "CMS"))
+  tab.click("Edit agency")
+  tab.click("Remove this agency")
+  expect tab.texts(role(:tab)) == ["SSA", "VA"]
+}
+
+test "an agency's letters are addressed to its liaison" {
+  tab = open_office("/agencies")
+  tab.click("Edit agency")
+  tab.type("Address letters to", "Ms. Ito")
+  tab.click("Save")
+  tab.visit("/follow-ups")
+  expect tab.is_visible("Dear Ms. Ito,")
+}

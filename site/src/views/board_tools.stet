@@ -16,7 +16,9 @@ pub view Tallies(edit focus: Focus?) {
         <b>"{count}"</b> <span>{each_focus.label}</span>
       </button>
     }
-    <a class="tally" href="/follow-ups"><b>"{desk.letters_ready}"</b> <span>"Letters to send"</span></a>
+    <a class="tally" href="/follow-ups">
+      <b>"{desk.letters_ready}"</b> <span>"Letters to send"</span>
+    </a>
     <a class="tally" href="/updates"><b>"{desk.updates_owed}"</b> <span>"Updates owed"</span></a>
   </div>
 }

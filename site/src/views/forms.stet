@@ -1,6 +1,7 @@
 // Draws whichever form is open.
 import ../desk
 import ../prompts
+import ./agency_form { AgencyForm }
 import ./details_form { DetailsForm }
 import ./permission_form { PermissionForm }
 import ./step_forms { AnswerForm, ClosingForm, InquiryForm, ReferenceForm }
@@ -11,6 +12,7 @@ pub view OpenForm() {
 
   match prompt {
     :new_case => <DetailsForm case={none}/>
+    :agency(agency) => <AgencyForm key={agency?.id else 0} agency={agency}/>
     :reference(id, inquiry) => {
       case = desk.books.case(id) else return
       <ReferenceForm case={case} inquiry={inquiry}/>

@@ -17,8 +17,18 @@ pub view Frame(children: view()) {
       </a>
       <nav>
         <NavLink section="" icon={icons.square_kanban} label="Board"/>
-        <NavLink section="follow-ups" icon={icons.mail} label="Follow-ups" count={desk.letters_ready}/>
-        <NavLink section="updates" icon={icons.phone_outgoing} label="Updates" count={desk.updates_owed}/>
+        <NavLink
+          section="follow-ups"
+          icon={icons.mail}
+          label="Follow-ups"
+          count={desk.letters_ready}
+        />
+        <NavLink
+          section="updates"
+          icon={icons.phone_outgoing}
+          label="Updates"
+          count={desk.updates_owed}
+        />
         <NavLink section="agencies" icon={icons.landmark} label="Agencies"/>
       </nav>
       <div class="row">
@@ -48,7 +58,10 @@ pub view Frame(children: view()) {
 view NavLink(section: Str, icon: icons.Drawing, label: Str, count: Int = 0) {
   live is_current = (router.segments().first() else "") == section
 
-  <a href={if section.is_empty() { "/" } else { "/{section}" }} aria-current={if @is_current { "page" }}>
+  <a
+    href={if section.is_empty() { "/" } else { "/{section}" }}
+    aria-current={if @is_current { "page" }}
+  >
     <Icon name={icon}/>
     {label}
     if count > 0 { <span class="count">"{count}"</span> }

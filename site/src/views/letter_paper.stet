@@ -21,5 +21,7 @@ pub view LetterPaper(words: Wording) {
 }
 
 view Lines(lines: [Text]) {
-  <div>for at, line in lines key at { <div>{line}</div> }</div>
+  <div>
+    for at, line in lines key at { <div>{line}</div> }
+  </div>
 }

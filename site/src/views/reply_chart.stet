@@ -27,7 +27,9 @@ pub view ReplyChart(agency: AgencyId, learned: Pace) {
       for percent in [0, 50, pace.late_percent, 100] key percent {
         <div class="level" style.bottom="{percent}%"><span>"{percent}%"</span></div>
       }
-      <div class="late-zone" style.left="{@axis.percent(learned.late_after)}%"><span>"Unusually late"</span></div>
+      <div class="late-zone" style.left="{@axis.percent(learned.late_after)}%">
+        <span>"Unusually late"</span>
+      </div>
       <svg
         viewBox="0 0 {@axis.span} 100"
         preserveAspectRatio="none"
@@ -82,5 +84,6 @@ fn waiting_on(agency: AgencyId) -> List<Dot> {
       is_late: attention.days_over(inquiry, desk.outlook) > 0,
     }
   })
+
   dots.sorted_by(dot => dot.days)
 }

@@ -26,7 +26,9 @@ view Message(drafted: Text) {
 
   <textarea aria-label="Message" style.max-height="50dvh" value={edit @message}></textarea>
   <div class="row">
-    <button type="button" on.click={clipboard.copy_text(@message)}><Icon name={icons.clipboard}/>"Copy"</button>
+    <button type="button" on.click={clipboard.copy_text(@message)}>
+      <Icon name={icons.clipboard}/>"Copy"
+    </button>
     <small class="muted">"Send it, or read it over the phone."</small>
   </div>
 }

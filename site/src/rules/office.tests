@@ -1,0 +1,14 @@
+import ./helpers { add, new_office, tax, today }
+import ./permission { Permission }
+
+test "no permission is left naming an agency that has been removed" {
+  var books = new_office()
+  id = add(edit books, "Ada", [])
+  expect books.remove_agency(tax) fails :changed_elsewhere
+
+  post = books.add_agency("Post Office", "POST")
+  books.remove_agency(post)
+  step = Step.permit(Permission { agencies: [post], signed: today })
+  expect books.apply(id, step, today) fails :changed_elsewhere
+  expect books.add_agency("Mint", "MINT") != post
+}

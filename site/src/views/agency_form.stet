@@ -1,0 +1,66 @@
+// The form that adds an agency, or edits one.
+import unicode
+import ../desk
+import ../prompts
+import ../rules/office { Agency }
+import ./form_parts { FormDialog, SideBySide }
+
+pub view AgencyForm(agency: Agency?) {
+  var name = agency?.name else ""
+  var short_name = agency?.short_name else ""
+  var liaison = agency?.liaison else ""
+
+  fn save() {
+    (full, short) = (Text(unicode.trim(@name)), Text(unicode.trim(@short_name)))
+    addressee = Text(unicode.trim(@liaison))
+    if full.is_empty() or short.is_empty() { return prompts.refuse("Enter both of its names.") }
+    if desk.books.has_namesake(full, short, agency?.id) {
+      return prompts.refuse("Another agency already has that name.")
+    }
+
+    if agency is some(existing) {
+      revised = Agency { id: existing.id, name: full, short_name: short, liaison: addressee }
+      prompts.attempt("Saved {short}.", (books, _) => books.revise_agency(revised))
+    } else {
+      prompts.attempt(
+        "Added {short}.",
+        (books, _) => _ = books.add_agency(full, short, liaison: addressee),
+      )
+    }
+  }
+
+  <FormDialog
+    title={if agency is none { "Add an agency" } else { "Edit the agency" }}
+    accept="Save"
+    on.accept={save()}
+  >
+    <label>"Full name" <input autocomplete="off" value={edit @name}/></label>
+    <SideBySide>
+      <label>
+        "Short name" <input autocomplete="off" maxlength="12" value={edit @short_name}/>
+      </label>
+      <label>
+        "Address letters to"
+        <input placeholder="Congressional Liaison" autocomplete="off" value={edit @liaison}/>
+      </label>
+    </SideBySide>
+    if agency is some(existing) { <Removal agency={existing}/> }
+  </FormDialog>
+}
+
+view Removal(agency: Agency) {
+  fn remove() {
+    id = agency.id
+    prompts.attempt("Removed {agency.short_name}.", (books, _) => books.remove_agency(id))
+  }
+
+  if desk.books.uses_agency(agency.id) {
+    <p class="muted">
+      "Its permissions and reply times stay with it if it's renamed. For a different office, add an agency."
+    </p>
+  } else {
+    <div>
+      <button type="button" class="small danger" on.click={remove()}>"Remove this agency"</button>
+    </div>
+  }
+}
