@@ -5,6 +5,7 @@ import ./views/board
 import ./views/follow_ups
 import ./views/frame { Frame }
 import ./views/owed_updates
+import ./views/settings
 
 view Missing(error: CallError) at else in Frame {
   <main class="flow narrow">

@@ -30,6 +30,7 @@ pub view Frame(children: view()) {
           count={desk.updates_owed}
         />
         <NavLink section="agencies" icon={icons.landmark} label="Agencies"/>
+        <NavLink section="settings" icon={icons.settings} label="Settings"/>
       </nav>
       <div class="row">
         <button
