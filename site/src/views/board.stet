@@ -5,6 +5,7 @@ import ../prompts
 import ../rules/cases { Stage }
 import ../rules/filter { Filter }
 import ./board_tools { FilterBar, Tallies }
+import ./banners { Banner }
 import ./card { Card }
 import ./frame { Frame }
 
@@ -32,6 +33,7 @@ view Board() at "/" in Frame {
   <title>"Board · When to Chase"</title>
   <main class="board">
     <h1 class="sr-only">"Board"</h1>
+    <Banner/>
     <header>
       <Tallies focus={edit @chosen.focus}/>
       <FilterBar chosen={edit @chosen}/>

@@ -3,6 +3,7 @@ import ../desk
 import ../rules/letters
 import ../rules/office { Period, Policy, Sender }
 import ../rules/pace
+import ./backup_panel { BackupPanel }
 import ./form_parts { SideBySide }
 import ./frame { Frame }
 
@@ -13,6 +14,7 @@ view Settings() at "/settings" in Frame {
     // Each form starts over if what's saved is changed, as by Undo or in another tab.
     <SenderForm key={desk.books.sender} saved={desk.books.sender}/>
     <PolicyForm key={desk.books.policy} saved={desk.books.policy}/>
+    <BackupPanel/>
   </main>
 }
 

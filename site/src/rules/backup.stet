@@ -1,0 +1,17 @@
+// The file that a board is backed up to.
+import json { Json }
+import ./office { Office }
+
+// The one field has no default, so some other JSON file can't pass for an empty board.
+data Backup { when_to_chase: Office }
+Backup is Json { is_saved = true }
+
+pub fn encode(books: Office) -> Text { json.encode(Backup { when_to_chase: books }) }
+
+pub fn decode(text: Str) -> Office? {
+  books = (try json.try_decode<Backup>(text)).when_to_chase
+
+  // An inquiry to an agency that isn't listed would never be in any letter.
+  is_whole = books.cases.all(case => case.inquiries.all(it => books.agency(it.agency) is not none))
+  if is_whole { books } else { none }
+}

@@ -1,0 +1,40 @@
+// What the board says when the cases on it aren't the caseworker's own.
+import browser
+import widgets/dialog
+import ../desk
+
+pub view Banner() {
+  if desk.is_damaged {
+    <div class="banner is-damaged" role="alert">
+      <p>
+        <b>"Your saved board couldn't be read, "</b>
+        "so this is the sample. Download what was saved before you change anything, or restore a backup in Settings."
+      </p>
+      <button
+        class="small"
+        on.click={Files.download(File([desk.saved_text()], "casework-damaged.txt"))}
+      >
+        "Download what was saved"
+      </button>
+    </div>
+  } else if desk.books.has_samples() {
+    <div class="banner">
+      <p>
+        <b>"This is a sample office, with invented people and reply times. "</b>
+        <span class="wide-only">
+          "Cards rise when they outlast their agency's usual wait, or near a hardship date."
+        </span>
+      </p>
+      <button class="small" on.click={clear_samples()}>"Start my own board"</button>
+    </div>
+  }
+}
+
+action clear_samples() {
+  skip if running
+
+  detail = "The sample cases and their reply times go. The agencies stay, and so does any case that you've opened."
+  if await dialog.confirm("Clear the sample?", detail: detail, accept: "Clear it") {
+    desk.change("The board is yours.", (books, _) => books.clear_samples())
+  }
+}
