@@ -6,9 +6,9 @@
 :root {
   --font-serif: "Iowan Old Style", "Palatino Linotype", Charter, Georgia, "Liberation Serif", serif;
   --font-heading: var(--font-serif);
-  --paper: light-dark(#f7f4ed, #171614);
-  --tray: light-dark(#eeeadf, #1f1e1b);
-  --sheet: light-dark(#fff, #2a2825);
+  --paper: light-dark(#f7f4ed, #131210);
+  --tray: light-dark(#eeeadf, #1a1917);
+  --sheet: light-dark(#fff, #242220);
   --bar: light-dark(#4a72a8, #7fa3d6);
 }
 
@@ -17,6 +17,7 @@
 body { background: var(--paper) }
 
 h1 { font-size: 1.75rem }
+h2 { font-family: var(--font-serif) }
 
 @media print {
   body { background: none }
@@ -29,6 +30,7 @@ h1 { font-size: 1.75rem }
   display: grid;
   grid-template-columns: minmax(0, 1fr);
   gap: 1rem;
+  max-width: none;
   padding: clamp(0.9rem, 2.5vw, 1.5rem);
   border-radius: 0.75rem;
   background: var(--sheet);
@@ -36,5 +38,6 @@ h1 { font-size: 1.75rem }
 }
 
 .panel h2 { margin: 0; font: 600 1.3rem/1.25 var(--font-serif) }
+.panel > p { margin: 0 }
 .panel tr:not(:hover) { --row-background: var(--sheet) }
 .panel thead th { background: var(--sheet) }

@@ -11,6 +11,7 @@ import ../rules/days
 import ../rules/office { Agency }
 import ../rules/pace { Pace }
 import ../rules/permission { AgencyId }
+import ./banners { Banner }
 import ./frame { Frame }
 import ./reply_chart { ReplyChart }
 
@@ -20,6 +21,7 @@ view Agencies(edit show: AgencyId? = none) at "/agencies" in Frame {
 
   <title>"Agencies · When to Chase"</title>
   <main class="flow">
+    <Banner/>
     <header>
       <hgroup>
         <h1>"How long each agency takes"</h1>

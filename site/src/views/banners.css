@@ -1,5 +1,6 @@
 .banner {
   display: flex;
+  grid-column: 1 / -1;
   gap: 0.75rem;
   align-items: center;
   justify-content: space-between;
@@ -14,3 +15,5 @@
 p { margin: 0 }
 b { font-weight: 600 }
 button { flex: none; background: var(--sheet) }
+
+@media print { .banner { display: none } }

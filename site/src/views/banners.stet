@@ -1,4 +1,4 @@
-// What the board says when the cases on it aren't the caseworker's own.
+// What each screen says when the cases aren't the caseworker's own.
 import browser
 import widgets/dialog
 import ../desk
@@ -22,7 +22,7 @@ pub view Banner() {
       <p>
         <b>"This is a sample office, with invented people and reply times. "</b>
         <span class="wide-only">
-          "Cards rise when they outlast their agency's usual wait, or near a hardship date."
+          "Cards rise when they're unusually late for their agency, or near a hardship date."
         </span>
       </p>
       <button class="small" on.click={clear_samples()}>"Start my own board"</button>

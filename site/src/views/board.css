@@ -30,7 +30,7 @@
   align-items: baseline;
   margin: 0;
   padding: 0.7rem 0.85rem 0.45rem;
-  font-size: 1.05rem;
+  font-size: 1.12rem;
 }
 
 .total { color: var(--muted-foreground); font: 500 0.85rem var(--font-sans) }
@@ -64,8 +64,15 @@ header { display: flex; flex-wrap: wrap; gap: 0.6rem 1rem; align-items: center; 
   min-width: 0;
   height: 1.75rem;
   min-height: 0;
-  background: var(--sheet);
   opacity: 0;
 }
 
 .cards > :global(li:hover > button), .cards > :global(li > button:focus-visible) { opacity: 1 }
+
+/* A phone shows one column at a time, so it skips those that a filter has emptied. */
+@media (width < 48rem) {
+  .board { gap: 0.6rem; padding: 0.75rem }
+  .stages { display: flex }
+  .stage { flex: 0 0 min(19rem, 84%) }
+  .has-no-match { display: none }
+}

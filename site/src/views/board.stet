@@ -46,7 +46,11 @@ view Board() at "/" in Frame {
     }
     <div class="stages">
       for at, stage in Stage.all key stage {
-        <section class="stage" data-stage={stage.name}>
+        <section
+          class="stage"
+          class.has-no-match={@chosen.is_on() and @totals[at] == 0}
+          data-stage={stage.name}
+        >
           <h2>{stage.label} <span class="total">"{@totals[at]}"</span></h2>
           if @totals[at] == 0 and not @chosen.is_on() { <p class="hint">{hint(stage)}</p> }
           <sortable.Column board={@dragging} index={at} label={stage.label} class="cards">

@@ -54,7 +54,13 @@ pub view DetailsForm(case: read Case?) {
       <DateField label="Hardship date, if any" date={edit @hardship_date}/>
       <label>
         "What happens then"
-        <input placeholder="Eviction hearing" autocomplete="off" value={edit @hardship_reason}/>
+        <input
+          aria-label="What happens then"
+          placeholder="Eviction hearing"
+          autocomplete="off"
+          value={edit @hardship_reason}
+        />
+        <small>"Letters quote this too."</small>
       </label>
     </SideBySide>
     <label>

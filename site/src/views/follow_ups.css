@@ -17,6 +17,8 @@ ul { padding: 0; list-style: none }
 .offices button:hover { background: var(--tray) }
 .offices button[aria-pressed="true"] { background: var(--sheet); box-shadow: 0 0 0 2px var(--ring) }
 
+.tools button:not(.primary, :hover) { background: var(--sheet); box-shadow: 0 0 0 1px var(--border) }
+
 .empty { padding-block: 5rem; border-radius: 0.75rem; background: var(--tray) }
 
 aside { gap: 1rem; font-size: 0.875rem }

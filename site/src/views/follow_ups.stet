@@ -8,6 +8,7 @@ import ../rules/days
 import ../rules/letters { LeftOut, Letter, Standing }
 import ../rules/permission { AgencyId }
 import ../rules/wording { Wording }
+import ./banners { Banner }
 import ./frame { Frame }
 import ./letter_paper { LetterPaper }
 
@@ -25,6 +26,7 @@ view FollowUps(edit to: AgencyId? = none) at "/follow-ups" in Frame {
 
   <title>"Follow-ups · When to Chase"</title>
   <main class="follow-ups">
+    <Banner/>
     <div class="offices">
       <h1>"Follow-ups"</h1>
       <p class="muted">"One letter for each agency, with its late and urgent cases."</p>

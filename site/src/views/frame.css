@@ -2,7 +2,8 @@
 
 /* The bar is as wide as the board under it. */
 .shell > header { padding-inline: 1.25rem }
-.shell > header nav { margin-inline: 1rem auto }
+
+@media (width >= 48rem) { .shell > header nav { margin-inline: 1rem auto } }
 
 .count {
   min-width: 1.25rem;

@@ -6,6 +6,7 @@ import ../desk
 import ../prompts
 import ../rules/cases { Case, CaseId }
 import ../rules/updates
+import ./banners { Banner }
 import ./frame { Frame }
 
 data Row { id: CaseId, name: Text, matter: Text, why: Text, days: Int, contact: Text }
@@ -37,6 +38,7 @@ view OwedUpdates() at "/updates" in Frame {
 
   <title>"Updates · When to Chase"</title>
   <main class="flow">
+    <Banner/>
     <hgroup>
       <h1>"Updates owed"</h1>
       <p>

@@ -20,6 +20,8 @@ figcaption { display: flex; flex-wrap: wrap; gap: 0.2rem 1.25rem; margin: 0 0 1r
 
 .late-zone span { position: absolute; bottom: 0.35rem; left: 0.5rem; color: var(--warning); font-weight: 600 }
 
+.no-curve { position: absolute; top: 30%; inset-inline: 0 25%; max-width: none }
+
 svg { position: absolute; inset: 0; width: 100%; height: 100%; overflow: visible }
 polygon { fill: var(--bar); opacity: 0.12 }
 polyline { fill: none; stroke-linejoin: round; vector-effect: non-scaling-stroke }
@@ -34,4 +36,4 @@ polyline.answers-alone { stroke: var(--input); stroke-dasharray: 4 3; stroke-wid
 .dot.is-late { background: var(--warning-mark) }
 .dot:hover { scale: 1.3 }
 
-p { margin: 0.5rem 0 0; text-align: center }
+p { max-width: none; margin: 0.5rem 0 0; text-align: center }

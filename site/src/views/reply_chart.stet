@@ -30,6 +30,9 @@ pub view ReplyChart(agency: AgencyId, learned: Pace) {
       <div class="late-zone" style.left="{@axis.percent(learned.late_after)}%">
         <span>"Unusually late"</span>
       </div>
+      if learned.drops.is_empty() {
+        <p class="no-curve muted">"The curve starts with the first answer."</p>
+      }
       <svg
         viewBox="0 0 {@axis.span} 100"
         preserveAspectRatio="none"
@@ -42,7 +45,11 @@ pub view ReplyChart(agency: AgencyId, learned: Pace) {
       </svg>
     </div>
     <div class="ticks">
-      for day in @axis.ticks() key day { <span style.left="{@axis.percent(day)}%">"{day}"</span> }
+      for day in @axis.ticks() key day {
+        <span style.left="{@axis.percent(day)}%">
+          "{day}" if day == @axis.span and @longest > day { "+" }
+        </span>
+      }
     </div>
     <WaitingDots agency={agency} axis={@axis}/>
   </figure>

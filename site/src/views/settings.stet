@@ -4,12 +4,14 @@ import ../rules/letters
 import ../rules/office { Period, Policy, Sender }
 import ../rules/pace
 import ./backup_panel { BackupPanel }
+import ./banners { Banner }
 import ./form_parts { SideBySide }
 import ./frame { Frame }
 
 view Settings() at "/settings" in Frame {
   <title>"Settings · When to Chase"</title>
   <main class="flow narrow">
+    <Banner/>
     <h1>"Settings"</h1>
     // Each form starts over if what's saved is changed, as by Undo or in another tab.
     <SenderForm key={desk.books.sender} saved={desk.books.sender}/>
@@ -78,7 +80,8 @@ view DaysField(label: Str, hint: Str, edit days: Period) {
   <label>
     {label}
     <span class="input">
-      <input aria-label={label} inputmode="numeric" required value={edit @days}/>"days"
+      <input aria-label={label} inputmode="numeric" required value={edit @days}/>
+      <span class="muted">"days"</span>
     </span>
     <small>{hint}</small>
   </label>

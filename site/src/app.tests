@@ -1,0 +1,28 @@
+import test_tabs { css, open_tab }
+import ./views/fixture { open_office }
+
+with test_tabs
+
+test "every screen fits a phone" {
+  set_time_limit(120s)
+  tab = open_office("/")
+  tab.resize(360, 740)
+  for address in ["/", "/follow-ups", "/updates", "/agencies", "/settings"] {
+    tab.visit(address)
+    expect not tab.overflows_horizontally(css("html"))
+  }
+}
+
+test "on a phone, the late cases are in sight as soon as they're asked for" {
+  set_time_limit(120s)
+  tab = open_office("/")
+  tab.resize(360, 740)
+  tab.click(css("[data-focus=late]"))
+  expect tab.bounding_box("Wes Withdrawn").x < 100.0
+}
+
+test "an unknown address leads back to the board" {
+  tab = open_tab("/nowhere")
+  tab.click("Go to the board")
+  expect tab.address() == "/"
+}
