@@ -26,3 +26,19 @@ test "an unknown address leads back to the board" {
   tab.click("Go to the board")
   expect tab.address() == "/"
 }
+
+test "the keys open a case, undo it and search, but leave typing alone" {
+  tab = open_office("/settings")
+  tab.press("n")
+  tab.type("Constituent", "Nia New")
+  tab.type("Matter", "Lost passport")
+  tab.press_in("Matter", "enter")
+  expect tab.is_enabled("Undo the last change")
+  tab.press("ctrl+z")
+  expect tab.is_disabled("Undo the last change")
+
+  tab.press("/")
+  expect tab.is_focused("Search")
+  tab.press("n")
+  expect tab.count(css("dialog")) == 0
+}

@@ -5,12 +5,13 @@ import widgets/dialog
 import widgets/toasts
 import widgets/tooltips
 import ../desk
+import ../keys
 import ../prompts
 import ./case_sheet { CaseSheet }
 import ./forms { OpenForm }
 
 pub view Frame(children: view()) {
-  <div class="shell">
+  <div class="shell" on.keydown={keys.press(event)}>
     <header>
       <a class="brand" href="/">
         <img src="/icon.svg" alt="" width="26" height="26"/>"When to Chase"

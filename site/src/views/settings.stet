@@ -1,5 +1,7 @@
 // Who signs the letters, and the office's rules of thumb.
+import widgets/shortcuts
 import ../desk
+import ../keys
 import ../rules/letters
 import ../rules/office { Period, Policy, Sender }
 import ../rules/pace
@@ -17,6 +19,10 @@ view Settings() at "/settings" in Frame {
     <SenderForm key={desk.books.sender} saved={desk.books.sender}/>
     <PolicyForm key={desk.books.policy} saved={desk.books.policy}/>
     <BackupPanel/>
+    <div class="panel">
+      <h2>"Keys"</h2>
+      <shortcuts.Sheet commands={keys.commands}/>
+    </div>
   </main>
 }
 
