@@ -1,5 +1,5 @@
 import test_tabs { css, open_tab }
-import ./views/fixture { open_office }
+import ./views/fixture { large_office, open_office }
 
 with test_tabs
 
@@ -41,4 +41,20 @@ test "the keys open a case, undo it and search, but leave typing alone" {
   expect tab.is_focused("Search")
   tab.press("n")
   expect tab.count(css("dialog")) == 0
+}
+
+test "no screen panics under random use" {
+  set_time_limit(300s)
+  tab = open_office(each("/", "/follow-ups", "/updates", "/agencies", "/settings"))
+  tab.run_random_steps(40)
+}
+
+test "a board with years of closed cases still loads and saves" {
+  set_time_limit(120s)
+  tab = open_office("/", books: large_office(3000))
+  expect tab.texts(css("button.tally b")) == ["200", "20", "0"]
+  tab.click("Record answer for Open 10")
+  tab.click("Save answer")
+  tab.reload()
+  expect tab.texts(css(".total")) == ["0", "0", "199", "1", "2800"]
 }

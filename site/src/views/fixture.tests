@@ -65,3 +65,19 @@ pub fn open_office(address: Str, books: Office = small_office()) -> BrowserTab {
 pub fn column(tab: BrowserTab, stage: Str) -> List<Text> {
   tab.texts(css("[data-stage={stage}] h3"))
 }
+
+// A few years of work: `size` cases, of which the last 200 are waiting and one in ten of those is late.
+pub fn large_office(size: Int) -> Office {
+  var books = Office()
+  _ = books.add_agency("Social Security Administration", "SSA")
+  for number in 0..size - 200 {
+    steps: List<Step> = [permit(ssa), ask(ssa, 60), :answer(ssa, today - 59 + number % 50, "Done")]
+    add(edit books, "Past {number}", 70, steps + [:close(today, "Resolved"), :tell])
+  }
+
+  for number in 0..200 {
+    add(edit books, "Open {number}", 70, [permit(ssa), ask(ssa, if number % 10 == 0 { 65 } else { 0 })])
+  }
+
+  books
+}
