@@ -67,6 +67,11 @@ pub fn Case.stage(self) -> Stage {
 }
 
 pub fn Case.may_contact(self, agency: AgencyId, day: Day) -> Bool {
+  claim result
+    == (@permission is some(it)
+      and it.agencies.has(agency)
+      and it.signed <= day <= (it.last_day else day))
+
   @permission is some(given) and given.covers(agency, day)
 }
 
@@ -83,6 +88,22 @@ pub fn Case.waiting_on(self, agency: AgencyId) -> read Inquiry? {
 // Once a case is closed nobody watches for its answer, so its count stops there.
 pub fn Case.wait_of(self, inquiry: Inquiry, today: Day) -> Wait {
   inquiry.wait(@closing?.day else today)
+}
+
+pub fn Case.waits_at(self, agency: AgencyId, today: Day) -> List<Wait> {
+  claim result.size == @inquiries.count(it => it.agency == agency)
+  claim result.count(wait => wait.is_answered)
+    == @inquiries.count(it => it.agency == agency and it.answer is not none)
+  claim every inquiry in @inquiries {
+    if inquiry.agency == agency { result.has(@wait_of(inquiry, today)) }
+  }
+
+  var waits = List<Wait>()
+  for inquiry in @inquiries {
+    if inquiry.agency == agency { waits.push(@wait_of(inquiry, today)) }
+  }
+
+  waits
 }
 
 pub type Step =
@@ -120,6 +141,19 @@ pub fn Case.apply(edit self, step: Step, today: Day) {
   claim if step is not :answer(_, _, _) {
     every at, was in old @inquiries { (@inquiries[at].answer is none) == (was.answer is none) }
   }
+
+  // A reminder changes no wait, as it's counted on any day.
+  claim if step is :remind(_) {
+    every at, was in old @inquiries {
+      every day: Day {
+        @wait_of(@inquiries[at], day) == (old self).wait_of(was, day)
+      }
+    }
+  }
+
+  // No agency is asked or reminded without permission.
+  claim if succeeds and step is :ask(agency, day, _) { old @may_contact(agency, day) }
+  claim if succeeds and step is :remind(agency) { old @may_contact(agency, today) }
 
   match step {
     :revise(details) => @revise(details, today)
@@ -167,14 +201,6 @@ fn Case.remind(edit self, agency: AgencyId, today: Day) {
     == old (@is_open()
       and @may_contact(agency, today)
       and @inquiries.any(inquiry => inquiry.is_waiting_on(agency)))
-
-  // A reminder changes no wait, as it's counted on any day.
-  claim @inquiries.size == old @inquiries.size
-  claim every at, was in old @inquiries {
-    every day: Day {
-      @wait_of(@inquiries[at], day) == (old self).wait_of(was, day)
-    }
-  }
 
   at = @position_waiting_on(agency)
   if not @may_contact(agency, today) { fail Refusal.not_covered(agency) }

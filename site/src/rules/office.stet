@@ -139,11 +139,21 @@ pub fn Office.waits_at(self, agency: AgencyId, today: Day) -> List<Wait> {
   claim result.count(wait => wait.is_answered)
     == @cases.sum(case => case.inquiries.count(it => it.agency == agency and it.answer is not none))
 
-  @cases.flat_map(
-    case => case.inquiries
-      .filter(it => it.agency == agency)
-      .map(inquiry => case.wait_of(inquiry, today))
-  )
+  // An unanswered inquiry is there with all the days that it has waited, and not as an answer.
+  claim every case in @cases {
+    every inquiry in case.inquiries {
+      if inquiry.agency == agency and inquiry.answer is none {
+        result.any(
+          wait => not wait.is_answered
+            and wait.days == max(0, (case.closing?.day else today) - inquiry.sent)
+        )
+      }
+    }
+  }
+
+  var waits = List<Wait>()
+  for case in @cases { waits.append(case.waits_at(agency, today)) }
+  waits
 }
 
 // The type compares only neighbors, since each load tests its claims.

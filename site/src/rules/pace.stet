@@ -52,6 +52,11 @@ pub type Outlook {
 }
 
 pub fn Outlook.new(books: Office, today: Day) -> Outlook {
+  claim result.today == today and result.policy == books.policy
+  claim every agency in books.agencies {
+    result.pace(agency.id) == of_agency(books, agency.id, today)
+  }
+
   paces = Map.of(books.agencies, agency => (agency.id, of_agency(books, agency.id, today)))
   Outlook { today, policy: books.policy, paces }
 }

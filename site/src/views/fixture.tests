@@ -66,7 +66,8 @@ pub fn column(tab: BrowserTab, stage: Str) -> List<Text> {
   tab.texts(css("[data-stage={stage}] h3"))
 }
 
-// A few years of work: `size` cases, of which the last 200 are waiting and one in ten of those is late.
+// A few years of work: `size` cases, of which the last 200 are waiting and one in ten of those is
+// late.
 pub fn large_office(size: Int) -> Office {
   var books = Office()
   _ = books.add_agency("Social Security Administration", "SSA")
@@ -76,7 +77,10 @@ pub fn large_office(size: Int) -> Office {
   }
 
   for number in 0..200 {
-    add(edit books, "Open {number}", 70, [permit(ssa), ask(ssa, if number % 10 == 0 { 65 } else { 0 })])
+    add(edit books, "Open {number}", 70, [
+      permit(ssa),
+      ask(ssa, if number % 10 == 0 { 65 } else { 0 }),
+    ])
   }
 
   books
