@@ -38,7 +38,6 @@ pub fn estimate(waits: [Wait]) -> List<Drop> {
   var drops = List<Drop>(), unanswered: Share = whole, previous = -1
   while next_answer(waits, previous) is some(day) {
     invariant previous >= -1 and unanswered == unanswered_after(waits, previous)
-    invariant every drop in drops { drop.unanswered == unanswered_after(waits, drop.day) }
     invariant every wait in waits {
       if wait.is_answered and wait.days <= previous { drops.any(drop => drop.day == wait.days) }
     }

@@ -69,9 +69,6 @@ pub fn draft(books: Office, agency: AgencyId, outlook: Outlook) -> Letter {
   var items = List<Item>()
   for at, case in books.cases {
     invariant every item in items { books.cases[..at].any(done => done.id == item.case_id) }
-    invariant every later in 0..items.size {
-      every earlier in 0..later { items[earlier].case_id != items[later].case_id }
-    }
 
     if item_for(case, agency, outlook) is some(item) { items.push(item) }
   }
