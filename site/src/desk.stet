@@ -20,7 +20,11 @@ var first_visit = sample.office(calendar.today)
 live store =
   storage.slot(storage_key, @first_visit, area: :unsent, on.outside_change: forget_history())
 
-var history = History<Office>.new(max_steps: 30)
+
+// The records as they were before the change that `news` tells of.
+data Snapshot { books: Office, news: Text }
+
+var history = History<Snapshot>.new(max_steps: 30)
 
 pub live books = @store.value
 pub live outlook = Outlook(@books, calendar.today)
@@ -46,23 +50,29 @@ pub fn change<E>(news: Str, make_change: pure fn(edit Office, Day) fails E) fail
     was
   })
 
-  @history.record(before)
-  announce(news)
+  @history.record(Snapshot { books: before, news })
+  announce(news, none)
 }
 
+// It says what it took back, since a stray key could otherwise bring back a withdrawn permission unseen.
 pub fn undo() {
-  var earlier = copy @books
+  later = copy @books
+  var earlier = Snapshot { books: later, news: "" }
   if not @history.undo(edit earlier) { return }
-  @store.set(earlier)
-  announce.stop()
-  toasts.show("Undone.")
+  @store.set(earlier.books)
+  announce(earlier.news, later)
 }
 
-// Only the latest change has a toast, so its Undo can't take back some other change.
-action announce(news: Text) {
+// Only the latest change has a toast, so its button can't act on some other change. `undone` is
+// what an Undo has just taken back.
+action announce(news: Text, undone: Office?) {
   restart if running
 
-  if await toasts.show_with_button(news, "Undo", duration: 6s) { undo() }
+  if undone is some(later) {
+    if await toasts.show_with_button("Undone: {news}", "Redo") { change(news, (books, _) => books = copy later) }
+  } else if await toasts.show_with_button(news, "Undo", duration: 6s) {
+    undo()
+  }
 }
 
 // Going back past another tab's change would erase that tab's work.

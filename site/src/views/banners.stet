@@ -35,6 +35,6 @@ action clear_samples() {
 
   detail = "The sample cases and their reply times go. The agencies stay, and so does any case that you've opened."
   if await dialog.confirm("Clear the sample?", detail: detail, accept: "Clear it") {
-    desk.change("The board is yours.", (books, _) => books.clear_samples())
+    desk.change("Cleared the sample.", (books, _) => books.clear_samples())
   }
 }

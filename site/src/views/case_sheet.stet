@@ -101,7 +101,11 @@ view PermissionPart(case: Case) {
       if case.permission is not none {
         <button
           class="ghost small"
-          on.click={prompts.submit(case, [:withdraw_permission], "Permission is withdrawn.")}
+          on.click={prompts.submit(
+            case,
+            [:withdraw_permission],
+            "Withdrew {case.details.name}'s permission.",
+          )}
         >
           "Withdraw"
         </button>
