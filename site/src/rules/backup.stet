@@ -12,6 +12,8 @@ pub fn decode(text: Str) -> Office? {
   books = (try json.try_decode<Backup>(text)).when_to_chase
 
   // An inquiry to an agency that isn't listed would never be in any letter.
-  is_whole = books.cases.all(case => case.inquiries.all(it => books.agency(it.agency) is not none))
-  if is_whole { books } else { none }
+  named = books.cases.flat_map(
+    case => (case.permission?.agencies else []) + case.inquiries.map(it => it.agency)
+  )
+  if named.all(id => books.agency(id) is not none) { books } else { none }
 }
