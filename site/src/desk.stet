@@ -20,7 +20,6 @@ var first_visit = sample.office(calendar.today)
 live store =
   storage.slot(storage_key, @first_visit, area: :unsent, on.outside_change: forget_history())
 
-
 // The records as they were before the change that `news` tells of.
 data Snapshot { books: Office, news: Text }
 
@@ -54,7 +53,8 @@ pub fn change<E>(news: Str, make_change: pure fn(edit Office, Day) fails E) fail
   announce(news, none)
 }
 
-// It says what it took back, since a stray key could otherwise bring back a withdrawn permission unseen.
+// It says what it took back, since a stray key could otherwise bring back a withdrawn permission
+// unseen.
 pub fn undo() {
   later = copy @books
   var earlier = Snapshot { books: later, news: "" }
@@ -69,7 +69,9 @@ action announce(news: Text, undone: Office?) {
   restart if running
 
   if undone is some(later) {
-    if await toasts.show_with_button("Undone: {news}", "Redo") { change(news, (books, _) => books = copy later) }
+    if await toasts.show_with_button("Undone: {news}", "Redo") {
+      change(news, (books, _) => books = copy later)
+    }
   } else if await toasts.show_with_button(news, "Undo", duration: 6s) {
     undo()
   }

@@ -71,3 +71,12 @@ test "whatever is done to a case, its name is in the text just when it's allowed
     expect tax_letter(books).contains("Zelda") == (is_allowed and is_open and not is_answered)
   }
 }
+
+test "a letter counts the reminders, and says when a hardship date has gone by" {
+  var books = new_office()
+  ada = add(edit books, "Ada", [asked(tax, 45)], hardship: today - 1)
+  for days_ago in [20, 5] { books.apply(ada, :remind(tax), today - days_ago) }
+  expect tax_letter(books)
+    .contains("waiting 45 days. We have sent 2 reminders, the latest on September 22, 1972.")
+  expect tax_letter(books).contains("the hardship date was September 26, 1972")
+}

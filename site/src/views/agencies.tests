@@ -1,5 +1,5 @@
 import test_tabs { BrowserTab, css, role }
-import ./fixture { open_office, small_office, today }
+import ./fixture { open_office, record, small_office, ssa, today, va }
 
 with test_tabs
 
@@ -37,8 +37,8 @@ test "the chart draws the estimate, the line and a dot for each waiting inquiry"
 
 test "neither a reminder nor closing a case unanswered makes its agency look faster" {
   var books = small_office()
-  books.apply(12, :remind(1), today)
-  books.apply(13, :close(today, ""), today)
+  record(edit books, "Lee Late", :remind(ssa))
+  record(edit books, "Wes Withdrawn", :close(today, ""))
   tab = open_office("/agencies", books: books)
   expect row(tab, 1) == ["Social Security Administration", "8", "2", "1", "18 days", "24 days"]
 }
@@ -70,4 +70,12 @@ test "an agency's letters are addressed to its liaison" {
   tab.click("Save")
   tab.visit("/follow-ups")
   expect tab.is_visible("Dear Ms. Ito,")
+}
+
+test "a wait that's just on the line is late in neither the chart nor the table" {
+  var books = small_office()
+  record(edit books, "Pat Permitted", :ask(va, today - 30, ""))
+  tab = open_office("/agencies?show={va}", books: books)
+  expect tab.count(css(".dot")) == 2 and tab.count(css(".dot.is-late")) == 0
+  expect row(tab, 2)[2..4] == ["2", "0"]
 }

@@ -1,6 +1,7 @@
 import test_tabs { css, open_tab, wait }
 import ../rules/office { Office }
-import ./fixture { column, open_office }
+import ../rules/permission { Permission }
+import ./fixture { column, open_office, record, small_office, ssa, today, va }
 
 with test_tabs
 
@@ -70,4 +71,25 @@ test "an empty board says what each column is for" {
   tab = open_office("/", books: Office())
   expect tab.count(css(".hint")) == 5
   expect tab.texts(css("button.tally b")) == ["0", "0", "0"]
+}
+
+test "a wait that's just on the line isn't shown as late" {
+  var books = small_office()
+  record(edit books, "Pat Permitted", :ask(va, today - 30, ""))
+  tab = open_office("/", books: books)
+  expect tab.texts(css(".verdict"))[3] == "late tomorrow"
+  expect tab.texts(css(".is-over .waited")) == ["SSA · 40 days", "SSA · 30 days"]
+}
+
+test "a card gives its latest reminder, and says when its permission has run out" {
+  var books = small_office()
+  for days_ago in [5, 2] {
+    record(edit books, "Lee Late", :remind(ssa), days_ago: days_ago)
+  }
+
+  expired = Permission { agencies: [va], signed: today - 9, last_day: today - 1 }
+  record(edit books, "Pat Permitted", :permit(expired))
+  tab = open_office("/", books: books)
+  expect tab.texts(css(".remark")) == ["No permission to contact SSA", "Reminded 2 days ago"]
+  expect tab.texts(css("[data-stage=permitted] .latest")) == ["Permission has run out"]
 }

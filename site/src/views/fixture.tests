@@ -12,8 +12,8 @@ import ../rules/office { Office }
 import ../rules/permission { Permission }
 
 pub const today = 20_878
-const ssa = 1
-const va = 2
+pub const ssa = 1
+pub const va = 2
 
 pub fn small_office() -> Office {
   var books = Office()
@@ -31,6 +31,12 @@ pub fn small_office() -> Office {
   add(edit books, "Wes Withdrawn", 50, [permit(ssa), ask(ssa, 40), :withdraw_permission, :tell])
   add(edit books, "Una Urgent", 9, [permit(va), ask(va, 6)], hardship: today + 4)
   books
+}
+
+// Takes a step in the named constituent's case, as of some days ago.
+pub fn record(edit books: Office, name: Str, step: Step, days_ago: Int = 0) {
+  id = books.cases.first_where(case => case.details.name == name)?.id else panic("no such name")
+  books.apply(id, step, today - days_ago)
 }
 
 fn permit(agency: Int) -> Step {

@@ -42,6 +42,7 @@ test "marking a letter as sent rests its cases, and keeps their days" {
   expect offices(tab) == ["SSA Nothing due", "VA 1 case, 1 urgent"]
   expect tab.is_visible("Nothing to send to SSA today")
   expect tab.texts(css(".resting li")) == ["Lee Late Waiting 30 days, due again in 14 days"]
+  expect tab.texts(css(".held-back button")) == ["Wes Withdrawn"]
 
   tab.close()
   wait(24h * 14)

@@ -1,5 +1,6 @@
 import test_tabs { BrowserTab, css, open_tab, role }
-import ./fixture { column, open_office }
+import ../rules/permission { Permission }
+import ./fixture { column, open_office, record, small_office, ssa, today, va }
 
 with test_tabs
 
@@ -92,4 +93,18 @@ test "a card can't be dragged past permission, and is reopened when it's dragged
   expect column(tab, "intake") == ["Ivy Intake"] and tab.count(css("dialog")) == 0
   drop(tab, "Past 24", "sent")
   expect column(tab, "answered") == ["Past 24"]
+}
+
+test "with two agencies to hear from, the caseworker has to say which one answered" {
+  var books = small_office()
+  record(edit books, "Fay Fresh", :permit(Permission { agencies: [ssa, va], signed: today - 9 }))
+  record(edit books, "Fay Fresh", :ask(va, today - 2, ""))
+  tab = open_office("/", books: books)
+  tab.click("Record answer for Fay Fresh")
+  tab.click("Save answer")
+  expect problems(tab) == ["Choose the agency that answered."]
+  tab.type("Agency", "Department of Veterans Affairs")
+  tab.click("Save answer")
+  expect column(tab, "sent")[3] == "Fay Fresh"
+    and tab.texts(css(".waited"))[3..] == ["SSA · 5 days"]
 }
