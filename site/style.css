@@ -20,7 +20,7 @@ h1 { font-size: 1.75rem }
 h2 { font-family: var(--font-serif) }
 
 @media print {
-  body { background: none }
+  :root, body { background: none }
   .toasts { display: none }
 }
 

@@ -3,10 +3,10 @@ import ./views/fixture { large_office, open_office }
 
 with test_tabs
 
-test "every screen fits a phone" {
+test "every screen fits a phone and a tablet" {
   set_time_limit(120s)
   tab = open_office("/")
-  tab.resize(360, 740)
+  tab.resize(each(360, 700, 770), 740)
   for address in ["/", "/follow-ups", "/updates", "/agencies", "/settings"] {
     tab.visit(address)
     expect not tab.overflows_horizontally(css("html"))

@@ -35,7 +35,7 @@ pub type Office {
   // The cases up to this id are made up, to show how the page works.
   last_sample_id: CaseId = 0,
 }
-  // No id is given out twice, so a permission or a reminder can't land on the wrong record.
+  // No two records share an id, so a permission or a reminder can't land on the wrong record.
   claim every agency in @agencies { agency.id < @next_agency_id }
   claim every case in @cases { case.id < @next_case_id }
   // allow(slow-guard): An office deals with a few dozen agencies at most.

@@ -57,13 +57,9 @@ header { display: flex; flex-wrap: wrap; gap: 0.6rem 1rem; align-items: center; 
 
 .cards > :global(li > button) {
   position: absolute;
-  top: 0.25rem;
-  inset-inline-end: 1.9rem;
+  top: 0.1rem;
+  inset-inline-end: 1.7rem;
   z-index: 2;
-  width: 1.5rem;
-  min-width: 0;
-  height: 1.75rem;
-  min-height: 0;
   opacity: 0;
 }
 

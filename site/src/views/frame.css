@@ -1,9 +1,15 @@
-.brand { font-family: var(--font-serif); font-size: 1.2rem }
+.brand { flex: none; font-family: var(--font-serif); font-size: 1.2rem; white-space: nowrap }
 
 /* The bar is as wide as the board under it. */
 .shell > header { padding-inline: 1.25rem }
 
 @media (width >= 48rem) { .shell > header nav { margin-inline: 1rem auto } }
+
+/* On a tablet there's no room for both the name and the links' icons. */
+@media (48rem <= width < 60rem) {
+  .shell > header nav { margin-inline-start: 0 }
+  nav :global(svg) { display: none }
+}
 
 .count {
   min-width: 1.25rem;
