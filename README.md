@@ -55,7 +55,7 @@ The brief leaves these to the office. This is what the page does for now.
    after 30 days of silence on an open case.
 7. A case may wait on several agencies, and is answered once all of them have answered.
 
-Days are calendar days, by the device's clock. The 14s and 30s can be changed in Settings.
+Days are calendar days, by the device's clock. Settings can change each period of 14 or 30 days.
 
 ## What's proved
 

@@ -7,7 +7,9 @@
 
 /* On a tablet there's no room for both the name and the links' icons. */
 @media (48rem <= width < 60rem) {
+  .shell > header { gap: 0.4rem }
   .shell > header nav { margin-inline-start: 0 }
+  .brand { font-size: 1rem }
   nav :global(svg) { display: none }
 }
 
