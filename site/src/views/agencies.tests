@@ -1,5 +1,5 @@
 import test_tabs { BrowserTab, css, role }
-import ./fixture { open_office, record, small_office, ssa, today, va }
+import ./fixture { open_office, record, small_office, ssa, stalled_office, today, va }
 
 with test_tabs
 
@@ -78,4 +78,20 @@ test "a wait that's just on the line is late in neither the chart nor the table"
   tab = open_office("/agencies?show={va}", books: books)
   expect tab.count(css(".dot")) == 2 and tab.count(css(".dot.is-late")) == 0
   expect row(tab, 2)[2..4] == ["2", "0"]
+}
+
+test "one slow answer leaves the others who have waited for months late, and in the letter" {
+  tab = open_office("/agencies?show={va}", books: stalled_office())
+  expect row(tab, 2)[1..] == ["10", "8", "8", "18 days", "30 days"]
+  tab.visit("/")
+  tab.click("Record answer for Waited 260")
+  tab.click("Save answer")
+  expect tab.texts(css(".verdict")) == [130, 110, 90, 70, 50, 30, 10].map(it => "{it} days late")
+  expect tab.texts(css(".tally b"))[1..4] == ["7", "0", "1"]
+
+  tab.visit("/follow-ups")
+  expect tab.texts(css(".offices li")) == ["SSA Nothing due", "VA 7 cases"]
+  tab.visit("/agencies?show={va}")
+  expect tab.texts(css("dd")) == ["18 days", "90 days"]
+  expect row(tab, 2)[1..] == ["11", "7", "7", "18 days", "90 days"]
 }

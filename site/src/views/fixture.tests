@@ -15,10 +15,15 @@ pub const today = 20_878
 pub const ssa = 1
 pub const va = 2
 
-pub fn small_office() -> Office {
+pub fn empty_office() -> Office {
   var books = Office()
   _ = books.add_agency("Social Security Administration", "SSA")
   _ = books.add_agency("Department of Veterans Affairs", "VA")
+  books
+}
+
+pub fn small_office() -> Office {
+  var books = empty_office()
   for took in 10..=24 by 2 {
     steps: List<Step> = [permit(ssa), ask(ssa, 60), :answer(ssa, today - 60 + took, "")]
     add(edit books, "Past {took}", 70, steps + [:close(today - 30 + took, ""), :tell])
@@ -31,6 +36,26 @@ pub fn small_office() -> Office {
   add(edit books, "Wes Withdrawn", 50, [permit(ssa), ask(ssa, 40), :withdraw_permission, :tell])
   add(edit books, "Una Urgent", 9, [permit(va), ask(va, 6)], hardship: today + 4)
   books
+}
+
+// VA has answered ten inquiries in 10 to 19 days, and sits on eight more.
+pub fn stalled_office() -> Office {
+  var books = empty_office()
+  for took in 10..=19 {
+    add_waiting(edit books, "Past {took}", va, 60)
+    record(edit books, "Past {took}", :answer(va, today - 60 + took, ""))
+  }
+
+  for waited in [100, 120, 140, 160, 180, 200, 220, 260] {
+    add_waiting(edit books, "Waited {waited}", va, waited)
+  }
+
+  books
+}
+
+pub fn add_waiting(edit books: Office, name: Str, agency: Int, waited: Int) {
+  given = Permission { agencies: [agency], signed: today - waited }
+  add(edit books, name, waited, [:permit(given), ask(agency, waited)])
 }
 
 // Takes a step in the named constituent's case, as of some days ago.
