@@ -34,6 +34,15 @@ pub fn is_raised(case: Case, outlook: Outlook) -> Bool {
     and hardship.day <= outlook.today + outlook.policy.hardship_days
   claim result == (case.closing is none and (is_overdue or is_pressing))
 
+  // Nobody waits past the office's limit unnoticed, whatever the agency has answered to others.
+  claim every inquiry in case.inquiries {
+    if case.closing is none
+        and inquiry.answer is none
+        and outlook.today - inquiry.sent > outlook.policy.limit_days {
+      result
+    }
+  }
+
   is_late(case, outlook) or hardship_in(case, outlook) is not none
 }
 

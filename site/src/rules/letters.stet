@@ -65,6 +65,13 @@ pub fn draft(books: Office, agency: AgencyId, outlook: Outlook) -> Letter {
     every earlier in 0..later { result.items[earlier].case_id != result.items[later].case_id }
   }
 
+  // Nobody who may be named goes unchased past the office's limit, wherever the agency's line is.
+  claim every case in books.cases {
+    if is_allowed(case, agency, outlook.today) and is_neglected(case, agency, outlook) {
+      result.items.any(item => item.case_id == case.id)
+    }
+  }
+
   proof office.ids_rise(books.cases)
   var items = List<Item>()
   for at, case in books.cases {
@@ -152,5 +159,14 @@ spec fn needs_chasing(case: Case, agency: AgencyId, outlook: Outlook) -> Bool {
       and inquiry.answer is none
       and (is_urgent or today - inquiry.sent > outlook.late_after(agency))
       and inquiry.reminders.all(day => today - day >= rest)
+  }
+}
+
+spec fn is_neglected(case: Case, agency: AgencyId, outlook: Outlook) -> Bool {
+  case.closing is none and any inquiry in case.inquiries {
+    inquiry.agency == agency
+      and inquiry.answer is none
+      and outlook.today - inquiry.sent > outlook.policy.limit_days
+      and inquiry.reminders.all(day => outlook.today - day >= outlook.policy.rest_days)
   }
 }

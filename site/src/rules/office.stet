@@ -14,6 +14,8 @@ pub type Period = Int where 1 <= it <= 365, "Enter a number of days from 1 to 36
 pub data Policy {
   // An inquiry is late after this long, if the agency's own answers can't say when it is.
   fallback_days: Period = 30,
+  // An inquiry is late after this long, whatever the agency's own answers say.
+  limit_days: Period = 90,
   // A hardship date raises its card from this many days ahead.
   hardship_days: Period = 14,
   // An inquiry is left out of the letters for this long after a reminder.
