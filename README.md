@@ -27,18 +27,6 @@ A first visit shows an invented office. Try anything on it, then press **Start m
 - **Settings.** Set the signature and the office's rules, and download a backup. Cases are kept,
   unencrypted, in this browser alone. It has room for several thousand.
 
-## Open questions
-
-The brief leaves these to the office. This is what the page does for now.
-
-- **What's unusually late?** Longer than the day by which an estimated 80% of that agency's
-  inquiries are answered. Until it has sent 5 answers, it's 30 days. If so many are unanswered that
-  the estimate never reaches 80%, it's 30 days or the agency's slowest answer, whichever is longer.
-- **Do old reply times fade?** No. An answer from years ago counts as much as last week's.
-- **What may a letter say?** The name, the matter, that agency's reference, the dates of the inquiry
-  and its reminders, and a hardship that's near, with its reason. A permission is taken to cover all
-  of those for each agency that it names.
-
 ## The rules
 
 1. **A case is in an agency's letter only if its permission covers that agency today.** One that's
@@ -54,8 +42,20 @@ The brief leaves these to the office. This is what the page does for now.
 6. A constituent is owed an update for an answer or a closing that they haven't been told of, and
    after 30 days of silence on an open case.
 7. A case may wait on several agencies, and is answered once all of them have answered.
+8. An inquiry is late once it has waited longer than its agency's line. That's the day by which an
+   estimated 80% of the agency's inquiries are answered. Until it has sent 5 answers, it's 30 days.
+   If so many are unanswered that the estimate never reaches 80%, it's 30 days or the agency's
+   slowest answer, whichever is longer.
+9. **An open case whose inquiry has waited longer than the office's limit is always raised.** The
+   limit, "Always chase after", is 90 days, and shortens any line that's longer. It doesn't change
+   the estimate or its curve.
+10. Reply times don't fade. An answer from years ago counts as much as last week's.
+11. A letter may give the name, the matter, that agency's reference, the dates of the inquiry and
+    its reminders, and a hardship that's near, with its reason. A permission covers all of those for
+    each agency that it names.
 
-Days are calendar days, by the device's clock. Settings can change each period of 14 or 30 days.
+Days are calendar days, by the device's clock. Settings can change each period of 14, 30 or 90 days,
+to any from 1 to 365.
 
 ## What's proved
 
@@ -73,9 +73,12 @@ The claims are in site/src/rules, and hold for every input.
 - Each point of the curve is the Kaplan-Meier estimate, in billionths and rounded down. There's a
   point for each answer, and for nothing else. One more unanswered inquiry never makes that estimate
   faster on any day (curve.stet).
-- The late line is always the office's rule or the length of a real answer, so an agency can't push
-  it out of reach by not answering (pace.stet).
-- Given that line, a case is raised exactly when rule 4 says, and raised cases are sorted ahead of
+- An agency's own line is always the office's rule or the length of a real answer. The limit cuts it
+  to the shorter of the two, and leaves the estimate alone (pace.stet).
+- An open case that has waited past the limit is raised, whatever any agency has answered
+  (attention.stet). It's in the letter too, if it's covered and wasn't reminded lately
+  (letters.stet).
+- Given the line, a case is raised exactly when rule 4 says, and raised cases are sorted ahead of
   the rest (attention.stet).
 - Given what has been marked as told, an update is owed exactly when rule 6 says (updates.stet).
 

@@ -15,13 +15,14 @@ pub type Basis =
   | learned           // The estimate reaches `late_percent`.
   | too_many_waiting  // It doesn't, since so many inquiries are still out.
   | too_few_answers
+  | limited(own_line: DayCount)  // The office's limit is shorter than the line it would have had.
 
 // `usual` is the day by which half are answered, if that's known.
 pub data Pace { drops: List<Drop>, usual: DayCount?, late_after: DayCount, basis: Basis }
 
 pub fn learn(waits: [Wait], fallback_days: Period) -> Pace {
-  // However many inquiries an agency sits on, it can't push the line out of reach: one that has
-  // outlasted both the office's rule and every answer is late.
+  // However many inquiries an agency sits on, one that has outlasted both the office's rule and
+  // every answer is late.
   claim result.late_after == fallback_days
     or waits.has(Wait { days: result.late_after, is_answered: true })
   claim (result.basis == :too_few_answers) == (waits.count(it => it.is_answered) < answers_needed)
@@ -40,8 +41,23 @@ pub fn learn(waits: [Wait], fallback_days: Period) -> Pace {
   Pace { drops, usual, late_after: max(slowest_answer, fallback_days), basis: :too_many_waiting }
 }
 
+// One very slow answer can move an agency's line out by months, past everyone who's still waiting.
+fn Pace.limited_to(take self, limit_days: Period) -> Pace {
+  claim result.late_after == min(@late_after, limit_days)
+  claim result.drops == @drops and result.usual == @usual
+
+  if @late_after <= limit_days { return self }
+  Pace { ..self, late_after: limit_days, basis: :limited(@late_after) }
+}
+
+// Where the line would be if the office had no limit.
+pub fn Pace.own_line(self) -> DayCount {
+  if @basis is :limited(line) { line } else { @late_after }
+}
+
 fn of_agency(books: Office, agency: AgencyId, today: Day) -> Pace {
-  learn(books.waits_at(agency, today), books.policy.fallback_days)
+  learned = learn(books.waits_at(agency, today), books.policy.fallback_days)
+  learned.limited_to(books.policy.limit_days)
 }
 
 // What every case is measured against today. It has each agency's pace, worked out once.
@@ -50,6 +66,7 @@ pub type Outlook {
   pub readonly policy: Policy,
   paces: Map<AgencyId, Pace>,
 }
+  claim every _, pace in @paces { pace.late_after <= @policy.limit_days }
 
 pub fn Outlook.new(books: Office, today: Day) -> Outlook {
   claim result.today == today and result.policy == books.policy
@@ -65,5 +82,5 @@ pub fn Outlook.pace(self, agency: AgencyId) -> read Pace? { @paces.get(agency) }
 
 // The longest wait that isn't unusually late.
 pub fn Outlook.late_after(self, agency: AgencyId) -> DayCount {
-  @pace(agency)?.late_after else @policy.fallback_days
+  @pace(agency)?.late_after else min(@policy.fallback_days, @policy.limit_days)
 }

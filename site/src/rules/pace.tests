@@ -1,10 +1,13 @@
 import ./cases { Details }
 import ./permission { Permission }
 
-fn pace_of(answered: [DayCount], waiting: [DayCount]) -> (Int?, Int, Basis) {
-  waits = answered.map(days => Wait { days, is_answered: true })
+fn waits_of(answered: [DayCount], waiting: [DayCount]) -> List<Wait> {
+  answered.map(days => Wait { days, is_answered: true })
     + waiting.map(days => Wait { days, is_answered: false })
-  learned = learn(waits, 30)
+}
+
+fn pace_of(answered: [DayCount], waiting: [DayCount]) -> (Int?, Int, Basis) {
+  learned = learn(waits_of(answered, waiting), 30)
   (learned.usual.map(day => Int(day)), learned.late_after, learned.basis)
 }
 
@@ -21,6 +24,19 @@ test "a waiting inquiry moves the line out" {
 test "an agency that sits on many inquiries is held to its slowest answer or the office's rule" {
   expect pace_of([2, 4, 6, 8, 40], [90, 90]) == (some(8), 40, :too_many_waiting)
   expect pace_of([2, 4, 6, 8, 10], [90, 90, 90, 90, 90, 90]) == (none, 30, :too_many_waiting)
+}
+
+test "the limit shortens a line however it was reached, and says so only when it does" {
+  (answered, waiting, line, basis): (List<DayCount>, List<DayCount>, Period, Basis) = each(
+    ([], [], 30, :too_few_answers),
+    ([2, 4, 6, 8, 10], [], 8, :learned),
+    ([2, 4, 6, 8, 40], [90, 90], 40, :too_many_waiting),
+  )
+  learned = learn(waits_of(answered, waiting), 30)
+  expect (learned.late_after, learned.basis) == (line, basis)
+  expect learned.limited_to(line) == learned
+  expect learned.limited_to(line - 1)
+    == Pace { ..learned, late_after: line - 1, basis: :limited(line) }
 }
 
 test "an agency's waits come from all its own inquiries, and from no other agency's" {

@@ -79,6 +79,8 @@ fn basis_words(learned: Pace, answers: Int) -> Text {
     :learned => "By then it has answered an estimated {pace.late_percent}% of inquiries."
     :too_many_waiting => "So many inquiries are unanswered that the estimate never reaches {pace.late_percent}%. This is its slowest answer or your office's rule, whichever is longer."
     :too_few_answers => "This is your office's rule, until it has sent {pace.answers_needed} answers. So far it has sent {answers}."
+    :limited(own_line) =>
+      "This is your office's limit. Without it, you'd wait {days.count(own_line)} to chase."
   }
 }
 

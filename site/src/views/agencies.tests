@@ -1,5 +1,6 @@
 import test_tabs { BrowserTab, css, role }
-import ./fixture { open_office, record, small_office, ssa, stalled_office, today, va }
+import ../rules/office { Office }
+import ./fixture { add_waiting, open_office, record, small_office, ssa, stalled_office, today, va }
 
 with test_tabs
 
@@ -93,5 +94,53 @@ test "one slow answer leaves the others who have waited for months late, and in 
   expect tab.texts(css(".offices li")) == ["SSA Nothing due", "VA 7 cases"]
   tab.visit("/agencies?show={va}")
   expect tab.texts(css("dd")) == ["18 days", "90 days"]
+  expect tab.texts(css(".basis"))
+    == ["This is your office's limit. Without it, you'd wait 260 days to chase."]
   expect row(tab, 2)[1..] == ["11", "7", "7", "18 days", "90 days"]
+}
+
+fn after_slow_answer() -> Office {
+  var books = stalled_office()
+  record(edit books, "Waited 260", :answer(va, today, ""))
+  books
+}
+
+test "a wait that's just on the limit isn't late, in its card, the letter, its update or the chart" {
+  var books = after_slow_answer()
+  for waited in [90, 91] { add_waiting(edit books, "Waited {waited}", va, waited) }
+  tab = open_office("/", books: books)
+  expect tab.texts(css(".verdict"))[7..] == ["1 day late", "late tomorrow"]
+
+  tab.visit("/follow-ups")
+  expect tab.texts(css(".paper li > b"))
+    == [220, 200, 180, 160, 140, 120, 100, 91].map(it => "Waited {it} (your reference R-{it})")
+
+  tab.visit("/agencies?show={va}")
+  expect tab.count(css(".dot")) == 9 and tab.count(css(".dot.is-late")) == 8
+  expect tab.texts(css(".ticks span")).last() == "360"
+  expect tab.attribute(css(".late-zone"), "style") == "left: 25%;"
+
+  waited = each(90, 91)
+  tab.click("Waited {waited}, waiting {waited} days")
+  tab.click("Draft update")
+  expect tab.value("Message").contains("That is longer than we would expect.") == (waited == 91)
+}
+
+test "the office's limit moves the line in, and never out, and leaves the curve alone" {
+  tab = open_office("/agencies?show={va}", books: after_slow_answer())
+  curve_at_first = tab.attribute(css("polyline.estimate"), "points")
+  (limit, line, late, basis) = each(
+    ("10", "10 days", "7", "your office's limit"),
+    ("150", "150 days", "4", "your office's limit"),
+    ("259", "259 days", "0", "your office's limit"),
+    ("260", "260 days", "0", "an estimated 80%"),
+    ("365", "260 days", "0", "an estimated 80%"),
+  )
+  tab.click(css("nav [href='/settings']"))
+  tab.type("Always chase after", limit)
+  tab.click("Save rules")
+  tab.visit("/agencies?show={va}")
+  expect row(tab, 2)[3..] == [late, "18 days", line]
+  expect tab.has_text(css(".basis"), basis)
+  expect tab.attribute(css("polyline.estimate"), "points") == curve_at_first
 }

@@ -1,5 +1,5 @@
-import test_tabs { BrowserTab, becomes_true, css, open_tab }
-import ./fixture { column, open_office }
+import test_tabs { BrowserTab, becomes_true, css, open_tab, role }
+import ./fixture { column, open_office, today }
 
 with test_tabs
 
@@ -62,4 +62,42 @@ test "a browser that's full says that it couldn't save" {
   open_case(tab)
   expect tab.screen().contains("Your changes couldn't be saved on this device.")
   expect column(tab, "intake") == ["Ivy Intake", "Nia New"]
+}
+
+// A board as the first version wrote it. SSA has answered in 10 to 24 days, and has inquiries that
+// have waited 5, 30 and 40. OPM has no answers.
+fn first_version_board() -> Text {
+  answered = List.filled_by(8, at => `"sent":20818,"answer":{"day":` + "{20_828 + 2 * at}}")
+  waiting = [5, 30, 40].map(waited => `"sent":` + "{today - waited}")
+  case = `{"id":ID,"details":{"name":"Case ID","matter":"","opened":20808,"contact":"","notes":""},`
+    + `"permission":{"agencies":[1],"signed":20808},`
+    + `"inquiries":[{"agency":1,"reference":"","reminders":[],DATES}],"updates":[]}`
+  var all = List<Text>()
+  for at, dates in answered + waiting {
+    all.push(case.replace("ID", "{at + 1}").replace("DATES", dates))
+  }
+
+  `{"agencies":[{"id":1,"name":"Social Security","short_name":"SSA","liaison":""},`
+    + `{"id":2,"name":"Personnel","short_name":"OPM","liaison":""}],"cases":[`
+    + all.join(",")
+    + `],"policy":{"fallback_days":120,"hardship_days":14,"rest_days":14,"update_days":30},`
+    + `"sender":{"name":"","office":""},"next_agency_id":3,"next_case_id":12,"last_sample_id":0}`
+}
+
+test "a backup or a board from before the office had a limit opens with 90 days" {
+  tab = open_office("/settings")
+  if each("backup", "board") == "backup" {
+    choose_file(tab, `{"when_to_chase":` + first_version_board() + "}")
+    tab.click("Replace")
+  } else {
+    tab.store(:unsent, "casework", first_version_board())
+    tab.reload()
+  }
+
+  expect tab.value("Always chase after") == "90" and tab.value("Chase a new agency after") == "120"
+  tab.visit("/agencies")
+  expect tab.texts(css("tbody tr > :last-child")) == ["24 days", "90 days"]
+  expect tab.has_text(css(".basis"), "an estimated 80%")
+  tab.click(role(:tab, "OPM"))
+  expect tab.has_text(css(".basis"), "your office's limit")
 }

@@ -13,7 +13,8 @@ import ../rules/permission { AgencyId }
 pub view ReplyChart(agency: AgencyId, learned: Pace) {
   live waits = desk.books.waits_at(agency, calendar.today)
   live longest = @waits.map(wait => Int(wait.days)).max() else 0
-  live axis = chart.axis(@longest, learned.late_after)
+  // An axis that was scaled to a short limit would cut the curve off.
+  live axis = chart.axis(@longest, learned.own_line())
   live last_day = min(@longest, @axis.span)
   live shaded_to = min(@last_day, learned.late_after)
   live answers_alone = curve.estimate(@waits.filter(wait => wait.is_answered))

@@ -61,12 +61,17 @@ view PolicyForm(saved: Policy) {
         days={edit @draft.fallback_days}
       />
       <DaysField
+        label="Always chase after"
+        hint="However slow an agency has been."
+        days={edit @draft.limit_days}
+      />
+    </SideBySide>
+    <SideBySide>
+      <DaysField
         label="Raise a hardship"
         hint="This long before its date."
         days={edit @draft.hardship_days}
       />
-    </SideBySide>
-    <SideBySide>
       <DaysField
         label="Between reminders"
         hint="At most {letters.urgent_rest_days} days, near a hardship date."

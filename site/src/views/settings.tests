@@ -39,3 +39,15 @@ test "a rule of no days isn't saved, and Undo puts a saved one back in its field
   tab.click("Undo the last change")
   expect tab.value("Between reminders") == "14"
 }
+
+test "the limit is 90 days at first, and may be from 1 to 365" {
+  (typed, saved) = each(("0", "90"), ("1", "1"), ("365", "365"), ("366", "90"))
+  tab = open_office("/settings")
+  expect tab.value("Always chase after") == "90"
+  tab.type("Between reminders", "7")
+  tab.type("Always chase after", typed)
+  tab.click("Save rules")
+  expect tab.is_enabled("Undo the last change") == (typed == saved)
+  tab.reload()
+  expect tab.value("Always chase after") == saved
+}
