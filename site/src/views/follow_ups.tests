@@ -1,5 +1,5 @@
 import test_tabs { BrowserTab, css, open_tab, wait }
-import ./fixture { open_office }
+import ./fixture { add_waiting, empty_office, open_office, ssa }
 
 with test_tabs
 
@@ -56,4 +56,21 @@ test "a permission that's withdrawn in another tab takes the case out of the ope
   board.click("Withdraw")
   expect listed(letter).is_empty()
   expect letter.texts(css(".held-back button")) == ["Lee Late", "Wes Withdrawn"]
+}
+
+test "someone who turns late after the letter was copied isn't marked as reminded" {
+  var books = empty_office()
+  add_waiting(edit books, "Olga", ssa, 40)
+  add_waiting(edit books, "Ed", ssa, 30)
+  first_day = open_office("/follow-ups", books: books)
+  expect listed(first_day) == ["Olga (your reference R-40)"]
+  first_day.click("Copy")
+  first_day.close()
+
+  wait(24h)
+  tab = open_tab("/follow-ups")
+  expect listed(tab) == ["Olga (your reference R-40)", "Ed (your reference R-30)"]
+  tab.click("Mark as sent")
+  expect tab.texts(css(".resting li")) == ["Olga Waiting 41 days, due again in 14 days"]
+  expect listed(tab) == ["Ed (your reference R-30)"]
 }
