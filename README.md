@@ -53,6 +53,14 @@ A first visit shows an invented office. Try anything on it, then press **Start m
 11. A letter may give the name, the matter, that agency's reference, the dates of the inquiry and
     its reminders, and a hardship that's near, with its reason. A permission covers all of those for
     each agency that it names.
+12. **Marking a letter as sent never records a reminder for an inquiry that wasn't in the copy.**
+    The copy is the letter as it was when Copy or Print was last pressed for that agency, even if the
+    browser then didn't copy or print it. Printing from the browser's own menu doesn't count.
+    Marking records a reminder, dated today, for each inquiry in the copy that's still in the
+    letter. The others stay in the letter.
+13. A copy is marked once. After Undo it can be marked again, unless there's a newer one.
+14. Undo, Redo and restoring a backup never take back a Copy or Print, or bring back an older one.
+    The latest stands, for each waiting inquiry that has the same case, name and date.
 
 Days are calendar days, by the device's clock. Settings can change each period of 14, 30 or 90 days,
 to any from 1 to 365.
@@ -68,6 +76,10 @@ The claims are in site/src/rules, and hold for every input.
   reminder changes no wait. No step changes when an inquiry was sent, and only recording an answer
   makes one answered. A case never has two inquiries waiting on one agency (cases.stet). The
   caseworker can still remove an inquiry as a mistake, delete its case, or undo.
+- Marking a letter records no reminder for an inquiry that isn't in that agency's copy. One that is
+  gets today's reminder exactly if rules 1 and 5 still put it in the letter. The copy is then gone,
+  and without one nothing can be marked. A new copy has no inquiry but those of its letter
+  (letters.stet), and no step adds one to it (cases.stet).
 - An agency's waits have as many entries as it had inquiries, and as many answers as it sent. Each
   unanswered inquiry is among them, as unanswered, with all its days (office.stet).
 - Each point of the curve is the Kaplan-Meier estimate, in billionths and rounded down. There's a
@@ -86,7 +98,9 @@ The claims are in site/src/rules, and hold for every input.
 
 - Reading the 50% and 80% days off the curve, and so just where the late line falls. The curve is
   also compared with a published one, and with a second way of working it out.
-- The words of the letters and updates, and marking them as sent or told.
+- The words of the letters and updates, and marking an update as told.
+- That Copy and Print remember all of the letter on the screen, and that Undo, Redo and restoring
+  keep the latest copy. Random sessions on the page are compared with a model of what was copied.
 - All that the page draws and does: the forms, dragging, the chart, printing, Undo, saving, two tabs
   at once, and backups. Page tests read the figures back from an office that's worked out by hand.
 

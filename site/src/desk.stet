@@ -5,7 +5,7 @@ import widgets/toasts
 import ./calendar
 import ./rules/attention
 import ./rules/days { Day }
-import ./rules/letters
+import ./rules/letters { Letter }
 import ./rules/office { Office }
 import ./rules/pace { Outlook }
 import ./rules/permission { AgencyId }
@@ -40,7 +40,7 @@ pub fn full_name(agency: AgencyId) -> Text { @books.agency(agency)?.name else "A
 
 pub fn saved_text() -> Text { Storage.get(:unsent, storage_key) else "" }
 
-// Every change to the records goes through here. One that fails saves nothing.
+// Every change that Undo can take back goes through here. One that fails saves nothing.
 pub fn change<E>(news: Str, make_change: pure fn(edit Office, Day) fails E) fails E {
   today = calendar.refresh()
   before = @store.change(books => {
@@ -53,13 +53,21 @@ pub fn change<E>(news: Str, make_change: pure fn(edit Office, Day) fails E) fail
   announce(news, none)
 }
 
+// Copying isn't a step for Undo. Nor is it a reason to save the sample over a board that couldn't
+// be read.
+pub fn remember_copy(letter: Letter) {
+  if not @is_damaged {
+    @store.change(books => letters.record_copying(edit books, letter))
+  }
+}
+
 // It says what it took back, since a stray key could otherwise bring back a withdrawn permission
 // unseen.
 pub fn undo() {
   later = copy @books
   var earlier = Snapshot { books: later, news: "" }
   if not @history.undo(edit earlier) { return }
-  @store.set(earlier.books)
+  @store.change(books => books.go_back_to(earlier.books))
   announce(earlier.news, later)
 }
 
@@ -70,7 +78,7 @@ action announce(news: Text, undone: Office?) {
 
   if undone is some(later) {
     if await toasts.show_with_button("Undone: {news}", "Redo") {
-      change(news, (books, _) => books = copy later)
+      change(news, (books, _) => books.go_back_to(later))
     }
   } else if await toasts.show_with_button(news, "Undo", duration: 6s) {
     undo()

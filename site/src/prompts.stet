@@ -5,8 +5,10 @@ import ./desk
 import ./rules/cases { Case, CaseId, Correction, Details, Refusal, Stage, Step }
 import ./rules/days { Day }
 import ./rules/inquiry { Inquiry }
-import ./rules/letters { Letter }
+import ./rules/letters
 import ./rules/office { Agency, Office }
+import ./rules/pace { Outlook }
+import ./rules/permission { AgencyId }
 
 pub table Form | label: Str {
   details      | "Edit details"
@@ -68,10 +70,18 @@ pub fn correct(case: Case, seen: Inquiry, correction: Correction, news: Str) {
   attempt(news, (books, _) => books.correct(case.id, seen, correction))
 }
 
-pub fn mark_as_sent(letter: Letter) {
-  count = letter.items.size.with_noun("reminder", "reminders")
-  news = "Recorded {count} to {desk.short_name(letter.agency)}."
-  attempt(news, (books, today) => letters.record_sending(edit books, letter, today))
+pub fn mark_as_sent(agency: AgencyId) {
+  // The day may have turned since the letter was drawn.
+  letter = letters.draft(desk.books, agency, Outlook(desk.books, calendar.refresh()))
+  sent = letters.count_copied(desk.books, letter)
+  rest = if sent == letter.items.size {
+    ""
+  } else {
+    ", leaving {letter.items.size - sent} still to be sent"
+  }
+
+  news = "Recorded {sent.with_noun("reminder", "reminders")} to {desk.short_name(agency)}{rest}."
+  attempt(news, (books, today) => letters.record_sending(edit books, agency, today))
 }
 
 // A card's column follows from its record, so a drop opens the form that would put it there.
@@ -118,6 +128,8 @@ fn explain(refusal: Refusal) -> Text {
     :not_covered(agency) => "The permission doesn't cover {desk.short_name(agency)} on that date."
     :already_waiting(agency) => "This case is already waiting on {desk.short_name(agency)}."
     :not_waiting(agency) => "This case is no longer waiting on {desk.short_name(agency)}."
+    :not_copied(agency) =>
+      "Nothing was recorded. Copy or print the letter to {desk.short_name(agency)} first."
     :is_closed => "This case is closed."
     :changed_elsewhere => "That has just been changed in another tab."
   }

@@ -124,6 +124,7 @@ pub type Refusal =
   | not_covered(AgencyId)
   | already_waiting(AgencyId)
   | not_waiting(AgencyId)
+  | not_copied(AgencyId)
   | is_closed
   | changed_elsewhere
 
@@ -149,6 +150,11 @@ pub fn Case.apply(edit self, step: Step, today: Day) {
         @wait_of(@inquiries[at], day) == (old self).wait_of(was, day)
       }
     }
+  }
+
+  // No step adds an inquiry to a letter that has already been copied.
+  claim every at, inquiry in @inquiries {
+    inquiry.is_in_copy == (at < old @inquiries.size and (old @inquiries)[at].is_in_copy)
   }
 
   // No agency is asked or reminded without permission.
@@ -230,6 +236,56 @@ fn Case.close(edit self, closing: Closing, today: Day) {
   }
 
   @closing = closing
+}
+
+// A waiting inquiry, as a letter names it. The case's id isn't enough, since it can be someone
+// else's on a board that's restored.
+pub data Mention { agency: AgencyId, case_id: CaseId, name: Text, sent: Day }
+
+pub fn Case.mention(self, inquiry: Inquiry) -> Mention {
+  Mention { agency: inquiry.agency, case_id: @id, name: @details.name, sent: inquiry.sent }
+}
+
+// These agencies' copies now have the inquiries that are `named`, and no others.
+pub fn Case.set_copies(edit self, agencies: [AgencyId], named: [Mention]) {
+  claim identical(self, Case { ..old self, inquiries: @inquiries })
+  claim @inquiries.size == old @inquiries.size
+  claim every at, was in old @inquiries {
+    is_named = was.answer is none and named.has((old self).mention(was))
+    @inquiries[at]
+      == if agencies.has(was.agency) { Inquiry { ..was, is_in_copy: is_named } } else { was }
+  }
+
+  for at in 0..@inquiries.size {
+    if agencies.has(@inquiries[at].agency) {
+      @inquiries[at].is_in_copy =
+        @inquiries[at].answer is none and named.has(@mention(@inquiries[at]))
+    }
+  }
+}
+
+// `is_due` says whether this case is still in the agency's letter.
+pub fn Case.mark_copy(edit self, agency: AgencyId, is_due: Bool, today: Day) {
+  claim @id == old @id and @inquiries.size == old @inquiries.size
+  claim every at, was in old @inquiries {
+    is_sent = succeeds and is_due and was.is_waiting_on(agency) and was.is_in_copy
+    @inquiries[at].reminders
+      == if is_sent and not was.reminders.has(today) {
+        was.reminders + [today]
+      } else {
+        was.reminders
+      }
+  }
+
+  claim if succeeds {
+    not @inquiries.any(it => it.agency == agency and it.is_in_copy)
+  }
+
+  if is_due and @inquiries.any(it => it.is_waiting_on(agency) and it.is_in_copy) {
+    @remind(agency, today)
+  }
+
+  @set_copies([agency], [])
 }
 
 // Ways to mend an inquiry that was recorded wrongly. They aren't steps, since they rewrite the

@@ -12,6 +12,9 @@ pub data Inquiry {
   reference: Text = "",
   reminders: List<Day> = [],
   answer: Answer? = none,
+  // It was in its agency's letter when that was last copied or printed, and the copy hasn't been
+  // marked as sent. This is kept here so that a later inquiry can't pass for this one.
+  is_in_copy: Bool = false,
 }
 
 // An answered wait took exactly this many days. Any other takes at least this many.

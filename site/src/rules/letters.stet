@@ -1,6 +1,6 @@
 // Which inquiries go in each agency's follow-up.
 import ./attention
-import ./cases { Case, CaseId, Hardship }
+import ./cases { Case, CaseId, Hardship, Mention }
 import ./days { Day, DayCount }
 import ./inquiry { Inquiry }
 import ./office { Office }
@@ -123,8 +123,55 @@ pub fn left_out(books: Office, agency: AgencyId, outlook: Outlook) -> List<LeftO
   })
 }
 
-pub fn record_sending(edit books: Office, letter: Letter, today: Day) {
-  for item in letter.items { books.apply(item.case_id, :remind(letter.agency), today) }
+fn Letter.mentions(self) -> List<Mention> {
+  @items.map(it => Mention { agency: @agency, case_id: it.case_id, name: it.name, sent: it.sent })
+}
+
+pub fn record_copying(edit books: Office, letter: Letter) {
+  // The agency's copy has no inquiry but those in this letter, whatever an earlier one had.
+  claim every case in books.cases {
+    every inquiry in case.inquiries {
+      if inquiry.agency == letter.agency and inquiry.is_in_copy {
+        inquiry.answer is none
+          and letter.items.any(item => item.case_id == case.id and item.sent == inquiry.sent)
+      }
+    }
+  }
+
+  books.set_copy(letter.agency, letter.mentions())
+}
+
+// How many of this letter's inquiries were also in its last copy.
+pub fn count_copied(books: Office, letter: Letter) -> Int {
+  copied = books.in_copies()
+  letter.mentions().count(it => copied.has(it))
+}
+
+pub fn record_sending(edit books: Office, agency: AgencyId, today: Day) {
+  // No reminder is recorded for an inquiry that wasn't in this agency's copy.
+  claim books.cases.size == old books.cases.size
+  claim every at, was in old books.cases {
+    is_reminded_only_if_copied(was, books.cases[at], agency)
+  }
+
+  // One that was gets today's reminder just if it still belongs in the letter.
+  claim every at, was in old books.cases {
+    is_due =
+      is_allowed(was, agency, today) and needs_chasing(was, agency, Outlook(old books, today))
+    every nth, before in was.inquiries {
+      if succeeds and before.is_waiting_on(agency) and before.is_in_copy {
+        books.cases[at].inquiries[nth].reminders
+          == if is_due { before.reminders + [today] } else { before.reminders }
+      }
+    }
+  }
+
+  // A copy is marked once.
+  claim if succeeds { not books.has_copy(agency) }
+  claim if not old books.has_copy(agency) { fails and identical(books, old books) }
+
+  outlook = Outlook(books, today)
+  books.mark_copy(agency, today, case => item_for(case, agency, outlook) is not none)
 }
 
 // The claims' own words for the rules. They read the records directly, so that a slip in a helper
@@ -168,5 +215,12 @@ spec fn is_neglected(case: Case, agency: AgencyId, outlook: Outlook) -> Bool {
       and inquiry.answer is none
       and outlook.today - inquiry.sent > outlook.policy.limit_days
       and inquiry.reminders.all(day => outlook.today - day >= outlook.policy.rest_days)
+  }
+}
+
+spec fn is_reminded_only_if_copied(was: Case, now: Case, agency: AgencyId) -> Bool {
+  now.inquiries.size == was.inquiries.size and every at, before in was.inquiries {
+    now.inquiries[at].reminders == before.reminders
+      or (before.agency == agency and before.is_in_copy)
   }
 }

@@ -39,7 +39,8 @@ test "a chased case rests, and comes back with all the days that it has waited" 
   add(edit books, "Late", [asked(tax, 40)])
   add(edit books, "Urgent", [asked(tax, 2)], hardship: today + 10)
   letter = draft(books, tax, Outlook(books, today))
-  record_sending(edit books, letter, today)
+  record_copying(edit books, letter)
+  record_sending(edit books, tax, today)
 
   expect names(books, tax, day: today + 2).is_empty()
   expect names(books, tax, day: today + 3) == ["Urgent"]

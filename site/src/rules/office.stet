@@ -1,7 +1,7 @@
 // All that the page keeps: the cases, the agencies, and the office's own rules of thumb.
 import json { Json }
 import unicode
-import ./cases { Case, CaseId, Correction, Details, Step }
+import ./cases { Case, CaseId, Correction, Details, Mention, Step }
 import ./days { Day }
 import ./inquiry { Inquiry, Wait }
 import ./permission { AgencyId }
@@ -36,6 +36,9 @@ pub type Office {
   next_case_id: CaseId = 1,
   // The cases up to this id are made up, to show how the page works.
   last_sample_id: CaseId = 0,
+  // How often each agency's letter has been copied or printed, so Undo can tell if it has been
+  // since.
+  times_copied: Map<AgencyId, Int> = Map(),
 }
   // No two records share an id, so a permission or a reminder can't land on the wrong record.
   claim every agency in @agencies { agency.id < @next_agency_id }
@@ -120,6 +123,54 @@ pub fn Office.delete_case(edit self, id: CaseId) {
 
 fn Office.position_of(self, id: CaseId) -> Size {
   @cases.find_where(case => case.id == id) else fail cases.Refusal.changed_elsewhere
+}
+
+// Whether this agency's letter has been copied or printed since it was last marked as sent.
+pub fn Office.has_copy(self, agency: AgencyId) -> Bool {
+  @cases.any(case => case.inquiries.any(it => it.agency == agency and it.is_in_copy))
+}
+
+// The unanswered inquiries in the copies that are yet to be marked.
+pub fn Office.in_copies(self) -> List<Mention> {
+  @cases.flat_map(
+    case => case.inquiries
+      .filter(it => it.is_in_copy and it.answer is none)
+      .map(it => case.mention(it))
+  )
+}
+
+pub fn Office.set_copy(edit self, agency: AgencyId, named: [Mention]) {
+  @set_copies([agency], named)
+  @times_copied.get_or_insert(agency, 0) += 1
+}
+
+// Records a reminder for each inquiry in the agency's copy whose case is still due.
+pub fn Office.mark_copy(edit self, agency: AgencyId, today: Day, is_due: pure fn(Case) -> Bool) {
+  if not @has_copy(agency) { fail cases.Refusal.not_copied(agency) }
+  for edit case in @cases { case.mark_copy(agency, is_due(case), today) }
+}
+
+fn Office.set_copies(edit self, agencies: [AgencyId], named: [Mention]) {
+  for edit case in @cases { case.set_copies(agencies, named) }
+}
+
+// For Undo and Redo. They can't take back a copy that's on paper, so one that has been made since
+// `snapshot` stands.
+pub fn Office.go_back_to(edit self, snapshot: Office) {
+  copied_since =
+    @times_copied.keys().filter(id => @times_copied.get(id) != snapshot.times_copied.get(id))
+  @replace_with(snapshot, copied_since)
+}
+
+// The copies that a backup tells of may have been marked or replaced since.
+pub fn Office.restore(edit self, backup: Office) {
+  @replace_with(backup, backup.agencies.map(agency => agency.id))
+}
+
+fn Office.replace_with(edit self, take other: Office, kept_copies: [AgencyId]) {
+  other.set_copies(kept_copies, @in_copies())
+  other.times_copied = @times_copied
+  self = other
 }
 
 pub fn Office.mark_all_as_samples(edit self) { @last_sample_id = @next_case_id - 1 }

@@ -58,7 +58,7 @@ task ask_to_restore {
     accept: "Replace",
     is_destructive: true,
   ) {
-    desk.change("Restored the backup.", (books, _) => books = copy restored)
+    desk.change("Restored the backup.", (books, _) => books.restore(restored))
   }
 
   @offered = none

@@ -34,5 +34,5 @@ aside .held-back { background: var(--warning-soft); box-shadow: inset 0 0 0 1px 
 /* What's beside the letter names people whom the agency mustn't hear of, so it's never printed. */
 @media print {
   .follow-ups { display: block; padding: 0 }
-  .offices, .tools, aside { display: none }
+  .offices, .tools, .next-step, aside { display: none }
 }

@@ -64,6 +64,16 @@ fn words_of(letter: Letter) -> Wording {
 }
 
 view Draft(letter: Letter) {
+  fn copy_letter() {
+    clipboard.copy_text(words_of(letter).text())
+    desk.remember_copy(letter)
+  }
+
+  fn print_letter() {
+    desk.remember_copy(letter)
+    Window.print()
+  }
+
   <section class="draft">
     if letter.items.is_empty() {
       <div class="empty">
@@ -75,17 +85,32 @@ view Draft(letter: Letter) {
       </div>
     } else {
       <div class="row tools">
-        <button on.click={clipboard.copy_text(words_of(letter).text())}>
+        <button on.click={copy_letter()}>
           <Icon name={icons.clipboard}/>"Copy"
         </button>
-        <button on.click={Window.print()}><Icon name={icons.printer}/>"Print"</button>
-        <button class="primary end" on.click={prompts.mark_as_sent(letter)}>
+        <button on.click={print_letter()}><Icon name={icons.printer}/>"Print"</button>
+        <button class="primary end" on.click={prompts.mark_as_sent(letter.agency)}>
           <Icon name={icons.check}/>"Mark as sent"
         </button>
       </div>
+      <p class="muted next-step">{next_step(letter)}</p>
       <LetterPaper words={words_of(letter)}/>
     }
   </section>
+}
+
+fn next_step(letter: Letter) -> Text {
+  size = letter.items.size
+  if not desk.books.has_copy(letter.agency) {
+    return "{size.with_noun("case is", "cases are")} still to be sent. Copy or print the letter first, and then mark it as sent."
+  }
+
+  uncopied = size - letters.count_copied(desk.books, letter)
+  if uncopied == 0 {
+    return "You've copied or printed this letter. Mark it as sent once it has gone."
+  }
+
+  "{uncopied.with_noun("case wasn't", "cases weren't")} in what you last copied or printed, and will stay in the letter."
 }
 
 view NotInLetter(agency: AgencyId) {

@@ -5,6 +5,10 @@ with test_tabs
 
 fn listed(tab: BrowserTab) -> List<Text> { tab.texts(css(".paper li > b")) }
 
+fn resting(tab: BrowserTab) -> List<Text> { tab.texts(css(".resting button")) }
+
+fn hint(tab: BrowserTab) -> Text { tab.texts(css(".next-step")).join("") }
+
 fn offices(tab: BrowserTab) -> List<Text> { tab.texts(css(".offices li")) }
 
 test "each agency has one letter, which leaves out a late case that has no permission" {
@@ -31,13 +35,15 @@ test "what's copied is what's shown" {
 
 test "a printout has the letter, and not the names that were held back" {
   tab = open_office("/follow-ups")
-  expect tab.screen().contains("Wes Withdrawn")
+  expect tab.screen().contains("Wes Withdrawn") and tab.screen().contains("still to be sent")
   tab.set_printing(true)
   expect tab.screen().contains("Lee Late") and not tab.screen().contains("Wes Withdrawn")
+  expect not tab.screen().contains("still to be sent")
 }
 
 test "marking a letter as sent rests its cases, and keeps their days" {
   tab = open_office("/follow-ups")
+  tab.click("Copy")
   tab.click("Mark as sent")
   expect offices(tab) == ["SSA Nothing due", "VA 1 case, 1 urgent"]
   expect tab.is_visible("Nothing to send to SSA today")
@@ -70,7 +76,58 @@ test "someone who turns late after the letter was copied isn't marked as reminde
   wait(24h)
   tab = open_tab("/follow-ups")
   expect listed(tab) == ["Olga (your reference R-40)", "Ed (your reference R-30)"]
+  expect hint(tab)
+    == "1 case wasn't in what you last copied or printed, and will stay in the letter."
   tab.click("Mark as sent")
   expect tab.texts(css(".resting li")) == ["Olga Waiting 41 days, due again in 14 days"]
   expect listed(tab) == ["Ed (your reference R-30)"]
+  expect tab.is_visible("Recorded 1 reminder to SSA, leaving 1 still to be sent.")
+  expect hint(tab).starts_with("1 case is still to be sent. Copy or print the letter first")
+
+  tab.click("Mark as sent")
+  expect resting(tab) == ["Olga"]
+  tab.click("Print")
+  tab.click("Mark as sent")
+  expect resting(tab) == ["Olga", "Ed"] and tab.is_visible("Recorded 1 reminder to SSA.")
+}
+
+test "those who have left the letter since it was copied aren't reminded, and Undo frees the copy" {
+  var books = empty_office()
+  for name in ["Ann", "Bo", "Cy"] { add_waiting(edit books, name, ssa, 40) }
+  tab = open_office("/follow-ups", books: books)
+  tab.click("Copy")
+  tab.click(css("nav [href='/']"))
+  tab.click("Record answer for Ann")
+  tab.click("Save answer")
+  tab.click("Bo")
+  tab.click("Withdraw")
+  tab.press("escape")
+  tab.click(css("nav [href='/follow-ups']"))
+  tab.click("Mark as sent")
+  expect resting(tab) == ["Cy"] and tab.is_visible("Recorded 1 reminder to SSA.")
+
+  tab.click("Undo the last change")
+  expect resting(tab).is_empty() and listed(tab) == ["Cy (your reference R-40)"]
+  tab.click("Mark as sent")
+  expect resting(tab) == ["Cy"]
+  for name in ["Ann", "Bo", "Cy"] {
+    tab.visit("/")
+    tab.click(name)
+    expect tab.texts(css(".history li")).has("Mar 1 Reminded SSA") == (name == "Cy")
+  }
+}
+
+test "copying one agency's letter doesn't let another's be marked" {
+  tab = open_office("/follow-ups")
+  tab.click("Copy")
+  tab.click(css(".offices li:nth-child(2) button"))
+  expect hint(tab).contains("Copy or print the letter first")
+  tab.click("Mark as sent")
+  expect tab.is_visible("Nothing was recorded. Copy or print the letter to VA first.")
+  expect tab.is_disabled("Undo the last change")
+
+  tab.click(css(".offices li:nth-child(1) button"))
+  expect hint(tab) == "You've copied or printed this letter. Mark it as sent once it has gone."
+  tab.click("Mark as sent")
+  expect offices(tab) == ["SSA Nothing due", "VA 1 case, 1 urgent"]
 }

@@ -1,5 +1,6 @@
 // "Mark as sent" under random use, beside a model that knows only what the caseworker saw.
 import json
+import random
 import test_tabs { BrowserTab, css, wait }
 import ../rules/office { Office }
 import ./fixture { add_waiting, empty_office, open_office, record, ssa, today, va }
@@ -48,10 +49,12 @@ fn turn_to(tab: BrowserTab, agency: Int) {
   tab.click(css(".offices li:nth-child({agency}) button"))
 }
 
-test "a marking reminds just those who are in both the last copy and the letter, and only once" (
-  moves: [Move; 16],
-) {
+test "a marking reminds just those who are in both the last copy and the letter, and only once" {
   set_time_limit(120s)
+
+  // A session takes seconds, so there are a few long ones.
+  var rng = random.new(each(0..8))
+  moves = List.filled_by(60, _ => Move.all[rng.below(Move.all.size)])
   var books = empty_office()
   for waited in [40, 35, 30, 29] {
     add_waiting(edit books, "SSA {waited}", ssa, waited)
@@ -60,7 +63,7 @@ test "a marking reminds just those who are in both the last copy and the letter,
 
   tab = open_office("/follow-ups", books: books)
   var agency = ssa, days_on = 0, papers = [Paper {}, Paper {}, Paper {}], changes = List<Change>()
-  for number, move in [Move.press_copy] + moves[..] + [Move.mark] {
+  for number, move in [Move.press_copy] + moves + [Move.mark] {
     shown = entries(tab)
     match move {
       :next_day => {

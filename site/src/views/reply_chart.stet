@@ -13,6 +13,7 @@ import ../rules/permission { AgencyId }
 pub view ReplyChart(agency: AgencyId, learned: Pace) {
   live waits = desk.books.waits_at(agency, calendar.today)
   live longest = @waits.map(wait => Int(wait.days)).max() else 0
+
   // An axis that was scaled to a short limit would cut the curve off.
   live axis = chart.axis(@longest, learned.own_line())
   live last_day = min(@longest, @axis.span)

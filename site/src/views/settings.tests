@@ -25,6 +25,7 @@ test "each of the office's rules changes what it says it does" {
   tab.visit("/")
   expect tab.texts(css(".tally b")) == ["6", "3", "0", "2", "3"]
   tab.visit("/follow-ups")
+  tab.click("Copy")
   tab.click("Mark as sent")
   expect tab.has_text(css(".resting li"), "due again in 9 days")
 }
