@@ -57,4 +57,9 @@ test "a board with years of closed cases still loads and saves" {
   tab.click("Save answer")
   tab.reload()
   expect tab.texts(css(".total")) == ["0", "0", "199", "1", "2800"]
+
+  tab.visit("/follow-ups")
+  tab.click("Copy")
+  tab.click("Mark as sent")
+  expect tab.is_visible("Recorded 19 reminders to SSA.")
 }

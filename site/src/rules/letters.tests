@@ -1,3 +1,4 @@
+import ./cases { Details }
 import ./helpers { add, asked, new_office, pensions, tax, today }
 import ./permission { Permission }
 
@@ -47,4 +48,76 @@ test "a chased case rests, and comes back with all the days that it has waited" 
   expect names(books, tax, day: today + 13) == ["Urgent"]
   again = draft(books, tax, Outlook(books, today + 14))
   expect again.items.map(item => Int(item.days_waited)) == [16, 54]
+}
+
+fn copy_letter(edit books: Office, agency: AgencyId = tax) {
+  letter = draft(books, agency, Outlook(books, today))
+  record_copying(edit books, letter)
+}
+
+// Marks the letter on a spare board, and returns who has been reminded there.
+fn reminded_by_marking(take books: Office, agency: AgencyId = tax) -> List<Text> {
+  record_sending(edit books, agency, today)
+  reminded = books.cases.filter(
+    case => case.inquiries.any(it => it.agency == agency and not it.reminders.is_empty())
+  )
+  reminded.map(case => case.details.name)
+}
+
+test "a copy follows its inquiry through corrections, and doesn't pass to the next one" {
+  var books = new_office()
+  renamed = add(edit books, "Renmaed", [asked(tax, 40)])
+  unanswered = add(edit books, "Not answered after all", [asked(tax, 40)])
+  again = add(edit books, "Asked again", [asked(tax, 40)])
+  removed = add(edit books, "Entered again", [asked(tax, 40)])
+  copy_letter(edit books)
+
+  books.apply(renamed, :revise(Details { ..books.cases[0].details, name: "Renamed" }), today)
+  books.correct(renamed, copy books.cases[0].inquiries[0], :set_reference("T-1"))
+  for id in [unanswered, again] { books.apply(id, :answer(tax, today, ""), today) }
+  books.correct(unanswered, copy books.cases[1].inquiries[0], :take_back_answer)
+  books.correct(removed, copy books.cases[3].inquiries[0], :remove)
+  for id in [again, removed] { books.apply(id, asked(tax, 40), today) }
+  expect names(books, tax).size == 4
+  expect count_copied(books, draft(books, tax, Outlook(books, today))) == 2
+  expect reminded_by_marking(books) == ["Renamed", "Not answered after all"]
+}
+
+test "a case that's in two agencies' letters is marked for each by itself" {
+  var books = new_office()
+  add(edit books, "Ada", [asked(tax, 40), asked(pensions, 40)])
+  copy_letter(edit books)
+  expect reminded_by_marking(books, agency: pensions) fails :not_copied(1)
+  copy_letter(edit books, agency: pensions)
+  record_sending(edit books, tax, today)
+  expect names(books, tax).is_empty() and names(books, pensions) == ["Ada"]
+  expect reminded_by_marking(books, agency: pensions) == ["Ada"]
+}
+
+test "going back past a copy keeps it, but not for another case that takes the same id" {
+  var books = new_office()
+  add(edit books, "Ada", [asked(tax, 40)])
+  snapshot = copy books
+  undone = add(edit books, "Undone", [asked(tax, 40)])
+  copy_letter(edit books)
+  books.go_back_to(snapshot)
+  expect add(edit books, "Bo", [asked(tax, 40)]) == undone
+  expect reminded_by_marking(books) == ["Ada"]
+}
+
+test "a restored board's own copy is dropped, and the latest one fits only the same inquiries" {
+  var books = new_office(), backup = new_office()
+  for name in ["Ada", "Bo", "Cy"] { add(edit books, name, [asked(tax, 40)]) }
+  for (name, waited) in [("Ada", 40), ("Someone else", 40), ("Cy", 50), ("Di", 40)] {
+    add(edit backup, name, [asked(tax, waited)])
+  }
+
+  copy_letter(edit backup)
+  var never_copied = copy books
+  never_copied.restore(backup)
+  expect reminded_by_marking(never_copied) fails :not_copied(2)
+
+  copy_letter(edit books)
+  books.restore(backup)
+  expect reminded_by_marking(books) == ["Ada"]
 }

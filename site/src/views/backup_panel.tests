@@ -101,3 +101,27 @@ test "a backup or a board from before the office had a limit opens with 90 days"
   tab.click(role(:tab, "OPM"))
   expect tab.has_text(css(".basis"), "your office's limit")
 }
+
+test "restoring a backup doesn't bring back a copy that has been marked" {
+  tab = open_office("/follow-ups")
+  tab.click("Copy")
+  tab.visit("/settings")
+  tab.click("Download a backup")
+  file = tab.downloads()[0]
+  tab.visit("/follow-ups")
+  tab.click("Mark as sent")
+  tab.visit("/settings")
+  choose_file(tab, file.body)
+  tab.click("Replace")
+  tab.visit("/follow-ups")
+  tab.click("Mark as sent")
+  expect tab.is_visible("Nothing was recorded. Copy or print the letter to SSA first.")
+}
+
+test "copying one of the sample's letters doesn't save over a board that can't be read" {
+  tab = open_office("/follow-ups")
+  tab.store(:unsent, "casework", `{"cases":[{"id"`)
+  tab.reload()
+  tab.click("Copy")
+  expect tab.copied() is not none and tab.stored(:unsent, "casework") == `{"cases":[{"id"`
+}

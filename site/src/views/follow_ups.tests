@@ -131,3 +131,32 @@ test "copying one agency's letter doesn't let another's be marked" {
   tab.click("Mark as sent")
   expect offices(tab) == ["SSA Nothing due", "VA 1 case, 1 urgent"]
 }
+
+test "neither Undo nor Redo brings back a copy that has been replaced" {
+  tab = open_office("/settings")
+  tab.type("Always chase after", "4")
+  tab.click("Save rules")
+  tab.click(css("nav [href='/follow-ups']"))
+  expect listed(tab) == ["Lee Late (your reference R-30)", "Fay Fresh (your reference R-5)"]
+  tab.click("Copy")
+  tab.click("Undo the last change")
+  expect hint(tab).starts_with("You've copied or printed this letter.")
+  tab.click("Copy")
+  tab.click("Redo")
+  tab.click("Mark as sent")
+  expect resting(tab) == ["Lee Late"] and listed(tab) == ["Fay Fresh (your reference R-5)"]
+}
+
+test "a copy that's made in one tab is marked in another, and only once" {
+  (first, second) = (open_office("/follow-ups?to=1"), open_tab("/follow-ups?to=1"))
+  first.click("Copy")
+  second.click("Mark as sent")
+  expect resting(first) == ["Lee Late"]
+
+  for tab in [first, second] { tab.close() }
+  wait(24h * 14)
+  later = open_tab("/follow-ups?to=1")
+  later.click("Mark as sent")
+  expect later.is_visible("Nothing was recorded. Copy or print the letter to SSA first.")
+  expect resting(later).is_empty()
+}
