@@ -77,16 +77,16 @@ The claims are in site/src/rules, and hold for every input.
   makes one answered. A case never has two inquiries waiting on one agency (cases.stet). The
   caseworker can still remove an inquiry as a mistake, delete its case, or undo.
 - Marking a letter records no reminder for an inquiry that isn't in that agency's copy. One that is
-  gets today's reminder exactly if rules 1 and 5 still put it in the letter. The copy is then gone,
-  and without one nothing can be marked. A new copy has no inquiry but those of its letter
-  (letters.stet), and no step adds one to it (cases.stet).
+  gets today's reminder exactly if rules 1 and 5 still put it in the letter. Marking succeeds just when
+  there's a copy, and uses it up. A new copy has no inquiry but those of its letter (letters.stet),
+  and no step adds one to it (cases.stet).
 - An agency's waits have as many entries as it had inquiries, and as many answers as it sent. Each
   unanswered inquiry is among them, as unanswered, with all its days (office.stet).
 - Each point of the curve is the Kaplan-Meier estimate, in billionths and rounded down. There's a
   point for each answer, and for nothing else. One more unanswered inquiry never makes that estimate
   faster on any day (curve.stet).
-- An agency's own line is always the office's rule or the length of a real answer. The limit cuts it
-  to the shorter of the two, and leaves the estimate alone (pace.stet).
+- An agency's own line is always the office's rule or the length of a real answer. No line is
+  longer than the office's limit, and cutting one short leaves the estimate alone (pace.stet).
 - An open case that has waited past the limit is raised, whatever any agency has answered
   (attention.stet). It's in the letter too, if it's covered and wasn't reminded lately
   (letters.stet).

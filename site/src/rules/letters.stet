@@ -166,9 +166,9 @@ pub fn record_sending(edit books: Office, agency: AgencyId, today: Day) {
     }
   }
 
-  // A copy is marked once.
-  claim if succeeds { not books.has_copy(agency) }
-  claim if not old books.has_copy(agency) { fails and identical(books, old books) }
+  // A copy can always be marked, and just once.
+  claim succeeds == old books.has_copy(agency)
+  claim if succeeds { not books.has_copy(agency) } else { identical(books, old books) }
 
   outlook = Outlook(books, today)
   books.mark_copy(agency, today, case => item_for(case, agency, outlook) is not none)
