@@ -54,8 +54,8 @@ A first visit shows an invented office. Try anything on it, then press **Start m
     its reminders, and a hardship that's near, with its reason. A permission covers all of those for
     each agency that it names.
 12. **Marking a letter as sent never records a reminder for an inquiry that wasn't in the copy.**
-    The copy is the letter as it was when Copy or Print was last pressed for that agency, even if the
-    browser then didn't copy or print it. Printing from the browser's own menu doesn't count.
+    The copy is the letter as it was when Copy or Print was last pressed for that agency, even if
+    the browser then didn't copy or print it. Printing from the browser's own menu doesn't count.
     Marking records a reminder, dated today, for each inquiry in the copy that's still in the
     letter. The others stay in the letter.
 13. A copy is marked once. After Undo it can be marked again, unless there's a newer one.
@@ -77,9 +77,9 @@ The claims are in site/src/rules, and hold for every input.
   makes one answered. A case never has two inquiries waiting on one agency (cases.stet). The
   caseworker can still remove an inquiry as a mistake, delete its case, or undo.
 - Marking a letter records no reminder for an inquiry that isn't in that agency's copy. One that is
-  gets today's reminder exactly if rules 1 and 5 still put it in the letter. Marking succeeds just when
-  there's a copy, and uses it up. A new copy has no inquiry but those of its letter (letters.stet),
-  and no step adds one to it (cases.stet).
+  gets today's reminder exactly if rules 1 and 5 still put it in the letter. Marking succeeds just
+  when there's a copy, and uses it up. A new copy has no inquiry but those of its letter
+  (letters.stet), and no step adds one to it (cases.stet).
 - An agency's waits have as many entries as it had inquiries, and as many answers as it sent. Each
   unanswered inquiry is among them, as unanswered, with all its days (office.stet).
 - Each point of the curve is the Kaplan-Meier estimate, in billionths and rounded down. There's a
