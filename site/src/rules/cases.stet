@@ -49,6 +49,13 @@ pub type Case {
     }
   }
 
+  // Only a correction can lose an inquiry, or change where or when it was sent. These two claims
+  // also cover any method that's added later.
+  claim every method except [correct] { keeps_inquiries(old self, self) }
+
+  // Only a step or a correction can change a wait or the permission.
+  claim every pub method except [apply, correct] { is_only_chased(old self, self) }
+
 pub Case is Json
 
 pub fn Case.new(id: CaseId, details: Details) -> Case { Case { id, details } }
@@ -266,7 +273,7 @@ pub fn Case.set_copies(edit self, agencies: [AgencyId], named: [Mention]) {
 
 // `is_due` says whether this case is still in the agency's letter.
 pub fn Case.mark_copy(edit self, agency: AgencyId, is_due: Bool, today: Day) {
-  claim @id == old @id and @inquiries.size == old @inquiries.size
+  claim is_only_chased(old self, self)
   claim every at, was in old @inquiries {
     is_sent = succeeds and is_due and was.is_waiting_on(agency) and was.is_in_copy
     @inquiries[at].reminders
@@ -277,8 +284,11 @@ pub fn Case.mark_copy(edit self, agency: AgencyId, is_due: Bool, today: Day) {
       }
   }
 
-  claim if succeeds {
-    not @inquiries.any(it => it.agency == agency and it.is_in_copy)
+  // This agency's copy is used up, and no other's is touched.
+  claim every at, was in old @inquiries {
+    if succeeds {
+      @inquiries[at].is_in_copy == (was.is_in_copy and was.agency != agency)
+    }
   }
 
   if is_due and @inquiries.any(it => it.is_waiting_on(agency) and it.is_in_copy) {
@@ -314,4 +324,24 @@ pub fn Case.correct(edit self, seen: Inquiry, correction: Correction) {
 fn Case.position_waiting_on(self, agency: AgencyId) -> Size {
   if not @is_open() { fail Refusal.is_closed }
   @inquiries.find_where(it => it.is_waiting_on(agency)) else fail Refusal.not_waiting(agency)
+}
+
+// The claims' own words for how a case may change.
+
+spec fn keeps_inquiries(was: Case, now: Case) -> Bool {
+  now.id == was.id
+    and now.inquiries.size >= was.inquiries.size
+    and every at, before in was.inquiries {
+      now.inquiries[at].agency == before.agency and now.inquiries[at].sent == before.sent
+    }
+}
+
+// Nothing has changed but the inquiries' reminders, and whether they're in a copy.
+pub spec fn is_only_chased(was: Case, now: Case) -> Bool {
+  identical(now, Case { ..was, inquiries: now.inquiries })
+    and now.inquiries.size == was.inquiries.size
+    and every at, before in was.inquiries {
+      after = now.inquiries[at]
+      after == Inquiry { ..before, reminders: after.reminders, is_in_copy: after.is_in_copy }
+    }
 }

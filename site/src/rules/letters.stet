@@ -148,8 +148,21 @@ pub fn count_copied(books: Office, letter: Letter) -> Int {
 }
 
 pub fn record_sending(edit books: Office, agency: AgencyId, today: Day) {
+  // Marking changes only reminders and copies, so no date, answer, permission or closing.
+  claim office.differs_only_within_cases(old books, books)
+  claim every at, was in old books.cases { cases.is_only_chased(was, books.cases[at]) }
+
+  // Nobody's wait is reset, as it's counted on any day.
+  claim every at, was in old books.cases {
+    now = books.cases[at]
+    every nth, before in was.inquiries {
+      every day: Day {
+        now.wait_of(now.inquiries[nth], day) == was.wait_of(before, day)
+      }
+    }
+  }
+
   // No reminder is recorded for an inquiry that wasn't in this agency's copy.
-  claim books.cases.size == old books.cases.size
   claim every at, was in old books.cases {
     is_reminded_only_if_copied(was, books.cases[at], agency)
   }
@@ -163,6 +176,13 @@ pub fn record_sending(edit books: Office, agency: AgencyId, today: Day) {
         books.cases[at].inquiries[nth].reminders
           == if is_due { before.reminders + [today] } else { before.reminders }
       }
+    }
+  }
+
+  // This agency's copy is used up, and no other's is touched.
+  claim every at, was in old books.cases {
+    every nth, before in was.inquiries {
+      books.cases[at].inquiries[nth].is_in_copy == (before.is_in_copy and before.agency != agency)
     }
   }
 

@@ -49,6 +49,20 @@ pub type Office {
   }
   claim every at in 1..@cases.size { @cases[at - 1].id < @cases[at].id }
 
+  // Only these methods can change a wait or a permission, whatever others are added later.
+  claim every pub method except [
+    open_case,
+    apply,
+    correct,
+    delete_case,
+    clear_samples,
+    go_back_to,
+    restore,
+  ] {
+    @cases.size == old @cases.size
+      and every at, was in old @cases { cases.is_only_chased(was, @cases[at]) }
+  }
+
 pub Office is Json
 
 pub fn Office.new() -> Office { Office {} }
@@ -127,6 +141,10 @@ fn Office.position_of(self, id: CaseId) -> Size {
 
 // Whether this agency's letter has been copied or printed since it was last marked as sent.
 pub fn Office.has_copy(self, agency: AgencyId) -> Bool {
+  claim result == any case in @cases {
+    any inquiry in case.inquiries { inquiry.agency == agency and inquiry.is_in_copy }
+  }
+
   @cases.any(case => case.inquiries.any(it => it.agency == agency and it.is_in_copy))
 }
 
@@ -217,4 +235,9 @@ pub proof fn ids_rise(all: [Case]) {
   }
 
   if all.size > 0 { ids_rise(all[..all.size - 1]) }
+}
+
+// Nothing has changed outside the cases, and there are as many of those as there were.
+pub spec fn differs_only_within_cases(was: Office, now: Office) -> Bool {
+  identical(now, Office { ..was, cases: now.cases }) and now.cases.size == was.cases.size
 }
