@@ -136,14 +136,18 @@ pub type Refusal =
   | changed_elsewhere
 
 pub fn Case.apply(edit self, step: Step, today: Day) {
-  claim @id == old @id
-  claim if fails { identical(self, old self) }
+  claim succeeds == may_take(old self, step, today)
+  claim if succeeds { has_taken(old self, self, step, today) } else { identical(self, old self) }
 
-  // No step loses an inquiry, or changes where or when it was sent.
-  claim @inquiries.size >= old @inquiries.size
-  claim every at, was in old @inquiries {
-    @inquiries[at].agency == was.agency and @inquiries[at].sent == was.sent
+  // Withdrawing always works, and leaves no agency that may be contacted on any day.
+  claim if step is :withdraw_permission {
+    every agency: AgencyId {
+      every day: Day { not @may_contact(agency, day) }
+    }
   }
+
+  // No other step gives a permission, widens it or loses it.
+  claim if step is not (:permit(_) | :withdraw_permission) { @permission == old @permission }
 
   // Only an answer makes an inquiry answered. Closing its case doesn't.
   claim if step is not :answer(_, _, _) {
@@ -328,6 +332,84 @@ fn Case.position_waiting_on(self, agency: AgencyId) -> Size {
 
 // The claims' own words for how a case may change.
 
+pub spec fn may_take(case: Case, step: Step, today: Day) -> Bool {
+  is_open = case.closing is none
+  match step {
+    :revise(details) => details.opened <= today
+    :permit(given) =>
+      given.agencies.size > 0 and given.signed <= min(today, given.last_day else today)
+    :ask(agency, day, _) => is_open
+      and day <= today
+      and case.may_contact(agency, day)
+      and not case.inquiries.any(it => it.agency == agency and it.answer is none)
+    :remind(agency) => is_open
+      and case.may_contact(agency, today)
+      and case.inquiries.any(it => it.agency == agency and it.answer is none)
+    :answer(agency, day, _) => is_open
+      and day <= today
+      and case.inquiries.any(it => it.agency == agency and it.answer is none and it.sent <= day)
+    :close(day, _) => is_open and day <= today and every inquiry in case.inquiries {
+      (inquiry.answer?.day else inquiry.sent) <= day
+        and (inquiry.reminders.max() else inquiry.sent) <= day
+    }
+    :withdraw_permission | :tell | :reopen => true
+  }
+}
+
+// The step has been recorded in full, and nothing else has changed.
+pub spec fn has_taken(was: Case, now: Case, step: Step, today: Day) -> Bool {
+  match step {
+    :revise(details) => now == Case { ..was, details }
+    :permit(given) => now == Case { ..was, permission: given }
+    :withdraw_permission => now == Case { ..was, permission: none }
+    :close(day, outcome) => now == Case { ..was, closing: Closing { day, outcome } }
+    :reopen => now == Case { ..was, closing: none }
+    :ask(agency, sent, reference) => now == Case { ..was, inquiries: now.inquiries }
+      and now.inquiries == was.inquiries + [Inquiry { agency, sent, reference }]
+    :remind(agency) => differs_only_within_inquiries(was, now)
+      and every at, before in was.inquiries {
+        after = now.inquiries[at]
+        after == Inquiry { ..before, reminders: after.reminders }
+          and after.reminders
+            == if before.agency == agency and before.answer is none {
+              with_day(before.reminders, today)
+            } else {
+              before.reminders
+            }
+      }
+    :answer(agency, day, summary) => differs_only_within_inquiries(was, now)
+      and every at, before in was.inquiries {
+        now.inquiries[at]
+          == if before.agency == agency and before.answer is none {
+            Inquiry { ..before, answer: Answer { day, summary } }
+          } else {
+            before
+          }
+      }
+    :tell => has_been_told(was, now, today)
+  }
+}
+
+spec fn has_been_told(was: Case, now: Case, today: Day) -> Bool {
+  closing = was.closing.map(it => Closing { ..it, is_passed_on: true })
+  now == Case { ..was, closing, updates: now.updates, inquiries: now.inquiries }
+    and now.updates == with_day(was.updates, today)
+    and now.inquiries.size == was.inquiries.size
+    and every at, before in was.inquiries {
+      answer = before.answer.map(it => Answer { ..it, is_passed_on: true })
+      now.inquiries[at] == Inquiry { ..before, answer }
+    }
+}
+
+spec fn with_day(listed: [Day], day: Day) -> [Day] {
+  if listed.has(day) { listed } else { listed + [day] }
+}
+
+spec fn differs_only_within_inquiries(was: Case, now: Case) -> Bool {
+  identical(now, Case { ..was, inquiries: now.inquiries })
+    and now.inquiries.size == was.inquiries.size
+}
+
 spec fn keeps_inquiries(was: Case, now: Case) -> Bool {
   now.id == was.id
     and now.inquiries.size >= was.inquiries.size
@@ -338,10 +420,8 @@ spec fn keeps_inquiries(was: Case, now: Case) -> Bool {
 
 // Nothing has changed but the inquiries' reminders, and whether they're in a copy.
 pub spec fn is_only_chased(was: Case, now: Case) -> Bool {
-  identical(now, Case { ..was, inquiries: now.inquiries })
-    and now.inquiries.size == was.inquiries.size
-    and every at, before in was.inquiries {
-      after = now.inquiries[at]
-      after == Inquiry { ..before, reminders: after.reminders, is_in_copy: after.is_in_copy }
-    }
+  differs_only_within_inquiries(was, now) and every at, before in was.inquiries {
+    after = now.inquiries[at]
+    after == Inquiry { ..before, reminders: after.reminders, is_in_copy: after.is_in_copy }
+  }
 }
