@@ -58,11 +58,20 @@ pub type Case {
 
 pub Case is Json
 
-pub fn Case.new(id: CaseId, details: Details) -> Case { Case { id, details } }
+pub fn Case.new(id: CaseId, details: Details) -> Case {
+  claim result.id == id and result.details == details
+  claim result.stage() == :intake and result.updates.is_empty()
+
+  Case { id, details }
+}
 
 pub fn Case.is_open(self) -> Bool { @closing is none }
 
 pub fn Case.stage(self) -> Stage {
+  claim (result == :closed) == (@closing is not none)
+  claim (result == :sent) == (@closing is none and @inquiries.any(it => it.answer is none))
+  claim (result == :intake) == (@closing is none and @inquiries.is_empty() and @permission is none)
+
   // No case looks answered while an agency still owes it an answer.
   claim (result == :answered)
     == (@is_open() and not @inquiries.is_empty() and @inquiries.all(it => it.answer is not none))
@@ -308,8 +317,14 @@ pub type Correction = set_reference(Text) | take_back_answer | remove
 
 // `seen` is the inquiry as the caseworker saw it, so a correction can't land on a different one.
 pub fn Case.correct(edit self, seen: Inquiry, correction: Correction) {
+  claim succeeds == may_correct(old self, seen, correction)
+  claim if succeeds {
+    is_corrected(old self, self, seen, correction)
+  } else {
+    identical(self, old self)
+  }
+
   claim @permission == old @permission
-  claim if fails { identical(self, old self) }
 
   at = @inquiries.find(seen) else fail Refusal.changed_elsewhere
   match correction {
@@ -399,6 +414,24 @@ spec fn has_been_told(was: Case, now: Case, today: Day) -> Bool {
       answer = before.answer.map(it => Answer { ..it, is_passed_on: true })
       now.inquiries[at] == Inquiry { ..before, answer }
     }
+}
+
+pub spec fn may_correct(case: Case, seen: Inquiry, correction: Correction) -> Bool {
+  is_waiting = case.inquiries.any(it => it.agency == seen.agency and it.answer is none)
+  case.inquiries.has(seen) and not (correction is :take_back_answer and is_waiting)
+}
+
+// The inquiry that was seen has been mended or removed, and nothing else has changed.
+pub spec fn is_corrected(was: Case, now: Case, seen: Inquiry, correction: Correction) -> Bool {
+  at = was.inquiries.find(seen) else return false
+  in_its_place: [Inquiry] = match correction {
+    :set_reference(reference) => [Inquiry { ..seen, reference }]
+    :take_back_answer => [Inquiry { ..seen, answer: none }]
+    :remove => []
+  }
+
+  identical(now, Case { ..was, inquiries: now.inquiries })
+    and now.inquiries == was.inquiries[..at] + in_its_place + was.inquiries[at + 1..]
 }
 
 spec fn with_day(listed: [Day], day: Day) -> [Day] {

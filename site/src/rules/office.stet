@@ -104,6 +104,13 @@ pub fn Office.remove_agency(edit self, id: AgencyId) {
 }
 
 pub fn Office.open_case(edit self, details: Details, today: Day) -> CaseId {
+  claim succeeds == (details.opened <= today)
+  claim if fails { identical(self, old self) }
+  claim if succeeds {
+    identical(self, Office { ..old self, cases: @cases, next_case_id: @next_case_id })
+      and @cases == old @cases + [Case(result, details)]
+  }
+
   if details.opened > today { fail cases.Refusal.in_the_future }
   @cases.push(Case(@next_case_id, details))
   @next_case_id += 1
@@ -111,10 +118,35 @@ pub fn Office.open_case(edit self, details: Details, today: Day) -> CaseId {
 }
 
 pub fn Office.apply(edit self, id: CaseId, step: Step, today: Day) {
-  claim @cases.size == old @cases.size
-  claim every at, was in old @cases {
-    if was.id != id { identical(@cases[at], was) }
+  spec names_listed_agencies = if step is :permit(given) {
+    given.agencies.all(named => (old @agencies).any(agency => agency.id == named))
+  } else {
+    true
   }
+
+  claim succeeds
+    == (names_listed_agencies
+      and (old @cases).any(case => case.id == id and cases.may_take(case, step, today)))
+
+  // The step is taken in that case, and nothing else changes.
+  claim if fails { identical(self, old self) }
+  claim differs_only_within_cases(old self, self)
+  claim every at, was in old @cases {
+    if succeeds and was.id == id {
+      cases.has_taken(was, @cases[at], step, today)
+    } else {
+      identical(@cases[at], was)
+    }
+  }
+
+  // Once a constituent has withdrawn, no record of theirs lets the office contact any agency.
+  claim if step is :withdraw_permission {
+    every case in @cases {
+      if case.id == id { case.permission is none }
+    }
+  }
+
+  proof ids_rise(@cases)
 
   // An agency can be removed while a form that offers it is open.
   if step is :permit(given) and given.agencies.any(it => @agency(it) is none) {
@@ -126,11 +158,27 @@ pub fn Office.apply(edit self, id: CaseId, step: Step, today: Day) {
 }
 
 pub fn Office.correct(edit self, id: CaseId, seen: Inquiry, correction: Correction) {
+  claim succeeds
+    == (old @cases).any(case => case.id == id and cases.may_correct(case, seen, correction))
+  claim if fails { identical(self, old self) }
+  claim differs_only_within_cases(old self, self)
+  claim every at, was in old @cases {
+    if succeeds and was.id == id {
+      cases.is_corrected(was, @cases[at], seen, correction)
+    } else {
+      identical(@cases[at], was)
+    }
+  }
+
+  proof ids_rise(@cases)
   at = @position_of(id)
   @cases[at].correct(seen, correction)
 }
 
 pub fn Office.delete_case(edit self, id: CaseId) {
+  claim identical(self, Office { ..old self, cases: @cases })
+  claim @cases == (old @cases).filter(case => case.id != id)
+
   proof ids_rise(@cases)
   @cases.retain(case => case.id != id)
 }
@@ -197,6 +245,7 @@ pub fn Office.has_samples(self) -> Bool { @cases.any(case => case.id <= @last_sa
 
 // Any case that the caseworker has added beside the samples stays.
 pub fn Office.clear_samples(edit self) {
+  claim identical(self, Office { ..old self, cases: @cases })
   claim @cases == (old @cases).filter(case => case.id > @last_sample_id)
 
   proof ids_rise(@cases)
