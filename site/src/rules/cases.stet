@@ -107,6 +107,7 @@ pub fn Case.wait_of(self, inquiry: Inquiry, today: Day) -> Wait {
 }
 
 pub fn Case.waits_at(self, agency: AgencyId, today: Day) -> List<Wait> {
+  claim result == waits_of(self, agency, today)
   claim result.size == @inquiries.count(it => it.agency == agency)
   claim result.count(wait => wait.is_answered)
     == @inquiries.count(it => it.agency == agency and it.answer is not none)
@@ -345,7 +346,15 @@ fn Case.position_waiting_on(self, agency: AgencyId) -> Size {
   @inquiries.find_where(it => it.is_waiting_on(agency)) else fail Refusal.not_waiting(agency)
 }
 
-// The claims' own words for how a case may change.
+// The claims' own words for a case's waits, and for how it may change.
+
+// A wait runs from the first sending to the answer, or else to the closing, or else to today.
+pub spec fn waits_of(case: Case, agency: AgencyId, today: Day) -> List<Wait> {
+  case.inquiries.filter(it => it.agency == agency).map(it => {
+    until = it.answer?.day else case.closing?.day else today
+    Wait { days: max(0, until - it.sent), is_answered: it.answer is not none }
+  })
+}
 
 pub spec fn may_take(case: Case, step: Step, today: Day) -> Bool {
   is_open = case.closing is none

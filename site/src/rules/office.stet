@@ -255,9 +255,19 @@ pub fn Office.clear_samples(edit self) {
 
 // A wait for each inquiry that was ever sent to this agency, answered or not, open or closed.
 pub fn Office.waits_at(self, agency: AgencyId, today: Day) -> List<Wait> {
+  claim result == @cases.flat_map(case => cases.waits_of(case, agency, today))
   claim result.size == @cases.sum(case => case.inquiries.count(it => it.agency == agency))
   claim result.count(wait => wait.is_answered)
     == @cases.sum(case => case.inquiries.count(it => it.agency == agency and it.answer is not none))
+
+  // An answered inquiry is there with the days that its answer took.
+  claim every case in @cases {
+    every inquiry in case.inquiries {
+      if inquiry.agency == agency and inquiry.answer is some(answer) {
+        result.any(wait => wait.is_answered and wait.days == max(0, answer.day - inquiry.sent))
+      }
+    }
+  }
 
   // An unanswered inquiry is there with all the days that it has waited, and not as an answer.
   claim every case in @cases {
