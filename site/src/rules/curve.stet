@@ -6,6 +6,8 @@
 import ./days { DayCount }
 import ./inquiry { Wait }
 
+part proofs/curve
+
 // Shares are counted in billionths and rounded down, so that an exact half is never missed by a
 // rounding error, as it can be with floats.
 pub const whole = 1_000_000_000
@@ -16,6 +18,8 @@ pub data Drop { day: DayCount, unanswered: Share }
 
 // The estimate as a textbook gives it, a day at a time.
 spec fn unanswered_after(waits: [Wait], day: Int) -> Int {
+  claim 0 <= result <= whole
+
   if day < 0 { return whole }
   before = unanswered_after(waits, day - 1)
   reached = waits.count(wait => wait.days >= day)
@@ -23,10 +27,35 @@ spec fn unanswered_after(waits: [Wait], day: Int) -> Int {
   if answered == 0 { before } else { before * (reached - answered) / reached }
 }
 
+// Whether the estimate has this percentage of inquiries answered by this day.
+pub spec fn has_reached(waits: [Wait], percent: Int, day: Int) -> Bool {
+  (whole - unanswered_after(waits, day)) * 100 >= whole * percent
+}
+
+// `found` is the first day by which the estimate gets that far, or none if it never does.
+pub spec fn is_day_reaching(waits: [Wait], percent: Int, found: DayCount?) -> Bool {
+  every day: Int {
+    has_reached(waits, percent, day) == (found is some(first) and first <= day)
+  }
+}
+
+// The drops are in order and on the estimate, and there's one for each answer.
+pub spec fn is_curve_of(drops: [Drop], waits: [Wait]) -> Bool {
+  is_in_order = every later in 0..drops.size {
+    every earlier in 0..later { drops[earlier].day < drops[later].day }
+  }
+
+  is_in_order
+    and drops.all(drop => drop.unanswered == unanswered_after(waits, drop.day))
+    and waits.all(wait => not wait.is_answered or drops.any(drop => drop.day == wait.days))
+}
+
 // There's a drop for each length of wait that has ended in an answer, shortest first.
 pub fn estimate(waits: [Wait]) -> List<Drop> {
   claim every drop in result { drop.unanswered == unanswered_after(waits, drop.day) }
-  claim every at in 1..result.size { result[at - 1].day < result[at].day }
+  claim every later in 0..result.size {
+    every earlier in 0..later { result[earlier].day < result[later].day }
+  }
 
   // Every answer shows in the curve, and nothing but an answer does.
   claim every wait in waits {
@@ -78,16 +107,14 @@ fn next_answer(waits: [Wait], previous: Int) -> DayCount? {
 // far, because too many are still out.
 pub fn day_reaching(drops: [Drop], percent: Int) -> DayCount? {
   require 0 <= percent <= 100
+  claim every waits: List<Wait> {
+    if percent > 0 and is_curve_of(drops, waits) { is_day_reaching(waits, percent, result) }
+  } by {
+    is_reached_only_by_answers(waits, percent)
+    never_rises(waits)
+  }
 
   drops.first_where(drop => drop.unanswered * 100 <= whole * (100 - percent))?.day
-}
-
-proof fn is_level_between_answers(waits: [Wait], from: Int, to: Int) {
-  require -1 <= from <= to
-  require every wait in waits { not (wait.is_answered and from < wait.days <= to) }
-  claim unanswered_after(waits, to) == unanswered_after(waits, from)
-
-  if from < to { is_level_between_answers(waits, from, to - 1) }
 }
 
 // One more unanswered inquiry, however young or old, never makes an agency look faster on any day.

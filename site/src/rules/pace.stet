@@ -1,4 +1,5 @@
 // What's usual for an agency, and when an inquiry to it becomes unusually late.
+import ./cases
 import ./curve { Drop }
 import ./days { Day, DayCount }
 import ./inquiry { Wait }
@@ -21,6 +22,14 @@ pub type Basis =
 pub data Pace { drops: List<Drop>, usual: DayCount?, late_after: DayCount, basis: Basis }
 
 pub fn learn(waits: [Wait], fallback_days: Period) -> Pace {
+  claim is_own_line(waits, fallback_days, result.late_after)
+  claim is_usual(waits, result.usual) and curve.is_curve_of(result.drops, waits)
+
+  // The reason that the page gives for the line is the true one.
+  claim result.basis is not :limited(_)
+  claim if result.basis == :learned { curve.is_day_reaching(waits, 80, result.late_after) }
+  claim if result.basis == :too_many_waiting { curve.is_day_reaching(waits, 80, none) }
+
   // However many inquiries an agency sits on, one that has outlasted both the office's rule and
   // every answer is late.
   claim result.late_after == fallback_days
@@ -45,6 +54,7 @@ pub fn learn(waits: [Wait], fallback_days: Period) -> Pace {
 fn Pace.limited_to(take self, limit_days: Period) -> Pace {
   claim result.late_after == min(@late_after, limit_days)
   claim result.drops == @drops and result.usual == @usual
+  claim result.basis == if @late_after <= limit_days { @basis } else { :limited(@late_after) }
 
   if @late_after <= limit_days { return self }
   Pace { ..self, late_after: limit_days, basis: :limited(@late_after) }
@@ -56,6 +66,8 @@ pub fn Pace.own_line(self) -> DayCount {
 }
 
 fn of_agency(books: Office, agency: AgencyId, today: Day) -> Pace {
+  claim is_pace_of(books, agency, today, result)
+
   learned = learn(books.waits_at(agency, today), books.policy.fallback_days)
   learned.limited_to(books.policy.limit_days)
 }
@@ -74,6 +86,13 @@ pub fn Outlook.new(books: Office, today: Day) -> Outlook {
     result.pace(agency.id) == of_agency(books, agency.id, today)
   }
 
+  // Each agency's line is learned from its own inquiries, and then cut to the office's limit.
+  claim every agency in books.agencies {
+    result.pace(agency.id) is some(learned)
+      and is_pace_of(books, agency.id, today, learned)
+      and result.late_after(agency.id) == learned.late_after
+  }
+
   paces = Map.of(books.agencies, agency => (agency.id, of_agency(books, agency.id, today)))
   Outlook { today, policy: books.policy, paces }
 }
@@ -82,5 +101,31 @@ pub fn Outlook.pace(self, agency: AgencyId) -> read Pace? { @paces.get(agency) }
 
 // The longest wait that isn't unusually late.
 pub fn Outlook.late_after(self, agency: AgencyId) -> DayCount {
+  claim result <= @policy.limit_days
+  claim if @paces.get(agency) is some(learned) { result == learned.late_after }
+
   @pace(agency)?.late_after else min(@policy.fallback_days, @policy.limit_days)
+}
+
+// Rule 8 in the README's words. It has its own figures, so that a slip in a constant above is
+// caught.
+spec fn is_own_line(waits: [Wait], fallback_days: Int, line: DayCount) -> Bool {
+  if waits.count(wait => wait.is_answered) < 5 { return line == fallback_days }
+  if not curve.is_day_reaching(waits, 80, none) { return curve.is_day_reaching(waits, 80, line) }
+  line >= fallback_days
+    and waits.all(wait => not wait.is_answered or wait.days <= line)
+    and (line == fallback_days or waits.has(Wait { days: line, is_answered: true }))
+}
+
+spec fn is_pace_of(books: Office, agency: AgencyId, today: Day, learned: Pace) -> Bool {
+  waits = books.cases.flat_map(case => cases.waits_of(case, agency, today))
+  is_own_line(waits, books.policy.fallback_days, learned.own_line())
+    and learned.late_after == min(learned.own_line(), books.policy.limit_days)
+    and is_usual(waits, learned.usual)
+    and curve.is_curve_of(learned.drops, waits)
+}
+
+spec fn is_usual(waits: [Wait], usual: DayCount?) -> Bool {
+  if waits.count(wait => wait.is_answered) < 5 { return usual is none }
+  curve.is_day_reaching(waits, 50, usual)
 }
