@@ -129,3 +129,20 @@ spec fn is_usual(waits: [Wait], usual: DayCount?) -> Bool {
   if waits.count(wait => wait.is_answered) < 5 { return usual is none }
   curve.is_day_reaching(waits, 50, usual)
 }
+
+// An unanswered inquiry never passes for a quick answer: one more can't pull its agency's line in.
+pub proof fn waiting_never_shortens_the_line(
+  waits: [Wait],
+  days: DayCount,
+  fallback_days: Period,
+  line: DayCount,
+  new_line: DayCount,
+) {
+  spec more = waits + [Wait { days, is_answered: false }]
+  claim if is_own_line(waits, fallback_days, line) and is_own_line(more, fallback_days, new_line) {
+    line <= new_line
+  }
+
+  curve.waiting_never_flatters(waits, days, new_line)
+  curve.is_reached_only_by_answers(waits, 80)
+}

@@ -10,7 +10,7 @@ proof fn is_level_between_answers(waits: [Wait], from: Int, to: Int) {
 }
 
 // So a search of the drops can't miss the day on which a percentage is reached.
-proof fn is_reached_only_by_answers(waits: [Wait], percent: Int) {
+pub proof fn is_reached_only_by_answers(waits: [Wait], percent: Int) {
   claim every day: Int {
     if percent > 0 and has_reached(waits, percent, day) { has_answer_reached(waits, percent, day) }
   } by {
