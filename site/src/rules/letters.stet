@@ -54,6 +54,15 @@ pub fn draft(books: Office, agency: AgencyId, outlook: Outlook) -> Letter {
     }
   }
 
+  // It has only open cases that are due, so no agency is chased early or about a finished case.
+  claim every item in result.items {
+    every case in books.cases {
+      if case.id == item.case_id {
+        needs_chasing(case, agency, outlook) and says_why(item, case, outlook)
+      }
+    }
+  }
+
   // No case that needs chasing is missed, and none is listed twice.
   claim every case in books.cases {
     if is_allowed(case, agency, outlook.today) and needs_chasing(case, agency, outlook) {
@@ -69,6 +78,17 @@ pub fn draft(books: Office, agency: AgencyId, outlook: Outlook) -> Letter {
   claim every case in books.cases {
     if is_allowed(case, agency, outlook.today) and is_neglected(case, agency, outlook) {
       result.items.any(item => item.case_id == case.id)
+    }
+  }
+
+  // Hardships come first, the soonest leading, and then the oldest inquiries.
+  claim every at in 1..result.items.size {
+    (above, below) = (result.items[at - 1], result.items[at])
+    match (above.hardship, below.hardship) {
+      (some(first), some(second)) => first.day <= second.day
+      (some(_), none) => true
+      (none, some(_)) => false
+      (none, none) => above.sent <= below.sent
     }
   }
 
@@ -89,6 +109,7 @@ fn item_for(case: Case, agency: AgencyId, outlook: Outlook) -> Item? {
     is_allowed(case, agency, outlook.today) and is_about(item, case, agency, outlook.today)
   }
 
+  claim if result is some(item) { says_why(item, case, outlook) }
   claim (result is not none)
     == (is_allowed(case, agency, outlook.today) and needs_chasing(case, agency, outlook))
 
@@ -114,6 +135,27 @@ fn item_for(case: Case, agency: AgencyId, outlook: Outlook) -> Item? {
 pub data LeftOut { key case_id: CaseId, name: Text, days_waited: DayCount, standing: Standing }
 
 pub fn left_out(books: Office, agency: AgencyId, outlook: Outlook) -> List<LeftOut> {
+  // Nobody who's late or urgent drops out of sight: whoever isn't due in the letter is listed here.
+  claim every case in books.cases {
+    is_in_letter = is_allowed(case, agency, outlook.today) and needs_chasing(case, agency, outlook)
+    result.any(row => row.case_id == case.id)
+      == (not is_in_letter
+        and any inquiry in case.inquiries { is_pressed(case, inquiry, agency, outlook) })
+  }
+
+  claim every row in result {
+    any case in books.cases {
+      row.case_id == case.id
+        and row.name == case.details.name
+        and if is_allowed(case, agency, outlook.today) {
+          row.standing is :resting(_)
+        } else {
+          row.standing == :not_covered
+        }
+    }
+  }
+
+  proof office.ids_rise(books.cases)
   books.cases.filter_map(case => {
     inquiry = try case.waiting_on(agency)
     why = standing(case, inquiry, outlook)
@@ -204,6 +246,7 @@ spec fn is_allowed(case: Case, agency: AgencyId, today: Day) -> Bool {
 
 // The item names this constituent, and counts the days from when their inquiry was first sent.
 spec fn is_about(item: Item, case: Case, agency: AgencyId, today: Day) -> Bool {
+  opaque
   item.case_id == case.id
     and item.name == case.details.name
     and item.matter == case.details.matter
@@ -213,19 +256,35 @@ spec fn is_about(item: Item, case: Case, agency: AgencyId, today: Day) -> Bool {
         and inquiry.answer is none
         and item.reference == inquiry.reference
         and item.sent == inquiry.sent
+        and item.reminders == inquiry.reminders
         and item.days_waited == max(0, today - inquiry.sent)
     }
 }
 
+// An agency hears of a hardship when it's near, and not before.
+spec fn says_why(item: Item, case: Case, outlook: Outlook) -> Bool {
+  opaque
+  item.hardship == if is_pressing(case, outlook) { case.details.hardship } else { none }
+}
+
+spec fn is_pressing(case: Case, outlook: Outlook) -> Bool {
+  case.details.hardship is some(it) and it.day <= outlook.today + outlook.policy.hardship_days
+}
+
+// The inquiry is still out, and is late or near a hardship date.
+spec fn is_pressed(case: Case, inquiry: Inquiry, agency: AgencyId, outlook: Outlook) -> Bool {
+  case.closing is none
+    and inquiry.agency == agency
+    and inquiry.answer is none
+    and (is_pressing(case, outlook) or outlook.today - inquiry.sent > outlook.late_after(agency))
+}
+
 spec fn needs_chasing(case: Case, agency: AgencyId, outlook: Outlook) -> Bool {
-  (today, policy) = (outlook.today, outlook.policy)
-  is_urgent = case.details.hardship is some(it) and it.day <= today + policy.hardship_days
-  rest = if is_urgent { min(policy.rest_days, urgent_rest_days) } else { policy.rest_days }
-  case.closing is none and any inquiry in case.inquiries {
-    inquiry.agency == agency
-      and inquiry.answer is none
-      and (is_urgent or today - inquiry.sent > outlook.late_after(agency))
-      and inquiry.reminders.all(day => today - day >= rest)
+  usual_rest = outlook.policy.rest_days
+  rest = if is_pressing(case, outlook) { min(usual_rest, 3) } else { usual_rest }
+  any inquiry in case.inquiries {
+    is_pressed(case, inquiry, agency, outlook)
+      and inquiry.reminders.all(day => outlook.today - day >= rest)
   }
 }
 
