@@ -264,6 +264,9 @@ fn Case.close(edit self, closing: Closing, today: Day) {
 pub data Mention { agency: AgencyId, case_id: CaseId, name: Text, sent: Day }
 
 pub fn Case.mention(self, inquiry: Inquiry) -> Mention {
+  claim result.agency == inquiry.agency and result.sent == inquiry.sent
+  claim result.case_id == @id and result.name == @details.name
+
   Mention { agency: inquiry.agency, case_id: @id, name: @details.name, sent: inquiry.sent }
 }
 
@@ -465,5 +468,11 @@ pub spec fn is_only_chased(was: Case, now: Case) -> Bool {
   differs_only_within_inquiries(was, now) and every at, before in was.inquiries {
     after = now.inquiries[at]
     after == Inquiry { ..before, reminders: after.reminders, is_in_copy: after.is_in_copy }
+  }
+}
+
+pub spec fn differs_only_in_copies(was: Case, now: Case) -> Bool {
+  differs_only_within_inquiries(was, now) and every at, before in was.inquiries {
+    now.inquiries[at] == Inquiry { ..before, is_in_copy: now.inquiries[at].is_in_copy }
   }
 }

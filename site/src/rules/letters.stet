@@ -180,6 +180,29 @@ pub fn record_copying(edit books: Office, letter: Letter) {
     }
   }
 
+  // It has all of the letter's inquiries that are still out, and no other agency's copy changes.
+  claim every at, was in old books.cases {
+    every nth, before in was.inquiries {
+      is_named = letter.items.any(
+        item => item.case_id == was.id
+          and item.name == was.details.name
+          and item.sent == before.sent
+      )
+      books.cases[at].inquiries[nth].is_in_copy
+        == if before.agency == letter.agency {
+          before.answer is none and is_named
+        } else {
+          before.is_in_copy
+        }
+    }
+  }
+
+  // Copying records no reminder, or anything else, but Undo can tell that it has happened.
+  claim office.differs_only_in_copies(old books, books)
+  claim every agency: AgencyId {
+    office.is_copied_since(books, old books, agency) == (agency == letter.agency)
+  }
+
   books.set_copy(letter.agency, letter.mentions())
 }
 

@@ -63,6 +63,9 @@ pub type Office {
       and every at, was in old @cases { cases.is_only_chased(was, @cases[at]) }
   }
 
+  // Undo can rely on the counts, since nothing but a new copy changes one.
+  claim every pub method except [set_copy] { identical(@times_copied, old @times_copied) }
+
 pub Office is Json
 
 pub fn Office.new() -> Office { Office {} }
@@ -198,6 +201,8 @@ pub fn Office.has_copy(self, agency: AgencyId) -> Bool {
 
 // The unanswered inquiries in the copies that are yet to be marked.
 pub fn Office.in_copies(self) -> List<Mention> {
+  claim every mention: Mention { result.has(mention) == is_in_a_copy(self, mention) }
+
   @cases.flat_map(
     case => case.inquiries
       .filter(it => it.is_in_copy and it.answer is none)
@@ -206,6 +211,16 @@ pub fn Office.in_copies(self) -> List<Mention> {
 }
 
 pub fn Office.set_copy(edit self, agency: AgencyId, named: [Mention]) {
+  claim differs_only_in_copies(old self, self)
+  claim every other: AgencyId {
+    @times_copied.get(other)
+      == if other == agency {
+        ((old @times_copied).get(agency) else 0) + 1
+      } else {
+        (old @times_copied).get(other)
+      }
+  }
+
   @set_copies([agency], named)
   @times_copied.get_or_insert(agency, 0) += 1
 }
@@ -223,17 +238,58 @@ fn Office.set_copies(edit self, agencies: [AgencyId], named: [Mention]) {
 // For Undo and Redo. They can't take back a copy that's on paper, so one that has been made since
 // `snapshot` stands.
 pub fn Office.go_back_to(edit self, snapshot: Office) {
+  // The board is just as it was in the snapshot, apart from its copies.
+  claim differs_only_in_copies(snapshot, self)
+
+  // A copy that has been made since stands. Any other goes back, so it can be marked again.
+  claim every at, case in snapshot.cases {
+    every nth, inquiry in case.inquiries {
+      @cases[at].inquiries[nth].is_in_copy
+        == if is_copied_since(old self, snapshot, inquiry.agency) {
+          inquiry.answer is none and is_in_a_copy(old self, case.mention(inquiry))
+        } else {
+          inquiry.is_in_copy
+        }
+    }
+  }
+
   copied_since =
     @times_copied.keys().filter(id => @times_copied.get(id) != snapshot.times_copied.get(id))
+  prove every id: AgencyId { copied_since.has(id) == is_copied_since(self, snapshot, id) }
   @replace_with(snapshot, copied_since)
 }
 
 // The copies that a backup tells of may have been marked or replaced since.
 pub fn Office.restore(edit self, backup: Office) {
+  // The board is just as it is in the backup, apart from its copies.
+  claim differs_only_in_copies(backup, self)
+
+  // The backup's copies are dropped, and the latest stands for the inquiries that it named.
+  claim every at, case in backup.cases {
+    every nth, inquiry in case.inquiries {
+      if backup.agencies.any(agency => agency.id == inquiry.agency) {
+        @cases[at].inquiries[nth].is_in_copy
+          == (inquiry.answer is none and is_in_a_copy(old self, case.mention(inquiry)))
+      }
+    }
+  }
+
   @replace_with(backup, backup.agencies.map(agency => agency.id))
 }
 
 fn Office.replace_with(edit self, take other: Office, kept_copies: [AgencyId]) {
+  claim differs_only_in_copies(old other, self) and identical(@times_copied, old @times_copied)
+  claim every at, case in old other.cases {
+    every nth, inquiry in case.inquiries {
+      @cases[at].inquiries[nth].is_in_copy
+        == if kept_copies.has(inquiry.agency) {
+          inquiry.answer is none and is_in_a_copy(old self, case.mention(inquiry))
+        } else {
+          inquiry.is_in_copy
+        }
+    }
+  }
+
   other.set_copies(kept_copies, @in_copies())
   other.times_copied = @times_copied
   self = other
@@ -299,4 +355,24 @@ pub proof fn ids_rise(all: [Case]) {
 // Nothing has changed outside the cases, and there are as many of those as there were.
 pub spec fn differs_only_within_cases(was: Office, now: Office) -> Bool {
   identical(now, Office { ..was, cases: now.cases }) and now.cases.size == was.cases.size
+}
+
+// Nothing differs but which inquiries are in a copy, and the counts of copies.
+pub spec fn differs_only_in_copies(was: Office, now: Office) -> Bool {
+  identical(now, Office { ..was, cases: now.cases, times_copied: now.times_copied })
+    and now.cases.size == was.cases.size
+    and every at, case in was.cases { cases.differs_only_in_copies(case, now.cases[at]) }
+}
+
+// A waiting inquiry with this agency, case, name and date is in a copy that's yet to be marked.
+spec fn is_in_a_copy(books: Office, mention: Mention) -> Bool {
+  any case in books.cases {
+    any inquiry in case.inquiries {
+      inquiry.is_in_copy and inquiry.answer is none and case.mention(inquiry) == mention
+    }
+  }
+}
+
+pub spec fn is_copied_since(books: Office, snapshot: Office, agency: AgencyId) -> Bool {
+  books.times_copied.get(agency) is some(count) and count != snapshot.times_copied.get(agency)
 }
