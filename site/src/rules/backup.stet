@@ -6,9 +6,16 @@ import ./office { Office }
 data Backup { when_to_chase: Office }
 Backup is Json { is_saved = true }
 
-pub fn encode(books: Office) -> Text { json.encode(Backup { when_to_chase: books }) }
+pub fn encode(books: Office) -> Text {
+  // A backup reads back as the board that it was made from.
+  claim if office.lists_every_agency(books) { decode(result) == books }
+
+  json.encode(Backup { when_to_chase: books })
+}
 
 pub fn decode(text: Str) -> Office? {
+  claim if result is some(books) { office.lists_every_agency(books) }
+
   books = (try json.try_decode<Backup>(text)).when_to_chase
 
   // An inquiry to an agency that isn't listed would never be in any letter.

@@ -63,6 +63,11 @@ pub type Office {
       and every at, was in old @cases { cases.is_only_chased(was, @cases[at]) }
   }
 
+  // An inquiry to an agency that isn't listed would never be in any letter, so none is left so.
+  claim every pub method except [go_back_to, restore] {
+    if are_listed(old @cases, old @agencies) { are_listed(@cases, @agencies) }
+  }
+
   // Undo can rely on the counts, since nothing but a new copy changes one.
   claim every pub method except [set_copy] { identical(@times_copied, old @times_copied) }
 
@@ -240,6 +245,7 @@ fn Office.set_copies(edit self, agencies: [AgencyId], named: [Mention]) {
 pub fn Office.go_back_to(edit self, snapshot: Office) {
   // The board is just as it was in the snapshot, apart from its copies.
   claim differs_only_in_copies(snapshot, self)
+  claim if lists_every_agency(snapshot) { lists_every_agency(self) }
 
   // A copy that has been made since stands. Any other goes back, so it can be marked again.
   claim every at, case in snapshot.cases {
@@ -263,6 +269,7 @@ pub fn Office.go_back_to(edit self, snapshot: Office) {
 pub fn Office.restore(edit self, backup: Office) {
   // The board is just as it is in the backup, apart from its copies.
   claim differs_only_in_copies(backup, self)
+  claim if lists_every_agency(backup) { lists_every_agency(self) }
 
   // The backup's copies are dropped, and the latest stands for the inquiries that it named.
   claim every at, case in backup.cases {
@@ -350,6 +357,17 @@ pub proof fn ids_rise(all: [Case]) {
   }
 
   if all.size > 0 { ids_rise(all[..all.size - 1]) }
+}
+
+// The claims' own words for the state of the office, and for how it may change.
+
+pub spec fn lists_every_agency(books: Office) -> Bool { are_listed(books.cases, books.agencies) }
+
+spec fn are_listed(all: [Case], listed: [Agency]) -> Bool {
+  every case in all {
+    (case.permission?.agencies else []).all(named => listed.any(it => it.id == named))
+      and case.inquiries.all(inquiry => listed.any(it => it.id == inquiry.agency))
+  }
 }
 
 // Nothing has changed outside the cases, and there are as many of those as there were.
