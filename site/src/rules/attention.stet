@@ -10,16 +10,31 @@ pub fn days_waited(inquiry: Inquiry, outlook: Outlook) -> DayCount {
 
 // It's 1 on the first day that an inquiry is unusually late, and 0 or less before that.
 pub fn days_over(inquiry: Inquiry, outlook: Outlook) -> Int {
+  claim if inquiry.answer is none {
+    result == max(0, outlook.today - inquiry.sent) - outlook.late_after(inquiry.agency)
+  }
+
   days_waited(inquiry, outlook) - outlook.late_after(inquiry.agency)
 }
 
 pub fn is_late(case: Case, outlook: Outlook) -> Bool {
+  spec is_overdue = any inquiry in case.inquiries {
+    inquiry.answer is none and outlook.today - inquiry.sent > outlook.late_after(inquiry.agency)
+  }
+
+  claim result == (case.closing is none and is_overdue)
+
   case.is_open() and case.inquiries.any(it => it.answer is none and days_over(it, outlook) > 0)
 }
 
 // The days left until an open case's hardship date, if that's near. A date that has gone by gives a
 // negative number, since the case is then no less urgent.
 pub fn hardship_in(case: Case, outlook: Outlook) -> Int? {
+  spec is_near = case.details.hardship is some(hardship)
+    and hardship.day <= outlook.today + outlook.policy.hardship_days
+  claim (result is not none) == (case.closing is none and is_near)
+  claim if result is some(days_left) { case.details.hardship?.day == outlook.today + days_left }
+
   if not case.is_open() { return none }
   days_left = (try case.details.hardship).day - outlook.today
   if days_left <= outlook.policy.hardship_days { days_left } else { none }

@@ -1,6 +1,6 @@
 // Which constituents are owed an update, and a first draft of it.
 import ./attention
-import ./cases { Case }
+import ./cases { Case, Step }
 import ./days { Day }
 import ./inquiry { Inquiry }
 import ./office { Office }
@@ -90,4 +90,13 @@ fn progress(case: Case, inquiry: Inquiry, outlook: Outlook) -> Text {
 fn sentence(words: Str) -> Text {
   is_finished = words.is_empty() or [".", "!", "?"].any(mark => words.ends_with(mark))
   if is_finished { words } else { "{words}." }
+}
+
+// Nobody's news goes untold, whatever they were told before it came. Telling them settles all of
+// it.
+pub proof fn news_is_owed_until_told(was: Case, now: Case, step: Step, outlook: Outlook) {
+  require cases.may_take(was, step, outlook.today)
+  require cases.has_taken(was, now, step, outlook.today)
+  claim if step is :answer(_, _, _) | :close(_, _) { owed(now, outlook) is not none }
+  claim if step is :tell { owed(now, outlook) is none }
 }
