@@ -30,7 +30,8 @@ A first visit shows an invented office. Try anything on it, then press **Start m
 ## The rules
 
 1. **A case is in an agency's letter only if its permission covers that agency today.** One that's
-   withdrawn, narrowed or past its last day takes the case out. Its card stays raised.
+   withdrawn, narrowed or past its last day takes the case out. Its card stays raised. If the date
+   has changed since a letter was drawn, Copy and Print only redraw it, and ask for another press.
 2. **An unanswered inquiry counts as waiting at least that long, and never as answered.** The
    estimate is Kaplan-Meier's. If a case is closed unanswered, its count stops on that day.
 3. **A reminder doesn't reset the days waited.** Nor does a second inquiry, which is refused while

@@ -12,6 +12,14 @@ task follow_the_clock {
   }
 }
 
+// The browser's own Print goes through none of the page's buttons.
+task date_each_printout {
+  loop {
+    await Window.wait_for(["beforeprint"])
+    @today = read_clock()
+  }
+}
+
 // A laptop that has just woken may not have run the task yet, so a change asks the clock itself.
 pub fn refresh() -> Day {
   @today = read_clock()

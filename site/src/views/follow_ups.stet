@@ -1,5 +1,6 @@
 // Each agency's one follow-up, and the late cases that aren't in it.
 import icons { Icon }
+import widgets/toasts
 import ../calendar
 import ../clipboard
 import ../desk
@@ -63,13 +64,23 @@ fn words_of(letter: Letter) -> Wording {
   wording.of(letter, agency, desk.books.sender, calendar.today)
 }
 
+// A letter that was drawn before midnight may name someone whose permission has run out since.
+fn refuse_if_stale() -> Bool {
+  drawn_on = calendar.today
+  if calendar.refresh() == drawn_on { return false }
+  toasts.show("The date has changed. Check today's letter, and press again.", kind: :error)
+  true
+}
+
 view Draft(letter: Letter) {
   fn copy_letter() {
+    if refuse_if_stale() { return }
     clipboard.copy_text(words_of(letter).text())
     desk.remember_copy(letter)
   }
 
   fn print_letter() {
+    if refuse_if_stale() { return }
     desk.remember_copy(letter)
     Window.print()
   }

@@ -1,5 +1,6 @@
 import test_tabs { BrowserTab, css, open_tab, wait }
-import ./fixture { add_waiting, empty_office, open_office, ssa }
+import ../rules/permission { Permission }
+import ./fixture { add_waiting, empty_office, open_office, record, ssa, today }
 
 with test_tabs
 
@@ -159,4 +160,39 @@ test "a copy that's made in one tab is marked in another, and only once" {
   later.click("Mark as sent")
   expect later.is_visible("Nothing was recorded. Copy or print the letter to SSA first.")
   expect resting(later).is_empty()
+}
+
+// The page looks at the clock once a minute, so it's a day behind just after midnight, as it is on
+// a laptop that has just woken. Here Eve's permission ran out ten seconds ago.
+fn open_just_past_midnight() -> BrowserTab {
+  var books = empty_office()
+  for name in ["Eve", "Olga"] { add_waiting(edit books, name, ssa, 40) }
+  until_today = Permission { agencies: [ssa], signed: today - 40, last_day: today }
+  record(edit books, "Eve", :permit(until_today))
+  tab = open_office("/follow-ups", books: books)
+  wait(20h - 20s)
+  tab.reload()
+  expect listed(tab) == ["Eve (your reference R-40)", "Olga (your reference R-40)"]
+  wait(30s)
+  tab
+}
+
+test "a permission that has only just run out keeps its case out of what's copied or printed" {
+  tab = open_just_past_midnight()
+  tab.click(each("Copy", "Print"))
+  expect tab.copied() is none
+  expect listed(tab) == ["Olga (your reference R-40)"]
+  expect tab.is_visible("The date has changed. Check today's letter, and press again.")
+  expect hint(tab).starts_with("1 case is still to be sent.")
+
+  tab.click("Copy")
+  copied = tab.copied() else ""
+  expect copied.starts_with("March 2, 2027") and copied.contains("1. Olga")
+  expect not copied.contains("Eve")
+}
+
+test "it's kept out of a printout from the browser's own menu too" {
+  tab = open_just_past_midnight()
+  tab.set_printing(true)
+  expect tab.screen().contains("Olga") and not tab.screen().contains("Eve")
 }
