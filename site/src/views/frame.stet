@@ -14,7 +14,7 @@ pub view Frame(children: view()) {
   <div class="shell" on.keydown={keys.press(event)}>
     <header>
       <a class="brand" href="/">
-        <img src="/icon.svg" alt="" width="26" height="26"/>"When to Chase"
+        <Logo/>"When to Chase"
       </a>
       <nav>
         <NavLink section="" icon={icons.square_kanban} label="Board"/>
@@ -68,4 +68,9 @@ view NavLink(section: Str, icon: icons.Drawing, label: Str, count: Int = 0) {
     {label}
     if count > 0 { <span class="count">"{count}"</span> }
   </a>
+}
+
+// It's a view by itself since it's the one exception to app.stet's claim about the network.
+view Logo() {
+  <img src="/icon.svg" alt="" width="26" height="26"/>
 }
