@@ -18,6 +18,10 @@ pub type Standing =
 
 // Where a waiting inquiry stands with its agency's letter.
 pub fn standing(case: Case, inquiry: Inquiry, outlook: Outlook) -> Standing {
+  claim if result is :resting(until) {
+    until > outlook.today and inquiry.reminders.max() == until - rest_of(case, outlook)
+  }
+
   is_urgent = attention.hardship_in(case, outlook) is not none
   if not is_urgent and attention.days_over(inquiry, outlook) <= 0 { return :on_time }
   if not case.may_contact(inquiry.agency, outlook.today) { return :not_covered }
@@ -208,6 +212,11 @@ pub fn record_copying(edit books: Office, letter: Letter) {
 
 // How many of this letter's inquiries were also in its last copy.
 pub fn count_copied(books: Office, letter: Letter) -> Int {
+  claim result == letter.items.count(it => {
+    named = Mention { agency: letter.agency, case_id: it.case_id, name: it.name, sent: it.sent }
+    office.is_in_a_copy(books, named)
+  })
+
   copied = books.in_copies()
   letter.mentions().count(it => copied.has(it))
 }
@@ -302,9 +311,13 @@ spec fn is_pressed(case: Case, inquiry: Inquiry, agency: AgencyId, outlook: Outl
     and (is_pressing(case, outlook) or outlook.today - inquiry.sent > outlook.late_after(agency))
 }
 
+spec fn rest_of(case: Case, outlook: Outlook) -> Int {
+  is_urgent = case.closing is none and is_pressing(case, outlook)
+  if is_urgent { min(outlook.policy.rest_days, 3) } else { outlook.policy.rest_days }
+}
+
 spec fn needs_chasing(case: Case, agency: AgencyId, outlook: Outlook) -> Bool {
-  usual_rest = outlook.policy.rest_days
-  rest = if is_pressing(case, outlook) { min(usual_rest, 3) } else { usual_rest }
+  rest = rest_of(case, outlook)
   any inquiry in case.inquiries {
     is_pressed(case, inquiry, agency, outlook)
       and inquiry.reminders.all(day => outlook.today - day >= rest)

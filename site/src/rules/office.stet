@@ -383,7 +383,7 @@ pub spec fn differs_only_in_copies(was: Office, now: Office) -> Bool {
 }
 
 // A waiting inquiry with this agency, case, name and date is in a copy that's yet to be marked.
-spec fn is_in_a_copy(books: Office, mention: Mention) -> Bool {
+pub spec fn is_in_a_copy(books: Office, mention: Mention) -> Bool {
   any case in books.cases {
     any inquiry in case.inquiries {
       inquiry.is_in_copy and inquiry.answer is none and case.mention(inquiry) == mention

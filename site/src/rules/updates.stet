@@ -27,6 +27,21 @@ pub fn owed(case: Case, outlook: Outlook) -> Owed? {
     )
   claim (result is not none) == (has_news or is_neglected)
 
+  // The reason and the day that are given are true, and news comes ahead of silence.
+  claim if result is some(due) {
+    match due.reason {
+      :answered => case.inquiries.any(
+        it => it.answer is some(answer) and not answer.is_passed_on and answer.day == due.since
+      )
+      :closed =>
+        case.closing is some(closing) and not closing.is_passed_on and closing.day == due.since
+      :silence => not has_news
+        and (due.since == case.details.opened or case.updates.has(due.since))
+        and due.since >= case.details.opened
+        and case.updates.all(day => day <= due.since)
+    }
+  }
+
   for inquiry in case.inquiries {
     if inquiry.answer is some(answer) and not answer.is_passed_on {
       return Owed { reason: :answered, since: answer.day }
