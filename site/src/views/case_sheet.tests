@@ -1,5 +1,6 @@
 import test_tabs { css, role }
-import ./fixture { column, open_office }
+import ../rules/permission { Permission }
+import ./fixture { column, open_office, record, small_office, ssa, today, va }
 
 with test_tabs
 
@@ -106,4 +107,44 @@ test "Undo says what it took back, and Redo does that again" {
   expect tab.texts(css(".permission")) == ["Covers SSA, with no end date."]
   tab.click("Redo")
   expect tab.texts(css(".permission")) == ["None is on file, so no agency may be contacted."]
+}
+
+test "narrowing a permission takes the case out of that agency's letter, and keeps its dates" {
+  var books = small_office()
+  given = Permission { agencies: [ssa, va], signed: today - 40, last_day: today + 10 }
+  record(edit books, "Lee Late", :permit(given))
+  tab = open_office("/follow-ups?to=1", books: books)
+  expect tab.has_text(css(".paper"), "Lee Late")
+
+  tab.visit("/")
+  tab.click("Lee Late")
+  tab.click("Record permission")
+  tab.click("Remove: Social Security Administration (SSA)")
+  tab.click("Save permission")
+  expect tab.texts(css(".permission")) == ["Covers VA through Mar 11."]
+  expect tab.texts(css(".history li")).has("Jan 20 Permission signed")
+
+  tab.visit("/follow-ups?to=1")
+  expect tab.count(css(".paper")) == 0
+  expect tab.texts(css(".held-back button")) == ["Lee Late", "Wes Withdrawn"]
+}
+
+test "a waiting case says so once its permission has run out, and can't be reminded" {
+  var books = small_office()
+  ended = Permission { agencies: [ssa], signed: today - 40, last_day: today - 1 }
+  record(edit books, "Lee Late", :permit(ended))
+  tab = open_office("/", books: books)
+  tab.click("Lee Late")
+  expect tab.texts(css("dialog .remark")) == ["No permission to contact SSA"]
+  expect tab.is_disabled("I reminded SSA today")
+}
+
+test "the day on which a case was opened can be corrected either way" {
+  (typed, entry) = each(("2027-02-20", "Feb 20 Case opened"), ("2027-02-28", "Feb 28 Case opened"))
+  tab = open_office("/")
+  tab.click("Ivy Intake")
+  tab.click("Edit details")
+  tab.type("Opened on", typed)
+  tab.click("Save")
+  expect tab.texts(css(".history li")) == [entry]
 }

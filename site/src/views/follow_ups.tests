@@ -163,8 +163,8 @@ test "a copy that's made in one tab is marked in another, and only once" {
 }
 
 // The page looks at the clock once a minute, so it's a day behind just after midnight, as it is on
-// a laptop that has just woken. Here Eve's permission ran out ten seconds ago.
-fn open_just_past_midnight() -> BrowserTab {
+// a laptop that has just woken. Here Eve's permission runs out in 20 seconds.
+fn open_just_before_midnight() -> BrowserTab {
   var books = empty_office()
   for name in ["Eve", "Olga"] { add_waiting(edit books, name, ssa, 40) }
   until_today = Permission { agencies: [ssa], signed: today - 40, last_day: today }
@@ -173,12 +173,12 @@ fn open_just_past_midnight() -> BrowserTab {
   wait(20h - 20s)
   tab.reload()
   expect listed(tab) == ["Eve (your reference R-40)", "Olga (your reference R-40)"]
-  wait(30s)
   tab
 }
 
 test "a permission that has only just run out keeps its case out of what's copied or printed" {
-  tab = open_just_past_midnight()
+  tab = open_just_before_midnight()
+  wait(30s)
   tab.click(each("Copy", "Print"))
   expect tab.copied() is none
   expect listed(tab) == ["Olga (your reference R-40)"]
@@ -192,7 +192,27 @@ test "a permission that has only just run out keeps its case out of what's copie
 }
 
 test "it's kept out of a printout from the browser's own menu too" {
-  tab = open_just_past_midnight()
+  tab = open_just_before_midnight()
+  wait(30s)
   tab.set_printing(true)
   expect tab.screen().contains("Olga") and not tab.screen().contains("Eve")
+}
+
+test "a letter that's marked just past midnight reminds only those still covered, on the new day" {
+  tab = open_just_before_midnight()
+  tab.click("Copy")
+  wait(30s)
+  tab.click("Mark as sent")
+  expect tab.is_visible("Recorded 1 reminder to SSA.")
+  expect tab.texts(css(".resting li")) == ["Olga Waiting 41 days, due again in 14 days"]
+  expect tab.texts(css(".held-back button")) == ["Eve"]
+}
+
+test "a single reminder is refused too, though its button was drawn while it was allowed" {
+  tab = open_just_before_midnight()
+  tab.click(css("nav [href='/']"))
+  tab.click("Eve")
+  wait(30s)
+  tab.click("I reminded SSA today")
+  expect tab.is_visible("The permission doesn't cover SSA on that date.")
 }
