@@ -44,3 +44,13 @@ test "the message says how each inquiry stands, and leaves out the office's note
     "Sincerely,\nConstituent Services",
   ]
 }
+
+test "the message for a case that was closed unanswered doesn't say that we're still waiting" {
+  var books = new_office()
+  add(edit books, "Ada", [asked(tax, 40), :close(today, "Moved away")])
+  paragraphs = message(books.cases[0], books, Outlook(books, today)).split_text("\n\n").list()
+  expect paragraphs[2..4] == [
+    "We wrote to Tax Office on August 18, 1972. We did not receive an answer.",
+    "We closed your case on September 27, 1972. Moved away.",
+  ]
+}

@@ -80,3 +80,11 @@ test "a letter counts the reminders, and says when a hardship date has gone by" 
     .contains("waiting 45 days. We have sent 2 reminders, the latest on September 22, 1972.")
   expect tax_letter(books).contains("the hardship date was September 26, 1972")
 }
+
+test "a hardship date that's today hasn't gone by, and the latest reminder is found in any order" {
+  var books = new_office()
+  ada = add(edit books, "Ada", [asked(tax, 45)], hardship: today)
+  for days_ago in [5, 20] { books.apply(ada, :remind(tax), today - days_ago) }
+  expect tax_letter(books).contains("the hardship date is September 27, 1972")
+  expect tax_letter(books).contains("2 reminders, the latest on September 22, 1972.")
+}
