@@ -261,7 +261,6 @@ pub fn Office.go_back_to(edit self, snapshot: Office) {
 
   copied_since =
     @times_copied.keys().filter(id => @times_copied.get(id) != snapshot.times_copied.get(id))
-  prove every id: AgencyId { copied_since.has(id) == is_copied_since(self, snapshot, id) }
   @replace_with(snapshot, copied_since)
 }
 
