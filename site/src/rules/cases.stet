@@ -103,6 +103,9 @@ pub fn Case.waiting_on(self, agency: AgencyId) -> read Inquiry? {
 
 // Once a case is closed nobody watches for its answer, so its count stops there.
 pub fn Case.wait_of(self, inquiry: Inquiry, today: Day) -> Wait {
+  claim result.is_answered == (inquiry.answer is not none)
+  claim result.days == max(0, (inquiry.answer?.day else @closing?.day else today) - inquiry.sent)
+
   inquiry.wait(@closing?.day else today)
 }
 
@@ -290,6 +293,7 @@ pub fn Case.set_copies(edit self, agencies: [AgencyId], named: [Mention]) {
 
 // `is_due` says whether this case is still in the agency's letter.
 pub fn Case.mark_copy(edit self, agency: AgencyId, is_due: Bool, today: Day) {
+  claim if not is_due or old (@closing is none and @may_contact(agency, today)) { succeeds }
   claim is_only_chased(old self, self)
   claim every at, was in old @inquiries {
     is_sent = succeeds and is_due and was.is_waiting_on(agency) and was.is_in_copy

@@ -18,6 +18,10 @@ pub type Standing =
 
 // Where a waiting inquiry stands with its agency's letter.
 pub fn standing(case: Case, inquiry: Inquiry, outlook: Outlook) -> Standing {
+  claim if case.closing is none and inquiry.answer is none {
+    (result == :on_time) == not is_pressed(case, inquiry, inquiry.agency, outlook)
+  }
+
   claim if result is :resting(until) {
     until > outlook.today and inquiry.reminders.max() == until - rest_of(case, outlook)
   }
@@ -265,6 +269,16 @@ pub fn record_sending(edit books: Office, agency: AgencyId, today: Day) {
   claim if succeeds { not books.has_copy(agency) } else { identical(books, old books) }
 
   outlook = Outlook(books, today)
+
+  // A case that's due hasn't been reminded today, so marking it does add a reminder.
+  prove every case in books.cases {
+    every inquiry in case.inquiries {
+      if inquiry.is_waiting_on(agency) and needs_chasing(case, agency, outlook) {
+        not inquiry.reminders.has(today)
+      }
+    }
+  }
+
   books.mark_copy(agency, today, case => item_for(case, agency, outlook) is not none)
 }
 
