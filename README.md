@@ -68,42 +68,82 @@ to any from 1 to 365.
 
 ## What's proved
 
-The claims are in site/src/rules, and hold for every input.
+The claims in site/src/rules hold for every board and date that the rules are given, if the call
+returns. That the page gives them the right ones, and draws their answers, is only tested.
 
-- Each entry in a drafted letter is for a case whose permission covers that agency that day, and
-  counts its days from the first sending. No covered case that rule 5 calls for is missed, and none
-  is listed twice (letters.stet).
-- An inquiry or a reminder is recorded only if the permission covers the agency on its date. A
-  reminder changes no wait. No step changes when an inquiry was sent, and only recording an answer
-  makes one answered. A case never has two inquiries waiting on one agency (cases.stet). The
-  caseworker can still remove an inquiry as a mistake, delete its case, or undo.
+**Cases** (cases.stet, office.stet, updates.stet)
+
+- Each step or correction is accepted exactly when it's allowed. It's then recorded in full in that
+  case, and nothing else on the board changes. One that's refused changes nothing.
+- Withdrawing a permission always works, and leaves no agency covered. No step but that and
+  recording a permission changes one. An inquiry or a reminder is recorded only if the permission
+  covers the agency on its date.
+- A reminder changes no wait, whether it's recorded by itself or by marking a letter. No step
+  changes when an inquiry was sent, and only recording an answer makes one answered. A case never
+  has two inquiries waiting on one agency. The caseworker can still remove an inquiry as a mistake,
+  delete its case, undo, or restore a backup.
+- A case's stage follows from its record, as in rule 7.
+- An update is owed exactly when rule 6 says, with a true reason and date. A new answer or closing
+  makes one owed, and marking it as told settles it.
+
+**Lateness** (office.stet, curve.stet, pace.stet, attention.stet)
+
+- An agency's waits are exactly those of its own inquiries, each with the days that rule 2 gives it.
+- Each point of the curve is the Kaplan-Meier estimate, in billionths and rounded down at each
+  answer. There's a point for each answer, and for nothing else.
+- Each listed agency's line is where rules 8 and 9 put it, by that estimate. Its usual time is the
+  first day by which half are answered. One more unanswered inquiry never makes the estimate faster
+  on any day, or pulls the line in.
+- A case is late or near a hardship date exactly when rules 4 and 8 say, and raised cases are sorted
+  ahead of the rest. An open case that has waited past the limit is raised, whatever any agency has
+  answered.
+
+**Letters** (letters.stet, office.stet)
+
+- A letter has exactly the open cases that rules 1 and 5 call for, once each, with hardships first
+  and then the oldest. So one that's past the limit is in it, if it's covered and wasn't reminded
+  lately. Every other inquiry that's late or urgent is in the list beside the letter.
+- An entry has its own case's name and matter, and that inquiry's reference, reminders and days
+  since the first sending. It has the hardship only if that's near.
+- Copying a letter remembers exactly its waiting inquiries, and records no reminder. No step adds an
+  inquiry to a copy.
 - Marking a letter records no reminder for an inquiry that isn't in that agency's copy. One that is
   gets today's reminder exactly if rules 1 and 5 still put it in the letter. Marking succeeds just
-  when there's a copy, and uses it up. A new copy has no inquiry but those of its letter
-  (letters.stet), and no step adds one to it (cases.stet).
-- An agency's waits have as many entries as it had inquiries, and as many answers as it sent. Each
-  unanswered inquiry is among them, as unanswered, with all its days (office.stet).
-- Each point of the curve is the Kaplan-Meier estimate, in billionths and rounded down. There's a
-  point for each answer, and for nothing else. One more unanswered inquiry never makes that estimate
-  faster on any day (curve.stet).
-- An agency's own line is always the office's rule or the length of a real answer. No line is
-  longer than the office's limit, and cutting one short leaves the estimate alone (pace.stet).
-- An open case that has waited past the limit is raised, whatever any agency has answered
-  (attention.stet). It's in the letter too, if it's covered and wasn't reminded lately
-  (letters.stet).
-- Given the line, a case is raised exactly when rule 4 says, and raised cases are sorted ahead of
-  the rest (attention.stet).
-- Given what has been marked as told, an update is owed exactly when rule 6 says (updates.stet).
+  when there's a copy, uses it up, and changes nothing else.
+
+**Undo and backups** (office.stet, backup.stet)
+
+- Going back to an earlier board, or restoring a backup, gives exactly that board apart from its
+  copies, which follow rules 13 and 14. That Undo and Redo pick the right board is only tested.
+- If a board lists every agency that its cases name, it still does after any change, and its backup
+  reads back the same. That assumes that the browser parses JSON rightly.
+
+**The whole page** (app.stet), assuming that Stet's runtime behaves as its model says
+
+- Its code uses the network only to load its logo.
+- Deleting a case, clearing the sample and restoring a backup each come after a yes. What the
+  question says is only tested.
+- Only the rules for letters make or mark a copy.
+
+## What's checked as it runs
+
+- A saved board or a backup is refused if two cases or two agencies share an id, or a case has two
+  inquiries waiting on one agency. A backup is also refused if it names an agency that it doesn't
+  list. Neither is checked for dates that can't be true.
+- Some sums and indexes keep a guard. One that failed would stop that action, or blank that view.
 
 ## What's only tested
 
-- Reading the 50% and 80% days off the curve, and so just where the late line falls. The curve is
-  also compared with a published one, and with a second way of working it out.
-- The words of the letters and updates, and marking an update as told.
-- That Copy and Print remember all of the letter on the screen, and that Undo, Redo and restoring
-  keep the latest copy. Random sessions on the page are compared with a model of what was copied.
-- All that the page draws and does: the forms, dragging, the chart, printing, Undo, saving, two tabs
-  at once, and backups. Page tests read the figures back from an office that's worked out by hand.
+- That the estimate in the claims really is Kaplan-Meier's. It's compared with a published curve,
+  and with a second way of working it out.
+- The words of the letters and updates, the default periods, and the order among raised cards.
+- That the forms record what was typed, and that each change, copy and printout uses today's date,
+  even just after midnight.
+- That Copy and Print remember the letter that's on the screen. Random sessions on the page are
+  compared with a model of what was copied.
+- All else that the page draws and does: dragging, search, the chart, printing, Undo's history,
+  saving, and two tabs at once. Page tests read the figures back from an office that's worked out by
+  hand.
 
 If two tabs save within a few milliseconds of each other, one change can be lost.
 
@@ -111,7 +151,7 @@ If two tabs save within a few milliseconds of each other, one change can be lost
 
 | In site/src | |
 |-|-|
-| rules/ | The rules and their claims, with no state or views |
+| rules/ | The rules and their claims, with no state or views. The curve's lemmas are in proofs/ |
 | desk.stet, prompts.stet, calendar.stet | The saved records, the open form, and today's date |
 | views/ | The screens, each with its styles and page tests |
 | sample/ | The invented office |
