@@ -240,7 +240,7 @@ pub fn record_sending(edit books: Office, agency: AgencyId, today: Day) {
     }
   }
 
-  // No reminder is recorded for an inquiry that wasn't in this agency's copy.
+  // No reminder is recorded for an inquiry that wasn't in this agency's copy, or has been answered.
   claim every at, was in old books.cases {
     is_reminded_only_if_copied(was, books.cases[at], agency)
   }
@@ -350,6 +350,6 @@ spec fn is_neglected(case: Case, agency: AgencyId, outlook: Outlook) -> Bool {
 spec fn is_reminded_only_if_copied(was: Case, now: Case, agency: AgencyId) -> Bool {
   now.inquiries.size == was.inquiries.size and every at, before in was.inquiries {
     now.inquiries[at].reminders == before.reminders
-      or (before.agency == agency and before.is_in_copy)
+      or (before.agency == agency and before.is_in_copy and before.answer is none)
   }
 }
