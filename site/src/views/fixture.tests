@@ -92,6 +92,10 @@ pub fn open_office(address: Str, books: Office = small_office()) -> BrowserTab {
   tab
 }
 
+pub fn saved(tab: BrowserTab) -> Office {
+  json.try_decode<Office>(tab.stored(:unsent, "casework") else "") else panic("it's readable")
+}
+
 // The names in one of the board's columns, from the top.
 pub fn column(tab: BrowserTab, stage: Str) -> List<Text> {
   tab.texts(css("[data-stage={stage}] h3"))

@@ -1,6 +1,11 @@
 // A form can stay open for hours, while the same record is changed in another tab.
-import test_tabs { css, open_tab }
-import ./fixture { open_office }
+import json
+import test_tabs { BrowserTab, css, open_tab }
+import ../rules/cases { Details }
+import ../rules/letters
+import ../rules/office { Office }
+import ../rules/pace { Outlook }
+import ./fixture { add_waiting, empty_office, open_office, record, saved, ssa, today }
 
 with test_tabs
 
@@ -12,4 +17,70 @@ test "a form that was left open doesn't bring back a permission that has been wi
   first.click("Save permission")
   second.visit("/follow-ups?to=1")
   expect second.texts(css(".held-back button")) == ["Lee Late", "Wes Withdrawn"]
+}
+
+const changed_elsewhere = "That has just been changed in another tab."
+
+table Edit   | opens: Str          | field: Str?               | typed: Str   | saves: Str {
+  details    | "Edit details"      | "Phone or email"          | "555-0100"   | "Save"
+  permission | "Record permission" | "Last day, if it has one" | "2027-06-01" | "Save permission"
+  answer     | "Record answer"     | "What they said"          | "Approved"   | "Save answer"
+  closing    | "Close case"        | "Outcome"                 | "Resolved"   | "Close it"
+  update     | "Draft update"      | none                      | ""           | "Mark as told"
+  deletion   | "Delete case"       | none                      | ""           | "Delete"
+}
+
+// What the other tab does meanwhile. The last two leave the open form as true as it was.
+type Meanwhile = notes | withdrawal | answer | deletion | someone_else | chasing | another_case
+
+fn office_with(name: Str) -> Office {
+  var books = empty_office()
+  add_waiting(edit books, name, ssa, 40)
+  books
+}
+
+fn after(meanwhile: Meanwhile) -> Office {
+  var books = office_with("Ann")
+  match meanwhile {
+    :notes => books.apply(1, :revise(Details { ..books.cases[0].details, notes: "New" }), today)
+    :withdrawal => record(edit books, "Ann", :withdraw_permission)
+    :answer => record(edit books, "Ann", :answer(ssa, today, "Denied"))
+    :deletion => books.delete_case(1)
+    // After Undo or a restore, Ann's id can be someone else's.
+    :someone_else => books = office_with("Bo")
+    :chasing => {
+      letter = letters.draft(books, ssa, Outlook(books, today))
+      letters.record_copying(edit books, letter)
+      record(edit books, "Ann", :remind(ssa))
+    }
+    :another_case => add_waiting(edit books, "Bo", ssa, 40)
+  }
+
+  books
+}
+
+test "a form is saved just if its case is as it was seen, and otherwise keeps what was typed" {
+  (form, meanwhile) = (each(Edit.all), each(Meanwhile.all))
+  tab = open_office("/", books: office_with("Ann"))
+  tab.click("Ann")
+  tab.click(form.opens)
+  if form.field is some(field) { tab.type(field, form.typed) }
+
+  tab.store(:unsent, "casework", json.encode(after(meanwhile)))
+  tab.click(form.saves)
+  is_refused = meanwhile is not (:chasing | :another_case)
+  expect (saved(tab) == after(meanwhile)) == is_refused
+  expect tab.is_visible(changed_elsewhere) == is_refused
+  if is_refused and form.field is some(field) { expect tab.value(field) == form.typed }
+}
+
+test "an agency's form doesn't save over another tab's change to it, or remove it unseen" {
+  (first, second) = (open_office("/agencies", books: empty_office()), open_tab("/agencies"))
+  for tab in [first, second] { tab.click("Edit agency") }
+  second.type("Address letters to", "Ms. Ito")
+  second.click("Save")
+  first.type("Short name", "SocSec")
+  first.click(each("Save", "Remove this agency"))
+  expect saved(first).agencies[0].liaison == "Ms. Ito"
+  expect first.is_visible(changed_elsewhere) and first.value("Short name") == "SocSec"
 }

@@ -3,7 +3,7 @@ import json
 import random
 import test_tabs { BrowserTab, css, wait }
 import ../rules/office { Office }
-import ./fixture { add_waiting, empty_office, open_office, record, ssa, today, va }
+import ./fixture { add_waiting, empty_office, open_office, record, saved, ssa, today, va }
 
 with test_tabs
 
@@ -27,10 +27,6 @@ data Paper { number: Int = 0, entries: List<Text> = [], is_marked: Bool = true }
 type Change = setting | marking(agency: Int, paper: Int)
 
 fn entries(tab: BrowserTab) -> List<Text> { tab.texts(css(".paper li > b")) }
-
-fn saved(tab: BrowserTab) -> Office {
-  json.try_decode<Office>(tab.stored(:unsent, "casework") else "") else panic("it's readable")
-}
 
 // Each reminder on the board, by its inquiry's entry and its day.
 fn reminders(tab: BrowserTab) -> List<(Text, Int)> {
