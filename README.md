@@ -62,6 +62,8 @@ A first visit shows an invented office. Try anything on it, then press **Start m
 13. A copy is marked once. After Undo it can be marked again, unless there's a newer one.
 14. Undo, Redo and restoring a backup never take back a Copy or Print, or bring back an older one.
     The latest stands, for each waiting inquiry that has the same case, name and date.
+15. A form isn't saved if another tab has changed its case or agency since it was opened, other than
+    by a reminder or a copy. It says so, and keeps what was typed until it's closed.
 
 Days are calendar days, by the device's clock. Settings can change each period of 14, 30 or 90 days,
 to any from 1 to 365.
@@ -123,6 +125,9 @@ returns. That the page gives them the right ones, and draws their answers, is on
 - Its code uses the network only to load its logo.
 - Deleting a case, clearing the sample and restoring a backup each come after a yes. What the
   question says is only tested.
+- No step, correction or deletion, and no change to an agency, goes through without rule 15's check,
+  which passes exactly when the record that it's given is unchanged. That each form gives it the
+  record that was seen is only tested.
 - Only the rules for letters make or mark a copy.
 
 ## What's checked as it runs

@@ -2,8 +2,10 @@
 import calls { CallError }
 import widgets/dialog
 import ./desk
+import ./prompts
 import ./rules/letters
 import ./rules/office { Office }
+import ./sample/sample
 import ./views/agencies
 import ./views/board
 import ./views/follow_ups
@@ -20,6 +22,13 @@ claim never uses network except [frame.Logo]
 claim before Office.delete_case(_, _) { dialog.confirm returned true }
 claim before Office.clear_samples(_) { dialog.confirm returned true }
 claim before Office.restore(_, _) { dialog.confirm returned true }
+
+// A record is changed only after a check that it's still as the caseworker saw it.
+claim before Office.correct(_, _, _, _) { Office.check_case returned _ }
+claim before Office.delete_case(_, _) { Office.check_case returned _ }
+claim before Office.revise_agency(_, _) { Office.check_agency returned _ }
+claim before Office.remove_agency(_, _) { Office.check_agency returned _ }
+claim never uses Office.apply except [prompts.take_steps, sample.office]
 
 // Nothing goes around the rules for a letter's copy, or brings back an old board but Undo and Redo.
 claim never uses Office.set_copy except [letters.record_copying]

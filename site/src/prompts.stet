@@ -19,7 +19,8 @@ pub table Form | label: Str {
   update       | "Draft update"
 }
 
-pub type Prompt = new_case | about(CaseId, Form) | reference(CaseId, Inquiry) | agency(Agency?)
+// A form holds its record as it was when the form was opened.
+pub type Prompt = new_case | about(Case, Form) | reference(Case, Inquiry) | agency(Agency?)
 
 // The form that takes a case on from this stage.
 pub table next_form(stage: Stage) -> Form? {
@@ -34,6 +35,14 @@ pub var shown: Prompt? = none
 
 // Why the form that's open was refused.
 pub var problem: Text? = none
+
+// The caseworker hears of this at once, before she types any more or sends a stale update.
+task warn_of_changed_case {
+  run while @shown is some(:about(seen, _))
+    and not (desk.books.case(seen.id)?.is_as_seen(seen) else false)
+
+  refuse(explain(:changed_elsewhere))
+}
 
 // The case whose sheet is open. A form can be open on top of it.
 pub var opened: CaseId? = none
@@ -63,11 +72,28 @@ pub fn open_case(details: Details) {
 }
 
 pub fn submit(case: Case, steps: [Step], news: Str) {
-  attempt(news, (books, today) => for step in steps { books.apply(case.id, step, today) })
+  attempt(news, (books, today) => take_steps(edit books, case, steps, today))
+}
+
+fn take_steps(edit books: Office, seen: Case, steps: [Step], today: Day) {
+  claim before Office.apply(_, _, _, _) { Office.check_case returned _ }
+
+  books.check_case(seen)
+  for step in steps { books.apply(seen.id, step, today) }
 }
 
 pub fn correct(case: Case, seen: Inquiry, correction: Correction, news: Str) {
-  attempt(news, (books, _) => books.correct(case.id, seen, correction))
+  attempt(news, (books, _) => {
+    books.check_case(case)
+    books.correct(case.id, seen, correction)
+  })
+}
+
+pub fn delete(case: Case) {
+  attempt("Deleted {case.details.name}'s case.", (books, _) => {
+    books.check_case(case)
+    books.delete_case(case.id)
+  })
 }
 
 pub fn mark_as_sent(agency: AgencyId) {
@@ -88,7 +114,7 @@ pub fn mark_as_sent(agency: AgencyId) {
 pub fn move(id: CaseId, to: Stage) {
   case = copy (desk.books.case(id) else return)
   match drop_for(case.stage(), to) {
-    :ask(form) => show(:about(id, form))
+    :ask(form) => show(:about(case, form))
     :reopen => submit(case, [:reopen], "Reopened {case.details.name}'s case.")
     :refuse(why) => toasts.show(why)
   }

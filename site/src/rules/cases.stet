@@ -126,6 +126,22 @@ pub fn Case.waits_at(self, agency: AgencyId, today: Day) -> List<Wait> {
   waits
 }
 
+// Reminders and copies don't count, since a letter changes those for many cases at once.
+pub fn Case.is_as_seen(self, seen: Case) -> Bool {
+  claim result == is_only_chased(seen, self)
+
+  if Case { ..self, inquiries: seen.inquiries } != seen { return false }
+  if @inquiries.size != seen.inquiries.size { return false }
+  for at, was in seen.inquiries {
+    now = @inquiries[at]
+    if now != Inquiry { ..was, reminders: now.reminders, is_in_copy: now.is_in_copy } {
+      return false
+    }
+  }
+
+  true
+}
+
 pub type Step =
   | revise(Details)
   | permit(Permission)

@@ -81,6 +81,22 @@ pub fn Office.agency(self, id: AgencyId) -> read Agency? {
 
 pub fn Office.case(self, id: CaseId) -> read Case? { @cases.first_where(it => it.id == id) }
 
+// A form can be open for hours. Meanwhile another tab may change its record, or give its id to
+// someone else, by Undo or a restore.
+pub fn Office.check_case(self, seen: Case) {
+  claim succeeds == any case in @cases { cases.is_only_chased(seen, case) }
+
+  if not @cases.any(case => case.id == seen.id and case.is_as_seen(seen)) {
+    fail cases.Refusal.changed_elsewhere
+  }
+}
+
+pub fn Office.check_agency(self, seen: Agency) {
+  claim succeeds == @agencies.has(seen)
+
+  if not @agencies.has(seen) { fail cases.Refusal.changed_elsewhere }
+}
+
 pub fn Office.add_agency(edit self, name: Str, short_name: Str, liaison: Str = "") -> AgencyId {
   @agencies.push(Agency { id: @next_agency_id, name, short_name, liaison })
   @next_agency_id += 1

@@ -20,7 +20,10 @@ pub view AgencyForm(agency: Agency?) {
 
     if agency is some(existing) {
       revised = Agency { id: existing.id, name: full, short_name: short, liaison: addressee }
-      prompts.attempt("Saved {short}.", (books, _) => books.revise_agency(revised))
+      prompts.attempt("Saved {short}.", (books, _) => {
+        books.check_agency(existing)
+        books.revise_agency(revised)
+      })
     } else {
       prompts.attempt(
         "Added {short}.",
@@ -50,8 +53,11 @@ pub view AgencyForm(agency: Agency?) {
 
 view Removal(agency: Agency) {
   fn remove() {
-    id = agency.id
-    prompts.attempt("Removed {agency.short_name}.", (books, _) => books.remove_agency(id))
+    seen = copy agency
+    prompts.attempt("Removed {agency.short_name}.", (books, _) => {
+      books.check_agency(seen)
+      books.remove_agency(seen.id)
+    })
   }
 
   if desk.books.uses_agency(agency.id) {

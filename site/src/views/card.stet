@@ -23,7 +23,7 @@ pub view Card(case: Case) {
         class="ghost icon small advance"
         aria-label="{form.label} for {case.details.name}"
         data-tip={form.label}
-        on.click={prompts.show(:about(case.id, form))}
+        on.click={prompts.show(:about(case, form))}
       >
         <Icon name={icons.arrow_right}/>
       </button>

@@ -71,7 +71,7 @@ action ask_to_delete(case: Case) {
     accept: "Delete",
     is_destructive: true,
   ) {
-    desk.change("Deleted {case.details.name}'s case.", (books, _) => books.delete_case(case.id))
+    prompts.delete(case)
   }
 }
 
@@ -135,5 +135,5 @@ view Part(title: Str, buttons: view(), children: view()) {
 }
 
 view FormButton(case: Case, form: Form) {
-  <button class="small" on.click={prompts.show(:about(case.id, form))}>{form.label}</button>
+  <button class="small" on.click={prompts.show(:about(case, form))}>{form.label}</button>
 }

@@ -1,5 +1,4 @@
 // Draws whichever form is open.
-import ../desk
 import ../prompts
 import ./agency_form { AgencyForm }
 import ./details_form { DetailsForm }
@@ -13,12 +12,8 @@ pub view OpenForm() {
   match prompt {
     :new_case => <DetailsForm case={none}/>
     :agency(agency) => <AgencyForm key={agency?.id else 0} agency={agency}/>
-    :reference(id, inquiry) => {
-      case = desk.books.case(id) else return
-      <ReferenceForm case={case} inquiry={inquiry}/>
-    }
-    :about(id, form) => {
-      case = desk.books.case(id) else return
+    :reference(case, inquiry) => <ReferenceForm case={case} inquiry={inquiry}/>
+    :about(case, form) => {
       match form {
         :details => <DetailsForm case={case}/>
         :permission => <PermissionForm case={case}/>

@@ -84,3 +84,11 @@ test "an agency's form doesn't save over another tab's change to it, or remove i
   expect saved(first).agencies[0].liaison == "Ms. Ito"
   expect first.is_visible(changed_elsewhere) and first.value("Short name") == "SocSec"
 }
+
+test "an update's draft says at once that news has come in another tab" {
+  tab = open_office("/updates", books: office_with("Ann"))
+  tab.click("Draft update for Ann")
+  expect not tab.is_visible(changed_elsewhere)
+  tab.store(:unsent, "casework", json.encode(after(:answer)))
+  expect tab.is_visible(changed_elsewhere)
+}

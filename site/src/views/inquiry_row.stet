@@ -37,7 +37,7 @@ view Corrections(case: Case, inquiry: Inquiry) {
     aria-label="Correct the inquiry to {desk.short_name(inquiry.agency)}"
   >
     view label() { <Icon name={icons.ellipsis}/> }
-    <MenuItem on.click={prompts.show(:reference(case.id, inquiry))}>"Edit the reference"</MenuItem>
+    <MenuItem on.click={prompts.show(:reference(case, inquiry))}>"Edit the reference"</MenuItem>
     if inquiry.answer is not none {
       <MenuItem
         on.click={prompts.correct(
@@ -63,7 +63,7 @@ view Waiting(case: Case, inquiry: Inquiry) {
 
   <WaitMeter case={case} inquiry={inquiry}/>
   <div class="row">
-    <button class="small" on.click={prompts.show(:about(case.id, :answer))}>"Record answer"</button>
+    <button class="small" on.click={prompts.show(:about(case, :answer))}>"Record answer"</button>
     <button
       class="small"
       disabled={not @may_remind}

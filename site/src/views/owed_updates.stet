@@ -24,6 +24,10 @@ fn row_for(case: Case) -> Row? {
   }
 }
 
+fn draft_update(id: CaseId) {
+  if desk.books.case(id) is some(case) { prompts.show(:about(case, :update)) }
+}
+
 view OwedUpdates() at "/updates" in Frame {
   live rows = desk.books.cases.filter_map(row_for).sorted_by(row => -row.days)
   live columns = [
@@ -55,7 +59,7 @@ view OwedUpdates() at "/updates" in Frame {
             "actions" => <button
               class="small"
               aria-label="Draft update for {row.name}"
-              on.click={prompts.show(:about(row.id, :update))}
+              on.click={draft_update(row.id)}
             >
               "Draft update"
             </button>

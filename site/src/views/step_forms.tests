@@ -67,7 +67,7 @@ test "an answer that another tab has just recorded isn't recorded again" {
   for tab in [first, second] { tab.click("Record answer for Fay Fresh") }
   first.click("Save answer")
   second.click("Save answer")
-  expect problems(second) == ["This case is no longer waiting on SSA."]
+  expect problems(second) == ["That has just been changed in another tab."]
 }
 
 fn drop(tab: BrowserTab, name: Str, stage: Str) {

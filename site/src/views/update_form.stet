@@ -16,7 +16,6 @@ pub view UpdateForm(case: Case) {
     accept="Mark as told"
     on.accept={prompts.submit(case, [:tell], "{case.details.name} is up to date.")}
   >
-    // If news comes in from another tab, the draft starts over, so that it can't be missed.
     <Message key={@drafted} drafted={@drafted}/>
   </FormDialog>
 }
