@@ -4,6 +4,8 @@ import ./fixture { add_waiting, empty_office, open_office, record, ssa, today }
 
 with test_tabs
 
+const warning_about_bo = "What you last copied or printed names Bo, whose permission no longer covers SSA. If it hasn't gone, don't send it."
+
 fn listed(tab: BrowserTab) -> List<Text> { tab.texts(css(".paper li > b")) }
 
 fn resting(tab: BrowserTab) -> List<Text> { tab.texts(css(".resting button")) }
@@ -215,4 +217,14 @@ test "a single reminder is refused too, though its button was drawn while it was
   wait(30s)
   tab.click("I reminded SSA today")
   expect tab.is_visible("The permission doesn't cover SSA on that date.")
+}
+
+test "a copy that names someone who has since withdrawn isn't passed off as this letter" {
+  var books = empty_office()
+  for name in ["Ann", "Bo"] { add_waiting(edit books, name, ssa, 40) }
+  (letter, board) = (open_office("/follow-ups", books: books), open_tab("/"))
+  letter.click("Copy")
+  board.click("Bo")
+  board.click("Withdraw")
+  expect hint(letter) == warning_about_bo
 }
