@@ -1,6 +1,8 @@
+import json
 import test_tabs { BrowserTab, css, open_tab, wait }
+import ../rules/cases { Step }
 import ../rules/permission { Permission }
-import ./fixture { add_waiting, empty_office, open_office, record, ssa, today }
+import ./fixture { add_waiting, empty_office, open_office, record, saved, ssa, today, va }
 
 with test_tabs
 
@@ -227,4 +229,30 @@ test "a copy that names someone who has since withdrawn isn't passed off as this
   board.click("Bo")
   board.click("Withdraw")
   expect hint(letter) == warning_about_bo
+}
+
+test "a copy is warned of just while it names someone who isn't covered, and never on paper" {
+  set_time_limit(120s)
+  signed = today - 40
+  (steps, is_warned): (List<Step>, Bool) = each(
+    ([:withdraw_permission], true),
+    ([:permit(Permission { agencies: [va], signed })], true),
+    ([:permit(Permission { agencies: [ssa], signed, last_day: today - 1 })], true),
+    ([:withdraw_permission, :answer(ssa, today, ""), :close(today, "")], true),
+    ([:permit(Permission { agencies: [ssa], signed, last_day: today })], false),
+    ([:answer(ssa, today, "")], false),
+  )
+  var books = empty_office()
+  for name in ["Bo", "Never copied"] { add_waiting(edit books, name, ssa, 40) }
+  record(edit books, "Never copied", :withdraw_permission)
+  if each("alone", "with another") == "with another" { add_waiting(edit books, "Ann", ssa, 40) }
+  tab = open_office("/follow-ups", books: books)
+  tab.click("Copy")
+
+  books = saved(tab)
+  for step in steps { record(edit books, "Bo", step) }
+  tab.store(:unsent, "casework", json.encode(books))
+  expect tab.texts(css(".draft .alert")) == if is_warned { [warning_about_bo] } else { [] }
+  tab.set_printing(true)
+  expect not is_warned or not tab.screen().contains("Bo")
 }
