@@ -32,6 +32,8 @@ A first visit shows an invented office. Try anything on it, then press **Start m
 1. **A case is in an agency's letter only if its permission covers that agency today.** One that's
    withdrawn, narrowed or past its last day takes the case out. Its card stays raised. If the date
    has changed since a letter was drawn, Copy and Print only redraw it, and ask for another press.
+   If a copy that's yet to be marked names someone who's no longer covered, the page says not to
+   send it. For a case that's deleted, it says so only in the question before the deletion.
 2. **An unanswered inquiry counts as waiting at least that long, and never as answered.** The
    estimate is Kaplan-Meier's. If a case is closed unanswered, its count stops on that day.
 3. **A reminder doesn't reset the days waited.** Nor does a second inquiry, which is refused while
@@ -109,6 +111,7 @@ returns. That the page gives them the right ones, and draws their answers, is on
   since the first sending. It has the hardship only if that's near.
 - Copying a letter remembers exactly its waiting inquiries, and records no reminder. No step adds an
   inquiry to a copy.
+- The warning about a copy names exactly those in it who are still on the board, and aren't covered.
 - Marking a letter records no reminder for an inquiry that isn't in that agency's copy. One that is
   gets today's reminder exactly if rules 1 and 5 still put it in the letter. Marking succeeds just
   when there's a copy, uses it up, and changes nothing else.

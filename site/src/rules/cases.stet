@@ -289,6 +289,10 @@ pub fn Case.mention(self, inquiry: Inquiry) -> Mention {
   Mention { agency: inquiry.agency, case_id: @id, name: @details.name, sent: inquiry.sent }
 }
 
+pub fn Case.is_in_copy(self, agency: AgencyId) -> Bool {
+  @inquiries.any(it => it.agency == agency and it.is_in_copy)
+}
+
 // These agencies' copies now have the inquiries that are `named`, and no others.
 pub fn Case.set_copies(edit self, agencies: [AgencyId], named: [Mention]) {
   claim identical(self, Case { ..old self, inquiries: @inquiries })

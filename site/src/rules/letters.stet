@@ -225,6 +225,21 @@ pub fn count_copied(books: Office, letter: Letter) -> Int {
   letter.mentions().count(it => copied.has(it))
 }
 
+// Who's named in the agency's unmarked copy, though their permission no longer covers it.
+pub fn uncovered_in_copy(books: Office, agency: AgencyId, today: Day) -> List<Text> {
+  claim every name: Text {
+    result.has(name) == any case in books.cases {
+      case.details.name == name
+        and not is_allowed(case, agency, today)
+        and case.inquiries.any(it => it.agency == agency and it.is_in_copy)
+    }
+  }
+
+  books.cases
+    .filter(case => case.is_in_copy(agency) and not case.may_contact(agency, today))
+    .map(case => case.details.name)
+}
+
 pub fn record_sending(edit books: Office, agency: AgencyId, today: Day) {
   // Marking changes only reminders and copies, so no date, answer, permission or closing.
   claim office.differs_only_within_cases(old books, books)

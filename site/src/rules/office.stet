@@ -217,7 +217,7 @@ pub fn Office.has_copy(self, agency: AgencyId) -> Bool {
     any inquiry in case.inquiries { inquiry.agency == agency and inquiry.is_in_copy }
   }
 
-  @cases.any(case => case.inquiries.any(it => it.agency == agency and it.is_in_copy))
+  @cases.any(case => case.is_in_copy(agency))
 }
 
 // The unanswered inquiries in the copies that are yet to be marked.

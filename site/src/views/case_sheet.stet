@@ -64,7 +64,13 @@ pub view CaseSheet(case: Case) {
 action ask_to_delete(case: Case) {
   skip if running
 
-  detail = "Its reply times will no longer count. To keep them, close the case instead."
+  var detail = "Its reply times will no longer count. To keep them, close the case instead."
+
+  // Once the case has gone, Follow-ups can't tell that a copy names it.
+  if case.inquiries.any(it => it.is_in_copy) {
+    detail.add(" It's in a letter that you copied or printed. If that hasn't gone, don't send it.")
+  }
+
   if await dialog.confirm(
     "Delete {case.details.name}'s case?",
     detail: detail,

@@ -1,5 +1,6 @@
 // Each agency's one follow-up, and the late cases that aren't in it.
 import icons { Icon }
+import locale
 import widgets/toasts
 import ../calendar
 import ../clipboard
@@ -73,6 +74,8 @@ fn refuse_if_stale() -> Bool {
 }
 
 view Draft(letter: Letter) {
+  live uncovered = letters.uncovered_in_copy(desk.books, letter.agency, calendar.today)
+
   fn copy_letter() {
     if refuse_if_stale() { return }
     clipboard.copy_text(words_of(letter).text())
@@ -86,6 +89,12 @@ view Draft(letter: Letter) {
   }
 
   <section class="draft">
+    if not @uncovered.is_empty() {
+      <p class="alert danger next-step" role="alert">
+        "What you last copied or printed names {locale.list(@uncovered)}, whose permission no longer "
+        "covers {desk.short_name(letter.agency)}. If it hasn't gone, don't send it."
+      </p>
+    }
     if letter.items.is_empty() {
       <div class="empty">
         <Icon name={icons.mail_check}/>
@@ -104,7 +113,7 @@ view Draft(letter: Letter) {
           <Icon name={icons.check}/>"Mark as sent"
         </button>
       </div>
-      <p class="muted next-step">{next_step(letter)}</p>
+      if @uncovered.is_empty() { <p class="muted next-step">{next_step(letter)}</p> }
       <LetterPaper words={words_of(letter)}/>
     }
   </section>
