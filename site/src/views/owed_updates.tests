@@ -1,5 +1,5 @@
-import test_tabs { BrowserTab, css }
-import ./fixture { open_office }
+import test_tabs { BrowserTab, css, wait }
+import ./fixture { add_waiting, empty_office, open_office, ssa }
 
 with test_tabs
 
@@ -53,4 +53,14 @@ test "closing a case leaves an update owed, unless the constituent has been told
   tab.visit("/updates")
   expect owed(tab) == ["Ivy Intake"]
   expect tab.texts(css("tbody td:nth-child(3)")) == ["The case was closed"]
+}
+
+test "an update in the caseworker's own words outlasts the night on which its inquiry turns late" {
+  var books = empty_office()
+  add_waiting(edit books, "Ed", ssa, 30)
+  tab = open_office("/updates", books: books)
+  tab.click("Draft update for Ed")
+  tab.type("Message", "My own words")
+  wait(21h)
+  expect tab.value("Message") == "My own words"
 }
