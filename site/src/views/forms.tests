@@ -1,6 +1,6 @@
 // A form can stay open for hours, while the same record is changed in another tab.
 import json
-import test_tabs { BrowserTab, css, open_tab }
+import test_tabs { BrowserTab, css, open_tab, wait }
 import ../rules/cases { Details }
 import ../rules/letters
 import ../rules/office { Office }
@@ -26,7 +26,7 @@ table Edit   | opens: Str          | field: Str?               | typed: Str   | 
   permission | "Record permission" | "Last day, if it has one" | "2027-06-01" | "Save permission"
   answer     | "Record answer"     | "What they said"          | "Approved"   | "Save answer"
   closing    | "Close case"        | "Outcome"                 | "Resolved"   | "Close it"
-  update     | "Draft update"      | none                      | ""           | "Mark as told"
+  update     | "Draft update"      | "Message"                 | "My words"   | "Mark as told"
   deletion   | "Delete case"       | none                      | ""           | "Delete"
 }
 
@@ -91,4 +91,20 @@ test "an update's draft says at once that news has come in another tab" {
   expect not tab.is_visible(changed_elsewhere)
   tab.store(:unsent, "casework", json.encode(after(:answer)))
   expect tab.is_visible(changed_elsewhere)
+}
+
+test "no form loses what was typed when the date, the signature and the office's rules change" {
+  form = each(Edit.all)
+  field = form.field else return
+  var books = office_with("Ann")
+  tab = open_office("/", books: books)
+  tab.click("Ann")
+  tab.click(form.opens)
+  tab.type(field, form.typed)
+
+  books.sender.name = "Jo March"
+  books.policy.fallback_days = 60
+  tab.store(:unsent, "casework", json.encode(books))
+  wait(24h)
+  expect tab.value(field) == form.typed
 }
