@@ -8,7 +8,7 @@ import ../rules/updates
 import ./form_parts { FormDialog }
 
 pub view UpdateForm(case: Case) {
-  live drafted = updates.message(case, desk.books, desk.outlook)
+  var message = updates.message(case, desk.books, desk.outlook)
 
   <FormDialog
     title="Update {case.details.name}"
@@ -16,18 +16,12 @@ pub view UpdateForm(case: Case) {
     accept="Mark as told"
     on.accept={prompts.submit(case, [:tell], "{case.details.name} is up to date.")}
   >
-    <Message key={@drafted} drafted={@drafted}/>
+    <textarea aria-label="Message" style.max-height="50dvh" value={edit @message}></textarea>
+    <div class="row">
+      <button type="button" on.click={clipboard.copy_text(@message)}>
+        <Icon name={icons.clipboard}/>"Copy"
+      </button>
+      <small class="muted">"Send it, or read it over the phone."</small>
+    </div>
   </FormDialog>
-}
-
-view Message(drafted: Text) {
-  var message = drafted
-
-  <textarea aria-label="Message" style.max-height="50dvh" value={edit @message}></textarea>
-  <div class="row">
-    <button type="button" on.click={clipboard.copy_text(@message)}>
-      <Icon name={icons.clipboard}/>"Copy"
-    </button>
-    <small class="muted">"Send it, or read it over the phone."</small>
-  </div>
 }
