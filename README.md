@@ -145,8 +145,8 @@ returns. That the page gives them the right ones, and draws their answers, is on
 - That the estimate in the claims really is Kaplan-Meier's. It's compared with a published curve,
   and with a second way of working it out.
 - The words of the letters and updates, the default periods, and the order among raised cards.
-- That the forms record what was typed, and that each change, copy and printout uses today's date,
-  even just after midnight.
+- That the forms record what was typed, and that each form, change, copy and printout uses today's
+  date, even just after midnight.
 - That Copy and Print remember the letter that's on the screen. Random sessions on the page are
   compared with a model of what was copied.
 - All else that the page draws and does: dragging, search, the chart, printing, Undo's history,

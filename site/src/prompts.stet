@@ -58,7 +58,11 @@ pub fn open_sheet(id: CaseId) { @opened = id }
 
 pub fn close_sheet() { @opened = none }
 
-pub fn show(prompt: Prompt) { (@shown, @problem) = (prompt, none) }
+pub fn show(prompt: Prompt) {
+  // A form fills in today's date as it opens.
+  _ = calendar.refresh()
+  (@shown, @problem) = (prompt, none)
+}
 
 pub fn dismiss() { (@shown, @problem) = (none, none) }
 

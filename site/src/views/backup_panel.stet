@@ -33,7 +33,8 @@ pub view BackupPanel() {
 }
 
 fn download() {
-  Files.download(File([backup.encode(desk.books)], "casework-{calendar.date(calendar.today)}.json"))
+  date = calendar.date(calendar.refresh())
+  Files.download(File([backup.encode(desk.books)], "casework-{date}.json"))
 }
 
 action read_backup(file: File) {
