@@ -256,3 +256,12 @@ test "a copy is warned of just while it names someone who isn't covered, and nev
   tab.set_printing(true)
   expect not is_warned or not tab.screen().contains("Bo")
 }
+
+test "a double click marks one letter, even at the address of an agency that has gone" {
+  tab = open_office("/follow-ups?to={va}")
+  tab.click("Copy")
+  tab.visit("/follow-ups?to=9")
+  tab.click("Copy")
+  tab.double_click("Mark as sent")
+  expect offices(tab) == ["SSA Nothing due", "VA 1 case, 1 urgent"]
+}
