@@ -265,3 +265,11 @@ test "a double click marks one letter, even at the address of an agency that has
   tab.double_click("Mark as sent")
   expect offices(tab) == ["SSA Nothing due", "VA 1 case, 1 urgent"]
 }
+
+test "the letter that's up stays up once it's empty, whatever the address was" {
+  tab = open_office("/follow-ups" + each("", "?to=1", "?to=0", "?to=9", "?to=-1"))
+  var books = saved(tab)
+  record(edit books, "Lee Late", :remind(ssa))
+  tab.store(:unsent, "casework", json.encode(books))
+  expect tab.texts(css(".draft h2")) == ["Nothing to send to SSA today"]
+}
