@@ -21,7 +21,7 @@ view FollowUps(edit to: AgencyId? = none) at "/follow-ups" in Frame {
 
   // Once a letter is up it stays up, so "Mark as sent" can't land on the next agency's.
   task keep_choice {
-    run while @to is none
+    run while @to != @chosen?.agency
 
     @to = @chosen?.agency
   }
