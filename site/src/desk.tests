@@ -1,5 +1,7 @@
-import test_tabs { BrowserTab }
-import ./views/fixture { column, open_office }
+import random
+import test_tabs { BrowserTab, wait }
+import ./rules/office { Office }
+import ./views/fixture { column, empty_office, open_office, saved }
 
 with test_tabs
 
@@ -17,4 +19,34 @@ test "two cases that are undone by stray keys can both be brought back" {
   tab.click("Redo")
   tab.press("ctrl+shift+z")
   expect column(tab, "intake") == ["Ivy Intake", "First", "Second"]
+}
+
+type Move = change | undo | redo | pause
+
+test "Undo and Redo step through exactly the boards that there have been" {
+  set_time_limit(120s)
+  var rng = random.new(each(0..3))
+  tab = open_office("/", books: empty_office())
+  var boards: List<Office> = [saved(tab)], at = 0
+  for number in 0..40 {
+    match if number < 3 { Move.change } else { Move.all[rng.below(Move.all.size)] } {
+      :change => {
+        open_case(tab, "Case {number}")
+        at += 1
+        boards.truncate(at)
+        boards.push(saved(tab))
+      }
+      :undo => {
+        tab.press("ctrl+z")
+        at = max(0, at - 1)
+      }
+      :redo => {
+        tab.press("ctrl+shift+z")
+        at = min(boards.size - 1, at + 1)
+      }
+      :pause => wait(1m)
+    }
+
+    expect saved(tab) == boards[at]
+  }
 }
