@@ -66,6 +66,8 @@ A first visit shows an invented office. Try anything on it, then press **Start m
     The latest stands, for each waiting inquiry that has the same case, name and date.
 15. A form isn't saved if another tab has changed its case or agency since it was opened, other than
     by a reminder or a copy. It says so, and keeps what was typed until it's closed.
+16. The last 30 changes can be undone, and all of those redone until another change is made. A
+    reload, or a save in another tab, forgets them.
 
 Days are calendar days, by the device's clock. Settings can change each period of 14, 30 or 90 days,
 to any from 1 to 365.

@@ -33,7 +33,7 @@ claim never uses Office.apply except [prompts.take_steps, sample.office]
 // Nothing goes around the rules for a letter's copy, or brings back an old board but Undo and Redo.
 claim never uses Office.set_copy except [letters.record_copying]
 claim never uses Office.mark_copy except [letters.record_sending]
-claim never uses Office.go_back_to except [desk.undo, desk.announce]
+claim never uses Office.go_back_to except [desk.undo, desk.redo]
 
 view Missing(error: CallError) at else in Frame {
   <main class="flow narrow">

@@ -20,10 +20,11 @@ var first_visit = sample.office(calendar.today)
 live store =
   storage.slot(storage_key, @first_visit, area: :unsent, on.outside_change: forget_history())
 
-// The records as they were before the change that `news` tells of.
+// The records as they were after the change that `news` tells of.
 data Snapshot { books: Office, news: Text }
 
 var history = History<Snapshot>.new(max_steps: 30)
+var latest_news = ""
 
 pub live books = @store.value
 pub live outlook = Outlook(@books, calendar.today)
@@ -33,6 +34,7 @@ pub live letters_ready = @follow_ups.count(letter => not letter.items.is_empty()
 pub live updates_owed = @books.cases.count(case => updates.owed(case, @outlook) is not none)
 pub live is_damaged = @store.is_unreadable
 pub live can_undo = @history.can_undo()
+pub live can_redo = @history.can_redo()
 
 pub fn short_name(agency: AgencyId) -> Text { @books.agency(agency)?.short_name else "?" }
 
@@ -49,8 +51,9 @@ pub fn change<E>(news: Str, make_change: pure fn(edit Office, Day) fails E) fail
     was
   })
 
-  @history.record(Snapshot { books: before, news })
-  announce(news, none)
+  @history.record(Snapshot { books: before, news: @latest_news })
+  @latest_news = news
+  announce(news)
 }
 
 // Copying isn't a step for Undo. Nor is it a reason to save the sample over a board that couldn't
@@ -64,22 +67,30 @@ pub fn remember_copy(letter: Letter) {
 // It says what it took back, since a stray key could otherwise bring back a withdrawn permission
 // unseen.
 pub fn undo() {
-  later = copy @books
-  var earlier = Snapshot { books: later, news: "" }
-  if not @history.undo(edit earlier) { return }
-  @store.change(books => books.go_back_to(earlier.books))
-  announce(earlier.news, later)
+  var snapshot = Snapshot { books: @books, news: @latest_news }
+  if not @history.undo(edit snapshot) { return }
+  announce(@latest_news, is_undone: true)
+  go_to(snapshot)
 }
 
-// Only the latest change has a toast, so its button can't act on some other change. `undone` is
-// what an Undo has just taken back.
-action announce(news: Text, undone: Office?) {
+pub fn redo() {
+  var snapshot = Snapshot { books: @books, news: @latest_news }
+  if not @history.redo(edit snapshot) { return }
+  announce(snapshot.news)
+  go_to(snapshot)
+}
+
+fn go_to(snapshot: Snapshot) {
+  @store.change(books => books.go_back_to(snapshot.books))
+  @latest_news = snapshot.news
+}
+
+// Only the latest change has a toast, so its button can't act on some other change.
+action announce(news: Text, is_undone: Bool = false) {
   restart if running
 
-  if undone is some(later) {
-    if await toasts.show_with_button("Undone: {news}", "Redo") {
-      change(news, (books, _) => books.go_back_to(later))
-    }
+  if is_undone {
+    if await toasts.show_with_button("Undone: {news}", "Redo") { redo() }
   } else if await toasts.show_with_button(news, "Undo", duration: 6s) {
     undo()
   }

@@ -1,5 +1,5 @@
 import random
-import test_tabs { BrowserTab, wait }
+import test_tabs { BrowserTab, open_tab, wait }
 import ./rules/office { Office }
 import ./views/fixture { column, empty_office, open_office, saved }
 
@@ -49,4 +49,18 @@ test "Undo and Redo step through exactly the boards that there have been" {
 
     expect saved(tab) == boards[at]
   }
+}
+
+test "Undo and Redo name each change, and Redo can't erase another tab's work" {
+  tab = open_office("/")
+  for name in ["First", "Second"] { open_case(tab, name) }
+  for name in ["Second", "First"] {
+    tab.click("Undo the last change")
+    expect tab.is_visible("Undone: Opened a case for {name}.")
+  }
+
+  tab.click("Redo what was undone")
+  expect tab.is_visible("Opened a case for First.") and tab.is_enabled("Redo what was undone")
+  open_case(open_tab("/"), "Elsewhere")
+  expect tab.is_disabled("Redo what was undone")
 }

@@ -6,11 +6,16 @@
 @media (width >= 48rem) { .shell > header nav { margin-inline: 1rem auto } }
 
 /* On a tablet there's no room for both the name and the links' icons. */
-@media (48rem <= width < 60rem) {
-  .shell > header { gap: 0.4rem }
+@media (48rem <= width < 63rem) {
   .shell > header nav { margin-inline-start: 0 }
-  .brand { font-size: 1rem }
   nav :global(svg) { display: none }
+}
+
+@media (width < 27rem), (48rem <= width < 63rem) {
+  .shell > header { gap: 0.4rem }
+  .brand { font-size: 1rem }
+  .row { gap: 0.1rem }
+  .primary :global(svg) { display: none }
 }
 
 .count {

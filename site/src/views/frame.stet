@@ -43,6 +43,15 @@ pub view Frame(children: view()) {
         >
           <Icon name={icons.undo_2}/>
         </button>
+        <button
+          class="ghost icon"
+          aria-label="Redo what was undone"
+          data-tip="Redo what was undone"
+          disabled={not desk.can_redo}
+          on.click={desk.redo()}
+        >
+          <Icon name={icons.redo_2}/>
+        </button>
         <button class="primary" on.click={prompts.show(:new_case)}>
           <Icon name={icons.plus}/>"New case"
         </button>
