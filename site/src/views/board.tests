@@ -93,3 +93,11 @@ test "a card gives its latest reminder, and says when its permission has run out
   expect tab.texts(css(".remark")) == ["No permission to contact SSA", "Reminded 2 days ago"]
   expect tab.texts(css("[data-stage=permitted] .latest")) == ["Permission has run out"]
 }
+
+test "an answer that crossed with a reminder keeps its own date on the card" {
+  var books = small_office()
+  record(edit books, "Lee Late", :remind(ssa))
+  record(edit books, "Lee Late", :answer(ssa, today - 5, ""))
+  tab = open_office("/", books: books)
+  expect tab.texts(css("[data-stage=answered] .latest")) == ["SSA answered Feb 24"]
+}
