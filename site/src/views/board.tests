@@ -101,3 +101,15 @@ test "an answer that crossed with a reminder keeps its own date on the card" {
   tab = open_office("/", books: books)
   expect tab.texts(css("[data-stage=answered] .latest")) == ["SSA answered Feb 24"]
 }
+
+test "an answered card gives the latest answer, whoever was reminded and whenever" {
+  var books = small_office()
+  record(edit books, "Lee Late", :permit(Permission { agencies: [ssa, va], signed: today - 40 }))
+  record(edit books, "Lee Late", :ask(va, today - 20, ""))
+  record(edit books, "Lee Late", :remind(each(ssa, va)), days_ago: each(12, 7, 1))
+  (earlier, later, name) = each((ssa, va, "VA"), (va, ssa, "SSA"))
+  record(edit books, "Lee Late", :answer(later, today - 5, ""))
+  record(edit books, "Lee Late", :answer(earlier, today - 9, ""))
+  tab = open_office("/", books: books)
+  expect tab.texts(css("[data-stage=answered] .latest")) == ["{name} answered Feb 24"]
+}
