@@ -49,8 +49,9 @@ fn hardship_words(case: Case, days_left: Int) -> Text {
 
 fn latest_event(case: Case) -> Text {
   if case.closing is some(closing) { return "Closed {calendar.short(closing.day)}" }
-  if case.inquiries.max_by(it => it.last_activity()) is some(inquiry) {
-    return "{desk.short_name(inquiry.agency)} answered {calendar.short(inquiry.last_activity())}"
+  answers = case.inquiries.filter_map(it => (it.agency, (try it.answer).day))
+  if answers.max_by(((_, day)) => day) is some((agency, day)) {
+    return "{desk.short_name(agency)} answered {calendar.short(day)}"
   }
 
   given =
