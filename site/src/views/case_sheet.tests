@@ -158,3 +158,15 @@ test "the question before a deletion says if the case is in a letter that may no
   tab.click("Delete case")
   expect tab.screen().contains("If that hasn't gone, don't send it.") == (name == "Lee Late")
 }
+
+test "taking an answer back says that the inquiry is waiting just if its case is open" {
+  is_open = each(false, true)
+  tab = open_office("/")
+  tab.click("Past 12")
+  if is_open { tab.click("Reopen case") }
+  tab.click("Correct the inquiry to SSA")
+  tab.click("It wasn't answered")
+  expect column(tab, "sent").has("Past 12") == is_open
+  expect tab.is_visible("The inquiry is waiting again.") == is_open
+  expect tab.is_visible("Took back the answer. To chase it, reopen the case.") != is_open
+}
