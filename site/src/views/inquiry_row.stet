@@ -32,6 +32,16 @@ pub view InquiryRow(case: Case, inquiry: Inquiry) {
 }
 
 view Corrections(case: Case, inquiry: Inquiry) {
+  fn take_back_answer() {
+    news = if case.is_open() {
+      "The inquiry is waiting again."
+    } else {
+      "Took back the answer. To chase it, reopen the case."
+    }
+
+    prompts.correct(case, inquiry, :take_back_answer, news)
+  }
+
   <Menu
     class="ghost icon small"
     aria-label="Correct the inquiry to {desk.short_name(inquiry.agency)}"
@@ -39,16 +49,7 @@ view Corrections(case: Case, inquiry: Inquiry) {
     view label() { <Icon name={icons.ellipsis}/> }
     <MenuItem on.click={prompts.show(:reference(case, inquiry))}>"Edit the reference"</MenuItem>
     if inquiry.answer is not none {
-      <MenuItem
-        on.click={prompts.correct(
-          case,
-          inquiry,
-          :take_back_answer,
-          "The inquiry is waiting again.",
-        )}
-      >
-        "It wasn't answered"
-      </MenuItem>
+      <MenuItem on.click={take_back_answer()}>"It wasn't answered"</MenuItem>
     }
     <MenuItem on.click={prompts.correct(case, inquiry, :remove, "Removed the inquiry.")}>
       "It was recorded by mistake"
