@@ -125,3 +125,14 @@ test "copying one of the sample's letters doesn't save over a board that can't b
   tab.click("Copy")
   expect tab.copied() is not none and tab.stored(:unsent, "casework") == `{"cases":[{"id"`
 }
+
+test "a board that couldn't be read can still be downloaded after a case has been opened" {
+  tab = open_office("/")
+  tab.store(:unsent, "casework", `{"cases":[{"id"`)
+  tab.reload()
+  open_case(tab)
+  expect tab.stored(:unsent, "casework.unread") == `{"cases":[{"id"`
+  tab.visit("/settings")
+  tab.click("Download the unreadable board")
+  expect tab.downloads()[0].text() == `{"cases":[{"id"`
+}
