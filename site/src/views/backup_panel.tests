@@ -136,3 +136,24 @@ test "a board that couldn't be read can still be downloaded after a case has bee
   tab.click("Download the unreadable board")
   expect tab.downloads()[0].text() == `{"cases":[{"id"`
 }
+
+test "an unreadable board stays within reach through whatever is saved after it" {
+  set_time_limit(120s)
+  tab = open_office("/settings")
+  expect not tab.is_visible("Download the unreadable board")
+
+  // The second is sound JSON, but breaks the rule about ids.
+  damaged = each("\{", first_version_board().replace(`"next_case_id":12`, `"next_case_id":1`))
+  tab.store(:unsent, "casework", damaged)
+  tab.reload()
+  if each("change", "restore") == "change" {
+    open_case(tab)
+  } else {
+    choose_file(tab, `{"when_to_chase":` + first_version_board() + "}")
+    tab.click("Replace")
+  }
+
+  tab.click("Undo the last change")
+  tab.click("Download the unreadable board")
+  expect tab.downloads()[0].text() == damaged
+}
