@@ -140,6 +140,8 @@ returns. That the page gives them the right ones, and draws their answers, is on
 - A saved board or a backup is refused if two cases or two agencies share an id, or a case has two
   inquiries waiting on one agency. A backup is also refused if it names an agency that it doesn't
   list. Neither is checked for dates that can't be true.
+- A saved board that can't be read is set aside at the next save, and Settings offers it as a
+  download from then on.
 - Some sums and indexes keep a guard. One that failed would stop that action, or blank that view.
 
 ## What's only tested

@@ -40,7 +40,10 @@ pub fn short_name(agency: AgencyId) -> Text { @books.agency(agency)?.short_name 
 
 pub fn full_name(agency: AgencyId) -> Text { @books.agency(agency)?.name else "An unknown agency" }
 
-pub fn saved_text() -> Text { Storage.get(:unsent, storage_key) else "" }
+// The latest saved board that couldn't be read. The slot sets it aside before saving over it.
+pub fn unreadable_text() -> Text? {
+  Storage.get(:unsent, if @is_damaged { storage_key } else { "{storage_key}.unread" })
+}
 
 // Every change that Undo can take back goes through here. One that fails saves nothing.
 pub fn change<E>(news: Str, make_change: pure fn(edit Office, Day) fails E) fails E {

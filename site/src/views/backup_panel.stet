@@ -28,8 +28,21 @@ pub view BackupPanel() {
       >
         <Icon name={icons.upload}/>"Restore a backup"
       </FileButton>
+      <UnreadableBoard key={desk.is_damaged}/>
     </div>
   </div>
+}
+
+view UnreadableBoard() {
+  var is_kept = desk.unreadable_text() is not none
+
+  if @is_kept {
+    <button on.click={download_unreadable()}>"Download the unreadable board"</button>
+  }
+}
+
+pub fn download_unreadable() {
+  Files.download(File([desk.unreadable_text() else return], "casework-damaged.txt"))
 }
 
 fn download() {

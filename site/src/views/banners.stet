@@ -1,7 +1,7 @@
 // What each screen says when the cases aren't the caseworker's own.
-import browser
 import widgets/dialog
 import ../desk
+import ./backup_panel
 
 pub view Banner() {
   if desk.is_damaged {
@@ -10,10 +10,7 @@ pub view Banner() {
         <b>"Your saved board couldn't be read, "</b>
         "so this is the sample. Download what was saved before you change anything, or restore a backup in Settings."
       </p>
-      <button
-        class="small"
-        on.click={Files.download(File([desk.saved_text()], "casework-damaged.txt"))}
-      >
+      <button class="small" on.click={backup_panel.download_unreadable()}>
         "Download what was saved"
       </button>
     </div>
