@@ -273,3 +273,22 @@ test "the letter that's up stays up once it's empty, whatever the address was" {
   tab.store(:unsent, "casework", json.encode(books))
   expect tab.texts(css(".draft h2")) == ["Nothing to send to SSA today"]
 }
+
+test "a reminder and an update from a clock that ran a year ahead don't put a case to sleep" {
+  var books = empty_office()
+  add_waiting(edit books, "Ann", ssa, 100)
+  for step in [Step.remind(ssa), :tell] { record(edit books, "Ann", step, days_ago: -365) }
+  tab = open_office("/follow-ups", books: books)
+  expect listed(tab) == ["Ann (your reference R-100)"]
+  expect not tab.has_text(css(".paper"), "2028")
+
+  tab.visit("/updates")
+  tab.click("Draft update for Ann")
+  expect not tab.value("Message").contains("2028")
+  tab.click("Cancel")
+  tab.click("Ann")
+  expect tab.count(css(".remark")) == 0
+  tab.click("Close case")
+  tab.click("Close it")
+  expect tab.is_visible("Reopen case")
+}
