@@ -26,6 +26,9 @@ pub fn standing(case: Case, inquiry: Inquiry, outlook: Outlook) -> Standing {
     until > outlook.today and inquiry.reminders.max() == until - rest_of(case, outlook)
   }
 
+  // Nobody is put off for longer than the office's rest, whatever dates their record has.
+  claim if result is :resting(until) { until - outlook.today <= outlook.policy.rest_days }
+
   is_urgent = attention.hardship_in(case, outlook) is not none
   if not is_urgent and attention.days_over(inquiry, outlook) <= 0 { return :on_time }
   if not case.may_contact(inquiry.agency, outlook.today) { return :not_covered }
@@ -358,7 +361,7 @@ spec fn is_neglected(case: Case, agency: AgencyId, outlook: Outlook) -> Bool {
     inquiry.agency == agency
       and inquiry.answer is none
       and outlook.today - inquiry.sent > outlook.policy.limit_days
-      and inquiry.reminders.all(day => outlook.today - day >= outlook.policy.rest_days)
+      and not inquiry.reminders.any(day => 0 <= outlook.today - day < outlook.policy.rest_days)
   }
 }
 

@@ -27,6 +27,14 @@ pub fn owed(case: Case, outlook: Outlook) -> Owed? {
     )
   claim (result is not none) == (has_news or is_neglected)
 
+  // Only an update that has really gone, and lately, keeps an old open case off the list.
+  spec period = outlook.policy.update_days
+  claim if result is none
+      and case.closing is none
+      and outlook.today - case.details.opened >= period {
+    case.updates.any(day => 0 <= outlook.today - day < period)
+  }
+
   // The reason and the day that are given are true, and news comes ahead of silence.
   claim if result is some(due) {
     match due.reason {
