@@ -69,8 +69,9 @@ A first visit shows an invented office. Try anything on it, then press **Start m
 16. The last 30 changes can be undone, and all of those redone until another change is made. A
     reload, or a save in another tab, forgets them.
 
-Days are calendar days, by the device's clock. Settings can change each period of 14, 30 or 90 days,
-to any from 1 to 365.
+Days are calendar days, by the device's clock. A reminder or an update that's dated after today, as
+by a clock that ran ahead, counts for nothing until that day. Settings can change each period of 14,
+30 or 90 days, to any from 1 to 365.
 
 ## What's proved
 

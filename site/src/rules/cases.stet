@@ -271,7 +271,7 @@ fn Case.tell(edit self, today: Day) {
 fn Case.close(edit self, closing: Closing, today: Day) {
   if not @is_open() { fail Refusal.is_closed }
   if closing.day > today { fail Refusal.in_the_future }
-  if @inquiries.map(inquiry => inquiry.last_activity()).max() is some(latest) {
+  if @inquiries.map(inquiry => inquiry.last_activity(today)).max() is some(latest) {
     if closing.day < latest { fail Refusal.not_before(latest) }
   }
 
@@ -401,7 +401,7 @@ pub spec fn may_take(case: Case, step: Step, today: Day) -> Bool {
       and case.inquiries.any(it => it.agency == agency and it.answer is none and it.sent <= day)
     :close(day, _) => is_open and day <= today and every inquiry in case.inquiries {
       (inquiry.answer?.day else inquiry.sent) <= day
-        and (inquiry.reminders.max() else inquiry.sent) <= day
+        and (days.latest_by(inquiry.reminders, today) else inquiry.sent) <= day
     }
     :withdraw_permission | :tell | :reopen => true
   }

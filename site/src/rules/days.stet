@@ -11,6 +11,16 @@ pub fn elapsed(since: Day, until: Day) -> DayCount {
   if until < since { 0 } else { until - since }
 }
 
+// The latest of these days that has come. A later one is from a clock that ran ahead.
+pub fn latest_by(listed: [Day], today: Day) -> Day? {
+  claim if result is some(latest) { listed.has(latest) and latest <= today }
+  claim every day in listed {
+    if day <= today { result is some(latest) and day <= latest }
+  }
+
+  listed.filter(day => day <= today).max()
+}
+
 // As in "March 4, 2026". Letters are in English, whatever language the browser is set to.
 pub fn in_full(day: Day) -> Text {
   date = time.Date.from_day_number(day)

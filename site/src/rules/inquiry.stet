@@ -24,8 +24,10 @@ pub fn Inquiry.is_waiting_on(self, agency: AgencyId) -> Bool {
   @agency == agency and @answer is none
 }
 
-pub fn Inquiry.last_activity(self) -> Day {
-  max(@reminders.max() else @sent, @answer?.day else @sent)
+pub fn Inquiry.last_reminder(self, today: Day) -> Day? { days.latest_by(@reminders, today) }
+
+pub fn Inquiry.last_activity(self, today: Day) -> Day {
+  max(@last_reminder(today) else @sent, @answer?.day else @sent)
 }
 
 // `watched_until` is the last day on which an answer would have been recorded.

@@ -23,7 +23,8 @@ pub fn standing(case: Case, inquiry: Inquiry, outlook: Outlook) -> Standing {
   }
 
   claim if result is :resting(until) {
-    until > outlook.today and inquiry.reminders.max() == until - rest_of(case, outlook)
+    until > outlook.today
+      and days.latest_by(inquiry.reminders, outlook.today) == until - rest_of(case, outlook)
   }
 
   // Nobody is put off for longer than the office's rest, whatever dates their record has.
@@ -33,7 +34,7 @@ pub fn standing(case: Case, inquiry: Inquiry, outlook: Outlook) -> Standing {
   if not is_urgent and attention.days_over(inquiry, outlook) <= 0 { return :on_time }
   if not case.may_contact(inquiry.agency, outlook.today) { return :not_covered }
 
-  reminded = inquiry.reminders.max() else return :due
+  reminded = inquiry.last_reminder(outlook.today) else return :due
   usual_rest = outlook.policy.rest_days
   until = reminded + if is_urgent { min(usual_rest, urgent_rest_days) } else { usual_rest }
   if outlook.today < until { :resting(until) } else { :due }
@@ -133,7 +134,7 @@ fn item_for(case: Case, agency: AgencyId, outlook: Outlook) -> Item? {
     reference: inquiry.reference,
     sent: inquiry.sent,
     days_waited: attention.days_waited(inquiry, outlook),
-    reminders: inquiry.reminders,
+    reminders: inquiry.reminders.filter(day => day <= outlook.today),
     hardship: if attention.hardship_in(case, outlook) is none {
       none
     } else {
@@ -320,7 +321,7 @@ spec fn is_about(item: Item, case: Case, agency: AgencyId, today: Day) -> Bool {
         and inquiry.answer is none
         and item.reference == inquiry.reference
         and item.sent == inquiry.sent
-        and item.reminders == inquiry.reminders
+        and item.reminders == inquiry.reminders.filter(day => day <= today)
         and item.days_waited == max(0, today - inquiry.sent)
     }
 }
@@ -352,7 +353,7 @@ spec fn needs_chasing(case: Case, agency: AgencyId, outlook: Outlook) -> Bool {
   rest = rest_of(case, outlook)
   any inquiry in case.inquiries {
     is_pressed(case, inquiry, agency, outlook)
-      and inquiry.reminders.all(day => outlook.today - day >= rest)
+      and inquiry.reminders.all(day => outlook.today - day >= rest or day > outlook.today)
   }
 }
 

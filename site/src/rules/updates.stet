@@ -21,14 +21,13 @@ pub data Owed { reason: Reason, since: Day }
 pub fn owed(case: Case, outlook: Outlook) -> Owed? {
   spec has_news = case.inquiries.any(it => it.answer is some(answer) and not answer.is_passed_on)
     or (case.closing is some(closing) and not closing.is_passed_on)
+  spec period = outlook.policy.update_days
   spec is_neglected = case.closing is none
-    and ([case.details.opened] + case.updates).all(
-      day => outlook.today - day >= outlook.policy.update_days
-    )
+    and outlook.today - case.details.opened >= period
+    and case.updates.all(day => outlook.today - day >= period or day > outlook.today)
   claim (result is not none) == (has_news or is_neglected)
 
   // Only an update that has really gone, and lately, keeps an old open case off the list.
-  spec period = outlook.policy.update_days
   claim if result is none
       and case.closing is none
       and outlook.today - case.details.opened >= period {
@@ -46,7 +45,7 @@ pub fn owed(case: Case, outlook: Outlook) -> Owed? {
       :silence => not has_news
         and (due.since == case.details.opened or case.updates.has(due.since))
         and due.since >= case.details.opened
-        and case.updates.all(day => day <= due.since)
+        and case.updates.all(day => day <= due.since or day > outlook.today)
     }
   }
 
@@ -60,7 +59,8 @@ pub fn owed(case: Case, outlook: Outlook) -> Owed? {
     return if closing.is_passed_on { none } else { Owed { reason: :closed, since: closing.day } }
   }
 
-  since = max(case.details.opened, case.updates.max() else case.details.opened)
+  opened = case.details.opened
+  since = max(opened, days.latest_by(case.updates, outlook.today) else opened)
   if outlook.today - since < outlook.policy.update_days { return none }
   Owed { reason: :silence, since }
 }
@@ -106,7 +106,10 @@ fn progress(case: Case, inquiry: Inquiry, outlook: Outlook) -> Text {
     text.add(" About half of their answers come within {days.count(usual)}.")
   }
 
-  if inquiry.reminders.max() is some(day) { text.add(" We reminded them on {days.in_full(day)}.") }
+  if inquiry.last_reminder(outlook.today) is some(day) {
+    text.add(" We reminded them on {days.in_full(day)}.")
+  }
+
   text
 }
 

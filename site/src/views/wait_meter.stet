@@ -30,7 +30,7 @@ pub view WaitMeter(case: Case, inquiry: Inquiry) {
     </div>
     if not case.may_contact(inquiry.agency, calendar.today) {
       <p class="remark">"No permission to contact {desk.short_name(inquiry.agency)}"</p>
-    } else if inquiry.reminders.max() is some(day) {
+    } else if inquiry.last_reminder(calendar.today) is some(day) {
       <p class="remark">"Reminded {calendar.relative(day - calendar.today)}"</p>
     }
   </div>
