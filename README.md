@@ -109,7 +109,8 @@ returns. That the page gives them the right ones, and draws their answers, is on
 
 - A letter has exactly the open cases that rules 1 and 5 call for, once each, with hardships first
   and then the oldest. So one that's past the limit is in it, if it's covered and wasn't reminded
-  lately. Every other inquiry that's late or urgent is in the list beside the letter.
+  lately. Every other inquiry that's late or urgent is in the list beside the letter, with its days
+  since the first sending.
 - An entry has its own case's name and matter, and that inquiry's reference, reminders and days
   since the first sending. It has the hardship only if that's near.
 - Copying a letter remembers exactly its waiting inquiries, and records no reminder. No step adds an
@@ -134,7 +135,7 @@ returns. That the page gives them the right ones, and draws their answers, is on
 - No step, correction or deletion, and no change to an agency, goes through without rule 15's check,
   which passes exactly when the record that it's given is unchanged. That each form gives it the
   record that was seen is only tested.
-- Only the rules for letters make or mark a copy.
+- Only the rules for letters make or mark a copy, and only the sample marks cases as samples.
 
 ## What's checked as it runs
 

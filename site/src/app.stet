@@ -18,10 +18,13 @@ import ./views/settings
 // The page sends nothing anywhere. It only loads its own logo.
 claim never uses network except [frame.Logo]
 
-// A case is deleted, or the board is cleared or replaced, only after a yes.
+// Deleting a case, clearing the sample and restoring a backup each come after a yes.
 claim before Office.delete_case(_, _) { dialog.confirm returned true }
 claim before Office.clear_samples(_) { dialog.confirm returned true }
 claim before Office.restore(_, _) { dialog.confirm returned true }
+
+// Only the invented cases are ever marked as samples.
+claim never uses Office.mark_all_as_samples except [sample.office]
 
 // A record is changed only after a check that it's still as the caseworker saw it.
 claim before Office.correct(_, _, _, _) { Office.check_case returned _ }

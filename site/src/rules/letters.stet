@@ -159,6 +159,9 @@ pub fn left_out(books: Office, agency: AgencyId, outlook: Outlook) -> List<LeftO
     any case in books.cases {
       row.case_id == case.id
         and row.name == case.details.name
+        and case.inquiries.any(
+          it => it.is_waiting_on(agency) and row.days_waited == max(0, outlook.today - it.sent)
+        )
         and if is_allowed(case, agency, outlook.today) {
           row.standing is :resting(_)
         } else {

@@ -68,6 +68,11 @@ pub type Office {
     if are_listed(old @cases, old @agencies) { are_listed(@cases, @agencies) }
   }
 
+  // No real case comes to pass for a sample, which "Start my own board" would then delete.
+  claim every pub method except [mark_all_as_samples, go_back_to, restore] {
+    @last_sample_id == old @last_sample_id and @next_case_id >= old @next_case_id
+  }
+
   // Undo can rely on the counts, since nothing but a new copy changes one.
   claim every pub method except [set_copy] { identical(@times_copied, old @times_copied) }
 
@@ -98,12 +103,22 @@ pub fn Office.check_agency(self, seen: Agency) {
 }
 
 pub fn Office.add_agency(edit self, name: Str, short_name: Str, liaison: Str = "") -> AgencyId {
+  claim identical(self, Office { ..old self, agencies: @agencies, next_agency_id: @next_agency_id })
+  claim @agencies == old @agencies + [Agency { id: result, name, short_name, liaison }]
+
   @agencies.push(Agency { id: @next_agency_id, name, short_name, liaison })
   @next_agency_id += 1
   @next_agency_id - 1
 }
 
 pub fn Office.revise_agency(edit self, revised: Agency) {
+  claim succeeds == (old @agencies).any(it => it.id == revised.id)
+  claim identical(self, Office { ..old self, agencies: @agencies })
+  claim @agencies.size == old @agencies.size
+  claim every at, was in old @agencies {
+    @agencies[at] == if was.id == revised.id { revised } else { was }
+  }
+
   at = @agencies.find_where(it => it.id == revised.id) else fail cases.Refusal.changed_elsewhere
   @agencies[at] = revised
 }
@@ -123,12 +138,18 @@ fn is_same_name(first: Str, second: Str) -> Bool {
 pub fn Office.uses_agency(self, id: AgencyId) -> Bool { @cases.any(case => case.involves(id)) }
 
 pub fn Office.remove_agency(edit self, id: AgencyId) {
+  claim succeeds == not old @uses_agency(id)
+  claim identical(self, Office { ..old self, agencies: @agencies })
+  claim @agencies
+    == if succeeds { (old @agencies).filter(it => it.id != id) } else { old @agencies }
+
   if @uses_agency(id) { fail cases.Refusal.changed_elsewhere }
   @agencies.retain(agency => agency.id != id)
 }
 
 pub fn Office.open_case(edit self, details: Details, today: Day) -> CaseId {
   claim succeeds == (details.opened <= today)
+  claim if succeeds { result == old @next_case_id }
   claim if fails { identical(self, old self) }
   claim if succeeds {
     identical(self, Office { ..old self, cases: @cases, next_case_id: @next_case_id })
