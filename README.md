@@ -13,6 +13,23 @@ It's written in Stet, whose pages are experimental. It has been tried only in Ch
 
 Serve site/dist at the top of a site, from a host that answers unknown paths with index.html.
 
+## Open questions
+
+1. **Should restoring a backup bring back a permission that has been withdrawn since?** It does, and
+   the case is then in its letter again. The question before it could name such people, or the
+   withdrawal could stand.
+2. **Should real cases be allowed among the samples?** They are. Until the sample is cleared, its
+   people are in the same letters and its reply times set the lines. A sample card that's rewritten
+   as a real person is cleared with the rest. The page could make the sample go first.
+3. **Should a backup with an impossible inquiry be refused?** It isn't. One that's sent in the future
+   waits 0 days until then, and an answer from before its inquiry took 0 days. Either can be removed
+   and entered again. A refusal would lose the whole backup for one date.
+4. **Should the page ask before it drops some text?** Escape closes a form without saving it, and
+   reopening a case drops its outcome, which Undo brings back.
+5. **Do two tabs need to save at the same instant?** If they're within about 50 milliseconds, one
+   change can be lost. Every save follows a press, so one person is unlikely to meet that. Keeping
+   each case as a record of its own would narrow it to changes to one case.
+
 ## Using it
 
 A first visit shows an invented office. Try anything on it, then press **Start my own board**.
@@ -132,9 +149,9 @@ returns. That the page gives them the right ones, and draws their answers, is on
 - Its code uses the network only to load its logo.
 - Deleting a case, clearing the sample and restoring a backup each come after a yes. What the
   question says is only tested.
-- No step, correction or deletion, and no change to an agency, goes through without rule 15's check,
-  which passes exactly when the record that it's given is unchanged. That each form gives it the
-  record that was seen is only tested.
+- Rule 15's check comes before each of the caseworker's steps, corrections and deletions, and before
+  an agency is edited or removed. It passes exactly when the record that it's given is on the board,
+  reminders and copies aside. That each form gives it the right record is only tested.
 - Only the rules for letters make or mark a copy, and only the sample marks cases as samples.
 
 ## What's checked as it runs
@@ -158,8 +175,6 @@ returns. That the page gives them the right ones, and draws their answers, is on
 - All else that the page draws and does: dragging, search, the chart, printing, Undo's history,
   saving, and two tabs at once. Page tests read the figures back from an office that's worked out by
   hand.
-
-If two tabs save within a few milliseconds of each other, one change can be lost.
 
 ## The code
 
