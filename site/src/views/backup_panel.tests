@@ -1,12 +1,7 @@
 import test_tabs { BrowserTab, becomes_true, css, open_tab, role }
-import ./fixture { column, open_office, today }
+import ./fixture { choose_file, column, open_office, today }
 
 with test_tabs
-
-fn choose_file(tab: BrowserTab, contents: [u8]) {
-  tab.add_file("backup.json", "application/json", contents)
-  tab.type(css("input[type=file]"), "backup.json")
-}
 
 fn open_case(tab: BrowserTab) {
   tab.click("New case")

@@ -96,6 +96,12 @@ pub fn saved(tab: BrowserTab) -> Office {
   json.try_decode<Office>(tab.stored(:unsent, "casework") else "") else panic("it's readable")
 }
 
+// Chooses a backup to restore, in Settings.
+pub fn choose_file(tab: BrowserTab, contents: [u8]) {
+  tab.add_file("backup.json", "application/json", contents)
+  tab.type(css("input[type=file]"), "backup.json")
+}
+
 // The names in one of the board's columns, from the top.
 pub fn column(tab: BrowserTab, stage: Str) -> List<Text> {
   tab.texts(css("[data-stage={stage}] h3"))
