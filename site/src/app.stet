@@ -21,7 +21,7 @@ claim never uses network except [frame.Logo]
 // Deleting a case, clearing the sample and restoring a backup each come after a yes.
 claim before Office.delete_case(_, _) { dialog.confirm returned true }
 claim before Office.clear_samples(_) { dialog.confirm returned true }
-claim before Office.restore(_, _) { dialog.confirm returned true }
+claim before Office.restore(_, _, _, _) { dialog.confirm returned true }
 
 // Only the invented cases are ever marked as samples.
 claim never uses Office.mark_all_as_samples except [sample.office]

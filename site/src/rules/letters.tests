@@ -114,10 +114,10 @@ test "a restored board's own copy is dropped, and the latest one fits only the s
 
   copy_letter(edit backup)
   var never_copied = copy books
-  never_copied.restore(backup)
+  never_copied.restore(backup, [], today)
   expect reminded_by_marking(never_copied) fails :not_copied(2)
 
   copy_letter(edit books)
-  books.restore(backup)
+  books.restore(backup, [], today)
   expect reminded_by_marking(books) == ["Ada"]
 }

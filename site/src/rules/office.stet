@@ -131,6 +131,14 @@ pub fn Office.has_namesake(self, name: Str, short_name: Str, except: AgencyId?) 
   )
 }
 
+// Two boards can give one id to different agencies, as after an Undo or on another computer. So an
+// agency is known by its names, either of which may have been corrected since the backup.
+fn Office.is_same_agency(self, id: AgencyId, backup: Office, their_id: AgencyId) -> Bool {
+  mine = @agency(id) else return false
+  theirs = backup.agency(their_id) else return false
+  is_same_name(mine.name, theirs.name) or is_same_name(mine.short_name, theirs.short_name)
+}
+
 fn is_same_name(first: Str, second: Str) -> Bool {
   unicode.name_key(first) == unicode.name_key(second)
 }
@@ -301,8 +309,23 @@ pub fn Office.go_back_to(edit self, snapshot: Office) {
   @replace_with(snapshot, copied_since)
 }
 
-// The copies that a backup tells of may have been marked or replaced since.
-pub fn Office.restore(edit self, backup: Office) {
+// The copies that a backup tells of may have been marked or replaced since. `ticked` are the cases
+// for which the caseworker has chosen the backup's permission.
+pub fn Office.restore(edit self, backup: Office, ticked: [CaseId], today: Day) {
+  // Without her tick, she can't write to any agency about a case on the board, today or later,
+  // unless she could before.
+  claim every now in @cases {
+    if is_on_board(old self, now) and not ticked.has(now.id) {
+      every agency: AgencyId {
+        every day: Day {
+          if day >= today and now.may_contact(agency, day) {
+            board_allows(old self, backup, now, agency, day)
+          }
+        }
+      }
+    }
+  }
+
   // The board is just as it is in the backup, apart from its copies.
   claim differs_only_in_copies(backup, self)
   claim if lists_every_agency(backup) { lists_every_agency(self) }
@@ -429,4 +452,28 @@ pub spec fn is_in_a_copy(books: Office, mention: Mention) -> Bool {
 
 pub spec fn is_copied_since(books: Office, snapshot: Office, agency: AgencyId) -> Bool {
   books.times_copied.get(agency) is some(count) and count != snapshot.times_copied.get(agency)
+}
+
+spec fn is_same_case(first: Case, second: Case) -> Bool {
+  first.id == second.id and first.details.name == second.details.name
+}
+
+spec fn is_on_board(board: Office, case: Case) -> Bool {
+  any mine in board.cases { is_same_case(mine, case) }
+}
+
+// The board lets the office write, on that day, about this case of the backup's to that agency of
+// the backup's.
+spec fn board_allows(
+  board: Office,
+  backup: Office,
+  case: Case,
+  agency: AgencyId,
+  day: Day,
+) -> Bool {
+  any mine in board.cases {
+    is_same_case(mine, case) and any id in mine.permission?.agencies else [] {
+      board.is_same_agency(id, backup, agency) and mine.may_contact(id, day)
+    }
+  }
 }

@@ -72,7 +72,7 @@ task ask_to_restore {
     accept: "Replace",
     is_destructive: true,
   ) {
-    desk.change("Restored the backup.", (books, _) => books.restore(restored))
+    desk.change("Restored the backup.", (books, today) => books.restore(restored, [], today))
   }
 
   @offered = none
