@@ -3,6 +3,7 @@ import calls { CallError }
 import widgets/dialog
 import ./desk
 import ./prompts
+import ./rules/cases { Case }
 import ./rules/letters
 import ./rules/office { Office }
 import ./sample/sample
@@ -25,6 +26,9 @@ claim before Office.restore(_, _, _, _) { dialog.confirm returned true }
 
 // Only the invented cases are ever marked as samples.
 claim never uses Office.mark_all_as_samples except [sample.office]
+
+// Only a restore narrows a permission by itself.
+claim never uses Case.limit_permission except [Office.restore]
 
 // A record is changed only after a check that it's still as the caseworker saw it.
 claim before Office.correct(_, _, _, _) { Office.check_case returned _ }

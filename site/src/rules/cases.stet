@@ -53,8 +53,8 @@ pub type Case {
   // also cover any method that's added later.
   claim every method except [correct] { keeps_inquiries(old self, self) }
 
-  // Only a step or a correction can change a wait or the permission.
-  claim every pub method except [apply, correct] { is_only_chased(old self, self) }
+  // Only a step or a correction can change a wait. Only a step or a limit can change the permission.
+  claim every pub method except [apply, correct, limit_permission] { is_only_chased(old self, self) }
 
 pub Case is Json
 
@@ -278,6 +278,19 @@ fn Case.close(edit self, closing: Closing, today: Day) {
   @closing = closing
 }
 
+// Keeps only what `limit` allows too.
+pub fn Case.limit_permission(edit self, limit: Permission?) {
+  claim identical(self, Case { ..old self, permission: @permission })
+  claim every agency: AgencyId {
+    every day: Day {
+      @may_contact(agency, day)
+        == (old @may_contact(agency, day) and limit is some(it) and it.covers(agency, day))
+    }
+  }
+
+  @permission = if (@permission, limit) is (some(given), some(other)) { given.overlap(other) } else { none }
+}
+
 // A waiting inquiry, as a letter names it. The case's id isn't enough, since it can be someone
 // else's on a board that's restored.
 pub data Mention { agency: AgencyId, case_id: CaseId, name: Text, sent: Day }
@@ -499,4 +512,8 @@ pub spec fn differs_only_in_copies(was: Case, now: Case) -> Bool {
   differs_only_within_inquiries(was, now) and every at, before in was.inquiries {
     now.inquiries[at] == Inquiry { ..before, is_in_copy: now.inquiries[at].is_in_copy }
   }
+}
+
+pub spec fn differs_only_in_copies_and_permission(was: Case, now: Case) -> Bool {
+  differs_only_in_copies(Case { ..was, permission: now.permission }, now)
 }

@@ -4,6 +4,9 @@ import time
 pub type Day = time.DayNumber
 pub type DayCount = Int where it >= 0
 
+// December 31, 9999, which is as far as dates go.
+pub const last: Day = 2_932_896
+
 // It's 0 if `until` is the earlier one, as it can be on a device whose clock has been put back.
 pub fn elapsed(since: Day, until: Day) -> DayCount {
   claim result == max(0, until - since)

@@ -4,7 +4,7 @@ import unicode
 import ./cases { Case, CaseId, Correction, Details, Mention, Step }
 import ./days { Day }
 import ./inquiry { Inquiry, Wait }
-import ./permission { AgencyId }
+import ./permission { AgencyId, Permission }
 
 // `liaison` is whom its letters are addressed to.
 pub data Agency { key id: AgencyId, name: Text, short_name: Text, liaison: Text = "" }
@@ -309,6 +309,48 @@ pub fn Office.go_back_to(edit self, snapshot: Office) {
   @replace_with(snapshot, copied_since)
 }
 
+// A case for which a backup would let the office write to these `agencies`, when the board doesn't.
+// `allowed` is the board's permission. Both give the backup's ids for the agencies.
+pub data Widening {
+  key case_id: CaseId,
+  name: Text,
+  agencies: List<AgencyId>,
+  allowed: Permission?,
+}
+
+pub fn Office.widenings(self, backup: Office, today: Day) -> List<Widening> {
+  claim every case in backup.cases {
+    result.any(row => row.case_id == case.id) == is_widened(self, backup, case, today)
+  }
+
+  claim every row in result {
+    any case in backup.cases {
+      row.case_id == case.id and row.name == case.details.name and every agency: AgencyId {
+        row.agencies.has(agency) == gains(self, backup, case, agency, today)
+      }
+    }
+  }
+
+  proof ids_rise(backup.cases)
+  backup.cases.filter_map(case => @widening(backup, case, today))
+}
+
+fn Office.widening(self, backup: Office, case: Case, today: Day) -> Widening? {
+  offered = try case.permission
+  mine = try @case(case.id)
+  if mine.details.name != case.details.name { return none }
+  allowed = mine.permission.map(given => Permission {
+    ..given,
+    agencies: offered.agencies.filter(
+      their_id => given.agencies.any(id => @is_same_agency(id, backup, their_id))
+    ),
+  })
+
+  agencies = offered.beyond(allowed, today)
+  if agencies.is_empty() { return none }
+  Widening { case_id: case.id, name: case.details.name, agencies, allowed }
+}
+
 // The copies that a backup tells of may have been marked or replaced since. `ticked` are the cases
 // for which the caseworker has chosen the backup's permission.
 pub fn Office.restore(edit self, backup: Office, ticked: [CaseId], today: Day) {
@@ -326,8 +368,27 @@ pub fn Office.restore(edit self, backup: Office, ticked: [CaseId], today: Day) {
     }
   }
 
-  // The board is just as it is in the backup, apart from its copies.
-  claim differs_only_in_copies(backup, self)
+  // The board is just as it is in the backup, apart from its copies and some permissions.
+  claim identical(self, Office { ..backup, cases: @cases, times_copied: @times_copied })
+  claim @cases.size == backup.cases.size
+  claim every at, case in backup.cases {
+    cases.differs_only_in_copies_and_permission(case, @cases[at])
+  }
+
+  // A case that's listed and not ticked keeps just what both allow. Any other has the backup's.
+  claim every at, case in backup.cases {
+    if is_widened(old self, backup, case, today) and not ticked.has(case.id) {
+      every agency: AgencyId {
+        every day: Day {
+          @cases[at].may_contact(agency, day)
+            == (case.may_contact(agency, day) and board_allows(old self, backup, case, agency, day))
+        }
+      }
+    } else {
+      @cases[at].permission == case.permission
+    }
+  }
+
   claim if lists_every_agency(backup) { lists_every_agency(self) }
 
   // The backup's copies are dropped, and the latest stands for the inquiries that it named.
@@ -340,7 +401,14 @@ pub fn Office.restore(edit self, backup: Office, ticked: [CaseId], today: Day) {
     }
   }
 
-  @replace_with(backup, backup.agencies.map(agency => agency.id))
+  var restored = backup
+  for edit case in restored.cases {
+    if not ticked.has(case.id) and @widening(backup, case, today) is some(widening) {
+      case.limit_permission(widening.allowed)
+    }
+  }
+
+  @replace_with(restored, backup.agencies.map(agency => agency.id))
 }
 
 fn Office.replace_with(edit self, take other: Office, kept_copies: [AgencyId]) {
@@ -476,4 +544,17 @@ spec fn board_allows(
       board.is_same_agency(id, backup, agency) and mine.may_contact(id, day)
     }
   }
+}
+
+// The backup's permission covers the agency, today or on a later day, when the board's doesn't.
+spec fn gains(board: Office, backup: Office, case: Case, agency: AgencyId, today: Day) -> Bool {
+  any day: Day {
+    day >= today
+      and case.may_contact(agency, day)
+      and not board_allows(board, backup, case, agency, day)
+  }
+}
+
+spec fn is_widened(board: Office, backup: Office, case: Case, today: Day) -> Bool {
+  is_on_board(board, case) and any agency: AgencyId { gains(board, backup, case, agency, today) }
 }

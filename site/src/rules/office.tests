@@ -1,4 +1,4 @@
-import ./helpers { add, new_office, tax, today }
+import ./helpers { add, new_office, pensions, tax, today }
 import ./permission { Permission }
 
 test "no permission is left naming an agency that has been removed" {
@@ -11,4 +11,94 @@ test "no permission is left naming an agency that has been removed" {
   step = Step.permit(Permission { agencies: [post], signed: today })
   expect books.apply(id, step, today) fails :changed_elsewhere
   expect books.add_agency("Mint", "MINT") != post
+}
+
+// The permission is recorded on the day that it's signed, which a wrong clock can put after today.
+fn ada_with(given: Permission?) -> Office {
+  var books = new_office()
+  id = add(edit books, "Ada", [:withdraw_permission])
+  if given is some(it) { books.apply(id, :permit(it), it.signed) }
+  books
+}
+
+fn restored(take board: Office, backup: Office) -> Permission? {
+  board.restore(backup, [], today)
+  board.cases[0].permission
+}
+
+// Every kind of permission, with dates on either side of today.
+fn permissions() -> List<Permission?> {
+  var all: List<Permission?> = [none]
+  choices: List<List<Int>> = [[pensions], [tax], [pensions, tax]]
+  for agencies in choices {
+    for signed in today - 1..=today + 1 {
+      all.push(Permission { agencies, signed })
+      for last_day in signed..=today + 1 { all.push(Permission { agencies, signed, last_day }) }
+    }
+  }
+
+  all
+}
+
+test "whatever the two permissions, a restore lists what would be gained, and keeps what both allow" {
+  for mine in permissions() {
+    for theirs in permissions() {
+      (board, backup) = (ada_with(mine), ada_with(theirs))
+      (was, offered) = (board.cases[0], backup.cases[0])
+      gained = [pensions, tax].filter(
+        agency => [today, today + 1, today + 2].any(
+          day => offered.may_contact(agency, day) and not was.may_contact(agency, day)
+        )
+      )
+      expect board.widenings(backup, today).flat_map(row => row.agencies) == gained
+
+      kept = restored(board, backup)
+      if gained.is_empty() {
+        expect kept == theirs
+        continue
+      }
+
+      on_both = (mine?.agencies else []).filter(agency => (theirs?.agencies else []).has(agency))
+      expect kept?.agencies == if on_both.is_empty() { none } else { some(on_both) }
+      for agency in [pensions, tax] {
+        for day in today - 2..=today + 2 {
+          expect (kept?.covers(agency, day) else false)
+            == (was.may_contact(agency, day) and offered.may_contact(agency, day))
+        }
+      }
+    }
+  }
+}
+
+test "a case that has been renamed, or whose id is now someone else's, comes back as the backup has it" {
+  given = Permission { agencies: [tax], signed: 900 }
+  var board = new_office()
+  add(edit board, "Ada Lovelace", [:withdraw_permission])
+  expect board.widenings(ada_with(given), today).is_empty()
+  expect restored(board, ada_with(given)) == given
+}
+
+test "a permission for one agency doesn't pass to another that has its id in the backup" {
+  given = Permission { agencies: [3], signed: 900 }
+  var board = ada_with(none), backup = ada_with(none)
+  _ = board.add_agency("Post Office", "POST")
+  _ = backup.add_agency("Mint", "MINT")
+  board.apply(1, :permit(given), today)
+  backup.apply(1, :permit(given), today)
+  expect board.widenings(backup, today).map(row => row.agencies) == [[3]]
+  expect restored(board, backup) is none
+
+  // The Post Office is still the Post Office under another id.
+  post = Permission { agencies: [backup.add_agency("Post Office", "POST")], signed: 900 }
+  backup.apply(1, :permit(post), today)
+  expect board.widenings(backup, today).is_empty() and restored(board, backup) == post
+}
+
+test "an agency that has had one of its names corrected keeps its permissions through a restore" {
+  given = Permission { agencies: [tax], signed: 900 }
+  var board = ada_with(given)
+  (name, short_name) = each(("Revenue Office", "TAX"), ("Tax Office", "REV"))
+  board.revise_agency(Agency { id: tax, name, short_name })
+  expect board.widenings(ada_with(given), today).is_empty()
+  expect restored(board, ada_with(given)) == given
 }

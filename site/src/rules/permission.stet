@@ -14,6 +14,42 @@ pub fn Permission.covers(self, agency: AgencyId, day: Day) -> Bool {
   @agencies.has(agency) and @signed <= day and not @has_run_out(day)
 }
 
+// The agencies that are on both, from the later signing to the earlier last day.
+pub fn Permission.overlap(self, other: Permission) -> Permission? {
+  claim (result is none) == not @agencies.any(agency => other.agencies.has(agency))
+  claim if result is some(both) {
+    both.agencies == @agencies.filter(agency => other.agencies.has(agency))
+      and both.signed == max(@signed, other.signed)
+      and every day: Day { both.has_run_out(day) == (@has_run_out(day) or other.has_run_out(day)) }
+  }
+
+  agencies = @agencies.filter(agency => other.agencies.has(agency))
+  if agencies.is_empty() { return none }
+  last_day = match (@last_day, other.last_day) {
+    (some(first), some(second)) => some(min(first, second))
+    (some(_), none) => @last_day
+    (none, _) => other.last_day
+  }
+
+  Permission { agencies, signed: max(@signed, other.signed), last_day }
+}
+
+// The agencies that this covers, today or on a later day, when `other` doesn't.
+pub fn Permission.beyond(self, other: Permission?, today: Day) -> List<AgencyId> {
+  claim every agency: AgencyId {
+    result.has(agency) == any day: Day {
+      day >= today and @covers(agency, day) and not (other?.covers(agency, day) else false)
+    }
+  }
+
+  // A permission has no gaps, so one that covers both ends covers the days between.
+  (first, last) = (max(today, @signed), @last_day else days.last)
+  if last < first { return [] }
+  @agencies.filter(
+    agency => not (other is some(it) and it.covers(agency, first) and it.covers(agency, last))
+  )
+}
+
 test "a permission covers the agencies that it names, from its first day to its last" {
   permission = Permission { agencies: [1, 3], signed: 10, last_day: 20 }
   expect permission.covers(1, 10) and permission.covers(3, 20)
