@@ -15,18 +15,15 @@ Serve site/dist at the top of a site, from a host that answers unknown paths wit
 
 ## Open questions
 
-1. **Should restoring a backup bring back a permission that has been withdrawn since?** It does, and
-   the case is then in its letter again. The question before it could name such people, or the
-   withdrawal could stand.
-2. **Should real cases be allowed among the samples?** They are. Until the sample is cleared, its
+1. **Should real cases be allowed among the samples?** They are. Until the sample is cleared, its
    people are in the same letters and its reply times set the lines. A sample card that's rewritten
    as a real person is cleared with the rest. The page could make the sample go first.
-3. **Should a backup with an impossible inquiry be refused?** It isn't. One that's sent in the future
+2. **Should a backup with an impossible inquiry be refused?** It isn't. One that's sent in the future
    waits 0 days until then, and an answer from before its inquiry took 0 days. Either can be removed
    and entered again. A refusal would lose the whole backup for one date.
-4. **Should the page ask before it drops some text?** Escape closes a form without saving it, and
+3. **Should the page ask before it drops some text?** Escape closes a form without saving it, and
    reopening a case drops its outcome, which Undo brings back.
-5. **Do two tabs need to save at the same instant?** If they're within about 50 milliseconds, one
+4. **Do two tabs need to save at the same instant?** If they're within about 50 milliseconds, one
    change can be lost. Every save follows a press, so one person is unlikely to meet that. Keeping
    each case as a record of its own would narrow it to changes to one case.
 
@@ -85,6 +82,15 @@ A first visit shows an invented office. Try anything on it, then press **Start m
     by a reminder or a copy. It says so, and keeps what was typed until it's closed.
 16. The last 30 changes can be undone, and all of those redone until another change is made. A
     reload, or a save in another tab, forgets them.
+17. **For a case that's on the board, a restore never lets you write to an agency that you couldn't
+    before, today or later, unless you tick that case's box.** Its question lists each case for
+    which the backup would, with those agencies. One that's left unticked keeps what both
+    permissions allow: the agencies on both, from the later signing to the earlier last day. If no
+    agency is on both, it has no permission on file. One Undo takes back the whole restore.
+18. A case is on both the board and the backup if it's the same case under the same name. **One
+    that has been deleted or renamed since comes back as the backup has it,** permission and all.
+    An agency is on both if its full name or its short name is the same. If both have been changed
+    since, it counts as another agency, so the cases that it covers are listed.
 
 Days are calendar days, by the device's clock. A reminder or an update that's dated after today, as
 by a clock that ran ahead, counts for nothing until that day. Settings can change each period of 14,

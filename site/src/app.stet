@@ -12,6 +12,7 @@ import ./views/board
 import ./views/follow_ups
 import ./views/frame { Frame }
 import ./views/owed_updates
+import ./views/restore_question
 import ./views/settings
 
 // These cover every handler on every screen, including those that are added later.
@@ -19,10 +20,12 @@ import ./views/settings
 // The page sends nothing anywhere. It only loads its own logo.
 claim never uses network except [frame.Logo]
 
-// Deleting a case, clearing the sample and restoring a backup each come after a yes.
+// Deleting a case and clearing the sample each come after a yes.
 claim before Office.delete_case(_, _) { dialog.confirm returned true }
 claim before Office.clear_samples(_) { dialog.confirm returned true }
-claim before Office.restore(_, _, _, _) { dialog.confirm returned true }
+
+// So does a restore, which takes the backup that was asked about, and the ticks that were given.
+claim before Office.restore(_, backup, ticked, _) { restore_question.ask(backup) returned some(ticked) }
 
 // Only the invented cases are ever marked as samples.
 claim never uses Office.mark_all_as_samples except [sample.office]

@@ -2,15 +2,11 @@
 import browser
 import icons { Icon }
 import uploads { FileButton }
-import widgets/dialog
 import widgets/toasts
 import ../calendar
 import ../desk
 import ../rules/backup
-import ../rules/office { Office }
-
-// A backup that has been read, and is waiting for a yes.
-var offered: Office? = none
+import ./restore_question
 
 pub view BackupPanel() {
   <div class="panel">
@@ -24,7 +20,7 @@ pub view BackupPanel() {
       <FileButton
         accept=".json"
         multiple={false}
-        on.files={for file in value { read_backup(file) }}
+        on.files={for file in value { restore_from(file) }}
       >
         <Icon name={icons.upload}/>"Restore a backup"
       </FileButton>
@@ -50,30 +46,14 @@ fn download() {
   Files.download(File([backup.encode(desk.books)], "casework-{date}.json"))
 }
 
-action read_backup(file: File) {
+action restore_from(file: File) {
   skip if running
 
-  @offered = backup.decode(await Files.read_text(file) else "")
-  if @offered is none {
-    toasts.show("That file isn't a backup of this board. Nothing was changed.", kind: :error)
-  }
-}
+  restored = backup.decode(await Files.read_text(file) else "") else return toasts.show(
+    "That file isn't a backup of this board. Nothing was changed.",
+    kind: :error,
+  )
 
-// The button replaces its field after each choice, which would cancel a question that it had asked.
-task ask_to_restore {
-  run while @offered is not none
-
-  restored = copy (@offered else return)
-  (now, then) = (desk.books.cases.size, restored.cases.size)
-  detail = "The board has {now.with_noun("case", "cases")}, and the backup has {then}."
-  if await dialog.confirm(
-    "Replace the board with this backup?",
-    detail: detail,
-    accept: "Replace",
-    is_destructive: true,
-  ) {
-    desk.change("Restored the backup.", (books, today) => books.restore(restored, [], today))
-  }
-
-  @offered = none
+  ticked = await restore_question.ask(restored) else return
+  desk.change("Restored the backup.", (books, today) => books.restore(restored, ticked, today))
 }

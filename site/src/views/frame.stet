@@ -9,6 +9,7 @@ import ../keys
 import ../prompts
 import ./case_sheet { CaseSheet }
 import ./forms { OpenForm }
+import ./restore_question { RestoreQuestion }
 
 pub view Frame(children: view()) {
   <div class="shell" on.keydown={keys.press(event)}>
@@ -60,6 +61,7 @@ pub view Frame(children: view()) {
     children()
     if prompts.opened_case is some(case) { <CaseSheet case={case}/> }
     <OpenForm/>
+    <RestoreQuestion/>
     <dialog.ConfirmDialog/>
     <toasts.ToastList/>
     <tooltips.Tooltips/>

@@ -1,7 +1,13 @@
 // What restoring a backup does to the permissions on the board.
-import test_tabs { BrowserTab, css }
+import json
+import test_tabs { BrowserTab, becomes_true, css, open_tab, wait }
+import ../rules/backup
+import ../rules/cases { Details, Step }
 import ../rules/office { Office }
-import ./fixture { add_waiting, choose_file, empty_office, open_office, ssa }
+import ../rules/permission { Permission }
+import ./fixture {
+  add_waiting, choose_file, column, empty_office, open_office, record, saved, ssa, today, va,
+}
 
 with test_tabs
 
@@ -11,11 +17,39 @@ fn ann_and_bo() -> Office {
   books
 }
 
-// The names in an agency's letter, without their references.
-fn letter(tab: BrowserTab, agency: Int) -> List<Text> {
-  tab.visit("/follow-ups?to={agency}")
+// A name is followed by its reference, which is left off here.
+fn names_in_letter(tab: BrowserTab) -> List<Text> {
   tab.texts(css(".paper li > b")).map(entry => Text(entry.cut(' ').0))
 }
+
+fn letter(tab: BrowserTab, agency: Int) -> List<Text> {
+  tab.visit("/follow-ups?to={agency}")
+  names_in_letter(tab)
+}
+
+fn held_back(tab: BrowserTab, agency: Int) -> List<Text> {
+  tab.visit("/follow-ups?to={agency}")
+  tab.texts(css(".held-back button"))
+}
+
+fn without_bo() -> Office {
+  var books = ann_and_bo()
+  record(edit books, "Bo", :withdraw_permission)
+  books
+}
+
+fn permit(agencies: List<Int>, last_day: Int? = none) -> Step {
+  :permit(Permission { agencies, signed: today - 40, last_day })
+}
+
+// Chooses the backup, and gives the lines that its question lists.
+fn offer(tab: BrowserTab, books: Office) -> List<Text> {
+  choose_file(tab, backup.encode(books))
+  expect becomes_true(10s, () => tab.is_visible("Replace"))
+  listed(tab)
+}
+
+fn listed(tab: BrowserTab) -> List<Text> { tab.texts(css("dialog label")) }
 
 test "restoring a backup doesn't bring back a permission that has been withdrawn since" {
   tab = open_office("/settings", books: ann_and_bo())
@@ -26,6 +60,109 @@ test "restoring a backup doesn't bring back a permission that has been withdrawn
   tab.click("Withdraw")
   tab.visit("/settings")
   choose_file(tab, file.body)
+  expect becomes_true(10s, () => listed(tab) == ["Bo: SSA"])
   tab.click("Replace")
-  expect letter(tab, ssa) == ["Ann"]
+  expect letter(tab, ssa) == ["Ann"] and held_back(tab, ssa) == ["Bo"]
+  expect saved(tab) == without_bo()
+  tab.visit("/")
+  expect tab.has_text(css(".case.is-late", showing: "Bo"), "10 days late")
+  tab.visit("/settings")
+  expect offer(tab, ann_and_bo()) == ["Bo: SSA"]
+}
+
+test "a tick brings a permission back, but not after Cancel, and one Undo takes it away again" {
+  tab = open_office("/settings", books: without_bo())
+  _ = offer(tab, ann_and_bo())
+  tab.click("Bo: SSA")
+  if each("button", "key") == "button" { tab.click("Cancel") } else { tab.press("escape") }
+  expect saved(tab) == without_bo() and tab.is_disabled("Undo the last change")
+
+  _ = offer(tab, ann_and_bo())
+  expect not tab.is_checked("Bo: SSA")
+  tab.click("Bo: SSA")
+  tab.click("Replace")
+  tab.click(css("nav [href='/follow-ups']"))
+  expect names_in_letter(tab) == ["Ann", "Bo"]
+  tab.click("Undo the last change")
+  expect names_in_letter(tab) == ["Ann"] and saved(tab) == without_bo()
+}
+
+test "a permission that was narrowed stays narrow, in its agencies and its last day" {
+  var older = empty_office()
+  add_waiting(edit older, "Cy", ssa, 40)
+  record(edit older, "Cy", permit([ssa, va]))
+  record(edit older, "Cy", :ask(va, today - 40, ""))
+  var board = copy older
+  record(edit board, "Cy", permit([va], last_day: today + 9))
+
+  tab = open_office("/settings", books: board)
+  expect offer(tab, older) == ["Cy: SSA and VA"]
+  tab.click("Replace")
+  expect saved(tab) == board
+  expect letter(tab, va) == ["Cy"] and letter(tab, ssa).is_empty() and held_back(tab, ssa) == ["Cy"]
+  tab.visit("/")
+  tab.click("Cy")
+  expect tab.is_visible("Covers VA through Mar 10.")
+
+  tab.close()
+  wait(240h)
+  later = open_tab("/")
+  expect held_back(later, va) == ["Cy"] and held_back(later, ssa) == ["Cy"]
+}
+
+test "a narrower permission, one that has run out, and a deleted case come back unasked" {
+  var older = empty_office()
+  for name in ["Di", "Ed", "Flo"] { add_waiting(edit older, name, ssa, 40) }
+  record(edit older, "Ed", permit([ssa], last_day: today - 1))
+  var board = copy older
+  record(edit board, "Di", permit([ssa, va]))
+  record(edit board, "Ed", :withdraw_permission)
+  board.delete_case(3)
+
+  tab = open_office("/settings", books: board)
+  _ = offer(tab, older)
+  expect tab.texts(css("dialog")) == [
+    "Replace the board with this backup? The board has 2 cases, and the backup has 3. Cancel Replace",
+  ]
+  expect tab.is_focused("Cancel")
+  tab.click("Replace")
+  expect saved(tab) == older
+}
+
+test "a newer backup's permission is used just for the cases that are ticked" {
+  var board = empty_office()
+  for name in ["Gus", "Hal"] {
+    _ = board.open_case(Details { name, matter: "Visa", opened: today }, today)
+  }
+
+  var newer = copy board
+  for name in ["Gus", "Hal"] { record(edit newer, name, permit([ssa])) }
+
+  tab = open_office("/settings", books: board)
+  expect offer(tab, newer) == ["Gus: SSA", "Hal: SSA"]
+  for box in ["Hal: SSA", "Gus: SSA", "Hal: SSA"] { tab.click(box) }
+  tab.click("Replace")
+  tab.visit("/")
+  expect column(tab, "permitted") == ["Gus"] and column(tab, "intake") == ["Hal"]
+}
+
+test "a withdrawal in another tab stands, though the question was already open" {
+  tab = open_office("/settings", books: ann_and_bo())
+  expect offer(tab, ann_and_bo()).is_empty()
+  is_heard = each(true, false)
+  tab.store(:unsent, "casework", json.encode(without_bo()), is_heard: is_heard)
+  if is_heard { expect listed(tab) == ["Bo: SSA"] }
+  tab.click("Replace")
+  expect saved(tab) == without_bo()
+}
+
+test "going Back declines the question" {
+  tab = open_office("/", books: without_bo())
+  tab.click("Settings")
+  _ = offer(tab, ann_and_bo())
+  tab.click("Bo: SSA")
+  tab.back()
+  expect tab.count(css("dialog")) == 0 and tab.is_disabled("Undo the last change")
+  tab.forward()
+  expect offer(tab, ann_and_bo()) == ["Bo: SSA"] and not tab.is_checked("Bo: SSA")
 }
