@@ -25,7 +25,9 @@ claim before Office.delete_case(_, _) { dialog.confirm returned true }
 claim before Office.clear_samples(_) { dialog.confirm returned true }
 
 // So does a restore, which takes the backup that was asked about, and the ticks that were given.
-claim before Office.restore(_, backup, ticked, _) { restore_question.ask(backup) returned some(ticked) }
+claim before Office.restore(_, backup, ticked, _) {
+  restore_question.ask(backup) returned some(ticked)
+}
 
 // Only the invented cases are ever marked as samples.
 claim never uses Office.mark_all_as_samples except [sample.office]

@@ -53,8 +53,11 @@ pub type Case {
   // also cover any method that's added later.
   claim every method except [correct] { keeps_inquiries(old self, self) }
 
-  // Only a step or a correction can change a wait. Only a step or a limit can change the permission.
-  claim every pub method except [apply, correct, limit_permission] { is_only_chased(old self, self) }
+  // Only a step or a correction can change a wait. Only a step or a limit can change the
+  // permission.
+  claim every pub method except [apply, correct, limit_permission] {
+    is_only_chased(old self, self)
+  }
 
 pub Case is Json
 
@@ -288,7 +291,11 @@ pub fn Case.limit_permission(edit self, limit: Permission?) {
     }
   }
 
-  @permission = if (@permission, limit) is (some(given), some(other)) { given.overlap(other) } else { none }
+  @permission = if (@permission, limit) is (some(given), some(other)) {
+    given.overlap(other)
+  } else {
+    none
+  }
 }
 
 // A waiting inquiry, as a letter names it. The case's id isn't enough, since it can be someone

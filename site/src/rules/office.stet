@@ -73,6 +73,18 @@ pub type Office {
     @last_sample_id == old @last_sample_id and @next_case_id >= old @next_case_id
   }
 
+  // No real person joins the samples, by a new case or by taking over a sample's card.
+  claim every pub method except [go_back_to, restore] {
+    if (old @cases).any(case => case.id <= old @last_sample_id) {
+      every now in @cases {
+        any was in old @cases {
+          was.id == now.id
+            and (was.id > old @last_sample_id or was.details.name == now.details.name)
+        }
+      }
+    }
+  }
+
   // Undo can rely on the counts, since nothing but a new copy changes one.
   claim every pub method except [set_copy] { identical(@times_copied, old @times_copied) }
 

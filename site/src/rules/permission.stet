@@ -20,7 +20,9 @@ pub fn Permission.overlap(self, other: Permission) -> Permission? {
   claim if result is some(both) {
     both.agencies == @agencies.filter(agency => other.agencies.has(agency))
       and both.signed == max(@signed, other.signed)
-      and every day: Day { both.has_run_out(day) == (@has_run_out(day) or other.has_run_out(day)) }
+      and every day: Day {
+        both.has_run_out(day) == (@has_run_out(day) or other.has_run_out(day))
+      }
   }
 
   agencies = @agencies.filter(agency => other.agencies.has(agency))

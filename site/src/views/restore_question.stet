@@ -54,7 +54,13 @@ view Question(backup: Office) {
             <input
               type="checkbox"
               checked={@ticked.has(row.case_id)}
-              on.change={if checked { @ticked.push(row.case_id) } else { @ticked.retain(id => id != row.case_id) }}
+              on.change={
+                if checked {
+                  @ticked.push(row.case_id)
+                } else {
+                  @ticked.retain(id => id != row.case_id)
+                }
+              }
             />
             <span><b>{row.name}</b>": {locale.list(agencies)}"</span>
           </label>
