@@ -17,7 +17,7 @@ var listener = shortcuts.Listener()
 
 pub fn press(key: KeyEvent) {
   match @listener.press(key, @commands) else return {
-    :new_case => prompts.show(:new_case)
+    :new_case => prompts.start_new_case()
     :search => {
       if not router.segments().is_empty() { router.push("/") }
       Window.focus("search")

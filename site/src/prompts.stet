@@ -1,4 +1,5 @@
 // Which case and which form are open, and what happens when a form is sent.
+import widgets/dialog
 import widgets/toasts
 import ./calendar
 import ./desk
@@ -67,6 +68,27 @@ pub fn show(prompt: Prompt) {
 pub fn dismiss() { (@shown, @problem) = (none, none) }
 
 pub fn refuse(why: Str) { @problem = why }
+
+pub action start_own_board() {
+  skip if running
+
+  _ = await offer_to_clear_samples()
+}
+
+pub action start_new_case() {
+  skip if running
+
+  why = "A real case can't be opened beside the sample, whose invented people would be in its letters, and whose reply times would say when it's late. "
+  if not desk.books.has_samples() or await offer_to_clear_samples(why: why) { show(:new_case) }
+}
+
+// Returns whether the sample was cleared.
+fn offer_to_clear_samples(why: Str = "") -> Bool {
+  detail = "{why}The sample cases and their reply times go. The agencies stay, and so does any case that you've opened."
+  if not await dialog.confirm("Clear the sample?", detail: detail, accept: "Clear it") { return false }
+  desk.change("Cleared the sample.", (books, _) => books.clear_samples())
+  true
+}
 
 pub fn open_case(details: Details) {
   attempt(
@@ -161,6 +183,7 @@ fn explain(refusal: Refusal) -> Text {
     :not_copied(agency) =>
       "Nothing was recorded. Copy or print the letter to {desk.short_name(agency)} first."
     :is_closed => "This case is closed."
+    :among_samples => "The sample is back on the board, and has to be cleared before a case is opened."
     :changed_elsewhere => "That has just been changed in another tab."
   }
 }

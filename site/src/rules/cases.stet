@@ -165,6 +165,7 @@ pub type Refusal =
   | not_waiting(AgencyId)
   | not_copied(AgencyId)
   | is_closed
+  | among_samples
   | changed_elsewhere
 
 pub fn Case.apply(edit self, step: Step, today: Day) {

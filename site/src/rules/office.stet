@@ -168,7 +168,7 @@ pub fn Office.remove_agency(edit self, id: AgencyId) {
 }
 
 pub fn Office.open_case(edit self, details: Details, today: Day) -> CaseId {
-  claim succeeds == (details.opened <= today)
+  claim succeeds == (details.opened <= today and not old @has_samples())
   claim if succeeds { result == old @next_case_id }
   claim if fails { identical(self, old self) }
   claim if succeeds {
@@ -176,6 +176,7 @@ pub fn Office.open_case(edit self, details: Details, today: Day) -> CaseId {
       and @cases == old @cases + [Case(result, details)]
   }
 
+  if @has_samples() { fail cases.Refusal.among_samples }
   if details.opened > today { fail cases.Refusal.in_the_future }
   @cases.push(Case(@next_case_id, details))
   @next_case_id += 1
@@ -445,10 +446,11 @@ pub fn Office.mark_all_as_samples(edit self) { @last_sample_id = @next_case_id -
 
 pub fn Office.has_samples(self) -> Bool { @cases.any(case => case.id <= @last_sample_id) }
 
-// Any case that the caseworker has added beside the samples stays.
+// A board that was saved by an earlier version can have real cases beside the samples. They stay.
 pub fn Office.clear_samples(edit self) {
   claim identical(self, Office { ..old self, cases: @cases })
   claim @cases == (old @cases).filter(case => case.id > @last_sample_id)
+  claim not @has_samples()
 
   proof ids_rise(@cases)
   last = @last_sample_id

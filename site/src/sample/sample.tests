@@ -3,6 +3,7 @@ import ../rules/cases { Stage }
 import ../rules/letters
 import ../rules/pace { Outlook }
 import ../rules/updates
+import ../views/fixture { mixed_office }
 
 const today = 20_000
 
@@ -21,10 +22,19 @@ test "the sample has about two hundred open cases, and shows each thing that the
   expect left_out.any(it => it.standing is :resting(_))
 }
 
-test "clearing the sample keeps the agencies, and the cases that were added since" {
-  var books = office(today)
-  _ = books.open_case(Details { name: "Ada", matter: "A real one", opened: today }, today)
+test "clearing the sample keeps the agencies, and any real case" {
+  var books = mixed_office()
   books.clear_samples()
-  expect books.cases.map(case => case.details.name) == ["Ada"]
+  expect books.cases.map(case => case.details.name) == ["Omar"]
   expect books.agencies.size == 6 and not books.has_samples()
+}
+
+test "no case is opened until the last sample has gone" {
+  var books = office(today)
+  details = Details { name: "Ada", matter: "A real one", opened: today }
+  for id in 1..480 { books.delete_case(id) }
+  expect books.open_case(details, today) fails :among_samples
+  books.delete_case(480)
+  _ = books.open_case(details, today)
+  expect books.cases.size == 1 and not books.has_samples()
 }

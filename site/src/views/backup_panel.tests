@@ -1,10 +1,11 @@
 import test_tabs { BrowserTab, becomes_true, css, open_tab, role }
-import ./fixture { choose_file, column, open_office, today }
+import ./fixture { choose_file, column, mixed_office, open_office, today }
 
 with test_tabs
 
-fn open_case(tab: BrowserTab) {
+fn open_case(tab: BrowserTab, clears_sample: Bool = false) {
   tab.click("New case")
+  if clears_sample { tab.click("Clear it") }
   tab.type("Constituent", "Nia New")
   tab.type("Matter", "Lost passport")
   tab.click("Open case")
@@ -35,12 +36,11 @@ test "some other file changes nothing" {
 }
 
 test "starting one's own board keeps a case that was opened among the samples" {
-  tab = open_tab("/")
-  open_case(tab)
+  tab = open_office("/", books: mixed_office())
   tab.click("Start my own board")
   tab.click("Clear it")
   tab.reload()
-  expect tab.texts(css(".case h3")) == ["Nia New"] and tab.count(css(".banner")) == 0
+  expect tab.texts(css(".case h3")) == ["Omar"] and tab.count(css(".banner")) == 0
 }
 
 test "a board that can't be read says so, and can be downloaded as it was" {
@@ -125,7 +125,7 @@ test "a board that couldn't be read can still be downloaded after a case has bee
   tab = open_office("/")
   tab.store(:unsent, "casework", `{"cases":[{"id"`)
   tab.reload()
-  open_case(tab)
+  open_case(tab, clears_sample: true)
   expect tab.stored(:unsent, "casework.unread") == `{"cases":[{"id"`
   tab.visit("/settings")
   tab.click("Download the unreadable board")
@@ -142,7 +142,7 @@ test "an unreadable board stays within reach through whatever is saved after it"
   tab.store(:unsent, "casework", damaged)
   tab.reload()
   if each("change", "restore") == "change" {
-    open_case(tab)
+    open_case(tab, clears_sample: true)
   } else {
     choose_file(tab, `{"when_to_chase":` + first_version_board() + "}")
     tab.click("Replace")

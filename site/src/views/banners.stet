@@ -1,6 +1,6 @@
 // What each screen says when the cases aren't the caseworker's own.
-import widgets/dialog
 import ../desk
+import ../prompts
 import ./backup_panel
 
 pub view Banner() {
@@ -22,16 +22,7 @@ pub view Banner() {
           "Cards rise when they're unusually late for their agency, or near a hardship date."
         </span>
       </p>
-      <button class="small" on.click={clear_samples()}>"Start my own board"</button>
+      <button class="small" on.click={prompts.start_own_board()}>"Start my own board"</button>
     </div>
-  }
-}
-
-action clear_samples() {
-  skip if running
-
-  detail = "The sample cases and their reply times go. The agencies stay, and so does any case that you've opened."
-  if await dialog.confirm("Clear the sample?", detail: detail, accept: "Clear it") {
-    desk.change("Cleared the sample.", (books, _) => books.clear_samples())
   }
 }

@@ -10,6 +10,7 @@ import ../rules/cases { Details, Hardship, Step }
 import ../rules/days { Day }
 import ../rules/office { Office }
 import ../rules/permission { Permission }
+import ../sample/sample
 
 pub const today = 20_878
 pub const ssa = 1
@@ -53,6 +54,16 @@ pub fn stalled_office() -> Office {
   books
 }
 
+// The 480 samples and Omar's real case, as an earlier version could save them.
+pub fn mixed_office() -> Office {
+  (marked, unmarked) = (`"last_sample_id":480`, `"last_sample_id":0`)
+  var books = decoded(json.encode(sample.office(today)).replace(marked, unmarked))
+  add_waiting(edit books, "Omar", ssa, 40)
+  decoded(json.encode(books).replace(unmarked, marked))
+}
+
+fn decoded(text: Str) -> Office { json.try_decode<Office>(text) else panic("it's readable") }
+
 pub fn add_waiting(edit books: Office, name: Str, agency: Int, waited: Int) {
   given = Permission { agencies: [agency], signed: today - waited }
   add(edit books, name, waited, [:permit(given), ask(agency, waited)])
@@ -93,7 +104,7 @@ pub fn open_office(address: Str, books: Office = small_office()) -> BrowserTab {
 }
 
 pub fn saved(tab: BrowserTab) -> Office {
-  json.try_decode<Office>(tab.stored(:unsent, "casework") else "") else panic("it's readable")
+  decoded(tab.stored(:unsent, "casework") else "")
 }
 
 // Chooses a backup to restore, in Settings.

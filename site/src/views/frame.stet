@@ -53,7 +53,7 @@ pub view Frame(children: view()) {
         >
           <Icon name={icons.redo_2}/>
         </button>
-        <button class="primary" on.click={prompts.show(:new_case)}>
+        <button class="primary" on.click={prompts.start_new_case()}>
           <Icon name={icons.plus}/>"New case"
         </button>
       </div>

@@ -1,6 +1,9 @@
 // Keeping real people apart from the sample's.
-import test_tabs { BrowserTab, css, open_tab }
-import ./fixture { column }
+import json
+import test_tabs { BrowserTab, css, open_blank_tab, open_tab }
+import ../rules/backup
+import ../sample/sample
+import ./fixture { choose_file, column, empty_office, mixed_office, open_office, saved, today }
 
 with test_tabs
 
@@ -10,12 +13,76 @@ fn open_case(tab: BrowserTab, name: Str) {
   tab.click("Open case")
 }
 
+fn case_count(tab: BrowserTab) -> Int {
+  tab.texts(css(".total")).sum(total => total.to_int() else panic("it's a number"))
+}
+
 test "a real case isn't opened among the samples" {
   tab = open_tab("/")
   tab.click("New case")
-  if tab.is_visible("Clear it") { tab.click("Clear it") }
+  tab.click("Clear it")
   open_case(tab, "Omar")
   expect column(tab, "intake") == ["Omar"]
+}
+
+test "a first case asks to clear the sample, and is then judged by no invented reply times" {
+  tab = open_blank_tab()
+  tab.set_time_zone("America/New_York")
+  tab.visit("/")
+  tab.click("New case")
+  expect tab.has_text(css("dialog"), "invented people would be in its letters")
+  tab.click("Cancel")
+  expect case_count(tab) == 480 and tab.count(css("dialog")) == 0
+  expect tab.stored(:unsent, "casework") is none
+
+  tab.press("n")
+  tab.click("Clear it")
+  expect case_count(tab) == 0 and saved(tab).agencies.size == 6
+  tab.type("Opened on", "2026-12-31")
+  open_case(tab, "Nia")
+  tab.click("Record permission for Nia")
+  tab.type("Agencies it covers", "USCIS")
+  tab.press_in("Agencies it covers", "enter")
+  tab.type("Signed on", "2026-12-31")
+  tab.click("Save permission")
+  tab.click("Record inquiry for Nia")
+  tab.type("Sent on", "2026-12-31")
+  tab.click("Save inquiry")
+  expect tab.texts(css(".case.is-late")) == ["Nia Lost passport USCIS · 60 days 30 days late"]
+  tab.visit("/follow-ups")
+  expect tab.texts(css(".paper li > b")) == ["Nia"]
+
+  tab.click("New case")
+  expect tab.is_visible("Open a case") and not tab.is_visible("Clear it")
+}
+
+test "a board or a backup that has both kinds opens as it is, and its real case outlasts the sample" {
+  is_backup = each(false, true)
+  tab = open_office("/settings", books: if is_backup { empty_office() } else { mixed_office() })
+  if is_backup {
+    choose_file(tab, backup.encode(mixed_office()))
+    tab.click("Replace")
+  }
+
+  tab.visit("/")
+  expect case_count(tab) == 481
+  tab.click("Omar")
+  tab.click("Edit details")
+  tab.type("Constituent", "Omar Aziz")
+  tab.click("Save")
+  tab.click("Back to the page")
+  tab.click("New case")
+  tab.click("Clear it")
+  expect tab.texts(css(".case h3")) == ["Omar Aziz"] and tab.is_visible("Open a case")
+}
+
+test "a form that's open when another tab brings the sample back is refused, and keeps its text" {
+  tab = open_office("/", books: empty_office())
+  tab.click("New case")
+  tab.store(:unsent, "casework", json.encode(sample.office(today)), is_heard: each(true, false))
+  open_case(tab, "Omar")
+  expect tab.has_text(css("form .alert"), "The sample is back on the board")
+  expect tab.value("Constituent") == "Omar" and saved(tab) == sample.office(today)
 }
 
 test "a sample card can't be rewritten as a real person" {
