@@ -15,15 +15,12 @@ Serve site/dist at the top of a site, from a host that answers unknown paths wit
 
 ## Open questions
 
-1. **Should real cases be allowed among the samples?** They are. Until the sample is cleared, its
-   people are in the same letters and its reply times set the lines. A sample card that's rewritten
-   as a real person is cleared with the rest. The page could make the sample go first.
-2. **Should a backup with an impossible inquiry be refused?** It isn't. One that's sent in the future
+1. **Should a backup with an impossible inquiry be refused?** It isn't. One that's sent in the future
    waits 0 days until then, and an answer from before its inquiry took 0 days. Either can be removed
    and entered again. A refusal would lose the whole backup for one date.
-3. **Should the page ask before it drops some text?** Escape closes a form without saving it, and
+2. **Should the page ask before it drops some text?** Escape closes a form without saving it, and
    reopening a case drops its outcome, which Undo brings back.
-4. **Do two tabs need to save at the same instant?** If they're within about 50 milliseconds, one
+3. **Do two tabs need to save at the same instant?** If they're within about 50 milliseconds, one
    change can be lost. Every save follows a press, so one person is unlikely to meet that. Keeping
    each case as a record of its own would narrow it to changes to one case.
 
@@ -91,6 +88,10 @@ A first visit shows an invented office. Try anything on it, then press **Start m
     that has been deleted or renamed since comes back as the backup has it,** permission and all.
     An agency is on both if its full name or its short name is the same. If both have been changed
     since, it counts as another agency, so the cases that it covers are listed.
+19. **No case is opened on a board that has sample cases.** Asking for a new case first offers to
+    clear the sample. A sample case's name can't be changed, though all else can be tried on it. A
+    board or a backup that already has both kinds opens as it is, and clearing its sample keeps the
+    real cases.
 
 Days are calendar days, by the device's clock. A reminder or an update that's dated after today, as
 by a clock that ran ahead, counts for nothing until that day. Settings can change each period of 14,

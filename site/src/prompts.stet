@@ -184,6 +184,7 @@ fn explain(refusal: Refusal) -> Text {
       "Nothing was recorded. Copy or print the letter to {desk.short_name(agency)} first."
     :is_closed => "This case is closed."
     :among_samples => "The sample is back on the board, and has to be cleared before a case is opened."
+    :renames_sample => `A sample case's name can't be changed. For a real person, press "Start my own board" instead.`
     :changed_elsewhere => "That has just been changed in another tab."
   }
 }

@@ -166,6 +166,7 @@ pub type Refusal =
   | not_copied(AgencyId)
   | is_closed
   | among_samples
+  | renames_sample
   | changed_elsewhere
 
 pub fn Case.apply(edit self, step: Step, today: Day) {

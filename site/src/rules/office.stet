@@ -190,8 +190,13 @@ pub fn Office.apply(edit self, id: CaseId, step: Step, today: Day) {
     true
   }
 
+  spec renames_sample = step is :revise(details)
+    and id <= old @last_sample_id
+    and (old @cases).any(case => case.id == id and case.details.name != details.name)
+
   claim succeeds
     == (names_listed_agencies
+      and not renames_sample
       and (old @cases).any(case => case.id == id and cases.may_take(case, step, today)))
 
   // The step is taken in that case, and nothing else changes.
@@ -220,6 +225,10 @@ pub fn Office.apply(edit self, id: CaseId, step: Step, today: Day) {
   }
 
   at = @position_of(id)
+  if id <= @last_sample_id and step is :revise(details) and details.name != @cases[at].details.name {
+    fail cases.Refusal.renames_sample
+  }
+
   @cases[at].apply(step, today)
 }
 

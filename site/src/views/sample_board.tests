@@ -85,7 +85,7 @@ test "a form that's open when another tab brings the sample back is refused, and
   expect tab.value("Constituent") == "Omar" and saved(tab) == sample.office(today)
 }
 
-test "a sample card can't be rewritten as a real person" {
+test "a sample card can't be rewritten as a real person, but its notes can be changed" {
   tab = open_tab("/")
   name = copy column(tab, "intake")[0]
   tab.click(name)
@@ -93,4 +93,12 @@ test "a sample card can't be rewritten as a real person" {
   tab.type("Constituent", "Rita Real")
   tab.click("Save")
   expect tab.count(css(".case h3", text: "Rita Real")) == 0
+  expect tab.has_text(css("form .alert"), "Start my own board")
+  expect tab.value("Constituent") == "Rita Real" and tab.stored(:unsent, "casework") is none
+
+  tab.type("Constituent", name)
+  tab.type("Notes", "Just trying it")
+  tab.click("Save")
+  expect saved(tab).cases
+    .any(it => it.details.name == name and it.details.notes == "Just trying it")
 }
