@@ -85,7 +85,10 @@ pub action start_new_case() {
 // Returns whether the sample was cleared.
 fn offer_to_clear_samples(why: Str = "") -> Bool {
   detail = "{why}The sample cases and their reply times go. The agencies stay, and so does any case that you've opened."
-  if not await dialog.confirm("Clear the sample?", detail: detail, accept: "Clear it") { return false }
+  if not await dialog.confirm("Clear the sample?", detail: detail, accept: "Clear it") {
+    return false
+  }
+
   desk.change("Cleared the sample.", (books, _) => books.clear_samples())
   true
 }
@@ -183,7 +186,8 @@ fn explain(refusal: Refusal) -> Text {
     :not_copied(agency) =>
       "Nothing was recorded. Copy or print the letter to {desk.short_name(agency)} first."
     :is_closed => "This case is closed."
-    :among_samples => "The sample is back on the board, and has to be cleared before a case is opened."
+    :among_samples =>
+      "The sample is back on the board, and has to be cleared before a case is opened."
     :renames_sample => `A sample case's name can't be changed. For a real person, press "Start my own board" instead.`
     :changed_elsewhere => "That has just been changed in another tab."
   }

@@ -225,7 +225,9 @@ pub fn Office.apply(edit self, id: CaseId, step: Step, today: Day) {
   }
 
   at = @position_of(id)
-  if id <= @last_sample_id and step is :revise(details) and details.name != @cases[at].details.name {
+  if id <= @last_sample_id
+      and step is :revise(details)
+      and details.name != @cases[at].details.name {
     fail cases.Refusal.renames_sample
   }
 
@@ -358,6 +360,26 @@ pub fn Office.widenings(self, backup: Office, today: Day) -> List<Widening> {
 }
 
 fn Office.widening(self, backup: Office, case: Case, today: Day) -> Widening? {
+  claim (result is not none) == is_widened(self, backup, case, today)
+  claim if result is some(row) { row.case_id == case.id and row.name == case.details.name }
+  claim if result is some(row) {
+    every agency: AgencyId {
+      row.agencies.has(agency) == gains(self, backup, case, agency, today)
+    }
+  }
+
+  claim if result is some(row) {
+    every agency: AgencyId {
+      every day: Day {
+        if case.may_contact(agency, day) {
+          (row.allowed?.covers(agency, day) else false)
+            == board_allows(self, backup, case, agency, day)
+        }
+      }
+    }
+  }
+
+  proof ids_rise(@cases)
   offered = try case.permission
   mine = try @case(case.id)
   if mine.details.name != case.details.name { return none }
@@ -368,8 +390,15 @@ fn Office.widening(self, backup: Office, case: Case, today: Day) -> Widening? {
     ),
   })
 
+  prove every agency in offered.agencies {
+    every day: Day {
+      (allowed?.covers(agency, day) else false) == board_allows(self, backup, case, agency, day)
+    }
+  }
+
   agencies = offered.beyond(allowed, today)
   if agencies.is_empty() { return none }
+  prove offered.agencies.has(agencies[0]) and gains(self, backup, case, agencies[0], today)
   Widening { case_id: case.id, name: case.details.name, agencies, allowed }
 }
 
@@ -400,12 +429,7 @@ pub fn Office.restore(edit self, backup: Office, ticked: [CaseId], today: Day) {
   // A case that's listed and not ticked keeps just what both allow. Any other has the backup's.
   claim every at, case in backup.cases {
     if is_widened(old self, backup, case, today) and not ticked.has(case.id) {
-      every agency: AgencyId {
-        every day: Day {
-          @cases[at].may_contact(agency, day)
-            == (case.may_contact(agency, day) and board_allows(old self, backup, case, agency, day))
-        }
-      }
+      keeps_what_both_allow(old self, backup, case, @cases[at].permission)
     } else {
       @cases[at].permission == case.permission
     }
@@ -424,7 +448,22 @@ pub fn Office.restore(edit self, backup: Office, ticked: [CaseId], today: Day) {
   }
 
   var restored = backup
-  for edit case in restored.cases {
+  for at, edit case in restored.cases {
+    invariant every done in 0..at {
+      (was, now) = (backup.cases[done], restored.cases[done])
+      if is_widened(self, backup, was, today) and not ticked.has(was.id) {
+        keeps_what_both_allow(self, backup, was, now.permission)
+      } else {
+        now.permission == was.permission
+      }
+    }
+
+    invariant every done in 0..at {
+      (restored.cases[done].permission?.agencies else []).all(
+        id => (backup.cases[done].permission?.agencies else []).has(id)
+      )
+    }
+
     if not ticked.has(case.id) and @widening(backup, case, today) is some(widening) {
       case.limit_permission(widening.allowed)
     }
@@ -562,6 +601,7 @@ spec fn board_allows(
   agency: AgencyId,
   day: Day,
 ) -> Bool {
+  opaque
   any mine in board.cases {
     is_same_case(mine, case) and any id in mine.permission?.agencies else [] {
       board.is_same_agency(id, backup, agency) and mine.may_contact(id, day)
@@ -579,5 +619,23 @@ spec fn gains(board: Office, backup: Office, case: Case, agency: AgencyId, today
 }
 
 spec fn is_widened(board: Office, backup: Office, case: Case, today: Day) -> Bool {
-  is_on_board(board, case) and any agency: AgencyId { gains(board, backup, case, agency, today) }
+  opaque
+  is_on_board(board, case) and any agency in case.permission?.agencies else [] {
+    gains(board, backup, case, agency, today)
+  }
+}
+
+spec fn keeps_what_both_allow(
+  board: Office,
+  backup: Office,
+  case: Case,
+  kept: Permission?,
+) -> Bool {
+  opaque
+  every agency: AgencyId {
+    every day: Day {
+      (kept?.covers(agency, day) else false)
+        == (case.may_contact(agency, day) and board_allows(board, backup, case, agency, day))
+    }
+  }
 }

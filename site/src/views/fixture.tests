@@ -103,9 +103,7 @@ pub fn open_office(address: Str, books: Office = small_office()) -> BrowserTab {
   tab
 }
 
-pub fn saved(tab: BrowserTab) -> Office {
-  decoded(tab.stored(:unsent, "casework") else "")
-}
+pub fn saved(tab: BrowserTab) -> Office { decoded(tab.stored(:unsent, "casework") else "") }
 
 // Chooses a backup to restore, in Settings.
 pub fn choose_file(tab: BrowserTab, contents: [u8]) {
