@@ -13,20 +13,9 @@ It's written in Stet, whose pages are experimental. It has been tried only in Ch
 
 Serve site/dist at the top of a site, from a host that answers unknown paths with index.html.
 
-## Open questions
-
-1. **Should a backup with an impossible inquiry be refused?** It isn't. One that's sent in the future
-   waits 0 days until then, and an answer from before its inquiry took 0 days. Either can be removed
-   and entered again. A refusal would lose the whole backup for one date.
-2. **Should the page ask before it drops some text?** Escape closes a form without saving it, and
-   reopening a case drops its outcome, which Undo brings back.
-3. **Do two tabs need to save at the same instant?** If they're within about 50 milliseconds, one
-   change can be lost. Every save follows a press, so one person is unlikely to meet that. Keeping
-   each case as a record of its own would narrow it to changes to one case.
-
 ## Using it
 
-A first visit shows an invented office. Try anything on it, then press **Start my own board**.
+A first visit shows an invented office. Try things on it, then press **Start my own board**.
 
 - **Board.** Drag a card, or press its arrow, to record its permission, inquiry, answer or closing.
   Press the card itself for its history, and to correct it. Dates can be in the past, so entering a
@@ -35,8 +24,8 @@ A first visit shows an invented office. Try anything on it, then press **Start m
   have no permission are listed beside the letter, and aren't copied or printed.
 - **Updates.** See who's owed a word from you, with a draft of it.
 - **Agencies.** See each agency's reply times, beside what its answers alone would have suggested.
-- **Settings.** Set the signature and the office's rules, and download a backup. Cases are kept,
-  unencrypted, in this browser alone. It has room for several thousand.
+- **Settings.** Set the signature and the office's rules, and download or restore a backup. Cases
+  are kept, unencrypted, in this browser alone. It has room for several thousand.
 
 ## The rules
 
@@ -97,6 +86,16 @@ Days are calendar days, by the device's clock. A reminder or an update that's da
 by a clock that ran ahead, counts for nothing until that day. Settings can change each period of 14,
 30 or 90 days, to any from 1 to 365.
 
+## Limits
+
+- A restore can't protect a case that has been deleted or renamed since the backup (rule 18).
+- A sample card that was renamed before rule 19 is still a sample, and is cleared with the rest.
+- A backup isn't refused for an impossible date. An inquiry that's sent in the future waits 0 days
+  until then, and an answer from before its inquiry took 0 days. Either can be removed and entered
+  again.
+- Escape closes a form without asking. Reopening a case drops its outcome, which Undo brings back.
+- Two tabs that save within about 50 milliseconds of each other can lose a change.
+
 ## What's proved
 
 The claims in site/src/rules hold for every board and date that the rules are given, if the call
@@ -113,6 +112,9 @@ returns. That the page gives them the right ones, and draws their answers, is on
   changes when an inquiry was sent, and only recording an answer makes one answered. A case never
   has two inquiries waiting on one agency. The caseworker can still remove an inquiry as a mistake,
   delete its case, undo, or restore a backup.
+- No case is opened on a board that has samples, and no change gives a sample another name. Undo and
+  a restore can bring back a board that had both kinds. Clearing the sample removes exactly the
+  samples.
 - A case's stage follows from its record, as in rule 7.
 - An update is owed exactly when rule 6 says, with a true reason and date. A new answer or closing
   makes one owed, and marking it as told settles it.
@@ -144,18 +146,25 @@ returns. That the page gives them the right ones, and draws their answers, is on
   gets today's reminder exactly if rules 1 and 5 still put it in the letter. Marking succeeds just
   when there's a copy, uses it up, and changes nothing else.
 
-**Undo and backups** (office.stet, backup.stet)
+**Undo and backups** (office.stet, permission.stet, backup.stet)
 
-- Going back to an earlier board, or restoring a backup, gives exactly that board apart from its
-  copies, which follow rules 13 and 14. That Undo and Redo pick the right board is only tested.
+- Going back to an earlier board gives exactly that board apart from its copies, which follow rules
+  13 and 14. That Undo and Redo pick the right board is only tested.
+- Unless it's ticked, a case that's on the board is covered after a restore, today or later, only for
+  agencies and days that it was covered for before. Telling by their names that two agencies are
+  the same is only tested.
+- The cases and agencies to list before a restore are exactly those of rule 17. One that's listed and
+  unticked is then covered exactly when both permissions covered it. That it has none on file if no
+  agency is on both is only tested. All else is exactly the backup's, apart from its copies.
 - If a board lists every agency that its cases name, it still does after any change, and its backup
   reads back the same. That assumes that the browser parses JSON rightly.
 
 **The whole page** (app.stet), assuming that Stet's runtime behaves as its model says
 
 - Its code uses the network only to load its logo.
-- Deleting a case, clearing the sample and restoring a backup each come after a yes. What the
-  question says is only tested.
+- Deleting a case, clearing the sample and restoring a backup each come after a yes, and a restore
+  takes the ticks that its question returned. What each question says is only tested, as is that the
+  restore's returns just the boxes that were ticked, and only on Replace.
 - Rule 15's check comes before each of the caseworker's steps, corrections and deletions, and before
   an agency is edited or removed. It passes exactly when the record that it's given is on the board,
   reminders and copies aside. That each form gives it the right record is only tested.
@@ -195,4 +204,5 @@ returns. That the page gives them the right ones, and draws their answers, is on
 It uses Stet's look, sortable, data_table, undo, dialog, toasts, tabs, menus, tooltips, shortcuts,
 MultiSelect, icons and uploads' file button. The chart is drawn by hand, since there's no part for
 charts. The list of letters is plain buttons and not tabs, since it wraps on a phone and a tab list
-is made to run one way.
+is made to run one way. The question before a restore is an AlertDialog and not `dialog.confirm`,
+which has no room for boxes.
