@@ -150,12 +150,12 @@ returns. That the page gives them the right ones, and draws their answers, is on
 
 - Going back to an earlier board gives exactly that board apart from its copies, which follow rules
   13 and 14. That Undo and Redo pick the right board is only tested.
-- Unless it's ticked, a case that's on the board is covered after a restore, today or later, only for
-  agencies and days that it was covered for before. Telling by their names that two agencies are
+- Unless it's ticked, a case that's on the board is covered after a restore, today or later, only
+  for agencies and days that it was covered for before. Telling by their names that two agencies are
   the same is only tested.
-- The cases and agencies to list before a restore are exactly those of rule 17. One that's listed and
-  unticked is then covered exactly when both permissions covered it. That it has none on file if no
-  agency is on both is only tested. All else is exactly the backup's, apart from its copies.
+- The cases and agencies to list before a restore are exactly those of rule 17. One that's listed
+  and unticked is then covered exactly when both permissions covered it. That it has none on file if
+  no agency is on both is only tested. All else is exactly the backup's, apart from its copies.
 - If a board lists every agency that its cases name, it still does after any change, and its backup
   reads back the same. That assumes that the browser parses JSON rightly.
 

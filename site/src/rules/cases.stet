@@ -53,8 +53,7 @@ pub type Case {
   // also cover any method that's added later.
   claim every method except [correct] { keeps_inquiries(old self, self) }
 
-  // Only a step or a correction can change a wait. Only a step or a limit can change the
-  // permission.
+  // Only a step or a correction can change a wait or the permission, though a restore can limit it.
   claim every pub method except [apply, correct, limit_permission] {
     is_only_chased(old self, self)
   }

@@ -49,10 +49,10 @@ fn download() {
 action restore_from(file: File) {
   skip if running
 
-  restored = backup.decode(await Files.read_text(file) else "") else return toasts.show(
-    "That file isn't a backup of this board. Nothing was changed.",
-    kind: :error,
-  )
+  restored = backup.decode(await Files.read_text(file) else "") else {
+    toasts.show("That file isn't a backup of this board. Nothing was changed.", kind: :error)
+    return
+  }
 
   ticked = await restore_question.ask(restored) else return
   desk.change("Restored the backup.", (books, today) => books.restore(restored, ticked, today))
