@@ -24,8 +24,48 @@ A first visit shows an invented office. Try things on it, then press **Start my 
   have no permission are listed beside the letter, and aren't copied or printed.
 - **Updates.** See who's owed a word from you, with a draft of it.
 - **Agencies.** See each agency's reply times, beside what its answers alone would have suggested.
-- **Settings.** Set the signature and the office's rules, and download or restore a backup. Cases
-  are kept, unencrypted, in this browser alone. It has room for several thousand.
+- **Settings.** Set the signature and the office's rules, import a spreadsheet, and download or
+  restore a backup. Cases are kept, unencrypted, in this browser alone. It has room for several
+  thousand.
+
+## Importing a spreadsheet
+
+Settings and an empty board offer **Import a spreadsheet**, and a blank one to download. It's CSV in
+UTF-8. Row 1 has these headings, in any order, and only the first three are required.
+
+| About the | Headings |
+|-|-|
+| Case | Name, Matter, Opened, Contact, Notes, Hardship date, Hardship reason, Last update, Closed, Outcome |
+| Permission | Covers, Signed, Last day |
+| Inquiry | Agency, Sent, Reference, Reminded, Answered, Answer |
+
+Dates are 2027-03-01 or 3/1/2027, month first, with all four digits of the year. Covers and Reminded
+are lists, with semicolons. An agency goes by either of its names. Matching headings, agencies and
+cases ignores capitals. Other columns, blank rows and outer spaces are ignored, and so is a row that
+fills only other columns.
+
+A row has one inquiry or none. Rows with the same Name, Matter and Opened are one case, spelled as
+in the first. Its other case and permission cells can be on any of them.
+
+A preview counts the cases, waiting inquiries and answers to be added. It names skipped cases,
+ignored columns, and new open cases that wait on an agency which they don't cover today. It says if
+the sample will go, and follows what another tab does while it's open.
+
+These are faults. Each is listed with its column, its reason, and its row as a spreadsheet numbers
+it.
+
+- A required heading or cell that's missing, or a known heading twice.
+- An unreadable date, or an agency that the board doesn't list. So is a name that two agencies go
+  by, one as its full name and one as its short name.
+- Covers without Signed, Agency without Sent, or the reverse. Last day without Signed, Hardship
+  reason without its date, Outcome without Closed, Answer without Answered, or any inquiry cell
+  without Sent. The cell that's filled is at fault.
+- A date after today, except Hardship date and Last day.
+- Last day before Signed. A reminder or answer before Sent. Closed before Opened, or before any date
+  of the case's inquiries.
+- Rows of one case that fill a case or permission cell differently, repeat an Agency and Sent, or
+  leave two inquiries to one agency unanswered. The later row is at fault. The same date or the same
+  agencies may be written in another way, but other text has to match, capitals and all.
 
 ## The rules
 
@@ -81,6 +121,18 @@ A first visit shows an invented office. Try things on it, then press **Start my 
     clear the sample. A sample case's name can't be changed, though all else can be tried on it. A
     board or a backup that already has both kinds opens as it is, and clearing its sample keeps the
     real cases.
+20. **An import never changes a case of yours that's on the board, and importing a file again at
+    once adds nothing.** A case is skipped whole if the board already has one with that Name and
+    Opened. Importing clears any sample cases, and they cause no skips. With nothing to add, nothing
+    changes. One Undo takes back the whole import.
+21. **An imported case is covered for exactly the agencies and days that its Covers, Signed and Last
+    day give.** An inquiry or a reminder that those don't cover comes in anyway, as history, and
+    counts like any other. The forms still refuse those.
+22. **Every inquiry that isn't skipped comes in once, with its own dates, or nothing does.** Without
+    an Answered date, it's unanswered. Nothing is imported if there's any fault, even in a skipped
+    case, if the file isn't such a CSV, or if the browser has no room for the result.
+23. An imported answer has been passed on if Last update is that day or later. A case that comes in
+    closed is owed no update, so all of its answers count as passed on.
 
 Days are calendar days, by the device's clock. A reminder or an update that's dated after today, as
 by a clock that ran ahead, counts for nothing until that day. Settings can change each period of 14,
@@ -89,6 +141,8 @@ by a clock that ran ahead, counts for nothing until that day. Settings can chang
 ## Limits
 
 - A restore can't protect a case that has been deleted or renamed since the backup (rule 18).
+- An import knows a case only by its Name and Opened. One that you've deleted, renamed or redated
+  comes in again, with the permission that the file gives it (rule 20).
 - A sample card that was renamed before rule 19 is still a sample, and is cleared with the rest.
 - A backup isn't refused for an impossible date. An inquiry that's sent in the future waits 0 days
   until then, and an answer from before its inquiry took 0 days. Either can be removed and entered
