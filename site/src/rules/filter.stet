@@ -5,10 +5,15 @@ import ./cases { Case }
 import ./pace { Outlook }
 import ./permission { AgencyId }
 
-pub table Focus | label: Str {
-  open          | "Open cases"
-  late          | "Unusually late"
-  hardship      | "Near a hardship date"
+pub type Focus = open | late | hardship
+
+// The words that follow a count of such cases.
+pub fn Focus.label(self, count: Int) -> Text {
+  match self {
+    :open => if count == 1 { "Open case" } else { "Open cases" }
+    :late => "Unusually late"
+    :hardship => "Near a hardship date"
+  }
 }
 
 pub fn Focus.counts(self, case: Case, outlook: Outlook) -> Bool {

@@ -1,7 +1,9 @@
 import test_tabs { css, open_tab, wait }
 import ../rules/office { Office }
 import ../rules/permission { Permission }
-import ./fixture { column, open_office, record, small_office, ssa, today, va }
+import ./fixture {
+  add_waiting, column, empty_office, open_office, record, small_office, ssa, today, va,
+}
 
 with test_tabs
 
@@ -112,4 +114,20 @@ test "an answered card gives the latest answer, whoever was reminded and wheneve
   record(edit books, "Lee Late", :answer(earlier, today - 9, ""))
   tab = open_office("/", books: books)
   expect tab.texts(css("[data-stage=answered] .latest")) == ["{name} answered Feb 24"]
+}
+
+test "a figure of one has its words in the singular" {
+  var books = empty_office()
+  count = each(0, 1, 2)
+  for agency in [ssa, va][..count] { add_waiting(edit books, "Case {agency}", agency, 40) }
+  tab = open_office("/", books: books)
+  s = if count == 1 { "" } else { "s" }
+  expect tab.texts(css(".tally b")) == ["{count}", "{count}", "0", "{count}", "{count}"]
+  expect tab.texts(css(".tally span")) == [
+    "Open case{s}",
+    "Unusually late",
+    "Near a hardship date",
+    "Letter{s} to send",
+    "Update{s} owed",
+  ]
 }

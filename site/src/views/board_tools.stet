@@ -13,13 +13,21 @@ pub view Tallies(edit focus: Focus?) {
         aria-pressed={@focus == each_focus}
         on.click={@focus = if @focus == each_focus { none } else { each_focus }}
       >
-        <b>"{count}"</b> <span>{each_focus.label}</span>
+        <b>"{count}"</b> <span>{each_focus.label(count)}</span>
       </button>
     }
     <a class="tally" href="/follow-ups">
-      <b>"{desk.letters_ready}"</b> <span>"Letters to send"</span>
+      <b>"{desk.letters_ready}"</b>
+      <span>
+        if desk.letters_ready == 1 { "Letter to send" } else { "Letters to send" }
+      </span>
     </a>
-    <a class="tally" href="/updates"><b>"{desk.updates_owed}"</b> <span>"Updates owed"</span></a>
+    <a class="tally" href="/updates">
+      <b>"{desk.updates_owed}"</b>
+      <span>
+        if desk.updates_owed == 1 { "Update owed" } else { "Updates owed" }
+      </span>
+    </a>
   </div>
 }
 

@@ -149,9 +149,7 @@ view NotInLetter(agency: AgencyId) {
       rows={@left_out.filter(row => row.standing is :resting(_))}
       class="resting"
     />
-    <p class="muted">
-      "This page sends nothing. Copy or print the letter, send it, and then mark it as sent."
-    </p>
+    <p class="muted">"This page sends nothing."</p>
   </aside>
 }
 

@@ -292,3 +292,9 @@ test "a reminder and an update from a clock that ran a year ahead don't put a ca
   tab.click("Close it")
   expect tab.is_visible("Reopen case")
 }
+
+test "the screen says just once to copy or print first" {
+  tab = open_office("/follow-ups")
+  expect tab.screen().split_text("Copy or print").list().size == 2
+  expect tab.is_visible("This page sends nothing.")
+}
