@@ -9,6 +9,10 @@ import ./permission { AgencyId, Permission }
 // `liaison` is whom its letters are addressed to.
 pub data Agency { key id: AgencyId, name: Text, short_name: Text, liaison: Text = "" }
 
+pub fn Agency.goes_by(self, name: Str) -> Bool {
+  is_same_name(@name, name) or is_same_name(@short_name, name)
+}
+
 pub type Period = Int where 1 <= it <= 365, "Enter a number of days from 1 to 365."
 
 pub data Policy {
