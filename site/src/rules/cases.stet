@@ -67,6 +67,26 @@ pub fn Case.new(id: CaseId, details: Details) -> Case {
   Case { id, details }
 }
 
+// A case with the past that a spreadsheet gives it. No step could record all of that, since an old
+// inquiry may have gone without a permission that's still on file.
+pub fn Case.imported(
+  id: CaseId,
+  details: Details,
+  permission: Permission?,
+  inquiries: List<Inquiry>,
+  updates: List<Day>,
+  closing: Closing?,
+) -> Case {
+  proved require every later in 0..inquiries.size {
+    every earlier in 0..later {
+      inquiries[earlier].answer is not none
+        or not inquiries[later].is_waiting_on(inquiries[earlier].agency)
+    }
+  }
+
+  Case { id, details, permission, inquiries, updates, closing }
+}
+
 pub fn Case.is_open(self) -> Bool { @closing is none }
 
 pub fn Case.stage(self) -> Stage {

@@ -5,7 +5,9 @@ import ./spreadsheet
 const march_1 = 20_878
 
 fn listed(lines: [Text]) -> List<Fault> {
-  caseload.faults_in(spreadsheet.parse(lines.join("\n")), new_office().agencies, march_1)
+  sheet = spreadsheet.parse(lines.join("\n"))
+  _ = caseload.read(sheet, new_office().agencies, march_1) catch faulty { return faulty.faults }
+  []
 }
 
 // The faults of one case that was opened on January 5, given the rest of each of its rows.
