@@ -87,6 +87,8 @@ pub fn Case.imported(
   Case { id, details, permission, inquiries, updates, closing }
 }
 
+pub fn Case.with_id(self, id: CaseId) -> Case { Case { ..self, id } }
+
 pub fn Case.is_open(self) -> Bool { @closing is none }
 
 pub fn Case.stage(self) -> Stage {

@@ -56,6 +56,7 @@ pub type Office {
   // Only these methods can change a wait or a permission, whatever others are added later.
   claim every pub method except [
     open_case,
+    import_cases,
     apply,
     correct,
     delete_case,
@@ -77,8 +78,9 @@ pub type Office {
     @last_sample_id == old @last_sample_id and @next_case_id >= old @next_case_id
   }
 
-  // No real person joins the samples, by a new case or by taking over a sample's card.
-  claim every pub method except [go_back_to, restore] {
+  // No real person joins the samples, by a new case or by taking over a sample's card. An import
+  // clears the samples instead.
+  claim every pub method except [import_cases, go_back_to, restore] {
     if (old @cases).any(case => case.id <= old @last_sample_id) {
       every now in @cases {
         any was in old @cases {
@@ -185,6 +187,41 @@ pub fn Office.open_case(edit self, details: Details, today: Day) -> CaseId {
   @cases.push(Case(@next_case_id, details))
   @next_case_id += 1
   @next_case_id - 1
+}
+
+pub data Sifted { added: List<Case>, skipped: List<Case> }
+
+// A case is skipped if one of the caseworker's own has its name and was opened on the same day.
+pub fn Office.sift(self, offered: [Case]) -> Sifted {
+  taken = Set.of(@cases.filter(case => case.id > @last_sample_id).map(it => name_and_opening(it)))
+  Sifted {
+    added: offered.filter(case => not taken.has(name_and_opening(case))),
+    skipped: offered.filter(case => taken.has(name_and_opening(case))),
+  }
+}
+
+fn name_and_opening(case: Case) -> (Text, Day) {
+  (unicode.name_key(case.details.name), case.details.opened)
+}
+
+pub data NothingToAdd {}
+
+pub fn Office.import_cases(edit self, offered: [Case]) {
+  proved require are_listed(offered, @agencies)
+
+  // No sample is left beside a real case.
+  claim if fails { identical(self, old self) } else { not @has_samples() }
+
+  added = @sift(offered).added
+  if added.is_empty() { fail NothingToAdd {} }
+  @clear_samples()
+
+  // Only a board that was edited by hand can have a sample's id still to give out.
+  @next_case_id = max(@next_case_id, @last_sample_id + 1)
+  for case in added {
+    @cases.push(case.with_id(@next_case_id))
+    @next_case_id += 1
+  }
 }
 
 pub fn Office.apply(edit self, id: CaseId, step: Step, today: Day) {
