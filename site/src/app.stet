@@ -4,6 +4,7 @@ import widgets/dialog
 import ./desk
 import ./prompts
 import ./rules/cases { Case }
+import ./rules/importing
 import ./rules/letters
 import ./rules/office { Office }
 import ./sample/sample
@@ -11,6 +12,7 @@ import ./views/agencies
 import ./views/board
 import ./views/follow_ups
 import ./views/frame { Frame }
+import ./views/import_question
 import ./views/owed_updates
 import ./views/restore_question
 import ./views/settings
@@ -22,12 +24,19 @@ claim never uses network except [frame.Logo]
 
 // Deleting a case and clearing the sample each come after a yes.
 claim before Office.delete_case(_, _) { dialog.confirm returned true }
-claim before Office.clear_samples(_) { dialog.confirm returned true }
+claim before Office.clear_samples(_) {
+  dialog.confirm returned true or import_question.ask(_) returned true
+}
 
 // So does a restore, which takes the backup that was asked about, and the ticks that were given.
 claim before Office.restore(_, backup, ticked, _) {
   restore_question.ask(backup) returned some(ticked)
 }
+
+// And so does an import, of the spreadsheet that was previewed. Nothing else gives a case a past
+// that its permission doesn't cover.
+claim before importing.bring_in(_, sheet, _) { import_question.ask(sheet) returned true }
+claim never uses Office.import_cases except [importing.bring_in]
 
 // Only the invented cases are ever marked as samples.
 claim never uses Office.mark_all_as_samples except [sample.office]

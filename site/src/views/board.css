@@ -49,6 +49,10 @@
 
 header { display: flex; flex-wrap: wrap; gap: 0.6rem 1rem; align-items: center; justify-content: space-between }
 
+.offer { justify-content: space-between; padding: 0.5rem 0.5rem 0.5rem 0.85rem; border-radius: 0.6rem; background: var(--sheet) }
+.offer p { margin: 0 }
+.offer b { font-weight: 600 }
+
 .matches { margin: 0; padding-inline: 0.85rem }
 .hint { margin: 0; padding: 0.25rem 0.85rem; color: var(--muted-foreground); font-size: 0.85rem }
 

@@ -8,6 +8,7 @@ import ./board_tools { FilterBar, Tallies }
 import ./banners { Banner }
 import ./card { Card }
 import ./frame { Frame }
+import ./import_buttons { ImportButtons }
 
 // Closed cases pile up for years, so they're drawn this many at a time.
 const closed_batch = 25
@@ -34,6 +35,12 @@ view Board() at "/" in Frame {
   <main class="board">
     <h1 class="sr-only">"Board"</h1>
     <Banner/>
+    if desk.books.cases.is_empty() {
+      <div class="row offer">
+        <p><b>"Are your cases in a spreadsheet? "</b>"Bring them in, old answers and all."</p>
+        <ImportButtons/>
+      </div>
+    }
     <header>
       <Tallies focus={edit @chosen.focus}/>
       <FilterBar chosen={edit @chosen}/>

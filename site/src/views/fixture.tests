@@ -5,7 +5,7 @@
 // 40, 30 and 5. Of the ten that are old enough to count, half were answered by day 18, and four in
 // five by day 24. VA has answered nothing, so it's held to the office's 30 days.
 import json
-import test_tabs { BrowserTab, css, open_blank_tab }
+import test_tabs { BrowserTab, becomes_true, css, open_blank_tab }
 import ../rules/cases { Details, Hardship, Step }
 import ../rules/days { Day }
 import ../rules/office { Office }
@@ -108,7 +108,15 @@ pub fn saved(tab: BrowserTab) -> Office { decoded(tab.stored(:unsent, "casework"
 // Chooses a backup to restore, in Settings.
 pub fn choose_file(tab: BrowserTab, contents: [u8]) {
   tab.add_file("backup.json", "application/json", contents)
-  tab.type(css("input[type=file]"), "backup.json")
+  tab.type(css("input[accept='.json']"), "backup.json")
+}
+
+// Chooses a spreadsheet to import, in Settings or on an empty board, and waits to hear of it.
+pub fn choose_spreadsheet(tab: BrowserTab, contents: [u8], is_readable: Bool = true) {
+  tab.add_file("cases.csv", "text/csv", contents)
+  tab.type(css("input[accept='.csv']"), "cases.csv")
+  reply = if is_readable { css("dialog") } else { css(".toast[data-kind=error]") }
+  expect becomes_true(60s, () => tab.count(reply) > 0)
 }
 
 // The names in one of the board's columns, from the top.

@@ -9,6 +9,7 @@ import ../keys
 import ../prompts
 import ./case_sheet { CaseSheet }
 import ./forms { OpenForm }
+import ./import_question { ImportQuestion }
 import ./restore_question { RestoreQuestion }
 
 pub view Frame(children: view()) {
@@ -62,6 +63,7 @@ pub view Frame(children: view()) {
     if prompts.opened_case is some(case) { <CaseSheet case={case}/> }
     <OpenForm/>
     <RestoreQuestion/>
+    <ImportQuestion/>
     <dialog.ConfirmDialog/>
     <toasts.ToastList/>
     <tooltips.Tooltips/>

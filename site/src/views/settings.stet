@@ -9,6 +9,7 @@ import ./backup_panel { BackupPanel }
 import ./banners { Banner }
 import ./form_parts { SideBySide }
 import ./frame { Frame }
+import ./import_buttons { ImportButtons }
 
 view Settings() at "/settings" in Frame {
   <title>"Settings · When to Chase"</title>
@@ -18,6 +19,15 @@ view Settings() at "/settings" in Frame {
     // Each form starts over if what's saved is changed, as by Undo or in another tab.
     <SenderForm key={desk.books.sender} saved={desk.books.sender}/>
     <PolicyForm key={desk.books.policy} saved={desk.books.policy}/>
+    <div class="panel">
+      <h2>"Spreadsheet"</h2>
+      <p>
+        "Bring in cases from a CSV file with the blank one's headings, and a row for each inquiry. "
+        "Only Name, Matter and Opened are required. Dates are 2027-03-01 or 3/1/2027, and Covers "
+        "and Reminded are lists, with semicolons. You'll see a preview first."
+      </p>
+      <ImportButtons/>
+    </div>
     <BackupPanel/>
     <div class="panel">
       <h2>"Keys"</h2>
