@@ -1,6 +1,11 @@
 // Importing a spreadsheet, from choosing the file to what the screens then show.
+import json
 import test_tabs { BrowserTab, css, open_tab }
-import ./fixture { choose_spreadsheet, column, empty_office, open_office, saved, ssa, va }
+import ../rules/backup
+import ../rules/office { Office }
+import ./fixture {
+  add_waiting, choose_spreadsheet, column, empty_office, open_office, saved, ssa, va,
+}
 
 with test_tabs
 
@@ -96,4 +101,209 @@ test "every fault is listed with its row, column and reason, and nothing is impo
 
 fn faults(tab: BrowserTab) -> List<Text> {
   tab.texts(css("dialog tbody :is(th, td)")).chunks(3).map(cells => cells.join(" | "))
+}
+
+const four_waiting = """
+  Name,Matter,Opened,Covers,Signed,Last day,Agency,Sent,Reminded
+  Bo,Card,2027-01-20,,,,SSA,2027-01-20,
+  Cy,Pension,2027-01-20,,,,SSA,2027-01-20,
+  Di,Appeal,2027-01-20,SSA; VA,2027-01-20,2027-02-28,SSA,2027-01-20,
+  cy,pension,1/20/2027,VA,2027-01-20,,VA,2027-01-20,2027-02-01;2027-02-10
+  Ed,Refund,2027-01-20,SSA,2027-01-20,,SSA,2027-01-20,2027-02-25
+  """
+
+fn import_file(tab: BrowserTab, contents: [u8]) {
+  choose_spreadsheet(tab, contents)
+  tab.click("Import")
+}
+
+fn names(tab: BrowserTab) -> List<Text> { saved(tab).cases.map(case => case.details.name) }
+
+test "an inquiry that isn't covered comes in and counts, but is in no letter" {
+  tab = open_empty()
+  choose_spreadsheet(tab, four_waiting)
+  expect preview(tab)[1..6] == [
+    "It adds 4 cases, 5 waiting inquiries and 0 answers.",
+    "Not covered today",
+    "Bo: SSA",
+    "Cy: SSA",
+    "Di: SSA",
+  ]
+  expect tab.count(css("dialog li")) == 3
+  tab.click("Import")
+  expect column(tab, "sent") == ["Bo", "Cy", "Di", "Ed"]
+  expect tab.texts(css(".verdict")) == List.filled(5, Text("10 days late"))
+  tab.click("Bo")
+  expect tab.is_disabled("I reminded SSA today")
+
+  tab.visit("/follow-ups?to={ssa}")
+  expect tab.is_visible("Nothing to send to SSA today")
+  expect tab.texts(css(".held-back button")) == ["Bo", "Cy", "Di"]
+  expect tab.texts(css(".resting button")) == ["Ed"]
+  tab.visit("/follow-ups?to={va}")
+  expect tab.texts(css(".paper li > b")) == ["Cy"]
+  expect tab.has_text(css(".paper li"), "waiting 40 days. We have sent 2 reminders")
+}
+
+test "a case that's on the board is skipped whole, so a withdrawal stands" {
+  tab = open_empty()
+  import_file(tab, four_waiting)
+  tab.click("Ed")
+  tab.click("Withdraw")
+  tab.click("Edit details")
+  tab.type("Matter", "Second refund")
+  tab.click("Save")
+  tab.click("Back to the page")
+  before = saved(tab)
+
+  go(tab, "/settings")
+  choose_spreadsheet(tab, four_waiting)
+  expect preview(tab) == [
+    "There's nothing to import",
+    "It adds 0 cases, 0 waiting inquiries and 0 answers.",
+    "Skipped",
+    "Bo, opened Jan 20",
+    "Cy, opened Jan 20",
+    "Di, opened Jan 20",
+    "Ed, opened Jan 20",
+    "Close",
+  ]
+  tab.click("Close")
+
+  permitted = four_waiting.replace("Card,2027-01-20,,", "Card,2027-01-20,SSA,2027-01-20")
+  import_file(tab, "{permitted}\nFlo,Passport,2027-02-01")
+  go(tab, "/")
+  expect column(tab, "intake") == ["Flo"] and saved(tab).cases[..4] == before.cases
+  expect before.cases.map(case => case.permission is none) == [true, false, false, true]
+  tab.click("Undo the last change")
+  expect saved(tab) == before
+}
+
+test "who's owed an update follows from Last update and Closed" {
+  tab = open_empty()
+  choose_spreadsheet(tab, """
+    Name,Matter,Opened,Agency,Sent,Answered,Last update,Closed,Hardship date
+    Max,Visa,2027-01-05,VA,2027-01-06,2027-02-20,2027-02-20,,
+    Ned,Visa,2027-01-05,VA,2027-01-06,2027-02-20,2027-02-19,,
+    Oz,Visa,2027-01-05,VA,2027-01-06,,2027-01-30,,2027-03-10
+    Pia,Visa,2027-01-05,VA,2027-01-06,,,2027-02-05,
+    """)
+  expect preview(tab)[1] == "It adds 4 cases, 1 waiting inquiry and 2 answers."
+  tab.click("Import")
+  expect tab.texts(css(".is-urgent h3")) == ["Oz"]
+  tab.click("Pia")
+  expect tab.is_visible("Still unanswered after 30 days, when the case was closed.")
+
+  tab.visit("/updates")
+  expect tab.texts(css("tbody tr > :nth-child(-n+4)")) == [
+    "Oz",
+    "Visa",
+    "Nothing heard from us",
+    "30 days ago",
+    "Ned",
+    "Visa",
+    "An answer came",
+    "9 days ago",
+  ]
+  tab.visit("/agencies")
+  expect tab.texts(css("tbody tr > :nth-child(-n+3)"))[3..]
+    == ["Department of Veterans Affairs", "2", "1"]
+  tab.visit("/follow-ups?to={va}")
+  expect tab.texts(css(".held-back button")) == ["Oz"] and tab.count(css(".paper")) == 0
+}
+
+test "a file as a spreadsheet saves it comes in with its accents, quotes and line breaks" {
+  file = "\u{feff}opened, NAME ,Matter,District,Notes\r\n"
+    + "2/26/2027,\"Núñez, José\",Passport,4,\"Said \"\"urgent\"\".\r\nCall after 5.\"\r\n"
+  tab = open_empty()
+  choose_spreadsheet(tab, "{file}2/26/2027,,Passport,4,\r\n")
+  expect faults(tab) == ["3 | Name | This can't be blank."]
+  tab.click("Close")
+
+  choose_spreadsheet(tab, file)
+  expect preview(tab)[1..3]
+    == ["It adds 1 case, 0 waiting inquiries and 0 answers.", "Ignored columns: District"]
+  tab.click("Import")
+  expect column(tab, "intake") == ["Núñez, José"]
+  expect saved(tab).cases[0].details.notes == "Said \"urgent\".\nCall after 5."
+}
+
+test "the blank spreadsheet has nothing to add, and leaves the sample alone" {
+  tab = if each(true, false) { open_empty() } else { open_tab("/settings") }
+  tab.click("Download a blank spreadsheet")
+  file = tab.downloads()[0]
+  expect file.name == "casework-blank.csv" and file.body.split(',').list().size == 19
+  choose_spreadsheet(tab, file.body)
+  expect preview(tab)
+    == ["There's nothing to import", "It adds 0 cases, 0 waiting inquiries and 0 answers.", "Close"]
+}
+
+test "a backup is refused, and so is a file that isn't in UTF-8" {
+  tab = open_empty()
+  (contents, why) = each(
+    (concat([backup.encode(empty_office())]), "That file isn't a CSV spreadsheet: on line 1"),
+    (concat(["Name,Matter,Opened\nJos", [0xe9], ",Visa,1/5/2027"]), "That file isn't in UTF-8."),
+  )
+  choose_spreadsheet(tab, contents, is_readable: false)
+  expect tab.has_text(css(".toast"), why) and tab.has_text(css(".toast"), "Nothing was imported.")
+  expect saved(tab) == empty_office() and tab.count(css("dialog")) == 0
+}
+
+test "Escape and going Back are both a no" {
+  tab = open_empty()
+  go(tab, "/settings")
+  choose_spreadsheet(tab, four_waiting)
+  if each(true, false) { tab.press("escape") } else { tab.back() }
+  expect tab.count(css("dialog")) == 0 and saved(tab) == empty_office()
+  import_file(tab, four_waiting)
+  expect names(tab).size == 4
+}
+
+test "a case that another tab opens during the preview is skipped" {
+  tab = open_empty()
+  choose_spreadsheet(tab, four_waiting)
+  other = open_tab("/")
+  other.click("New case")
+  other.type("Constituent", "Bo")
+  other.type("Matter", "Lost passport")
+  other.type("Opened on", "2027-01-20")
+  other.click("Open case")
+  bo = copy saved(other).cases[0]
+
+  expect preview(tab)[1] == "It adds 3 cases, 4 waiting inquiries and 0 answers."
+  tab.click("Import")
+  expect names(tab) == ["Bo", "Cy", "Di", "Ed"] and saved(tab).cases[0] == bo
+  tab.click("Undo the last change")
+  expect saved(tab).cases == [bo]
+}
+
+test "Import goes by the newest saved board, even if this tab hasn't heard of it" {
+  tab = open_empty()
+  choose_spreadsheet(tab, four_waiting)
+
+  // The agencies have each other's ids here.
+  var other = Office()
+  for name in ["VA", "SSA"] { _ = other.add_agency(name, name) }
+  add_waiting(edit other, "Bo", 1, 40)
+  tab.store(:unsent, "casework", json.encode(other), is_heard: false)
+  tab.click("Import")
+  expect names(tab) == ["Bo", "Cy", "Di", "Ed"] and saved(tab).cases[0] == other.cases[0]
+  expect saved(tab).cases[1..].map(it => it.permission?.agencies else []) == [[1], [1, 2], [2]]
+}
+
+test "an agency that another tab removes during the preview stops the import" {
+  tab = open_empty()
+  choose_spreadsheet(tab, four_waiting)
+  var other = empty_office()
+  other.remove_agency(va)
+  is_heard = each(true, false)
+  tab.store(:unsent, "casework", json.encode(other), is_heard: is_heard)
+  if is_heard {
+    expect preview(tab)[0] == "This spreadsheet has 3 faults" and preview(tab)[2..] == ["Close"]
+  } else {
+    tab.click("Import")
+    expect tab.has_text(css(".toast"), "The board has changed since that preview.")
+  }
+
+  expect saved(tab) == other
 }
