@@ -47,13 +47,37 @@ pub fn unreadable_text() -> Text? {
 
 // Every change that Undo can take back goes through here. One that fails saves nothing.
 pub fn change<E>(news: Str, make_change: pure fn(edit Office, Day) fails E) fails E {
+  remember(save(make_change), news)
+}
+
+// `change` keeps on the screen what the browser wouldn't save. This keeps nothing, and returns false.
+pub fn change_if_room<E>(news: Str, make_change: pure fn(edit Office, Day) fails E) -> Bool fails E {
+  @store.read_again()
+  (is_stand_in, saved_text) = (@store.found is none, Storage.get(:unsent, storage_key))
+  before = save(make_change)
+  if not @store.has_failed {
+    remember(before, news)
+    return true
+  }
+
+  // The slot holds the change until its next save. That save mustn't leave the sample in place of
+  // a board that couldn't be read, or of none.
+  @store.change(books => books = copy before)
+  if is_stand_in { _ = Storage.set(:unsent, storage_key, saved_text) }
+  false
+}
+
+// Returns the records as they were.
+fn save<E>(make_change: pure fn(edit Office, Day) fails E) -> Office fails E {
   today = calendar.refresh()
-  before = @store.change(books => {
+  @store.change(books => {
     was = copy books
     make_change(edit books, today)
     was
   })
+}
 
+fn remember(before: Office, news: Str) {
   @history.record(Snapshot { books: before, news: @latest_news })
   @latest_news = news
   announce(news)

@@ -31,12 +31,14 @@ action import_from(file: File) {
   }
 
   if not await import_question.ask(sheet) { return }
-  desk.change(
+  has_room = desk.change_if_room(
     "Imported the spreadsheet.",
     (books, today) => importing.bring_in(edit books, sheet, today),
   ) catch _ {
-    refuse("The board has changed since that preview. Choose the file again.")
+    return refuse("The board has changed since that preview. Choose the file again.")
   }
+
+  if not has_room { refuse("This browser has no room for those cases.") }
 }
 
 fn refuse(why: Str) { toasts.show("{why} Nothing was imported.", kind: :error) }

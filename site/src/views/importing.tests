@@ -4,7 +4,7 @@ import test_tabs { BrowserTab, css, open_tab }
 import ../rules/backup
 import ../rules/office { Office }
 import ./fixture {
-  add_waiting, choose_spreadsheet, column, empty_office, open_office, saved, ssa, va,
+  add_waiting, choose_spreadsheet, column, empty_office, open_office, saved, small_office, ssa, va,
 }
 
 with test_tabs
@@ -306,4 +306,49 @@ test "an agency that another tab removes during the preview stops the import" {
   }
 
   expect saved(tab) == other
+}
+
+test "with no room, the page says so and the board stays as it was" {
+  tab = open_office("/settings")
+  tab.set_storage_full(true)
+  import_file(tab, four_waiting)
+  expect tab.is_visible("This browser has no room for those cases. Nothing was imported.")
+  expect saved(tab) == small_office() and tab.is_disabled("Undo the last change")
+  expect not tab.screen().contains("couldn't be saved")
+  go(tab, "/")
+  expect tab.count(css(".case")) == 14
+
+  // The tab still follows the others, and its next save doesn't bring the cases in after all.
+  tab.set_storage_full(false)
+  tab.store(:unsent, "casework", json.encode(empty_office()))
+  import_file(tab, old_answers)
+  expect saved(tab).cases.size == 6
+}
+
+test "with no room, a first visit stays unsaved, and a board that can't be read stays as it is" {
+  set_time_limit(120s)
+  tab = open_tab("/settings")
+  stored: Text? = if each(true, false) { "\{" } else { none }
+  tab.store(:unsent, "casework", stored)
+  tab.reload()
+
+  // This is more than a browser's 5 MB.
+  import_file(tab, "Name,Matter,Opened,Notes\nAl,Visa,1/5/2027,{"x".repeat(6_000_000)}")
+  expect tab.is_visible("This browser has no room for those cases. Nothing was imported.")
+  expect tab.stored(:unsent, "casework") == stored and tab.count(css(".banner")) == 1
+  expect tab.is_visible("Download what was saved") == (stored is not none)
+  import_file(tab, old_answers)
+  expect saved(tab).cases.size == 6 and tab.stored(:unsent, "casework.unread") == stored
+}
+
+test "an import that finds no room doesn't get in the way of undoing an earlier one" {
+  tab = open_empty("/settings")
+  import_file(tab, old_answers)
+  tab.set_storage_full(true)
+  import_file(tab, four_waiting)
+  tab.set_storage_full(false)
+  tab.click("Undo the last change")
+  expect saved(tab) == empty_office()
+  tab.click("Redo what was undone")
+  expect saved(tab).cases.size == 6
 }
