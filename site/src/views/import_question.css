@@ -1,7 +1,17 @@
 :global(.import-question) { width: 44rem }
 
-/* What was found scrolls by itself, so that the question and its buttons stay in sight. */
-.findings { display: grid; grid-template-columns: minmax(0, 1fr); gap: 1rem; max-height: 60dvh; overflow-y: auto; overflow-wrap: anywhere }
+/* What was found scrolls by itself, so that the question and its buttons stay in sight. The table
+   reaches a little way past its sides. */
+.findings {
+  display: grid;
+  grid-template-columns: minmax(0, 1fr);
+  gap: 1rem;
+  max-height: 60dvh;
+  margin-inline: -1rem;
+  padding-inline: 1rem;
+  overflow-y: auto;
+  overflow-wrap: anywhere;
+}
 
 h3 { margin: 0; font-size: 1rem }
 p { margin: 0 }

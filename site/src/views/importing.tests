@@ -352,3 +352,34 @@ test "an import that finds no room doesn't get in the way of undoing an earlier 
   tab.click("Redo what was undone")
   expect saved(tab).cases.size == 6
 }
+
+test "3,000 more cases come in, and are all there after a reload" {
+  set_time_limit(120s)
+  tab = open_empty("/settings")
+  import_file(tab, four_waiting)
+
+  // One in fifteen is still waiting.
+  rows = List.filled_by(3000, number => {
+    ending = if number % 15 == 0 { "" } else { "12/{number % 28 + 1}/2026,1/5/2027" }
+    "Person {number},Visa,11/1/2026,SSA,11/1/2026,SSA,11/2/2026,{ending}"
+  })
+
+  import_file(
+    tab,
+    "Name,Matter,Opened,Covers,Signed,Agency,Sent,Answered,Closed\n{rows.join("\n")}",
+  )
+  tab.reload()
+  go(tab, "/")
+  expect tab.texts(css(".total")) == ["0", "0", "204", "0", "2800"]
+}
+
+test "the last of many faults can be reached, and they fit a phone" {
+  set_time_limit(120s)
+  tab = open_empty()
+  choose_spreadsheet(tab, "Name,Matter,Opened\n" + "Al,Visa,soon\n".repeat(60))
+  while tab.is_enabled("Next page") { tab.click("Next page") }
+  expect faults(tab).last()?.starts_with("61 | Opened") == true
+  tab.resize(360, 740)
+  expect not tab.overflows_horizontally(css("html"))
+    and not tab.overflows_horizontally(css(".findings"))
+}
