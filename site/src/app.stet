@@ -24,6 +24,7 @@ claim never uses network except [frame.Logo]
 
 // Deleting a case and clearing the sample each come after a yes.
 claim before Office.delete_case(_, _) { dialog.confirm returned true }
+
 claim before Office.clear_samples(_) {
   dialog.confirm returned true or import_question.ask(_) returned true
 }
@@ -33,8 +34,7 @@ claim before Office.restore(_, backup, ticked, _) {
   restore_question.ask(backup) returned some(ticked)
 }
 
-// And so does an import, of the spreadsheet that was previewed. Nothing else gives a case a past
-// that its permission doesn't cover.
+// And so does an import, which takes the spreadsheet that was previewed.
 claim before importing.bring_in(_, sheet, _) { import_question.ask(sheet) returned true }
 claim never uses Office.import_cases except [importing.bring_in]
 

@@ -50,8 +50,10 @@ pub fn change<E>(news: Str, make_change: pure fn(edit Office, Day) fails E) fail
   remember(save(make_change), news)
 }
 
-// `change` keeps on the screen what the browser wouldn't save. This keeps nothing, and returns false.
-pub fn change_if_room<E>(news: Str, make_change: pure fn(edit Office, Day) fails E) -> Bool fails E {
+// `change` keeps on the screen what the browser wouldn't save. This keeps nothing, and returns
+// false.
+pub fn change_if_room<E>(news: Str, make_change: pure fn(edit Office, Day) fails E) -> Bool
+    fails E {
   @store.read_again()
   (is_stand_in, saved_text) = (@store.found is none, Storage.get(:unsent, storage_key))
   before = save(make_change)

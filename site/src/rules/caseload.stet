@@ -1,35 +1,39 @@
 // The cases that a spreadsheet's rows make.
-import unicode
 import ./cases { Case, Closing, Details, Hardship }
 import ./days { Day }
-import ./entry { Entry }
+import ./entry { Entry, Identity }
 import ./faults
 import ./inquiry { Answer, Inquiry }
 import ./office { Agency }
-import ./permission { Permission }
+import ./permission { AgencyId, Permission }
 import ./spreadsheet { Column, Fault, Spreadsheet }
 
-// Rows that have the same one are one case. `lone_row` keeps apart a row that doesn't say whose it
-// is, so that it isn't blamed for differing from another such row.
-data Identity { name: Text, matter: Text, opened: Day?, lone_row: Int? }
-
-fn identity(row: Entry) -> Identity {
-  opened = row.day(:opened)
-  Identity {
-    name: unicode.name_key(row.text(:name)),
-    matter: unicode.name_key(row.text(:matter)),
-    opened,
-    lone_row: if row.fills(:name) and row.fills(:matter) and opened is not none {
-      none
-    } else {
-      row.row
-    },
-  }
-}
-
+// The rows of each case, in the order of their first rows.
 fn by_case(entries: [Entry]) -> List<List<Entry>> {
+  claim every rows in result {
+    every row in rows { entries.any(it => identical(it, row)) }
+  }
+
+  claim every rows in result {
+    rows.size > 0 and identical(rows, entries.filter(row => row.identity == rows[0].identity))
+  }
+
+  claim every row in entries { result.any(rows => row.identity == rows[0].identity) }
+  claim every later in 0..result.size {
+    every earlier in 0..later { result[earlier][0].identity != result[later][0].identity }
+  }
+
   var groups = Map<Identity, List<Entry>>()
-  for row in entries { groups.get_or_insert(identity(row), []).push(row) }
+  for at, row in entries {
+    invariant every key: Identity {
+      identical(groups.get(key) else [], entries[..at].filter(it => it.identity == key))
+    }
+
+    invariant every key, rows in groups { rows.size > 0 and rows[0].identity == key }
+
+    groups.get_or_insert(row.identity, []).push(row)
+  }
+
   groups.values()
 }
 
@@ -37,7 +41,28 @@ pub data Faulty { faults: List<Fault> }
 
 // Until it's on the board, a case's id is the number of its first row.
 pub fn read(sheet: Spreadsheet, listed: [Agency], today: Day) -> List<Case> {
-  groups = by_case(sheet.rows.map(row => entry.read(row, listed, today)))
+  spec all_rows = entries_of(sheet, listed, today)
+  claim if succeeds { office.are_listed(result, listed) }
+
+  // Every row is of just one case, which has the permission and the inquiries of its own rows.
+  claim if succeeds {
+    every row in all_rows { result.any(case => is_of(row, case.details)) }
+  }
+
+  claim if succeeds {
+    every later in 0..result.size {
+      every earlier in 0..later { are_apart(result[earlier].details, result[later].details) }
+    }
+  }
+
+  claim if succeeds {
+    every case in result {
+      is_made_of(all_rows, case.details, case.permission, case.inquiries)
+    }
+  }
+
+  entries = entries_of(sheet, listed, today)
+  groups = by_case(entries)
 
   // A heading that's missing is one fault, and not one for each row.
   in_rows = groups.flat_map(rows => faults.of_case(rows))
@@ -47,37 +72,108 @@ pub fn read(sheet: Spreadsheet, listed: [Agency], today: Day) -> List<Case> {
     fail Faulty { faults: found.sorted_by(fault => fault.row) }
   }
 
-  groups.map(rows => case_of(rows))
-}
-
-fn case_of(rows: [Entry]) -> Case {
-  details = Details {
-    name: text_in(rows, :name),
-    matter: text_in(rows, :matter),
-    opened: day_in(rows, :opened) else panic("a case without one has a fault"),
-    contact: text_in(rows, :contact),
-    notes: text_in(rows, :notes),
-    hardship: day_in(rows, :hardship_date)
-      .map(day => Hardship { day, reason: text_in(rows, :hardship_reason) }),
+  prove every rows in groups {
+    every row in rows { entry.is_well_read(row, listed) }
   }
 
-  permission = day_in(rows, :signed).map(signed => Permission {
-    agencies: filling(rows, :covers).agencies(:covers),
-    signed,
-    last_day: day_in(rows, :last_day),
-  })
+  prove every rows in groups { are_fit(rows, listed) }
+  prove every rows in groups { rows[0].identity.lone_row is none } by { has_identity(rows, listed) }
+  made = groups.map(rows => case_of(rows, listed))
+  prove every at, case in made {
+    every row in entries {
+      is_of(row, case.details) == (row.identity == groups[at][0].identity)
+    }
+  }
+
+  prove every at, case in made {
+    identical(entries.filter(row => is_of(row, case.details)), groups[at])
+  } by {
+    filter_same(
+      entries,
+      row => is_of(row, case.details),
+      row => row.identity == groups[at][0].identity,
+    )
+  }
+
+  made
+}
+
+pub fn entries_of(sheet: Spreadsheet, listed: [Agency], today: Day) -> List<Entry> {
+  claim result.size == sheet.rows.size
+  claim every at, row in result {
+    row.row == sheet.rows[at].number and entry.is_well_read(row, listed)
+  }
+
+  sheet.rows.map(row => entry.read(row, listed, today))
+}
+
+fn case_of(rows: [Entry], listed: [Agency]) -> Case {
+  proved require are_fit(rows, listed)
+  claim is_of(rows[0], result.details)
+  claim is_covered_as_in(rows, result.permission) and are_sent_as_in(rows, result.inquiries)
+  claim office.are_listed([result], listed)
 
   closing = day_in(rows, :closed)
     .map(day => Closing { day, outcome: text_in(rows, :outcome), is_passed_on: true })
 
   // The constituent knows of each answer up to this day.
   told_until = if closing is none { day_in(rows, :last_update) } else { days.last }
-  inquiries = rows.filter(row => row.fills(:sent)).map(row => inquiry_in(row, told_until))
-  updates = filling(rows, :last_update).days(:last_update)
-  Case.imported(rows[0].row, details, permission, inquiries, updates, closing)
+  Case.imported(
+    rows[0].row,
+    details_in(rows, listed),
+    permission_in(rows, listed),
+    inquiries_in(rows, listed, told_until),
+    filling(rows, :last_update).days(:last_update),
+    closing,
+  )
 }
 
-fn inquiry_in(row: Entry, told_until: Day?) -> Inquiry {
+fn details_in(rows: [Entry], listed: [Agency]) -> Details {
+  proved require are_fit(rows, listed)
+  claim is_of(rows[0], result)
+
+  Details {
+    name: rows[0].text(:name),
+    matter: rows[0].text(:matter),
+    opened: rows[0].day(:opened) else panic("a case without one has a fault"),
+    contact: text_in(rows, :contact),
+    notes: text_in(rows, :notes),
+    hardship: day_in(rows, :hardship_date)
+      .map(day => Hardship { day, reason: text_in(rows, :hardship_reason) }),
+  }
+}
+
+fn permission_in(rows: [Entry], listed: [Agency]) -> Permission? {
+  proved require are_fit(rows, listed)
+  claim is_covered_as_in(rows, result)
+  claim (result?.agencies else []).all(id => listed.any(it => it.id == id))
+
+  Permission {
+    agencies: filling(rows, :covers).agencies(:covers),
+    signed: try day_in(rows, :signed),
+    last_day: day_in(rows, :last_day),
+  }
+}
+
+fn inquiries_in(rows: [Entry], listed: [Agency], told_until: Day?) -> List<Inquiry> {
+  proved require are_fit(rows, listed)
+  claim are_sent_as_in(rows, result)
+  claim result.all(inquiry => listed.any(it => it.id == inquiry.agency))
+  claim every later in 0..result.size {
+    every earlier in 0..later {
+      result[earlier].answer is not none or not result[later].is_waiting_on(result[earlier].agency)
+    }
+  }
+
+  rows
+    .filter(row => row.fills(:agency) or row.fills(:sent))
+    .map(row => inquiry_in(row, listed, told_until))
+}
+
+fn inquiry_in(row: Entry, listed: [Agency], told_until: Day?) -> Inquiry {
+  proved require faults.is_complete(row) and entry.is_well_read(row, listed)
+  claim is_sent_as_in(row, result) and listed.any(it => it.id == result.agency)
+
   Inquiry {
     agency: row.agency() else panic("an inquiry without one has a fault"),
     sent: row.day(:sent) else panic("an unreadable date is a fault"),
@@ -99,3 +195,67 @@ fn filling(rows: [Entry], column: Column) -> read Entry {
 fn text_in(rows: [Entry], column: Column) -> Text { filling(rows, column).text(column) }
 
 fn day_in(rows: [Entry], column: Column) -> Day? { filling(rows, column).day(column) }
+
+// The claims' own words for how a case follows from its rows.
+
+spec fn are_fit(rows: [Entry], listed: [Agency]) -> Bool {
+  opaque
+  rows.size > 0 and faults.are_sound(rows) and rows.all(row => entry.is_well_read(row, listed))
+}
+
+pub spec fn is_of(row: Entry, details: Details) -> Bool {
+  office.folded(row.text(:name)) == office.folded(details.name)
+    and office.folded(row.text(:matter)) == office.folded(details.matter)
+    and row.day(:opened) == details.opened
+}
+
+pub spec fn are_apart(first: Details, second: Details) -> Bool {
+  office.folded(first.name) != office.folded(second.name)
+    or office.folded(first.matter) != office.folded(second.matter)
+    or first.opened != second.opened
+}
+
+pub spec fn is_made_of(
+  all_rows: [Entry],
+  details: Details,
+  given: Permission?,
+  inquiries: [Inquiry],
+) -> Bool {
+  opaque
+  rows = all_rows.filter(row => is_of(row, details))
+  rows.size > 0 and is_covered_as_in(rows, given) and are_sent_as_in(rows, inquiries)
+}
+
+spec fn is_covered_as_in(rows: [Entry], given: Permission?) -> Bool {
+  opaque
+  every agency: AgencyId {
+    every day: Day {
+      (given?.covers(agency, day) else false)
+        == (rows.any(row => row.agencies(:covers).has(agency))
+          and rows.all(row => (row.day(:signed) else day) <= day <= (row.day(:last_day) else day)))
+    }
+  }
+}
+
+// There's an inquiry for each row that has one, in the same order.
+spec fn are_sent_as_in(rows: [Entry], inquiries: [Inquiry]) -> Bool {
+  opaque
+  asking = rows.filter(row => row.fills(:agency) or row.fills(:sent))
+  inquiries.size == asking.size and every at, row in asking { is_sent_as_in(row, inquiries[at]) }
+}
+
+spec fn is_sent_as_in(row: Entry, inquiry: Inquiry) -> Bool {
+  row.agencies(:agency) == [inquiry.agency]
+    and row.days(:sent) == [inquiry.sent]
+    and row.days(:reminded) == inquiry.reminders
+    and row.day(:answered) == inquiry.answer?.day
+    and row.fills(:answered) == (inquiry.answer is not none)
+    and not inquiry.is_in_copy
+}
+
+proof fn has_identity(rows: [Entry], listed: [Agency]) {
+  require are_fit(rows, listed)
+  claim rows.size > 0 and rows[0].identity.lone_row is none
+
+  prove faults.is_complete(rows[0]) and entry.is_well_read(rows[0], listed)
+}

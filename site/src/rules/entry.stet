@@ -15,8 +15,12 @@ pub data Cell {
   problems: List<Text> = [],
 }
 
+// Rows that have the same one are one case. `lone_row` keeps apart a row that doesn't say whose it
+// is, so that it isn't blamed for differing from another such row.
+pub data Identity { name: Text, matter: Text, opened: Day?, lone_row: Int? }
+
 // `cells` has just those that are filled.
-pub data Entry { row: Int, cells: Map<Column, Cell> }
+pub data Entry { row: Int, identity: Identity, cells: Map<Column, Cell> }
 
 pub fn Entry.fills(self, column: Column) -> Bool { @cells.has(column) }
 
@@ -33,16 +37,31 @@ pub fn Entry.agencies(self, column: Column) -> List<AgencyId> {
 pub fn Entry.agency(self) -> AgencyId? { (try @cells.get(:agency)).agencies.first() }
 
 pub fn read(row: Row, listed: [Agency], today: Day) -> Entry {
+  claim result.row == row.number and is_well_read(result, listed)
+
   var cells = Map<Column, Cell>()
   for column, text in row.cells {
+    invariant every done, cell in cells { suits(cell, done.holds, listed) }
+
     if read_cell(text, column.holds, listed, today) is some(cell) { cells[column] = cell }
   }
 
-  Entry { row: row.number, cells }
+  opened = cells.get(:opened)?.days.first() else none
+  is_known = cells.has(:name) and cells.has(:matter) and opened is not none
+  identity = Identity {
+    name: unicode.name_key(cells.get(:name)?.text else ""),
+    matter: unicode.name_key(cells.get(:matter)?.text else ""),
+    opened,
+    lone_row: if is_known { none } else { row.number },
+  }
+
+  Entry { row: row.number, identity, cells }
 }
 
 // A list that has nothing between its semicolons is blank.
 fn read_cell(text: Str, kind: Kind, listed: [Agency], today: Day) -> Cell? {
+  claim if result is some(cell) { suits(cell, kind, listed) }
+
   var cell = Cell { text }
   if kind == :words { return cell }
   parts: List<Text> = if kind is :past_dates | :agencies {
@@ -52,7 +71,13 @@ fn read_cell(text: Str, kind: Kind, listed: [Agency], today: Day) -> Cell? {
   }
 
   if parts.is_empty() { return none }
-  for part in parts {
+  for at, part in parts {
+    invariant cell.agencies.all(id => listed.any(it => it.id == id))
+    invariant cell.days.size <= at and cell.agencies.size <= at
+    invariant if at > 0 and cell.problems.is_empty() {
+      if kind is :agency | :agencies { cell.agencies.size > 0 } else { cell.days.size > 0 }
+    }
+
     if kind is :agency | :agencies {
       cell.add_agency(part, listed)
     } else {
@@ -87,4 +112,26 @@ fn read_date(written: Str) -> time.Date? {
   [month, day, year] = written.split('/').list() else return time.Date.parse(written)
   if month.size > 2 or day.size > 2 or year.size != 4 { return none }
   time.Date.of(try year.parse_digits(10), try month.parse_digits(10), try day.parse_digits(10))
+}
+
+// The claims' own words for a row that has been read.
+
+pub spec fn is_well_read(entry: Entry, listed: [Agency]) -> Bool {
+  whose = entry.identity
+  whose.name == office.folded(entry.text(:name))
+    and whose.matter == office.folded(entry.text(:matter))
+    and whose.opened == entry.day(:opened)
+    and (whose.lone_row is none)
+      == (entry.fills(:name) and entry.fills(:matter) and whose.opened is not none)
+    and every column, cell in entry.cells { suits(cell, column.holds, listed) }
+}
+
+// The cell names only listed agencies, and has what its column holds unless it has a problem.
+spec fn suits(cell: Cell, kind: Kind, listed: [Agency]) -> Bool {
+  cell.agencies.all(id => listed.any(it => it.id == id))
+    and (not cell.problems.is_empty() or match kind {
+      :past_date | :any_date => cell.days.size == 1
+      :agency => cell.agencies.size == 1
+      else => true
+    })
 }

@@ -2,6 +2,7 @@
 import ./caseload
 import ./cases { Case, CaseId }
 import ./days { Day }
+import ./entry { Entry }
 import ./office { Office }
 import ./permission { AgencyId }
 import ./spreadsheet { Spreadsheet }
@@ -45,5 +46,45 @@ fn uncovered(case: Case, today: Day) -> Uncovered? {
 // The rows are read afresh, since the board's cases and agencies may have changed since the
 // preview.
 pub fn bring_in(edit books: Office, sheet: Spreadsheet, today: Day) {
+  spec rows = caseload.entries_of(sheet, old books.agencies, today)
+  spec own = office.own_cases(old books)
+
+  // Her own cases stay as they were, and no sample is left beside them.
+  claim if fails { identical(books, old books) }
+  claim if succeeds { books.cases[..own.size] == own and not books.has_samples() }
+
+  // Each case that's added is new to her, and has just the permission and inquiries of its rows.
+  claim every at in own.size..books.cases.size {
+    case = books.cases[at]
+    if succeeds {
+      not office.has_own(old books, case.details.name, case.details.opened)
+        and caseload.is_made_of(rows, case.details, case.permission, case.inquiries)
+    }
+  }
+
+  // Each row that isn't skipped is of one of those, and never of two.
+  claim every row in rows {
+    if succeeds and not is_skipped(old books, row) {
+      any at in own.size..books.cases.size { caseload.is_of(row, books.cases[at].details) }
+    }
+  }
+
+  claim every later in own.size..books.cases.size {
+    every earlier in own.size..later {
+      if succeeds {
+        caseload.are_apart(books.cases[earlier].details, books.cases[later].details)
+      }
+    }
+  }
+
+  // Importing it again adds nothing, since it reads the same, and all of its rows are then skipped.
+  claim books.agencies == old books.agencies
+  claim if succeeds { rows.all(row => is_skipped(books, row)) }
+  claim if rows.all(row => is_skipped(old books, row)) { fails }
+
   books.import_cases(caseload.read(sheet, books.agencies, today))
+}
+
+spec fn is_skipped(books: Office, row: Entry) -> Bool {
+  office.has_own(books, row.text(:name), row.day(:opened))
 }

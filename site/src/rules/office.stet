@@ -193,15 +193,36 @@ pub data Sifted { added: List<Case>, skipped: List<Case> }
 
 // A case is skipped if one of the caseworker's own has its name and was opened on the same day.
 pub fn Office.sift(self, offered: [Case]) -> Sifted {
-  taken = Set.of(@cases.filter(case => case.id > @last_sample_id).map(it => name_and_opening(it)))
+  claim result.added
+    == offered.filter(case => not has_own(self, case.details.name, case.details.opened))
+  claim result.skipped
+    == offered.filter(case => has_own(self, case.details.name, case.details.opened))
+
+  var taken = Set<Mark>()
+  for at, mine in @cases {
+    invariant every mark: Mark {
+      taken.has(mark) == @cases[..at].any(
+        it => it.id > @last_sample_id
+          and folded(it.details.name) == mark.name
+          and it.details.opened == mark.opened
+      )
+    }
+
+    if mine.id > @last_sample_id { taken.add(mark_of(mine.details)) }
+  }
+
   Sifted {
-    added: offered.filter(case => not taken.has(name_and_opening(case))),
-    skipped: offered.filter(case => taken.has(name_and_opening(case))),
+    added: offered.filter(case => not taken.has(mark_of(case.details))),
+    skipped: offered.filter(case => taken.has(mark_of(case.details))),
   }
 }
 
-fn name_and_opening(case: Case) -> (Text, Day) {
-  (unicode.name_key(case.details.name), case.details.opened)
+data Mark { name: Text, opened: Day }
+
+fn mark_of(details: Details) -> Mark {
+  claim result.name == folded(details.name) and result.opened == details.opened
+
+  Mark { name: unicode.name_key(details.name), opened: details.opened }
 }
 
 pub data NothingToAdd {}
@@ -209,8 +230,25 @@ pub data NothingToAdd {}
 pub fn Office.import_cases(edit self, offered: [Case]) {
   proved require are_listed(offered, @agencies)
 
-  // No sample is left beside a real case.
-  claim if fails { identical(self, old self) } else { not @has_samples() }
+  spec own = own_cases(old self)
+  spec new = offered.filter(case => not has_own(old self, case.details.name, case.details.opened))
+  claim succeeds == not new.is_empty()
+  claim if fails { identical(self, old self) }
+  claim identical(self, Office { ..old self, cases: @cases, next_case_id: @next_case_id })
+
+  // Her own cases stay as they were, the new ones follow them, and no sample is left.
+  claim if succeeds {
+    @cases.size == own.size + new.size and @cases[..own.size] == own
+  }
+
+  claim every at, case in new {
+    @cases[own.size + at] == case.with_id(@cases[own.size + at].id)
+  }
+
+  claim if succeeds { not @has_samples() }
+
+  // Offering the same cases again would add nothing.
+  claim every case in offered { has_own(self, case.details.name, case.details.opened) }
 
   added = @sift(offered).added
   if added.is_empty() { fail NothingToAdd {} }
@@ -593,7 +631,7 @@ pub proof fn ids_rise(all: [Case]) {
 
 pub spec fn lists_every_agency(books: Office) -> Bool { are_listed(books.cases, books.agencies) }
 
-spec fn are_listed(all: [Case], listed: [Agency]) -> Bool {
+pub spec fn are_listed(all: [Case], listed: [Agency]) -> Bool {
   every case in all {
     (case.permission?.agencies else []).all(named => listed.any(it => it.id == named))
       and case.inquiries.all(inquiry => listed.any(it => it.id == inquiry.agency))
@@ -623,6 +661,25 @@ pub spec fn is_in_a_copy(books: Office, mention: Mention) -> Bool {
 
 pub spec fn is_copied_since(books: Office, snapshot: Office, agency: AgencyId) -> Bool {
   books.times_copied.get(agency) is some(count) and count != snapshot.times_copied.get(agency)
+}
+
+pub spec fn own_cases(books: Office) -> [Case] {
+  books.cases.filter(case => case.id > books.last_sample_id)
+}
+
+// One of the caseworker's own cases has this name, in any capitals, and was opened on this day.
+pub spec fn has_own(books: Office, name: Str, opened: Day?) -> Bool {
+  any mine in books.cases {
+    mine.id > books.last_sample_id
+      and folded(mine.details.name) == folded(name)
+      and mine.details.opened == opened
+  }
+}
+
+// The name without its capitals.
+pub spec fn folded(name: Str) -> [u8] {
+  opaque
+  unicode.name_key(name)
 }
 
 spec fn is_same_case(first: Case, second: Case) -> Bool {

@@ -22,9 +22,8 @@ pub view ImportButtons() {
 action import_from(file: File) {
   skip if running
 
-  text = await Files.read_text(file) else {
-    return refuse("That file isn't in UTF-8. Save the spreadsheet as “CSV UTF-8”.")
-  }
+  text = await Files.read_text(file)
+    else return refuse("That file isn't in UTF-8. Save the spreadsheet as “CSV UTF-8”.")
 
   sheet = spreadsheet.parse(text) catch problem {
     return refuse("That file isn't a CSV spreadsheet: {problem.reason}.")
