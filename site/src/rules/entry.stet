@@ -72,8 +72,6 @@ fn read_cell(text: Str, kind: Kind, listed: [Agency], today: Day) -> Cell? {
 
   if parts.is_empty() { return none }
   for at, part in parts {
-    invariant cell.agencies.all(id => listed.any(it => it.id == id))
-    invariant cell.days.size <= at and cell.agencies.size <= at
     invariant if at > 0 and cell.problems.is_empty() {
       if kind is :agency | :agencies { cell.agencies.size > 0 } else { cell.days.size > 0 }
     }

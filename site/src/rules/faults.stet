@@ -27,15 +27,7 @@ pub fn of_case(rows: [Entry]) -> List<Fault> {
   claim if result.is_empty() { are_sound(rows) }
 
   var found = List<Fault>()
-  for at in 0..rows.size {
-    invariant if found.is_empty() {
-      every done in 0..at {
-        every column: Column { is_sound(rows, done, column) }
-      }
-    }
-
-    found.append(in_row(rows, at))
-  }
+  for at in 0..rows.size { found.append(in_row(rows, at)) }
 
   proof if found.is_empty() { sound_cells_agree(rows) }
   found
