@@ -143,6 +143,8 @@ by a clock that ran ahead, counts for nothing until that day. Settings can chang
 - A restore can't protect a case that has been deleted or renamed since the backup (rule 18).
 - An import knows a case only by its Name and Opened. One that you've deleted, renamed or redated
   comes in again, with the permission that the file gives it (rule 20).
+- An import takes a date from any year, but the forms take none before 1990. A form that shows such
+  a date can't be saved until it's corrected.
 - A sample card that was renamed before rule 19 is still a sample, and is cleared with the rest.
 - A backup isn't refused for an impossible date. An inquiry that's sent in the future waits 0 days
   until then, and an answer from before its inquiry took 0 days. Either can be removed and entered
@@ -160,8 +162,8 @@ returns. That the page gives them the right ones, and draws their answers, is on
 - Each step or correction is accepted exactly when it's allowed. It's then recorded in full in that
   case, and nothing else on the board changes. One that's refused changes nothing.
 - Withdrawing a permission always works, and leaves no agency covered. No step but that and
-  recording a permission changes one. An inquiry or a reminder is recorded only if the permission
-  covers the agency on its date.
+  recording a permission changes one. A step records an inquiry or a reminder only if the permission
+  covers the agency on its date. An import isn't a step, and brings in those that it doesn't too.
 - A reminder changes no wait, whether it's recorded by itself or by marking a letter. No step
   changes when an inquiry was sent, and only recording an answer makes one answered. A case never
   has two inquiries waiting on one agency. The caseworker can still remove an inquiry as a mistake,
@@ -213,12 +215,27 @@ returns. That the page gives them the right ones, and draws their answers, is on
 - If a board lists every agency that its cases name, it still does after any change, and its backup
   reads back the same. That assumes that the browser parses JSON rightly.
 
+**Imports** (importing.stet, caseload.stet, office.stet)
+
+These start from a spreadsheet's rows as they were read. Reading its text into rows, dates and
+agencies is only tested, as is which files are refused for a fault.
+
+- An import leaves each of your own cases as it was, and no sample beside them. One that's refused
+  changes nothing.
+- A row is skipped exactly if one of your own cases has its Name and Opened. Each other row is of
+  just one new case, and each new case has a row. Afterward all of the rows would be skipped, so
+  importing them again is refused.
+- A new case is covered for exactly the agencies and days that its own rows give.
+- It has one inquiry for each of its rows that has an Agency or a Sent, and no others. That has the
+  row's agency, sending, reminders and answer's date, and is answered just if Answered is filled.
+
 **The whole page** (app.stet), assuming that Stet's runtime behaves as its model says
 
 - Its code uses the network only to load its logo.
-- Deleting a case, clearing the sample and restoring a backup each come after a yes, and a restore
-  takes the ticks that its question returned. What each question says is only tested, as is that the
-  restore's returns just the boxes that were ticked, and only on Replace.
+- Deleting a case, clearing the sample, restoring a backup and importing each come after a yes. A
+  restore takes the ticks that its question returned, and an import the spreadsheet that was
+  previewed. What each question says is only tested, as is that the restore's returns just the boxes
+  that were ticked, and only on Replace, and that the preview's yes is its Import button.
 - Rule 15's check comes before each of the caseworker's steps, corrections and deletions, and before
   an agency is edited or removed. It passes exactly when the record that it's given is on the board,
   reminders and copies aside. That each form gives it the right record is only tested.
@@ -242,6 +259,9 @@ returns. That the page gives them the right ones, and draws their answers, is on
   date, even just after midnight.
 - That Copy and Print remember the letter that's on the screen. Random sessions on the page are
   compared with a model of what was copied.
+- An import's preview, its list of faults, the cells that aren't named above, rule 23, and that the
+  board stays as it was if the browser has no room. Random spreadsheets are compared with a plain
+  model of which are refused, and of what the others add.
 - All else that the page draws and does: dragging, search, the chart, printing, Undo's history,
   saving, and two tabs at once. Page tests read the figures back from an office that's worked out by
   hand.
@@ -256,7 +276,7 @@ returns. That the page gives them the right ones, and draws their answers, is on
 | sample/ | The invented office |
 
 It uses Stet's look, sortable, data_table, undo, dialog, toasts, tabs, menus, tooltips, shortcuts,
-MultiSelect, icons and uploads' file button. The chart is drawn by hand, since there's no part for
-charts. The list of letters is plain buttons and not tabs, since it wraps on a phone and a tab list
-is made to run one way. The question before a restore is an AlertDialog and not `dialog.confirm`,
-which has no room for boxes.
+MultiSelect, icons, csv and uploads' file button. The chart is drawn by hand, since there's no part
+for charts. The list of letters is plain buttons and not tabs, since it wraps on a phone and a tab
+list is made to run one way. The questions before a restore and an import are AlertDialogs and not
+`dialog.confirm`, which has no room for boxes or lists.
