@@ -24,6 +24,7 @@ A first visit shows an invented office. Try things on it, then press **Start my 
   have no permission are listed beside the letter, and aren't copied or printed.
 - **Updates.** See who's owed a word from you, with a draft of it.
 - **Agencies.** See each agency's reply times, beside what its answers alone would have suggested.
+  An agency's form can have its letter list your other waiting inquiries.
 - **Settings.** Set the signature and the office's rules, import a spreadsheet, and download or
   restore a backup. Cases are kept, unencrypted, in this browser alone. It has room for several
   thousand.
@@ -56,7 +57,8 @@ it.
 
 - A required heading or cell that's missing, or a known heading twice.
 - An unreadable date, or an agency that the board doesn't list. So is a name that two agencies go
-  by, one as its full name and one as its short name.
+  by, one as its full name and one as its short name. For a date such as 5/24/26, the reason says
+  that the year needs four digits.
 - Covers without Signed, Agency without Sent, or the reverse. Last day without Signed, Hardship
   reason without its date, Outcome without Closed, Answer without Answered, or any inquiry cell
   without Sent. The cell that's filled is at fault.
@@ -73,15 +75,16 @@ it.
    withdrawn, narrowed or past its last day takes the case out. Its card stays raised. If the date
    has changed since a letter was drawn, Copy and Print only redraw it, and ask for another press.
    If a copy that's yet to be marked names someone who's no longer covered, the page says not to
-   send it. For a case that's deleted, it says so only in the question before the deletion.
+   send it. For a case that's deleted, it says so only in the question before the deletion. All of
+   this goes for the letter's list (rule 24), as it does for its numbered cases.
 2. **An unanswered inquiry counts as waiting at least that long, and never as answered.** The
    estimate is Kaplan-Meier's. If a case is closed unanswered, its count stops on that day.
 3. **A reminder doesn't reset the days waited.** Nor does a second inquiry, which is refused while
    the first is waiting on the same agency.
 4. An open case is raised if it's late, or from 14 days before its hardship date. It stays raised
    after that date, until the date is cleared or the case is closed.
-5. A letter has the agency's waiting inquiries that are late or near a hardship date. After a
-   reminder, one is left out for 14 days, or 3 if a hardship date is near.
+5. A letter numbers the agency's waiting inquiries that are late or near a hardship date. After a
+   reminder, one isn't numbered for 14 days, or 3 if a hardship date is near.
 6. A constituent is owed an update for an answer or a closing that they haven't been told of, and
    after 30 days of silence on an open case.
 7. A case may wait on several agencies, and is answered once all of them have answered.
@@ -99,8 +102,8 @@ it.
 12. **Marking a letter as sent never records a reminder for an inquiry that wasn't in the copy.**
     The copy is the letter as it was when Copy or Print was last pressed for that agency, even if
     the browser then didn't copy or print it. Printing from the browser's own menu doesn't count.
-    Marking records a reminder, dated today, for each inquiry in the copy that's still in the
-    letter. The others stay in the letter.
+    Marking records a reminder, dated today, for each inquiry that was numbered in the copy and is
+    still numbered in the letter. The others stay in the letter.
 13. A copy is marked once. After Undo it can be marked again, unless there's a newer one.
 14. Undo, Redo and restoring a backup never take back a Copy or Print, or bring back an older one.
     The latest stands, for each waiting inquiry that has the same case, name and date.
@@ -133,6 +136,15 @@ it.
     case, if the file isn't such a CSV, or if the browser has no room for the result.
 23. An imported answer has been passed on if Last update is that day or later. A case that comes in
     closed is owed no update, so all of its answers count as passed on.
+24. If an agency's box "List our other waiting inquiries in its letter" is ticked, its letter goes
+    on after the signature. It lists the open cases' inquiries that are waiting on that agency and
+    aren't numbered, **apart from those whose permission doesn't cover it today** (rule 1). Each has
+    one line, with the name, any reference and the date sent. The oldest is first, and ties go by
+    the order in which the cases came onto the board. With none to list, or with the box unticked,
+    the letter ends with the signature. The box starts unticked, also in older boards and backups.
+25. **The list chases nobody.** Marking records no reminder for an inquiry that was only in the
+    copy's list, even if it's numbered by then. The subject and the page's counts go by the numbered
+    cases alone, and with none of those there's nothing to send.
 
 Days are calendar days, by the device's clock. A reminder or an update that's dated after today, as
 by a clock that ran ahead, counts for nothing until that day. Settings can change each period of 14,
