@@ -98,8 +98,10 @@ fn Cell.add_agency(edit self, name: Str, listed: [Agency]) {
 }
 
 fn Cell.add_date(edit self, written: Str, latest: Day) {
-  day = read_date(written)?.day_number()
-    else return @problems.push("“{written}” isn't a date, such as 2027-03-01 or 3/1/2027.")
+  day = read_date(written)?.day_number() else {
+    advice = if lacks_full_year(written) { " The year needs four digits." } else { "" }
+    return @problems.push("“{written}” isn't a date, such as 2027-03-01 or 3/1/2027.{advice}")
+  }
 
   if day > latest { @problems.push("{days.in_full(day)} is after today.") }
   if not @days.has(day) { @days.push(day) }
@@ -110,6 +112,12 @@ fn read_date(written: Str) -> time.Date? {
   [month, day, year] = written.split('/').list() else return time.Date.parse(written)
   if month.size > 2 or day.size > 2 or year.size != 4 { return none }
   time.Date.of(try year.parse_digits(10), try month.parse_digits(10), try day.parse_digits(10))
+}
+
+// It has a date's three numbers, but none of them has four digits.
+fn lacks_full_year(written: Str) -> Bool {
+  parts = written.split(if written.has('/') { '/' } else { '-' }).list()
+  parts.size == 3 and parts.all(part => part.size != 4 and part.parse_digits(10) is not none)
 }
 
 // The claims' own words for a row that has been read.

@@ -24,7 +24,6 @@ test "nothing else passes for a date" {
     "2/29/2027",
     "13/1/2027",
     "0/1/2027",
-    "3/1/27",
     "2027/03/01",
     "3/1",
     "3/1/2027/1",
@@ -38,6 +37,14 @@ test "nothing else passes for a date" {
   expect cell(written, :any_date).days.is_empty()
   expect cell(written, :any_date).problems
     == ["“{written}” isn't a date, such as 2027-03-01 or 3/1/2027."]
+}
+
+test "a short year isn't guessed at, and the reason says that it needs four digits" {
+  written = each("3/1/27", "5/24/26", "05/04/06", "3/1/7", "3/1/027", "26-05-24")
+  kind = each(Kind.past_date, :any_date, :past_dates)
+  expect cell(written, kind).days.is_empty()
+  expect cell(written, kind).problems
+    == ["“{written}” isn't a date, such as 2027-03-01 or 3/1/2027. The year needs four digits."]
 }
 
 test "a date may be today, and only a hardship date or a last day may be later" {

@@ -99,6 +99,14 @@ test "every fault is listed with its row, column and reason, and nothing is impo
   expect saved(tab) == empty_office() and tab.is_disabled("Undo the last change")
 }
 
+test "a short year is one fault, which says that the year needs four digits" {
+  tab = open_empty()
+  choose_spreadsheet(tab, "Name,Matter,Opened\nAl,Visa,5/24/26")
+  expect faults(tab) == [
+    "2 | Opened | “5/24/26” isn't a date, such as 2027-03-01 or 3/1/2027. The year needs four digits.",
+  ]
+}
+
 fn faults(tab: BrowserTab) -> List<Text> {
   tab.texts(css("dialog tbody :is(th, td)")).chunks(3).map(cells => cells.join(" | "))
 }
