@@ -7,7 +7,14 @@ import ./inquiry { Inquiry, Wait }
 import ./permission { AgencyId, Permission }
 
 // `liaison` is whom its letters are addressed to.
-pub data Agency { key id: AgencyId, name: Text, short_name: Text, liaison: Text = "" }
+pub data Agency {
+  key id: AgencyId,
+  name: Text,
+  short_name: Text,
+  liaison: Text = "",
+  // Its letter goes on to list the other inquiries that are waiting on it.
+  lists_others: Bool = false,
+}
 
 pub fn Agency.goes_by(self, name: Str) -> Bool {
   is_same_name(@name, name) or is_same_name(@short_name, name)
@@ -120,11 +127,17 @@ pub fn Office.check_agency(self, seen: Agency) {
   if not @agencies.has(seen) { fail cases.Refusal.changed_elsewhere }
 }
 
-pub fn Office.add_agency(edit self, name: Str, short_name: Str, liaison: Str = "") -> AgencyId {
+pub fn Office.add_agency(
+  edit self,
+  name: Str,
+  short_name: Str,
+  liaison: Str = "",
+  lists_others: Bool = false,
+) -> AgencyId {
   claim identical(self, Office { ..old self, agencies: @agencies, next_agency_id: @next_agency_id })
-  claim @agencies == old @agencies + [Agency { id: result, name, short_name, liaison }]
+  claim @agencies == old @agencies + [Agency { id: result, name, short_name, liaison, lists_others }]
 
-  @agencies.push(Agency { id: @next_agency_id, name, short_name, liaison })
+  @agencies.push(Agency { id: @next_agency_id, name, short_name, liaison, lists_others })
   @next_agency_id += 1
   @next_agency_id - 1
 }

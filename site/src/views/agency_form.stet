@@ -9,17 +9,18 @@ pub view AgencyForm(agency: Agency?) {
   var name = agency?.name else ""
   var short_name = agency?.short_name else ""
   var liaison = agency?.liaison else ""
+  var lists_others = agency?.lists_others else false
 
   fn save() {
     (full, short) = (Text(unicode.trim(@name)), Text(unicode.trim(@short_name)))
-    addressee = Text(unicode.trim(@liaison))
+    (addressee, is_ticked) = (Text(unicode.trim(@liaison)), @lists_others)
     if full.is_empty() or short.is_empty() { return prompts.refuse("Enter both of its names.") }
     if desk.books.has_namesake(full, short, agency?.id) {
       return prompts.refuse("Another agency already has that name.")
     }
 
     if agency is some(existing) {
-      revised = Agency { id: existing.id, name: full, short_name: short, liaison: addressee }
+      revised = Agency { id: existing.id, name: full, short_name: short, liaison: addressee, lists_others: is_ticked }
       prompts.attempt("Saved {short}.", (books, _) => {
         books.check_agency(existing)
         books.revise_agency(revised)
@@ -27,7 +28,7 @@ pub view AgencyForm(agency: Agency?) {
     } else {
       prompts.attempt(
         "Added {short}.",
-        (books, _) => _ = books.add_agency(full, short, liaison: addressee),
+        (books, _) => _ = books.add_agency(full, short, liaison: addressee, lists_others: is_ticked),
       )
     }
   }
@@ -47,6 +48,10 @@ pub view AgencyForm(agency: Agency?) {
         <input placeholder="Congressional Liaison" autocomplete="off" value={edit @liaison}/>
       </label>
     </SideBySide>
+    <label>
+      <input type="checkbox" checked={edit @lists_others}/>
+      "List our other waiting inquiries in its letter"
+    </label>
     if agency is some(existing) { <Removal agency={existing}/> }
   </FormDialog>
 }

@@ -1,5 +1,5 @@
 import test_tabs { BrowserTab, becomes_true, css, open_tab, role }
-import ./fixture { choose_file, column, mixed_office, open_office, today }
+import ./fixture { choose_file, column, list_box, mixed_office, open_office, today }
 
 with test_tabs
 
@@ -95,6 +95,24 @@ test "a backup or a board from before the office had a limit opens with 90 days"
   expect tab.has_text(css(".basis"), "an estimated 80%")
   tab.click(role(:tab, "OPM"))
   expect tab.has_text(css(".basis"), "your office's limit")
+}
+
+test "a backup or a board from before letters had a list opens with each box unticked" {
+  tab = open_office("/settings")
+  if each("backup", "board") == "backup" {
+    choose_file(tab, `{"when_to_chase":` + first_version_board() + "}")
+    tab.click("Replace")
+  } else {
+    tab.store(:unsent, "casework", first_version_board())
+  }
+
+  tab.visit("/agencies")
+  for short_name in ["SSA", "OPM"] {
+    tab.click(role(:tab, short_name))
+    tab.click("Edit agency")
+    expect not tab.is_checked(list_box)
+    tab.click("Cancel")
+  }
 }
 
 test "restoring a backup doesn't bring back a copy that has been marked" {

@@ -15,6 +15,7 @@ import ../sample/sample
 pub const today = 20_878
 pub const ssa = 1
 pub const va = 2
+pub const list_box = "List our other waiting inquiries in its letter"
 
 pub fn empty_office() -> Office {
   var books = Office()
