@@ -2,7 +2,7 @@
 // its own, so an inquiry is late after 30 days.
 import ./cases { CaseId, Details, Hardship, Step }
 import ./days { Day }
-import ./office { Office }
+import ./office { Agency, Office }
 import ./permission { Permission }
 
 pub const today = 1000
@@ -13,6 +13,13 @@ pub fn new_office() -> Office {
   var books = Office()
   _ = books.add_agency("Pensions Office", "PEN")
   _ = books.add_agency("Tax Office", "TAX")
+  books
+}
+
+// The same, but the tax office's letters list the other inquiries that are waiting on it.
+pub fn listing_office() -> Office {
+  var books = new_office()
+  books.revise_agency(Agency { ..books.agencies[1], lists_others: true })
   books
 }
 

@@ -53,8 +53,16 @@ pub data Item {
   hardship: Hardship?,
 }
 
-// Other files can read a letter, but only `draft` can make one.
-pub type Letter { pub readonly agency: AgencyId, pub readonly items: List<Item> }
+// All that a letter's list may say of an inquiry that it isn't chasing.
+pub data Other { case_id: CaseId, name: Text, reference: Text, sent: Day }
+
+// Other files can read a letter, but only `draft` can make one. `items` are its numbered cases, and
+// `others` are the list after its signature.
+pub type Letter {
+  pub readonly agency: AgencyId,
+  pub readonly items: List<Item>,
+  pub readonly others: List<Other>,
+}
 
 pub fn draft(books: Office, agency: AgencyId, outlook: Outlook) -> Letter {
   claim result.agency == agency
@@ -113,7 +121,31 @@ pub fn draft(books: Office, agency: AgencyId, outlook: Outlook) -> Letter {
   }
 
   items.sort_by(item => (item.hardship is none, item.hardship?.day else item.sent))
-  Letter { agency, items }
+  lists_others = books.agency(agency)?.lists_others else false
+  others = if lists_others { others_waiting(books, agency, outlook) } else { [] }
+  Letter { agency, items, others }
+}
+
+fn others_waiting(books: Office, agency: AgencyId, outlook: Outlook) -> List<Other> {
+  var others = books.cases.filter_map(case => other_for(case, agency, outlook))
+
+  // Ids are given out in the order in which the cases come onto the board.
+  others.sort_by(other => (other.sent, other.case_id))
+  others
+}
+
+fn other_for(case: Case, agency: AgencyId, outlook: Outlook) -> Other? {
+  inquiry = try case.waiting_on(agency)
+
+  // `standing` doesn't look at the permission of an inquiry that's on time.
+  if not case.may_contact(agency, outlook.today) { return none }
+  if standing(case, inquiry, outlook) == :due { return none }
+  Other {
+    case_id: case.id,
+    name: case.details.name,
+    reference: inquiry.reference,
+    sent: inquiry.sent,
+  }
 }
 
 fn item_for(case: Case, agency: AgencyId, outlook: Outlook) -> Item? {

@@ -1,5 +1,5 @@
-import ./cases { Details }
-import ./helpers { add, asked, new_office, pensions, tax, today }
+import ./cases { Details, Step }
+import ./helpers { add, asked, listing_office, new_office, pensions, tax, today }
 import ./permission { Permission }
 
 fn names(books: Office, agency: AgencyId, day: Day = today) -> List<Text> {
@@ -48,6 +48,38 @@ test "a chased case rests, and comes back with all the days that it has waited" 
   expect names(books, tax, day: today + 13) == ["Urgent"]
   again = draft(books, tax, Outlook(books, today + 14))
   expect again.items.map(item => Int(item.days_waited)) == [16, 54]
+}
+
+fn others(books: Office, agency: AgencyId = tax, day: Day = today) -> List<Text> {
+  draft(books, agency, Outlook(books, day)).others.map(other => other.name)
+}
+
+test "a list has the agency's other waiting inquiries, oldest first and then as they came" {
+  var books = listing_office()
+  add(edit books, "Zed", [asked(tax, 5)])
+  add(edit books, "Late", [asked(tax, 31)])
+  add(edit books, "Urgent", [asked(tax, 1)], hardship: today)
+  add(edit books, "Abe", [asked(tax, 5), asked(pensions, 60)])
+  add(edit books, "Chased", [asked(tax, 60), :remind(tax)])
+  add(edit books, "Elsewhere", [asked(pensions, 5)])
+  add(edit books, "Answered", [asked(tax, 5), :answer(tax, today, "")])
+  add(edit books, "Closed", [asked(tax, 5), :close(today, "")])
+  add(edit books, "Asked again", [asked(tax, 70), :answer(tax, today - 60, ""), asked(tax, 2)])
+  expect names(books, tax) == ["Urgent", "Late"]
+  expect others(books) == ["Chased", "Zed", "Abe", "Asked again"]
+  expect names(books, pensions) == ["Abe"] and others(books, agency: pensions).is_empty()
+}
+
+test "a list names nobody whose permission doesn't cover the agency today, late or not" {
+  var books = listing_office()
+  steps: List<Step> = each([asked(tax, 5)], [asked(tax, 40), :remind(tax)])
+  only_pensions = Permission { agencies: [pensions], signed: 900 }
+  until_today = Permission { agencies: [tax], signed: 900, last_day: today }
+  add(edit books, "Withdrawn", steps + [:withdraw_permission])
+  add(edit books, "Narrowed", steps + [:permit(only_pensions)])
+  add(edit books, "Ending", steps + [:permit(until_today)])
+  expect others(books) == ["Ending"]
+  expect others(books, day: today + 1).is_empty()
 }
 
 fn copy_letter(edit books: Office, agency: AgencyId = tax) {
