@@ -251,6 +251,7 @@ spec fn is_sent_as_in(row: Entry, inquiry: Inquiry) -> Bool {
     and row.day(:answered) == inquiry.answer?.day
     and row.fills(:answered) == (inquiry.answer is not none)
     and not inquiry.is_in_copy
+    and not inquiry.is_in_copy_list
 }
 
 proof fn has_identity(rows: [Entry], listed: [Agency]) {

@@ -2,7 +2,7 @@
 // from what has happened, so a card can't sit in a column that its record doesn't support.
 import json { Json }
 import ./days { Day }
-import ./inquiry { Answer, Inquiry, Wait }
+import ./inquiry { Answer, Inquiry, Place, Wait }
 import ./permission { AgencyId, Permission }
 
 pub type CaseId = Int
@@ -158,9 +158,7 @@ pub fn Case.is_as_seen(self, seen: Case) -> Bool {
   if @inquiries.size != seen.inquiries.size { return false }
   for at, was in seen.inquiries {
     now = @inquiries[at]
-    if now != Inquiry { ..was, reminders: now.reminders, is_in_copy: now.is_in_copy } {
-      return false
-    }
+    if now != Inquiry { ..was.with_copy_of(now), reminders: now.reminders } { return false }
   }
 
   true
@@ -220,7 +218,10 @@ pub fn Case.apply(edit self, step: Step, today: Day) {
 
   // No step adds an inquiry to a letter that has already been copied.
   claim every at, inquiry in @inquiries {
-    inquiry.is_in_copy == (at < old @inquiries.size and (old @inquiries)[at].is_in_copy)
+    every place: Place {
+      inquiry.is_copied_as(place)
+        == (at < old @inquiries.size and (old @inquiries)[at].is_copied_as(place))
+    }
   }
 
   // No agency is asked or reminded without permission.
@@ -323,17 +324,24 @@ pub fn Case.limit_permission(edit self, limit: Permission?) {
 
 // A waiting inquiry, as a letter names it. The case's id isn't enough, since it can be someone
 // else's on a board that's restored.
-pub data Mention { agency: AgencyId, case_id: CaseId, name: Text, sent: Day }
+pub data Mention { agency: AgencyId, case_id: CaseId, name: Text, sent: Day, place: Place }
 
-pub fn Case.mention(self, inquiry: Inquiry) -> Mention {
+pub fn Case.mention(self, inquiry: Inquiry, place: Place) -> Mention {
   claim result.agency == inquiry.agency and result.sent == inquiry.sent
-  claim result.case_id == @id and result.name == @details.name
+  claim result.case_id == @id and result.name == @details.name and result.place == place
 
-  Mention { agency: inquiry.agency, case_id: @id, name: @details.name, sent: inquiry.sent }
+  Mention { agency: inquiry.agency, case_id: @id, name: @details.name, sent: inquiry.sent, place }
 }
 
-pub fn Case.is_in_copy(self, agency: AgencyId) -> Bool {
-  @inquiries.any(it => it.agency == agency and it.is_in_copy)
+// Its unanswered inquiries that are in this place in a copy.
+pub fn Case.copied_as(self, place: Place) -> List<Mention> {
+  @inquiries
+    .filter(it => it.is_copied_as(place) and it.answer is none)
+    .map(it => @mention(it, place))
+}
+
+pub fn Case.is_named_in_copy(self, agency: AgencyId) -> Bool {
+  @inquiries.any(it => it.agency == agency and it.is_named_in_copy())
 }
 
 // These agencies' copies now have the inquiries that are `named`, and no others.
@@ -341,20 +349,24 @@ pub fn Case.set_copies(edit self, agencies: [AgencyId], named: [Mention]) {
   claim identical(self, Case { ..old self, inquiries: @inquiries })
   claim @inquiries.size == old @inquiries.size
   claim every at, was in old @inquiries {
-    is_named = was.answer is none and named.has((old self).mention(was))
+    is_in_copy = was.answer is none and named.has((old self).mention(was, :numbered))
+    is_in_copy_list = was.answer is none and named.has((old self).mention(was, :listed))
     @inquiries[at]
-      == if agencies.has(was.agency) { Inquiry { ..was, is_in_copy: is_named } } else { was }
+      == if agencies.has(was.agency) { Inquiry { ..was, is_in_copy, is_in_copy_list } } else { was }
   }
 
   for at in 0..@inquiries.size {
     if agencies.has(@inquiries[at].agency) {
-      @inquiries[at].is_in_copy =
-        @inquiries[at].answer is none and named.has(@mention(@inquiries[at]))
+      is_waiting = @inquiries[at].answer is none
+      is_numbered = is_waiting and named.has(@mention(@inquiries[at], :numbered))
+      is_listed = is_waiting and named.has(@mention(@inquiries[at], :listed))
+      @inquiries[at].is_in_copy = is_numbered
+      @inquiries[at].is_in_copy_list = is_listed
     }
   }
 }
 
-// `is_due` says whether this case is still in the agency's letter.
+// `is_due` says whether this case is still numbered in the agency's letter.
 pub fn Case.mark_copy(edit self, agency: AgencyId, is_due: Bool, today: Day) {
   claim if not is_due or old (@closing is none and @may_contact(agency, today)) { succeeds }
   claim is_only_chased(old self, self)
@@ -370,8 +382,10 @@ pub fn Case.mark_copy(edit self, agency: AgencyId, is_due: Bool, today: Day) {
 
   // This agency's copy is used up, and no other's is touched.
   claim every at, was in old @inquiries {
-    if succeeds {
-      @inquiries[at].is_in_copy == (was.is_in_copy and was.agency != agency)
+    every place: Place {
+      if succeeds {
+        @inquiries[at].is_copied_as(place) == (was.is_copied_as(place) and was.agency != agency)
+      }
     }
   }
 
@@ -534,13 +548,19 @@ spec fn keeps_inquiries(was: Case, now: Case) -> Bool {
 pub spec fn is_only_chased(was: Case, now: Case) -> Bool {
   differs_only_within_inquiries(was, now) and every at, before in was.inquiries {
     after = now.inquiries[at]
-    after == Inquiry { ..before, reminders: after.reminders, is_in_copy: after.is_in_copy }
+    after == Inquiry {
+      ..before,
+      reminders: after.reminders,
+      is_in_copy: after.is_in_copy,
+      is_in_copy_list: after.is_in_copy_list,
+    }
   }
 }
 
 pub spec fn differs_only_in_copies(was: Case, now: Case) -> Bool {
   differs_only_within_inquiries(was, now) and every at, before in was.inquiries {
-    now.inquiries[at] == Inquiry { ..before, is_in_copy: now.inquiries[at].is_in_copy }
+    after = now.inquiries[at]
+    after == Inquiry { ..before, is_in_copy: after.is_in_copy, is_in_copy_list: after.is_in_copy_list }
   }
 }
 

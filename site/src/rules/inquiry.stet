@@ -12,16 +12,31 @@ pub data Inquiry {
   reference: Text = "",
   reminders: List<Day> = [],
   answer: Answer? = none,
-  // It was in its agency's letter when that was last copied or printed, and the copy hasn't been
-  // marked as sent. This is kept here so that a later inquiry can't pass for this one.
+  // It was numbered in its agency's letter when that was last copied or printed, and the copy hasn't
+  // been marked as sent. This is kept here so that a later inquiry can't pass for this one.
   is_in_copy: Bool = false,
+  // It was only in that copy's list, so the copy names it but doesn't chase it.
+  is_in_copy_list: Bool = false,
 }
+
+// Where a letter names an inquiry: among its numbered cases, or in the list after its signature.
+pub type Place = numbered | listed
 
 // An answered wait took exactly this many days. Any other takes at least this many.
 pub data Wait { days: DayCount, is_answered: Bool }
 
 pub fn Inquiry.is_waiting_on(self, agency: AgencyId) -> Bool {
   @agency == agency and @answer is none
+}
+
+pub fn Inquiry.is_copied_as(self, place: Place) -> Bool {
+  if place == :numbered { @is_in_copy } else { @is_in_copy_list }
+}
+
+pub fn Inquiry.is_named_in_copy(self) -> Bool { @is_in_copy or @is_in_copy_list }
+
+pub fn Inquiry.with_copy_of(self, other: Inquiry) -> Inquiry {
+  Inquiry { ..self, is_in_copy: other.is_in_copy, is_in_copy_list: other.is_in_copy_list }
 }
 
 pub fn Inquiry.last_reminder(self, today: Day) -> Day? { days.latest_by(@reminders, today) }

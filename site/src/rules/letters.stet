@@ -2,7 +2,7 @@
 import ./attention
 import ./cases { Case, CaseId, Hardship, Mention }
 import ./days { Day, DayCount }
-import ./inquiry { Inquiry }
+import ./inquiry { Inquiry, Place }
 import ./office { Office }
 import ./pace { Outlook }
 import ./permission { AgencyId }
@@ -212,12 +212,29 @@ pub fn left_out(books: Office, agency: AgencyId, outlook: Outlook) -> List<LeftO
   })
 }
 
-fn Letter.mentions(self) -> List<Mention> {
-  @items.map(it => Mention { agency: @agency, case_id: it.case_id, name: it.name, sent: it.sent })
+fn Letter.numbered(self) -> List<Mention> {
+  @items.map(it => Mention {
+    agency: @agency,
+    case_id: it.case_id,
+    name: it.name,
+    sent: it.sent,
+    place: :numbered,
+  })
+}
+
+fn Letter.listed(self) -> List<Mention> {
+  @others.map(it => Mention {
+    agency: @agency,
+    case_id: it.case_id,
+    name: it.name,
+    sent: it.sent,
+    place: :listed,
+  })
 }
 
 pub fn record_copying(edit books: Office, letter: Letter) {
-  // The agency's copy has no inquiry but those in this letter, whatever an earlier one had.
+  // The agency's copy numbers no inquiry but those that this letter does, whatever an earlier one
+  // had.
   claim every case in books.cases {
     every inquiry in case.inquiries {
       if inquiry.agency == letter.agency and inquiry.is_in_copy {
@@ -227,7 +244,7 @@ pub fn record_copying(edit books: Office, letter: Letter) {
     }
   }
 
-  // It has all of the letter's inquiries that are still out, and no other agency's copy changes.
+  // It numbers all of those that are still out, and no other agency's copy changes.
   claim every at, was in old books.cases {
     every nth, before in was.inquiries {
       is_named = letter.items.any(
@@ -244,24 +261,48 @@ pub fn record_copying(edit books: Office, letter: Letter) {
     }
   }
 
+  // Likewise, its list has exactly the inquiries in this letter's that are still out.
+  claim every at, was in old books.cases {
+    every nth, before in was.inquiries {
+      is_listed = letter.others.any(
+        other => other.case_id == was.id
+          and other.name == was.details.name
+          and other.sent == before.sent
+      )
+      books.cases[at].inquiries[nth].is_in_copy_list
+        == if before.agency == letter.agency {
+          before.answer is none and is_listed
+        } else {
+          before.is_in_copy_list
+        }
+    }
+  }
+
   // Copying records no reminder, or anything else, but Undo can tell that it has happened.
   claim office.differs_only_in_copies(old books, books)
   claim every agency: AgencyId {
     office.is_copied_since(books, old books, agency) == (agency == letter.agency)
   }
 
-  books.set_copy(letter.agency, letter.mentions())
+  books.set_copy(letter.agency, letter.numbered() + letter.listed())
 }
 
-// How many of this letter's inquiries were also in its last copy.
+// How many of this letter's numbered cases were also numbered in its last copy.
 pub fn count_copied(books: Office, letter: Letter) -> Int {
   claim result == letter.items.count(it => {
-    named = Mention { agency: letter.agency, case_id: it.case_id, name: it.name, sent: it.sent }
+    named = Mention {
+      agency: letter.agency,
+      case_id: it.case_id,
+      name: it.name,
+      sent: it.sent,
+      place: :numbered,
+    }
+
     office.is_in_a_copy(books, named)
   })
 
   copied = books.in_copies()
-  letter.mentions().count(it => copied.has(it))
+  letter.numbered().count(it => copied.has(it))
 }
 
 // Who's named in the agency's unmarked copy, though their permission no longer covers it.
@@ -270,12 +311,12 @@ pub fn uncovered_in_copy(books: Office, agency: AgencyId, today: Day) -> List<Te
     result.has(name) == any case in books.cases {
       case.details.name == name
         and not is_allowed(case, agency, today)
-        and case.inquiries.any(it => it.agency == agency and it.is_in_copy)
+        and case.inquiries.any(it => it.agency == agency and (it.is_in_copy or it.is_in_copy_list))
     }
   }
 
   books.cases
-    .filter(case => case.is_in_copy(agency) and not case.may_contact(agency, today))
+    .filter(case => case.is_named_in_copy(agency) and not case.may_contact(agency, today))
     .map(case => case.details.name)
 }
 
@@ -294,12 +335,13 @@ pub fn record_sending(edit books: Office, agency: AgencyId, today: Day) {
     }
   }
 
-  // No reminder is recorded for an inquiry that wasn't in this agency's copy, or has been answered.
+  // No reminder is recorded for an inquiry that wasn't numbered in this agency's copy, or has been
+  // answered.
   claim every at, was in old books.cases {
     is_reminded_only_if_copied(was, books.cases[at], agency)
   }
 
-  // One that was gets today's reminder just if it still belongs in the letter.
+  // One that was gets today's reminder just if the letter would still number it.
   claim every at, was in old books.cases {
     is_due =
       is_allowed(was, agency, today) and needs_chasing(was, agency, Outlook(old books, today))
@@ -314,7 +356,10 @@ pub fn record_sending(edit books: Office, agency: AgencyId, today: Day) {
   // This agency's copy is used up, and no other's is touched.
   claim every at, was in old books.cases {
     every nth, before in was.inquiries {
-      books.cases[at].inquiries[nth].is_in_copy == (before.is_in_copy and before.agency != agency)
+      every place: Place {
+        books.cases[at].inquiries[nth].is_copied_as(place)
+          == (before.is_copied_as(place) and before.agency != agency)
+      }
     }
   }
 

@@ -153,3 +153,71 @@ test "a restored board's own copy is dropped, and the latest one fits only the s
   books.restore(backup, [], today)
   expect reminded_by_marking(books) == ["Ada"]
 }
+
+// Ada is numbered in the tax office's copy, and Bo and Cy are in its list.
+fn copied_with_list() -> Office {
+  var books = listing_office()
+  for (name, waited) in [("Ada", 40), ("Bo", 5), ("Cy", 5)] {
+    add(edit books, name, [asked(tax, waited)])
+  }
+
+  copy_letter(edit books)
+  books
+}
+
+// Who would be warned of, if everyone withdrew.
+fn named_in_copy(take books: Office) -> List<Text> {
+  for id in books.cases.map(case => case.id) { books.apply(id, :withdraw_permission, today) }
+  uncovered_in_copy(books, tax, today)
+}
+
+test "one who was only in the copy's list isn't reminded, even if they're numbered by then" {
+  var books = copied_with_list()
+  books.policy.limit_days = 1
+  expect names(books, tax) == ["Ada", "Bo", "Cy"]
+  expect count_copied(books, draft(books, tax, Outlook(books, today))) == 1
+  expect reminded_by_marking(books) == ["Ada"]
+  copy_letter(edit books)
+  expect reminded_by_marking(books) == ["Ada", "Bo", "Cy"]
+}
+
+test "one who was numbered in the copy isn't reminded if they're only in the list by then" {
+  var books = copied_with_list()
+  books.policy.fallback_days = 60
+  expect others(books) == ["Ada", "Bo", "Cy"] and reminded_by_marking(books).is_empty()
+}
+
+test "a copy names those in its list until it's marked or replaced, whatever the box says since" {
+  var books = copied_with_list()
+  add(edit books, "Added since", [asked(tax, 5)])
+  books.revise_agency(new_office().agencies[1])
+  expect named_in_copy(books) == ["Ada", "Bo", "Cy"]
+
+  var marked = copy books
+  record_sending(edit marked, tax, today)
+  expect named_in_copy(marked).is_empty()
+  copy_letter(edit books)
+  expect named_in_copy(books) == ["Ada"]
+}
+
+test "a copy whose numbered case has been deleted can still be marked, which reminds nobody" {
+  var books = copied_with_list()
+  books.delete_case(1)
+  expect named_in_copy(books) == ["Bo", "Cy"]
+  record_sending(edit books, tax, today)
+  expect named_in_copy(books).is_empty()
+  expect books.cases.all(case => case.inquiries[0].reminders.is_empty())
+}
+
+test "going back or restoring keeps the latest copy's list, and keeps it a list" {
+  var earlier = new_office()
+  for (name, waited) in [("Ada", 40), ("Bo", 5), ("Someone else", 5)] {
+    add(edit earlier, name, [asked(tax, waited)])
+  }
+
+  earlier.policy.limit_days = 1
+  var books = copied_with_list()
+  if each(true, false) { books.go_back_to(earlier) } else { books.restore(earlier, [], today) }
+  expect named_in_copy(books) == ["Ada", "Bo"]
+  expect reminded_by_marking(books) == ["Ada"]
+}

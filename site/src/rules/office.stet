@@ -3,7 +3,7 @@ import json { Json }
 import unicode
 import ./cases { Case, CaseId, Correction, Details, Mention, Step }
 import ./days { Day }
-import ./inquiry { Inquiry, Wait }
+import ./inquiry { Inquiry, Place, Wait }
 import ./permission { AgencyId, Permission }
 
 // `liaison` is whom its letters are addressed to.
@@ -135,7 +135,8 @@ pub fn Office.add_agency(
   lists_others: Bool = false,
 ) -> AgencyId {
   claim identical(self, Office { ..old self, agencies: @agencies, next_agency_id: @next_agency_id })
-  claim @agencies == old @agencies + [Agency { id: result, name, short_name, liaison, lists_others }]
+  claim @agencies
+    == old @agencies + [Agency { id: result, name, short_name, liaison, lists_others }]
 
   @agencies.push(Agency { id: @next_agency_id, name, short_name, liaison, lists_others })
   @next_agency_id += 1
@@ -359,21 +360,19 @@ fn Office.position_of(self, id: CaseId) -> Size {
 // Whether this agency's letter has been copied or printed since it was last marked as sent.
 pub fn Office.has_copy(self, agency: AgencyId) -> Bool {
   claim result == any case in @cases {
-    any inquiry in case.inquiries { inquiry.agency == agency and inquiry.is_in_copy }
+    any inquiry in case.inquiries {
+      inquiry.agency == agency and (inquiry.is_in_copy or inquiry.is_in_copy_list)
+    }
   }
 
-  @cases.any(case => case.is_in_copy(agency))
+  @cases.any(case => case.is_named_in_copy(agency))
 }
 
 // The unanswered inquiries in the copies that are yet to be marked.
 pub fn Office.in_copies(self) -> List<Mention> {
   claim every mention: Mention { result.has(mention) == is_in_a_copy(self, mention) }
 
-  @cases.flat_map(
-    case => case.inquiries
-      .filter(it => it.is_in_copy and it.answer is none)
-      .map(it => case.mention(it))
-  )
+  @cases.flat_map(case => case.copied_as(:numbered) + case.copied_as(:listed))
 }
 
 pub fn Office.set_copy(edit self, agency: AgencyId, named: [Mention]) {
@@ -391,7 +390,8 @@ pub fn Office.set_copy(edit self, agency: AgencyId, named: [Mention]) {
   @times_copied.get_or_insert(agency, 0) += 1
 }
 
-// Records a reminder for each inquiry in the agency's copy whose case is still due.
+// Records a reminder for each inquiry that's numbered in the agency's copy, and whose case is still
+// due.
 pub fn Office.mark_copy(edit self, agency: AgencyId, today: Day, is_due: pure fn(Case) -> Bool) {
   if not @has_copy(agency) { fail cases.Refusal.not_copied(agency) }
   for edit case in @cases { case.mark_copy(agency, is_due(case), today) }
@@ -411,12 +411,14 @@ pub fn Office.go_back_to(edit self, snapshot: Office) {
   // A copy that has been made since stands. Any other goes back, so it can be marked again.
   claim every at, case in snapshot.cases {
     every nth, inquiry in case.inquiries {
-      @cases[at].inquiries[nth].is_in_copy
-        == if is_copied_since(old self, snapshot, inquiry.agency) {
-          inquiry.answer is none and is_in_a_copy(old self, case.mention(inquiry))
-        } else {
-          inquiry.is_in_copy
-        }
+      every place: Place {
+        @cases[at].inquiries[nth].is_copied_as(place)
+          == if is_copied_since(old self, snapshot, inquiry.agency) {
+            inquiry.answer is none and is_in_a_copy(old self, case.mention(inquiry, place))
+          } else {
+            inquiry.is_copied_as(place)
+          }
+      }
     }
   }
 
@@ -533,8 +535,10 @@ pub fn Office.restore(edit self, backup: Office, ticked: [CaseId], today: Day) {
   claim every at, case in backup.cases {
     every nth, inquiry in case.inquiries {
       if backup.agencies.any(agency => agency.id == inquiry.agency) {
-        @cases[at].inquiries[nth].is_in_copy
-          == (inquiry.answer is none and is_in_a_copy(old self, case.mention(inquiry)))
+        every place: Place {
+          @cases[at].inquiries[nth].is_copied_as(place)
+            == (inquiry.answer is none and is_in_a_copy(old self, case.mention(inquiry, place)))
+        }
       }
     }
   }
@@ -568,12 +572,14 @@ fn Office.replace_with(edit self, take other: Office, kept_copies: [AgencyId]) {
   claim differs_only_in_copies(old other, self) and identical(@times_copied, old @times_copied)
   claim every at, case in old other.cases {
     every nth, inquiry in case.inquiries {
-      @cases[at].inquiries[nth].is_in_copy
-        == if kept_copies.has(inquiry.agency) {
-          inquiry.answer is none and is_in_a_copy(old self, case.mention(inquiry))
-        } else {
-          inquiry.is_in_copy
-        }
+      every place: Place {
+        @cases[at].inquiries[nth].is_copied_as(place)
+          == if kept_copies.has(inquiry.agency) {
+            inquiry.answer is none and is_in_a_copy(old self, case.mention(inquiry, place))
+          } else {
+            inquiry.is_copied_as(place)
+          }
+      }
     }
   }
 
@@ -663,11 +669,14 @@ pub spec fn differs_only_in_copies(was: Office, now: Office) -> Bool {
     and every at, case in was.cases { cases.differs_only_in_copies(case, now.cases[at]) }
 }
 
-// A waiting inquiry with this agency, case, name and date is in a copy that's yet to be marked.
+// A waiting inquiry with this agency, case, name and date has this place in a copy that's yet to be
+// marked.
 pub spec fn is_in_a_copy(books: Office, mention: Mention) -> Bool {
   any case in books.cases {
     any inquiry in case.inquiries {
-      inquiry.is_in_copy and inquiry.answer is none and case.mention(inquiry) == mention
+      inquiry.is_copied_as(mention.place)
+        and inquiry.answer is none
+        and case.mention(inquiry, mention.place) == mention
     }
   }
 }
