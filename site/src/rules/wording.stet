@@ -1,7 +1,7 @@
 // The words of a follow-up. This file is given a Letter and never a Case, so it can't say anything
 // that `letters.draft` has left out.
 import ./days { Day }
-import ./letters { Item, Letter }
+import ./letters { Item, Letter, Other }
 import ./office { Agency, Sender }
 
 pub data Entry { title: Text, lines: List<Text>, urgency: Text? }
@@ -14,6 +14,8 @@ pub data Wording {
   entries: List<Entry>,
   request: Text,
   signature: List<Text>,
+  // The paragraphs after the signature, line by line.
+  postscript: List<List<Text>>,
 }
 
 pub fn of(letter: Letter, agency: Agency, sender: Sender, today: Day) -> Wording {
@@ -28,6 +30,7 @@ pub fn of(letter: Letter, agency: Agency, sender: Sender, today: Day) -> Wording
     entries: letter.items.map(item => entry(item, today)),
     request: request(letter),
     signature: signature(sender),
+    postscript: postscript(letter.others),
   }
 }
 
@@ -42,11 +45,14 @@ fn introduction(size: Int) -> Text {
     + "{who} constituent has given us permission to discuss their case with you."
 }
 
+fn title(name: Str, reference: Str) -> Text {
+  if reference.is_blank() { name } else { "{name} (your reference {reference})" }
+}
+
 fn entry(item: Item, today: Day) -> Entry {
-  reference = if item.reference.is_blank() { "" } else { " (your reference {item.reference})" }
   waited = if item.days_waited == 0 { "" } else { ", and waiting {days.count(item.days_waited)}" }
   Entry {
-    title: "{item.name}{reference}",
+    title: title(item.name, item.reference),
     lines: [item.matter, "Sent {days.in_full(item.sent)}{waited}.{reminded(item.reminders)}"],
     urgency: item.hardship.map(hardship => {
       tense = if hardship.day < today { "was" } else { "is" }
@@ -69,6 +75,19 @@ fn request(letter: Letter) -> Text {
   "Please tell us where {ask}, and when we can expect a decision.{expedite} Thank you for your help."
 }
 
+fn postscript(others: [Other]) -> List<List<Text>> {
+  if others.is_empty() { return [] }
+  [
+    ["These inquiries are also waiting with you. Please tell us if you have no record of one."],
+    others.map(other => listing(other)),
+  ]
+}
+
+// A name or a reference that came from a spreadsheet can have line breaks in it.
+fn listing(other: Other) -> Text {
+  "{title(other.name, other.reference).words().list().join(" ")}, sent {days.in_full(other.sent)}"
+}
+
 pub fn Wording.text(self) -> Text {
   var paragraphs: List<Text> = [@heading.join("\n"), "Re: {@subject}"]
   paragraphs.extend(@opening)
@@ -80,5 +99,6 @@ pub fn Wording.text(self) -> Text {
   }
 
   paragraphs.extend([@request, @signature.join("\n")])
+  for lines in @postscript { paragraphs.push(lines.join("\n")) }
   paragraphs.join("\n\n")
 }

@@ -1,5 +1,5 @@
 import ./cases { Step }
-import ./helpers { add, asked, new_office, pensions, tax, today }
+import ./helpers { add, asked, listing_office, new_office, pensions, tax, today }
 import ./office { Office }
 import ./pace { Outlook }
 import ./permission { Permission }
@@ -43,13 +43,37 @@ test "a letter in full" {
     """
 }
 
+test "the box adds just the list to a letter, with one line for each inquiry" {
+  var unticked = new_office(), ticked = listing_office()
+  add(edit unticked, "Ada", [asked(tax, 45)])
+  add(edit ticked, "Ada", [asked(tax, 45)])
+  expect tax_letter(ticked) == tax_letter(unticked)
+
+  for (name, reference) in [("Bo", " "), ("Cy\nSmith", "T-1\nT-2")] {
+    add(edit unticked, name, [:ask(tax, today - 5, reference)], hardship: today + 60)
+    add(edit ticked, name, [:ask(tax, today - 5, reference)], hardship: today + 60)
+  }
+
+  expect tax_letter(unticked).ends_with("Sincerely,\nConstituent Services")
+  expect tax_letter(ticked) == """
+    {tax_letter(unticked)}
+
+    These inquiries are also waiting with you. Please tell us if you have no record of one.
+
+    Bo, sent September 22, 1972
+    Cy Smith (your reference T-1 T-2), sent September 22, 1972
+    """
+}
+
 type Change = permit_tax | permit_pensions | permit_expired | withdraw | answer | close | reopen
 
 test "whatever is done to a case, its name is in the text just when it's allowed and unanswered" (
   changes: List<Change>,
 ) {
-  var books = new_office(), is_allowed = true, is_answered = false, is_open = true
-  id = add(edit books, "Zelda", [asked(tax, 50)])
+  // Zelda is numbered if she's late, and otherwise is in the list.
+  (start, waited) = each((new_office(), 50), (listing_office(), 50), (listing_office(), 5))
+  var books = start, is_allowed = true, is_answered = false, is_open = true
+  id = add(edit books, "Zelda", [asked(tax, waited)])
   for change in changes {
     step: Step = match change {
       :permit_tax => :permit(Permission { agencies: [tax], signed: today })

@@ -17,6 +17,7 @@ pub view LetterPaper(words: Wording) {
     </ol>
     <p>{words.request}</p>
     <Lines lines={words.signature}/>
+    for at, lines in words.postscript key at { <Lines lines={lines}/> }
   </article>
 }
 
