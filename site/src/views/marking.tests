@@ -2,7 +2,7 @@
 import json
 import random
 import test_tabs { BrowserTab, css, wait }
-import ../rules/office { Office }
+import ../rules/office { Agency, Office }
 import ./fixture { add_waiting, empty_office, open_office, record, saved, ssa, today, va }
 
 with test_tabs
@@ -21,7 +21,7 @@ type Move =
   | reload
 
 // What the caseworker last took away for an agency. No two inquiries have the same entry.
-data Paper { number: Int = 0, entries: List<Text> = [], is_marked: Bool = true }
+data Paper { number: Int = 0, entries: List<Text> = [], text: Text = "", is_marked: Bool = true }
 
 // A change that Undo can take back.
 type Change = setting | marking(agency: Int, paper: Int)
@@ -48,8 +48,9 @@ fn turn_to(tab: BrowserTab, agency: Int) {
 test "a marking reminds just those who are in both the last copy and the letter, and only once" {
   set_time_limit(120s)
 
-  // A session takes seconds, so there are a few long ones.
-  var rng = random.new(each(0..8))
+  // A session takes seconds, so there are a few long ones. In the last four, letters have lists.
+  seed = each(0..12)
+  var rng = random.new(seed)
   moves = List.filled_by(60, _ => Move.all[rng.below(Move.all.size)])
   var books = empty_office()
   for waited in [40, 35, 30, 29] {
@@ -57,10 +58,21 @@ test "a marking reminds just those who are in both the last copy and the letter,
     add_waiting(edit books, "VA {waited}", va, waited)
   }
 
+  for listed in empty_office().agencies {
+    books.revise_agency(Agency { ..listed, lists_others: seed >= 8 })
+  }
+
   tab = open_office("/follow-ups", books: books)
   var agency = ssa, days_on = 0, papers = [Paper {}, Paper {}, Paper {}], changes = List<Change>()
   for number, move in [Move.press_copy] + moves + [Move.mark] {
     shown = entries(tab)
+
+    // A copy that names the one who withdraws is warned of, wherever it names them.
+    is_warned = saved(tab).cases.any(case => case.permission is none)
+      and not papers[agency].is_marked
+      and papers[agency].text.contains("SSA 35")
+    expect (tab.count(css(".draft .alert")) == 1) == is_warned
+
     match move {
       :next_day => {
         wait(24h)
@@ -91,7 +103,12 @@ test "a marking reminds just those who are in both the last copy and the letter,
       :press_copy | :press_print => {
         if shown.is_empty() { continue }
         tab.click(if move == :press_copy { "Copy" } else { "Print" })
-        papers[agency] = Paper { number, entries: shown, is_marked: false }
+        papers[agency] = Paper {
+          number,
+          entries: shown,
+          text: tab.texts(css(".paper"))[0],
+          is_marked: false,
+        }
       }
       :mark => {
         if shown.is_empty() { continue }
