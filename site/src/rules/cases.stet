@@ -335,6 +335,12 @@ pub fn Case.mention(self, inquiry: Inquiry, place: Place) -> Mention {
 
 // Its unanswered inquiries that are in this place in a copy.
 pub fn Case.copied_as(self, place: Place) -> List<Mention> {
+  claim every mention: Mention {
+    result.has(mention) == any inquiry in @inquiries {
+      inquiry.is_copied_as(place) and inquiry.answer is none and @mention(inquiry, place) == mention
+    }
+  }
+
   @inquiries
     .filter(it => it.is_copied_as(place) and it.answer is none)
     .map(it => @mention(it, place))
@@ -560,7 +566,8 @@ pub spec fn is_only_chased(was: Case, now: Case) -> Bool {
 pub spec fn differs_only_in_copies(was: Case, now: Case) -> Bool {
   differs_only_within_inquiries(was, now) and every at, before in was.inquiries {
     after = now.inquiries[at]
-    after == Inquiry { ..before, is_in_copy: after.is_in_copy, is_in_copy_list: after.is_in_copy_list }
+    after
+      == Inquiry { ..before, is_in_copy: after.is_in_copy, is_in_copy_list: after.is_in_copy_list }
   }
 }
 

@@ -12,8 +12,8 @@ pub data Inquiry {
   reference: Text = "",
   reminders: List<Day> = [],
   answer: Answer? = none,
-  // It was numbered in its agency's letter when that was last copied or printed, and the copy hasn't
-  // been marked as sent. This is kept here so that a later inquiry can't pass for this one.
+  // It was numbered in its agency's letter when that was last copied or printed, and the copy
+  // hasn't been marked as sent. This is kept here so that a later inquiry can't pass for this one.
   is_in_copy: Bool = false,
   // It was only in that copy's list, so the copy names it but doesn't chase it.
   is_in_copy_list: Bool = false,
@@ -30,6 +30,8 @@ pub fn Inquiry.is_waiting_on(self, agency: AgencyId) -> Bool {
 }
 
 pub fn Inquiry.is_copied_as(self, place: Place) -> Bool {
+  claim result == ((place == :numbered and @is_in_copy) or (place == :listed and @is_in_copy_list))
+
   if place == :numbered { @is_in_copy } else { @is_in_copy_list }
 }
 

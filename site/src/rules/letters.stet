@@ -74,7 +74,7 @@ pub fn draft(books: Office, agency: AgencyId, outlook: Outlook) -> Letter {
     }
   }
 
-  // It has only open cases that are due, so no agency is chased early or about a finished case.
+  // It numbers only open cases that are due, so no agency is chased early or about a finished case.
   claim every item in result.items {
     every case in books.cases {
       if case.id == item.case_id {
@@ -83,7 +83,7 @@ pub fn draft(books: Office, agency: AgencyId, outlook: Outlook) -> Letter {
     }
   }
 
-  // No case that needs chasing is missed, and none is listed twice.
+  // No case that needs chasing is missed, and none is numbered twice.
   claim every case in books.cases {
     if is_allowed(case, agency, outlook.today) and needs_chasing(case, agency, outlook) {
       result.items.any(item => item.case_id == case.id)
@@ -112,6 +112,31 @@ pub fn draft(books: Office, agency: AgencyId, outlook: Outlook) -> Letter {
     }
   }
 
+  // The list names nobody without permission, and only open cases that are waiting on this agency.
+  claim every other in result.others {
+    any case in books.cases {
+      is_allowed(case, agency, outlook.today) and is_listing_of(other, case, agency)
+    }
+  }
+
+  // No inquiry is both numbered and in the list.
+  claim every other in result.others {
+    every item in result.items { item.case_id != other.case_id }
+  }
+
+  // With the box ticked, the agency hears of all that's waiting on it and may be named.
+  claim every case in books.cases {
+    if is_ticked(books, agency)
+        and is_allowed(case, agency, outlook.today)
+        and is_waiting(case, agency) {
+      result.items.any(item => item.case_id == case.id)
+        or result.others.any(other => other.case_id == case.id)
+    }
+  }
+
+  claim if not is_ticked(books, agency) { result.others.is_empty() }
+  claim is_in_order(result.others)
+
   proof office.ids_rise(books.cases)
   var items = List<Item>()
   for at, case in books.cases {
@@ -127,6 +152,19 @@ pub fn draft(books: Office, agency: AgencyId, outlook: Outlook) -> Letter {
 }
 
 fn others_waiting(books: Office, agency: AgencyId, outlook: Outlook) -> List<Other> {
+  claim every other in result {
+    any case in books.cases {
+      belongs_in_list(case, agency, outlook) and is_listing_of(other, case, agency)
+    }
+  }
+
+  claim every case in books.cases {
+    result.any(other => other.case_id == case.id) == belongs_in_list(case, agency, outlook)
+  }
+
+  claim is_in_order(result)
+
+  proof office.ids_rise(books.cases)
   var others = books.cases.filter_map(case => other_for(case, agency, outlook))
 
   // Ids are given out in the order in which the cases come onto the board.
@@ -135,6 +173,9 @@ fn others_waiting(books: Office, agency: AgencyId, outlook: Outlook) -> List<Oth
 }
 
 fn other_for(case: Case, agency: AgencyId, outlook: Outlook) -> Other? {
+  claim (result is not none) == belongs_in_list(case, agency, outlook)
+  claim if result is some(other) { is_listing_of(other, case, agency) }
+
   inquiry = try case.waiting_on(agency)
 
   // `standing` doesn't look at the permission of an inquiry that's on time.
@@ -434,6 +475,46 @@ spec fn needs_chasing(case: Case, agency: AgencyId, outlook: Outlook) -> Bool {
   any inquiry in case.inquiries {
     is_pressed(case, inquiry, agency, outlook)
       and inquiry.reminders.all(day => outlook.today - day >= rest or day > outlook.today)
+  }
+}
+
+spec fn is_ticked(books: Office, agency: AgencyId) -> Bool {
+  books.agencies.any(it => it.id == agency and it.lists_others)
+}
+
+spec fn is_waiting(case: Case, agency: AgencyId) -> Bool {
+  case.closing is none and case.inquiries.any(it => it.agency == agency and it.answer is none)
+}
+
+spec fn belongs_in_list(case: Case, agency: AgencyId, outlook: Outlook) -> Bool {
+  is_allowed(case, agency, outlook.today)
+    and is_waiting(case, agency)
+    and not needs_chasing(case, agency, outlook)
+}
+
+// The line names this open case, with the reference and date of its unanswered inquiry to the
+// agency.
+spec fn is_listing_of(other: Other, case: Case, agency: AgencyId) -> Bool {
+  other.case_id == case.id
+    and other.name == case.details.name
+    and case.closing is none
+    and any inquiry in case.inquiries {
+      inquiry.agency == agency
+        and inquiry.answer is none
+        and other.reference == inquiry.reference
+        and other.sent == inquiry.sent
+    }
+}
+
+// No case is there twice. The oldest inquiry is first, and then the case that came first.
+spec fn is_in_order(others: [Other]) -> Bool {
+  every later in 0..others.size {
+    every earlier in 0..later {
+      (above, below) = (others[earlier], others[later])
+      above.case_id != below.case_id
+        and (above.sent < below.sent
+          or (above.sent == below.sent and above.case_id < below.case_id))
+    }
   }
 }
 

@@ -20,7 +20,14 @@ pub view AgencyForm(agency: Agency?) {
     }
 
     if agency is some(existing) {
-      revised = Agency { id: existing.id, name: full, short_name: short, liaison: addressee, lists_others: is_ticked }
+      revised = Agency {
+        id: existing.id,
+        name: full,
+        short_name: short,
+        liaison: addressee,
+        lists_others: is_ticked,
+      }
+
       prompts.attempt("Saved {short}.", (books, _) => {
         books.check_agency(existing)
         books.revise_agency(revised)
@@ -28,7 +35,8 @@ pub view AgencyForm(agency: Agency?) {
     } else {
       prompts.attempt(
         "Added {short}.",
-        (books, _) => _ = books.add_agency(full, short, liaison: addressee, lists_others: is_ticked),
+        (books, _) => _ =
+          books.add_agency(full, short, liaison: addressee, lists_others: is_ticked),
       )
     }
   }
