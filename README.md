@@ -157,6 +157,10 @@ by a clock that ran ahead, counts for nothing until that day. Settings can chang
   comes in again, with the permission that the file gives it (rule 20).
 - An import takes a date from any year, but the forms take none before 1990. A form that shows such
   a date can't be saved until it's corrected.
+- An inquiry that's kept out of a letter's list for want of permission is shown under "Held back"
+  only once it's late or near a hardship date (rule 24).
+- One that was only in a copy's list, and is now numbered, counts among those that weren't "in what
+  you last copied or printed" (rule 25).
 - A sample card that was renamed before rule 19 is still a sample, and is cleared with the rest.
 - A backup isn't refused for an impossible date. An inquiry that's sent in the future waits 0 days
   until then, and an answer from before its inquiry took 0 days. Either can be removed and entered
@@ -201,18 +205,23 @@ returns. That the page gives them the right ones, and draws their answers, is on
 
 **Letters** (letters.stet, office.stet)
 
-- A letter has exactly the open cases that rules 1 and 5 call for, once each, with hardships first
-  and then the oldest. So one that's past the limit is in it, if it's covered and wasn't reminded
-  lately. Every other inquiry that's late or urgent is in the list beside the letter, with its days
-  since the first sending.
+- A letter numbers exactly the open cases that rules 1 and 5 call for, once each, with hardships
+  first and then the oldest. So one that's past the limit is in it, if it's covered and wasn't
+  reminded lately. Every other inquiry that's late or urgent is shown beside the letter, with its
+  days since the first sending.
 - An entry has its own case's name and matter, and that inquiry's reference, reminders and days
   since the first sending. It has the hardship only if that's near.
-- Copying a letter remembers exactly its waiting inquiries, and records no reminder. No step adds an
-  inquiry to a copy.
-- The warning about a copy names exactly those in it who are still on the board, and aren't covered.
-- Marking a letter records no reminder for an inquiry that isn't in that agency's copy. One that is
-  gets today's reminder exactly if rules 1 and 5 still put it in the letter. Marking succeeds just
-  when there's a copy, uses it up, and changes nothing else.
+- With the box ticked, a letter's list has exactly the open, covered cases that are waiting on that
+  agency and aren't numbered, once each, in rule 24's order. Each has its own name, and its
+  unanswered inquiry's reference and date. With the box unticked, the list is empty. That an empty
+  list adds no words to the letter is only tested, as is that the list alone is nothing to send.
+- Copying a letter remembers exactly its waiting inquiries, and which of them were only in its list.
+  It records no reminder. No step adds an inquiry to a copy.
+- The warning about a copy names exactly those in it, numbered or in its list, who are still on the
+  board and aren't covered.
+- Marking a letter records no reminder for an inquiry that isn't numbered in that agency's copy. One
+  that is gets today's reminder exactly if rules 1 and 5 still number it. Marking succeeds just when
+  there's a copy, uses it up, and changes nothing else.
 
 **Undo and backups** (office.stet, permission.stet, backup.stet)
 

@@ -169,6 +169,8 @@ test "someone who was in the copy's list, and has since turned late, is still to
   tab = open_tab("/follow-ups")
   expect numbered(tab) == ["Ann (your reference A-1)", "Cy (your reference C-3)"]
   expect ending(tab) == listing([di, bo, abe])
+  expect tab.texts(css(".next-step"))
+    == ["1 case wasn't in what you last copied or printed, and will stay in the letter."]
 
   tab.click("Mark as sent")
   expect tab.is_visible("Recorded 1 reminder to SSA, leaving 1 still to be sent.")
