@@ -253,6 +253,26 @@ pub fn left_out(books: Office, agency: AgencyId, outlook: Outlook) -> List<LeftO
   })
 }
 
+fn Letter.mentions(self) -> List<Mention> {
+  claim every mention: Mention {
+    result.has(mention)
+      == (mention.agency == @agency and match mention.place {
+        :numbered => @items.any(
+          it => it.case_id == mention.case_id
+            and it.name == mention.name
+            and it.sent == mention.sent
+        )
+        :listed => @others.any(
+          it => it.case_id == mention.case_id
+            and it.name == mention.name
+            and it.sent == mention.sent
+        )
+      })
+  }
+
+  @numbered() + @listed()
+}
+
 fn Letter.numbered(self) -> List<Mention> {
   @items.map(it => Mention {
     agency: @agency,
@@ -325,7 +345,7 @@ pub fn record_copying(edit books: Office, letter: Letter) {
     office.is_copied_since(books, old books, agency) == (agency == letter.agency)
   }
 
-  books.set_copy(letter.agency, letter.numbered() + letter.listed())
+  books.set_copy(letter.agency, letter.mentions())
 }
 
 // How many of this letter's numbered cases were also numbered in its last copy.
