@@ -171,15 +171,19 @@ by a clock that ran ahead, counts for nothing until that day. Settings can chang
 ## What's proved
 
 The claims in site/src/rules hold for every board and date that the rules are given, if the call
-returns. That the page gives them the right ones, and draws their answers, is only tested.
+returns. That the page gives them the right ones, and draws and saves their answers, is only tested.
 
 **Cases** (cases.stet, office.stet, updates.stet)
 
+A step is something that you record in a case, such as a permission, an answer or its closing. A
+correction edits an inquiry's reference, takes back its answer, or removes it.
+
 - Each step or correction is accepted exactly when it's allowed. It's then recorded in full in that
   case, and nothing else on the board changes. One that's refused changes nothing.
-- Withdrawing a permission always works, and leaves no agency covered. No step but that and
-  recording a permission changes one. A step records an inquiry or a reminder only if the permission
-  covers the agency on its date. An import isn't a step, and brings in those that it doesn't too.
+- Withdrawing a permission always works, and leaves no agency covered. The only other step that
+  changes a permission is recording one. Undo and a restore can still bring an old one back.
+- A step records an inquiry or a reminder only if the permission covers the agency on its date. An
+  import isn't a step, and brings them in whether or not they were covered.
 - A reminder changes no wait, whether it's recorded by itself or by marking a letter. No step
   changes when an inquiry was sent, and only recording an answer makes one answered. A case never
   has two inquiries waiting on one agency. The caseworker can still remove an inquiry as a mistake,
@@ -196,9 +200,9 @@ returns. That the page gives them the right ones, and draws their answers, is on
 - An agency's waits are exactly those of its own inquiries, each with the days that rule 2 gives it.
 - Each point of the curve is the Kaplan-Meier estimate, in billionths and rounded down at each
   answer. There's a point for each answer, and for nothing else.
-- Each listed agency's line is where rules 8 and 9 put it, by that estimate. Its usual time is the
-  first day by which half are answered. One more unanswered inquiry never makes the estimate faster
-  on any day, or pulls the line in.
+- Each listed agency's line is where rules 8 and 9 put it, by that estimate. Once it has sent 5
+  answers, its usual time is the first day by which half are answered. One more unanswered inquiry
+  never makes the estimate faster on any day, or makes the line earlier.
 - A case is late or near a hardship date exactly when rules 4 and 8 say, and raised cases are sorted
   ahead of the rest. An open case that has waited past the limit is raised, whatever any agency has
   answered.
@@ -215,24 +219,40 @@ returns. That the page gives them the right ones, and draws their answers, is on
   agency and aren't numbered, once each, in rule 24's order. Each has its own name, and its
   unanswered inquiry's reference and date. With the box unticked, the list is empty. That an empty
   list adds no words to the letter is only tested, as is that the list alone is nothing to send.
+
+**Copies** (letters.stet, office.stet)
+
+These are about a copy as the board remembers it, and **the board can forget someone who's still on
+the paper.** It does when their inquiry is removed or undone, or their case is deleted. It can when
+Undo or a restore meets an inquiry that has been answered, or a name that has been changed. Rule 1's
+warning then leaves that person out.
+
 - Copying a letter remembers exactly its waiting inquiries, and which of them were only in its list.
   It records no reminder. No step adds an inquiry to a copy.
-- The warning about a copy names exactly those in it, numbered or in its list, who are still on the
-  board and aren't covered.
+- The warning not to send a copy names exactly those who are remembered in it, numbered or in its
+  list, and aren't covered today.
 - Marking a letter records no reminder for an inquiry that isn't numbered in that agency's copy. One
   that is gets today's reminder exactly if rules 1 and 5 still number it. Marking succeeds just when
   there's a copy, uses it up, and changes nothing else.
+- After Undo, Redo or a restore, the latest copy stands (rule 14) for each inquiry that's unanswered
+  both before and after, with the same case, name and date. Undoing a marking lets that copy be
+  marked again, unless there's a newer one (rule 13).
 
 **Undo and backups** (office.stet, permission.stet, backup.stet)
 
-- Going back to an earlier board gives exactly that board apart from its copies, which follow rules
-  13 and 14. That Undo and Redo pick the right board is only tested.
-- Unless it's ticked, a case that's on the board is covered after a restore, today or later, only
-  for agencies and days that it was covered for before. Telling by their names that two agencies are
-  the same is only tested.
-- The cases and agencies to list before a restore are exactly those of rule 17. One that's listed
-  and unticked is then covered exactly when both permissions covered it. That it has none on file if
-  no agency is on both is only tested. All else is exactly the backup's, apart from its copies.
+**Rule 17 is proved only for a case that has the same name, capitals and all, and the same hidden
+number on the board and in the backup.** Cases get those numbers in the order in which they come
+onto a board. So one that was entered or imported afresh, as on another computer, may not match. It
+then comes back with the backup's permission, and you aren't asked.
+
+- Going back to an earlier board gives exactly that board, apart from its copies. That Undo and Redo
+  pick the right board is only tested.
+- Unless you tick a matching case, a restore covers it for no agency, today or later, that the board
+  didn't cover on that day. Telling by their names that two agencies are the same is only tested.
+- The question before a restore lists exactly the matching cases that would gain such an agency,
+  with those agencies. One that's left unticked is then covered exactly when both permissions
+  covered it. That it has no permission on file if no agency is on both is only tested. All else is
+  exactly the backup's, apart from its copies.
 - If a board lists every agency that its cases name, it still does after any change, and its backup
   reads back the same. That assumes that the browser parses JSON rightly.
 
@@ -253,13 +273,12 @@ agencies is only tested, as is which files are refused for a fault.
 **The whole page** (app.stet), assuming that Stet's runtime behaves as its model says
 
 - Its code uses the network only to load its logo.
-- Deleting a case, clearing the sample, restoring a backup and importing each come after a yes. A
-  restore takes the ticks that its question returned, and an import the spreadsheet that was
-  previewed. What each question says is only tested, as is that the restore's returns just the boxes
-  that were ticked, and only on Replace, and that the preview's yes is its Import button.
-- Rule 15's check comes before each of the caseworker's steps, corrections and deletions, and before
-  an agency is edited or removed. It passes exactly when the record that it's given is on the board,
-  reminders and copies aside. That each form gives it the right record is only tested.
+- Deleting a case, clearing the sample, restoring a backup and importing each come after a yes,
+  though Undo and Redo never ask. A restore uses the ticks from its question, and an import the
+  spreadsheet that was previewed. Each question's words, buttons and boxes are only tested.
+- Before a step, a correction or a deletion, and before an agency is edited or removed, the page
+  checks that the record is as you saw it (rule 15). The check passes exactly when it's unchanged,
+  reminders and copies aside. That each form checks the right record is only tested.
 - Only the rules for letters make or mark a copy, and only the sample marks cases as samples.
 
 ## What's checked as it runs
