@@ -84,3 +84,83 @@ I saw each of these. The README allows them, or doesn't rule them out, but they 
   Ann's passport, opened 1/4/2027, is skipped. The preview says "Ann, opened Jan 4", with no matter.
 - **An import takes the year 0027** (Limits). A Sent of 1/21/0027 is no fault, and the letter says
   "Sent January 21, 27, and waiting 730,524 days."
+
+## January 9, 2027, a second look, at b5cab33
+
+The code hasn't changed since the review above, so I didn't repeat its cases. I drove the built page
+in Chromium, with its clock on March 1, 2027. These went as the README says:
+
+- Dragging a card from each column to each column, and also by the keys, by a finger and during a
+  search. Every screen at a phone's width, and double taps on a form's button.
+- Midnight in Los Angeles and on Kiritimati, with a permission that ends then, for Copy and for the
+  browser's own Print. A clock that ran a year ahead.
+- A withdrawal in one tab while another was frozen, or was left and reached again by Back. Killing
+  the browser a second after a withdrawal.
+- A saved board that's cut short, and backups that are cut short, empty or doubled.
+- A board of 5,000 cases, where withdrawing, searching and restoring each took under two seconds.
+- Odd numbers in Settings, odd characters in a case, and a board with no agencies.
+
+I didn't try a real phone, a screen reader, or any other browser.
+
+Each case below starts with this file imported on a first visit.
+
+    Name,Matter,Opened,Covers,Signed,Last day,Agency,Sent,Reference,Answered,Closed,Outcome
+    Ann,Back pay,1/4/2027,SSA,1/4/2027,,SSA,1/20/2027,A-1,,,
+    Bo,Card,1/4/2027,SSA,1/4/2027,3/1/2027,SSA,1/21/2027,B-2,,,
+    Cy,Pension,1/4/2027,VA,1/4/2027,,VA,1/22/2027,C-3,,,
+    Di,Refund,1/4/2027,,,,,,,,,
+    Ed,Visa,1/4/2027,State,1/4/2027,,,,,,,
+    Flo,Lien,1/4/2027,IRS,1/4/2027,,IRS,1/5/2027,,,1/10/2027,Moved away
+
+### Bugs, worst first
+
+**1. Typing "IRS" and Enter in a permission gives the permission to VA.**
+
+- Input: press the arrow on Di's card. Type IRS, press Enter to choose it, and press Enter to save.
+- Right answer: Di's permission covers IRS, whose short name is exactly what was typed. The other
+  five agencies that come with the board are each chosen in this way. Nobody should be named to an
+  agency that their form doesn't cover (SPEC.md, and rule 1).
+- What it did: it offered "Department of Veterans Affairs (VA)" first, already highlighted, and
+  Enter chose that. The form and the card do show VA, but the page says only "Recorded Di's
+  permission." Di's inquiry form then has VA filled in. With that saved, VA's letter on April 1
+  numbers Di, and says that each constituent has given permission.
+
+**2. "Edit the reference" is refused after another tab only copies a letter or records a reminder.**
+This one is slight.
+
+- Input: on Ann's inquiry, choose "Edit the reference", and type A-99. In a second tab, Copy SSA's
+  letter. Press Save in the first.
+- Right answer: it's saved. Rule 15 excepts a reminder or a copy, and "Edit details" does save after
+  the same Copy.
+- What it did: it says "That has just been changed in another tab." at each Save, so the reference
+  has to be typed again in a new form. "Mark as sent" and "I reminded SSA today" do the same.
+
+### For the owner to decide
+
+I saw each of these. The README allows them, or doesn't rule them out, but they could hurt someone.
+
+- **The warning not to send a copy is easy to miss** (rule 1). Print VA's letter, withdraw Cy's
+  permission, and go to Follow-ups. It opens on SSA with no warning, and VA says "Nothing due". The
+  warning shows only if VA is pressed. Nor can it be dismissed while there's nothing to send. It was
+  still there a year later, with Cy's case closed.
+- **A letter that's printed from the browser's menu gets no such warning** (rule 12). Print SSA's in
+  that way, and withdraw Bo's permission. Nothing says that the paper names Bo.
+- **An update never asks for a permission that has run out.** On March 5, Bo's draft says "We are
+  still waiting for their answer", though the office can't chase it until Bo signs again. If one
+  runs out before any inquiry, the draft says "We will let you know when we do" send one. Yet once
+  Ed has withdrawn, Ed's draft says "We need your signed permission".
+- **A stray drag reopens a closed case without asking** (Limits). Drag Flo's card left, and let go
+  over the page's top bar. The page says "Reopened Flo's case", and Flo is in IRS's letter. After a
+  reload, the closing's date and outcome are gone for good.
+- **A Copy in another tab takes away Undo** (rule 16). Delete a case, and Copy a letter in a second
+  tab. The deletion can't be undone, though Copy isn't itself a step for Undo.
+- **Two saves at once lose one with no word** (Limits). With Ann's notes saved in one tab, and Bo's
+  10 milliseconds later in another, Ann's were lost. At 100 milliseconds both were kept.
+- **Escape drops all that was typed in a form** (Limits), such as a new case's notes.
+- **An agency that's typed but not chosen is dropped.** In Ed's permission, type OPM and press "Save
+  permission". The page says "Recorded Ed's permission", which still covers State alone.
+- **Editing an imported Matter that has a line break joins two words.** With "Back pay" and "and
+  benefits" on two lines of the cell, the form's box shows "Back payand benefits". After any typing
+  in that box, so does the letter.
+- **The form takes a closing from before the case was opened,** if it has no inquiry. Di's was
+  closed on January 10, 2026. An import calls that a fault.
