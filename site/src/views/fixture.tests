@@ -5,7 +5,7 @@
 // 40, 30 and 5. Of the ten that are old enough to count, half were answered by day 18, and four in
 // five by day 24. VA has answered nothing, so it's held to the office's 30 days.
 import json
-import test_tabs { BrowserTab, becomes_true, css, open_blank_tab }
+import test_tabs { BrowserTab, becomes_true, css, open_blank_tab, open_tab }
 import ../rules/cases { Details, Hardship, Step }
 import ../rules/days { Day }
 import ../rules/office { Office }
@@ -118,6 +118,27 @@ pub fn choose_spreadsheet(tab: BrowserTab, contents: [u8], is_readable: Bool = t
   tab.type(css("input[accept='.csv']"), "cases.csv")
   reply = if is_readable { css("dialog") } else { css(".toast[data-kind=error]") }
   expect becomes_true(60s, () => tab.count(reply) > 0)
+}
+
+// SSA's letter numbers Ann and Bo, and VA's numbers Cy.
+pub const four_rows: List<Text> = [
+  "Ann,Back pay,1/4/2027,SSA,1/4/2027,SSA,1/20/2027,A-1",
+  "Bo,Card,1/4/2027,SSA,1/4/2027,SSA,1/21/2027,B-2",
+  "Cy,Pension,1/4/2027,VA,1/4/2027,VA,1/22/2027,C-3",
+  "Di,Refund,1/4/2027,,,,,",
+]
+
+pub fn spreadsheet_of(rows: [Text]) -> Text {
+  "Name,Matter,Opened,Covers,Signed,Agency,Sent,Reference\n" + rows.join("\n")
+}
+
+// Imports these rows on a first visit, and turns to the board.
+pub fn open_imported(rows: [Text] = four_rows, browser: Str = "office") -> BrowserTab {
+  tab = open_tab("/settings", browser: browser)
+  choose_spreadsheet(tab, spreadsheet_of(rows))
+  tab.click("Import")
+  tab.visit("/")
+  tab
 }
 
 // The names in one of the board's columns, from the top.
