@@ -145,6 +145,9 @@ it.
 25. **The list chases nobody.** Marking records no reminder for an inquiry that was only in the
     copy's list, even if it's numbered by then. The subject and the page's counts go by the numbered
     cases alone, and with none of those there's nothing to send.
+26. In a permission, an agency whose name is just what you typed, ignoring capitals, is offered
+    first, and Enter chooses it. A short name goes ahead of a full one. If it's already chosen, no
+    agency is offered that only has those letters inside its name.
 
 Days are calendar days, by the device's clock. A reminder or an update that's dated after today, as
 by a clock that ran ahead, counts for nothing until that day. Settings can change each period of 14,

@@ -171,7 +171,7 @@ fn Office.is_same_agency(self, id: AgencyId, backup: Office, their_id: AgencyId)
   is_same_name(mine.name, theirs.name) or is_same_name(mine.short_name, theirs.short_name)
 }
 
-fn is_same_name(first: Str, second: Str) -> Bool {
+pub fn is_same_name(first: Str, second: Str) -> Bool {
   unicode.name_key(first) == unicode.name_key(second)
 }
 

@@ -1,11 +1,11 @@
 // The form that records which agencies a constituent's permission covers.
-import text_search
 import time
 import widgets/combobox { MultiSelect, Option }
 import ../calendar
 import ../desk
 import ../prompts
 import ../rules/cases { Case }
+import ../rules/offers
 import ../rules/permission { AgencyId, Permission }
 import ./form_parts { DateField, FormDialog, PastDateField, SideBySide }
 
@@ -14,9 +14,7 @@ pub view PermissionForm(case: Case) {
   var signed: time.Date? = calendar.date(case.permission?.signed else calendar.today)
   var last_day: time.Date? = case.permission?.last_day.map(calendar.date)
   var typed = ""
-  live offered = desk.books.agencies
-    .map(agency => option(agency.id))
-    .filter(it => text_search.contains(it.label, @typed))
+  live offered = offers.for_typed(desk.books.agencies, @typed, @covered).map(it => option(it.id))
 
   fn save() {
     given = Permission {
@@ -57,5 +55,5 @@ pub view PermissionForm(case: Case) {
 }
 
 fn option(id: AgencyId) -> Option {
-  Option { value: "{id}", label: "{desk.full_name(id)} ({desk.short_name(id)})" }
+  Option { value: "{id}", label: offers.label(desk.full_name(id), desk.short_name(id)) }
 }
