@@ -6,7 +6,8 @@ import ../rules/cases { Details, Step }
 import ../rules/office { Office }
 import ../rules/permission { Permission }
 import ./fixture {
-  add_waiting, choose_file, column, empty_office, open_office, record, saved, ssa, today, va,
+  add_waiting, choose_file, column, empty_office, four_rows, open_imported, open_office, record,
+  saved, ssa, today, va,
 }
 
 with test_tabs
@@ -165,4 +166,38 @@ test "going Back declines the question" {
   expect tab.count(css("dialog")) == 0 and tab.is_disabled("Undo the last change")
   tab.forward()
   expect offer(tab, ann_and_bo()) == ["Bo: SSA"] and not tab.is_checked("Bo: SSA")
+}
+
+test "a withdrawal stands though the cases came in another order, or the name has other capitals" {
+  set_time_limit(120s)
+  (is_reordered, is_ticked) = (each(true, false), each(false, true))
+  older = saved(open_imported())
+  var rows = copy four_rows
+  if is_reordered { rows.swap(0, 1) }
+  tab = open_imported(rows: rows, browser: "home")
+  tab.click("Bo")
+  tab.click("Withdraw")
+  if not is_reordered {
+    tab.click("Edit details")
+    tab.type("Constituent", "BO")
+    tab.click("Save")
+  }
+
+  tab.visit("/settings")
+  expect offer(tab, older) == ["Bo: SSA"]
+  if is_ticked { tab.click("Bo: SSA") }
+  tab.click("Replace")
+  expect letter(tab, ssa) == if is_ticked { ["Ann", "Bo"] } else { ["Ann"] }
+  expect held_back(tab, ssa) == if is_ticked { [] } else { ["Bo"] }
+}
+
+test "one person's two matters aren't taken for each other when they came in another order" {
+  var rows = four_rows + ["Ann,Passport,1/4/2027,State,1/4/2027,,,"]
+  older = saved(open_imported(rows: rows))
+  rows.swap(0, 4)
+  tab = open_imported(rows: rows, browser: "home")
+  tab.visit("/settings")
+  expect offer(tab, older).is_empty()
+  tab.click("Replace")
+  expect saved(tab) == older and letter(tab, ssa) == ["Ann", "Bo"]
 }
