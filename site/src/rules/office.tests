@@ -102,3 +102,66 @@ test "an agency that has had one of its names corrected keeps its permissions th
   expect board.widenings(ada_with(given), today).is_empty()
   expect restored(board, ada_with(given)) == given
 }
+
+// There are few values of each, so that cases are often alike, on one board or across two.
+type Person = ann | bo
+type Matter = visa | refund
+
+data Card {
+  person: Person,
+  matter: Matter,
+  is_older: Bool,
+  has_capitals: Bool,
+  covers_pensions: Bool,
+  covers_tax: Bool,
+}
+
+type Cards = List<Card> where it.size <= 5
+
+fn Card.agencies(self) -> List<AgencyId> {
+  [pensions, tax].filter(agency => if agency == tax { @covers_tax } else { @covers_pensions })
+}
+
+fn Card.is_like(self, other: Card) -> Bool {
+  (@person, @matter, @is_older) == (other.person, other.matter, other.is_older)
+}
+
+fn board_of(cards: [Card]) -> Office {
+  var books = new_office()
+  for card in cards {
+    words = [card.person.name, card.matter.name].map(word => if card.has_capitals {
+      word.upper_ascii()
+    } else {
+      Text(word)
+    })
+
+    opened = if card.is_older { 899 } else { 900 }
+    id = books.open_case(Details { name: words[0], matter: words[1], opened }, today)
+    given = Permission { agencies: card.agencies(), signed: 900 }
+    if not given.agencies.is_empty() { books.apply(id, :permit(given), today) }
+  }
+
+  books
+}
+
+test "whatever the two boards, a restored case keeps just what the same case allowed" (
+  mine: Cards,
+  theirs: Cards,
+) {
+  paired = mine.filter(
+    card => mine.count(it => it.is_like(card)) == 1 and theirs.count(it => it.is_like(card)) == 1
+  )
+  var books = board_of(mine)
+  listed = books.widenings(board_of(theirs), today).map(row => row.case_id)
+  books.restore(board_of(theirs), [], today)
+  for at, card in theirs {
+    var same = mine.filter(it => it.is_like(card))
+    if mine.get(at) is some(other) and other.person == card.person {
+      if not paired.any(it => it.is_like(card) or it.is_like(other)) { same.push(other) }
+    }
+
+    kept = card.agencies().filter(agency => same.all(it => it.agencies().has(agency)))
+    expect (books.cases[at].permission?.agencies else []) == kept
+    expect listed.has(at + 1) == (kept != card.agencies())
+  }
+}
