@@ -116,8 +116,14 @@ it.
     which the backup would, with those agencies. One that's left unticked keeps what both
     permissions allow: the agencies on both, from the later signing to the earlier last day. If no
     agency is on both, it has no permission on file. One Undo takes back the whole restore.
-18. A case is on both the board and the backup if it's the same case under the same name. **One
-    that has been deleted or renamed since comes back as the backup has it,** permission and all.
+18. A case on the board and one in the backup are the same if they have the same name, matter and
+    opening date, ignoring capitals. So are two with the same name and the same hidden number, as
+    after a matter is corrected, unless those three pair either one off with just one other case.
+    Cases get their numbers in the order in which they come onto a board. **Where several are alike
+    in all three, each counts as the same as all of the others.** So each of the backup's is listed
+    unless all of the board's allow what it does, and left unticked it keeps what all allow. **A
+    case that has been deleted or renamed since comes back as the backup has it,** permission and
+    all, but a change of capitals isn't a renaming.
     An agency is on both if its full name or its short name is the same. If both have been changed
     since, it counts as another agency, so the cases that it covers are listed.
 19. **No case is opened on a board that has sample cases.** Asking for a new case first offers to

@@ -315,11 +315,7 @@ pub fn Case.limit_permission(edit self, limit: Permission?) {
     }
   }
 
-  @permission = if (@permission, limit) is (some(given), some(other)) {
-    given.overlap(other)
-  } else {
-    none
-  }
+  @permission = permission.common(@permission, limit)
 }
 
 // A waiting inquiry, as a letter names it. The case's id isn't enough, since it can be someone

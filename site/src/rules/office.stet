@@ -4,6 +4,7 @@ import unicode
 import ./cases { Case, CaseId, Correction, Details, Mention, Step }
 import ./days { Day }
 import ./inquiry { Inquiry, Place, Wait }
+import ./matching { Match }
 import ./permission { AgencyId, Permission }
 
 // `liaison` is whom its letters are addressed to.
@@ -428,7 +429,7 @@ pub fn Office.go_back_to(edit self, snapshot: Office) {
 }
 
 // A case for which a backup would let the office write to these `agencies`, when the board doesn't.
-// `allowed` is the board's permission. Both give the backup's ids for the agencies.
+// `allowed` is what both permissions allow. Both give the backup's ids for the agencies.
 pub data Widening {
   key case_id: CaseId,
   name: Text,
@@ -450,10 +451,18 @@ pub fn Office.widenings(self, backup: Office, today: Day) -> List<Widening> {
   }
 
   proof ids_rise(backup.cases)
-  backup.cases.filter_map(case => @widening(backup, case, today))
+  proof ids_rise(@cases)
+  matches = matching.across_restore(@cases, backup.cases)
+  var rows = List<Widening>()
+  for at, case in backup.cases {
+    if @widening(backup, case, matches[at], today) is some(row) { rows.push(row) }
+  }
+
+  rows
 }
 
-fn Office.widening(self, backup: Office, case: Case, today: Day) -> Widening? {
+fn Office.widening(self, backup: Office, case: Case, same: Match, today: Day) -> Widening? {
+  proved require matching.is_match(same, @cases, backup.cases, case)
   claim (result is not none) == is_widened(self, backup, case, today)
   claim if result is some(row) { row.case_id == case.id and row.name == case.details.name }
   claim if result is some(row) {
@@ -473,20 +482,24 @@ fn Office.widening(self, backup: Office, case: Case, today: Day) -> Widening? {
     }
   }
 
-  proof ids_rise(@cases)
   offered = try case.permission
-  mine = try @case(case.id)
-  if mine.details.name != case.details.name { return none }
-  allowed = mine.permission.map(given => Permission {
-    ..given,
-    agencies: offered.agencies.filter(
-      their_id => given.agencies.any(id => @is_same_agency(id, backup, their_id))
-    ),
-  })
+  var allowed: Permission? = offered
+  for at, mine in same.cases {
+    invariant every agency: AgencyId {
+      every day: Day {
+        (allowed?.covers(agency, day) else false)
+          == (offered.covers(agency, day)
+            and same.cases[..at].all(it => allows(self, it, backup, agency, day)))
+      }
+    }
+
+    allowed = permission.common(allowed, @permission_for(backup, mine, offered.agencies))
+  }
 
   prove every agency in offered.agencies {
     every day: Day {
-      (allowed?.covers(agency, day) else false) == board_allows(self, backup, case, agency, day)
+      (allowed?.covers(agency, day) else false)
+        == (offered.covers(agency, day) and board_allows(self, backup, case, agency, day))
     }
   }
 
@@ -496,17 +509,32 @@ fn Office.widening(self, backup: Office, case: Case, today: Day) -> Widening? {
   Widening { case_id: case.id, name: case.details.name, agencies, allowed }
 }
 
+// What `mine` allows, of these agencies of the backup's.
+fn Office.permission_for(self, backup: Office, mine: Case, theirs: [AgencyId]) -> Permission? {
+  claim every agency: AgencyId {
+    every day: Day {
+      (result?.covers(agency, day) else false)
+        == (theirs.has(agency) and allows(self, mine, backup, agency, day))
+    }
+  }
+
+  given = try mine.permission
+  agencies =
+    theirs.filter(their_id => given.agencies.any(id => @is_same_agency(id, backup, their_id)))
+  Permission { ..given, agencies }
+}
+
 // The copies that a backup tells of may have been marked or replaced since. `ticked` are the cases
 // for which the caseworker has chosen the backup's permission.
 pub fn Office.restore(edit self, backup: Office, ticked: [CaseId], today: Day) {
   // Without her tick, she can't write to any agency about a case on the board, today or later,
   // unless she could before.
-  claim every now in @cases {
-    if is_on_board(old self, now) and not ticked.has(now.id) {
+  claim every at, case in backup.cases {
+    if not ticked.has(case.id) {
       every agency: AgencyId {
         every day: Day {
-          if day >= today and now.may_contact(agency, day) {
-            board_allows(old self, backup, now, agency, day)
+          if day >= today and @cases[at].may_contact(agency, day) {
+            board_allows(old self, backup, case, agency, day)
           }
         }
       }
@@ -543,6 +571,8 @@ pub fn Office.restore(edit self, backup: Office, ticked: [CaseId], today: Day) {
     }
   }
 
+  proof ids_rise(@cases)
+  matches = matching.across_restore(@cases, backup.cases)
   var restored = backup
   for at, edit case in restored.cases {
     invariant every done in 0..at {
@@ -560,7 +590,7 @@ pub fn Office.restore(edit self, backup: Office, ticked: [CaseId], today: Day) {
       )
     }
 
-    if not ticked.has(case.id) and @widening(backup, case, today) is some(widening) {
+    if not ticked.has(case.id) and @widening(backup, case, matches[at], today) is some(widening) {
       case.limit_permission(widening.allowed)
     }
   }
@@ -704,16 +734,8 @@ pub spec fn folded(name: Str) -> [u8] {
   unicode.name_key(name)
 }
 
-spec fn is_same_case(first: Case, second: Case) -> Bool {
-  first.id == second.id and first.details.name == second.details.name
-}
-
-spec fn is_on_board(board: Office, case: Case) -> Bool {
-  any mine in board.cases { is_same_case(mine, case) }
-}
-
-// The board lets the office write, on that day, about this case of the backup's to that agency of
-// the backup's.
+// Each case on the board that's the same as this one of the backup's lets the office write, on that
+// day, to that agency of the backup's.
 spec fn board_allows(
   board: Office,
   backup: Office,
@@ -722,10 +744,16 @@ spec fn board_allows(
   day: Day,
 ) -> Bool {
   opaque
-  any mine in board.cases {
-    is_same_case(mine, case) and any id in mine.permission?.agencies else [] {
-      board.is_same_agency(id, backup, agency) and mine.may_contact(id, day)
+  every mine in board.cases {
+    if matching.is_same_case(board.cases, mine, backup.cases, case) {
+      allows(board, mine, backup, agency, day)
     }
+  }
+}
+
+spec fn allows(board: Office, mine: Case, backup: Office, agency: AgencyId, day: Day) -> Bool {
+  any id in mine.permission?.agencies else [] {
+    board.is_same_agency(id, backup, agency) and mine.may_contact(id, day)
   }
 }
 
@@ -740,9 +768,7 @@ spec fn gains(board: Office, backup: Office, case: Case, agency: AgencyId, today
 
 spec fn is_widened(board: Office, backup: Office, case: Case, today: Day) -> Bool {
   opaque
-  is_on_board(board, case) and any agency in case.permission?.agencies else [] {
-    gains(board, backup, case, agency, today)
-  }
+  any agency in case.permission?.agencies else [] { gains(board, backup, case, agency, today) }
 }
 
 spec fn keeps_what_both_allow(

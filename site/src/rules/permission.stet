@@ -15,7 +15,7 @@ pub fn Permission.covers(self, agency: AgencyId, day: Day) -> Bool {
 }
 
 // The agencies that are on both, from the later signing to the earlier last day.
-pub fn Permission.overlap(self, other: Permission) -> Permission? {
+fn Permission.overlap(self, other: Permission) -> Permission? {
   claim (result is none) == not @agencies.any(agency => other.agencies.has(agency))
   claim if result is some(both) {
     both.agencies == @agencies.filter(agency => other.agencies.has(agency))
@@ -34,6 +34,18 @@ pub fn Permission.overlap(self, other: Permission) -> Permission? {
   }
 
   Permission { agencies, signed: max(@signed, other.signed), last_day }
+}
+
+// Nothing is allowed if either has no permission on file.
+pub fn common(first: Permission?, second: Permission?) -> Permission? {
+  claim every agency: AgencyId {
+    every day: Day {
+      (result?.covers(agency, day) else false)
+        == ((first?.covers(agency, day) else false) and (second?.covers(agency, day) else false))
+    }
+  }
+
+  (try first).overlap(try second)
 }
 
 // The agencies that this covers, today or on a later day, when `other` doesn't.
