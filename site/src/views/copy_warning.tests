@@ -1,0 +1,111 @@
+// The warning not to send a copy that names someone who's no longer covered.
+import test_tabs { BrowserTab, css }
+import ../rules/backup
+import ./fixture { choose_file, four_rows, open_imported, saved }
+
+with test_tabs
+
+// A link keeps Undo's history, which a visit would forget.
+fn go(tab: BrowserTab, address: Str) { tab.click(css("nav [href='{address}']")) }
+
+fn withdraw(tab: BrowserTab, name: Str) {
+  go(tab, "/")
+  tab.click(name)
+  tab.click("Withdraw")
+  tab.click("Back to the page")
+}
+
+fn warnings(tab: BrowserTab) -> List<Text> { tab.texts(css(".draft [role=alert]")) }
+
+fn warning(name: Str, agency: Str) -> Text {
+  "What you last copied or printed names {name}, whose permission no longer covers {agency}. If it hasn't gone, don't send it."
+}
+
+test "the warning outlasts the inquiry's removal and a reload, until there's a new copy" {
+  set_time_limit(120s)
+  tab = open_imported()
+  go(tab, "/follow-ups")
+  tab.click("Print")
+  withdraw(tab, "Bo")
+  tab.click("Bo")
+  tab.click("Correct the inquiry to SSA")
+  tab.click("It was recorded by mistake")
+  tab.click("Delete case")
+  expect tab.screen().contains("If that hasn't gone, don't send it.")
+  tab.click("Cancel")
+  tab.visit("/follow-ups")
+  expect warnings(tab) == [warning("Bo", "SSA")]
+
+  tab.click("Print")
+  expect warnings(tab).is_empty()
+  tab.click("Mark as sent")
+  expect tab.is_visible("Recorded 1 reminder to SSA.")
+  expect tab.texts(css(".resting button")) == ["Ann"]
+}
+
+test "it outlasts the Undo of a renaming, and gives the present name" {
+  set_time_limit(120s)
+  tab = open_imported()
+  tab.click("Bo")
+  tab.click("Edit details")
+  tab.type("Constituent", "Bo Lee")
+  tab.click("Save")
+  tab.click("Back to the page")
+  go(tab, "/follow-ups")
+  tab.click("Print")
+  tab.click("Undo the last change")
+  withdraw(tab, "Bo")
+  go(tab, "/follow-ups")
+  expect warnings(tab) == [warning("Bo", "SSA")]
+}
+
+test "it outlasts the Undo of the inquiry" {
+  set_time_limit(120s)
+  tab = open_imported(rows: four_rows[..3] + ["Di,Refund,1/4/2027,SSA,1/4/2027,,,"])
+  tab.click("Record inquiry for Di")
+  tab.type("Sent on", "2027-01-25")
+  tab.click("Save inquiry")
+  go(tab, "/follow-ups")
+  tab.click("Copy")
+  tab.click("Undo the last change")
+  withdraw(tab, "Di")
+  go(tab, "/follow-ups")
+  expect warnings(tab) == [warning("Di", "SSA")]
+}
+
+test "a copy outlasts a restore though an inquiry was answered in between" {
+  set_time_limit(120s)
+  tab = open_imported()
+  file = backup.encode(saved(tab))
+  go(tab, "/follow-ups")
+  tab.click("Print")
+  go(tab, "/")
+  tab.click("Record answer for Bo")
+  tab.click("Save answer")
+  has_withdrawn = each(true, false)
+  if has_withdrawn { withdraw(tab, "Bo") }
+  go(tab, "/settings")
+  choose_file(tab, file)
+  tab.click("Replace")
+  go(tab, "/follow-ups")
+  expect warnings(tab) == if has_withdrawn { [warning("Bo", "SSA")] } else { [] }
+  tab.click("Mark as sent")
+  expect tab.texts(css(".resting button")) == if has_withdrawn { ["Ann"] } else { ["Ann", "Bo"] }
+}
+
+test "the warning outlasts the Undo or Redo of a restore that put the cases in another order" {
+  set_time_limit(120s)
+  file = backup.encode(saved(open_imported(rows: four_rows.reversed(), browser: "home")))
+  tab = open_imported()
+  go(tab, "/settings")
+  choose_file(tab, file)
+  tab.click("Replace")
+  go(tab, "/follow-ups")
+  is_redone = each(false, true)
+  if is_redone { tab.click("Undo the last change") }
+  tab.click("Copy")
+  tab.click(if is_redone { "Redo what was undone" } else { "Undo the last change" })
+  withdraw(tab, "Bo")
+  go(tab, "/follow-ups")
+  expect warnings(tab) == [warning("Bo", "SSA")]
+}
