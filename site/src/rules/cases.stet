@@ -58,6 +58,9 @@ pub type Case {
     is_only_chased(old self, self)
   }
 
+  // No step or correction changes which copies name the case.
+  claim every pub method except [set_copies, mark_copy] { is_in_same_copies(old self, self) }
+
 pub Case is Json
 
 pub fn Case.new(id: CaseId, details: Details) -> Case {
@@ -557,6 +560,10 @@ pub spec fn is_only_chased(was: Case, now: Case) -> Bool {
       is_in_copy_list: after.is_in_copy_list,
     }
   }
+}
+
+pub spec fn is_in_same_copies(was: Case, now: Case) -> Bool {
+  every agency: AgencyId { now.is_named_in_copy(agency) == was.is_named_in_copy(agency) }
 }
 
 pub spec fn differs_only_in_copies(was: Case, now: Case) -> Bool {

@@ -99,6 +99,16 @@ pub type Office {
     }
   }
 
+  // Nobody who's on the board leaves a copy or joins one, except by these methods, whatever becomes
+  // of their inquiries.
+  claim every pub method except [import_cases, set_copy, mark_copy, go_back_to, restore] {
+    every was in old @cases {
+      every now in @cases {
+        if now.id == was.id { cases.is_in_same_copies(was, now) }
+      }
+    }
+  }
+
   // Undo can rely on the counts, since nothing but a new copy changes one.
   claim every pub method except [set_copy] { identical(@times_copied, old @times_copied) }
 
