@@ -56,6 +56,9 @@ claim never uses Office.set_copy except [letters.record_copying]
 claim never uses Office.mark_copy except [letters.record_sending]
 claim never uses Office.go_back_to except [desk.undo, desk.redo]
 
+// Undo is told of every restore.
+claim never uses Office.restore except [desk.restore]
+
 view Missing(error: CallError) at else in Frame {
   <main class="flow narrow">
     <h1>{error.message}</h1>

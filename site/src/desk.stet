@@ -4,6 +4,7 @@ import extra/undo { History }
 import widgets/toasts
 import ./calendar
 import ./rules/attention
+import ./rules/cases { CaseId }
 import ./rules/days { Day }
 import ./rules/letters { Letter }
 import ./rules/office { Office }
@@ -20,11 +21,14 @@ var first_visit = sample.office(calendar.today)
 live store =
   storage.slot(storage_key, @first_visit, area: :unsent, on.outside_change: forget_history())
 
-// The records as they were after the change that `news` tells of.
-data Snapshot { books: Office, news: Text }
+// Undo has to know a restore, which is the one change that can give a case another id.
+data Change { news: Text = "", is_restore: Bool = false }
+
+// The records as they were after the `latest` change.
+data Snapshot { books: Office, latest: Change }
 
 var history = History<Snapshot>.new(max_steps: 30)
-var latest_news = ""
+var latest = Change {}
 
 pub live books = @store.value
 pub live outlook = Outlook(@books, calendar.today)
@@ -45,9 +49,14 @@ pub fn unreadable_text() -> Text? {
   Storage.get(:unsent, if @is_damaged { storage_key } else { "{storage_key}.unread" })
 }
 
-// Every change that Undo can take back goes through here. One that fails saves nothing.
+// Makes a change that Undo can take back. One that fails saves nothing.
 pub fn change<E>(news: Str, make_change: pure fn(edit Office, Day) fails E) fails E {
-  remember(save(make_change), news)
+  remember(save(make_change), Change { news })
+}
+
+pub fn restore(backup: Office, ticked: [CaseId]) {
+  before = save((books, today) => books.restore(backup, ticked, today))
+  remember(before, Change { news: "Restored the backup.", is_restore: true })
 }
 
 // `change` keeps on the screen what the browser wouldn't save. This keeps nothing, and returns
@@ -58,7 +67,7 @@ pub fn change_if_room<E>(news: Str, make_change: pure fn(edit Office, Day) fails
   (is_stand_in, saved_text) = (@store.found is none, Storage.get(:unsent, storage_key))
   before = save(make_change)
   if not @store.has_failed {
-    remember(before, news)
+    remember(before, Change { news })
     return true
   }
 
@@ -79,10 +88,10 @@ fn save<E>(make_change: pure fn(edit Office, Day) fails E) -> Office fails E {
   })
 }
 
-fn remember(before: Office, news: Str) {
-  @history.record(Snapshot { books: before, news: @latest_news })
-  @latest_news = news
-  announce(news)
+fn remember(before: Office, made: Change) {
+  @history.record(Snapshot { books: before, latest: @latest })
+  @latest = made
+  announce(made.news)
 }
 
 // Copying isn't a step for Undo. Nor is it a reason to save the sample over a board that couldn't
@@ -96,22 +105,22 @@ pub fn remember_copy(letter: Letter) {
 // It says what it took back, since a stray key could otherwise bring back a withdrawn permission
 // unseen.
 pub fn undo() {
-  var snapshot = Snapshot { books: @books, news: @latest_news }
+  var snapshot = Snapshot { books: @books, latest: @latest }
   if not @history.undo(edit snapshot) { return }
-  announce(@latest_news, is_undone: true)
-  go_to(snapshot)
+  announce(@latest.news, is_undone: true)
+  go_to(snapshot, @latest.is_restore)
 }
 
 pub fn redo() {
-  var snapshot = Snapshot { books: @books, news: @latest_news }
+  var snapshot = Snapshot { books: @books, latest: @latest }
   if not @history.redo(edit snapshot) { return }
-  announce(snapshot.news)
-  go_to(snapshot)
+  announce(snapshot.latest.news)
+  go_to(snapshot, snapshot.latest.is_restore)
 }
 
-fn go_to(snapshot: Snapshot) {
-  @store.change(books => books.go_back_to(snapshot.books))
-  @latest_news = snapshot.news
+fn go_to(snapshot: Snapshot, is_restore: Bool) {
+  @store.change(books => books.go_back_to(snapshot.books, is_restore))
+  @latest = snapshot.latest
 }
 
 // Only the latest change has a toast, so its button can't act on some other change.

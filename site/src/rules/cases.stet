@@ -39,6 +39,9 @@ pub type Case {
   pub readonly inquiries: List<Inquiry> = [],
   pub readonly updates: List<Day> = [],
   pub readonly closing: Closing? = none,
+  // These agencies' unmarked copies name the case, even if it no longer has the inquiry that they
+  // name it for.
+  pub readonly also_named_in: List<AgencyId> = [],
 }
   // A case waits on an agency just once at a time, so asking again can't start a fresh count.
   // allow(slow-guard): A case has only a handful of inquiries.
@@ -61,7 +64,8 @@ pub type Case {
   // No step or correction changes which copies name the case.
   claim every pub method except [set_copies, mark_copy] { is_in_same_copies(old self, self) }
 
-pub Case is Json
+// Empty lists are left out, so that a board that only just fits doesn't grow at its next save.
+pub Case is Json { omits_defaults = true }
 
 pub fn Case.new(id: CaseId, details: Details) -> Case {
   claim result.id == id and result.details == details
@@ -157,7 +161,10 @@ pub fn Case.waits_at(self, agency: AgencyId, today: Day) -> List<Wait> {
 pub fn Case.is_as_seen(self, seen: Case) -> Bool {
   claim result == is_only_chased(seen, self)
 
-  if Case { ..self, inquiries: seen.inquiries } != seen { return false }
+  if Case { ..self, inquiries: seen.inquiries, also_named_in: seen.also_named_in } != seen {
+    return false
+  }
+
   if @inquiries.size != seen.inquiries.size { return false }
   for at, was in seen.inquiries {
     now = @inquiries[at]
@@ -346,12 +353,16 @@ pub fn Case.copied_as(self, place: Place) -> List<Mention> {
 }
 
 pub fn Case.is_named_in_copy(self, agency: AgencyId) -> Bool {
-  @inquiries.any(it => it.agency == agency and it.is_named_in_copy())
+  @also_named_in.has(agency) or @inquiries.any(it => it.agency == agency and it.is_named_in_copy())
 }
 
 // These agencies' copies now have the inquiries that are `named`, and no others.
 pub fn Case.set_copies(edit self, agencies: [AgencyId], named: [Mention]) {
-  claim identical(self, Case { ..old self, inquiries: @inquiries })
+  claim identical(self, Case { ..old self, inquiries: @inquiries, also_named_in: @also_named_in })
+  claim every id: AgencyId {
+    @also_named_in.has(id) == ((old @also_named_in).has(id) and not agencies.has(id))
+  }
+
   claim @inquiries.size == old @inquiries.size
   claim every at, was in old @inquiries {
     is_in_copy = was.answer is none and named.has((old self).mention(was, :numbered))
@@ -360,6 +371,7 @@ pub fn Case.set_copies(edit self, agencies: [AgencyId], named: [Mention]) {
       == if agencies.has(was.agency) { Inquiry { ..was, is_in_copy, is_in_copy_list } } else { was }
   }
 
+  @also_named_in.retain(id => not agencies.has(id))
   for at in 0..@inquiries.size {
     if agencies.has(@inquiries[at].agency) {
       is_waiting = @inquiries[at].answer is none
@@ -368,6 +380,29 @@ pub fn Case.set_copies(edit self, agencies: [AgencyId], named: [Mention]) {
       @inquiries[at].is_in_copy = is_numbered
       @inquiries[at].is_in_copy_list = is_listed
     }
+  }
+}
+
+// The case as it is once Undo or a restore has worked out its place in these agencies' copies.
+pub fn Case.with_copies(
+  self,
+  agencies: [AgencyId],
+  is_named: pure fn(AgencyId) -> Bool,
+  is_copied_as: pure fn(Inquiry, Place) -> Bool,
+) -> Case {
+  Case {
+    ..self,
+    also_named_in: @also_named_in.filter(id => not agencies.has(id))
+      + agencies.filter(id => is_named(id)),
+    inquiries: @inquiries.map(it => if agencies.has(it.agency) {
+      Inquiry {
+        ..it,
+        is_in_copy: is_copied_as(it, :numbered),
+        is_in_copy_list: is_copied_as(it, :listed),
+      }
+    } else {
+      it
+    }),
   }
 }
 
@@ -391,6 +426,12 @@ pub fn Case.mark_copy(edit self, agency: AgencyId, is_due: Bool, today: Day) {
       if succeeds {
         @inquiries[at].is_copied_as(place) == (was.is_copied_as(place) and was.agency != agency)
       }
+    }
+  }
+
+  claim every id: AgencyId {
+    if succeeds {
+      @is_named_in_copy(id) == ((old self).is_named_in_copy(id) and id != agency)
     }
   }
 
@@ -426,7 +467,10 @@ pub fn Case.correct(edit self, seen: Inquiry, correction: Correction) {
 
       @inquiries[at].answer = none
     }
-    :remove => _ = @inquiries.remove(at)
+    :remove => {
+      removed = @inquiries.remove(at)
+      if removed.is_named_in_copy() { @also_named_in.push(removed.agency) }
+    }
   }
 }
 
@@ -528,7 +572,8 @@ pub spec fn is_corrected(was: Case, now: Case, seen: Inquiry, correction: Correc
     :remove => []
   }
 
-  identical(now, Case { ..was, inquiries: now.inquiries })
+  identical(now, Case { ..was, inquiries: now.inquiries, also_named_in: now.also_named_in })
+    and is_in_same_copies(was, now)
     and now.inquiries == was.inquiries[..at] + in_its_place + was.inquiries[at + 1..]
 }
 
@@ -549,17 +594,18 @@ spec fn keeps_inquiries(was: Case, now: Case) -> Bool {
     }
 }
 
-// Nothing has changed but the inquiries' reminders, and whether they're in a copy.
+// Nothing has changed but the inquiries' reminders, and what's in a copy.
 pub spec fn is_only_chased(was: Case, now: Case) -> Bool {
-  differs_only_within_inquiries(was, now) and every at, before in was.inquiries {
-    after = now.inquiries[at]
-    after == Inquiry {
-      ..before,
-      reminders: after.reminders,
-      is_in_copy: after.is_in_copy,
-      is_in_copy_list: after.is_in_copy_list,
+  differs_only_within_inquiries(Case { ..was, also_named_in: now.also_named_in }, now)
+    and every at, before in was.inquiries {
+      after = now.inquiries[at]
+      after == Inquiry {
+        ..before,
+        reminders: after.reminders,
+        is_in_copy: after.is_in_copy,
+        is_in_copy_list: after.is_in_copy_list,
+      }
     }
-  }
 }
 
 pub spec fn is_in_same_copies(was: Case, now: Case) -> Bool {
@@ -567,11 +613,15 @@ pub spec fn is_in_same_copies(was: Case, now: Case) -> Bool {
 }
 
 pub spec fn differs_only_in_copies(was: Case, now: Case) -> Bool {
-  differs_only_within_inquiries(was, now) and every at, before in was.inquiries {
-    after = now.inquiries[at]
-    after
-      == Inquiry { ..before, is_in_copy: after.is_in_copy, is_in_copy_list: after.is_in_copy_list }
-  }
+  differs_only_within_inquiries(Case { ..was, also_named_in: now.also_named_in }, now)
+    and every at, before in was.inquiries {
+      after = now.inquiries[at]
+      after == Inquiry {
+        ..before,
+        is_in_copy: after.is_in_copy,
+        is_in_copy_list: after.is_in_copy_list,
+      }
+    }
 }
 
 pub spec fn differs_only_in_copies_and_permission(was: Case, now: Case) -> Bool {

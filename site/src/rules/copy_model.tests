@@ -104,7 +104,7 @@ fn go_back(
 ) {
   snapshot = from.pop() else return
   to.push(Snapshot { books, paper, is_restore: snapshot.is_restore })
-  books.go_back_to(snapshot.books)
+  books.go_back_to(snapshot.books, snapshot.is_restore)
   if snapshot.paper.number == paper.number { paper = snapshot.paper }
 }
 

@@ -339,10 +339,18 @@ pub fn record_copying(edit books: Office, letter: Letter) {
     }
   }
 
+  // It names nobody else, whoever an earlier one did.
+  claim every at, was in old books.cases {
+    every agency: AgencyId {
+      books.cases[at].also_named_in.has(agency)
+        == (was.also_named_in.has(agency) and agency != letter.agency)
+    }
+  }
+
   // Copying records no reminder, or anything else, but Undo can tell that it has happened.
   claim office.differs_only_in_copies(old books, books)
   claim every agency: AgencyId {
-    office.is_copied_since(books, old books, agency) == (agency == letter.agency)
+    office.is_copied_since(books, old books, agency, false) == (agency == letter.agency)
   }
 
   books.set_copy(letter.agency, letter.mentions())
@@ -372,7 +380,10 @@ pub fn uncovered_in_copy(books: Office, agency: AgencyId, today: Day) -> List<Te
     result.has(name) == any case in books.cases {
       case.details.name == name
         and not is_allowed(case, agency, today)
-        and case.inquiries.any(it => it.agency == agency and (it.is_in_copy or it.is_in_copy_list))
+        and (case.also_named_in.has(agency)
+          or case.inquiries.any(
+            it => it.agency == agency and (it.is_in_copy or it.is_in_copy_list)
+          ))
     }
   }
 
@@ -421,6 +432,12 @@ pub fn record_sending(edit books: Office, agency: AgencyId, today: Day) {
         books.cases[at].inquiries[nth].is_copied_as(place)
           == (before.is_copied_as(place) and before.agency != agency)
       }
+    }
+  }
+
+  claim every at, was in old books.cases {
+    every id: AgencyId {
+      books.cases[at].is_named_in_copy(id) == (was.is_named_in_copy(id) and id != agency)
     }
   }
 

@@ -1,5 +1,6 @@
 import ./cases { Details, Step }
 import ./helpers { add, asked, listing_office, new_office, pensions, tax, today }
+import ./office { Agency }
 import ./permission { Permission }
 
 fn names(books: Office, agency: AgencyId, day: Day = today) -> List<Text> {
@@ -132,7 +133,7 @@ test "going back past a copy keeps it, but not for another case that takes the s
   snapshot = copy books
   undone = add(edit books, "Undone", [asked(tax, 40)])
   copy_letter(edit books)
-  books.go_back_to(snapshot)
+  books.go_back_to(snapshot, false)
   expect add(edit books, "Bo", [asked(tax, 40)]) == undone
   expect reminded_by_marking(books) == ["Ada"]
 }
@@ -217,7 +218,54 @@ test "going back or restoring keeps the latest copy's list, and keeps it a list"
 
   earlier.policy.limit_days = 1
   var books = copied_with_list()
-  if each(true, false) { books.go_back_to(earlier) } else { books.restore(earlier, [], today) }
+  if each(true, false) {
+    books.go_back_to(earlier, true)
+  } else {
+    books.restore(earlier, [], today)
+  }
+
   expect named_in_copy(books) == ["Ada", "Bo"]
   expect reminded_by_marking(books) == ["Ada"]
+}
+
+test "an agency can't be removed while its copy names someone" {
+  var books = new_office()
+  id = add(edit books, "Ada", [asked(tax, 40)])
+  copy_letter(edit books)
+  books.apply(id, :withdraw_permission, today)
+  books.correct(id, copy books.cases[0].inquiries[0], :remove)
+  expect books.remove_agency(tax) fails :changed_elsewhere
+}
+
+test "a copy outlasts a restore though both of its agency's names have been changed" {
+  var books = copied_with_list()
+  books.revise_agency(Agency { id: tax, name: "Revenue", short_name: "REV" })
+  books.restore(copied_with_list(), [], today)
+  expect uncovered_in_copy(books, tax, today) == ["Ada", "Bo", "Cy"]
+}
+
+fn twins(references: [Text]) -> Office {
+  var books = new_office()
+  for reference in references { add(edit books, "Ada", [:ask(tax, today - 40, reference)]) }
+  books
+}
+
+test "among cases that are alike, a restore warns of all, and reminds none that wasn't copied" {
+  var books = twins(["T-1", "T-2"])
+  books.apply(2, :withdraw_permission, today)
+  copy_letter(edit books)
+  is_swapped = each(false, true)
+  books.restore(twins(if is_swapped { ["T-2", "T-1"] } else { ["T-1", "T-2"] }), [1, 2], today)
+  expect named_in_copy(books) == ["Ada", "Ada"]
+  record_sending(edit books, tax, today)
+  expect books.cases.map(case => case.inquiries[0].reminders.has(today)) == [not is_swapped, false]
+}
+
+test "a restore doesn't pass an answered inquiry's place in a copy to the next, sent the same day" {
+  var books = new_office()
+  id = add(edit books, "Ada", [asked(tax, 40)])
+  copy_letter(edit books)
+  for step in [:answer(tax, today, ""), asked(tax, 40)] { books.apply(id, step, today) }
+  books.restore(copy books, [], today)
+  expect named_in_copy(books) == ["Ada"] and reminded_by_marking(books).is_empty()
 }

@@ -1,7 +1,9 @@
-// Which cases on the board are the same as a backup's (rule 18).
+// Which of the board's cases and inquiries are the same as those of a board that replaces it (rules
+// 14 and 18).
 import unicode
-import ./cases { Case }
+import ./cases { Case, CaseId }
 import ./days { Day }
+import ./inquiry { Inquiry }
 
 // The board's `cases` that are the same as one of the backup's. It `has_twins` if it's like some of
 // them, but there are several such on either side, so there's no telling which is which.
@@ -31,6 +33,46 @@ pub fn across_restore(board: [Case], backup: [Case]) -> List<Match> {
   backup.map(theirs => match_for(theirs, board, backup, on_board, in_backup))
 }
 
+// Any change but a restore leaves each case its id, whatever else it changes.
+pub fn by_id(board: [Case], other: [Case]) -> List<Match> {
+  claim result.size == other.size
+  claim every at, theirs in other {
+    not result[at].has_twins
+      and identical(result[at].cases, board.filter(mine => mine.id == theirs.id))
+  }
+
+  var groups = Map<CaseId, List<Case>>()
+  for at, case in board {
+    invariant every id: CaseId {
+      group: [Case] = groups.get(id) else []
+      identical(group, board[..at].filter(mine => mine.id == id))
+    }
+
+    groups.get_or_insert(case.id, []).push(case)
+  }
+
+  other.map(theirs => Match { cases: groups.get(theirs.id) else [] })
+}
+
+// Whether two inquiries to one agency, in cases that are the same, are one inquiry. In doubt they
+// aren't, since marking a copy mustn't remind one that wasn't in it.
+pub fn is_same_inquiry(
+  mine: Case,
+  first: Inquiry,
+  theirs: Case,
+  second: Inquiry,
+  has_twins: Bool,
+) -> Bool {
+  if first.sent != second.sent { return false }
+  if has_twins and (mine.id != theirs.id or first.reference != second.reference) { return false }
+  (first.answer is none and second.answer is none)
+    or (is_alone_on_its_day(first, mine) and is_alone_on_its_day(second, theirs))
+}
+
+fn is_alone_on_its_day(inquiry: Inquiry, case: Case) -> Bool {
+  case.inquiries.count(it => it.agency == inquiry.agency and it.sent == inquiry.sent) == 1
+}
+
 type Groups = Map<Likeness, List<Case>>
 
 fn grouped(all: [Case]) -> Groups {
@@ -58,12 +100,22 @@ fn match_for(
 
   wanted = likeness(theirs)
   var found: List<Case> = on_board.get(wanted) else []
+  prove every mine in board {
+    if likeness(mine) == wanted { found.any(it => identical(it, mine)) }
+  }
+
+  prove is_once_in_each(wanted, on_board, in_backup) == is_paired(theirs, board, backup)
   if is_once_in_each(wanted, on_board, in_backup) { return Match { cases: found } }
   has_twins = not found.is_empty()
 
   // Its matter or its opening may have been corrected since the backup.
   if board.first_where(case => case.id == theirs.id) is some(mine) {
     own = likeness(mine)
+    prove is_once_in_each(own, on_board, in_backup) == is_paired(mine, board, backup)
+    prove every case in board {
+      if case.id == theirs.id { identical(case, mine) }
+    }
+
     if own != wanted and own.name == wanted.name and not is_once_in_each(own, on_board, in_backup) {
       found.push(mine)
     }
@@ -93,9 +145,15 @@ spec fn is_paired(case: Case, board: [Case], backup: [Case]) -> Bool {
     and backup.count(it => likeness(it) == likeness(case)) == 1
 }
 
+pub spec fn is_twin(theirs: Case, board: [Case], backup: [Case]) -> Bool {
+  opaque
+  board.any(it => likeness(it) == likeness(theirs)) and not is_paired(theirs, board, backup)
+}
+
 pub spec fn is_match(found: Match, board: [Case], backup: [Case], theirs: Case) -> Bool {
   opaque
-  found.cases.all(mine => board.any(it => identical(it, mine)))
+  found.has_twins == is_twin(theirs, board, backup)
+    and found.cases.all(mine => board.any(it => identical(it, mine)))
     and found.cases.all(mine => is_same_case(board, mine, backup, theirs))
     and every mine in board {
       if is_same_case(board, mine, backup, theirs) { found.cases.any(it => identical(it, mine)) }

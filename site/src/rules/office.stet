@@ -109,8 +109,11 @@ pub type Office {
     }
   }
 
-  // Undo can rely on the counts, since nothing but a new copy changes one.
-  claim every pub method except [set_copy] { identical(@times_copied, old @times_copied) }
+  // Undo can rely on the counts, since nothing but a new copy changes one. When another board takes
+  // this one's place, each count goes with its agency.
+  claim every pub method except [set_copy, go_back_to, restore] {
+    identical(@times_copied, old @times_copied)
+  }
 
 pub Office is Json
 
@@ -186,7 +189,10 @@ pub fn is_same_name(first: Str, second: Str) -> Bool {
   unicode.name_key(first) == unicode.name_key(second)
 }
 
-pub fn Office.uses_agency(self, id: AgencyId) -> Bool { @cases.any(case => case.involves(id)) }
+// Removing an agency whose copy names someone would take its warning away.
+pub fn Office.uses_agency(self, id: AgencyId) -> Bool {
+  @cases.any(case => case.involves(id)) or @has_copy(id)
+}
 
 pub fn Office.remove_agency(edit self, id: AgencyId) {
   claim succeeds == not old @uses_agency(id)
@@ -371,7 +377,7 @@ fn Office.position_of(self, id: CaseId) -> Size {
 // Whether this agency's letter has been copied or printed since it was last marked as sent.
 pub fn Office.has_copy(self, agency: AgencyId) -> Bool {
   claim result == any case in @cases {
-    any inquiry in case.inquiries {
+    case.also_named_in.has(agency) or any inquiry in case.inquiries {
       inquiry.agency == agency and (inquiry.is_in_copy or inquiry.is_in_copy_list)
     }
   }
@@ -397,7 +403,7 @@ pub fn Office.set_copy(edit self, agency: AgencyId, named: [Mention]) {
       }
   }
 
-  @set_copies([agency], named)
+  for edit case in @cases { case.set_copies([agency], named) }
   @times_copied.get_or_insert(agency, 0) += 1
 }
 
@@ -408,34 +414,36 @@ pub fn Office.mark_copy(edit self, agency: AgencyId, today: Day, is_due: pure fn
   for edit case in @cases { case.mark_copy(agency, is_due(case), today) }
 }
 
-fn Office.set_copies(edit self, agencies: [AgencyId], named: [Mention]) {
-  for edit case in @cases { case.set_copies(agencies, named) }
-}
-
 // For Undo and Redo. They can't take back a copy that's on paper, so one that has been made since
-// `snapshot` stands.
-pub fn Office.go_back_to(edit self, snapshot: Office) {
+// `snapshot` stands. `is_restore` says whether the change that's undone or redone was a restore.
+pub fn Office.go_back_to(edit self, snapshot: Office, is_restore: Bool) {
   // The board is just as it was in the snapshot, apart from its copies.
   claim differs_only_in_copies(snapshot, self)
   claim if lists_every_agency(snapshot) { lists_every_agency(self) }
 
   // A copy that has been made since stands. Any other goes back, so it can be marked again.
   claim every at, case in snapshot.cases {
-    every nth, inquiry in case.inquiries {
-      every place: Place {
-        @cases[at].inquiries[nth].is_copied_as(place)
-          == if is_copied_since(old self, snapshot, inquiry.agency) {
-            inquiry.answer is none and is_in_a_copy(old self, case.mention(inquiry, place))
-          } else {
-            inquiry.is_copied_as(place)
-          }
+    every agency in snapshot.agencies {
+      if is_copied_since(old self, snapshot, agency.id, is_restore) {
+        inherits_copy(old self, snapshot, case, @cases[at], agency.id, is_restore)
+      } else {
+        keeps_copy(case, @cases[at], agency.id)
       }
     }
   }
 
-  copied_since =
-    @times_copied.keys().filter(id => @times_copied.get(id) != snapshot.times_copied.get(id))
-  @replace_with(snapshot, copied_since)
+  claim every agency in snapshot.agencies {
+    inherits_count(old self, snapshot, @times_copied, agency.id, is_restore)
+  }
+
+  copied_since = snapshot.agencies
+    .map(agency => agency.id)
+    .filter(
+      id => @count_of_copies(snapshot, id, is_restore) is some(count)
+        and count != snapshot.times_copied.get(id)
+    )
+  matches = @matches(snapshot, is_restore)
+  self = @hand_over_copies(snapshot, matches, copied_since, is_restore)
 }
 
 // A case for which a backup would let the office write to these `agencies`, when the board doesn't.
@@ -461,8 +469,7 @@ pub fn Office.widenings(self, backup: Office, today: Day) -> List<Widening> {
   }
 
   proof ids_rise(backup.cases)
-  proof ids_rise(@cases)
-  matches = matching.across_restore(@cases, backup.cases)
+  matches = @matches(backup, true)
   var rows = List<Widening>()
   for at, case in backup.cases {
     if @widening(backup, case, matches[at], today) is some(row) { rows.push(row) }
@@ -472,7 +479,7 @@ pub fn Office.widenings(self, backup: Office, today: Day) -> List<Widening> {
 }
 
 fn Office.widening(self, backup: Office, case: Case, same: Match, today: Day) -> Widening? {
-  proved require matching.is_match(same, @cases, backup.cases, case)
+  proved require is_match(same, self, backup, case, true)
   claim (result is not none) == is_widened(self, backup, case, today)
   claim if result is some(row) { row.case_id == case.id and row.name == case.details.name }
   claim if result is some(row) {
@@ -569,21 +576,19 @@ pub fn Office.restore(edit self, backup: Office, ticked: [CaseId], today: Day) {
 
   claim if lists_every_agency(backup) { lists_every_agency(self) }
 
-  // The backup's copies are dropped, and the latest stands for the inquiries that it named.
+  // The backup's copies are dropped, and the latest stands for those whom it named.
   claim every at, case in backup.cases {
-    every nth, inquiry in case.inquiries {
-      if backup.agencies.any(agency => agency.id == inquiry.agency) {
-        every place: Place {
-          @cases[at].inquiries[nth].is_copied_as(place)
-            == (inquiry.answer is none and is_in_a_copy(old self, case.mention(inquiry, place)))
-        }
-      }
+    every agency in backup.agencies {
+      inherits_copy(old self, backup, case, @cases[at], agency.id, true)
     }
   }
 
-  proof ids_rise(@cases)
-  matches = matching.across_restore(@cases, backup.cases)
-  var restored = backup
+  claim every agency in backup.agencies {
+    inherits_count(old self, backup, @times_copied, agency.id, true)
+  }
+
+  matches = @matches(backup, true)
+  var restored = @hand_over_copies(backup, matches, backup.agencies.map(agency => agency.id), true)
   for at, edit case in restored.cases {
     invariant every done in 0..at {
       (was, now) = (backup.cases[done], restored.cases[done])
@@ -600,32 +605,155 @@ pub fn Office.restore(edit self, backup: Office, ticked: [CaseId], today: Day) {
       )
     }
 
-    if not ticked.has(case.id) and @widening(backup, case, matches[at], today) is some(widening) {
+    if not ticked.has(case.id)
+        and @widening(backup, backup.cases[at], matches[at], today) is some(widening) {
       case.limit_permission(widening.allowed)
     }
   }
 
-  @replace_with(restored, backup.agencies.map(agency => agency.id))
+  self = restored
 }
 
-fn Office.replace_with(edit self, take other: Office, kept_copies: [AgencyId]) {
-  claim differs_only_in_copies(old other, self) and identical(@times_copied, old @times_copied)
-  claim every at, case in old other.cases {
-    every nth, inquiry in case.inquiries {
-      every place: Place {
-        @cases[at].inquiries[nth].is_copied_as(place)
-          == if kept_copies.has(inquiry.agency) {
-            inquiry.answer is none and is_in_a_copy(old self, case.mention(inquiry, place))
-          } else {
-            inquiry.is_copied_as(place)
-          }
+fn Office.matches(self, other: Office, is_restore: Bool) -> List<Match> {
+  claim result.size == other.cases.size
+  claim every at, case in other.cases { is_match(result[at], self, other, case, is_restore) }
+
+  proof ids_rise(@cases)
+  if is_restore {
+    matching.across_restore(@cases, other.cases)
+  } else {
+    matching.by_id(@cases, other.cases)
+  }
+}
+
+// Returns `other`, with this board's copies in place of its own for the agencies that are `kept`.
+fn Office.hand_over_copies(
+  self,
+  other: Office,
+  matches: [Match],
+  kept: [AgencyId],
+  is_restore: Bool,
+) -> Office {
+  proved require matches.size == other.cases.size
+  proved require every at, case in other.cases {
+    is_match(matches[at], self, other, case, is_restore)
+  }
+
+  claim differs_only_in_copies(other, result)
+  claim every at, case in other.cases {
+    every agency: AgencyId {
+      if kept.has(agency) {
+        inherits_copy(self, other, case, result.cases[at], agency, is_restore)
+      } else {
+        keeps_copy(case, result.cases[at], agency)
       }
     }
   }
 
-  other.set_copies(kept_copies, @in_copies())
-  other.times_copied = @times_copied
-  self = other
+  claim every id in kept {
+    inherits_count(self, other, result.times_copied, id, is_restore)
+  }
+
+  var sources = Map<AgencyId, AgencyId>(), times_copied = other.times_copied
+  for at, id in kept {
+    invariant every done: AgencyId {
+      sources.get(done)
+        == if kept[..at].has(done) { @source_of_copy(other, done, is_restore) } else { none }
+    }
+
+    invariant every done: AgencyId {
+      if kept[..at].has(done) {
+        inherits_count(self, other, times_copied, done, is_restore)
+      } else {
+        times_copied.get(done) == other.times_copied.get(done)
+      }
+    }
+
+    if @source_of_copy(other, id, is_restore) is some(source) { sources[id] = source }
+    if @count_of_copies(other, id, is_restore) is some(count) { times_copied[id] = count }
+  }
+
+  heirs = List.filled_by(
+    other.cases.size,
+    at => with_copies_of(matches[at], other.cases[at], kept, sources),
+  )
+  Office { ..other, cases: heirs, times_copied }
+}
+
+fn with_copies_of(
+  same: Match,
+  case: Case,
+  kept: [AgencyId],
+  sources: Map<AgencyId, AgencyId>,
+) -> Case {
+  claim cases.differs_only_in_copies(case, result)
+  claim every agency: AgencyId {
+    if not kept.has(agency) { keeps_copy(case, result, agency) }
+  }
+
+  claim every agency in kept {
+    result.is_named_in_copy(agency) == same.cases.any(mine => is_named(mine, sources.get(agency)))
+  }
+
+  claim every nth, inquiry in case.inquiries {
+    every place: Place {
+      if kept.has(inquiry.agency) {
+        result.inquiries[nth].is_copied_as(place) == same.cases.any(
+          mine => has_copied(
+            mine,
+            sources.get(inquiry.agency),
+            place,
+            case,
+            inquiry,
+            same.has_twins,
+          )
+        )
+      }
+    }
+  }
+
+  case.with_copies(
+    kept,
+    agency => same.cases.any(mine => is_named(mine, sources.get(agency))),
+    (inquiry, place) => same.cases.any(
+      mine => has_copied(mine, sources.get(inquiry.agency), place, case, inquiry, same.has_twins)
+    ),
+  )
+}
+
+fn is_named(mine: Case, source: AgencyId?) -> Bool {
+  source is some(id) and mine.is_named_in_copy(id)
+}
+
+// Whether `mine` has the same inquiry as this one of `theirs`, in that place in `source`'s copy.
+fn has_copied(
+  mine: Case,
+  source: AgencyId?,
+  place: Place,
+  theirs: Case,
+  inquiry: Inquiry,
+  has_twins: Bool,
+) -> Bool {
+  mine.inquiries.any(
+    it => it.agency == source
+      and it.is_copied_as(place)
+      and matching.is_same_inquiry(mine, it, theirs, inquiry, has_twins)
+  )
+}
+
+// The agency here whose copy passes to this one of `other`'s. One that has had both of its names
+// changed goes by its id, since a warning too many is safer than one too few.
+fn Office.source_of_copy(self, other: Office, their_id: AgencyId, is_restore: Bool) -> AgencyId? {
+  if not is_restore or @is_same_agency(their_id, other, their_id) { return their_id }
+  if @agencies.first_where(it => @is_same_agency(it.id, other, their_id)) is some(mine) {
+    return mine.id
+  }
+
+  if other.agencies.any(it => @is_same_agency(their_id, other, it.id)) { none } else { their_id }
+}
+
+fn Office.count_of_copies(self, other: Office, their_id: AgencyId, is_restore: Bool) -> Int? {
+  @times_copied.get(try @source_of_copy(other, their_id, is_restore))
 }
 
 pub fn Office.mark_all_as_samples(edit self) { @last_sample_id = @next_case_id - 1 }
@@ -702,7 +830,7 @@ pub spec fn differs_only_within_cases(was: Office, now: Office) -> Bool {
   identical(now, Office { ..was, cases: now.cases }) and now.cases.size == was.cases.size
 }
 
-// Nothing differs but which inquiries are in a copy, and the counts of copies.
+// Nothing differs but what's in a copy, and the counts of copies.
 pub spec fn differs_only_in_copies(was: Office, now: Office) -> Bool {
   identical(now, Office { ..was, cases: now.cases, times_copied: now.times_copied })
     and now.cases.size == was.cases.size
@@ -721,8 +849,95 @@ pub spec fn is_in_a_copy(books: Office, mention: Mention) -> Bool {
   }
 }
 
-pub spec fn is_copied_since(books: Office, snapshot: Office, agency: AgencyId) -> Bool {
-  books.times_copied.get(agency) is some(count) and count != snapshot.times_copied.get(agency)
+pub spec fn is_copied_since(
+  books: Office,
+  snapshot: Office,
+  agency: AgencyId,
+  is_restore: Bool,
+) -> Bool {
+  books.count_of_copies(snapshot, agency, is_restore) is some(count)
+    and count != snapshot.times_copied.get(agency)
+}
+
+spec fn is_same_case(
+  board: Office,
+  mine: Case,
+  other: Office,
+  theirs: Case,
+  is_restore: Bool,
+) -> Bool {
+  if is_restore {
+    matching.is_same_case(board.cases, mine, other.cases, theirs)
+  } else {
+    mine.id == theirs.id
+  }
+}
+
+spec fn is_match(
+  found: Match,
+  board: Office,
+  other: Office,
+  theirs: Case,
+  is_restore: Bool,
+) -> Bool {
+  if is_restore {
+    matching.is_match(found, board.cases, other.cases, theirs)
+  } else {
+    not found.has_twins and identical(found.cases, board.cases.filter(mine => mine.id == theirs.id))
+  }
+}
+
+// `case`, of the `other` board, has become `now`. The agency's copy names it just if the board's
+// named the same case, whatever their inquiries, and has each inquiry where the board's had it.
+spec fn inherits_copy(
+  board: Office,
+  other: Office,
+  case: Case,
+  now: Case,
+  agency: AgencyId,
+  is_restore: Bool,
+) -> Bool {
+  opaque
+  source = board.source_of_copy(other, agency, is_restore)
+  has_twins = is_restore and matching.is_twin(case, board.cases, other.cases)
+  now.is_named_in_copy(agency) == board.cases.any(
+    mine => is_same_case(board, mine, other, case, is_restore) and is_named(mine, source)
+  )
+    and now.inquiries.size == case.inquiries.size
+    and every nth, inquiry in case.inquiries {
+      every place: Place {
+        if inquiry.agency == agency {
+          now.inquiries[nth].is_copied_as(place) == board.cases.any(
+            mine => is_same_case(board, mine, other, case, is_restore)
+              and has_copied(mine, source, place, case, inquiry, has_twins)
+          )
+        }
+      }
+    }
+}
+
+spec fn inherits_count(
+  board: Office,
+  other: Office,
+  counts: Map<AgencyId, Int>,
+  agency: AgencyId,
+  is_restore: Bool,
+) -> Bool {
+  counts.get(agency)
+    == (board.count_of_copies(other, agency, is_restore) else other.times_copied.get(agency))
+}
+
+spec fn keeps_copy(was: Case, now: Case, agency: AgencyId) -> Bool {
+  opaque
+  now.is_named_in_copy(agency) == was.is_named_in_copy(agency)
+    and now.inquiries.size == was.inquiries.size
+    and every nth, inquiry in was.inquiries {
+      every place: Place {
+        if inquiry.agency == agency {
+          now.inquiries[nth].is_copied_as(place) == inquiry.is_copied_as(place)
+        }
+      }
+    }
 }
 
 pub spec fn own_cases(books: Office) -> [Case] {
@@ -762,6 +977,7 @@ spec fn board_allows(
 }
 
 spec fn allows(board: Office, mine: Case, backup: Office, agency: AgencyId, day: Day) -> Bool {
+  opaque
   any id in mine.permission?.agencies else [] {
     board.is_same_agency(id, backup, agency) and mine.may_contact(id, day)
   }

@@ -55,5 +55,5 @@ action restore_from(file: File) {
   }
 
   ticked = await restore_question.ask(restored) else return
-  desk.change("Restored the backup.", (books, today) => books.restore(restored, ticked, today))
+  desk.restore(restored, ticked)
 }

@@ -67,7 +67,7 @@ action ask_to_delete(case: Case) {
   var detail = "Its reply times will no longer count. To keep them, close the case instead."
 
   // Once the case has gone, Follow-ups can't tell that a copy names it.
-  if case.inquiries.any(it => it.is_named_in_copy()) {
+  if desk.books.agencies.any(agency => case.is_named_in_copy(agency.id)) {
     detail.add(" It's in a letter that you copied or printed. If that hasn't gone, don't send it.")
   }
 
