@@ -104,14 +104,15 @@ fn match_for(
     if likeness(mine) == wanted { found.any(it => identical(it, mine)) }
   }
 
-  prove is_once_in_each(wanted, on_board, in_backup) == is_paired(theirs, board, backup)
+  prove is_once_in_each(wanted, on_board, in_backup) == is_paired(wanted, board, backup)
   if is_once_in_each(wanted, on_board, in_backup) { return Match { cases: found } }
   has_twins = not found.is_empty()
+  prove has_twins == is_twin(theirs, board, backup)
 
   // Its matter or its opening may have been corrected since the backup.
   if board.first_where(case => case.id == theirs.id) is some(mine) {
     own = likeness(mine)
-    prove is_once_in_each(own, on_board, in_backup) == is_paired(mine, board, backup)
+    prove is_once_in_each(own, on_board, in_backup) == is_paired(own, board, backup)
     prove every case in board {
       if case.id == theirs.id { identical(case, mine) }
     }
@@ -135,19 +136,20 @@ pub spec fn is_same_case(board: [Case], mine: Case, backup: [Case], theirs: Case
   likeness(mine) == likeness(theirs)
     or (mine.id == theirs.id
       and likeness(mine).name == likeness(theirs).name
-      and not is_paired(mine, board, backup)
-      and not is_paired(theirs, board, backup))
+      and not is_paired(likeness(mine), board, backup)
+      and not is_paired(likeness(theirs), board, backup))
 }
 
-// Just one case on the board is like this one, and just one in the backup.
-spec fn is_paired(case: Case, board: [Case], backup: [Case]) -> Bool {
-  board.count(it => likeness(it) == likeness(case)) == 1
-    and backup.count(it => likeness(it) == likeness(case)) == 1
+// Just one case on the board has this likeness, and just one in the backup.
+spec fn is_paired(wanted: Likeness, board: [Case], backup: [Case]) -> Bool {
+  board.count(case => likeness(case) == wanted) == 1
+    and backup.count(case => likeness(case) == wanted) == 1
 }
 
 pub spec fn is_twin(theirs: Case, board: [Case], backup: [Case]) -> Bool {
   opaque
-  board.any(it => likeness(it) == likeness(theirs)) and not is_paired(theirs, board, backup)
+  board.any(it => likeness(it) == likeness(theirs))
+    and not is_paired(likeness(theirs), board, backup)
 }
 
 pub spec fn is_match(found: Match, board: [Case], backup: [Case], theirs: Case) -> Bool {
@@ -164,6 +166,7 @@ spec fn are_of(groups: Groups, all: [Case]) -> Bool {
   every wanted: Likeness {
     group: [Case] = groups.get(wanted) else []
     identical(group, all.filter(case => likeness(case) == wanted))
+      and group.size == all.count(case => likeness(case) == wanted)
   }
 }
 

@@ -677,6 +677,14 @@ fn Office.hand_over_copies(
     other.cases.size,
     at => with_copies_of(matches[at], other.cases[at], kept, sources),
   )
+  prove every at, case in other.cases {
+    every agency in kept {
+      inherits_copy(self, other, case, heirs[at], agency, is_restore)
+    }
+  } by {
+    match_passes_copies(matches[at], self, other, case, heirs[at], is_restore)
+  }
+
   Office { ..other, cases: heirs, times_copied }
 }
 
@@ -691,26 +699,7 @@ fn with_copies_of(
     if not kept.has(agency) { keeps_copy(case, result, agency) }
   }
 
-  claim every agency in kept {
-    result.is_named_in_copy(agency) == same.cases.any(mine => is_named(mine, sources.get(agency)))
-  }
-
-  claim every nth, inquiry in case.inquiries {
-    every place: Place {
-      if kept.has(inquiry.agency) {
-        result.inquiries[nth].is_copied_as(place) == same.cases.any(
-          mine => has_copied(
-            mine,
-            sources.get(inquiry.agency),
-            place,
-            case,
-            inquiry,
-            same.has_twins,
-          )
-        )
-      }
-    }
-  }
+  claim every agency in kept { takes_copy(same, case, result, agency, sources.get(agency)) }
 
   case.with_copies(
     kept,
@@ -914,6 +903,56 @@ spec fn inherits_copy(
         }
       }
     }
+}
+
+// The same, in terms of the case's match.
+spec fn takes_copy(
+  same: Match,
+  case: Case,
+  now: Case,
+  agency: AgencyId,
+  source: AgencyId?,
+) -> Bool {
+  opaque
+  now.is_named_in_copy(agency) == same.cases.any(mine => is_named(mine, source))
+    and now.inquiries.size == case.inquiries.size
+    and every nth, inquiry in case.inquiries {
+      every place: Place {
+        if inquiry.agency == agency {
+          now.inquiries[nth].is_copied_as(place) == same.cases.any(
+            mine => has_copied(mine, source, place, case, inquiry, same.has_twins)
+          )
+        }
+      }
+    }
+}
+
+proof fn match_passes_copies(
+  same: Match,
+  board: Office,
+  other: Office,
+  case: Case,
+  now: Case,
+  is_restore: Bool,
+) {
+  require is_match(same, board, other, case, is_restore)
+  claim every agency: AgencyId {
+    if takes_copy(same, case, now, agency, board.source_of_copy(other, agency, is_restore)) {
+      inherits_copy(board, other, case, now, agency, is_restore)
+    }
+  }
+
+  prove same.has_twins == (is_restore and matching.is_twin(case, board.cases, other.cases))
+  prove every mine in same.cases {
+    is_same_case(board, mine, other, case, is_restore)
+      and board.cases.any(it => identical(it, mine))
+  }
+
+  prove every mine in board.cases {
+    if is_same_case(board, mine, other, case, is_restore) {
+      same.cases.any(it => identical(it, mine))
+    }
+  }
 }
 
 spec fn inherits_count(
