@@ -109,3 +109,28 @@ test "the warning outlasts the Undo or Redo of a restore that put the cases in a
   go(tab, "/follow-ups")
   expect warnings(tab) == [warning("Bo", "SSA")]
 }
+
+fn offices(tab: BrowserTab) -> List<Text> { tab.texts(css(".offices li"))[..2] }
+
+test "an agency's button shows its warning, which goes when the copy is discarded" {
+  set_time_limit(120s)
+  tab = open_imported()
+  tab.visit("/follow-ups?to=2")
+  tab.click("Print")
+  withdraw(tab, "Cy")
+  go(tab, "/follow-ups")
+  expect tab.has_text(css(".paper"), "Social Security") and warnings(tab).is_empty()
+  expect offices(tab) == ["SSA 2 cases", "VA Don't send the copy"]
+
+  tab.click(css(".offices li:nth-child(2) button"))
+  tab.click("Discard that copy")
+  expect warnings(tab).is_empty() and offices(tab) == ["SSA 2 cases", "VA Nothing due"]
+  expect saved(tab).cases[2].inquiries[0].reminders.is_empty()
+  if each("reload", "undo") == "reload" {
+    tab.reload()
+    expect warnings(tab).is_empty() and offices(tab)[1] == "VA Nothing due"
+  } else {
+    tab.click("Undo the last change")
+    expect warnings(tab) == [warning("Cy", "VA")] and offices(tab)[1] == "VA Don't send the copy"
+  }
+}
