@@ -69,9 +69,14 @@ test "a marking reminds just those who are in both the last copy and the letter,
 
     // A copy that names the one who withdraws is warned of, wherever it names them.
     is_warned = saved(tab).cases.any(case => case.permission is none)
-      and not papers[agency].is_marked
-      and papers[agency].text.contains("SSA 35")
-    expect (tab.count(css(".draft .alert")) == 1) == is_warned
+      and not papers[ssa].is_marked
+      and papers[ssa].text.contains("SSA 35")
+    expect (tab.count(css(".draft .alert")) == 1) == (is_warned and agency == ssa)
+
+    // Its agency's button says so, whichever letter is up, and the warning can always be cleared.
+    expect tab.texts(css(".offices li")).filter(it => it.contains("Don't send"))
+      == if is_warned { ["SSA Don't send the copy"] } else { [] }
+    expect tab.is_visible("Discard that copy") == (is_warned and agency == ssa)
 
     match move {
       :next_day => {
