@@ -75,11 +75,12 @@ it.
    withdrawn, narrowed or past its last day takes the case out. Its card stays raised. If the date
    has changed since a letter was drawn, Copy and Print only redraw it, and ask for another press.
    If a copy that's yet to be marked names someone who's no longer covered, the page says not to
-   send it. **A copy remembers everyone who was on the paper until it's marked or replaced,**
-   whatever becomes of their inquiries, and its agency can't be removed meanwhile. The warning gives
-   their present names. The exceptions are a case that a restore can't match (rule 18), and one
-   that's deleted, which is warned of only in the question before the deletion. All of this goes for
-   the letter's list (rule 24), as it does for its numbered cases.
+   send it, and that agency's button says "Don't send the copy". **A copy remembers everyone who was
+   on the paper until it's marked, discarded or replaced,** whatever becomes of their inquiries, and
+   its agency can't be removed meanwhile. The warning gives their present names. The exceptions are
+   a case that a restore can't match (rule 18), and one that's deleted, which is warned of only in
+   the question before the deletion. All of this goes for the letter's list (rule 24), as it does
+   for its numbered cases.
 2. **An unanswered inquiry counts as waiting at least that long, and never as answered.** The
    estimate is Kaplan-Meier's. If a case is closed unanswered, its count stops on that day.
 3. **A reminder doesn't reset the days waited.** Nor does a second inquiry, which is refused while
@@ -107,7 +108,8 @@ it.
     the browser then didn't copy or print it. Printing from the browser's own menu doesn't count.
     Marking records a reminder, dated today, for each inquiry that was numbered in the copy and is
     still numbered in the letter. The others stay in the letter.
-13. A copy is marked once. After Undo it can be marked again, unless there's a newer one.
+13. A copy is marked once. After Undo it can be marked again, unless there's a newer one. The
+    warning's "Discard that copy" forgets it, and records no reminder. Undo treats that as a marking.
 14. Undo, Redo and restoring a backup never take back a Copy or Print, or bring back an older one.
     The latest stands, for each case that's the same, and each of its inquiries that has the same
     agency and date. Where several cases are alike (rule 18), a copy that named one names them all

@@ -139,6 +139,11 @@ pub fn mark_as_sent(agency: AgencyId) {
   attempt(news, (books, today) => letters.record_sending(edit books, agency, today))
 }
 
+pub fn discard_copy(agency: AgencyId) {
+  news = "Discarded the copy of the letter to {desk.short_name(agency)}."
+  attempt(news, (books, _) => books.discard_copy(agency))
+}
+
 // A card's column follows from its record, so a drop opens the form that would put it there.
 pub fn move(id: CaseId, to: Stage) {
   case = copy (desk.books.case(id) else return)

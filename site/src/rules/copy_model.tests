@@ -59,7 +59,7 @@ fn edit_case(edit books: Office, case: Case, change: Edit, number: Int) {
   books.apply(case.id, step, today)
 }
 
-// A paper that has been marked names nobody, but keeps its number.
+// A paper that has been marked or discarded names nobody, but keeps its number.
 data Paper { number: Int = -1, named: List<Text> = [], numbered: List<(Text, Int)> = [] }
 
 fn print_letter(edit books: Office, number: Int) -> Paper {
@@ -92,7 +92,7 @@ fn check(take books: Office, paper: Paper) {
   }
 }
 
-type Move = change | print | mark | back_up | restore | restore_from_home | undo | redo
+type Move = change | print | mark | discard | back_up | restore | restore_from_home | undo | redo
 
 data Snapshot { books: Office, paper: Paper, is_restore: Bool }
 
@@ -127,10 +127,15 @@ test "a copy names everyone on the paper and nobody else, and numbers only what 
         edit_case(edit books, case, Edit.all[rng.below(Edit.all.size)], number) catch _ { continue }
       }
       :print => paper = print_letter(edit books, number)
-      :mark => {
+      :mark | :discard => {
         if paper.named.is_empty() { continue }
         agency = tax_on(books)
-        letters.record_sending(edit books, agency, today)
+        if move == :mark {
+          letters.record_sending(edit books, agency, today)
+        } else {
+          books.discard_copy(agency)
+        }
+
         paper = Paper { number: paper.number }
       }
       :back_up => if not is_renamed { backup = books }

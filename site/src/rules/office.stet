@@ -101,7 +101,7 @@ pub type Office {
 
   // Nobody who's on the board leaves a copy or joins one, except by these methods, whatever becomes
   // of their inquiries.
-  claim every pub method except [import_cases, set_copy, mark_copy, go_back_to, restore] {
+  claim every pub method except [import_cases, set_copy, mark_copy, discard_copy, go_back_to, restore] {
     every was in old @cases {
       every now in @cases {
         if now.id == was.id { cases.is_in_same_copies(was, now) }
@@ -374,7 +374,7 @@ fn Office.position_of(self, id: CaseId) -> Size {
   @cases.find_where(case => case.id == id) else fail cases.Refusal.changed_elsewhere
 }
 
-// Whether this agency's letter has been copied or printed since it was last marked as sent.
+// Whether this agency's letter has been copied or printed since it was last marked or discarded.
 pub fn Office.has_copy(self, agency: AgencyId) -> Bool {
   claim result == any case in @cases {
     case.also_named_in.has(agency) or any inquiry in case.inquiries {
@@ -412,6 +412,20 @@ pub fn Office.set_copy(edit self, agency: AgencyId, named: [Mention]) {
 pub fn Office.mark_copy(edit self, agency: AgencyId, today: Day, is_due: pure fn(Case) -> Bool) {
   if not @has_copy(agency) { fail cases.Refusal.not_copied(agency) }
   for edit case in @cases { case.mark_copy(agency, is_due(case), today) }
+}
+
+pub fn Office.discard_copy(edit self, agency: AgencyId) {
+  claim succeeds == old @has_copy(agency)
+  claim if succeeds { not @has_copy(agency) } else { identical(self, old self) }
+
+  // It records no reminder, or anything else, and no other agency's copy is touched.
+  claim differs_only_in_copies(old self, self)
+  claim every at, was in old @cases {
+    every other: AgencyId { if other != agency { keeps_copy(was, @cases[at], other) } }
+  }
+
+  if not @has_copy(agency) { fail cases.Refusal.changed_elsewhere }
+  for edit case in @cases { case.set_copies([agency], []) }
 }
 
 // For Undo and Redo. They can't take back a copy that's on paper, so one that has been made since

@@ -17,7 +17,9 @@ ul { padding: 0; list-style: none }
 .offices button:hover { background: var(--tray) }
 .offices button[aria-pressed="true"] { background: var(--sheet); box-shadow: 0 0 0 2px var(--ring) }
 
-.tools button:not(.primary, :hover) { background: var(--sheet); box-shadow: 0 0 0 1px var(--border) }
+.tools button:not(.primary, :hover), .discard:not(:hover) { background: var(--sheet); box-shadow: 0 0 0 1px var(--border) }
+
+.discard { justify-self: start }
 
 .empty { padding-block: 5rem; border-radius: 0.75rem; background: var(--tray) }
 
@@ -34,5 +36,5 @@ aside .held-back { background: var(--warning-soft); box-shadow: inset 0 0 0 1px 
 /* What's beside the letter names people whom the agency mustn't hear of, so it's never printed. */
 @media print {
   .follow-ups { display: block; padding: 0 }
-  .offices, .tools, .next-step, aside { display: none }
+  .offices, .tools, .next-step, .discard, aside { display: none }
 }

@@ -41,7 +41,7 @@ view FollowUps(edit to: AgencyId? = none) at "/follow-ups" in Frame {
               on.click={@to = letter.agency}
             >
               <b>{desk.short_name(letter.agency)}</b>
-              <span class.muted={letter.items.is_empty()}>{summary(letter)}</span>
+              <Status letter={letter}/>
             </button>
           </li>
         }
@@ -52,6 +52,14 @@ view FollowUps(edit to: AgencyId? = none) at "/follow-ups" in Frame {
       <NotInLetter agency={letter.agency}/>
     }
   </main>
+}
+
+view Status(letter: Letter) {
+  if letters.uncovered_in_copy(desk.books, letter.agency, calendar.today).is_empty() {
+    <span class.muted={letter.items.is_empty()}>{summary(letter)}</span>
+  } else {
+    <span class="danger">"Don't send the copy"</span>
+  }
 }
 
 fn summary(letter: Letter) -> Text {
@@ -94,6 +102,7 @@ view Draft(letter: Letter) {
         "What you last copied or printed names {locale.list(@uncovered)}, whose permission no longer "
         "covers {desk.short_name(letter.agency)}. If it hasn't gone, don't send it."
       </p>
+      <button class="discard" on.click={prompts.discard_copy(letter.agency)}>"Discard that copy"</button>
     }
     if letter.items.is_empty() {
       <div class="empty">

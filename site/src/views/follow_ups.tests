@@ -255,6 +255,7 @@ test "a copy is warned of just while it names someone who isn't covered, and nev
   expect tab.texts(css(".draft .alert")) == if is_warned { [warning_about_bo] } else { [] }
   tab.set_printing(true)
   expect not is_warned or not tab.screen().contains("Bo")
+  expect not tab.screen().contains("Discard")
 }
 
 test "a double click marks one letter, even at the address of an agency that has gone" {
