@@ -4,7 +4,8 @@ import test_tabs { BrowserTab, css, open_tab }
 import ../rules/backup
 import ../rules/office { Office }
 import ./fixture {
-  add_waiting, choose_spreadsheet, column, empty_office, open_office, saved, small_office, ssa, va,
+  add_waiting, choose_spreadsheet, column, empty_office, four_rows, open_office, saved,
+  small_office, spreadsheet_of, ssa, va,
 }
 
 with test_tabs
@@ -390,4 +391,15 @@ test "the last of many faults can be reached, and they fit a phone" {
   tab.resize(360, 740)
   expect not tab.overflows_horizontally(css("html"))
     and not tab.overflows_horizontally(css(".findings"))
+}
+
+test "a date before 1990 is a fault" {
+  (written, instead, expected): (Str, Str, List<Text>) = each(
+    ("1/21/2027", "1/21/0027", ["3 | Sent | January 21, 27 is before 1990."]),
+    ("Refund,1/4/2027", "Refund,12/31/1989", ["5 | Opened | December 31, 1989 is before 1990."]),
+    ("Refund,1/4/2027", "Refund,1/1/1990", []),
+  )
+  tab = open_empty()
+  choose_spreadsheet(tab, spreadsheet_of(four_rows).replace(written, instead))
+  expect faults(tab) == expected and tab.is_visible("Import") == expected.is_empty()
 }

@@ -1,6 +1,7 @@
+import json
 import test_tabs { BrowserTab, css, open_tab, role }
 import ../rules/permission { Permission }
-import ./fixture { column, open_office, record, small_office, ssa, today, va }
+import ./fixture { column, open_imported, open_office, record, saved, small_office, ssa, today, va }
 
 with test_tabs
 
@@ -107,4 +108,35 @@ test "with two agencies to hear from, the caseworker has to say which one answer
   tab.click("Save answer")
   expect column(tab, "sent")[3] == "Fay Fresh"
     and tab.texts(css(".waited"))[3..] == ["SSA · 5 days"]
+}
+
+test "no form puts a closing before its opening" {
+  tab = open_imported()
+  tab.click("Di")
+  tab.click("Close case")
+  tab.type("Closed on", "2027-01-03")
+  tab.click("Close it")
+  expect problems(tab) == ["That date can't be before Jan 4."]
+  tab.type("Closed on", "2027-01-04")
+  tab.click("Close it")
+  expect column(tab, "closed") == ["Di"]
+
+  tab.click("Edit details")
+  tab.type("Opened on", "2027-01-05")
+  tab.click("Save")
+  expect problems(tab) == ["The case was closed on Jan 4, so it can't have been opened after that."]
+}
+
+test "a board that already has a closing before its opening still opens, and can be edited" {
+  var books = small_office()
+  record(edit books, "Ivy Intake", :close(today, ""))
+  tab = open_office("/")
+  in_year_27 = json.encode(books).replace(`"day":` + "{today}", `"day":-709646`)
+  tab.store(:unsent, "casework", in_year_27)
+  tab.click("Ivy Intake")
+  tab.click("Edit details")
+  tab.type("Phone or email", "555-0100")
+  tab.click("Save")
+  ivy = copy saved(tab).cases[8]
+  expect ivy.details.contact == "555-0100" and ivy.closing?.day == -709_646
 }
