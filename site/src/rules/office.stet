@@ -101,7 +101,14 @@ pub type Office {
 
   // Nobody who's on the board leaves a copy or joins one, except by these methods, whatever becomes
   // of their inquiries.
-  claim every pub method except [import_cases, set_copy, mark_copy, discard_copy, go_back_to, restore] {
+  claim every pub method except [
+    import_cases,
+    set_copy,
+    mark_copy,
+    discard_copy,
+    go_back_to,
+    restore,
+  ] {
     every was in old @cases {
       every now in @cases {
         if now.id == was.id { cases.is_in_same_copies(was, now) }
@@ -421,7 +428,9 @@ pub fn Office.discard_copy(edit self, agency: AgencyId) {
   // It records no reminder, or anything else, and no other agency's copy is touched.
   claim differs_only_in_copies(old self, self)
   claim every at, was in old @cases {
-    every other: AgencyId { if other != agency { keeps_copy(was, @cases[at], other) } }
+    every other: AgencyId {
+      if other != agency { keeps_copy(was, @cases[at], other) }
+    }
   }
 
   if not @has_copy(agency) { fail cases.Refusal.changed_elsewhere }

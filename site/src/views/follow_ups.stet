@@ -102,7 +102,9 @@ view Draft(letter: Letter) {
         "What you last copied or printed names {locale.list(@uncovered)}, whose permission no longer "
         "covers {desk.short_name(letter.agency)}. If it hasn't gone, don't send it."
       </p>
-      <button class="discard" on.click={prompts.discard_copy(letter.agency)}>"Discard that copy"</button>
+      <button class="discard" on.click={prompts.discard_copy(letter.agency)}>
+        "Discard that copy"
+      </button>
     }
     if letter.items.is_empty() {
       <div class="empty">
