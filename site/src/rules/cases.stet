@@ -61,6 +61,14 @@ pub type Case {
     is_only_chased(old self, self)
   }
 
+  // Nothing puts a closing before the opening. An older board's may be so already, and stay as it
+  // is.
+  claim every pub method {
+    if @closing is some(closing) and closing.day < @details.opened {
+      closing.day == (old @closing)?.day and @details.opened == old @details.opened
+    }
+  }
+
   // No step or correction changes which copies name the case.
   claim every pub method except [set_copies, mark_copy] { is_in_same_copies(old self, self) }
 

@@ -4,6 +4,10 @@ import time
 pub type Day = time.DayNumber
 pub type DayCount = Int where it >= 0
 
+// January 1, 1990. No form or import takes an earlier date, which catches a year that's written as
+// "27", and would be a wait of two thousand years.
+pub const first: Day = 7305
+
 // December 31, 9999, which is as far as dates go.
 pub const last: Day = 2_932_896
 
@@ -33,3 +37,4 @@ pub fn in_full(day: Day) -> Text {
 pub fn count(days: Int) -> Text { days.with_noun("day", "days") }
 
 expect in_full(0) == "January 1, 1970" and in_full(20_818) == "December 31, 2026"
+expect in_full(first) == "January 1, 1990"

@@ -39,9 +39,14 @@ pub fn Entry.agency(self) -> AgencyId? { (try @cells.get(:agency)).agencies.firs
 pub fn read(row: Row, listed: [Agency], today: Day) -> Entry {
   claim result.row == row.number and is_well_read(result, listed)
 
+  // In any column, a date that the forms wouldn't take is a problem.
+  claim every _, cell in result.cells { has_no_early_date(cell) }
+
   var cells = Map<Column, Cell>()
   for column, text in row.cells {
-    invariant every done, cell in cells { suits(cell, done.holds, listed) }
+    invariant every done, cell in cells {
+      suits(cell, done.holds, listed) and has_no_early_date(cell)
+    }
 
     if read_cell(text, column.holds, listed, today) is some(cell) { cells[column] = cell }
   }
@@ -60,7 +65,7 @@ pub fn read(row: Row, listed: [Agency], today: Day) -> Entry {
 
 // A list that has nothing between its semicolons is blank.
 fn read_cell(text: Str, kind: Kind, listed: [Agency], today: Day) -> Cell? {
-  claim if result is some(cell) { suits(cell, kind, listed) }
+  claim if result is some(cell) { suits(cell, kind, listed) and has_no_early_date(cell) }
 
   var cell = Cell { text }
   if kind == :words { return cell }
@@ -140,4 +145,8 @@ spec fn suits(cell: Cell, kind: Kind, listed: [Agency]) -> Bool {
       :agency => cell.agencies.size == 1
       else => true
     })
+}
+
+spec fn has_no_early_date(cell: Cell) -> Bool {
+  not cell.problems.is_empty() or cell.days.all(day => day >= days.first)
 }
