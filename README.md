@@ -62,7 +62,7 @@ it.
 - Covers without Signed, Agency without Sent, or the reverse. Last day without Signed, Hardship
   reason without its date, Outcome without Closed, Answer without Answered, or any inquiry cell
   without Sent. The cell that's filled is at fault.
-- A date after today, except Hardship date and Last day.
+- Any date before 1990. A date after today, except Hardship date and Last day.
 - Last day before Signed. A reminder or answer before Sent. Closed before Opened, or before any date
   of the case's inquiries.
 - Rows of one case that fill a case or permission cell differently, repeat an Agency and Sent, or
@@ -161,6 +161,8 @@ it.
 26. In a permission, an agency whose name is just what you typed, ignoring capitals, is offered
     first, and Enter chooses it. A short name goes ahead of a full one. If it's already chosen, no
     agency is offered that only has those letters inside its name.
+27. A case can't be closed before it was opened, whether you set the closing or move the opening. If
+    an older board has one that was, its other details can still be edited.
 
 Days are calendar days, by the device's clock. A reminder or an update that's dated after today, as
 by a clock that ran ahead, counts for nothing until that day. Settings can change each period of 14,
@@ -171,8 +173,8 @@ by a clock that ran ahead, counts for nothing until that day. Settings can chang
 - A restore can't protect a case that has been deleted or renamed since the backup (rule 18).
 - An import knows a case only by its Name and Opened. One that you've deleted, renamed or redated
   comes in again, with the permission that the file gives it (rule 20).
-- An import takes a date from any year, but the forms take none before 1990. A form that shows such
-  a date can't be saved until it's corrected.
+- An older board or backup may have a date before 1990. A form that shows such a date can't be saved
+  until it's corrected.
 - An inquiry that's kept out of a letter's list for want of permission is shown under "Held back"
   only once it's late or near a hardship date (rule 24).
 - One that was only in a copy's list, and is now numbered, counts among those that weren't "in what

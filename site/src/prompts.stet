@@ -184,6 +184,8 @@ fn explain(refusal: Refusal) -> Text {
   match refusal {
     :in_the_future => "That date is in the future."
     :not_before(day) => "That date can't be before {calendar.short(day)}."
+    :opens_after_closing(day) =>
+      "The case was closed on {calendar.short(day)}, so it can't have been opened after that."
     :names_no_agency => "Choose at least one agency."
     :not_covered(agency) => "The permission doesn't cover {desk.short_name(agency)} on that date."
     :already_waiting(agency) => "This case is already waiting on {desk.short_name(agency)}."

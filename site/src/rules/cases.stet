@@ -196,6 +196,7 @@ pub type Step =
 pub type Refusal =
   | in_the_future
   | not_before(Day)
+  | opens_after_closing(Day)
   | names_no_agency
   | not_covered(AgencyId)
   | already_waiting(AgencyId)
@@ -261,6 +262,12 @@ pub fn Case.apply(edit self, step: Step, today: Day) {
 
 fn Case.revise(edit self, details: Details, today: Day) {
   if details.opened > today { fail Refusal.in_the_future }
+  if @closing is some(closing)
+      and closing.day < details.opened
+      and details.opened != @details.opened {
+    fail Refusal.opens_after_closing(closing.day)
+  }
+
   @details = details
 }
 
@@ -316,10 +323,9 @@ fn Case.tell(edit self, today: Day) {
 fn Case.close(edit self, closing: Closing, today: Day) {
   if not @is_open() { fail Refusal.is_closed }
   if closing.day > today { fail Refusal.in_the_future }
-  if @inquiries.map(inquiry => inquiry.last_activity(today)).max() is some(latest) {
-    if closing.day < latest { fail Refusal.not_before(latest) }
-  }
-
+  latest = @inquiries.map(inquiry => inquiry.last_activity(today)).max() else @details.opened
+  earliest = max(latest, @details.opened)
+  if closing.day < earliest { fail Refusal.not_before(earliest) }
   @closing = closing
 }
 
@@ -501,6 +507,8 @@ pub spec fn may_take(case: Case, step: Step, today: Day) -> Bool {
   is_open = case.closing is none
   match step {
     :revise(details) => details.opened <= today
+      and (details.opened == case.details.opened
+        or details.opened <= (case.closing?.day else today))
     :permit(given) =>
       given.agencies.size > 0 and given.signed <= min(today, given.last_day else today)
     :ask(agency, day, _) => is_open
@@ -513,10 +521,12 @@ pub spec fn may_take(case: Case, step: Step, today: Day) -> Bool {
     :answer(agency, day, _) => is_open
       and day <= today
       and case.inquiries.any(it => it.agency == agency and it.answer is none and it.sent <= day)
-    :close(day, _) => is_open and day <= today and every inquiry in case.inquiries {
-      (inquiry.answer?.day else inquiry.sent) <= day
-        and (days.latest_by(inquiry.reminders, today) else inquiry.sent) <= day
-    }
+    :close(day, _) => is_open
+      and case.details.opened <= day <= today
+      and every inquiry in case.inquiries {
+        (inquiry.answer?.day else inquiry.sent) <= day
+          and (days.latest_by(inquiry.reminders, today) else inquiry.sent) <= day
+      }
     :withdraw_permission | :tell | :reopen => true
   }
 }

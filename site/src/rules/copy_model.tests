@@ -14,10 +14,13 @@ fn board_of(agencies: [Text], names: [Text]) -> Office {
   var books = Office()
   for name in agencies { _ = books.add_agency(name, name, lists_others: true) }
   for name in names {
-    id = books.open_case(Details { name, matter: "Visa", opened: 900, contact: name }, today)
+    id = books.open_case(
+      Details { name, matter: "Visa", opened: today - 100, contact: name },
+      today,
+    )
     agency = tax_on(books)
-    books.apply(id, :permit(Permission { agencies: [agency], signed: 900 }), today)
-    books.apply(id, :ask(agency, if name == "Cy" { today } else { 900 }, ""), today)
+    books.apply(id, :permit(Permission { agencies: [agency], signed: today - 100 }), today)
+    books.apply(id, :ask(agency, if name == "Cy" { today } else { today - 100 }, ""), today)
   }
 
   books
@@ -41,8 +44,8 @@ fn edit_case(edit books: Office, case: Case, change: Edit, number: Int) {
       })
     }
     :withdraw => :withdraw_permission
-    :permit => :permit(Permission { agencies: [agency], signed: 900 })
-    :ask => :ask(agency, 901 + number, "")
+    :permit => :permit(Permission { agencies: [agency], signed: today - 100 })
+    :ask => :ask(agency, today - 99 + number, "")
     :answer => :answer(agency, today, "")
     :close => :close(today, "")
     :reopen => :reopen

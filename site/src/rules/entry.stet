@@ -77,6 +77,7 @@ fn read_cell(text: Str, kind: Kind, listed: [Agency], today: Day) -> Cell? {
 
   if parts.is_empty() { return none }
   for at, part in parts {
+    invariant has_no_early_date(cell)
     invariant if at > 0 and cell.problems.is_empty() {
       if kind is :agency | :agencies { cell.agencies.size > 0 } else { cell.days.size > 0 }
     }
@@ -108,6 +109,7 @@ fn Cell.add_date(edit self, written: Str, latest: Day) {
     return @problems.push("“{written}” isn't a date, such as 2027-03-01 or 3/1/2027.{advice}")
   }
 
+  if day < days.first { @problems.push("{days.in_full(day)} is before 1990.") }
   if day > latest { @problems.push("{days.in_full(day)} is after today.") }
   if not @days.has(day) { @days.push(day) }
 }

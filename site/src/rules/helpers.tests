@@ -5,7 +5,7 @@ import ./days { Day }
 import ./office { Agency, Office }
 import ./permission { Permission }
 
-pub const today = 1000
+pub const today = 8305
 pub const pensions = 1
 pub const tax = 2
 
@@ -33,13 +33,13 @@ pub fn add(
   details = Details {
     name,
     matter: "{name}'s matter",
-    opened: 900,
+    opened: today - 100,
     notes: "A private note",
     hardship: hardship.map(day => Hardship { day, reason: "Eviction" }),
   }
 
   id = books.open_case(details, today)
-  books.apply(id, :permit(Permission { agencies: [pensions, tax], signed: 900 }), today)
+  books.apply(id, :permit(Permission { agencies: [pensions, tax], signed: today - 100 }), today)
   for step in steps { books.apply(id, step, today) }
   id
 }

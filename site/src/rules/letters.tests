@@ -22,8 +22,8 @@ test "a letter has its own agency's late and urgent cases, hardships first and t
 
 test "a permission that was withdrawn, was narrowed or has run out keeps a case out" {
   var books = new_office()
-  only_pensions = Permission { agencies: [pensions], signed: 900 }
-  until_today = Permission { agencies: [tax], signed: 900, last_day: today }
+  only_pensions = Permission { agencies: [pensions], signed: today - 100 }
+  until_today = Permission { agencies: [tax], signed: today - 100, last_day: today }
   add(edit books, "Withdrawn", [asked(tax, 40), :withdraw_permission], hardship: today)
   add(edit books, "Narrowed", [asked(tax, 40), asked(pensions, 40), :permit(only_pensions)])
   add(edit books, "Ending", [asked(tax, 40), :permit(until_today)])
@@ -74,8 +74,8 @@ test "a list has the agency's other waiting inquiries, oldest first and then as 
 test "a list names nobody whose permission doesn't cover the agency today, late or not" {
   var books = listing_office()
   steps: List<Step> = each([asked(tax, 5)], [asked(tax, 40), :remind(tax)])
-  only_pensions = Permission { agencies: [pensions], signed: 900 }
-  until_today = Permission { agencies: [tax], signed: 900, last_day: today }
+  only_pensions = Permission { agencies: [pensions], signed: today - 100 }
+  until_today = Permission { agencies: [tax], signed: today - 100, last_day: today }
   add(edit books, "Withdrawn", steps + [:withdraw_permission])
   add(edit books, "Narrowed", steps + [:permit(only_pensions)])
   add(edit books, "Ending", steps + [:permit(until_today)])

@@ -71,7 +71,7 @@ test "whatever the two permissions, a restore lists what would be gained, and ke
 }
 
 test "a case that has been renamed, or whose id is now someone else's, comes back as the backup has it" {
-  given = Permission { agencies: [tax], signed: 900 }
+  given = Permission { agencies: [tax], signed: today - 100 }
   var board = new_office()
   add(edit board, "Ada Lovelace", [:withdraw_permission])
   expect board.widenings(ada_with(given), today).is_empty()
@@ -79,7 +79,7 @@ test "a case that has been renamed, or whose id is now someone else's, comes bac
 }
 
 test "a permission for one agency doesn't pass to another that has its id in the backup" {
-  given = Permission { agencies: [3], signed: 900 }
+  given = Permission { agencies: [3], signed: today - 100 }
   var board = ada_with(none), backup = ada_with(none)
   _ = board.add_agency("Post Office", "POST")
   _ = backup.add_agency("Mint", "MINT")
@@ -89,13 +89,13 @@ test "a permission for one agency doesn't pass to another that has its id in the
   expect restored(board, backup) is none
 
   // The Post Office is still the Post Office under another id.
-  post = Permission { agencies: [backup.add_agency("Post Office", "POST")], signed: 900 }
+  post = Permission { agencies: [backup.add_agency("Post Office", "POST")], signed: today - 100 }
   backup.apply(1, :permit(post), today)
   expect board.widenings(backup, today).is_empty() and restored(board, backup) == post
 }
 
 test "an agency that has had one of its names corrected keeps its permissions through a restore" {
-  given = Permission { agencies: [tax], signed: 900 }
+  given = Permission { agencies: [tax], signed: today - 100 }
   var board = ada_with(given)
   (name, short_name) = each(("Revenue Office", "TAX"), ("Tax Office", "REV"))
   board.revise_agency(Agency { id: tax, name, short_name })
@@ -135,9 +135,9 @@ fn board_of(cards: [Card]) -> Office {
       Text(word)
     })
 
-    opened = if card.is_older { 899 } else { 900 }
+    opened = if card.is_older { today - 101 } else { today - 100 }
     id = books.open_case(Details { name: words[0], matter: words[1], opened }, today)
-    given = Permission { agencies: card.agencies(), signed: 900 }
+    given = Permission { agencies: card.agencies(), signed: today - 100 }
     if not given.agencies.is_empty() { books.apply(id, :permit(given), today) }
   }
 

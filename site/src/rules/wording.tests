@@ -16,7 +16,7 @@ test "a letter in full" {
   books.apply(ada, :remind(tax), today - 20)
   add(edit books, "Bo", [asked(tax, 1)], hardship: today + 3)
   expect tax_letter(books) == """
-    September 27, 1972
+    September 27, 1992
     Congressional Liaison
     Tax Office
 
@@ -28,12 +28,12 @@ test "a letter in full" {
 
     1. Bo
        Bo's matter
-       Sent September 26, 1972, and waiting 1 day.
-       Urgent: the hardship date is September 30, 1972 (Eviction).
+       Sent September 26, 1992, and waiting 1 day.
+       Urgent: the hardship date is September 30, 1992 (Eviction).
 
     2. Ada (your reference T-1)
        Ada's matter
-       Sent August 13, 1972, and waiting 45 days. We sent a reminder on September 7, 1972.
+       Sent August 13, 1992, and waiting 45 days. We sent a reminder on September 7, 1992.
 
     Please tell us where each case stands, and when we can expect a decision. Please expedite what is marked urgent. Thank you for your help.
 
@@ -60,8 +60,8 @@ test "the box adds just the list to a letter, with one line for each inquiry" {
 
     These inquiries are also waiting with you. Please tell us if you have no record of one.
 
-    Bo, sent September 22, 1972
-    Cy Smith (your reference T-1 T-2), sent September 22, 1972
+    Bo, sent September 22, 1992
+    Cy Smith (your reference T-1 T-2), sent September 22, 1992
     """
 }
 
@@ -101,14 +101,14 @@ test "a letter counts the reminders, and says when a hardship date has gone by" 
   ada = add(edit books, "Ada", [asked(tax, 45)], hardship: today - 1)
   for days_ago in [20, 5] { books.apply(ada, :remind(tax), today - days_ago) }
   expect tax_letter(books)
-    .contains("waiting 45 days. We have sent 2 reminders, the latest on September 22, 1972.")
-  expect tax_letter(books).contains("the hardship date was September 26, 1972")
+    .contains("waiting 45 days. We have sent 2 reminders, the latest on September 22, 1992.")
+  expect tax_letter(books).contains("the hardship date was September 26, 1992")
 }
 
 test "a hardship date that's today hasn't gone by, and the latest reminder is found in any order" {
   var books = new_office()
   ada = add(edit books, "Ada", [asked(tax, 45)], hardship: today)
   for days_ago in [5, 20] { books.apply(ada, :remind(tax), today - days_ago) }
-  expect tax_letter(books).contains("the hardship date is September 27, 1972")
-  expect tax_letter(books).contains("2 reminders, the latest on September 22, 1972.")
+  expect tax_letter(books).contains("the hardship date is September 27, 1992")
+  expect tax_letter(books).contains("2 reminders, the latest on September 22, 1992.")
 }

@@ -3,6 +3,7 @@ import time
 import widgets/dialog
 import ../calendar
 import ../prompts
+import ../rules/days
 
 // A click outside doesn't close it, so a slip of the mouse can't lose what has been typed.
 pub view FormDialog(title: Str, subtitle: Str = "", accept: Str, on.accept, children: view()) {
@@ -22,10 +23,10 @@ pub view FormDialog(title: Str, subtitle: Str = "", accept: Str, on.accept, chil
   </dialog.AlertDialog>
 }
 
-// The earliest date catches a year that's typed as "27", which would be a wait of two thousand
-// years.
 pub view DateField(label: Str, edit date: time.Date?, ...input) {
-  <label>{label} <input type="date" min="1990-01-01" value={edit @date} .../></label>
+  <label>
+    {label} <input type="date" min="{calendar.date(days.first)}" value={edit @date} .../>
+  </label>
 }
 
 // The date of something that has already happened.

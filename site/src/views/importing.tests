@@ -401,5 +401,5 @@ test "a date before 1990 is a fault" {
   )
   tab = open_empty()
   choose_spreadsheet(tab, spreadsheet_of(four_rows).replace(written, instead))
-  expect faults(tab) == expected and tab.is_visible("Import") == expected.is_empty()
+  expect faults(tab) == expected and preview(tab).has("Import") == expected.is_empty()
 }
