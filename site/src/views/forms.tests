@@ -5,7 +5,9 @@ import ../rules/cases { Details }
 import ../rules/letters
 import ../rules/office { Office }
 import ../rules/pace { Outlook }
-import ./fixture { add_waiting, empty_office, open_office, record, saved, ssa, today }
+import ./fixture {
+  add_waiting, empty_office, open_imported, open_office, record, saved, ssa, today,
+}
 
 with test_tabs
 
@@ -107,4 +109,24 @@ test "no form loses what was typed when the date, the signature and the office's
   tab.store(:unsent, "casework", json.encode(books))
   wait(24h)
   expect tab.value(field) == form.typed
+}
+
+test "a reference is saved after another tab has sent a letter, but not after an answer" {
+  set_time_limit(120s)
+  (first, second) = (open_imported(browser: "office"), open_tab("/", browser: "office"))
+  for target in ["Ann", "Correct the inquiry to SSA", "Edit the reference"] { first.click(target) }
+  first.type("Agency's reference", "A-99")
+  is_answered = each(false, true)
+  if is_answered {
+    for target in ["Record answer for Ann", "Save answer"] { second.click(target) }
+  } else {
+    second.visit("/follow-ups")
+    for target in ["Copy", "Mark as sent"] { second.click(target) }
+  }
+
+  first.click("Save")
+  expect first.is_visible(changed_elsewhere) == is_answered
+  inquiry = copy saved(first).cases[0].inquiries[0]
+  expect inquiry.reference == if is_answered { "A-1" } else { "A-99" }
+  expect inquiry.reminders.has(today) != is_answered
 }
