@@ -23,13 +23,20 @@ test "a form that was left open doesn't bring back a permission that has been wi
 
 const changed_elsewhere = "That has just been changed in another tab."
 
-table Edit   | opens: Str          | field: Str?               | typed: Str   | saves: Str {
-  details    | "Edit details"      | "Phone or email"          | "555-0100"   | "Save"
-  permission | "Record permission" | "Last day, if it has one" | "2027-06-01" | "Save permission"
-  answer     | "Record answer"     | "What they said"          | "Approved"   | "Save answer"
-  closing    | "Close case"        | "Outcome"                 | "Resolved"   | "Close it"
-  update     | "Draft update"      | "Message"                 | "My words"   | "Mark as told"
-  deletion   | "Delete case"       | none                      | ""           | "Delete"
+table Edit   | opens: Str           | field: Str?               | typed: Str   | saves: Str {
+  details    | "Edit details"       | "Phone or email"          | "555-0100"   | "Save"
+  permission | "Record permission"  | "Last day, if it has one" | "2027-06-01" | "Save permission"
+  answer     | "Record answer"      | "What they said"          | "Approved"   | "Save answer"
+  closing    | "Close case"         | "Outcome"                 | "Resolved"   | "Close it"
+  update     | "Draft update"       | "Message"                 | "My words"   | "Mark as told"
+  reference  | "Edit the reference" | "Agency's reference"      | "A-99"       | "Save"
+  deletion   | "Delete case"        | none                      | ""           | "Delete"
+}
+
+fn open_form(tab: BrowserTab, form: Edit) {
+  tab.click("Ann")
+  if form == :reference { tab.click("Correct the inquiry to SSA") }
+  tab.click(form.opens)
 }
 
 // What the other tab does meanwhile. The last two leave the open form as true as it was.
@@ -64,8 +71,7 @@ fn after(meanwhile: Meanwhile) -> Office {
 test "a form is saved just if its case is as it was seen, and otherwise keeps what was typed" {
   (form, meanwhile) = (each(Edit.all), each(Meanwhile.all))
   tab = open_office("/", books: office_with("Ann"))
-  tab.click("Ann")
-  tab.click(form.opens)
+  open_form(tab, form)
   if form.field is some(field) { tab.type(field, form.typed) }
 
   tab.store(:unsent, "casework", json.encode(after(meanwhile)))
@@ -74,6 +80,11 @@ test "a form is saved just if its case is as it was seen, and otherwise keeps wh
   expect (saved(tab) == after(meanwhile)) == is_refused
   expect tab.is_visible(changed_elsewhere) == is_refused
   if is_refused and form.field is some(field) { expect tab.value(field) == form.typed }
+
+  // Saving keeps the other tab's copy and reminder.
+  if meanwhile == :chasing and saved(tab).case(1) is some(ann) {
+    expect ann.inquiries[0].is_in_copy and ann.inquiries[0].reminders == [today]
+  }
 }
 
 test "an agency's form doesn't save over another tab's change to it, or remove it unseen" {
@@ -100,8 +111,7 @@ test "no form loses what was typed when the date, the signature and the office's
   field = form.field else return
   var books = office_with("Ann")
   tab = open_office("/", books: books)
-  tab.click("Ann")
-  tab.click(form.opens)
+  open_form(tab, form)
   tab.type(field, form.typed)
 
   books.sender.name = "Jo March"
