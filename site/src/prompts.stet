@@ -112,9 +112,10 @@ fn take_steps(edit books: Office, seen: Case, steps: [Step], today: Day) {
 }
 
 pub fn correct(case: Case, seen: Inquiry, correction: Correction, news: Str) {
+  nth = case.inquiries.find(seen) else panic("an inquiry is shown with its own case")
   attempt(news, (books, _) => {
     books.check_case(case)
-    books.correct(case.id, seen, correction)
+    books.correct(case.id, nth, correction)
   })
 }
 

@@ -460,24 +460,22 @@ pub fn Case.mark_copy(edit self, agency: AgencyId, is_due: Bool, today: Day) {
 // past.
 pub type Correction = set_reference(Text) | take_back_answer | remove
 
-// `seen` is the inquiry as the caseworker saw it, so a correction can't land on a different one.
-pub fn Case.correct(edit self, seen: Inquiry, correction: Correction) {
-  claim succeeds == may_correct(old self, seen, correction)
+// `at` is the inquiry's position, which holds for as long as the case is as it was seen.
+pub fn Case.correct(edit self, at: Size, correction: Correction) {
+  claim succeeds == may_correct(old self, at, correction)
   claim if succeeds {
-    is_corrected(old self, self, seen, correction)
+    is_corrected(old self, self, at, correction)
   } else {
     identical(self, old self)
   }
 
   claim @permission == old @permission
 
-  at = @inquiries.find(seen) else fail Refusal.changed_elsewhere
+  agency = @inquiries.get(at)?.agency else fail Refusal.changed_elsewhere
   match correction {
     :set_reference(reference) => @inquiries[at].reference = reference
     :take_back_answer => {
-      if @inquiries.any(it => it.is_waiting_on(seen.agency)) {
-        fail Refusal.already_waiting(seen.agency)
-      }
+      if @inquiries.any(it => it.is_waiting_on(agency)) { fail Refusal.already_waiting(agency) }
 
       @inquiries[at].answer = none
     }
@@ -576,14 +574,15 @@ spec fn has_been_told(was: Case, now: Case, today: Day) -> Bool {
     }
 }
 
-pub spec fn may_correct(case: Case, seen: Inquiry, correction: Correction) -> Bool {
+pub spec fn may_correct(case: Case, at: Size, correction: Correction) -> Bool {
+  seen = case.inquiries.get(at) else return false
   is_waiting = case.inquiries.any(it => it.agency == seen.agency and it.answer is none)
-  case.inquiries.has(seen) and not (correction is :take_back_answer and is_waiting)
+  not (correction is :take_back_answer and is_waiting)
 }
 
 // The inquiry that was seen has been mended or removed, and nothing else has changed.
-pub spec fn is_corrected(was: Case, now: Case, seen: Inquiry, correction: Correction) -> Bool {
-  at = was.inquiries.find(seen) else return false
+pub spec fn is_corrected(was: Case, now: Case, at: Size, correction: Correction) -> Bool {
+  seen = was.inquiries.get(at) else return false
   in_its_place: [Inquiry] = match correction {
     :set_reference(reference) => [Inquiry { ..seen, reference }]
     :take_back_answer => [Inquiry { ..seen, answer: none }]

@@ -70,10 +70,9 @@ test "dates that can't be true are refused" {
 
 test "an answer can't be taken back while a later inquiry waits on the same agency" {
   var case = after_steps([permit, :ask(1, 110, ""), :answer(1, 120, ""), :ask(1, 130, "")])
-  (first, second) = (copy case.inquiries[0], copy case.inquiries[1])
-  expect case.correct(first, :take_back_answer) fails :already_waiting(1)
-  case.correct(second, :remove)
-  expect case.correct(second, :remove) fails :changed_elsewhere
-  case.correct(first, :take_back_answer)
+  expect case.correct(0, :take_back_answer) fails :already_waiting(1)
+  case.correct(1, :remove)
+  expect case.correct(1, :remove) fails :changed_elsewhere
+  case.correct(0, :take_back_answer)
   expect case.wait_of(case.inquiries[0], today) == Wait { days: 90, is_answered: false }
 }

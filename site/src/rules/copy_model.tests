@@ -49,14 +49,8 @@ fn edit_case(edit books: Office, case: Case, change: Edit, number: Int) {
     :answer => :answer(agency, today, "")
     :close => :close(today, "")
     :reopen => :reopen
-    :take_back_answer | :remove => {
-      seen = case.inquiries.first() else return
-      return books.correct(
-        case.id,
-        seen,
-        if change == :remove { :remove } else { :take_back_answer },
-      )
-    }
+    :take_back_answer => return books.correct(case.id, 0, :take_back_answer)
+    :remove => return books.correct(case.id, 0, :remove)
   }
 
   books.apply(case.id, step, today)

@@ -106,10 +106,10 @@ test "a copy follows its inquiry through corrections, and doesn't pass to the ne
   copy_letter(edit books)
 
   books.apply(renamed, :revise(Details { ..books.cases[0].details, name: "Renamed" }), today)
-  books.correct(renamed, copy books.cases[0].inquiries[0], :set_reference("T-1"))
+  books.correct(renamed, 0, :set_reference("T-1"))
   for id in [unanswered, again] { books.apply(id, :answer(tax, today, ""), today) }
-  books.correct(unanswered, copy books.cases[1].inquiries[0], :take_back_answer)
-  books.correct(removed, copy books.cases[3].inquiries[0], :remove)
+  books.correct(unanswered, 0, :take_back_answer)
+  books.correct(removed, 0, :remove)
   for id in [again, removed] { books.apply(id, asked(tax, 40), today) }
   expect names(books, tax).size == 4
   expect count_copied(books, draft(books, tax, Outlook(books, today))) == 2
@@ -233,7 +233,7 @@ test "an agency can't be removed while its copy names someone" {
   id = add(edit books, "Ada", [asked(tax, 40)])
   copy_letter(edit books)
   books.apply(id, :withdraw_permission, today)
-  books.correct(id, copy books.cases[0].inquiries[0], :remove)
+  books.correct(id, 0, :remove)
   expect books.remove_agency(tax) fails :changed_elsewhere
 }
 

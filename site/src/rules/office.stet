@@ -351,14 +351,14 @@ pub fn Office.apply(edit self, id: CaseId, step: Step, today: Day) {
   @cases[at].apply(step, today)
 }
 
-pub fn Office.correct(edit self, id: CaseId, seen: Inquiry, correction: Correction) {
+pub fn Office.correct(edit self, id: CaseId, nth: Size, correction: Correction) {
   claim succeeds
-    == (old @cases).any(case => case.id == id and cases.may_correct(case, seen, correction))
+    == (old @cases).any(case => case.id == id and cases.may_correct(case, nth, correction))
   claim if fails { identical(self, old self) }
   claim differs_only_within_cases(old self, self)
   claim every at, was in old @cases {
     if succeeds and was.id == id {
-      cases.is_corrected(was, @cases[at], seen, correction)
+      cases.is_corrected(was, @cases[at], nth, correction)
     } else {
       identical(@cases[at], was)
     }
@@ -366,7 +366,7 @@ pub fn Office.correct(edit self, id: CaseId, seen: Inquiry, correction: Correcti
 
   proof ids_rise(@cases)
   at = @position_of(id)
-  @cases[at].correct(seen, correction)
+  @cases[at].correct(nth, correction)
 }
 
 pub fn Office.delete_case(edit self, id: CaseId) {
