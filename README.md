@@ -171,6 +171,11 @@ by a clock that ran ahead, counts for nothing until that day. Settings can chang
 ## Limits
 
 - A restore can't protect a case that has been deleted or renamed since the backup (rule 18).
+- Restoring a backup that doesn't list an agency drops that agency's copy. If the backup has another
+  agency under its hidden number, which the board doesn't list, the copy passes to that one, since
+  it may be the same agency under new names.
+- An inquiry that's removed and then restored is no longer in its copy, so marking doesn't remind
+  it. The warning still names its case.
 - An import knows a case only by its Name and Opened. One that you've deleted, renamed or redated
   comes in again, with the permission that the file gives it (rule 20).
 - An older board or backup may have a date before 1990. A form that shows such a date can't be saved
@@ -209,6 +214,7 @@ correction edits an inquiry's reference, takes back its answer, or removes it.
 - No case is opened on a board that has samples, and no change gives a sample another name. Undo and
   a restore can bring back a board that had both kinds. Clearing the sample removes exactly the
   samples.
+- No step puts a closing before its opening, unless both dates were so already.
 - A case's stage follows from its record, as in rule 7.
 - An update is owed exactly when rule 6 says, with a true reason and date. A new answer or closing
   makes one owed, and marking it as told settles it.
@@ -240,35 +246,32 @@ correction edits an inquiry's reference, takes back its answer, or removes it.
 
 **Copies** (letters.stet, office.stet)
 
-These are about a copy as the board remembers it, and **the board can forget someone who's still on
-the paper.** It does when their inquiry is removed or undone, or their case is deleted. It can when
-Undo or a restore meets an inquiry that has been answered, or a name that has been changed. Rule 1's
-warning then leaves that person out.
-
 - Copying a letter remembers exactly its waiting inquiries, and which of them were only in its list.
   It records no reminder. No step adds an inquiry to a copy.
+- No step or correction takes a case out of a copy, or puts one in, even if it removes the inquiry.
 - The warning not to send a copy names exactly those who are remembered in it, numbered or in its
   list, and aren't covered today.
+- Discarding a copy forgets it, and changes nothing else.
 - Marking a letter records no reminder for an inquiry that isn't numbered in that agency's copy. One
   that is gets today's reminder exactly if rules 1 and 5 still number it. Marking succeeds just when
   there's a copy, uses it up, and changes nothing else.
-- After Undo, Redo or a restore, the latest copy stands (rule 14) for each inquiry that's unanswered
-  both before and after, with the same case, name and date. Undoing a marking lets that copy be
-  marked again, unless there's a newer one (rule 13).
+- After Undo, Redo or a restore, the latest copy names just the cases that are the same as those
+  that it named, whatever their inquiries, and each inquiry has the place that the same one had.
+  Undoing a marking or a discarding brings that copy back, unless there's a newer one (rule 13).
+  Telling that two inquiries or two agencies are the same is only tested, as is that Undo and Redo
+  know which changes were restores.
 
-**Undo and backups** (office.stet, permission.stet, backup.stet)
+**Undo and backups** (office.stet, matching.stet, permission.stet, backup.stet)
 
-**Rule 17 is proved only for a case that has the same name, capitals and all, and the same hidden
-number on the board and in the backup.** Cases get those numbers in the order in which they come
-onto a board. So one that was entered or imported afresh, as on another computer, may not match. It
-then comes back with the backup's permission, and you aren't asked.
+A matching case is one that's the same by rule 18. A restore finds exactly those, in any order.
 
 - Going back to an earlier board gives exactly that board, apart from its copies. That Undo and Redo
   pick the right board is only tested.
-- Unless you tick a matching case, a restore covers it for no agency, today or later, that the board
-  didn't cover on that day. Telling by their names that two agencies are the same is only tested.
+- Unless you tick a case, a restore covers it for no agency, today or later, that any matching case
+  on the board didn't cover on that day. Telling by their names that two agencies are the same is
+  only tested.
 - The question before a restore lists exactly the matching cases that would gain such an agency,
-  with those agencies. One that's left unticked is then covered exactly when both permissions
+  with those agencies. One that's left unticked is then covered exactly when all of their permissions
   covered it. That it has no permission on file if no agency is on both is only tested. All else is
   exactly the backup's, apart from its copies.
 - If a board lists every agency that its cases name, it still does after any change, and its backup
@@ -277,7 +280,8 @@ then comes back with the backup's permission, and you aren't asked.
 **Imports** (importing.stet, caseload.stet, office.stet)
 
 These start from a spreadsheet's rows as they were read. Reading its text into rows, dates and
-agencies is only tested, as is which files are refused for a fault.
+agencies is only tested, as is which files are refused for a fault, though a cell that has a date
+before 1990 is proved to have one.
 
 - An import leaves each of your own cases as it was, and no sample beside them. One that's refused
   changes nothing.
@@ -316,7 +320,9 @@ agencies is only tested, as is which files are refused for a fault.
 - That the forms record what was typed, and that each form, change, copy and printout uses today's
   date, even just after midnight.
 - That Copy and Print remember the letter that's on the screen. Random sessions on the page are
-  compared with a model of what was copied.
+  compared with a model of what was copied. Others, on the rules alone, mix corrections, renamings,
+  restores, Undo and Redo, and compare the warning with who was on the paper.
+- The order in which a permission's form offers the agencies (rule 26).
 - An import's preview, its list of faults, the cells that aren't named above, rule 23, and that the
   board stays as it was if the browser has no room. Random spreadsheets are compared with a plain
   model of which are refused, and of what the others add.
