@@ -1,4 +1,5 @@
 import test_tabs { css, open_tab }
+import ./views/driver { fill_in_case }
 import ./views/fixture { large_office, open_office }
 
 with test_tabs
@@ -30,8 +31,7 @@ test "an unknown address leads back to the board" {
 test "the keys open a case, undo it and search, but leave typing alone" {
   tab = open_office("/settings")
   tab.press("n")
-  tab.type("Constituent", "Nia New")
-  tab.type("Matter", "Lost passport")
+  fill_in_case(tab, "Nia New")
   tab.press_in("Matter", "enter")
   expect tab.is_enabled("Undo the last change")
   tab.press("ctrl+z")

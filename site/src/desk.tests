@@ -1,16 +1,10 @@
 import random
 import test_tabs { BrowserTab, open_tab, wait }
 import ./rules/office { Office }
-import ./views/fixture { column, empty_office, open_office, saved }
+import ./views/driver { column, open_case, saved }
+import ./views/fixture { empty_office, open_office }
 
 with test_tabs
-
-fn open_case(tab: BrowserTab, name: Str) {
-  tab.click("New case")
-  tab.type("Constituent", name)
-  tab.type("Matter", "Lost passport")
-  tab.click("Open case")
-}
 
 test "two cases that are undone by stray keys can both be brought back" {
   tab = open_office("/")

@@ -1,5 +1,6 @@
 import test_tabs { BrowserTab, css, role }
 import ../rules/office { Office }
+import ./driver { go, numbered, offices }
 import ./fixture { add_waiting, open_office, record, small_office, ssa, stalled_office, today, va }
 
 with test_tabs
@@ -91,7 +92,7 @@ test "one slow answer leaves the others who have waited for months late, and in 
   expect tab.texts(css(".tally b"))[1..4] == ["7", "0", "1"]
 
   tab.visit("/follow-ups")
-  expect tab.texts(css(".offices li")) == ["SSA Nothing due", "VA 7 cases"]
+  expect offices(tab) == ["SSA Nothing due", "VA 7 cases"]
   tab.visit("/agencies?show={va}")
   expect tab.texts(css("dd")) == ["18 days", "90 days"]
   expect tab.texts(css(".basis"))
@@ -112,7 +113,7 @@ test "a wait that's just on the limit isn't late, in its card, the letter, its u
   expect tab.texts(css(".verdict"))[7..] == ["1 day late", "late tomorrow"]
 
   tab.visit("/follow-ups")
-  expect tab.texts(css(".paper li > b"))
+  expect numbered(tab)
     == [220, 200, 180, 160, 140, 120, 100, 91].map(it => "Waited {it} (your reference R-{it})")
 
   tab.visit("/agencies?show={va}")
@@ -136,7 +137,7 @@ test "the office's limit moves the line in, and never out, and leaves the curve 
     ("260", "260 days", "0", "an estimated 80%"),
     ("365", "260 days", "0", "an estimated 80%"),
   )
-  tab.click(css("nav [href='/settings']"))
+  go(tab, "/settings")
   tab.type("Always chase after", limit)
   tab.click("Save rules")
   tab.visit("/agencies?show={va}")

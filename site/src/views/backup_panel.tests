@@ -1,15 +1,8 @@
 import test_tabs { BrowserTab, becomes_true, css, open_tab, role }
-import ./fixture { choose_file, column, list_box, mixed_office, open_office, today }
+import ./driver { choose_backup, column, open_case, restore, saved_text, set_saved_text }
+import ./fixture { list_box, mixed_office, open_office, today }
 
 with test_tabs
-
-fn open_case(tab: BrowserTab, clears_sample: Bool = false) {
-  tab.click("New case")
-  if clears_sample { tab.click("Clear it") }
-  tab.type("Constituent", "Nia New")
-  tab.type("Matter", "Lost passport")
-  tab.click("Open case")
-}
 
 test "a backup carries the board to another computer" {
   old_computer = open_office("/settings")
@@ -18,19 +11,18 @@ test "a backup carries the board to another computer" {
   expect file.name == "casework-2027-03-01.json"
 
   tab = open_tab("/settings", browser: "new computer")
-  choose_file(tab, file.body)
+  choose_backup(tab, file.body)
   expect becomes_true(10s, () => tab.is_visible("The board has 480 cases, and the backup has 14."))
   tab.click("Cancel")
   expect tab.is_disabled("Undo the last change")
-  choose_file(tab, file.body)
-  tab.click("Replace")
+  restore(tab, file.body)
   tab.visit("/")
   expect tab.texts(css(".total")) == ["1", "1", "4", "0", "8"] and tab.count(css(".banner")) == 0
 }
 
 test "some other file changes nothing" {
   tab = open_office("/settings")
-  choose_file(tab, `{"cases":[]}`)
+  choose_backup(tab, `{"cases":[]}`)
   expect becomes_true(10s, () => tab.has_text(css(".toasts"), "That file isn't a backup"))
   expect tab.is_disabled("Undo the last change")
 }
@@ -45,7 +37,7 @@ test "starting one's own board keeps a case that was opened among the samples" {
 
 test "a board that can't be read says so, and can be downloaded as it was" {
   tab = open_office("/")
-  tab.store(:unsent, "casework", `{"cases":[{"id"`)
+  set_saved_text(tab, `{"cases":[{"id"`)
   tab.reload()
   tab.click("Download what was saved")
   expect tab.downloads()[0].text() == `{"cases":[{"id"`
@@ -54,7 +46,7 @@ test "a board that can't be read says so, and can be downloaded as it was" {
 test "a browser that's full says that it couldn't save" {
   tab = open_office("/")
   tab.set_storage_full(true)
-  open_case(tab)
+  open_case(tab, "Nia New")
   expect tab.screen().contains("Your changes couldn't be saved on this device.")
   expect column(tab, "intake") == ["Ivy Intake", "Nia New"]
 }
@@ -82,10 +74,9 @@ fn first_version_board() -> Text {
 test "a backup or a board from before the office had a limit opens with 90 days" {
   tab = open_office("/settings")
   if each("backup", "board") == "backup" {
-    choose_file(tab, `{"when_to_chase":` + first_version_board() + "}")
-    tab.click("Replace")
+    restore(tab, `{"when_to_chase":` + first_version_board() + "}")
   } else {
-    tab.store(:unsent, "casework", first_version_board())
+    set_saved_text(tab, first_version_board())
     tab.reload()
   }
 
@@ -100,10 +91,9 @@ test "a backup or a board from before the office had a limit opens with 90 days"
 test "a backup or a board from before letters had a list opens with each box unticked" {
   tab = open_office("/settings")
   if each("backup", "board") == "backup" {
-    choose_file(tab, `{"when_to_chase":` + first_version_board() + "}")
-    tab.click("Replace")
+    restore(tab, `{"when_to_chase":` + first_version_board() + "}")
   } else {
-    tab.store(:unsent, "casework", first_version_board())
+    set_saved_text(tab, first_version_board())
   }
 
   tab.visit("/agencies")
@@ -124,8 +114,7 @@ test "restoring a backup doesn't bring back a copy that has been marked" {
   tab.visit("/follow-ups")
   tab.click("Mark as sent")
   tab.visit("/settings")
-  choose_file(tab, file.body)
-  tab.click("Replace")
+  restore(tab, file.body)
   tab.visit("/follow-ups")
   tab.click("Mark as sent")
   expect tab.is_visible("Nothing was recorded. Copy or print the letter to SSA first.")
@@ -133,17 +122,17 @@ test "restoring a backup doesn't bring back a copy that has been marked" {
 
 test "copying one of the sample's letters doesn't save over a board that can't be read" {
   tab = open_office("/follow-ups")
-  tab.store(:unsent, "casework", `{"cases":[{"id"`)
+  set_saved_text(tab, `{"cases":[{"id"`)
   tab.reload()
   tab.click("Copy")
-  expect tab.copied() is not none and tab.stored(:unsent, "casework") == `{"cases":[{"id"`
+  expect tab.copied() is not none and saved_text(tab) == `{"cases":[{"id"`
 }
 
 test "a board that couldn't be read can still be downloaded after a case has been opened" {
   tab = open_office("/")
-  tab.store(:unsent, "casework", `{"cases":[{"id"`)
+  set_saved_text(tab, `{"cases":[{"id"`)
   tab.reload()
-  open_case(tab, clears_sample: true)
+  open_case(tab, "Nia New", clears_sample: true)
   expect tab.stored(:unsent, "casework.unread") == `{"cases":[{"id"`
   tab.visit("/settings")
   tab.click("Download the unreadable board")
@@ -157,13 +146,12 @@ test "an unreadable board stays within reach through whatever is saved after it"
 
   // The second is sound JSON, but breaks the rule about ids.
   damaged = each("\{", first_version_board().replace(`"next_case_id":12`, `"next_case_id":1`))
-  tab.store(:unsent, "casework", damaged)
+  set_saved_text(tab, damaged)
   tab.reload()
   if each("change", "restore") == "change" {
-    open_case(tab, clears_sample: true)
+    open_case(tab, "Nia New", clears_sample: true)
   } else {
-    choose_file(tab, `{"when_to_chase":` + first_version_board() + "}")
-    tab.click("Replace")
+    restore(tab, `{"when_to_chase":` + first_version_board() + "}")
   }
 
   tab.click("Undo the last change")

@@ -1,9 +1,8 @@
 import test_tabs { css, open_tab, wait }
 import ../rules/office { Office }
 import ../rules/permission { Permission }
-import ./fixture {
-  add_waiting, column, empty_office, open_office, record, small_office, ssa, today, va,
-}
+import ./driver { column }
+import ./fixture { add_waiting, empty_office, open_office, record, small_office, ssa, today, va }
 
 with test_tabs
 

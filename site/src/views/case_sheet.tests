@@ -1,6 +1,7 @@
 import test_tabs { css, role }
 import ../rules/permission { Permission }
-import ./fixture { column, open_office, record, small_office, ssa, today, va }
+import ./driver { column, held_back }
+import ./fixture { open_office, record, small_office, ssa, today, va }
 
 with test_tabs
 
@@ -126,7 +127,7 @@ test "narrowing a permission takes the case out of that agency's letter, and kee
 
   tab.visit("/follow-ups?to=1")
   expect tab.count(css(".paper")) == 0
-  expect tab.texts(css(".held-back button")) == ["Lee Late", "Wes Withdrawn"]
+  expect held_back(tab) == ["Lee Late", "Wes Withdrawn"]
 }
 
 test "a waiting case says so once its permission has run out, and can't be reminded" {

@@ -1,25 +1,10 @@
 // The warning not to send a copy that names someone who's no longer covered.
 import test_tabs { BrowserTab, css }
 import ../rules/backup
-import ./fixture { choose_file, four_rows, open_imported, saved }
+import ./driver { go, offices, resting, restore, saved, turn_to, warning, warnings, withdraw }
+import ./fixture { four_rows, open_imported }
 
 with test_tabs
-
-// A link keeps Undo's history, which a visit would forget.
-fn go(tab: BrowserTab, address: Str) { tab.click(css("nav [href='{address}']")) }
-
-fn withdraw(tab: BrowserTab, name: Str) {
-  go(tab, "/")
-  tab.click(name)
-  tab.click("Withdraw")
-  tab.click("Back to the page")
-}
-
-fn warnings(tab: BrowserTab) -> List<Text> { tab.texts(css(".draft [role=alert]")) }
-
-fn warning(name: Str, agency: Str) -> Text {
-  "What you last copied or printed names {name}, whose permission no longer covers {agency}. If it hasn't gone, don't send it."
-}
 
 test "the warning outlasts the inquiry's removal and a reload, until there's a new copy" {
   set_time_limit(120s)
@@ -40,7 +25,7 @@ test "the warning outlasts the inquiry's removal and a reload, until there's a n
   expect warnings(tab).is_empty()
   tab.click("Mark as sent")
   expect tab.is_visible("Recorded 1 reminder to SSA.")
-  expect tab.texts(css(".resting button")) == ["Ann"]
+  expect resting(tab) == ["Ann"]
 }
 
 test "it outlasts the Undo of a renaming, and gives the present name" {
@@ -85,12 +70,11 @@ test "a copy outlasts a restore though an inquiry was answered in between" {
   has_withdrawn = each(true, false)
   if has_withdrawn { withdraw(tab, "Bo") }
   go(tab, "/settings")
-  choose_file(tab, file)
-  tab.click("Replace")
+  restore(tab, file)
   go(tab, "/follow-ups")
   expect warnings(tab) == if has_withdrawn { [warning("Bo", "SSA")] } else { [] }
   tab.click("Mark as sent")
-  expect tab.texts(css(".resting button")) == if has_withdrawn { ["Ann"] } else { ["Ann", "Bo"] }
+  expect resting(tab) == if has_withdrawn { ["Ann"] } else { ["Ann", "Bo"] }
 }
 
 test "the warning outlasts the Undo or Redo of a restore that put the cases in another order" {
@@ -98,8 +82,7 @@ test "the warning outlasts the Undo or Redo of a restore that put the cases in a
   file = backup.encode(saved(open_imported(rows: four_rows.reversed(), browser: "home")))
   tab = open_imported()
   go(tab, "/settings")
-  choose_file(tab, file)
-  tab.click("Replace")
+  restore(tab, file)
   go(tab, "/follow-ups")
   is_redone = each(false, true)
   if is_redone { tab.click("Undo the last change") }
@@ -110,8 +93,6 @@ test "the warning outlasts the Undo or Redo of a restore that put the cases in a
   expect warnings(tab) == [warning("Bo", "SSA")]
 }
 
-fn offices(tab: BrowserTab) -> List<Text> { tab.texts(css(".offices li"))[..2] }
-
 test "an agency's button shows its warning, which goes when the copy is discarded" {
   set_time_limit(120s)
   tab = open_imported()
@@ -120,11 +101,11 @@ test "an agency's button shows its warning, which goes when the copy is discarde
   withdraw(tab, "Cy")
   go(tab, "/follow-ups")
   expect tab.has_text(css(".paper"), "Social Security") and warnings(tab).is_empty()
-  expect offices(tab) == ["SSA 2 cases", "VA Don't send the copy"]
+  expect offices(tab)[..2] == ["SSA 2 cases", "VA Don't send the copy"]
 
-  tab.click(css(".offices li:nth-child(2) button"))
+  turn_to(tab, 2)
   tab.click("Discard that copy")
-  expect warnings(tab).is_empty() and offices(tab) == ["SSA 2 cases", "VA Nothing due"]
+  expect warnings(tab).is_empty() and offices(tab)[..2] == ["SSA 2 cases", "VA Nothing due"]
   expect saved(tab).cases[2].inquiries[0].reminders.is_empty()
   if each("reload", "undo") == "reload" {
     tab.reload()

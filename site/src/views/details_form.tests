@@ -1,22 +1,13 @@
 import test_tabs { BrowserTab, css, open_tab, role }
-import ./fixture { column, open_office }
+import ./driver { column, fill_in_case, open_case }
+import ./fixture { open_office }
 
 with test_tabs
 
-fn begin_case(tab: BrowserTab, name: Str) {
-  tab.click("New case")
-  tab.type("Constituent", name)
-  tab.type("Matter", "Lost passport")
-}
-
-fn add_case(tab: BrowserTab, name: Str) {
-  begin_case(tab, name)
-  tab.click("Open case")
-}
-
 test "a new case lands in Intake, raised by its hardship date, and outlasts a reload" {
   tab = open_office("/")
-  begin_case(tab, "  Nia New ")
+  tab.click("New case")
+  fill_in_case(tab, "  Nia New ")
   tab.type("Hardship date, if any", "2027-03-02")
   tab.type("What happens then", "Flight")
   tab.double_click("Open case")
@@ -27,7 +18,7 @@ test "a new case lands in Intake, raised by its hardship date, and outlasts a re
 
 test "a form that's half filled says what's missing, and saves nothing" {
   tab = open_office("/")
-  add_case(tab, " ")
+  open_case(tab, " ")
   expect tab.texts(css("form .alert")) == ["Enter the constituent's name."]
   tab.type("Constituent", "Nia New")
   tab.type("What happens then", "Flight")
@@ -48,8 +39,8 @@ test "a form that's half filled says what's missing, and saves nothing" {
 test "Undo takes back the latest change, and then the one before" {
   tab = open_office("/")
   expect tab.is_disabled("Undo the last change")
-  add_case(tab, "First")
-  add_case(tab, "Second")
+  open_case(tab, "First")
+  open_case(tab, "Second")
   tab.click(role(:button, "Undo"))
   expect column(tab, "intake") == ["Ivy Intake", "First"]
   tab.click("Undo the last change")
@@ -60,8 +51,9 @@ test "Undo takes back the latest change, and then the one before" {
 test "two tabs keep each other's cases, and neither can undo the other's" {
   first = open_office("/")
   second = open_tab("/")
-  begin_case(second, "From the second")
-  add_case(first, "From the first")
+  second.click("New case")
+  fill_in_case(second, "From the second")
+  open_case(first, "From the first")
   expect first.is_visible(role(:button, "Undo"))
   second.click("Open case")
   expect column(first, "intake") == ["Ivy Intake", "From the first", "From the second"]

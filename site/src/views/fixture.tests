@@ -11,6 +11,7 @@ import ../rules/days { Day }
 import ../rules/office { Office }
 import ../rules/permission { Permission }
 import ../sample/sample
+import ./driver { import_file, save_in_another_tab }
 
 pub const today = 20_878
 pub const ssa = 1
@@ -95,29 +96,14 @@ fn add(edit books: Office, name: Str, age: Int, steps: [Step], hardship: Day? = 
   for step in steps { books.apply(id, step, today) }
 }
 
+// Opens the page in a browser that has already saved this office.
 pub fn open_office(address: Str, books: Office = small_office()) -> BrowserTab {
   tab = open_blank_tab()
   tab.set_time_zone("America/New_York")
   tab.visit("/nowhere")
-  tab.store(:unsent, "casework", json.encode(books))
+  save_in_another_tab(tab, books)
   tab.visit(address)
   tab
-}
-
-pub fn saved(tab: BrowserTab) -> Office { decoded(tab.stored(:unsent, "casework") else "") }
-
-// Chooses a backup to restore, in Settings.
-pub fn choose_file(tab: BrowserTab, contents: [u8]) {
-  tab.add_file("backup.json", "application/json", contents)
-  tab.type(css("input[accept='.json']"), "backup.json")
-}
-
-// Chooses a spreadsheet to import, in Settings or on an empty board, and waits to hear of it.
-pub fn choose_spreadsheet(tab: BrowserTab, contents: [u8], is_readable: Bool = true) {
-  tab.add_file("cases.csv", "text/csv", contents)
-  tab.type(css("input[accept='.csv']"), "cases.csv")
-  reply = if is_readable { css("dialog") } else { css(".toast[data-kind=error]") }
-  expect becomes_true(60s, () => tab.count(reply) > 0)
 }
 
 // SSA's letter numbers Ann and Bo, and VA's numbers Cy.
@@ -135,15 +121,9 @@ pub fn spreadsheet_of(rows: [Text]) -> Text {
 // Imports these rows on a first visit, and turns to the board.
 pub fn open_imported(rows: [Text] = four_rows, browser: Str = "office") -> BrowserTab {
   tab = open_tab("/settings", browser: browser)
-  choose_spreadsheet(tab, spreadsheet_of(rows))
-  tab.click("Import")
+  import_file(tab, spreadsheet_of(rows))
   tab.visit("/")
   tab
-}
-
-// The names in one of the board's columns, from the top.
-pub fn column(tab: BrowserTab, stage: Str) -> List<Text> {
-  tab.texts(css("[data-stage={stage}] h3"))
 }
 
 // A few years of work: `size` cases, of which the last 200 are waiting and one in ten of those is

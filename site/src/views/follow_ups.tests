@@ -1,30 +1,22 @@
-import json
 import test_tabs { BrowserTab, css, open_tab, wait }
 import ../rules/cases { Step }
 import ../rules/permission { Permission }
-import ./fixture { add_waiting, empty_office, open_office, record, saved, ssa, today, va }
+import ./driver {
+  go, held_back, hint, numbered, offices, resting, save_in_another_tab, saved, turn_to, warning,
+}
+import ./fixture { add_waiting, empty_office, open_office, record, ssa, today, va }
 
 with test_tabs
-
-const warning_about_bo = "What you last copied or printed names Bo, whose permission no longer covers SSA. If it hasn't gone, don't send it."
-
-fn listed(tab: BrowserTab) -> List<Text> { tab.texts(css(".paper li > b")) }
-
-fn resting(tab: BrowserTab) -> List<Text> { tab.texts(css(".resting button")) }
-
-fn hint(tab: BrowserTab) -> Text { tab.texts(css(".next-step")).join("") }
-
-fn offices(tab: BrowserTab) -> List<Text> { tab.texts(css(".offices li")) }
 
 test "each agency has one letter, which leaves out a late case that has no permission" {
   tab = open_office("/follow-ups")
   expect offices(tab) == ["SSA 1 case", "VA 1 case, 1 urgent"]
   expect tab.texts(css("nav [href='/follow-ups'] .count")) == ["2"]
-  expect listed(tab) == ["Lee Late (your reference R-30)"]
+  expect numbered(tab) == ["Lee Late (your reference R-30)"]
   expect tab.texts(css(".held-back li")) == ["Wes Withdrawn Waiting 40 days"]
 
-  tab.click(css(".offices li:nth-child(2) button"))
-  expect listed(tab) == ["Una Urgent (your reference R-6)"]
+  turn_to(tab, 2)
+  expect numbered(tab) == ["Una Urgent (your reference R-6)"]
   expect tab.texts(css(".urgency")) == ["Urgent: the hardship date is March 5, 2027 (Eviction)."]
   expect tab.count(css(".held-back")) == 0
 }
@@ -53,7 +45,7 @@ test "marking a letter as sent rests its cases, and keeps their days" {
   expect offices(tab) == ["SSA Nothing due", "VA 1 case, 1 urgent"]
   expect tab.is_visible("Nothing to send to SSA today")
   expect tab.texts(css(".resting li")) == ["Lee Late Waiting 30 days, due again in 14 days"]
-  expect tab.texts(css(".held-back button")) == ["Wes Withdrawn"]
+  expect held_back(tab) == ["Wes Withdrawn"]
 
   tab.close()
   wait(24h * 14)
@@ -65,8 +57,8 @@ test "a permission that's withdrawn in another tab takes the case out of the ope
   (letter, board) = (open_office("/follow-ups?to=1"), open_tab("/"))
   board.click("Lee Late")
   board.click("Withdraw")
-  expect listed(letter).is_empty()
-  expect letter.texts(css(".held-back button")) == ["Lee Late", "Wes Withdrawn"]
+  expect numbered(letter).is_empty()
+  expect held_back(letter) == ["Lee Late", "Wes Withdrawn"]
 }
 
 test "someone who turns late after the letter was copied isn't marked as reminded" {
@@ -74,18 +66,18 @@ test "someone who turns late after the letter was copied isn't marked as reminde
   add_waiting(edit books, "Olga", ssa, 40)
   add_waiting(edit books, "Ed", ssa, 30)
   first_day = open_office("/follow-ups", books: books)
-  expect listed(first_day) == ["Olga (your reference R-40)"]
+  expect numbered(first_day) == ["Olga (your reference R-40)"]
   first_day.click("Copy")
   first_day.close()
 
   wait(24h)
   tab = open_tab("/follow-ups")
-  expect listed(tab) == ["Olga (your reference R-40)", "Ed (your reference R-30)"]
+  expect numbered(tab) == ["Olga (your reference R-40)", "Ed (your reference R-30)"]
   expect hint(tab)
     == "1 case wasn't in what you last copied or printed, and will stay in the letter."
   tab.click("Mark as sent")
   expect tab.texts(css(".resting li")) == ["Olga Waiting 41 days, due again in 14 days"]
-  expect listed(tab) == ["Ed (your reference R-30)"]
+  expect numbered(tab) == ["Ed (your reference R-30)"]
   expect tab.is_visible("Recorded 1 reminder to SSA, leaving 1 still to be sent.")
   expect hint(tab).starts_with("1 case is still to be sent. Copy or print the letter first")
 
@@ -101,18 +93,18 @@ test "those who have left the letter since it was copied aren't reminded, and Un
   for name in ["Ann", "Bo", "Cy"] { add_waiting(edit books, name, ssa, 40) }
   tab = open_office("/follow-ups", books: books)
   tab.click("Copy")
-  tab.click(css("nav [href='/']"))
+  go(tab, "/")
   tab.click("Record answer for Ann")
   tab.click("Save answer")
   tab.click("Bo")
   tab.click("Withdraw")
   tab.press("escape")
-  tab.click(css("nav [href='/follow-ups']"))
+  go(tab, "/follow-ups")
   tab.click("Mark as sent")
   expect resting(tab) == ["Cy"] and tab.is_visible("Recorded 1 reminder to SSA.")
 
   tab.click("Undo the last change")
-  expect resting(tab).is_empty() and listed(tab) == ["Cy (your reference R-40)"]
+  expect resting(tab).is_empty() and numbered(tab) == ["Cy (your reference R-40)"]
   tab.click("Mark as sent")
   expect resting(tab) == ["Cy"]
   for name in ["Ann", "Bo", "Cy"] {
@@ -125,13 +117,13 @@ test "those who have left the letter since it was copied aren't reminded, and Un
 test "copying one agency's letter doesn't let another's be marked" {
   tab = open_office("/follow-ups")
   tab.click("Copy")
-  tab.click(css(".offices li:nth-child(2) button"))
+  turn_to(tab, 2)
   expect hint(tab).contains("Copy or print the letter first")
   tab.click("Mark as sent")
   expect tab.is_visible("Nothing was recorded. Copy or print the letter to VA first.")
   expect tab.is_disabled("Undo the last change")
 
-  tab.click(css(".offices li:nth-child(1) button"))
+  turn_to(tab, 1)
   expect hint(tab) == "You've copied or printed this letter. Mark it as sent once it has gone."
   tab.click("Mark as sent")
   expect offices(tab) == ["SSA Nothing due", "VA 1 case, 1 urgent"]
@@ -141,15 +133,15 @@ test "neither Undo nor Redo brings back a copy that has been replaced" {
   tab = open_office("/settings")
   tab.type("Always chase after", "4")
   tab.click("Save rules")
-  tab.click(css("nav [href='/follow-ups']"))
-  expect listed(tab) == ["Lee Late (your reference R-30)", "Fay Fresh (your reference R-5)"]
+  go(tab, "/follow-ups")
+  expect numbered(tab) == ["Lee Late (your reference R-30)", "Fay Fresh (your reference R-5)"]
   tab.click("Copy")
   tab.click("Undo the last change")
   expect hint(tab).starts_with("You've copied or printed this letter.")
   tab.click("Copy")
   tab.click("Redo")
   tab.click("Mark as sent")
-  expect resting(tab) == ["Lee Late"] and listed(tab) == ["Fay Fresh (your reference R-5)"]
+  expect resting(tab) == ["Lee Late"] and numbered(tab) == ["Fay Fresh (your reference R-5)"]
 }
 
 test "a copy that's made in one tab is marked in another, and only once" {
@@ -176,7 +168,7 @@ fn open_just_before_midnight() -> BrowserTab {
   tab = open_office("/follow-ups", books: books)
   wait(20h - 20s)
   tab.reload()
-  expect listed(tab) == ["Eve (your reference R-40)", "Olga (your reference R-40)"]
+  expect numbered(tab) == ["Eve (your reference R-40)", "Olga (your reference R-40)"]
   tab
 }
 
@@ -185,7 +177,7 @@ test "a permission that has only just run out keeps its case out of what's copie
   wait(30s)
   tab.click(each("Copy", "Print"))
   expect tab.copied() is none
-  expect listed(tab) == ["Olga (your reference R-40)"]
+  expect numbered(tab) == ["Olga (your reference R-40)"]
   expect tab.is_visible("The date has changed. Check today's letter, and press again.")
   expect hint(tab).starts_with("1 case is still to be sent.")
 
@@ -209,12 +201,12 @@ test "a letter that's marked just past midnight reminds only those still covered
   tab.click("Mark as sent")
   expect tab.is_visible("Recorded 1 reminder to SSA.")
   expect tab.texts(css(".resting li")) == ["Olga Waiting 41 days, due again in 14 days"]
-  expect tab.texts(css(".held-back button")) == ["Eve"]
+  expect held_back(tab) == ["Eve"]
 }
 
 test "a single reminder is refused too, though its button was drawn while it was allowed" {
   tab = open_just_before_midnight()
-  tab.click(css("nav [href='/']"))
+  go(tab, "/")
   tab.click("Eve")
   wait(30s)
   tab.click("I reminded SSA today")
@@ -228,7 +220,7 @@ test "a copy that names someone who has since withdrawn isn't passed off as this
   letter.click("Copy")
   board.click("Bo")
   board.click("Withdraw")
-  expect hint(letter) == warning_about_bo
+  expect hint(letter) == warning("Bo", "SSA")
 }
 
 test "a copy is warned of just while it names someone who isn't covered, and never on paper" {
@@ -251,8 +243,8 @@ test "a copy is warned of just while it names someone who isn't covered, and nev
 
   books = saved(tab)
   for step in steps { record(edit books, "Bo", step) }
-  tab.store(:unsent, "casework", json.encode(books))
-  expect tab.texts(css(".draft .alert")) == if is_warned { [warning_about_bo] } else { [] }
+  save_in_another_tab(tab, books)
+  expect tab.texts(css(".draft .alert")) == if is_warned { [warning("Bo", "SSA")] } else { [] }
   tab.set_printing(true)
   expect not is_warned or not tab.screen().contains("Bo")
   expect not tab.screen().contains("Discard")
@@ -271,7 +263,7 @@ test "the letter that's up stays up once it's empty, whatever the address was" {
   tab = open_office("/follow-ups" + each("", "?to=1", "?to=0", "?to=9", "?to=-1"))
   var books = saved(tab)
   record(edit books, "Lee Late", :remind(ssa))
-  tab.store(:unsent, "casework", json.encode(books))
+  save_in_another_tab(tab, books)
   expect tab.texts(css(".draft h2")) == ["Nothing to send to SSA today"]
 }
 
@@ -280,7 +272,7 @@ test "a reminder and an update from a clock that ran a year ahead don't put a ca
   add_waiting(edit books, "Ann", ssa, 100)
   for step in [Step.remind(ssa), :tell] { record(edit books, "Ann", step, days_ago: -365) }
   tab = open_office("/follow-ups", books: books)
-  expect listed(tab) == ["Ann (your reference R-100)"]
+  expect numbered(tab) == ["Ann (your reference R-100)"]
   expect not tab.has_text(css(".paper"), "2028")
 
   tab.visit("/updates")

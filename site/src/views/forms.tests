@@ -1,13 +1,11 @@
 // A form can stay open for hours, while the same record is changed in another tab.
-import json
 import test_tabs { BrowserTab, css, open_tab, wait }
 import ../rules/cases { Details }
 import ../rules/letters
 import ../rules/office { Office }
 import ../rules/pace { Outlook }
-import ./fixture {
-  add_waiting, empty_office, open_imported, open_office, record, saved, ssa, today,
-}
+import ./driver { held_back, save_in_another_tab, saved }
+import ./fixture { add_waiting, empty_office, open_imported, open_office, record, ssa, today }
 
 with test_tabs
 
@@ -18,7 +16,7 @@ test "a form that was left open doesn't bring back a permission that has been wi
   second.click("Withdraw")
   first.click("Save permission")
   second.visit("/follow-ups?to=1")
-  expect second.texts(css(".held-back button")) == ["Lee Late", "Wes Withdrawn"]
+  expect held_back(second) == ["Lee Late", "Wes Withdrawn"]
 }
 
 const changed_elsewhere = "That has just been changed in another tab."
@@ -74,7 +72,7 @@ test "a form is saved just if its case is as it was seen, and otherwise keeps wh
   open_form(tab, form)
   if form.field is some(field) { tab.type(field, form.typed) }
 
-  tab.store(:unsent, "casework", json.encode(after(meanwhile)))
+  save_in_another_tab(tab, after(meanwhile))
   tab.click(form.saves)
   is_refused = meanwhile is not (:chasing | :another_case)
   expect (saved(tab) == after(meanwhile)) == is_refused
@@ -102,7 +100,7 @@ test "an update's draft says at once that news has come in another tab" {
   tab = open_office("/updates", books: office_with("Ann"))
   tab.click("Draft update for Ann")
   expect not tab.is_visible(changed_elsewhere)
-  tab.store(:unsent, "casework", json.encode(after(:answer)))
+  save_in_another_tab(tab, after(:answer))
   expect tab.is_visible(changed_elsewhere)
 }
 
@@ -116,7 +114,7 @@ test "no form loses what was typed when the date, the signature and the office's
 
   books.sender.name = "Jo March"
   books.policy.fallback_days = 60
-  tab.store(:unsent, "casework", json.encode(books))
+  save_in_another_tab(tab, books)
   wait(24h)
   expect tab.value(field) == form.typed
 }

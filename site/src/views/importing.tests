@@ -3,9 +3,12 @@ import json
 import test_tabs { BrowserTab, css, open_tab }
 import ../rules/backup
 import ../rules/office { Office }
+import ./driver {
+  choose_spreadsheet, column, go, held_back, import_file, numbered, open_case, resting,
+  save_in_another_tab, saved, saved_text, set_saved_text,
+}
 import ./fixture {
-  add_waiting, choose_spreadsheet, column, empty_office, four_rows, open_office, saved,
-  small_office, spreadsheet_of, ssa, va,
+  add_waiting, empty_office, four_rows, open_office, small_office, spreadsheet_of, ssa, va,
 }
 
 with test_tabs
@@ -27,9 +30,6 @@ fn preview(tab: BrowserTab) -> List<Text> {
   tab.texts(css("dialog :is(h2, h3, p:not(.muted), li, footer button)"))
 }
 
-// A link keeps Undo's history, which a visit would forget.
-fn go(tab: BrowserTab, address: Str) { tab.click(css("nav [href='{address}']")) }
-
 test "old answers teach the board, which then finds Ann late" {
   tab = open_empty()
   choose_spreadsheet(tab, old_answers)
@@ -47,7 +47,7 @@ test "old answers teach the board, which then finds Ann late" {
   tab.visit("/agencies")
   expect tab.texts(css(".words dd")) == ["14 days", "18 days"]
   tab.visit("/follow-ups")
-  expect tab.texts(css(".paper li > b")) == ["Ann (your reference A-1)"]
+  expect numbered(tab) == ["Ann (your reference A-1)"]
   expect tab.has_text(css(".paper li"), "Sent February 4, 2027, and waiting 25 days.")
 }
 
@@ -56,10 +56,9 @@ test "an import clears the sample, and one Undo brings it back" {
   choose_spreadsheet(tab, old_answers)
   expect preview(tab)[2] == "The sample cases and their reply times will go. The agencies stay."
   tab.click("Cancel")
-  expect tab.stored(:unsent, "casework") is none and tab.is_disabled("Undo the last change")
+  expect saved_text(tab) is none and tab.is_disabled("Undo the last change")
 
-  choose_spreadsheet(tab, old_answers)
-  tab.click("Import")
+  import_file(tab, old_answers)
   go(tab, "/")
   expect saved(tab).cases.size == 6 and not saved(tab).has_samples()
   expect tab.texts(css(".verdict")) == ["7 days late"] and tab.count(css(".banner")) == 0
@@ -121,11 +120,6 @@ const four_waiting = """
   Ed,Refund,2027-01-20,SSA,2027-01-20,,SSA,2027-01-20,2027-02-25
   """
 
-fn import_file(tab: BrowserTab, contents: [u8]) {
-  choose_spreadsheet(tab, contents)
-  tab.click("Import")
-}
-
 fn names(tab: BrowserTab) -> List<Text> { saved(tab).cases.map(case => case.details.name) }
 
 test "an inquiry that isn't covered comes in and counts, but is in no letter" {
@@ -147,10 +141,10 @@ test "an inquiry that isn't covered comes in and counts, but is in no letter" {
 
   tab.visit("/follow-ups?to={ssa}")
   expect tab.is_visible("Nothing to send to SSA today")
-  expect tab.texts(css(".held-back button")) == ["Bo", "Cy", "Di"]
-  expect tab.texts(css(".resting button")) == ["Ed"]
+  expect held_back(tab) == ["Bo", "Cy", "Di"]
+  expect resting(tab) == ["Ed"]
   tab.visit("/follow-ups?to={va}")
-  expect tab.texts(css(".paper li > b")) == ["Cy"]
+  expect numbered(tab) == ["Cy"]
   expect tab.has_text(css(".paper li"), "waiting 40 days. We have sent 2 reminders")
 }
 
@@ -218,7 +212,7 @@ test "who's owed an update follows from Last update and Closed" {
   expect tab.texts(css("tbody tr > :nth-child(-n+3)"))[3..]
     == ["Department of Veterans Affairs", "2", "1"]
   tab.visit("/follow-ups?to={va}")
-  expect tab.texts(css(".held-back button")) == ["Oz"] and tab.count(css(".paper")) == 0
+  expect held_back(tab) == ["Oz"] and tab.count(css(".paper")) == 0
 }
 
 test "a file as a spreadsheet saves it comes in with its accents, quotes and line breaks" {
@@ -272,11 +266,7 @@ test "a case that another tab opens during the preview is skipped" {
   tab = open_empty()
   choose_spreadsheet(tab, four_waiting)
   other = open_tab("/")
-  other.click("New case")
-  other.type("Constituent", "Bo")
-  other.type("Matter", "Lost passport")
-  other.type("Opened on", "2027-01-20")
-  other.click("Open case")
+  open_case(other, "Bo", opened: "2027-01-20")
   bo = copy saved(other).cases[0]
 
   expect preview(tab)[1] == "It adds 3 cases, 4 waiting inquiries and 0 answers."
@@ -294,7 +284,7 @@ test "Import goes by the newest saved board, even if this tab hasn't heard of it
   var other = Office()
   for name in ["VA", "SSA"] { _ = other.add_agency(name, name) }
   add_waiting(edit other, "Bo", 1, 40)
-  tab.store(:unsent, "casework", json.encode(other), is_heard: false)
+  save_in_another_tab(tab, other, is_heard: false)
   tab.click("Import")
   expect names(tab) == ["Bo", "Cy", "Di", "Ed"] and saved(tab).cases[0] == other.cases[0]
   expect saved(tab).cases[1..].map(it => it.permission?.agencies else []) == [[1], [1, 2], [2]]
@@ -306,7 +296,7 @@ test "an agency that another tab removes during the preview stops the import" {
   var other = empty_office()
   other.remove_agency(va)
   is_heard = each(true, false)
-  tab.store(:unsent, "casework", json.encode(other), is_heard: is_heard)
+  save_in_another_tab(tab, other, is_heard: is_heard)
   if is_heard {
     expect preview(tab)[0] == "This spreadsheet has 3 faults" and preview(tab)[2..] == ["Close"]
   } else {
@@ -329,7 +319,7 @@ test "with no room, the page says so and the board stays as it was" {
 
   // The tab still follows the others, and its next save doesn't bring the cases in after all.
   tab.set_storage_full(false)
-  tab.store(:unsent, "casework", json.encode(empty_office()))
+  save_in_another_tab(tab, empty_office())
   import_file(tab, old_answers)
   expect saved(tab).cases.size == 6
 }
@@ -338,13 +328,13 @@ test "with no room, a first visit stays unsaved, and a board that can't be read 
   set_time_limit(120s)
   tab = open_tab("/settings")
   stored: Text? = if each(true, false) { "\{" } else { none }
-  tab.store(:unsent, "casework", stored)
+  set_saved_text(tab, stored)
   tab.reload()
 
   // This is more than a browser's 5 MB.
   import_file(tab, "Name,Matter,Opened,Notes\nAl,Visa,1/5/2027,{"x".repeat(6_000_000)}")
   expect tab.is_visible("This browser has no room for those cases. Nothing was imported.")
-  expect tab.stored(:unsent, "casework") == stored and tab.count(css(".banner")) == 1
+  expect saved_text(tab) == stored and tab.count(css(".banner")) == 1
   expect tab.is_visible("Download what was saved") == (stored is not none)
   import_file(tab, old_answers)
   expect saved(tab).cases.size == 6 and tab.stored(:unsent, "casework.unread") == stored

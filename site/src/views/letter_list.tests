@@ -1,8 +1,7 @@
 // A letter's list of the other inquiries that are waiting, and the box that asks for it.
 import test_tabs { BrowserTab, css, open_tab, role, wait }
-import ./fixture {
-  choose_file, choose_spreadsheet, empty_office, list_box, open_office, saved, today,
-}
+import ./driver { go, import_file, numbered, offices, restore, saved, warning }
+import ./fixture { empty_office, list_box, open_office, today }
 
 with test_tabs
 
@@ -21,13 +20,9 @@ const caseload = """
 
 fn open_caseload() -> BrowserTab {
   tab = open_office("/", books: empty_office())
-  choose_spreadsheet(tab, caseload)
-  tab.click("Import")
+  import_file(tab, caseload)
   tab
 }
-
-// A link keeps Undo's history, which a visit would forget.
-fn go(tab: BrowserTab, address: Str) { tab.click(css("nav [href='{address}']")) }
 
 fn open_form(tab: BrowserTab, short_name: Str) {
   go(tab, "/agencies")
@@ -71,8 +66,7 @@ test "an agency's box is undone, redone, saved and backed up with it" {
   toggle_box(tab, "SSA")
   expect ticked(tab).is_empty()
   go(tab, "/settings")
-  choose_file(tab, tab.downloads()[0].body)
-  tab.click("Replace")
+  restore(tab, tab.downloads()[0].body)
   expect ticked(tab) == ["SSA"]
 }
 
@@ -117,14 +111,10 @@ fn open_ticked() -> BrowserTab {
   tab
 }
 
-fn numbered(tab: BrowserTab) -> List<Text> { tab.texts(css(".paper li > b")) }
-
 // The letter's parts after its request.
 fn ending(tab: BrowserTab) -> List<Text> { tab.texts(css(".paper ol + p ~ *")) }
 
 fn listing(lines: [Text]) -> List<Text> { [signature, lead, lines.join(" ")] }
-
-fn offices(tab: BrowserTab) -> List<Text> { tab.texts(css(".offices li")) }
 
 fn reminded_on(tab: BrowserTab, day: Int) -> List<Text> {
   saved(tab).cases
@@ -204,9 +194,7 @@ test "someone who withdraws leaves the list, and a copy that lists them is warne
   board.click("Bo")
   board.click("Withdraw")
   expect ending(letter) == listing([di, cy, abe])
-  expect letter.texts(css(".draft .alert")) == [
-    "What you last copied or printed names Bo, whose permission no longer covers SSA. If it hasn't gone, don't send it.",
-  ]
+  expect letter.texts(css(".draft .alert")) == [warning("Bo", "SSA")]
 
   letter.click("Copy")
   expect letter.count(css(".draft .alert")) == 0 and letter.copied()?.contains("Bo") == false

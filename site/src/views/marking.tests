@@ -3,7 +3,8 @@ import json
 import random
 import test_tabs { BrowserTab, css, wait }
 import ../rules/office { Agency, Office }
-import ./fixture { add_waiting, empty_office, open_office, record, saved, ssa, today, va }
+import ./driver { go, numbered, offices, save_in_another_tab, saved, turn_to }
+import ./fixture { add_waiting, empty_office, open_office, record, ssa, today, va }
 
 with test_tabs
 
@@ -26,8 +27,6 @@ data Paper { number: Int = 0, entries: List<Text> = [], text: Text = "", is_mark
 // A change that Undo can take back.
 type Change = setting | marking(agency: Int, paper: Int)
 
-fn entries(tab: BrowserTab) -> List<Text> { tab.texts(css(".paper li > b")) }
-
 // Each reminder on the board, by its inquiry's entry and its day.
 fn reminders(tab: BrowserTab) -> List<(Text, Int)> {
   var found = List<(Text, Int)>()
@@ -39,10 +38,6 @@ fn reminders(tab: BrowserTab) -> List<(Text, Int)> {
   }
 
   found.sorted()
-}
-
-fn turn_to(tab: BrowserTab, agency: Int) {
-  tab.click(css(".offices li:nth-child({agency}) button"))
 }
 
 test "a marking reminds just those who are in both the last copy and the letter, and only once" {
@@ -65,7 +60,7 @@ test "a marking reminds just those who are in both the last copy and the letter,
   tab = open_office("/follow-ups", books: books)
   var agency = ssa, days_on = 0, papers = [Paper {}, Paper {}, Paper {}], changes = List<Change>()
   for number, move in [Move.press_copy] + moves + [Move.mark] {
-    shown = entries(tab)
+    shown = numbered(tab)
 
     // A copy that names the one who withdraws is warned of, wherever it names them.
     is_warned = saved(tab).cases.any(case => case.permission is none)
@@ -74,7 +69,7 @@ test "a marking reminds just those who are in both the last copy and the letter,
     expect (tab.count(css(".draft .alert")) == 1) == (is_warned and agency == ssa)
 
     // Its agency's button says so, whichever letter is up, and the warning can always be cleared.
-    expect tab.texts(css(".offices li")).filter(it => it.contains("Don't send"))
+    expect offices(tab).filter(it => it.contains("Don't send"))
       == if is_warned { ["SSA Don't send the copy"] } else { [] }
     expect tab.is_visible("Discard that copy") == (is_warned and agency == ssa)
 
@@ -84,10 +79,10 @@ test "a marking reminds just those who are in both the last copy and the letter,
         days_on += 1
       }
       :change_limit => {
-        tab.click(css("nav [href='/settings']"))
+        go(tab, "/settings")
         tab.type("Always chase after", if saved(tab).policy.limit_days == 90 { "20" } else { "90" })
         tab.click("Save rules")
-        tab.click(css("nav [href='/follow-ups']"))
+        go(tab, "/follow-ups")
         turn_to(tab, agency)
         changes.push(:setting)
       }
@@ -102,7 +97,7 @@ test "a marking reminds just those who are in both the last copy and the letter,
           other.sender.name = "Changed {number}"
         }
 
-        tab.store(:unsent, "casework", json.encode(other))
+        save_in_another_tab(tab, other)
         changes.clear()
       }
       :press_copy | :press_print => {
@@ -122,7 +117,7 @@ test "a marking reminds just those who are in both the last copy and the letter,
         expected = (reminders(tab) + sent.map(entry => (entry, today + days_on))).sorted()
         tab.click("Mark as sent")
         expect reminders(tab) == expected
-        expect entries(tab) == shown.filter(entry => not sent.has(entry))
+        expect numbered(tab) == shown.filter(entry => not sent.has(entry))
         if not paper.is_marked { changes.push(:marking(agency, paper.number)) }
         papers[agency].is_marked = true
       }

@@ -1,4 +1,5 @@
 import test_tabs { BrowserTab, css, wait }
+import ./driver { go }
 import ./fixture { add_waiting, empty_office, open_office, ssa }
 
 with test_tabs
@@ -15,7 +16,7 @@ test "silence and news both put a constituent on the list, longest first" {
   tab.click("Save answer")
   expect tab.texts(css("a.tally b")) == ["1", "3"]
 
-  tab.click(css("nav [href='/updates']"))
+  go(tab, "/updates")
   expect owed(tab) == ["Pat Permitted", "Lee Late", "Fay Fresh"]
   expect tab.texts(css("tbody td:nth-child(3)"))
     == ["Nothing heard from us", "An answer came", "An answer came"]

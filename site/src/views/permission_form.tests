@@ -1,7 +1,8 @@
 import test_tabs { BrowserTab, css }
 import ../rules/cases { Details }
 import ../rules/office { Office }
-import ./fixture { open_imported, open_office, saved, today }
+import ./driver { saved }
+import ./fixture { open_imported, open_office, today }
 
 with test_tabs
 

@@ -5,9 +5,11 @@ import ../rules/backup
 import ../rules/cases { Details, Step }
 import ../rules/office { Office }
 import ../rules/permission { Permission }
+import ./driver {
+  choose_backup, column, go, held_back, numbered_names, restore_boxes, save_in_another_tab, saved,
+}
 import ./fixture {
-  add_waiting, choose_file, column, empty_office, four_rows, open_imported, open_office, record,
-  saved, ssa, today, va,
+  add_waiting, empty_office, four_rows, open_imported, open_office, record, ssa, today, va,
 }
 
 with test_tabs
@@ -18,19 +20,14 @@ fn ann_and_bo() -> Office {
   books
 }
 
-// A name is followed by its reference, which is left off here.
-fn names_in_letter(tab: BrowserTab) -> List<Text> {
-  tab.texts(css(".paper li > b")).map(entry => Text(entry.cut(' ').0))
+fn letter_to(tab: BrowserTab, agency: Int) -> List<Text> {
+  tab.visit("/follow-ups?to={agency}")
+  numbered_names(tab)
 }
 
-fn letter(tab: BrowserTab, agency: Int) -> List<Text> {
+fn held_back_from(tab: BrowserTab, agency: Int) -> List<Text> {
   tab.visit("/follow-ups?to={agency}")
-  names_in_letter(tab)
-}
-
-fn held_back(tab: BrowserTab, agency: Int) -> List<Text> {
-  tab.visit("/follow-ups?to={agency}")
-  tab.texts(css(".held-back button"))
+  held_back(tab)
 }
 
 fn without_bo() -> Office {
@@ -45,12 +42,10 @@ fn permit(agencies: List<Int>, last_day: Int? = none) -> Step {
 
 // Chooses the backup, and gives the lines that its question lists.
 fn offer(tab: BrowserTab, books: Office) -> List<Text> {
-  choose_file(tab, backup.encode(books))
+  choose_backup(tab, backup.encode(books))
   expect becomes_true(10s, () => tab.is_visible("Replace"))
-  listed(tab)
+  restore_boxes(tab)
 }
-
-fn listed(tab: BrowserTab) -> List<Text> { tab.texts(css("dialog label")) }
 
 test "restoring a backup doesn't bring back a permission that has been withdrawn since" {
   tab = open_office("/settings", books: ann_and_bo())
@@ -60,10 +55,10 @@ test "restoring a backup doesn't bring back a permission that has been withdrawn
   tab.click("Bo")
   tab.click("Withdraw")
   tab.visit("/settings")
-  choose_file(tab, file.body)
-  expect becomes_true(10s, () => listed(tab) == ["Bo: SSA"])
+  choose_backup(tab, file.body)
+  expect becomes_true(10s, () => restore_boxes(tab) == ["Bo: SSA"])
   tab.click("Replace")
-  expect letter(tab, ssa) == ["Ann"] and held_back(tab, ssa) == ["Bo"]
+  expect letter_to(tab, ssa) == ["Ann"] and held_back_from(tab, ssa) == ["Bo"]
   expect saved(tab) == without_bo()
   tab.visit("/")
   expect tab.has_text(css(".case.is-late", showing: "Bo"), "10 days late")
@@ -82,10 +77,10 @@ test "a tick brings a permission back, but not after Cancel, and one Undo takes 
   expect not tab.is_checked("Bo: SSA")
   tab.click("Bo: SSA")
   tab.click("Replace")
-  tab.click(css("nav [href='/follow-ups']"))
-  expect names_in_letter(tab) == ["Ann", "Bo"]
+  go(tab, "/follow-ups")
+  expect numbered_names(tab) == ["Ann", "Bo"]
   tab.click("Undo the last change")
-  expect names_in_letter(tab) == ["Ann"] and saved(tab) == without_bo()
+  expect numbered_names(tab) == ["Ann"] and saved(tab) == without_bo()
 }
 
 test "a permission that was narrowed stays narrow, in its agencies and its last day" {
@@ -100,7 +95,9 @@ test "a permission that was narrowed stays narrow, in its agencies and its last 
   expect offer(tab, older) == ["Cy: SSA and VA"]
   tab.click("Replace")
   expect saved(tab) == board
-  expect letter(tab, va) == ["Cy"] and letter(tab, ssa).is_empty() and held_back(tab, ssa) == ["Cy"]
+  expect letter_to(tab, va) == ["Cy"]
+    and letter_to(tab, ssa).is_empty()
+    and held_back_from(tab, ssa) == ["Cy"]
   tab.visit("/")
   tab.click("Cy")
   expect tab.is_visible("Covers VA through Mar 10.")
@@ -108,7 +105,7 @@ test "a permission that was narrowed stays narrow, in its agencies and its last 
   tab.close()
   wait(240h)
   later = open_tab("/")
-  expect held_back(later, va) == ["Cy"] and held_back(later, ssa) == ["Cy"]
+  expect held_back_from(later, va) == ["Cy"] and held_back_from(later, ssa) == ["Cy"]
 }
 
 test "a narrower permission, one that has run out, and a deleted case come back unasked" {
@@ -151,8 +148,8 @@ test "a withdrawal in another tab stands, though the question was already open" 
   tab = open_office("/settings", books: ann_and_bo())
   expect offer(tab, ann_and_bo()).is_empty()
   is_heard = each(true, false)
-  tab.store(:unsent, "casework", json.encode(without_bo()), is_heard: is_heard)
-  if is_heard { expect listed(tab) == ["Bo: SSA"] }
+  save_in_another_tab(tab, without_bo(), is_heard: is_heard)
+  if is_heard { expect restore_boxes(tab) == ["Bo: SSA"] }
   tab.click("Replace")
   expect saved(tab) == without_bo()
 }
@@ -187,8 +184,8 @@ test "a withdrawal stands though the cases came in another order, or the name ha
   expect offer(tab, older) == ["Bo: SSA"]
   if is_ticked { tab.click("Bo: SSA") }
   tab.click("Replace")
-  expect letter(tab, ssa) == if is_ticked { ["Ann", "Bo"] } else { ["Ann"] }
-  expect held_back(tab, ssa) == if is_ticked { [] } else { ["Bo"] }
+  expect letter_to(tab, ssa) == if is_ticked { ["Ann", "Bo"] } else { ["Ann"] }
+  expect held_back_from(tab, ssa) == if is_ticked { [] } else { ["Bo"] }
 }
 
 test "one person's two matters aren't taken for each other when they came in another order" {
@@ -199,5 +196,5 @@ test "one person's two matters aren't taken for each other when they came in ano
   tab.visit("/settings")
   expect offer(tab, older).is_empty()
   tab.click("Replace")
-  expect saved(tab) == older and letter(tab, ssa) == ["Ann", "Bo"]
+  expect saved(tab) == older and letter_to(tab, ssa) == ["Ann", "Bo"]
 }

@@ -3,15 +3,12 @@ import json
 import test_tabs { BrowserTab, css, open_blank_tab, open_tab }
 import ../rules/backup
 import ../sample/sample
-import ./fixture { choose_file, column, empty_office, mixed_office, open_office, saved, today }
+import ./driver {
+  column, fill_in_case, numbered, open_case, restore, save_in_another_tab, saved, saved_text,
+}
+import ./fixture { empty_office, mixed_office, open_office, today }
 
 with test_tabs
-
-fn open_case(tab: BrowserTab, name: Str) {
-  tab.type("Constituent", name)
-  tab.type("Matter", "Lost passport")
-  tab.click("Open case")
-}
 
 fn case_count(tab: BrowserTab) -> Int {
   tab.texts(css(".total")).sum(total => total.to_int() else panic("it's a number"))
@@ -19,9 +16,7 @@ fn case_count(tab: BrowserTab) -> Int {
 
 test "a real case isn't opened among the samples" {
   tab = open_tab("/")
-  tab.click("New case")
-  tab.click("Clear it")
-  open_case(tab, "Omar")
+  open_case(tab, "Omar", clears_sample: true)
   expect column(tab, "intake") == ["Omar"]
 }
 
@@ -33,13 +28,13 @@ test "a first case asks to clear the sample, and is then judged by no invented r
   expect tab.has_text(css("dialog"), "invented people would be in its letters")
   tab.click("Cancel")
   expect case_count(tab) == 480 and tab.count(css("dialog")) == 0
-  expect tab.stored(:unsent, "casework") is none
+  expect saved_text(tab) is none
 
   tab.press("n")
   tab.click("Clear it")
   expect case_count(tab) == 0 and saved(tab).agencies.size == 6
-  tab.type("Opened on", "2026-12-31")
-  open_case(tab, "Nia")
+  fill_in_case(tab, "Nia", opened: "2026-12-31")
+  tab.click("Open case")
   tab.click("Record permission for Nia")
   tab.type("Agencies it covers", "USCIS")
   tab.press_in("Agencies it covers", "enter")
@@ -50,7 +45,7 @@ test "a first case asks to clear the sample, and is then judged by no invented r
   tab.click("Save inquiry")
   expect tab.texts(css(".case.is-late")) == ["Nia Lost passport USCIS · 60 days 30 days late"]
   tab.visit("/follow-ups")
-  expect tab.texts(css(".paper li > b")) == ["Nia"]
+  expect numbered(tab) == ["Nia"]
 
   tab.click("New case")
   expect tab.is_visible("Open a case") and not tab.is_visible("Clear it")
@@ -59,10 +54,7 @@ test "a first case asks to clear the sample, and is then judged by no invented r
 test "a board or a backup that has both kinds opens as it is, and its real case outlasts the sample" {
   is_backup = each(false, true)
   tab = open_office("/settings", books: if is_backup { empty_office() } else { mixed_office() })
-  if is_backup {
-    choose_file(tab, backup.encode(mixed_office()))
-    tab.click("Replace")
-  }
+  if is_backup { restore(tab, backup.encode(mixed_office())) }
 
   tab.visit("/")
   expect case_count(tab) == 481
@@ -79,8 +71,9 @@ test "a board or a backup that has both kinds opens as it is, and its real case 
 test "a form that's open when another tab brings the sample back is refused, and keeps its text" {
   tab = open_office("/", books: empty_office())
   tab.click("New case")
-  tab.store(:unsent, "casework", json.encode(sample.office(today)), is_heard: each(true, false))
-  open_case(tab, "Omar")
+  save_in_another_tab(tab, sample.office(today), is_heard: each(true, false))
+  fill_in_case(tab, "Omar")
+  tab.click("Open case")
   expect tab.has_text(css("form .alert"), "The sample is back on the board")
   expect tab.value("Constituent") == "Omar" and saved(tab) == sample.office(today)
 }
@@ -94,7 +87,7 @@ test "a sample card can't be rewritten as a real person, but its notes can be ch
   tab.click("Save")
   expect tab.count(css(".case h3", text: "Rita Real")) == 0
   expect tab.has_text(css("form .alert"), "Start my own board")
-  expect tab.value("Constituent") == "Rita Real" and tab.stored(:unsent, "casework") is none
+  expect tab.value("Constituent") == "Rita Real" and saved_text(tab) is none
 
   tab.type("Constituent", name)
   tab.type("Notes", "Just trying it")

@@ -1,7 +1,8 @@
 import json
 import test_tabs { BrowserTab, css, open_tab, role }
 import ../rules/permission { Permission }
-import ./fixture { column, open_imported, open_office, record, saved, small_office, ssa, today, va }
+import ./driver { column, saved, set_saved_text }
+import ./fixture { open_imported, open_office, record, small_office, ssa, today, va }
 
 with test_tabs
 
@@ -132,7 +133,7 @@ test "a board that already has a closing before its opening still opens, and can
   record(edit books, "Ivy Intake", :close(today, ""))
   tab = open_office("/")
   in_year_27 = json.encode(books).replace(`"day":` + "{today}", `"day":-709646`)
-  tab.store(:unsent, "casework", in_year_27)
+  set_saved_text(tab, in_year_27)
   tab.click("Ivy Intake")
   tab.click("Edit details")
   tab.type("Phone or email", "555-0100")
