@@ -1,6 +1,6 @@
 import test_tabs { BrowserTab, becomes_true, css, open_tab, role }
-import ./driver { choose_backup, column, open_case, restore, saved_text, set_saved_text }
-import ./fixture { list_box, mixed_office, open_office, today }
+import ./driver { choose_backup, column, list_box, open_case, restore, saved_text, set_saved_text }
+import ./fixture { mixed_office, open_office, today }
 
 with test_tabs
 
@@ -103,21 +103,6 @@ test "a backup or a board from before letters had a list opens with each box unt
     expect not tab.is_checked(list_box)
     tab.click("Cancel")
   }
-}
-
-test "restoring a backup doesn't bring back a copy that has been marked" {
-  tab = open_office("/follow-ups")
-  tab.click("Copy")
-  tab.visit("/settings")
-  tab.click("Download a backup")
-  file = tab.downloads()[0]
-  tab.visit("/follow-ups")
-  tab.click("Mark as sent")
-  tab.visit("/settings")
-  restore(tab, file.body)
-  tab.visit("/follow-ups")
-  tab.click("Mark as sent")
-  expect tab.is_visible("Nothing was recorded. Copy or print the letter to SSA first.")
 }
 
 test "copying one of the sample's letters doesn't save over a board that can't be read" {

@@ -150,16 +150,6 @@ test "the day on which a case was opened can be corrected either way" {
   expect tab.texts(css(".history li")) == [entry]
 }
 
-test "the question before a deletion says if the case is in a letter that may not have gone" {
-  name = each("Lee Late", "Fay Fresh")
-  tab = open_office("/follow-ups")
-  tab.click("Copy")
-  tab.visit("/")
-  tab.click(name)
-  tab.click("Delete case")
-  expect tab.screen().contains("If that hasn't gone, don't send it.") == (name == "Lee Late")
-}
-
 test "taking an answer back says that the inquiry is waiting just if its case is open" {
   is_open = each(false, true)
   tab = open_office("/")

@@ -1,10 +1,65 @@
 // The warning not to send a copy that names someone who's no longer covered.
-import test_tabs { BrowserTab, css }
+import test_tabs { css, open_tab }
 import ../rules/backup
-import ./driver { go, offices, resting, restore, saved, turn_to, warning, warnings, withdraw }
-import ./fixture { four_rows, open_imported }
+import ../rules/cases { Step }
+import ../rules/permission { Permission }
+import ./driver {
+  go, hint, offices, resting, restore, save_in_another_tab, saved, turn_to, warning, warnings,
+  withdraw,
+}
+import ./fixture {
+  add_waiting, empty_office, four_rows, open_imported, open_office, open_ticked, record, ssa, today,
+  va,
+}
 
 with test_tabs
+
+test "a copy that names someone who has since withdrawn isn't passed off as this letter" {
+  var books = empty_office()
+  for name in ["Ann", "Bo"] { add_waiting(edit books, name, ssa, 40) }
+  (letter, board) = (open_office("/follow-ups", books: books), open_tab("/"))
+  letter.click("Copy")
+  board.click("Bo")
+  board.click("Withdraw")
+  expect hint(letter) == warning("Bo", "SSA")
+}
+
+test "a copy is warned of just while it names someone who isn't covered, and never on paper" {
+  set_time_limit(120s)
+  signed = today - 40
+  (steps, is_warned): (List<Step>, Bool) = each(
+    ([:withdraw_permission], true),
+    ([:permit(Permission { agencies: [va], signed })], true),
+    ([:permit(Permission { agencies: [ssa], signed, last_day: today - 1 })], true),
+    ([:withdraw_permission, :answer(ssa, today, ""), :close(today, "")], true),
+    ([:permit(Permission { agencies: [ssa], signed, last_day: today })], false),
+    ([:answer(ssa, today, "")], false),
+  )
+  var books = empty_office()
+  for name in ["Bo", "Never copied"] { add_waiting(edit books, name, ssa, 40) }
+  record(edit books, "Never copied", :withdraw_permission)
+  if each("alone", "with another") == "with another" { add_waiting(edit books, "Ann", ssa, 40) }
+  tab = open_office("/follow-ups", books: books)
+  tab.click("Copy")
+
+  books = saved(tab)
+  for step in steps { record(edit books, "Bo", step) }
+  save_in_another_tab(tab, books)
+  expect tab.texts(css(".draft .alert")) == if is_warned { [warning("Bo", "SSA")] } else { [] }
+  tab.set_printing(true)
+  expect not is_warned or not tab.screen().contains("Bo")
+  expect not tab.screen().contains("Discard")
+}
+
+test "a copy that has someone only in its list is warned of, until there's a new copy" {
+  set_time_limit(120s)
+  (letter, board) = (open_ticked(), open_tab("/"))
+  letter.click(each("Copy", "Print"))
+  withdraw(board, "Bo")
+  expect letter.texts(css(".draft .alert")) == [warning("Bo", "SSA")]
+  letter.click("Copy")
+  expect letter.count(css(".draft .alert")) == 0
+}
 
 test "the warning outlasts the inquiry's removal and a reload, until there's a new copy" {
   set_time_limit(120s)
@@ -114,4 +169,24 @@ test "an agency's button shows its warning, which goes when the copy is discarde
     tab.click("Undo the last change")
     expect warnings(tab) == [warning("Cy", "VA")] and offices(tab)[1] == "VA Don't send the copy"
   }
+}
+
+test "the question before a deletion says if the case is in a letter that may not have gone" {
+  name = each("Lee Late", "Fay Fresh")
+  tab = open_office("/follow-ups")
+  tab.click("Copy")
+  tab.visit("/")
+  tab.click(name)
+  tab.click("Delete case")
+  expect tab.screen().contains("If that hasn't gone, don't send it.") == (name == "Lee Late")
+}
+
+test "the question before a deletion says if the case is in a copy's list" {
+  name = each("Bo", "Ed")
+  tab = open_ticked()
+  tab.click("Copy")
+  go(tab, "/")
+  tab.click(name)
+  tab.click("Delete case")
+  expect tab.screen().contains("If that hasn't gone, don't send it.") == (name == "Bo")
 }

@@ -1,7 +1,7 @@
 // What the page tests do on the page, and how they read it back. Their offices are in
 // fixture.tests.
 import json
-import test_tabs { BrowserTab, becomes_true, css }
+import test_tabs { BrowserTab, becomes_true, css, role }
 import ../rules/office { Office }
 
 // A link keeps Undo's history, which a visit would forget.
@@ -72,6 +72,23 @@ pub fn warnings(tab: BrowserTab) -> List<Text> { tab.texts(css(".draft [role=ale
 // The words of the warning not to send a copy.
 pub fn warning(name: Str, agency: Str) -> Text {
   "What you last copied or printed names {name}, whose permission no longer covers {agency}. If it hasn't gone, don't send it."
+}
+
+// Agencies.
+
+pub const list_box = "List our other waiting inquiries in its letter"
+
+// Opens an agency's form.
+pub fn edit_agency(tab: BrowserTab, short_name: Str) {
+  go(tab, "/agencies")
+  tab.click(role(:tab, short_name))
+  tab.click("Edit agency")
+}
+
+pub fn toggle_list_box(tab: BrowserTab, short_name: Str) {
+  edit_agency(tab, short_name)
+  tab.click(list_box)
+  tab.click("Save")
 }
 
 // Files.

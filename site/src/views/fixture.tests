@@ -11,12 +11,11 @@ import ../rules/days { Day }
 import ../rules/office { Office }
 import ../rules/permission { Permission }
 import ../sample/sample
-import ./driver { import_file, save_in_another_tab }
+import ./driver { go, import_file, save_in_another_tab, toggle_list_box }
 
 pub const today = 20_878
 pub const ssa = 1
 pub const va = 2
-pub const list_box = "List our other waiting inquiries in its letter"
 
 pub fn empty_office() -> Office {
   var books = Office()
@@ -123,6 +122,33 @@ pub fn open_imported(rows: [Text] = four_rows, browser: Str = "office") -> Brows
   tab = open_tab("/settings", browser: browser)
   import_file(tab, spreadsheet_of(rows))
   tab.visit("/")
+  tab
+}
+
+// On March 1 only Ann is due. Cy turns late at SSA on March 2, and Di was chased lately.
+const list_caseload = """
+  Name,Matter,Opened,Covers,Signed,Agency,Sent,Reference,Reminded,Answered,Closed
+  Ann,Back pay,1/4/2027,SSA,1/4/2027,SSA,1/20/2027,A-1,,,
+  Bo,Card,1/4/2027,SSA,1/4/2027,SSA,2/24/2027,,,,
+  Cy,Pension,1/4/2027,SSA;VA,1/4/2027,SSA,1/30/2027,C-3,,,
+  Cy,Pension,1/4/2027,,,VA,2/10/2027,V-7,,,
+  Di,Appeal,1/4/2027,SSA,1/4/2027,SSA,1/10/2027,D-4,2/25/2027,,
+  Ed,Refund,1/4/2027,SSA,1/4/2027,SSA,1/12/2027,E-5,,2/1/2027,
+  Flo,Visa,1/4/2027,SSA,1/4/2027,SSA,2/1/2027,F-6,,,2/20/2027
+  Abe,Records,1/4/2027,SSA,1/4/2027,SSA,2/24/2027,B-8,,,
+  """
+
+pub fn open_caseload() -> BrowserTab {
+  tab = open_office("/", books: empty_office())
+  import_file(tab, list_caseload)
+  tab
+}
+
+// The same on Follow-ups, with SSA's box ticked, so that its letter lists Di, Cy, Bo and Abe.
+pub fn open_ticked() -> BrowserTab {
+  tab = open_caseload()
+  toggle_list_box(tab, "SSA")
+  go(tab, "/follow-ups")
   tab
 }
 

@@ -5,7 +5,9 @@ import ../rules/letters
 import ../rules/office { Office }
 import ../rules/pace { Outlook }
 import ./driver { held_back, save_in_another_tab, saved }
-import ./fixture { add_waiting, empty_office, open_imported, open_office, record, ssa, today }
+import ./fixture {
+  add_waiting, empty_office, open_imported, open_office, open_ticked, record, ssa, today,
+}
 
 with test_tabs
 
@@ -137,4 +139,14 @@ test "a reference is saved after another tab has sent a letter, but not after an
   inquiry = copy saved(first).cases[0].inquiries[0]
   expect inquiry.reference == if is_answered { "A-1" } else { "A-99" }
   expect inquiry.reminders.has(today) != is_answered
+}
+
+test "a form can still be saved after another tab has copied a list that has its case" {
+  (letter, board) = (open_ticked(), open_tab("/"))
+  board.click("Bo")
+  board.click("Edit details")
+  board.type("Phone or email", "555-0100")
+  letter.click("Copy")
+  board.click("Save")
+  expect saved(board).cases[1].details.contact == "555-0100"
 }

@@ -1,12 +1,152 @@
-// "Mark as sent" under random use, beside a model that knows only what the caseworker saw.
+// "Mark as sent", which reminds just those who were numbered in the copy.
 import json
 import random
-import test_tabs { BrowserTab, css, wait }
+import test_tabs { BrowserTab, css, open_tab, wait }
 import ../rules/office { Agency, Office }
-import ./driver { go, numbered, offices, save_in_another_tab, saved, turn_to }
+import ./driver {
+  go, held_back, hint, numbered, offices, resting, restore, save_in_another_tab, saved, turn_to,
+}
 import ./fixture { add_waiting, empty_office, open_office, record, ssa, today, va }
 
 with test_tabs
+
+test "marking a letter as sent rests its cases, and keeps their days" {
+  tab = open_office("/follow-ups")
+  tab.click("Copy")
+  tab.click("Mark as sent")
+  expect offices(tab) == ["SSA Nothing due", "VA 1 case, 1 urgent"]
+  expect tab.is_visible("Nothing to send to SSA today")
+  expect tab.texts(css(".resting li")) == ["Lee Late Waiting 30 days, due again in 14 days"]
+  expect held_back(tab) == ["Wes Withdrawn"]
+
+  tab.close()
+  wait(24h * 14)
+  later = open_tab("/follow-ups")
+  expect later.has_text(css(".paper"), "waiting 44 days. We sent a reminder on March 1, 2027.")
+}
+
+test "someone who turns late after the letter was copied isn't marked as reminded" {
+  var books = empty_office()
+  add_waiting(edit books, "Olga", ssa, 40)
+  add_waiting(edit books, "Ed", ssa, 30)
+  first_day = open_office("/follow-ups", books: books)
+  expect numbered(first_day) == ["Olga (your reference R-40)"]
+  first_day.click("Copy")
+  first_day.close()
+
+  wait(24h)
+  tab = open_tab("/follow-ups")
+  expect numbered(tab) == ["Olga (your reference R-40)", "Ed (your reference R-30)"]
+  expect hint(tab)
+    == "1 case wasn't in what you last copied or printed, and will stay in the letter."
+  tab.click("Mark as sent")
+  expect tab.texts(css(".resting li")) == ["Olga Waiting 41 days, due again in 14 days"]
+  expect numbered(tab) == ["Ed (your reference R-30)"]
+  expect tab.is_visible("Recorded 1 reminder to SSA, leaving 1 still to be sent.")
+  expect hint(tab).starts_with("1 case is still to be sent. Copy or print the letter first")
+
+  tab.click("Mark as sent")
+  expect resting(tab) == ["Olga"]
+  tab.click("Print")
+  tab.click("Mark as sent")
+  expect resting(tab) == ["Olga", "Ed"] and tab.is_visible("Recorded 1 reminder to SSA.")
+}
+
+test "those who have left the letter since it was copied aren't reminded, and Undo frees the copy" {
+  var books = empty_office()
+  for name in ["Ann", "Bo", "Cy"] { add_waiting(edit books, name, ssa, 40) }
+  tab = open_office("/follow-ups", books: books)
+  tab.click("Copy")
+  go(tab, "/")
+  tab.click("Record answer for Ann")
+  tab.click("Save answer")
+  tab.click("Bo")
+  tab.click("Withdraw")
+  tab.press("escape")
+  go(tab, "/follow-ups")
+  tab.click("Mark as sent")
+  expect resting(tab) == ["Cy"] and tab.is_visible("Recorded 1 reminder to SSA.")
+
+  tab.click("Undo the last change")
+  expect resting(tab).is_empty() and numbered(tab) == ["Cy (your reference R-40)"]
+  tab.click("Mark as sent")
+  expect resting(tab) == ["Cy"]
+  for name in ["Ann", "Bo", "Cy"] {
+    tab.visit("/")
+    tab.click(name)
+    expect tab.texts(css(".history li")).has("Mar 1 Reminded SSA") == (name == "Cy")
+  }
+}
+
+test "copying one agency's letter doesn't let another's be marked" {
+  tab = open_office("/follow-ups")
+  tab.click("Copy")
+  turn_to(tab, 2)
+  expect hint(tab).contains("Copy or print the letter first")
+  tab.click("Mark as sent")
+  expect tab.is_visible("Nothing was recorded. Copy or print the letter to VA first.")
+  expect tab.is_disabled("Undo the last change")
+
+  turn_to(tab, 1)
+  expect hint(tab) == "You've copied or printed this letter. Mark it as sent once it has gone."
+  tab.click("Mark as sent")
+  expect offices(tab) == ["SSA Nothing due", "VA 1 case, 1 urgent"]
+}
+
+test "neither Undo nor Redo brings back a copy that has been replaced" {
+  tab = open_office("/settings")
+  tab.type("Always chase after", "4")
+  tab.click("Save rules")
+  go(tab, "/follow-ups")
+  expect numbered(tab) == ["Lee Late (your reference R-30)", "Fay Fresh (your reference R-5)"]
+  tab.click("Copy")
+  tab.click("Undo the last change")
+  expect hint(tab).starts_with("You've copied or printed this letter.")
+  tab.click("Copy")
+  tab.click("Redo")
+  tab.click("Mark as sent")
+  expect resting(tab) == ["Lee Late"] and numbered(tab) == ["Fay Fresh (your reference R-5)"]
+}
+
+test "restoring a backup doesn't bring back a copy that has been marked" {
+  tab = open_office("/follow-ups")
+  tab.click("Copy")
+  tab.visit("/settings")
+  tab.click("Download a backup")
+  file = tab.downloads()[0]
+  tab.visit("/follow-ups")
+  tab.click("Mark as sent")
+  tab.visit("/settings")
+  restore(tab, file.body)
+  tab.visit("/follow-ups")
+  tab.click("Mark as sent")
+  expect tab.is_visible("Nothing was recorded. Copy or print the letter to SSA first.")
+}
+
+test "a copy that's made in one tab is marked in another, and only once" {
+  (first, second) = (open_office("/follow-ups?to=1"), open_tab("/follow-ups?to=1"))
+  first.click("Copy")
+  second.click("Mark as sent")
+  expect resting(first) == ["Lee Late"]
+
+  for tab in [first, second] { tab.close() }
+  wait(24h * 14)
+  later = open_tab("/follow-ups?to=1")
+  later.click("Mark as sent")
+  expect later.is_visible("Nothing was recorded. Copy or print the letter to SSA first.")
+  expect resting(later).is_empty()
+}
+
+test "a double click marks one letter, even at the address of an agency that has gone" {
+  tab = open_office("/follow-ups?to={va}")
+  tab.click("Copy")
+  tab.visit("/follow-ups?to=9")
+  tab.click("Copy")
+  tab.double_click("Mark as sent")
+  expect offices(tab) == ["SSA Nothing due", "VA 1 case, 1 urgent"]
+}
+
+// The rest is random use, beside a model that knows only what the caseworker saw.
 
 // Each of the first four changes who's in a letter.
 type Move =
