@@ -1,6 +1,9 @@
 import ./cases { Details, Step }
-import ./helpers { add, asked, listing_office, new_office, pensions, tax, today }
-import ./office { Agency }
+import ./helpers {
+  add, asked, copied_with_list, copy_letter, listing_office, named_in_copy, new_office, pensions,
+  reminded_by_marking, tax, today,
+}
+import ./office
 import ./permission { Permission }
 
 fn names(books: Office, agency: AgencyId, day: Day = today) -> List<Text> {
@@ -83,20 +86,6 @@ test "a list names nobody whose permission doesn't cover the agency today, late 
   expect others(books, day: today + 1).is_empty()
 }
 
-fn copy_letter(edit books: Office, agency: AgencyId = tax) {
-  letter = draft(books, agency, Outlook(books, today))
-  record_copying(edit books, letter)
-}
-
-// Marks the letter on a spare board, and returns who has been reminded there.
-fn reminded_by_marking(take books: Office, agency: AgencyId = tax) -> List<Text> {
-  record_sending(edit books, agency, today)
-  reminded = books.cases.filter(
-    case => case.inquiries.any(it => it.agency == agency and not it.reminders.is_empty())
-  )
-  reminded.map(case => case.details.name)
-}
-
 test "a copy follows its inquiry through corrections, and doesn't pass to the next one" {
   var books = new_office()
   renamed = add(edit books, "Renmaed", [asked(tax, 40)])
@@ -125,51 +114,6 @@ test "a case that's in two agencies' letters is marked for each by itself" {
   record_sending(edit books, tax, today)
   expect names(books, tax).is_empty() and names(books, pensions) == ["Ada"]
   expect reminded_by_marking(books, agency: pensions) == ["Ada"]
-}
-
-test "going back past a copy keeps it, but not for another case that takes the same id" {
-  var books = new_office()
-  add(edit books, "Ada", [asked(tax, 40)])
-  snapshot = copy books
-  undone = add(edit books, "Undone", [asked(tax, 40)])
-  copy_letter(edit books)
-  books.go_back_to(snapshot, false)
-  expect add(edit books, "Bo", [asked(tax, 40)]) == undone
-  expect reminded_by_marking(books) == ["Ada"]
-}
-
-test "a restored board's own copy is dropped, and the latest one fits only the same inquiries" {
-  var books = new_office(), backup = new_office()
-  for name in ["Ada", "Bo", "Cy"] { add(edit books, name, [asked(tax, 40)]) }
-  for (name, waited) in [("Ada", 40), ("Someone else", 40), ("Cy", 50), ("Di", 40)] {
-    add(edit backup, name, [asked(tax, waited)])
-  }
-
-  copy_letter(edit backup)
-  var never_copied = copy books
-  never_copied.restore(backup, [], today)
-  expect reminded_by_marking(never_copied) fails :not_copied(2)
-
-  copy_letter(edit books)
-  books.restore(backup, [], today)
-  expect reminded_by_marking(books) == ["Ada"]
-}
-
-// Ada is numbered in the tax office's copy, and Bo and Cy are in its list.
-fn copied_with_list() -> Office {
-  var books = listing_office()
-  for (name, waited) in [("Ada", 40), ("Bo", 5), ("Cy", 5)] {
-    add(edit books, name, [asked(tax, waited)])
-  }
-
-  copy_letter(edit books)
-  books
-}
-
-// Who would be warned of, if everyone withdrew.
-fn named_in_copy(take books: Office) -> List<Text> {
-  for id in books.cases.map(case => case.id) { books.apply(id, :withdraw_permission, today) }
-  uncovered_in_copy(books, tax, today)
 }
 
 test "one who was only in the copy's list isn't reminded, even if they're numbered by then" {
@@ -208,64 +152,4 @@ test "a copy whose numbered case has been deleted can still be marked, which rem
   record_sending(edit books, tax, today)
   expect named_in_copy(books).is_empty()
   expect books.cases.all(case => case.inquiries[0].reminders.is_empty())
-}
-
-test "going back or restoring keeps the latest copy's list, and keeps it a list" {
-  var earlier = new_office()
-  for (name, waited) in [("Ada", 40), ("Bo", 5), ("Someone else", 5)] {
-    add(edit earlier, name, [asked(tax, waited)])
-  }
-
-  earlier.policy.limit_days = 1
-  var books = copied_with_list()
-  if each(true, false) {
-    books.go_back_to(earlier, true)
-  } else {
-    books.restore(earlier, [], today)
-  }
-
-  expect named_in_copy(books) == ["Ada", "Bo"]
-  expect reminded_by_marking(books) == ["Ada"]
-}
-
-test "an agency can't be removed while its copy names someone" {
-  var books = new_office()
-  id = add(edit books, "Ada", [asked(tax, 40)])
-  copy_letter(edit books)
-  books.apply(id, :withdraw_permission, today)
-  books.correct(id, 0, :remove)
-  expect books.remove_agency(tax) fails :changed_elsewhere
-}
-
-test "a copy outlasts a restore though both of its agency's names have been changed" {
-  var books = copied_with_list()
-  books.revise_agency(Agency { id: tax, name: "Revenue", short_name: "REV" })
-  books.restore(copied_with_list(), [], today)
-  expect uncovered_in_copy(books, tax, today) == ["Ada", "Bo", "Cy"]
-}
-
-fn twins(references: [Text]) -> Office {
-  var books = new_office()
-  for reference in references { add(edit books, "Ada", [:ask(tax, today - 40, reference)]) }
-  books
-}
-
-test "among cases that are alike, a restore warns of all, and reminds none that wasn't copied" {
-  var books = twins(["T-1", "T-2"])
-  books.apply(2, :withdraw_permission, today)
-  copy_letter(edit books)
-  is_swapped = each(false, true)
-  books.restore(twins(if is_swapped { ["T-2", "T-1"] } else { ["T-1", "T-2"] }), [1, 2], today)
-  expect named_in_copy(books) == ["Ada", "Ada"]
-  record_sending(edit books, tax, today)
-  expect books.cases.map(case => case.inquiries[0].reminders.has(today)) == [not is_swapped, false]
-}
-
-test "a restore doesn't pass an answered inquiry's place in a copy to the next, sent the same day" {
-  var books = new_office()
-  id = add(edit books, "Ada", [asked(tax, 40)])
-  copy_letter(edit books)
-  for step in [:answer(tax, today, ""), asked(tax, 40)] { books.apply(id, step, today) }
-  books.restore(copy books, [], today)
-  expect named_in_copy(books) == ["Ada"] and reminded_by_marking(books).is_empty()
 }

@@ -99,17 +99,6 @@ test "a case is deleted only after a yes, and Undo brings it back" {
   expect column(tab, "intake") == ["Ivy Intake"] and tab.count(css("dialog")) == 0
 }
 
-test "Undo says what it took back, and Redo does that again" {
-  tab = open_office("/")
-  tab.click("Lee Late")
-  tab.click("Withdraw")
-  tab.click("Undo")
-  expect tab.is_visible("Undone: Withdrew Lee Late's permission.")
-  expect tab.texts(css(".permission")) == ["Covers SSA, with no end date."]
-  tab.click("Redo")
-  expect tab.texts(css(".permission")) == ["None is on file, so no agency may be contacted."]
-}
-
 test "narrowing a permission takes the case out of that agency's letter, and keeps its dates" {
   var books = small_office()
   given = Permission { agencies: [ssa, va], signed: today - 40, last_day: today + 10 }

@@ -1,4 +1,4 @@
-import test_tabs { BrowserTab, css, open_tab, role }
+import test_tabs { css }
 import ./driver { column, fill_in_case, open_case }
 import ./fixture { open_office }
 
@@ -34,28 +34,4 @@ test "a form that's half filled says what's missing, and saves nothing" {
   expect column(tab, "intake") == ["Ivy Intake"]
   tab.click("New case")
   expect tab.value("Constituent") == "" and tab.count(css("form .alert")) == 0
-}
-
-test "Undo takes back the latest change, and then the one before" {
-  tab = open_office("/")
-  expect tab.is_disabled("Undo the last change")
-  open_case(tab, "First")
-  open_case(tab, "Second")
-  tab.click(role(:button, "Undo"))
-  expect column(tab, "intake") == ["Ivy Intake", "First"]
-  tab.click("Undo the last change")
-  tab.reload()
-  expect column(tab, "intake") == ["Ivy Intake"]
-}
-
-test "two tabs keep each other's cases, and neither can undo the other's" {
-  first = open_office("/")
-  second = open_tab("/")
-  second.click("New case")
-  fill_in_case(second, "From the second")
-  open_case(first, "From the first")
-  expect first.is_visible(role(:button, "Undo"))
-  second.click("Open case")
-  expect column(first, "intake") == ["Ivy Intake", "From the first", "From the second"]
-  expect first.is_disabled("Undo the last change") and not first.is_visible(role(:button, "Undo"))
 }

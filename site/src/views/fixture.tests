@@ -5,7 +5,7 @@
 // 40, 30 and 5. Of the ten that are old enough to count, half were answered by day 18, and four in
 // five by day 24. VA has answered nothing, so it's held to the office's 30 days.
 import json
-import test_tabs { BrowserTab, becomes_true, css, open_blank_tab, open_tab }
+import test_tabs { BrowserTab, open_blank_tab, open_tab }
 import ../rules/cases { Details, Hardship, Step }
 import ../rules/days { Day }
 import ../rules/office { Office }

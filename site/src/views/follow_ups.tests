@@ -1,6 +1,6 @@
 // What Follow-ups shows, copies and prints. Marking is in marking.tests, the warning about a copy
 // in copy_warning.tests, and a letter's list in letter_list.tests.
-import test_tabs { BrowserTab, css, open_tab, wait }
+import test_tabs { css, open_tab }
 import ./driver { held_back, numbered, offices, save_in_another_tab, saved, turn_to }
 import ./fixture { open_office, record, ssa }
 

@@ -1,5 +1,5 @@
 // A form can stay open for hours, while the same record is changed in another tab.
-import test_tabs { BrowserTab, css, open_tab, wait }
+import test_tabs { BrowserTab, open_tab, wait }
 import ../rules/cases { Details }
 import ../rules/letters
 import ../rules/office { Office }

@@ -2,7 +2,7 @@
 import json
 import random
 import test_tabs { BrowserTab, css, open_tab, wait }
-import ../rules/office { Agency, Office }
+import ../rules/office { Agency }
 import ./driver {
   go, held_back, hint, numbered, offices, resting, restore, save_in_another_tab, saved, turn_to,
 }

@@ -95,3 +95,11 @@ test "a sample card can't be rewritten as a real person, but its notes can be ch
   expect saved(tab).cases
     .any(it => it.details.name == name and it.details.notes == "Just trying it")
 }
+
+test "starting one's own board keeps a case that was opened among the samples" {
+  tab = open_office("/", books: mixed_office())
+  tab.click("Start my own board")
+  tab.click("Clear it")
+  tab.reload()
+  expect tab.texts(css(".case h3")) == ["Omar"] and tab.count(css(".banner")) == 0
+}

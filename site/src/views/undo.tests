@@ -1,10 +1,34 @@
+// Undo and Redo. What they do to a copy is in marking.tests and copy_warning.tests.
 import random
-import test_tabs { BrowserTab, open_tab, wait }
-import ./rules/office { Office }
-import ./views/driver { column, open_case, saved }
-import ./views/fixture { empty_office, open_office }
+import test_tabs { css, open_tab, role, wait }
+import ../rules/office { Office }
+import ./driver { column, fill_in_case, open_case, saved }
+import ./fixture { empty_office, open_office }
 
 with test_tabs
+
+test "Undo takes back the latest change, and then the one before" {
+  tab = open_office("/")
+  expect tab.is_disabled("Undo the last change")
+  open_case(tab, "First")
+  open_case(tab, "Second")
+  tab.click(role(:button, "Undo"))
+  expect column(tab, "intake") == ["Ivy Intake", "First"]
+  tab.click("Undo the last change")
+  tab.reload()
+  expect column(tab, "intake") == ["Ivy Intake"]
+}
+
+test "Undo says what it took back, and Redo does that again" {
+  tab = open_office("/")
+  tab.click("Lee Late")
+  tab.click("Withdraw")
+  tab.click("Undo")
+  expect tab.is_visible("Undone: Withdrew Lee Late's permission.")
+  expect tab.texts(css(".permission")) == ["Covers SSA, with no end date."]
+  tab.click("Redo")
+  expect tab.texts(css(".permission")) == ["None is on file, so no agency may be contacted."]
+}
 
 test "two cases that are undone by stray keys can both be brought back" {
   tab = open_office("/")
@@ -57,4 +81,16 @@ test "Undo and Redo name each change, and Redo can't erase another tab's work" {
   expect tab.is_visible("Opened a case for First.") and tab.is_enabled("Redo what was undone")
   open_case(open_tab("/"), "Elsewhere")
   expect tab.is_disabled("Redo what was undone")
+}
+
+test "two tabs keep each other's cases, and neither can undo the other's" {
+  first = open_office("/")
+  second = open_tab("/")
+  second.click("New case")
+  fill_in_case(second, "From the second")
+  open_case(first, "From the first")
+  expect first.is_visible(role(:button, "Undo"))
+  second.click("Open case")
+  expect column(first, "intake") == ["Ivy Intake", "From the first", "From the second"]
+  expect first.is_disabled("Undo the last change") and not first.is_visible(role(:button, "Undo"))
 }
