@@ -1,11 +1,11 @@
 // The warning not to send a copy that names someone who's no longer covered.
-import test_tabs { css, open_tab }
+import test_tabs { becomes_true, css, open_tab }
 import ../rules/backup
 import ../rules/cases { Step }
 import ../rules/permission { Permission }
 import ./driver {
-  go, hint, offices, resting, restore, save_in_another_tab, saved, turn_to, warning, warnings,
-  withdraw,
+  choose_backup, download_backup, edit_agency, go, hint, numbered_names, offices, remove_inquiry,
+  resting, restore, restore_boxes, save_in_another_tab, saved, turn_to, warning, warnings, withdraw,
 }
 import ./fixture {
   add_waiting, empty_office, four_rows, open_imported, open_office, open_ticked, record, ssa, today,
@@ -189,4 +189,94 @@ test "the question before a deletion says if the case is in a copy's list" {
   tab.click(name)
   tab.click("Delete case")
   expect tab.screen().contains("If that hasn't gone, don't send it.") == (name == "Bo")
+}
+
+test "a copy that was discarded can't be marked, and Undo doesn't bring it back over a newer one" {
+  set_time_limit(120s)
+  tab = open_imported()
+  go(tab, "/follow-ups")
+  tab.click("Print")
+  withdraw(tab, "Bo")
+  go(tab, "/follow-ups")
+  tab.click("Discard that copy")
+  tab.click("Mark as sent")
+  expect tab.is_visible("Nothing was recorded. Copy or print the letter to SSA first.")
+  expect resting(tab).is_empty()
+
+  tab.click("Copy")
+  tab.click("Undo the last change")
+  expect warnings(tab).is_empty()
+  expect hint(tab) == "You've copied or printed this letter. Mark it as sent once it has gone."
+  tab.click("Undo the last change")
+  expect numbered_names(tab) == ["Ann", "Bo"]
+  tab.click("Mark as sent")
+  expect tab.is_visible("Recorded 1 reminder to SSA, leaving 1 still to be sent.")
+  expect resting(tab) == ["Ann"]
+}
+
+test "discarding a copy that another tab has just discarded says so" {
+  set_time_limit(120s)
+  tab = open_imported()
+  go(tab, "/follow-ups")
+  tab.click("Print")
+  withdraw(tab, "Bo")
+  go(tab, "/follow-ups")
+  var other = saved(tab)
+  other.discard_copy(ssa)
+  save_in_another_tab(tab, other, is_heard: false)
+  tab.click("Discard that copy")
+  expect tab.is_visible("That has just been changed in another tab.") and saved(tab) == other
+}
+
+test "an agency whose copy names someone can be removed only once that's discarded" {
+  set_time_limit(120s)
+  tab = open_imported()
+  tab.visit("/follow-ups?to={va}")
+  tab.click("Print")
+  withdraw(tab, "Cy")
+  remove_inquiry(tab, "Cy", "VA")
+  edit_agency(tab, "VA")
+  expect not tab.is_visible("Remove this agency")
+  tab.click("Cancel")
+
+  tab.visit("/follow-ups?to={va}")
+  tab.click("Discard that copy")
+  edit_agency(tab, "VA")
+  tab.click("Remove this agency")
+  expect saved(tab).agencies.size == 5 and saved(tab).agency(va) is none
+}
+
+test "a backup that doesn't list an agency drops its warning, and Undo brings that back" {
+  set_time_limit(120s)
+  tab = open_imported()
+  file = download_backup(tab)
+  go(tab, "/agencies")
+  tab.click("Add an agency")
+  tab.type("Full name", "Postal Service")
+  tab.type("Short name", "USPS")
+  tab.click("Save")
+  go(tab, "/")
+  tab.click("Record permission for Di")
+  tab.type("Agencies it covers", "USPS")
+  tab.press_in("Agencies it covers", "enter")
+  tab.type("Signed on", "2027-01-04")
+  tab.click("Save permission")
+  tab.click("Record inquiry for Di")
+  tab.type("Sent on", "2027-01-25")
+  tab.click("Save inquiry")
+  go(tab, "/follow-ups")
+  turn_to(tab, 7)
+  tab.click("Print")
+  withdraw(tab, "Di")
+  go(tab, "/follow-ups")
+  expect offices(tab)[6..] == ["USPS Don't send the copy"]
+
+  go(tab, "/settings")
+  choose_backup(tab, file)
+  expect becomes_true(10s, () => tab.is_visible("Replace")) and restore_boxes(tab).is_empty()
+  tab.click("Replace")
+  go(tab, "/follow-ups")
+  expect offices(tab).size == 6 and not offices(tab).any(it => it.contains("Don't send"))
+  tab.click("Undo the last change")
+  expect offices(tab)[6..] == ["USPS Don't send the copy"]
 }

@@ -42,6 +42,15 @@ pub fn withdraw(tab: BrowserTab, name: Str) {
   tab.click("Back to the page")
 }
 
+// Removes this constituent's inquiry as a mistake, and ends on the board.
+pub fn remove_inquiry(tab: BrowserTab, name: Str, agency: Str) {
+  go(tab, "/")
+  tab.click(name)
+  tab.click("Correct the inquiry to {agency}")
+  tab.click("It was recorded by mistake")
+  tab.click("Back to the page")
+}
+
 // Follow-ups.
 
 // Each agency's button.
@@ -92,6 +101,13 @@ pub fn toggle_list_box(tab: BrowserTab, short_name: Str) {
 }
 
 // Files.
+
+// Returns the file's contents, and ends in Settings.
+pub fn download_backup(tab: BrowserTab) -> List<u8> {
+  go(tab, "/settings")
+  tab.click("Download a backup")
+  tab.downloads().last()?.body else panic("it was downloaded")
+}
 
 // Chooses a backup to restore, in Settings.
 pub fn choose_backup(tab: BrowserTab, contents: [u8]) {

@@ -150,3 +150,11 @@ test "a form can still be saved after another tab has copied a list that has its
   board.click("Save")
   expect saved(board).cases[1].details.contact == "555-0100"
 }
+
+test "an agency that another tab has just put to use isn't removed" {
+  tab = open_office("/agencies", books: empty_office())
+  tab.click("Edit agency")
+  save_in_another_tab(tab, office_with("Ann"), is_heard: false)
+  tab.click("Remove this agency")
+  expect tab.is_visible(changed_elsewhere) and saved(tab) == office_with("Ann")
+}

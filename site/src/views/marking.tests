@@ -4,9 +4,10 @@ import random
 import test_tabs { BrowserTab, css, open_tab, wait }
 import ../rules/office { Agency }
 import ./driver {
-  go, held_back, hint, numbered, offices, resting, restore, save_in_another_tab, saved, turn_to,
+  download_backup, go, held_back, hint, numbered, numbered_names, offices, remove_inquiry, resting,
+  restore, save_in_another_tab, saved, turn_to, warning, warnings, withdraw,
 }
-import ./fixture { add_waiting, empty_office, open_office, record, ssa, today, va }
+import ./fixture { add_waiting, empty_office, open_imported, open_office, record, ssa, today, va }
 
 with test_tabs
 
@@ -144,6 +145,39 @@ test "a double click marks one letter, even at the address of an agency that has
   tab.click("Copy")
   tab.double_click("Mark as sent")
   expect offices(tab) == ["SSA Nothing due", "VA 1 case, 1 urgent"]
+}
+
+test "a printout from the browser's own menu is no copy, so it's neither marked nor warned of" {
+  set_time_limit(120s)
+  tab = open_imported()
+  go(tab, "/follow-ups")
+  tab.set_printing(true)
+  tab.set_printing(false)
+  tab.click("Mark as sent")
+  expect tab.is_visible("Nothing was recorded. Copy or print the letter to SSA first.")
+  withdraw(tab, "Bo")
+  go(tab, "/follow-ups")
+  expect warnings(tab).is_empty() and offices(tab)[0] == "SSA 1 case"
+}
+
+test "an inquiry that's removed and then restored isn't reminded, though the copy names its case" {
+  set_time_limit(120s)
+  tab = open_imported()
+  file = download_backup(tab)
+  go(tab, "/follow-ups")
+  tab.click("Print")
+  remove_inquiry(tab, "Bo", "SSA")
+  go(tab, "/settings")
+  restore(tab, file)
+  go(tab, "/follow-ups")
+  expect numbered_names(tab) == ["Ann", "Bo"]
+  tab.click("Mark as sent")
+  expect resting(tab) == ["Ann"] and numbered_names(tab) == ["Bo"]
+
+  tab.click("Undo the last change")
+  withdraw(tab, "Bo")
+  go(tab, "/follow-ups")
+  expect warnings(tab) == [warning("Bo", "SSA")]
 }
 
 // The rest is random use, beside a model that knows only what the caseworker saw.

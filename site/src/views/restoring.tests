@@ -6,7 +6,8 @@ import ../rules/cases { Details, Step }
 import ../rules/office { Office }
 import ../rules/permission { Permission }
 import ./driver {
-  choose_backup, column, go, held_back, numbered_names, restore_boxes, save_in_another_tab, saved,
+  choose_backup, column, go, held_back, numbered_names, open_case, restore_boxes,
+  save_in_another_tab, saved,
 }
 import ./fixture {
   add_waiting, empty_office, four_rows, open_imported, open_office, record, ssa, today, va,
@@ -197,4 +198,23 @@ test "one person's two matters aren't taken for each other when they came in ano
   expect offer(tab, older).is_empty()
   tab.click("Replace")
   expect saved(tab) == older and letter_to(tab, ssa) == ["Ann", "Bo"]
+}
+
+test "one's own backup asks about a case that's like another, whose permission is narrower" {
+  set_time_limit(120s)
+  tab = open_imported()
+  open_case(tab, "BO", matter: "card", opened: "2027-01-04")
+  own = saved(tab)
+  go(tab, "/settings")
+  expect offer(tab, own) == ["Bo: SSA"]
+  tab.click("Replace")
+  go(tab, "/follow-ups")
+  expect numbered_names(tab) == ["Ann"] and held_back(tab) == ["Bo"]
+
+  tab.click("Undo the last change")
+  go(tab, "/settings")
+  expect offer(tab, own) == ["Bo: SSA"]
+  tab.click("Bo: SSA")
+  tab.click("Replace")
+  expect letter_to(tab, ssa) == ["Ann", "Bo"]
 }

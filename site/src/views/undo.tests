@@ -3,7 +3,7 @@ import random
 import test_tabs { css, open_tab, role, wait }
 import ../rules/office { Office }
 import ./driver { column, fill_in_case, open_case, saved }
-import ./fixture { empty_office, open_office }
+import ./fixture { empty_office, open_imported, open_office }
 
 with test_tabs
 
@@ -93,4 +93,31 @@ test "two tabs keep each other's cases, and neither can undo the other's" {
   second.click("Open case")
   expect column(first, "intake") == ["Ivy Intake", "From the first", "From the second"]
   expect first.is_disabled("Undo the last change") and not first.is_visible(role(:button, "Undo"))
+}
+
+test "just the last 30 changes can be undone, and all of those redone" {
+  set_time_limit(300s)
+  tab = open_imported()
+  for number in 1..=31 { open_case(tab, "N{number}") }
+  for _ in 0..30 { tab.click("Undo the last change") }
+  expect tab.is_disabled("Undo the last change") and column(tab, "intake") == ["Di", "N1"]
+  for _ in 0..30 { tab.click("Redo what was undone") }
+  expect tab.is_disabled("Redo what was undone") and column(tab, "intake").size == 32
+}
+
+test "reopening a case drops its outcome, and Undo brings back that and its closing" {
+  tab = open_imported()
+  tab.click("Ann")
+  tab.click("Close case")
+  tab.type("Closed on", "2027-02-01")
+  tab.type("Outcome", "Moved away")
+  tab.click("Close it")
+  expect tab.texts(css(".result")) == ["Still unanswered after 12 days, when the case was closed."]
+
+  tab.click("Reopen case")
+  expect tab.texts(css("dialog .wait p")) == ["SSA · 40 days 10 days late"]
+  expect not tab.is_visible("Outcome: Moved away")
+  tab.click("Undo")
+  expect tab.texts(css(".history li")).has("Feb 1 Case closed")
+  expect tab.is_visible("Outcome: Moved away")
 }
