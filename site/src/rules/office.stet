@@ -1,4 +1,5 @@
-// All that the page keeps: the cases, the agencies, and the office's own rules of thumb.
+// All that the page keeps: the cases, the agencies, and the office's own rules of thumb. This file
+// has the board's own changes, and each of its parts in office/ has one other job.
 import json { Json }
 import unicode
 import ./cases { Case, CaseId, Correction, Details, Mention, Step }
@@ -6,6 +7,8 @@ import ./days { Day }
 import ./inquiry { Inquiry, Place, Wait }
 import ./matching { Match }
 import ./permission { AgencyId, Permission }
+
+part office/copies, office/handover, office/imports, office/restoring
 
 // `liaison` is whom its letters are addressed to.
 pub data Agency {
@@ -227,79 +230,6 @@ pub fn Office.open_case(edit self, details: Details, today: Day) -> CaseId {
   @next_case_id - 1
 }
 
-pub data Sifted { added: List<Case>, skipped: List<Case> }
-
-// A case is skipped if one of the caseworker's own has its name and was opened on the same day.
-pub fn Office.sift(self, offered: [Case]) -> Sifted {
-  claim result.added
-    == offered.filter(case => not has_own(self, case.details.name, case.details.opened))
-  claim result.skipped
-    == offered.filter(case => has_own(self, case.details.name, case.details.opened))
-
-  var taken = Set<Mark>()
-  for at, mine in @cases {
-    invariant every mark: Mark {
-      taken.has(mark) == @cases[..at].any(
-        it => it.id > @last_sample_id
-          and folded(it.details.name) == mark.name
-          and it.details.opened == mark.opened
-      )
-    }
-
-    if mine.id > @last_sample_id { taken.add(mark_of(mine.details)) }
-  }
-
-  Sifted {
-    added: offered.filter(case => not taken.has(mark_of(case.details))),
-    skipped: offered.filter(case => taken.has(mark_of(case.details))),
-  }
-}
-
-data Mark { name: Text, opened: Day }
-
-fn mark_of(details: Details) -> Mark {
-  claim result.name == folded(details.name) and result.opened == details.opened
-
-  Mark { name: unicode.name_key(details.name), opened: details.opened }
-}
-
-pub data NothingToAdd {}
-
-pub fn Office.import_cases(edit self, offered: [Case]) {
-  proved require are_listed(offered, @agencies)
-
-  spec own = own_cases(old self)
-  spec new = offered.filter(case => not has_own(old self, case.details.name, case.details.opened))
-  claim succeeds == not new.is_empty()
-  claim if fails { identical(self, old self) }
-  claim identical(self, Office { ..old self, cases: @cases, next_case_id: @next_case_id })
-
-  // Her own cases stay as they were, the new ones follow them, and no sample is left.
-  claim if succeeds {
-    @cases.size == own.size + new.size and @cases[..own.size] == own
-  }
-
-  claim every at, case in new {
-    @cases[own.size + at] == case.with_id(@cases[own.size + at].id)
-  }
-
-  claim if succeeds { not @has_samples() }
-
-  // Offering the same cases again would add nothing.
-  claim every case in offered { has_own(self, case.details.name, case.details.opened) }
-
-  added = @sift(offered).added
-  if added.is_empty() { fail NothingToAdd {} }
-  @clear_samples()
-
-  // Only a board that was edited by hand can have a sample's id still to give out.
-  @next_case_id = max(@next_case_id, @last_sample_id + 1)
-  for case in added {
-    @cases.push(case.with_id(@next_case_id))
-    @next_case_id += 1
-  }
-}
-
 pub fn Office.apply(edit self, id: CaseId, step: Step, today: Day) {
   spec names_listed_agencies = if step is :permit(given) {
     given.agencies.all(named => (old @agencies).any(agency => agency.id == named))
@@ -381,393 +311,6 @@ fn Office.position_of(self, id: CaseId) -> Size {
   @cases.find_where(case => case.id == id) else fail cases.Refusal.changed_elsewhere
 }
 
-// Whether this agency's letter has been copied or printed since it was last marked or discarded.
-pub fn Office.has_copy(self, agency: AgencyId) -> Bool {
-  claim result == any case in @cases {
-    case.also_named_in.has(agency) or any inquiry in case.inquiries {
-      inquiry.agency == agency and (inquiry.is_in_copy or inquiry.is_in_copy_list)
-    }
-  }
-
-  @cases.any(case => case.is_named_in_copy(agency))
-}
-
-// The unanswered inquiries in the copies that are yet to be marked.
-pub fn Office.in_copies(self) -> List<Mention> {
-  claim every mention: Mention { result.has(mention) == is_in_a_copy(self, mention) }
-
-  @cases.flat_map(case => case.copied_as(:numbered) + case.copied_as(:listed))
-}
-
-pub fn Office.set_copy(edit self, agency: AgencyId, named: [Mention]) {
-  claim differs_only_in_copies(old self, self)
-  claim every other: AgencyId {
-    @times_copied.get(other)
-      == if other == agency {
-        ((old @times_copied).get(agency) else 0) + 1
-      } else {
-        (old @times_copied).get(other)
-      }
-  }
-
-  for edit case in @cases { case.set_copies([agency], named) }
-  @times_copied.get_or_insert(agency, 0) += 1
-}
-
-// Records a reminder for each inquiry that's numbered in the agency's copy, and whose case is still
-// due.
-pub fn Office.mark_copy(edit self, agency: AgencyId, today: Day, is_due: pure fn(Case) -> Bool) {
-  if not @has_copy(agency) { fail cases.Refusal.not_copied(agency) }
-  for edit case in @cases { case.mark_copy(agency, is_due(case), today) }
-}
-
-pub fn Office.discard_copy(edit self, agency: AgencyId) {
-  claim succeeds == old @has_copy(agency)
-  claim if succeeds { not @has_copy(agency) } else { identical(self, old self) }
-
-  // It records no reminder, or anything else, and no other agency's copy is touched.
-  claim differs_only_in_copies(old self, self)
-  claim every at, was in old @cases {
-    every other: AgencyId {
-      if other != agency { keeps_copy(was, @cases[at], other) }
-    }
-  }
-
-  if not @has_copy(agency) { fail cases.Refusal.changed_elsewhere }
-  for edit case in @cases { case.set_copies([agency], []) }
-}
-
-// For Undo and Redo. They can't take back a copy that's on paper, so one that has been made since
-// `snapshot` stands. `is_restore` says whether the change that's undone or redone was a restore.
-pub fn Office.go_back_to(edit self, snapshot: Office, is_restore: Bool) {
-  // The board is just as it was in the snapshot, apart from its copies.
-  claim differs_only_in_copies(snapshot, self)
-  claim if lists_every_agency(snapshot) { lists_every_agency(self) }
-
-  // A copy that has been made since stands. Any other goes back, so it can be marked again.
-  claim every at, case in snapshot.cases {
-    every agency in snapshot.agencies {
-      if is_copied_since(old self, snapshot, agency.id, is_restore) {
-        inherits_copy(old self, snapshot, case, @cases[at], agency.id, is_restore)
-      } else {
-        keeps_copy(case, @cases[at], agency.id)
-      }
-    }
-  }
-
-  claim every agency in snapshot.agencies {
-    inherits_count(old self, snapshot, @times_copied, agency.id, is_restore)
-  }
-
-  copied_since = snapshot.agencies
-    .map(agency => agency.id)
-    .filter(
-      id => @count_of_copies(snapshot, id, is_restore) is some(count)
-        and count != snapshot.times_copied.get(id)
-    )
-  matches = @matches(snapshot, is_restore)
-  self = @hand_over_copies(snapshot, matches, copied_since, is_restore)
-}
-
-// A case for which a backup would let the office write to these `agencies`, when the board doesn't.
-// `allowed` is what both permissions allow. Both give the backup's ids for the agencies.
-pub data Widening {
-  key case_id: CaseId,
-  name: Text,
-  agencies: List<AgencyId>,
-  allowed: Permission?,
-}
-
-pub fn Office.widenings(self, backup: Office, today: Day) -> List<Widening> {
-  claim every case in backup.cases {
-    result.any(row => row.case_id == case.id) == is_widened(self, backup, case, today)
-  }
-
-  claim every row in result {
-    any case in backup.cases {
-      row.case_id == case.id and row.name == case.details.name and every agency: AgencyId {
-        row.agencies.has(agency) == gains(self, backup, case, agency, today)
-      }
-    }
-  }
-
-  proof ids_rise(backup.cases)
-  matches = @matches(backup, true)
-  var rows = List<Widening>()
-  for at, case in backup.cases {
-    if @widening(backup, case, matches[at], today) is some(row) { rows.push(row) }
-  }
-
-  rows
-}
-
-fn Office.widening(self, backup: Office, case: Case, same: Match, today: Day) -> Widening? {
-  proved require is_match(same, self, backup, case, true)
-  claim (result is not none) == is_widened(self, backup, case, today)
-  claim if result is some(row) { row.case_id == case.id and row.name == case.details.name }
-  claim if result is some(row) {
-    every agency: AgencyId {
-      row.agencies.has(agency) == gains(self, backup, case, agency, today)
-    }
-  }
-
-  claim if result is some(row) {
-    every agency: AgencyId {
-      every day: Day {
-        if case.may_contact(agency, day) {
-          (row.allowed?.covers(agency, day) else false)
-            == board_allows(self, backup, case, agency, day)
-        }
-      }
-    }
-  }
-
-  offered = try case.permission
-  var allowed: Permission? = offered
-  for at, mine in same.cases {
-    invariant every agency: AgencyId {
-      every day: Day {
-        (allowed?.covers(agency, day) else false)
-          == (offered.covers(agency, day)
-            and same.cases[..at].all(it => allows(self, it, backup, agency, day)))
-      }
-    }
-
-    allowed = permission.common(allowed, @permission_for(backup, mine, offered.agencies))
-  }
-
-  prove every agency in offered.agencies {
-    every day: Day {
-      (allowed?.covers(agency, day) else false)
-        == (offered.covers(agency, day) and board_allows(self, backup, case, agency, day))
-    }
-  }
-
-  agencies = offered.beyond(allowed, today)
-  if agencies.is_empty() { return none }
-  prove offered.agencies.has(agencies[0]) and gains(self, backup, case, agencies[0], today)
-  Widening { case_id: case.id, name: case.details.name, agencies, allowed }
-}
-
-// What `mine` allows, of these agencies of the backup's.
-fn Office.permission_for(self, backup: Office, mine: Case, theirs: [AgencyId]) -> Permission? {
-  claim every agency: AgencyId {
-    every day: Day {
-      (result?.covers(agency, day) else false)
-        == (theirs.has(agency) and allows(self, mine, backup, agency, day))
-    }
-  }
-
-  given = try mine.permission
-  agencies =
-    theirs.filter(their_id => given.agencies.any(id => @is_same_agency(id, backup, their_id)))
-  Permission { ..given, agencies }
-}
-
-// The copies that a backup tells of may have been marked or replaced since. `ticked` are the cases
-// for which the caseworker has chosen the backup's permission.
-pub fn Office.restore(edit self, backup: Office, ticked: [CaseId], today: Day) {
-  // Without her tick, she can't write to any agency about a case on the board, today or later,
-  // unless she could before.
-  claim every at, case in backup.cases {
-    if not ticked.has(case.id) {
-      every agency: AgencyId {
-        every day: Day {
-          if day >= today and @cases[at].may_contact(agency, day) {
-            board_allows(old self, backup, case, agency, day)
-          }
-        }
-      }
-    }
-  }
-
-  // The board is just as it is in the backup, apart from its copies and some permissions.
-  claim identical(self, Office { ..backup, cases: @cases, times_copied: @times_copied })
-  claim @cases.size == backup.cases.size
-  claim every at, case in backup.cases {
-    cases.differs_only_in_copies_and_permission(case, @cases[at])
-  }
-
-  // A case that's listed and not ticked keeps just what both allow. Any other has the backup's.
-  claim every at, case in backup.cases {
-    if is_widened(old self, backup, case, today) and not ticked.has(case.id) {
-      keeps_what_both_allow(old self, backup, case, @cases[at].permission)
-    } else {
-      @cases[at].permission == case.permission
-    }
-  }
-
-  claim if lists_every_agency(backup) { lists_every_agency(self) }
-
-  // The backup's copies are dropped, and the latest stands for those whom it named.
-  claim every at, case in backup.cases {
-    every agency in backup.agencies {
-      inherits_copy(old self, backup, case, @cases[at], agency.id, true)
-    }
-  }
-
-  claim every agency in backup.agencies {
-    inherits_count(old self, backup, @times_copied, agency.id, true)
-  }
-
-  matches = @matches(backup, true)
-  var restored = @hand_over_copies(backup, matches, backup.agencies.map(agency => agency.id), true)
-  for at, edit case in restored.cases {
-    invariant every done in 0..at {
-      (was, now) = (backup.cases[done], restored.cases[done])
-      if is_widened(self, backup, was, today) and not ticked.has(was.id) {
-        keeps_what_both_allow(self, backup, was, now.permission)
-      } else {
-        now.permission == was.permission
-      }
-    }
-
-    invariant every done in 0..at {
-      (restored.cases[done].permission?.agencies else []).all(
-        id => (backup.cases[done].permission?.agencies else []).has(id)
-      )
-    }
-
-    if not ticked.has(case.id)
-        and @widening(backup, backup.cases[at], matches[at], today) is some(widening) {
-      case.limit_permission(widening.allowed)
-    }
-  }
-
-  self = restored
-}
-
-fn Office.matches(self, other: Office, is_restore: Bool) -> List<Match> {
-  claim result.size == other.cases.size
-  claim every at, case in other.cases { is_match(result[at], self, other, case, is_restore) }
-
-  proof ids_rise(@cases)
-  if is_restore {
-    matching.across_restore(@cases, other.cases)
-  } else {
-    matching.by_id(@cases, other.cases)
-  }
-}
-
-// Returns `other`, with this board's copies in place of its own for the agencies that are `kept`.
-fn Office.hand_over_copies(
-  self,
-  other: Office,
-  matches: [Match],
-  kept: [AgencyId],
-  is_restore: Bool,
-) -> Office {
-  proved require matches.size == other.cases.size
-  proved require every at, case in other.cases {
-    is_match(matches[at], self, other, case, is_restore)
-  }
-
-  claim differs_only_in_copies(other, result)
-  claim every at, case in other.cases {
-    every agency: AgencyId {
-      if kept.has(agency) {
-        inherits_copy(self, other, case, result.cases[at], agency, is_restore)
-      } else {
-        keeps_copy(case, result.cases[at], agency)
-      }
-    }
-  }
-
-  claim every id in kept {
-    inherits_count(self, other, result.times_copied, id, is_restore)
-  }
-
-  var sources = Map<AgencyId, AgencyId>(), times_copied = other.times_copied
-  for at, id in kept {
-    invariant every done: AgencyId {
-      sources.get(done)
-        == if kept[..at].has(done) { @source_of_copy(other, done, is_restore) } else { none }
-    }
-
-    invariant every done: AgencyId {
-      if kept[..at].has(done) {
-        inherits_count(self, other, times_copied, done, is_restore)
-      } else {
-        times_copied.get(done) == other.times_copied.get(done)
-      }
-    }
-
-    if @source_of_copy(other, id, is_restore) is some(source) { sources[id] = source }
-    if @count_of_copies(other, id, is_restore) is some(count) { times_copied[id] = count }
-  }
-
-  heirs = List.filled_by(
-    other.cases.size,
-    at => with_copies_of(matches[at], other.cases[at], kept, sources),
-  )
-  prove every at, case in other.cases {
-    every agency in kept {
-      inherits_copy(self, other, case, heirs[at], agency, is_restore)
-    }
-  } by {
-    match_passes_copies(matches[at], self, other, case, heirs[at], is_restore)
-  }
-
-  Office { ..other, cases: heirs, times_copied }
-}
-
-fn with_copies_of(
-  same: Match,
-  case: Case,
-  kept: [AgencyId],
-  sources: Map<AgencyId, AgencyId>,
-) -> Case {
-  claim cases.differs_only_in_copies(case, result)
-  claim every agency: AgencyId {
-    if not kept.has(agency) { keeps_copy(case, result, agency) }
-  }
-
-  claim every agency in kept { takes_copy(same, case, result, agency, sources.get(agency)) }
-
-  case.with_copies(
-    kept,
-    agency => same.cases.any(mine => is_named(mine, sources.get(agency))),
-    (inquiry, place) => same.cases.any(
-      mine => has_copied(mine, sources.get(inquiry.agency), place, case, inquiry, same.has_twins)
-    ),
-  )
-}
-
-fn is_named(mine: Case, source: AgencyId?) -> Bool {
-  source is some(id) and mine.is_named_in_copy(id)
-}
-
-// Whether `mine` has the same inquiry as this one of `theirs`, in that place in `source`'s copy.
-fn has_copied(
-  mine: Case,
-  source: AgencyId?,
-  place: Place,
-  theirs: Case,
-  inquiry: Inquiry,
-  has_twins: Bool,
-) -> Bool {
-  mine.inquiries.any(
-    it => it.agency == source
-      and it.is_copied_as(place)
-      and matching.is_same_inquiry(mine, it, theirs, inquiry, has_twins)
-  )
-}
-
-// The agency here whose copy passes to this one of `other`'s. One that has had both of its names
-// changed goes by its id, since a warning too many is safer than one too few.
-fn Office.source_of_copy(self, other: Office, their_id: AgencyId, is_restore: Bool) -> AgencyId? {
-  if not is_restore or @is_same_agency(their_id, other, their_id) { return their_id }
-  if @agencies.first_where(it => @is_same_agency(it.id, other, their_id)) is some(mine) {
-    return mine.id
-  }
-
-  if other.agencies.any(it => @is_same_agency(their_id, other, it.id)) { none } else { their_id }
-}
-
-fn Office.count_of_copies(self, other: Office, their_id: AgencyId, is_restore: Bool) -> Int? {
-  @times_copied.get(try @source_of_copy(other, their_id, is_restore))
-}
-
 pub fn Office.mark_all_as_samples(edit self) { @last_sample_id = @next_case_id - 1 }
 
 pub fn Office.has_samples(self) -> Bool { @cases.any(case => case.id <= @last_sample_id) }
@@ -840,236 +383,4 @@ pub spec fn are_listed(all: [Case], listed: [Agency]) -> Bool {
 // Nothing has changed outside the cases, and there are as many of those as there were.
 pub spec fn differs_only_within_cases(was: Office, now: Office) -> Bool {
   identical(now, Office { ..was, cases: now.cases }) and now.cases.size == was.cases.size
-}
-
-// Nothing differs but what's in a copy, and the counts of copies.
-pub spec fn differs_only_in_copies(was: Office, now: Office) -> Bool {
-  identical(now, Office { ..was, cases: now.cases, times_copied: now.times_copied })
-    and now.cases.size == was.cases.size
-    and every at, case in was.cases { cases.differs_only_in_copies(case, now.cases[at]) }
-}
-
-// A waiting inquiry with this agency, case, name and date has this place in a copy that's yet to be
-// marked.
-pub spec fn is_in_a_copy(books: Office, mention: Mention) -> Bool {
-  any case in books.cases {
-    any inquiry in case.inquiries {
-      inquiry.is_copied_as(mention.place)
-        and inquiry.answer is none
-        and case.mention(inquiry, mention.place) == mention
-    }
-  }
-}
-
-pub spec fn is_copied_since(
-  books: Office,
-  snapshot: Office,
-  agency: AgencyId,
-  is_restore: Bool,
-) -> Bool {
-  books.count_of_copies(snapshot, agency, is_restore) is some(count)
-    and count != snapshot.times_copied.get(agency)
-}
-
-spec fn is_same_case(
-  board: Office,
-  mine: Case,
-  other: Office,
-  theirs: Case,
-  is_restore: Bool,
-) -> Bool {
-  if is_restore {
-    matching.is_same_case(board.cases, mine, other.cases, theirs)
-  } else {
-    mine.id == theirs.id
-  }
-}
-
-spec fn is_match(
-  found: Match,
-  board: Office,
-  other: Office,
-  theirs: Case,
-  is_restore: Bool,
-) -> Bool {
-  if is_restore {
-    matching.is_match(found, board.cases, other.cases, theirs)
-  } else {
-    not found.has_twins and identical(found.cases, board.cases.filter(mine => mine.id == theirs.id))
-  }
-}
-
-// `case`, of the `other` board, has become `now`. The agency's copy names it just if the board's
-// named the same case, whatever their inquiries, and has each inquiry where the board's had it.
-spec fn inherits_copy(
-  board: Office,
-  other: Office,
-  case: Case,
-  now: Case,
-  agency: AgencyId,
-  is_restore: Bool,
-) -> Bool {
-  opaque
-  source = board.source_of_copy(other, agency, is_restore)
-  has_twins = is_restore and matching.is_twin(case, board.cases, other.cases)
-  now.is_named_in_copy(agency) == board.cases.any(
-    mine => is_same_case(board, mine, other, case, is_restore) and is_named(mine, source)
-  )
-    and now.inquiries.size == case.inquiries.size
-    and every nth, inquiry in case.inquiries {
-      every place: Place {
-        if inquiry.agency == agency {
-          now.inquiries[nth].is_copied_as(place) == board.cases.any(
-            mine => is_same_case(board, mine, other, case, is_restore)
-              and has_copied(mine, source, place, case, inquiry, has_twins)
-          )
-        }
-      }
-    }
-}
-
-// The same, in terms of the case's match.
-spec fn takes_copy(
-  same: Match,
-  case: Case,
-  now: Case,
-  agency: AgencyId,
-  source: AgencyId?,
-) -> Bool {
-  opaque
-  now.is_named_in_copy(agency) == same.cases.any(mine => is_named(mine, source))
-    and now.inquiries.size == case.inquiries.size
-    and every nth, inquiry in case.inquiries {
-      every place: Place {
-        if inquiry.agency == agency {
-          now.inquiries[nth].is_copied_as(place) == same.cases.any(
-            mine => has_copied(mine, source, place, case, inquiry, same.has_twins)
-          )
-        }
-      }
-    }
-}
-
-proof fn match_passes_copies(
-  same: Match,
-  board: Office,
-  other: Office,
-  case: Case,
-  now: Case,
-  is_restore: Bool,
-) {
-  require is_match(same, board, other, case, is_restore)
-  claim every agency: AgencyId {
-    if takes_copy(same, case, now, agency, board.source_of_copy(other, agency, is_restore)) {
-      inherits_copy(board, other, case, now, agency, is_restore)
-    }
-  }
-
-  prove same.has_twins == (is_restore and matching.is_twin(case, board.cases, other.cases))
-  prove every mine in same.cases {
-    is_same_case(board, mine, other, case, is_restore)
-      and board.cases.any(it => identical(it, mine))
-  }
-
-  prove every mine in board.cases {
-    if is_same_case(board, mine, other, case, is_restore) {
-      same.cases.any(it => identical(it, mine))
-    }
-  }
-}
-
-spec fn inherits_count(
-  board: Office,
-  other: Office,
-  counts: Map<AgencyId, Int>,
-  agency: AgencyId,
-  is_restore: Bool,
-) -> Bool {
-  counts.get(agency)
-    == (board.count_of_copies(other, agency, is_restore) else other.times_copied.get(agency))
-}
-
-spec fn keeps_copy(was: Case, now: Case, agency: AgencyId) -> Bool {
-  opaque
-  now.is_named_in_copy(agency) == was.is_named_in_copy(agency)
-    and now.inquiries.size == was.inquiries.size
-    and every nth, inquiry in was.inquiries {
-      every place: Place {
-        if inquiry.agency == agency {
-          now.inquiries[nth].is_copied_as(place) == inquiry.is_copied_as(place)
-        }
-      }
-    }
-}
-
-pub spec fn own_cases(books: Office) -> [Case] {
-  books.cases.filter(case => case.id > books.last_sample_id)
-}
-
-// One of the caseworker's own cases has this name, in any capitals, and was opened on this day.
-pub spec fn has_own(books: Office, name: Str, opened: Day?) -> Bool {
-  any mine in books.cases {
-    mine.id > books.last_sample_id
-      and folded(mine.details.name) == folded(name)
-      and mine.details.opened == opened
-  }
-}
-
-// The name without its capitals.
-pub spec fn folded(name: Str) -> [u8] {
-  opaque
-  unicode.name_key(name)
-}
-
-// Each case on the board that's the same as this one of the backup's lets the office write, on that
-// day, to that agency of the backup's.
-spec fn board_allows(
-  board: Office,
-  backup: Office,
-  case: Case,
-  agency: AgencyId,
-  day: Day,
-) -> Bool {
-  opaque
-  every mine in board.cases {
-    if matching.is_same_case(board.cases, mine, backup.cases, case) {
-      allows(board, mine, backup, agency, day)
-    }
-  }
-}
-
-spec fn allows(board: Office, mine: Case, backup: Office, agency: AgencyId, day: Day) -> Bool {
-  opaque
-  any id in mine.permission?.agencies else [] {
-    board.is_same_agency(id, backup, agency) and mine.may_contact(id, day)
-  }
-}
-
-// The backup's permission covers the agency, today or on a later day, when the board's doesn't.
-spec fn gains(board: Office, backup: Office, case: Case, agency: AgencyId, today: Day) -> Bool {
-  any day: Day {
-    day >= today
-      and case.may_contact(agency, day)
-      and not board_allows(board, backup, case, agency, day)
-  }
-}
-
-spec fn is_widened(board: Office, backup: Office, case: Case, today: Day) -> Bool {
-  opaque
-  any agency in case.permission?.agencies else [] { gains(board, backup, case, agency, today) }
-}
-
-spec fn keeps_what_both_allow(
-  board: Office,
-  backup: Office,
-  case: Case,
-  kept: Permission?,
-) -> Bool {
-  opaque
-  every agency: AgencyId {
-    every day: Day {
-      (kept?.covers(agency, day) else false)
-        == (case.may_contact(agency, day) and board_allows(board, backup, case, agency, day))
-    }
-  }
 }

@@ -1,10 +1,9 @@
 // What becomes of a letter's copy in an Undo, a Redo or a restore.
-import ./helpers {
+import ../helpers {
   add, asked, copied_with_list, copy_letter, named_in_copy, new_office, reminded_by_marking, tax,
   today,
 }
-import ./letters
-import ./office { Agency, Office }
+import ../letters
 
 test "going back past a copy keeps it, but not for another case that takes the same id" {
   var books = new_office()

@@ -1,8 +1,5 @@
 // What a restore does to the permissions on the board.
-import ./cases { Details }
-import ./helpers { add, new_office, pensions, tax, today }
-import ./office { Agency, Office }
-import ./permission { AgencyId, Permission }
+import ../helpers { add, new_office, pensions, tax, today }
 
 // The permission is recorded on the day that it's signed, which a wrong clock can put after today.
 fn ada_with(given: Permission?) -> Office {
