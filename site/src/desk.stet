@@ -7,6 +7,7 @@ import ./rules/attention
 import ./rules/cases { CaseId }
 import ./rules/days { Day }
 import ./rules/letters { Letter }
+import ./rules/matching { Basis }
 import ./rules/office { Office }
 import ./rules/pace { Outlook }
 import ./rules/permission { AgencyId }
@@ -22,7 +23,7 @@ live store =
   storage.slot(storage_key, @first_visit, area: :unsent, on.outside_change: forget_history())
 
 // Undo has to know a restore, which is the one change that can give a case another id.
-data Change { news: Text = "", is_restore: Bool = false }
+data Change { news: Text = "", basis: Basis = :by_id }
 
 // The records as they were after the `latest` change.
 data Snapshot { books: Office, latest: Change }
@@ -56,7 +57,7 @@ pub fn change<E>(news: Str, make_change: pure fn(edit Office, Day) fails E) fail
 
 pub fn restore(backup: Office, ticked: [CaseId]) {
   before = save((books, today) => books.restore(backup, ticked, today))
-  remember(before, Change { news: "Restored the backup.", is_restore: true })
+  remember(before, Change { news: "Restored the backup.", basis: :by_name })
 }
 
 // `change` keeps on the screen what the browser wouldn't save. This keeps nothing, and returns
@@ -108,18 +109,18 @@ pub fn undo() {
   var snapshot = Snapshot { books: @books, latest: @latest }
   if not @history.undo(edit snapshot) { return }
   announce(@latest.news, is_undone: true)
-  go_to(snapshot, @latest.is_restore)
+  go_to(snapshot, @latest.basis)
 }
 
 pub fn redo() {
   var snapshot = Snapshot { books: @books, latest: @latest }
   if not @history.redo(edit snapshot) { return }
   announce(snapshot.latest.news)
-  go_to(snapshot, snapshot.latest.is_restore)
+  go_to(snapshot, snapshot.latest.basis)
 }
 
-fn go_to(snapshot: Snapshot, is_restore: Bool) {
-  @store.change(books => books.go_back_to(snapshot.books, is_restore))
+fn go_to(snapshot: Snapshot, basis: Basis) {
+  @store.change(books => books.go_back_to(snapshot.books, basis))
   @latest = snapshot.latest
 }
 

@@ -101,7 +101,7 @@ fn go_back(
 ) {
   snapshot = from.pop() else return
   to.push(Snapshot { books, paper, is_restore: snapshot.is_restore })
-  books.go_back_to(snapshot.books, snapshot.is_restore)
+  books.go_back_to(snapshot.books, if snapshot.is_restore { :by_name } else { :by_id })
   if snapshot.paper.number == paper.number { paper = snapshot.paper }
 }
 

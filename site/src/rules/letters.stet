@@ -3,7 +3,7 @@ import ./attention
 import ./cases { Case, CaseId, Hardship, Mention }
 import ./days { Day, DayCount }
 import ./inquiry { Inquiry, Place }
-import ./office { Office }
+import ./office { Handover, Office }
 import ./pace { Outlook }
 import ./permission { AgencyId }
 
@@ -350,7 +350,8 @@ pub fn record_copying(edit books: Office, letter: Letter) {
   // Copying records no reminder, or anything else, but Undo can tell that it has happened.
   claim office.differs_only_in_copies(old books, books)
   claim every agency: AgencyId {
-    office.is_copied_since(books, old books, agency, false) == (agency == letter.agency)
+    undoing = Handover { board: books, other: old books, basis: :by_id }
+    office.is_copied_since(undoing, agency) == (agency == letter.agency)
   }
 
   books.set_copy(letter.agency, letter.mentions())

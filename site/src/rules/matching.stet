@@ -5,7 +5,11 @@ import ./cases { Case, CaseId }
 import ./days { Day }
 import ./inquiry { Inquiry }
 
-// The board's `cases` that are the same as one of the backup's. It `has_twins` if it's like some of
+// How a case or an agency is known on the other board. Only a restore can give one another id, so a
+// restore goes `by_name`, as do its Undo and Redo. Those of any other change go `by_id`.
+pub type Basis = by_id | by_name
+
+// The board's `cases` that are the same as one of the other's. It `has_twins` if it's like some of
 // them, but there are several such on either side, so there's no telling which is which.
 pub data Match { cases: List<Case>, has_twins: Bool = false }
 
@@ -23,18 +27,28 @@ fn likeness(case: Case) -> Likeness {
   }
 }
 
-// A match for each of the backup's cases.
-pub fn across_restore(board: [Case], backup: [Case]) -> List<Match> {
+// A match for each of the other board's cases.
+pub fn find(board: [Case], other: [Case], basis: Basis) -> List<Match> {
+  proved require have_own_ids(board)
+  claim result.size == other.size
+  claim every at, theirs in other { is_match(result[at], board, other, theirs, basis) }
+
+  match basis {
+    :by_id => find_by_id(board, other)
+    :by_name => find_by_name(board, other)
+  }
+}
+
+fn find_by_name(board: [Case], backup: [Case]) -> List<Match> {
   proved require have_own_ids(board)
   claim result.size == backup.size
-  claim every at, theirs in backup { is_match(result[at], board, backup, theirs) }
+  claim every at, theirs in backup { is_match(result[at], board, backup, theirs, :by_name) }
 
   (on_board, in_backup) = (grouped(board), grouped(backup))
   backup.map(theirs => match_for(theirs, board, backup, on_board, in_backup))
 }
 
-// Any change but a restore leaves each case its id, whatever else it changes.
-pub fn by_id(board: [Case], other: [Case]) -> List<Match> {
+fn find_by_id(board: [Case], other: [Case]) -> List<Match> {
   claim result.size == other.size
   claim every at, theirs in other {
     not result[at].has_twins
@@ -96,7 +110,7 @@ fn match_for(
   in_backup: Groups,
 ) -> Match {
   proved require have_own_ids(board) and are_of(on_board, board) and are_of(in_backup, backup)
-  claim is_match(result, board, backup, theirs)
+  claim is_match(result, board, backup, theirs, :by_name)
 
   wanted = likeness(theirs)
   var found: List<Case> = on_board.get(wanted) else []
@@ -107,7 +121,7 @@ fn match_for(
   prove is_once_in_each(wanted, on_board, in_backup) == is_paired(wanted, board, backup)
   if is_once_in_each(wanted, on_board, in_backup) { return Match { cases: found } }
   has_twins = not found.is_empty()
-  prove has_twins == is_twin(theirs, board, backup)
+  prove has_twins == is_twin(theirs, board, backup, :by_name)
 
   // Its matter or its opening may have been corrected since the backup.
   if board.first_where(case => case.id == theirs.id) is some(mine) {
@@ -131,13 +145,20 @@ fn is_once_in_each(wanted: Likeness, on_board: Groups, in_backup: Groups) -> Boo
 
 // The claims' own words for rule 18.
 
-pub spec fn is_same_case(board: [Case], mine: Case, backup: [Case], theirs: Case) -> Bool {
+pub spec fn is_same_case(
+  board: [Case],
+  mine: Case,
+  other: [Case],
+  theirs: Case,
+  basis: Basis,
+) -> Bool {
   opaque
+  if basis == :by_id { return mine.id == theirs.id }
   likeness(mine) == likeness(theirs)
     or (mine.id == theirs.id
       and likeness(mine).name == likeness(theirs).name
-      and not is_paired(likeness(mine), board, backup)
-      and not is_paired(likeness(theirs), board, backup))
+      and not is_paired(likeness(mine), board, other)
+      and not is_paired(likeness(theirs), board, other))
 }
 
 // Just one case on the board has this likeness, and just one in the backup.
@@ -146,19 +167,28 @@ spec fn is_paired(wanted: Likeness, board: [Case], backup: [Case]) -> Bool {
     and backup.count(case => likeness(case) == wanted) == 1
 }
 
-pub spec fn is_twin(theirs: Case, board: [Case], backup: [Case]) -> Bool {
+pub spec fn is_twin(theirs: Case, board: [Case], other: [Case], basis: Basis) -> Bool {
   opaque
-  board.any(it => likeness(it) == likeness(theirs))
-    and not is_paired(likeness(theirs), board, backup)
+  basis == :by_name
+    and board.any(it => likeness(it) == likeness(theirs))
+    and not is_paired(likeness(theirs), board, other)
 }
 
-pub spec fn is_match(found: Match, board: [Case], backup: [Case], theirs: Case) -> Bool {
+pub spec fn is_match(
+  found: Match,
+  board: [Case],
+  other: [Case],
+  theirs: Case,
+  basis: Basis,
+) -> Bool {
   opaque
-  found.has_twins == is_twin(theirs, board, backup)
+  found.has_twins == is_twin(theirs, board, other, basis)
     and found.cases.all(mine => board.any(it => identical(it, mine)))
-    and found.cases.all(mine => is_same_case(board, mine, backup, theirs))
+    and found.cases.all(mine => is_same_case(board, mine, other, theirs, basis))
     and every mine in board {
-      if is_same_case(board, mine, backup, theirs) { found.cases.any(it => identical(it, mine)) }
+      if is_same_case(board, mine, other, theirs, basis) {
+        found.cases.any(it => identical(it, mine))
+      }
     }
 }
 

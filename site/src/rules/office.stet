@@ -5,7 +5,7 @@ import unicode
 import ./cases { Case, CaseId, Correction, Details, Mention, Step }
 import ./days { Day }
 import ./inquiry { Inquiry, Place, Wait }
-import ./matching { Match }
+import ./matching { Basis, Match }
 import ./permission { AgencyId, Permission }
 
 part office/copies, office/handover, office/imports, office/restoring

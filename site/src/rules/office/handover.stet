@@ -1,9 +1,14 @@
 // Passing the copies on when another board takes this one's place, by Undo, Redo or a restore.
 part of office
 
+// `other` is about to take the place of `board`.
+pub data Handover { board: read Office, other: read Office, basis: Basis }
+
 // For Undo and Redo. They can't take back a copy that's on paper, so one that has been made since
-// `snapshot` stands. `is_restore` says whether the change that's undone or redone was a restore.
-pub fn Office.go_back_to(edit self, snapshot: Office, is_restore: Bool) {
+// `snapshot` stands.
+pub fn Office.go_back_to(edit self, snapshot: Office, basis: Basis) {
+  spec going = Handover { board: old self, other: snapshot, basis }
+
   // The board is just as it was in the snapshot, apart from its copies.
   claim differs_only_in_copies(snapshot, self)
   claim if lists_every_agency(snapshot) { lists_every_agency(self) }
@@ -11,100 +16,79 @@ pub fn Office.go_back_to(edit self, snapshot: Office, is_restore: Bool) {
   // A copy that has been made since stands. Any other goes back, so it can be marked again.
   claim every at, case in snapshot.cases {
     every agency in snapshot.agencies {
-      if is_copied_since(old self, snapshot, agency.id, is_restore) {
-        inherits_copy(old self, snapshot, case, @cases[at], agency.id, is_restore)
+      if is_copied_since(going, agency.id) {
+        inherits_copy(going, case, @cases[at], agency.id)
       } else {
         keeps_copy(case, @cases[at], agency.id)
       }
     }
   }
 
-  claim every agency in snapshot.agencies {
-    inherits_count(old self, snapshot, @times_copied, agency.id, is_restore)
-  }
+  claim every agency in snapshot.agencies { inherits_count(going, @times_copied, agency.id) }
 
+  handover = Handover { board: self, other: snapshot, basis }
   copied_since = snapshot.agencies
     .map(agency => agency.id)
     .filter(
-      id => @count_of_copies(snapshot, id, is_restore) is some(count)
-        and count != snapshot.times_copied.get(id)
+      id => handover.count_of_copies(id) is some(count) and count != snapshot.times_copied.get(id)
     )
-  matches = @matches(snapshot, is_restore)
-  self = @hand_over_copies(snapshot, matches, copied_since, is_restore)
+  self = handover.pass_copies(handover.matches(), copied_since)
 }
 
-fn Office.matches(self, other: Office, is_restore: Bool) -> List<Match> {
-  claim result.size == other.cases.size
-  claim every at, case in other.cases { is_match(result[at], self, other, case, is_restore) }
+// A match for each of the other board's cases.
+fn Handover.matches(self) -> List<Match> {
+  claim are_matches(self, result)
 
-  proof ids_rise(@cases)
-  if is_restore {
-    matching.across_restore(@cases, other.cases)
-  } else {
-    matching.by_id(@cases, other.cases)
-  }
+  proof ids_rise(@board.cases)
+  matching.find(@board.cases, @other.cases, @basis)
 }
 
-// Returns `other`, with this board's copies in place of its own for the agencies that are `kept`.
-fn Office.hand_over_copies(
-  self,
-  other: Office,
-  matches: [Match],
-  kept: [AgencyId],
-  is_restore: Bool,
-) -> Office {
-  proved require matches.size == other.cases.size
-  proved require every at, case in other.cases {
-    is_match(matches[at], self, other, case, is_restore)
-  }
-
-  claim differs_only_in_copies(other, result)
-  claim every at, case in other.cases {
+// Returns the other board, with this one's copies in place of its own for the agencies that are
+// `kept`.
+fn Handover.pass_copies(self, matches: [Match], kept: [AgencyId]) -> Office {
+  proved require are_matches(self, matches)
+  claim differs_only_in_copies(@other, result)
+  claim every at, case in @other.cases {
     every agency: AgencyId {
       if kept.has(agency) {
-        inherits_copy(self, other, case, result.cases[at], agency, is_restore)
+        inherits_copy(self, case, result.cases[at], agency)
       } else {
         keeps_copy(case, result.cases[at], agency)
       }
     }
   }
 
-  claim every id in kept {
-    inherits_count(self, other, result.times_copied, id, is_restore)
-  }
+  claim every id in kept { inherits_count(self, result.times_copied, id) }
 
-  var sources = Map<AgencyId, AgencyId>(), times_copied = other.times_copied
+  var sources = Map<AgencyId, AgencyId>(), times_copied = @other.times_copied
   for at, id in kept {
     invariant every done: AgencyId {
-      sources.get(done)
-        == if kept[..at].has(done) { @source_of_copy(other, done, is_restore) } else { none }
+      sources.get(done) == if kept[..at].has(done) { @source_of_copy(done) } else { none }
     }
 
     invariant every done: AgencyId {
       if kept[..at].has(done) {
-        inherits_count(self, other, times_copied, done, is_restore)
+        inherits_count(self, times_copied, done)
       } else {
-        times_copied.get(done) == other.times_copied.get(done)
+        times_copied.get(done) == @other.times_copied.get(done)
       }
     }
 
-    if @source_of_copy(other, id, is_restore) is some(source) { sources[id] = source }
-    if @count_of_copies(other, id, is_restore) is some(count) { times_copied[id] = count }
+    if @source_of_copy(id) is some(source) { sources[id] = source }
+    if @count_of_copies(id) is some(count) { times_copied[id] = count }
   }
 
   heirs = List.filled_by(
-    other.cases.size,
-    at => with_copies_of(matches[at], other.cases[at], kept, sources),
+    @other.cases.size,
+    at => with_copies_of(matches[at], @other.cases[at], kept, sources),
   )
-  prove every at, case in other.cases {
-    every agency in kept {
-      inherits_copy(self, other, case, heirs[at], agency, is_restore)
-    }
+  prove every at, case in @other.cases {
+    every agency in kept { inherits_copy(self, case, heirs[at], agency) }
   } by {
-    match_passes_copies(matches[at], self, other, case, heirs[at], is_restore)
+    match_passes_copies(self, matches[at], case, heirs[at])
   }
 
-  Office { ..other, cases: heirs, times_copied }
+  Office { ..@other, cases: heirs, times_copied }
 }
 
 fn with_copies_of(
@@ -149,83 +133,53 @@ fn has_copied(
   )
 }
 
-// The agency here whose copy passes to this one of `other`'s. One that has had both of its names
-// changed goes by its id, since a warning too many is safer than one too few.
-fn Office.source_of_copy(self, other: Office, their_id: AgencyId, is_restore: Bool) -> AgencyId? {
-  if not is_restore or @is_same_agency(their_id, other, their_id) { return their_id }
-  if @agencies.first_where(it => @is_same_agency(it.id, other, their_id)) is some(mine) {
+// The board's agency whose copy passes to this one of the other's. One that has had both of its
+// names changed goes by its id, since a warning too many is safer than one too few.
+fn Handover.source_of_copy(self, their_id: AgencyId) -> AgencyId? {
+  (board, other) = (@board, @other)
+  if @basis == :by_id or board.is_same_agency(their_id, other, their_id) { return their_id }
+  if board.agencies.first_where(it => board.is_same_agency(it.id, other, their_id)) is some(mine) {
     return mine.id
   }
 
-  if other.agencies.any(it => @is_same_agency(their_id, other, it.id)) { none } else { their_id }
+  is_another = other.agencies.any(it => board.is_same_agency(their_id, other, it.id))
+  if is_another { none } else { their_id }
 }
 
-fn Office.count_of_copies(self, other: Office, their_id: AgencyId, is_restore: Bool) -> Int? {
-  @times_copied.get(try @source_of_copy(other, their_id, is_restore))
+fn Handover.count_of_copies(self, their_id: AgencyId) -> Int? {
+  @board.times_copied.get(try @source_of_copy(their_id))
 }
 
 // The claims' own words for how a copy is passed on.
 
-pub spec fn is_copied_since(
-  books: Office,
-  snapshot: Office,
-  agency: AgencyId,
-  is_restore: Bool,
-) -> Bool {
-  books.count_of_copies(snapshot, agency, is_restore) is some(count)
-    and count != snapshot.times_copied.get(agency)
+pub spec fn is_copied_since(handover: Handover, agency: AgencyId) -> Bool {
+  handover.count_of_copies(agency) is some(count)
+    and count != handover.other.times_copied.get(agency)
 }
 
-spec fn is_same_case(
-  board: Office,
-  mine: Case,
-  other: Office,
-  theirs: Case,
-  is_restore: Bool,
-) -> Bool {
-  if is_restore {
-    matching.is_same_case(board.cases, mine, other.cases, theirs)
-  } else {
-    mine.id == theirs.id
+spec fn are_matches(handover: Handover, matches: [Match]) -> Bool {
+  (board, other) = (handover.board.cases, handover.other.cases)
+  matches.size == other.size and every at, case in other {
+    matching.is_match(matches[at], board, other, case, handover.basis)
   }
 }
 
-spec fn is_match(
-  found: Match,
-  board: Office,
-  other: Office,
-  theirs: Case,
-  is_restore: Bool,
-) -> Bool {
-  if is_restore {
-    matching.is_match(found, board.cases, other.cases, theirs)
-  } else {
-    not found.has_twins and identical(found.cases, board.cases.filter(mine => mine.id == theirs.id))
-  }
-}
-
-// `case`, of the `other` board, has become `now`. The agency's copy names it just if the board's
+// `case`, of the other board, has become `now`. The agency's copy names it just if the board's
 // named the same case, whatever their inquiries, and has each inquiry where the board's had it.
-spec fn inherits_copy(
-  board: Office,
-  other: Office,
-  case: Case,
-  now: Case,
-  agency: AgencyId,
-  is_restore: Bool,
-) -> Bool {
+spec fn inherits_copy(handover: Handover, case: Case, now: Case, agency: AgencyId) -> Bool {
   opaque
-  source = board.source_of_copy(other, agency, is_restore)
-  has_twins = is_restore and matching.is_twin(case, board.cases, other.cases)
-  now.is_named_in_copy(agency) == board.cases.any(
-    mine => is_same_case(board, mine, other, case, is_restore) and is_named(mine, source)
+  (board, other, basis) = (handover.board.cases, handover.other.cases, handover.basis)
+  source = handover.source_of_copy(agency)
+  has_twins = matching.is_twin(case, board, other, basis)
+  now.is_named_in_copy(agency) == board.any(
+    mine => matching.is_same_case(board, mine, other, case, basis) and is_named(mine, source)
   )
     and now.inquiries.size == case.inquiries.size
     and every nth, inquiry in case.inquiries {
       every place: Place {
         if inquiry.agency == agency {
-          now.inquiries[nth].is_copied_as(place) == board.cases.any(
-            mine => is_same_case(board, mine, other, case, is_restore)
+          now.inquiries[nth].is_copied_as(place) == board.any(
+            mine => matching.is_same_case(board, mine, other, case, basis)
               and has_copied(mine, source, place, case, inquiry, has_twins)
           )
         }
@@ -255,41 +209,32 @@ spec fn takes_copy(
     }
 }
 
-proof fn match_passes_copies(
-  same: Match,
-  board: Office,
-  other: Office,
-  case: Case,
-  now: Case,
-  is_restore: Bool,
-) {
-  require is_match(same, board, other, case, is_restore)
+proof fn match_passes_copies(handover: Handover, same: Match, case: Case, now: Case) {
+  spec board = handover.board.cases
+  spec other = handover.other.cases
+
+  require matching.is_match(same, board, other, case, handover.basis)
+
   claim every agency: AgencyId {
-    if takes_copy(same, case, now, agency, board.source_of_copy(other, agency, is_restore)) {
-      inherits_copy(board, other, case, now, agency, is_restore)
+    if takes_copy(same, case, now, agency, handover.source_of_copy(agency)) {
+      inherits_copy(handover, case, now, agency)
     }
   }
 
-  prove same.has_twins == (is_restore and matching.is_twin(case, board.cases, other.cases))
+  prove same.has_twins == matching.is_twin(case, board, other, handover.basis)
   prove every mine in same.cases {
-    is_same_case(board, mine, other, case, is_restore)
-      and board.cases.any(it => identical(it, mine))
+    matching.is_same_case(board, mine, other, case, handover.basis)
+      and board.any(it => identical(it, mine))
   }
 
-  prove every mine in board.cases {
-    if is_same_case(board, mine, other, case, is_restore) {
+  prove every mine in board {
+    if matching.is_same_case(board, mine, other, case, handover.basis) {
       same.cases.any(it => identical(it, mine))
     }
   }
 }
 
-spec fn inherits_count(
-  board: Office,
-  other: Office,
-  counts: Map<AgencyId, Int>,
-  agency: AgencyId,
-  is_restore: Bool,
-) -> Bool {
+spec fn inherits_count(handover: Handover, counts: Map<AgencyId, Int>, agency: AgencyId) -> Bool {
   counts.get(agency)
-    == (board.count_of_copies(other, agency, is_restore) else other.times_copied.get(agency))
+    == (handover.count_of_copies(agency) else handover.other.times_copied.get(agency))
 }

@@ -11,7 +11,7 @@ test "going back past a copy keeps it, but not for another case that takes the s
   snapshot = copy books
   undone = add(edit books, "Undone", [asked(tax, 40)])
   copy_letter(edit books)
-  books.go_back_to(snapshot, false)
+  books.go_back_to(snapshot, :by_id)
   expect add(edit books, "Bo", [asked(tax, 40)]) == undone
   expect reminded_by_marking(books) == ["Ada"]
 }
@@ -42,7 +42,7 @@ test "going back or restoring keeps the latest copy's list, and keeps it a list"
   earlier.policy.limit_days = 1
   var books = copied_with_list()
   if each(true, false) {
-    books.go_back_to(earlier, true)
+    books.go_back_to(earlier, :by_name)
   } else {
     books.restore(earlier, [], today)
   }

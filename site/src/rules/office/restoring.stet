@@ -24,7 +24,7 @@ pub fn Office.widenings(self, backup: Office, today: Day) -> List<Widening> {
   }
 
   proof ids_rise(backup.cases)
-  matches = @matches(backup, true)
+  matches = Handover { board: self, other: backup, basis: :by_name }.matches()
   var rows = List<Widening>()
   for at, case in backup.cases {
     if @widening(backup, case, matches[at], today) is some(row) { rows.push(row) }
@@ -34,7 +34,7 @@ pub fn Office.widenings(self, backup: Office, today: Day) -> List<Widening> {
 }
 
 fn Office.widening(self, backup: Office, case: Case, same: Match, today: Day) -> Widening? {
-  proved require is_match(same, self, backup, case, true)
+  proved require matching.is_match(same, @cases, backup.cases, case, :by_name)
   claim (result is not none) == is_widened(self, backup, case, today)
   claim if result is some(row) { row.case_id == case.id and row.name == case.details.name }
   claim if result is some(row) {
@@ -99,6 +99,8 @@ fn Office.permission_for(self, backup: Office, mine: Case, theirs: [AgencyId]) -
 // The copies that a backup tells of may have been marked or replaced since. `ticked` are the cases
 // for which the caseworker has chosen the backup's permission.
 pub fn Office.restore(edit self, backup: Office, ticked: [CaseId], today: Day) {
+  spec going = Handover { board: old self, other: backup, basis: :by_name }
+
   // Without her tick, she can't write to any agency about a case on the board, today or later,
   // unless she could before.
   claim every at, case in backup.cases {
@@ -133,17 +135,14 @@ pub fn Office.restore(edit self, backup: Office, ticked: [CaseId], today: Day) {
 
   // The backup's copies are dropped, and the latest stands for those whom it named.
   claim every at, case in backup.cases {
-    every agency in backup.agencies {
-      inherits_copy(old self, backup, case, @cases[at], agency.id, true)
-    }
+    every agency in backup.agencies { inherits_copy(going, case, @cases[at], agency.id) }
   }
 
-  claim every agency in backup.agencies {
-    inherits_count(old self, backup, @times_copied, agency.id, true)
-  }
+  claim every agency in backup.agencies { inherits_count(going, @times_copied, agency.id) }
 
-  matches = @matches(backup, true)
-  var restored = @hand_over_copies(backup, matches, backup.agencies.map(agency => agency.id), true)
+  handover = Handover { board: self, other: backup, basis: :by_name }
+  matches = handover.matches()
+  var restored = handover.pass_copies(matches, backup.agencies.map(agency => agency.id))
   for at, edit case in restored.cases {
     invariant every done in 0..at {
       (was, now) = (backup.cases[done], restored.cases[done])
@@ -182,7 +181,7 @@ spec fn board_allows(
 ) -> Bool {
   opaque
   every mine in board.cases {
-    if matching.is_same_case(board.cases, mine, backup.cases, case) {
+    if matching.is_same_case(board.cases, mine, backup.cases, case, :by_name) {
       allows(board, mine, backup, agency, day)
     }
   }
