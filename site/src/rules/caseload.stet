@@ -250,8 +250,8 @@ spec fn is_sent_as_in(row: Entry, inquiry: Inquiry) -> Bool {
     and row.days(:reminded) == inquiry.reminders
     and row.day(:answered) == inquiry.answer?.day
     and row.fills(:answered) == (inquiry.answer is not none)
-    and not inquiry.is_in_copy
-    and not inquiry.is_in_copy_list
+    and not inquiry.is_numbered_in_copy
+    and not inquiry.is_listed_in_copy
 }
 
 proof fn has_identity(rows: [Entry], listed: [Agency]) {

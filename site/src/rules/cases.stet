@@ -379,10 +379,14 @@ pub fn Case.set_copies(edit self, agencies: [AgencyId], named: [Mention]) {
 
   claim @inquiries.size == old @inquiries.size
   claim every at, was in old @inquiries {
-    is_in_copy = was.answer is none and named.has((old self).mention(was, :numbered))
-    is_in_copy_list = was.answer is none and named.has((old self).mention(was, :listed))
+    is_numbered_in_copy = was.answer is none and named.has((old self).mention(was, :numbered))
+    is_listed_in_copy = was.answer is none and named.has((old self).mention(was, :listed))
     @inquiries[at]
-      == if agencies.has(was.agency) { Inquiry { ..was, is_in_copy, is_in_copy_list } } else { was }
+      == if agencies.has(was.agency) {
+        Inquiry { ..was, is_numbered_in_copy, is_listed_in_copy }
+      } else {
+        was
+      }
   }
 
   @also_named_in.retain(id => not agencies.has(id))
@@ -391,8 +395,8 @@ pub fn Case.set_copies(edit self, agencies: [AgencyId], named: [Mention]) {
       is_waiting = @inquiries[at].answer is none
       is_numbered = is_waiting and named.has(@mention(@inquiries[at], :numbered))
       is_listed = is_waiting and named.has(@mention(@inquiries[at], :listed))
-      @inquiries[at].is_in_copy = is_numbered
-      @inquiries[at].is_in_copy_list = is_listed
+      @inquiries[at].is_numbered_in_copy = is_numbered
+      @inquiries[at].is_listed_in_copy = is_listed
     }
   }
 }
@@ -411,8 +415,8 @@ pub fn Case.with_copies(
     inquiries: @inquiries.map(it => if agencies.has(it.agency) {
       Inquiry {
         ..it,
-        is_in_copy: is_copied_as(it, :numbered),
-        is_in_copy_list: is_copied_as(it, :listed),
+        is_numbered_in_copy: is_copied_as(it, :numbered),
+        is_listed_in_copy: is_copied_as(it, :listed),
       }
     } else {
       it
@@ -425,7 +429,7 @@ pub fn Case.mark_copy(edit self, agency: AgencyId, is_due: Bool, today: Day) {
   claim if not is_due or old (@closing is none and @may_contact(agency, today)) { succeeds }
   claim is_only_chased(old self, self)
   claim every at, was in old @inquiries {
-    is_sent = succeeds and is_due and was.is_waiting_on(agency) and was.is_in_copy
+    is_sent = succeeds and is_due and was.is_waiting_on(agency) and was.is_numbered_in_copy
     @inquiries[at].reminders
       == if is_sent and not was.reminders.has(today) {
         was.reminders + [today]
@@ -449,7 +453,7 @@ pub fn Case.mark_copy(edit self, agency: AgencyId, is_due: Bool, today: Day) {
     }
   }
 
-  if is_due and @inquiries.any(it => it.is_waiting_on(agency) and it.is_in_copy) {
+  if is_due and @inquiries.any(it => it.is_waiting_on(agency) and it.is_numbered_in_copy) {
     @remind(agency, today)
   }
 
@@ -619,8 +623,8 @@ pub spec fn is_only_chased(was: Case, now: Case) -> Bool {
       after == Inquiry {
         ..before,
         reminders: after.reminders,
-        is_in_copy: after.is_in_copy,
-        is_in_copy_list: after.is_in_copy_list,
+        is_numbered_in_copy: after.is_numbered_in_copy,
+        is_listed_in_copy: after.is_listed_in_copy,
       }
     }
 }
@@ -635,8 +639,8 @@ pub spec fn differs_only_in_copies(was: Case, now: Case) -> Bool {
       after = now.inquiries[at]
       after == Inquiry {
         ..before,
-        is_in_copy: after.is_in_copy,
-        is_in_copy_list: after.is_in_copy_list,
+        is_numbered_in_copy: after.is_numbered_in_copy,
+        is_listed_in_copy: after.is_listed_in_copy,
       }
     }
 }

@@ -74,7 +74,7 @@ fn whose(books: Office, id: Int) -> Text {
 fn check(take books: Office, paper: Paper) {
   for case in books.cases {
     for inquiry in case.inquiries {
-      if inquiry.is_in_copy {
+      if inquiry.is_numbered_in_copy {
         expect paper.numbered.has((case.details.contact, inquiry.sent))
       }
     }

@@ -1,4 +1,5 @@
 // One question to one agency, and how long it has waited.
+import json { Json }
 import ./days { Day, DayCount }
 import ./permission { AgencyId }
 
@@ -12,11 +13,15 @@ pub data Inquiry {
   reference: Text = "",
   reminders: List<Day> = [],
   answer: Answer? = none,
-  // It was numbered in its agency's letter when that was last copied or printed, and the copy
-  // hasn't been marked as sent. This is kept here so that a later inquiry can't pass for this one.
-  is_in_copy: Bool = false,
-  // It was only in that copy's list, so the copy names it but doesn't chase it.
-  is_in_copy_list: Bool = false,
+  // Its place in its agency's unmarked copy, if it has one (office/copies.stet).
+  is_numbered_in_copy: Bool = false,
+  is_listed_in_copy: Bool = false,
+}
+
+// Boards and backups have always saved them under these names.
+Inquiry is Json {
+  is_numbered_in_copy as "is_in_copy"
+  is_listed_in_copy as "is_in_copy_list"
 }
 
 // Where a letter names an inquiry: among its numbered cases, or in the list after its signature.
@@ -30,15 +35,20 @@ pub fn Inquiry.is_waiting_on(self, agency: AgencyId) -> Bool {
 }
 
 pub fn Inquiry.is_copied_as(self, place: Place) -> Bool {
-  claim result == ((place == :numbered and @is_in_copy) or (place == :listed and @is_in_copy_list))
+  claim result
+    == ((place == :numbered and @is_numbered_in_copy) or (place == :listed and @is_listed_in_copy))
 
-  if place == :numbered { @is_in_copy } else { @is_in_copy_list }
+  if place == :numbered { @is_numbered_in_copy } else { @is_listed_in_copy }
 }
 
-pub fn Inquiry.is_named_in_copy(self) -> Bool { @is_in_copy or @is_in_copy_list }
+pub fn Inquiry.is_named_in_copy(self) -> Bool { @is_numbered_in_copy or @is_listed_in_copy }
 
 pub fn Inquiry.with_copy_of(self, other: Inquiry) -> Inquiry {
-  Inquiry { ..self, is_in_copy: other.is_in_copy, is_in_copy_list: other.is_in_copy_list }
+  Inquiry {
+    ..self,
+    is_numbered_in_copy: other.is_numbered_in_copy,
+    is_listed_in_copy: other.is_listed_in_copy,
+  }
 }
 
 pub fn Inquiry.last_reminder(self, today: Day) -> Day? { days.latest_by(@reminders, today) }

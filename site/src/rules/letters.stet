@@ -298,7 +298,7 @@ pub fn record_copying(edit books: Office, letter: Letter) {
   // had.
   claim every case in books.cases {
     every inquiry in case.inquiries {
-      if inquiry.agency == letter.agency and inquiry.is_in_copy {
+      if inquiry.agency == letter.agency and inquiry.is_numbered_in_copy {
         inquiry.answer is none
           and letter.items.any(item => item.case_id == case.id and item.sent == inquiry.sent)
       }
@@ -313,11 +313,11 @@ pub fn record_copying(edit books: Office, letter: Letter) {
           and item.name == was.details.name
           and item.sent == before.sent
       )
-      books.cases[at].inquiries[nth].is_in_copy
+      books.cases[at].inquiries[nth].is_numbered_in_copy
         == if before.agency == letter.agency {
           before.answer is none and is_named
         } else {
-          before.is_in_copy
+          before.is_numbered_in_copy
         }
     }
   }
@@ -330,11 +330,11 @@ pub fn record_copying(edit books: Office, letter: Letter) {
           and other.name == was.details.name
           and other.sent == before.sent
       )
-      books.cases[at].inquiries[nth].is_in_copy_list
+      books.cases[at].inquiries[nth].is_listed_in_copy
         == if before.agency == letter.agency {
           before.answer is none and is_listed
         } else {
-          before.is_in_copy_list
+          before.is_listed_in_copy
         }
     }
   }
@@ -383,7 +383,7 @@ pub fn uncovered_in_copy(books: Office, agency: AgencyId, today: Day) -> List<Te
         and not is_allowed(case, agency, today)
         and (case.also_named_in.has(agency)
           or case.inquiries.any(
-            it => it.agency == agency and (it.is_in_copy or it.is_in_copy_list)
+            it => it.agency == agency and (it.is_numbered_in_copy or it.is_listed_in_copy)
           ))
     }
   }
@@ -419,7 +419,7 @@ pub fn record_sending(edit books: Office, agency: AgencyId, today: Day) {
     is_due =
       is_allowed(was, agency, today) and needs_chasing(was, agency, Outlook(old books, today))
     every nth, before in was.inquiries {
-      if succeeds and before.is_waiting_on(agency) and before.is_in_copy {
+      if succeeds and before.is_waiting_on(agency) and before.is_numbered_in_copy {
         books.cases[at].inquiries[nth].reminders
           == if is_due { before.reminders + [today] } else { before.reminders }
       }
@@ -568,6 +568,6 @@ spec fn is_neglected(case: Case, agency: AgencyId, outlook: Outlook) -> Bool {
 spec fn is_reminded_only_if_copied(was: Case, now: Case, agency: AgencyId) -> Bool {
   now.inquiries.size == was.inquiries.size and every at, before in was.inquiries {
     now.inquiries[at].reminders == before.reminders
-      or (before.agency == agency and before.is_in_copy and before.answer is none)
+      or (before.agency == agency and before.is_numbered_in_copy and before.answer is none)
   }
 }

@@ -83,7 +83,7 @@ test "a form is saved just if its case is as it was seen, and otherwise keeps wh
 
   // Saving keeps the other tab's copy and reminder.
   if meanwhile == :chasing and saved(tab).case(1) is some(ann) {
-    expect ann.inquiries[0].is_in_copy and ann.inquiries[0].reminders == [today]
+    expect ann.inquiries[0].is_numbered_in_copy and ann.inquiries[0].reminders == [today]
   }
 }
 

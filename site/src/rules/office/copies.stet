@@ -5,7 +5,7 @@ part of office
 pub fn Office.has_copy(self, agency: AgencyId) -> Bool {
   claim result == any case in @cases {
     case.also_named_in.has(agency) or any inquiry in case.inquiries {
-      inquiry.agency == agency and (inquiry.is_in_copy or inquiry.is_in_copy_list)
+      inquiry.agency == agency and (inquiry.is_numbered_in_copy or inquiry.is_listed_in_copy)
     }
   }
 
