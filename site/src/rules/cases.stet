@@ -40,7 +40,7 @@ pub type Case {
   pub readonly updates: List<Day> = [],
   pub readonly closing: Closing? = none,
   // These agencies' unmarked copies name the case, even if it no longer has the inquiry that they
-  // name it for.
+  // name it for (office/copies.stet).
   pub readonly also_named_in: List<AgencyId> = [],
 }
   // A case waits on an agency just once at a time, so asking again can't start a fresh count.
@@ -70,7 +70,9 @@ pub type Case {
   }
 
   // No step or correction changes which copies name the case.
-  claim every pub method except [set_copies, mark_copy] { is_in_same_copies(old self, self) }
+  claim every pub method except [set_copy, leave_copy, mark_copy] {
+    is_in_same_copies(old self, self)
+  }
 
 // Empty lists are left out, so that a board that only just fits doesn't grow at its next save.
 pub Case is Json { omits_defaults = true }
@@ -342,8 +344,8 @@ pub fn Case.limit_permission(edit self, limit: Permission?) {
   @permission = permission.common(@permission, limit)
 }
 
-// A waiting inquiry, as a letter names it. The case's id isn't enough, since it can be someone
-// else's on a board that's restored.
+// A waiting inquiry, as a letter names it. The case's id isn't enough, since another tab may have
+// given it to someone else between the drawing of the letter and its copying.
 pub data Mention { agency: AgencyId, case_id: CaseId, name: Text, sent: Day, place: Place }
 
 pub fn Case.mention(self, inquiry: Inquiry, place: Place) -> Mention {
@@ -353,76 +355,62 @@ pub fn Case.mention(self, inquiry: Inquiry, place: Place) -> Mention {
   Mention { agency: inquiry.agency, case_id: @id, name: @details.name, sent: inquiry.sent, place }
 }
 
-// Its unanswered inquiries that are in this place in a copy.
-pub fn Case.copied_as(self, place: Place) -> List<Mention> {
+// Its unanswered inquiries that are numbered in a copy.
+pub fn Case.numbered_in_copies(self) -> List<Mention> {
   claim every mention: Mention {
     result.has(mention) == any inquiry in @inquiries {
-      inquiry.is_copied_as(place) and inquiry.answer is none and @mention(inquiry, place) == mention
+      inquiry.is_numbered_in_copy
+        and inquiry.answer is none
+        and @mention(inquiry, :numbered) == mention
     }
   }
 
   @inquiries
-    .filter(it => it.is_copied_as(place) and it.answer is none)
-    .map(it => @mention(it, place))
+    .filter(it => it.is_numbered_in_copy and it.answer is none)
+    .map(it => @mention(it, :numbered))
 }
 
 pub fn Case.is_named_in_copy(self, agency: AgencyId) -> Bool {
   @also_named_in.has(agency) or @inquiries.any(it => it.agency == agency and it.is_named_in_copy())
 }
 
-// These agencies' copies now have the inquiries that are `named`, and no others.
-pub fn Case.set_copies(edit self, agencies: [AgencyId], named: [Mention]) {
+// Writes the case's part in this agency's copy afresh. `is_copied_as` gives each inquiry's place,
+// and with `is_also_named` the copy names the case even if none has a place.
+pub fn Case.set_copy(
+  edit self,
+  agency: AgencyId,
+  is_copied_as: pure fn(Inquiry, Place) -> Bool,
+  is_also_named: Bool = false,
+) {
   claim identical(self, Case { ..old self, inquiries: @inquiries, also_named_in: @also_named_in })
   claim every id: AgencyId {
-    @also_named_in.has(id) == ((old @also_named_in).has(id) and not agencies.has(id))
+    @also_named_in.has(id)
+      == if id == agency { is_also_named } else { (old @also_named_in).has(id) }
   }
 
   claim @inquiries.size == old @inquiries.size
   claim every at, was in old @inquiries {
-    is_numbered_in_copy = was.answer is none and named.has((old self).mention(was, :numbered))
-    is_listed_in_copy = was.answer is none and named.has((old self).mention(was, :listed))
+    is_numbered_in_copy = is_copied_as(was, :numbered)
+    is_listed_in_copy = is_copied_as(was, :listed)
     @inquiries[at]
-      == if agencies.has(was.agency) {
+      == if was.agency == agency {
         Inquiry { ..was, is_numbered_in_copy, is_listed_in_copy }
       } else {
         was
       }
   }
 
-  @also_named_in.retain(id => not agencies.has(id))
-  for at in 0..@inquiries.size {
-    if agencies.has(@inquiries[at].agency) {
-      is_waiting = @inquiries[at].answer is none
-      is_numbered = is_waiting and named.has(@mention(@inquiries[at], :numbered))
-      is_listed = is_waiting and named.has(@mention(@inquiries[at], :listed))
-      @inquiries[at].is_numbered_in_copy = is_numbered
-      @inquiries[at].is_listed_in_copy = is_listed
+  @also_named_in.retain(id => id != agency)
+  if is_also_named { @also_named_in.push(agency) }
+  for edit inquiry in @inquiries {
+    if inquiry.agency == agency {
+      (inquiry.is_numbered_in_copy, inquiry.is_listed_in_copy) =
+        (is_copied_as(inquiry, :numbered), is_copied_as(inquiry, :listed))
     }
   }
 }
 
-// The case as it is once Undo or a restore has worked out its place in these agencies' copies.
-pub fn Case.with_copies(
-  self,
-  agencies: [AgencyId],
-  is_named: pure fn(AgencyId) -> Bool,
-  is_copied_as: pure fn(Inquiry, Place) -> Bool,
-) -> Case {
-  Case {
-    ..self,
-    also_named_in: @also_named_in.filter(id => not agencies.has(id))
-      + agencies.filter(id => is_named(id)),
-    inquiries: @inquiries.map(it => if agencies.has(it.agency) {
-      Inquiry {
-        ..it,
-        is_numbered_in_copy: is_copied_as(it, :numbered),
-        is_listed_in_copy: is_copied_as(it, :listed),
-      }
-    } else {
-      it
-    }),
-  }
-}
+pub fn Case.leave_copy(edit self, agency: AgencyId) { @set_copy(agency, (_, _) => false) }
 
 // `is_due` says whether this case is still numbered in the agency's letter.
 pub fn Case.mark_copy(edit self, agency: AgencyId, is_due: Bool, today: Day) {
@@ -457,7 +445,7 @@ pub fn Case.mark_copy(edit self, agency: AgencyId, is_due: Bool, today: Day) {
     @remind(agency, today)
   }
 
-  @set_copies([agency], [])
+  @leave_copy(agency)
 }
 
 // Ways to mend an inquiry that was recorded wrongly. They aren't steps, since they rewrite the

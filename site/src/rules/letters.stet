@@ -294,18 +294,8 @@ fn Letter.listed(self) -> List<Mention> {
 }
 
 pub fn record_copying(edit books: Office, letter: Letter) {
-  // The agency's copy numbers no inquiry but those that this letter does, whatever an earlier one
-  // had.
-  claim every case in books.cases {
-    every inquiry in case.inquiries {
-      if inquiry.agency == letter.agency and inquiry.is_numbered_in_copy {
-        inquiry.answer is none
-          and letter.items.any(item => item.case_id == case.id and item.sent == inquiry.sent)
-      }
-    }
-  }
-
-  // It numbers all of those that are still out, and no other agency's copy changes.
+  // The agency's copy numbers exactly the inquiries that this letter does and that are still out,
+  // whatever an earlier one had. No other agency's copy changes.
   claim every at, was in old books.cases {
     every nth, before in was.inquiries {
       is_named = letter.items.any(
@@ -368,10 +358,10 @@ pub fn count_copied(books: Office, letter: Letter) -> Int {
       place: :numbered,
     }
 
-    office.is_in_a_copy(books, named)
+    office.is_numbered_in_a_copy(books, named)
   })
 
-  copied = books.in_copies()
+  copied = books.numbered_in_copies()
   letter.numbered().count(it => copied.has(it))
 }
 

@@ -1,4 +1,20 @@
 // Making a letter's copy, marking it and discarding it.
+//
+// A copy is an agency's letter as it was when Copy or Print was last pressed, until that's marked
+// as sent or discarded. Its words aren't kept. Each case keeps its own part in it, so that the copy
+// follows the case through a renaming or a correction:
+//
+// - An inquiry has a `Place` in its agency's copy, or none. That's kept in its two fields
+//   `is_numbered_in_copy` and `is_listed_in_copy`, so a later inquiry can't pass for it. Marking
+//   reminds only those that are numbered.
+// - `Case.also_named_in` has the agencies whose copies name the case whatever its inquiries, as
+//   after the one that was copied has been removed or undone. The warning not to send a copy goes
+//   by this and by both places, which `Case.is_named_in_copy` puts together.
+// - `Office.times_copied` doesn't say who's in a copy. It lets Undo tell whether there has been a
+//   newer one (handover.stet).
+//
+// A `Mention` is never saved. It's how a letter that has been drawn points to an inquiry and its
+// place. `Case.set_copy` writes a case's part, for a new copy and for one that's handed over.
 part of office
 
 // Whether this agency's letter has been copied or printed since it was last marked or discarded.
@@ -12,11 +28,11 @@ pub fn Office.has_copy(self, agency: AgencyId) -> Bool {
   @cases.any(case => case.is_named_in_copy(agency))
 }
 
-// The unanswered inquiries in the copies that are yet to be marked.
-pub fn Office.in_copies(self) -> List<Mention> {
-  claim every mention: Mention { result.has(mention) == is_in_a_copy(self, mention) }
+// The unanswered inquiries that are numbered in the copies that are yet to be marked.
+pub fn Office.numbered_in_copies(self) -> List<Mention> {
+  claim every mention: Mention { result.has(mention) == is_numbered_in_a_copy(self, mention) }
 
-  @cases.flat_map(case => case.copied_as(:numbered) + case.copied_as(:listed))
+  @cases.flat_map(case => case.numbered_in_copies())
 }
 
 pub fn Office.set_copy(edit self, agency: AgencyId, named: [Mention]) {
@@ -30,7 +46,15 @@ pub fn Office.set_copy(edit self, agency: AgencyId, named: [Mention]) {
       }
   }
 
-  for edit case in @cases { case.set_copies([agency], named) }
+  for edit case in @cases {
+    (case_id, name) = (case.id, case.details.name)
+    case.set_copy(
+      agency,
+      (inquiry, place) => inquiry.answer is none
+        and named.has(Mention { agency, case_id, name, sent: inquiry.sent, place }),
+    )
+  }
+
   @times_copied.get_or_insert(agency, 0) += 1
 }
 
@@ -54,7 +78,7 @@ pub fn Office.discard_copy(edit self, agency: AgencyId) {
   }
 
   if not @has_copy(agency) { fail cases.Refusal.changed_elsewhere }
-  for edit case in @cases { case.set_copies([agency], []) }
+  for edit case in @cases { case.leave_copy(agency) }
 }
 
 // The claims' own words for what's in a copy.
@@ -66,14 +90,14 @@ pub spec fn differs_only_in_copies(was: Office, now: Office) -> Bool {
     and every at, case in was.cases { cases.differs_only_in_copies(case, now.cases[at]) }
 }
 
-// A waiting inquiry with this agency, case, name and date has this place in a copy that's yet to be
+// A waiting inquiry with this agency, case, name and date is numbered in a copy that's yet to be
 // marked.
-pub spec fn is_in_a_copy(books: Office, mention: Mention) -> Bool {
+pub spec fn is_numbered_in_a_copy(books: Office, mention: Mention) -> Bool {
   any case in books.cases {
     any inquiry in case.inquiries {
-      inquiry.is_copied_as(mention.place)
+      inquiry.is_numbered_in_copy
         and inquiry.answer is none
-        and case.mention(inquiry, mention.place) == mention
+        and case.mention(inquiry, :numbered) == mention
     }
   }
 }

@@ -104,13 +104,28 @@ fn with_copies_of(
 
   claim every agency in kept { takes_copy(same, case, result, agency, sources.get(agency)) }
 
-  case.with_copies(
-    kept,
-    agency => same.cases.any(mine => is_named(mine, sources.get(agency))),
-    (inquiry, place) => same.cases.any(
-      mine => has_copied(mine, sources.get(inquiry.agency), place, case, inquiry, same.has_twins)
-    ),
-  )
+  var heir = case
+  for at, agency in kept {
+    invariant cases.differs_only_in_copies(case, heir)
+    invariant every done: AgencyId {
+      if kept[..at].has(done) {
+        takes_copy(same, case, heir, done, sources.get(done))
+      } else {
+        keeps_copy(case, heir, done)
+      }
+    }
+
+    source = sources.get(agency)
+    heir.set_copy(
+      agency,
+      (inquiry, place) => same.cases.any(
+        mine => has_copied(mine, source, place, case, inquiry, same.has_twins)
+      ),
+      is_also_named: same.cases.any(mine => is_named(mine, source)),
+    )
+  }
+
+  heir
 }
 
 fn is_named(mine: Case, source: AgencyId?) -> Bool {
