@@ -197,6 +197,9 @@ fn explain(refusal: Refusal) -> Text {
     :among_samples =>
       "The sample is back on the board, and has to be cleared before a case is opened."
     :renames_sample => `A sample case's name can't be changed. For a real person, press "Start my own board" instead.`
-    :changed_elsewhere => "That has just been changed in another tab."
+    // The buttons that discard a copy and remove an agency are drawn only while they'd work, so it
+    // takes another tab to have either refused.
+    :changed_elsewhere | :no_copy_to_discard | :agency_in_use =>
+      "That has just been changed in another tab."
   }
 }

@@ -1,7 +1,7 @@
 // The cases that a spreadsheet's rows make.
 import ./cases { Case, Closing, Details, Hardship }
 import ./days { Day }
-import ./entry { Entry, Identity }
+import ./entry { Entry, CaseKey }
 import ./faults
 import ./inquiry { Answer, Inquiry }
 import ./office { Agency }
@@ -15,23 +15,23 @@ fn by_case(entries: [Entry]) -> List<List<Entry>> {
   }
 
   claim every rows in result {
-    rows.size > 0 and identical(rows, entries.filter(row => row.identity == rows[0].identity))
+    rows.size > 0 and identical(rows, entries.filter(row => row.case_key == rows[0].case_key))
   }
 
-  claim every row in entries { result.any(rows => row.identity == rows[0].identity) }
+  claim every row in entries { result.any(rows => row.case_key == rows[0].case_key) }
   claim every later in 0..result.size {
-    every earlier in 0..later { result[earlier][0].identity != result[later][0].identity }
+    every earlier in 0..later { result[earlier][0].case_key != result[later][0].case_key }
   }
 
-  var groups = Map<Identity, List<Entry>>()
+  var groups = Map<CaseKey, List<Entry>>()
   for at, row in entries {
-    invariant every key: Identity {
-      identical(groups.get(key) else [], entries[..at].filter(it => it.identity == key))
+    invariant every key: CaseKey {
+      identical(groups.get(key) else [], entries[..at].filter(it => it.case_key == key))
     }
 
-    invariant every key, rows in groups { rows.size > 0 and rows[0].identity == key }
+    invariant every key, rows in groups { rows.size > 0 and rows[0].case_key == key }
 
-    groups.get_or_insert(row.identity, []).push(row)
+    groups.get_or_insert(row.case_key, []).push(row)
   }
 
   groups.values()
@@ -77,11 +77,11 @@ pub fn read(sheet: Spreadsheet, listed: [Agency], today: Day) -> List<Case> {
   }
 
   prove every rows in groups { are_fit(rows, listed) }
-  prove every rows in groups { rows[0].identity.lone_row is none } by { has_identity(rows, listed) }
+  prove every rows in groups { rows[0].case_key.lone_row is none } by { has_full_key(rows, listed) }
   made = groups.map(rows => case_of(rows, listed))
   prove every at, case in made {
     every row in entries {
-      is_of(row, case.details) == (row.identity == groups[at][0].identity)
+      is_of(row, case.details) == (row.case_key == groups[at][0].case_key)
     }
   }
 
@@ -91,7 +91,7 @@ pub fn read(sheet: Spreadsheet, listed: [Agency], today: Day) -> List<Case> {
     filter_same(
       entries,
       row => is_of(row, case.details),
-      row => row.identity == groups[at][0].identity,
+      row => row.case_key == groups[at][0].case_key,
     )
   }
 
@@ -254,9 +254,9 @@ spec fn is_sent_as_in(row: Entry, inquiry: Inquiry) -> Bool {
     and not inquiry.is_listed_in_copy
 }
 
-proof fn has_identity(rows: [Entry], listed: [Agency]) {
+proof fn has_full_key(rows: [Entry], listed: [Agency]) {
   require are_fit(rows, listed)
-  claim rows.size > 0 and rows[0].identity.lone_row is none
+  claim rows.size > 0 and rows[0].case_key.lone_row is none
 
   prove faults.is_complete(rows[0]) and entry.is_well_read(rows[0], listed)
 }

@@ -142,6 +142,11 @@ pub fn Case.waiting_on(self, agency: AgencyId) -> read Inquiry? {
   @inquiries.first_where(inquiry => inquiry.is_waiting_on(agency))
 }
 
+// A closed case waits on nobody, even if it was never answered.
+pub fn Case.awaited_agencies(self) -> List<AgencyId> {
+  @inquiries.filter(it => @is_open() and it.answer is none).map(it => it.agency)
+}
+
 // Once a case is closed nobody watches for its answer, so its count stops there.
 pub fn Case.wait_of(self, inquiry: Inquiry, today: Day) -> Wait {
   claim result.is_answered == (inquiry.answer is not none)
@@ -204,6 +209,8 @@ pub type Refusal =
   | already_waiting(AgencyId)
   | not_waiting(AgencyId)
   | not_copied(AgencyId)
+  | no_copy_to_discard
+  | agency_in_use
   | is_closed
   | among_samples
   | renames_sample

@@ -16,11 +16,11 @@ pub data Cell {
 }
 
 // Rows that have the same one are one case. `lone_row` keeps apart a row that doesn't say whose it
-// is, so that it isn't blamed for differing from another such row.
-pub data Identity { name: Text, matter: Text, opened: Day?, lone_row: Int? }
+// is, so that it isn't blamed for differing from another such row. matching.stet compares the keys.
+pub data CaseKey { name: Text, matter: Text, opened: Day?, lone_row: Int? }
 
 // `cells` has just those that are filled.
-pub data Entry { row: Int, identity: Identity, cells: Map<Column, Cell> }
+pub data Entry { row: Int, case_key: CaseKey, cells: Map<Column, Cell> }
 
 pub fn Entry.fills(self, column: Column) -> Bool { @cells.has(column) }
 
@@ -53,14 +53,14 @@ pub fn read(row: Row, listed: [Agency], today: Day) -> Entry {
 
   opened = cells.get(:opened)?.days.first() else none
   is_known = cells.has(:name) and cells.has(:matter) and opened is not none
-  identity = Identity {
+  case_key = CaseKey {
     name: unicode.name_key(cells.get(:name)?.text else ""),
     matter: unicode.name_key(cells.get(:matter)?.text else ""),
     opened,
     lone_row: if is_known { none } else { row.number },
   }
 
-  Entry { row: row.number, identity, cells }
+  Entry { row: row.number, case_key, cells }
 }
 
 // A list that has nothing between its semicolons is blank.
@@ -130,7 +130,7 @@ fn lacks_full_year(written: Str) -> Bool {
 // The claims' own words for a row that has been read.
 
 pub spec fn is_well_read(entry: Entry, listed: [Agency]) -> Bool {
-  whose = entry.identity
+  whose = entry.case_key
   whose.name == office.folded(entry.text(:name))
     and whose.matter == office.folded(entry.text(:matter))
     and whose.opened == entry.day(:opened)

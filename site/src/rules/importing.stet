@@ -24,7 +24,7 @@ pub fn preview(books: Office, sheet: Spreadsheet, today: Day) -> Preview {
   added = sifted.added
   Preview {
     cases: added.size,
-    waiting: added.sum(case => awaited(case).size),
+    waiting: added.sum(case => case.awaited_agencies().size),
     answers: added.sum(case => case.inquiries.count(it => it.answer is not none)),
     skipped: sifted.skipped,
     uncovered: added.filter_map(case => uncovered(case, today)),
@@ -32,13 +32,8 @@ pub fn preview(books: Office, sheet: Spreadsheet, today: Day) -> Preview {
   }
 }
 
-// A closed case waits on nobody, even if it was never answered.
-fn awaited(case: Case) -> List<AgencyId> {
-  case.inquiries.filter(it => case.is_open() and it.answer is none).map(it => it.agency)
-}
-
 fn uncovered(case: Case, today: Day) -> Uncovered? {
-  agencies = awaited(case).filter(agency => not case.may_contact(agency, today))
+  agencies = case.awaited_agencies().filter(agency => not case.may_contact(agency, today))
   if agencies.is_empty() { return none }
   Uncovered { case_id: case.id, name: case.details.name, agencies }
 }

@@ -1,5 +1,13 @@
 // Which of the board's cases and inquiries are the same as those of a board that replaces it (rules
 // 14 and 18).
+//
+// Three keys know a case without its id, and all of them ignore capitals:
+//
+// - `Likeness`, here, is the name, matter and opening. It pairs a board's cases with a backup's.
+// - `CaseKey`, in entry.stet, is the same three from a row that may lack some. It gathers a
+//   spreadsheet's rows into cases.
+// - `SkipKey`, in office/imports.stet, is just the name and opening. It's looser so that an import
+//   skips a case whose matter has been reworded on the board.
 import unicode
 import ./cases { Case, CaseId }
 import ./days { Day }

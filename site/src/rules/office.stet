@@ -210,7 +210,7 @@ pub fn Office.remove_agency(edit self, id: AgencyId) {
   claim @agencies
     == if succeeds { (old @agencies).filter(it => it.id != id) } else { old @agencies }
 
-  if @uses_agency(id) { fail cases.Refusal.changed_elsewhere }
+  if @uses_agency(id) { fail cases.Refusal.agency_in_use }
   @agencies.retain(agency => agency.id != id)
 }
 

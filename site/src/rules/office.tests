@@ -4,7 +4,7 @@ import ./permission { Permission }
 test "no permission is left naming an agency that has been removed" {
   var books = new_office()
   id = add(edit books, "Ada", [])
-  expect books.remove_agency(tax) fails :changed_elsewhere
+  expect books.remove_agency(tax) fails :agency_in_use
 
   post = books.add_agency("Post Office", "POST")
   books.remove_agency(post)
@@ -19,5 +19,5 @@ test "an agency can't be removed while its copy names someone" {
   copy_letter(edit books)
   books.apply(id, :withdraw_permission, today)
   books.correct(id, 0, :remove)
-  expect books.remove_agency(tax) fails :changed_elsewhere
+  expect books.remove_agency(tax) fails :agency_in_use
 }

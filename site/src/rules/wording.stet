@@ -4,14 +4,14 @@ import ./days { Day }
 import ./letters { Item, Letter, Other }
 import ./office { Agency, Sender }
 
-pub data Entry { title: Text, lines: List<Text>, urgency: Text? }
+pub data NumberedCase { title: Text, lines: List<Text>, urgency: Text? }
 
 // The page draws these parts, and `text` joins the same ones for the clipboard.
 pub data Wording {
   heading: List<Text>,
   subject: Text,
   opening: List<Text>,
-  entries: List<Entry>,
+  numbered: List<NumberedCase>,
   request: Text,
   signature: List<Text>,
   // The paragraphs after the signature, line by line.
@@ -27,7 +27,7 @@ pub fn of(letter: Letter, agency: Agency, sender: Sender, today: Day) -> Wording
     heading: [days.in_full(today), liaison, agency.name],
     subject: "Follow-up on {size.with_noun("unanswered inquiry", "unanswered inquiries")}",
     opening: ["Dear {liaison},", introduction(size)],
-    entries: letter.items.map(item => entry(item, today)),
+    numbered: letter.items.map(item => numbered_case(item, today)),
     request: request(letter),
     signature: signature(sender),
     postscript: postscript(letter.others),
@@ -49,9 +49,9 @@ fn title(name: Str, reference: Str) -> Text {
   if reference.is_blank() { name } else { "{name} (your reference {reference})" }
 }
 
-fn entry(item: Item, today: Day) -> Entry {
+fn numbered_case(item: Item, today: Day) -> NumberedCase {
   waited = if item.days_waited == 0 { "" } else { ", and waiting {days.count(item.days_waited)}" }
-  Entry {
+  NumberedCase {
     title: title(item.name, item.reference),
     lines: [item.matter, "Sent {days.in_full(item.sent)}{waited}.{reminded(item.reminders)}"],
     urgency: item.hardship.map(hardship => {
@@ -91,10 +91,10 @@ fn listing(other: Other) -> Text {
 pub fn Wording.text(self) -> Text {
   var paragraphs: List<Text> = [@heading.join("\n"), "Re: {@subject}"]
   paragraphs.extend(@opening)
-  for at, listed in @entries {
-    var paragraph = "{at + 1}. {listed.title}"
-    for line in listed.lines { paragraph.add("\n   {line}") }
-    if listed.urgency is some(line) { paragraph.add("\n   {line}") }
+  for at, case in @numbered {
+    var paragraph = "{at + 1}. {case.title}"
+    for line in case.lines { paragraph.add("\n   {line}") }
+    if case.urgency is some(line) { paragraph.add("\n   {line}") }
     paragraphs.push(paragraph)
   }
 

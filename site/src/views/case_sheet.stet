@@ -41,9 +41,10 @@ pub view CaseSheet(case: Case) {
     <Part title="History">
       view buttons() { <FormButton case={case} form={:update}/> }
       <ol class="history">
-        for at, entry in history.of(case, desk.books) key at {
+        for at, milestone in history.of(case, desk.books) key at {
           <li>
-            <span class="muted">"{calendar.short(entry.day)} "</span><span>{entry.text}</span>
+            <span class="muted">"{calendar.short(milestone.day)} "</span>
+            <span>{milestone.text}</span>
           </li>
         }
       </ol>

@@ -7,11 +7,11 @@ pub view LetterPaper(words: Wording) {
     <p><b>"Re: {words.subject}"</b></p>
     for at, paragraph in words.opening key at { <p>{paragraph}</p> }
     <ol>
-      for at, entry in words.entries key at {
+      for at, case in words.numbered key at {
         <li>
-          <b>{entry.title}</b>
-          for line_at, line in entry.lines key line_at { <div>{line}</div> }
-          if entry.urgency is some(line) { <div class="urgency">{line}</div> }
+          <b>{case.title}</b>
+          for line_at, line in case.lines key line_at { <div>{line}</div> }
+          if case.urgency is some(line) { <div class="urgency">{line}</div> }
         </li>
       }
     </ol>

@@ -42,7 +42,7 @@ pub view InquiryForm(case: Case) {
 }
 
 pub view AnswerForm(case: Case) {
-  var choices = awaited(case)
+  var choices = case.awaited_agencies()
   var agency = sole(@choices)
   var answered: time.Date? = calendar.date(calendar.today)
   var summary = ""
@@ -87,7 +87,7 @@ pub view ClosingForm(case: Case) {
   <FormDialog title="Close the case" subtitle={subtitle(case)} accept="Close it" on.accept={save()}>
     if case.stage() == :sent {
       <p class="alert warning">
-        "There's no answer yet from {locale.list(awaited(case).map(desk.short_name))}. "
+        "There's no answer yet from {locale.list(case.awaited_agencies().map(desk.short_name))}. "
         "The wait will count as at least this long, and not as an answer."
       </p>
     }
@@ -131,10 +131,6 @@ view AgencyField(choices: [AgencyId], edit agency: AgencyId?) {
 // Where there's a choice, none is made for the caseworker.
 fn sole(choices: [AgencyId]) -> AgencyId? {
   if choices.size == 1 { choices[0] } else { none }
-}
-
-fn awaited(case: Case) -> List<AgencyId> {
-  case.inquiries.filter(it => it.answer is none).map(it => it.agency)
 }
 
 fn subtitle(case: Case) -> Text { "{case.details.name} · {case.details.matter}" }

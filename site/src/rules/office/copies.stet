@@ -77,7 +77,7 @@ pub fn Office.discard_copy(edit self, agency: AgencyId) {
     }
   }
 
-  if not @has_copy(agency) { fail cases.Refusal.changed_elsewhere }
+  if not @has_copy(agency) { fail cases.Refusal.no_copy_to_discard }
   for edit case in @cases { case.leave_copy(agency) }
 }
 

@@ -10,31 +10,33 @@ pub fn Office.sift(self, offered: [Case]) -> Sifted {
   claim result.skipped
     == offered.filter(case => has_own(self, case.details.name, case.details.opened))
 
-  var taken = Set<Mark>()
+  var taken = Set<SkipKey>()
   for at, mine in @cases {
-    invariant every mark: Mark {
-      taken.has(mark) == @cases[..at].any(
+    invariant every key: SkipKey {
+      taken.has(key) == @cases[..at].any(
         it => it.id > @last_sample_id
-          and folded(it.details.name) == mark.name
-          and it.details.opened == mark.opened
+          and folded(it.details.name) == key.name
+          and it.details.opened == key.opened
       )
     }
 
-    if mine.id > @last_sample_id { taken.add(mark_of(mine.details)) }
+    if mine.id > @last_sample_id { taken.add(skip_key(mine.details)) }
   }
 
   Sifted {
-    added: offered.filter(case => not taken.has(mark_of(case.details))),
-    skipped: offered.filter(case => taken.has(mark_of(case.details))),
+    added: offered.filter(case => not taken.has(skip_key(case.details))),
+    skipped: offered.filter(case => taken.has(skip_key(case.details))),
   }
 }
 
-data Mark { name: Text, opened: Day }
+// It leaves out the matter, which she may have reworded since the last import. A row that then came
+// in again could bring back a permission that has been withdrawn. matching.stet compares the keys.
+data SkipKey { name: Text, opened: Day }
 
-fn mark_of(details: Details) -> Mark {
+fn skip_key(details: Details) -> SkipKey {
   claim result.name == folded(details.name) and result.opened == details.opened
 
-  Mark { name: unicode.name_key(details.name), opened: details.opened }
+  SkipKey { name: unicode.name_key(details.name), opened: details.opened }
 }
 
 pub data NothingToAdd {}
