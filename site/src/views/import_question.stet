@@ -1,7 +1,6 @@
 // The preview of an import, or else the faults that stop it.
 import fields
 import locale
-import router
 import extra/data_table
 import widgets/dialog
 import ../calendar
@@ -10,24 +9,19 @@ import ../rules/days { Day }
 import ../rules/importing { Preview }
 import ../rules/office { Office }
 import ../rules/spreadsheet { Fault, Spreadsheet }
+import ./question { Question }
 
-var offered: Spreadsheet? = none
-var answer = false
+var asked = Question<Spreadsheet, Bool>()
 
-// Returns whether Import was pressed. Going Back or Forward is a no.
+// Returns whether Import was pressed.
 pub fn ask(sheet: Spreadsheet) -> Bool {
-  _ = calendar.refresh()
-  asked_at = copy router.url
-  (@offered, @answer) = (sheet, false)
-  await until @offered is none or router.url != asked_at
-  @offered = none
-  @answer
+  @asked.open(sheet)
+  await question.wait_for_reply(() => @asked.subject is none)
+  @asked.close() else false
 }
 
-fn reply(is_yes: Bool) { (@offered, @answer) = (none, is_yes) }
-
 pub view ImportQuestion() {
-  if @offered is some(sheet) { <Question sheet={sheet}/> }
+  if @asked.subject is some(sheet) { <Dialog sheet={sheet}/> }
 }
 
 type Finding = ready(Preview) | faulty(List<Fault>)
@@ -36,7 +30,7 @@ fn examine(books: Office, sheet: Spreadsheet, today: Day) -> Finding {
   :ready(importing.preview(books, sheet, today) catch faulty { return :faulty(faulty.faults) })
 }
 
-view Question(sheet: Spreadsheet) {
+view Dialog(sheet: Spreadsheet) {
   // Another tab can open a case or add an agency while the question is open.
   live finding = examine(desk.books, sheet, calendar.today)
   live can_import = @finding is :ready(preview) and preview.cases > 0
@@ -44,7 +38,7 @@ view Question(sheet: Spreadsheet) {
   <dialog.AlertDialog
     aria-labelledby="import-title"
     class="import-question"
-    on.close={reply(false)}
+    on.close={@asked.reply(false)}
   >
     <h2 id="import-title">
       match @finding {
@@ -63,11 +57,11 @@ view Question(sheet: Spreadsheet) {
       }
     </div>
     <footer>
-      <button autofocus on.click={reply(false)}>
+      <button autofocus on.click={@asked.reply(false)}>
         if @can_import { "Cancel" } else { "Close" }
       </button>
       if @can_import {
-        <button class="primary" on.click={reply(true)}>"Import"</button>
+        <button class="primary" on.click={@asked.reply(true)}>"Import"</button>
       }
     </footer>
   </dialog.AlertDialog>

@@ -1,32 +1,26 @@
 // The question before a restore. It has boxes to tick, so it can't be a `dialog.confirm`.
 import locale
-import router
 import widgets/dialog
 import ../calendar
 import ../desk
 import ../rules/cases { CaseId }
 import ../rules/office { Office }
+import ./question { Question }
 
-var offered: Office? = none
-var answer: List<CaseId>? = none
+var asked = Question<Office, List<CaseId>>()
 
-// Gives the cases that were ticked, or none for a no. Going Back or Forward is a no.
+// Gives the cases that were ticked, or none for a no.
 pub fn ask(backup: Office) -> List<CaseId>? {
-  _ = calendar.refresh()
-  asked_at = copy router.url
-  (@offered, @answer) = (backup, none)
-  await until @offered is none or router.url != asked_at
-  @offered = none
-  @answer
+  @asked.open(backup)
+  await question.wait_for_reply(() => @asked.subject is none)
+  @asked.close()
 }
-
-fn reply(ticked: List<CaseId>?) { (@offered, @answer) = (none, ticked) }
 
 pub view RestoreQuestion() {
-  if @offered is some(backup) { <Question backup={backup}/> }
+  if @asked.subject is some(backup) { <Dialog backup={backup}/> }
 }
 
-view Question(backup: Office) {
+view Dialog(backup: Office) {
   var ticked = List<CaseId>()
 
   // Another tab can withdraw a permission while the question is open.
@@ -36,7 +30,7 @@ view Question(backup: Office) {
     class="confirm"
     aria-labelledby="restore-title"
     aria-describedby="restore-detail"
-    on.close={reply(none)}
+    on.close={@asked.reply(none)}
   >
     <h2 id="restore-title">"Replace the board with this backup?"</h2>
     <p id="restore-detail">
@@ -68,8 +62,8 @@ view Question(backup: Office) {
       </div>
     }
     <footer>
-      <button autofocus on.click={reply(none)}>"Cancel"</button>
-      <button class="danger" on.click={reply(@ticked)}>"Replace"</button>
+      <button autofocus on.click={@asked.reply(none)}>"Cancel"</button>
+      <button class="danger" on.click={@asked.reply(@ticked)}>"Replace"</button>
     </footer>
   </dialog.AlertDialog>
 }
