@@ -417,7 +417,11 @@ pub fn Case.set_copy(
   }
 }
 
-pub fn Case.leave_copy(edit self, agency: AgencyId) { @set_copy(agency, (_, _) => false) }
+pub fn Case.leave_copy(edit self, agency: AgencyId) {
+  claim not @is_named_in_copy(agency)
+
+  @set_copy(agency, (_, _) => false)
+}
 
 // `is_due` says whether this case is still numbered in the agency's letter.
 pub fn Case.mark_copy(edit self, agency: AgencyId, is_due: Bool, today: Day) {

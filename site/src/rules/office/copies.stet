@@ -78,7 +78,11 @@ pub fn Office.discard_copy(edit self, agency: AgencyId) {
   }
 
   if not @has_copy(agency) { fail cases.Refusal.no_copy_to_discard }
-  for edit case in @cases { case.leave_copy(agency) }
+  for at, edit case in @cases {
+    invariant every done in 0..at { not @cases[done].is_named_in_copy(agency) }
+
+    case.leave_copy(agency)
+  }
 }
 
 // The claims' own words for what's in a copy.
