@@ -1,5 +1,5 @@
 // Which of the board's cases and inquiries are the same as those of a board that replaces it (rules
-// 14 and 18).
+// 18 and 22).
 //
 // Three keys know a case without its id, and all of them ignore capitals:
 //
@@ -151,7 +151,7 @@ fn is_once_in_each(wanted: Likeness, on_board: Groups, in_backup: Groups) -> Boo
   on_board.get(wanted)?.size == 1 and in_backup.get(wanted)?.size == 1
 }
 
-// The claims' own words for rule 18.
+// The claims' own words for rule 22.
 
 pub spec fn is_same_case(
   board: [Case],

@@ -107,7 +107,7 @@ pub fn Outlook.late_after(self, agency: AgencyId) -> DayCount {
   @pace(agency)?.late_after else min(@policy.fallback_days, @policy.limit_days)
 }
 
-// Rule 8 in the README's words. It has its own figures, so that a slip in a constant above is
+// Rule 4 in the README's words. It has its own figures, so that a slip in a constant above is
 // caught.
 spec fn is_own_line(waits: [Wait], fallback_days: Int, line: DayCount) -> Bool {
   if waits.count(wait => wait.is_answered) < 5 { return line == fallback_days }
