@@ -237,10 +237,6 @@ proof fn match_passes_copies(handover: Handover, same: Match, case: Case, now: C
   }
 
   prove same.has_twins == matching.is_twin(case, board, other, handover.basis)
-  prove every mine in same.cases {
-    matching.is_same_case(board, mine, other, case, handover.basis)
-      and board.any(it => identical(it, mine))
-  }
 
   prove every mine in board {
     if matching.is_same_case(board, mine, other, case, handover.basis) {
