@@ -379,9 +379,9 @@ correction edits an inquiry's reference, takes back its answer, or removes it.
   when there's a copy, uses it up, and changes nothing else.
 - After Undo, Redo or a restore, the latest copy names just the cases that are the same as those
   that it named, whatever their inquiries, and each inquiry has the place that the same one had.
-  Undoing a marking or a discarding brings that copy back, unless there's a newer one (rule 18).
-  Telling that two inquiries or two agencies are the same is only tested, as is that Undo and Redo
-  know which changes were restores.
+  That's for each agency that's on the board afterward (rule 16). Undoing a marking or a discarding
+  brings that copy back, unless there's a newer one (rule 18). Telling that two inquiries or two
+  agencies are the same is only tested, as is that Undo and Redo know which changes were restores.
 
 **Undo and backups** (office/handover.stet, office/restoring.stet, matching.stet, backup.stet)
 
